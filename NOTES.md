@@ -1,0 +1,30 @@
+# Notes
+
+## Open questions
+- **How does the office know that someone lives where they say?** The brief doesn't say. A resident names their flat, and can't see its fittings or order until a clerk has confirmed that against the office's own register.
+- **Who keeps the layouts?** The brief says "the office" for layouts and "clerks" for exceptions. A wrong layout affects hundreds of flats, so only a manager changes one.
+- **What should a correction do to an open order?** It may not change it silently. Here it doesn't change it at all: the resident and the clerks are shown both parts, and the resident switches or keeps theirs.
+- **May a clerk order for someone with no account?** Here they may, for any flat, under the name of whoever came to the counter.
+
+## Rules that always hold
+Who may see and do what:
+- A **visitor** can only join, sign in or reset a password.
+- A **resident** sees the estate's blocks, floors and flat names. Once confirmed, they see their own flat's fittings and order them. They see and cancel only the orders that they placed, and never learn who lives elsewhere or what the clerks have noted.
+- A **clerk** sees everything. Clerks fill orders, take orders at the counter, count stock, record exceptions, and confirm residents or move them out.
+- A **manager** does what a clerk does, keeps the parts, fittings, layouts and blocks, and gives out roles.
+
+Finding the part:
+- A flat's own exception always overrides its layout. It says what's really fitted, so it's never mirrored.
+- In a mirrored flat, left becomes right and right becomes left. A part that comes in one version stays as it is, and no part changes its size.
+- No flat has two layouts.
+- A layout or an exception only names a part that exists, that suits the fitting, and that comes in that hand.
+- No two parts share a number, and a part's numbers never change.
+
+Orders:
+- A resident orders only for their own flat, and only the office can confirm which flat that is.
+- An order is for the part that the records give at that moment, which is the part and the price that the person was shown.
+- A later correction never silently changes the part on a placed order. The part changes only when the resident agrees, or a clerk for an order taken at the counter, and the order's history then says so.
+- An order that has been collected or cancelled never changes again, and no order is deleted.
+- The counter never sets aside more than is on the shelf, and what was set aside for a cancelled or switched order goes back.
+
+## Other rules
