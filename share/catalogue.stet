@@ -1,0 +1,55 @@
+// The parts that the counter sells.
+
+// A form shows the message that follows each `where`.
+pub type Title = Text
+  where not it.is_blank() and it.char_count() <= 60, "Enter a name of up to 60 characters."
+
+pub type ShortText = Text where it.char_count() <= 60, "Keep this to 60 characters."
+
+pub data Name { english: Title, chinese: ShortText = "" }
+
+const number_characters = ascii_set_where(c => c is 'A'..='Z' | '0'..='9' | '-' | '/' | '.')
+
+// There are no small letters or spaces, so a number has only one spelling.
+pub type PartNumber = Text
+  where 1 <= it.size <= 20 and it.bytes.all(c => number_characters.has(c)),
+    "Use up to 20 capital letters, digits and hyphens, as in WH-120-L."
+
+pub type Dollars = Decimal(2)
+pub type Price = Dollars where 0 <= it <= 99_999, "Enter a price from 0 to 99,999."
+
+// What a part is for.
+pub table Kind  | label: Str {
+  window_handle | "Window handle"
+  window_stay   | "Window stay"
+  door_handle   | "Door handle"
+  lock          | "Lock"
+  hinge         | "Hinge"
+  tap           | "Tap"
+  shower        | "Shower"
+  flush_lever   | "Flush lever"
+  drain         | "Drain"
+  light_switch  | "Switch"
+  bracket       | "Bracket"
+  other         | "Other"
+}
+
+// A part that comes in one version fits on `either` side.
+pub type Hand = left | right | either
+
+pub data Pair { left: PartNumber, right: PartNumber }
+  where left != right, "The left and right versions need different numbers."
+
+pub type Numbers = single(PartNumber) | pair(Pair)
+
+// All that can be edited about a part.
+pub data Listing { name: Name, size: ShortText, price: Price }
+
+pub data Part { kind: Kind, numbers: Numbers, listing: Listing }
+
+pub fn Part.versions(self) -> List<(Hand, PartNumber)> {
+  match @numbers {
+    :single(number) => [(Hand.either, number)]
+    :pair(pair) => [(Hand.left, pair.left), (Hand.right, pair.right)]
+  }
+}

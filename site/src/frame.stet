@@ -1,0 +1,72 @@
+// What goes around the screens.
+import avatar { Avatar }
+import icons { Icon }
+import router
+import widgets/dialog
+import widgets/menus
+import widgets/toasts
+import ../../src/account
+import ./sign_in { SignInAgain }
+import ./words { say }
+
+// Goes around every screen.
+pub view Frame(children: view()) {
+  <title>{say(:app_name)}</title>
+  if Server.session_ended { <SignInAgain/> }
+
+  // An invisible screen keeps its typing and its scroll position.
+  <div class.signed-out={Server.session_ended}>
+    children()
+    <dialog.ConfirmDialog/>
+    <toasts.ToastList/>
+  </div>
+
+  // The last title wins, and the screen's may be private.
+  if Server.session_ended { <title>"Sign in again"</title> }
+}
+
+// Goes around the screens that a visitor may open.
+pub view Lobby(children: view()) in Frame {
+  <main class="flow narrow">children()</main>
+}
+
+// Goes around the screens that need an account.
+pub view Shell(children: view()) in Frame {
+  live me = await Server.account.me()
+
+  task live { await Server.follow_changes() }
+
+  <div class="shell" class.side={@me.is_staff}>
+    <header>
+      <a class="brand" href="/"><Icon name={icons.building_2}/>{say(:app_name)}</a>
+      <nav>
+        if @me.is_staff { <OfficeLinks/> }
+      </nav>
+      <div class="row"><AccountMenu me={@me}/></div>
+    </header>
+    <main class="flow">children()</main>
+  </div>
+}
+
+view OfficeLinks() {
+  <NavLink section="parts" icon={icons.package}>"Parts"</NavLink>
+}
+
+view NavLink(section: Str, icon: icons.Drawing, children: view()) {
+  live is_current = (router.segments().first() else "") == section
+
+  <a href="/{section}" aria-current={if @is_current { "page" }}>
+    <Icon name={icon}/>children()
+  </a>
+}
+
+view AccountMenu(me: account.Me) {
+  <menus.Menu class="ghost" aria-label={say(:account_menu)}>
+    view label() {
+      <Avatar name={me.name}/><span class="wide-only">{me.name}</span>
+    }
+    <menus.MenuLink href="/account">{say(:your_account)}</menus.MenuLink>
+    if me.is_staff { <menus.MenuLink href="/people">"People"</menus.MenuLink> }
+    <menus.MenuItem on.click={Server.sign_out("/")}>{say(:sign_out)}</menus.MenuItem>
+  </menus.Menu>
+}
