@@ -18,6 +18,8 @@ pub type PartNumber = Text
 pub type Dollars = Decimal(2)
 pub type Price = Dollars where 0 <= it <= 99_999, "Enter a price from 0 to 99,999."
 
+pub type Count = Int where it >= 0, "Enter 0 or more."
+
 // What a part is for.
 pub table Kind  | label: Str {
   window_handle | "Window handle"

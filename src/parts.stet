@@ -1,16 +1,78 @@
-// The office's list of parts.
-import server/backend { Staff }
-import ../share/catalogue { Hand, Kind, Listing, Part }
+// The parts that the counter sells, and how many of each are on the shelf.
+import calls { Edit }
+import server/backend { Staff, Tx }
+import ../share/catalogue { Count, Hand, Kind, Listing, Numbers, Part }
+import ./access
 import ./state { State }
 
-pub data Version { hand: Hand, key number: Text }
+pub data Version { hand: Hand, key number: Text, on_shelf: Count }
 pub data ListedPart { key id: Text, kind: Kind, listing: Listing, versions: List<Version> }
 
 export query list(_: Staff, db: State) -> List<ListedPart> {
-  db.parts.all().map(row => listed(row.key(), row.value()))
+  db.parts.all().map(row => listed(db, row.key(), row.value()))
 }
 
-fn listed(id: Str, part: Part) -> ListedPart {
-  versions = part.versions().map(((hand, number)) => Version { hand, number })
+fn listed(db: State, id: Str, part: Part) -> ListedPart {
+  versions =
+    part.versions().map(((hand, number)) => Version { hand, number, on_shelf: db.on_shelf(number) })
   ListedPart { id, kind: part.kind, listing: part.listing, versions }
+}
+
+export mutation add(
+  _: Staff,
+  edit db: State,
+  edit tx: Tx,
+  listing: Listing,
+  kind: Kind,
+  numbers: Numbers,
+) -> Text {
+  access.check_manager(tx)
+  part = Part { kind, numbers, listing }
+  for (_, number) in part.versions() {
+    if is_sold(db, number) {
+      fail calls.invalid("Another part already has the number {number}.")
+    }
+  }
+
+  id = tx.new_id()
+  db.parts.insert(id, part)
+  id
+}
+
+fn is_sold(db: State, number: Str) -> Bool { db.parts.find(it => it.number, number) is not none }
+
+export mutation update(
+  _: Staff,
+  edit db: State,
+  edit tx: Tx,
+  id: Text,
+  change: Edit<Listing>,
+) -> Listing {
+  access.check_manager(tx)
+  var part = db.parts.get(id) else fail calls.not_found("That part has been deleted.")
+  part.listing = change.over(part.listing)
+  db.parts.put(id, part)
+  part.listing
+}
+
+export mutation delete(_: Staff, edit db: State, edit tx: Tx, id: Text) {
+  access.check_manager(tx)
+  part = db.parts.get(id) else return
+  for (_, number) in part.versions() {
+    if db.on_shelf(number) > 0 {
+      fail calls.invalid("{number} is still on the shelf. Set its count to 0 first.")
+    }
+
+    db.stock.remove(number)
+  }
+
+  db.parts.remove(id)
+}
+
+// A count can't overwrite one that has moved since the clerk began, as when an order was filled.
+export mutation count(_: Staff, edit db: State, number: Text, change: Edit<Count>) -> Count {
+  if not is_sold(db, number) { fail calls.not_found("That part has been deleted.") }
+  counted = change.over(db.on_shelf(number))
+  db.stock.put(number, counted)
+  counted
 }

@@ -3,7 +3,7 @@
 import server/members
 import server/saved_state
 import server/store
-import ../share/catalogue { Part }
+import ../share/catalogue { Count, Part }
 import ./roles { Role }
 
 // A form shows the message that follows each `where`.
@@ -28,9 +28,12 @@ pub type State {
   // By user id. Show these to others, and not email addresses.
   pub names: store.Table<Text, UserName> = store.Table(),
   pub parts: store.Table<Text, Part, store.InMemory, PartIndexes> = store.Table(),  // by id
+  pub stock: store.Table<Text, Count> = store.Table(),  // by part number
 }
 
 pub State is store.Tables
+
+pub fn State.on_shelf(self, number: Str) -> Count { @stock.get(number) else 0 }
 
 pub const database = saved_state.Database<State>.new()
 
@@ -53,7 +56,7 @@ pub State is saved_state.Stored {
   // nothing is saved, and each `proved require` shows that no mutation breaks that one.
   fn rules(before: State, after: State, edit tx: saved_state.Tx) {
     // A new table won't compile until it's listed here.
-    State { names, parts } = after
+    State { names, parts, stock } = after
     is_staff = roles.is_staff(tx.role)
 
     only_own_name = names.all_changes(before.names, (member_id, _, _) => member_id == tx.user_id)
@@ -63,5 +66,17 @@ pub State is saved_state.Stored {
     by_manager = parts.all_changes(before.parts, (_, _, _) => is_manager)
     kept_by_manager = tx.keeps_rule("only a manager changes the estate's records", by_manager)
     proved require kept_by_manager
+
+    by_staff = stock.all_changes(before.stock, (_, _, _) => is_staff)
+    kept_by_staff = tx.keeps_rule("only the office changes the stock", by_staff)
+    proved require kept_by_staff
+
+    parts_are_fixed = parts.all_changes(before.parts, (_, old_part, new_part) => {
+      (some(was), some(now)) = (old_part, new_part) else return true
+      was.kind == now.kind and was.numbers == now.numbers
+    })
+
+    kept_parts_are_fixed = tx.keeps_rule("a part's kind and numbers never change", parts_are_fixed)
+    proved require kept_parts_are_fixed
   }
 }

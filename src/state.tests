@@ -36,3 +36,13 @@ test "only a manager changes the parts" {
   expect broken_rule("manager", db => db.parts.put("spare", spare)) == ""
   expect broken_rule(each("ann", "clerk"), db => db.parts.put("spare", spare)).contains("manager")
 }
+
+test "only the office changes the stock" {
+  expect broken_rule("clerk", db => db.stock.put("H-L", 9)) == ""
+  expect broken_rule("ann", db => db.stock.put("H-L", 9)).contains("stock")
+}
+
+test "a part's kind and numbers never change" {
+  changed = each(Part { ..handle, numbers: :single("S") }, Part { ..handle, kind: :tap })
+  expect broken_rule("manager", db => db.parts.put("handle", changed)).contains("never change")
+}

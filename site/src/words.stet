@@ -12,6 +12,7 @@ pub table Say  | text: Literal? {
   left_hand    | `Left-hand`
   right_hand   | `Right-hand`
   either_hand  | `Fits either side`
+  cancel       | `Cancel`
 }
 
 pub Say is translated

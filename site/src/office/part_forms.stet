@@ -1,0 +1,100 @@
+// The forms that add a part, edit one, and count what's on the shelf.
+import editing { Draft }
+import ../../../share/catalogue { Kind, Listing }
+import ../../../src/parts { ListedPart, Version }
+import ../controls { Field, FormButtons, FormDialog, NameFields }
+
+pub view NewPartForm(on.close) {
+  var draft = Draft<Listing>.blank()
+  var is_pair = false
+
+  <FormDialog title="Add a part" on.close={on.close()}>
+    <form
+      edits={edit @draft}
+      key={1}
+      on.submit={
+        _ = await Server.parts.add(form)
+        on.close()
+      }
+    >
+      <ListingFields listing={edit @draft}/>
+      <div class="fields">
+        <KindField/>
+        <label>
+          "Comes in"
+          <select name="numbers" value="single" on.change={@is_pair = value == "pair"}>
+            <option value="single">"One version"</option>
+            <option value="pair">"Left and right versions"</option>
+          </select>
+        </label>
+      </div>
+      <div class="fields">
+        if @is_pair {
+          <Field label="Left-hand number" name="numbers.pair.left" required/>
+          <Field label="Right-hand number" name="numbers.pair.right" required/>
+        } else {
+          <Field label="Part number" name="numbers.single" required/>
+        }
+      </div>
+      <small class="muted">"The kind and the numbers can't be changed later."</small>
+      <FormButtons submit="Add" on.cancel={on.close()}/>
+    </form>
+  </FormDialog>
+}
+
+pub view KindField() {
+  <label>
+    "Kind of part"
+    <select name="kind">
+      for kind in Kind.all { <option value={kind.name}>{kind.label}</option> }
+    </select>
+  </label>
+}
+
+pub view PartEditor(part: ListedPart, on.close) {
+  var draft = Draft.of(part.listing)
+
+  <FormDialog title="Edit a part" on.close={on.close()}>
+    <form
+      edits={edit @draft}
+      key={part.id}
+      on.submit={
+        await Server.parts.update(part.id, form)
+        on.close()
+      }
+    >
+      <ListingFields listing={edit @draft}/>
+      <small class="muted">
+        "Orders that have been placed keep their wording and their price."
+      </small>
+      <FormButtons submit="Save" on.cancel={on.close()}/>
+    </form>
+  </FormDialog>
+}
+
+view ListingFields(edit listing: Draft<Listing>) {
+  <NameFields name={edit @listing.name}/>
+  <div class="fields">
+    <Field label="Size" value={edit @listing.size} placeholder="120 mm"/>
+    <Field label="Price in HK$" value={edit @listing.price} inputmode="decimal" required/>
+  </div>
+}
+
+pub view CountForm(version: Version, on.close) {
+  var draft = Draft.of(version.on_shelf)
+
+  <FormDialog title="Stock of {version.number}" on.close={on.close()}>
+    <form
+      edits={edit @draft}
+      key={version.number}
+      on.submit={
+        await Server.parts.count(version.number, form)
+        on.close()
+      }
+    >
+      <Field label="How many are on the shelf?" value={edit @draft} inputmode="numeric" required/>
+      <small class="muted">"Leave out any that are set aside for collection."</small>
+      <FormButtons submit="Save" on.cancel={on.close()}/>
+    </form>
+  </FormDialog>
+}
