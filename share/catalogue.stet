@@ -1,4 +1,4 @@
-// The parts that the counter sells.
+// The parts that the counter sells, and the fittings that residents know them by.
 
 // A form shows the message that follows each `where`.
 pub type Title = Text
@@ -55,3 +55,16 @@ pub fn Part.versions(self) -> List<(Hand, PartNumber)> {
     :pair(pair) => [(Hand.left, pair.left), (Hand.right, pair.right)]
   }
 }
+
+pub type Room =
+  | entrance
+  | living_room
+  | kitchen
+  | bathroom
+  | main_bedroom
+  | second_bedroom
+  | third_bedroom
+  | balcony
+
+// Something that a resident can point at. It takes a different part in different flats.
+pub data Fitting { room: Room, kind: Kind, name: Name }

@@ -3,7 +3,7 @@
 import server/members
 import server/saved_state
 import server/store
-import ../share/catalogue { Count, Part }
+import ../share/catalogue { Count, Fitting, Part }
 import ./roles { Role }
 
 // A form shows the message that follows each `where`.
@@ -29,6 +29,7 @@ pub type State {
   pub names: store.Table<Text, UserName> = store.Table(),
   pub parts: store.Table<Text, Part, store.InMemory, PartIndexes> = store.Table(),  // by id
   pub stock: store.Table<Text, Count> = store.Table(),  // by part number
+  pub fittings: store.Table<Text, Fitting> = store.Table(),  // by id
 }
 
 pub State is store.Tables
@@ -56,7 +57,7 @@ pub State is saved_state.Stored {
   // nothing is saved, and each `proved require` shows that no mutation breaks that one.
   fn rules(before: State, after: State, edit tx: saved_state.Tx) {
     // A new table won't compile until it's listed here.
-    State { names, parts, stock } = after
+    State { names, parts, stock, fittings } = after
     is_staff = roles.is_staff(tx.role)
 
     only_own_name = names.all_changes(before.names, (member_id, _, _) => member_id == tx.user_id)
@@ -64,6 +65,7 @@ pub State is saved_state.Stored {
 
     is_manager = roles.is_manager(tx.role)
     by_manager = parts.all_changes(before.parts, (_, _, _) => is_manager)
+      and fittings.all_changes(before.fittings, (_, _, _) => is_manager)
     kept_by_manager = tx.keeps_rule("only a manager changes the estate's records", by_manager)
     proved require kept_by_manager
 

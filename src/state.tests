@@ -8,6 +8,8 @@ const handle = Part {
   listing: Listing { name: Name { english: "Handle" }, size: "120 mm", price: 48 },
 }
 
+const window = Fitting { room: :kitchen, kind: :window_handle, name: Name { english: "Window" } }
+
 fn small_estate() -> State {
   var db = State {}
   db.parts.insert("handle", handle)
@@ -31,10 +33,12 @@ test "only staff can set someone else's name" {
   expect broken_rule("bo", db => db.names.put("ann", "Ann")).contains("someone else's name")
 }
 
-test "only a manager changes the parts" {
+test "only a manager changes the estate's records" {
+  user_id = each("ann", "clerk", "manager")
+  expected = if user_id == "manager" { "" } else { "only a manager changes the estate's records" }
   spare = Part { ..handle, numbers: :single("S") }
-  expect broken_rule("manager", db => db.parts.put("spare", spare)) == ""
-  expect broken_rule(each("ann", "clerk"), db => db.parts.put("spare", spare)).contains("manager")
+  expect broken_rule(user_id, db => db.parts.put("spare", spare)) == expected
+  expect broken_rule(user_id, db => db.fittings.put("spare", window)) == expected
 }
 
 test "only the office changes the stock" {

@@ -5,6 +5,7 @@ import site
 import ./account_screen
 import ./frame { Frame }
 import ./home_screen
+import ./office/fittings_screen
 import ./office/parts_screen
 import ./people_screen
 import ./reset_screens

@@ -1,18 +1,26 @@
 // The words that residents see. Those that only the office sees are in its screens.
 import locale
 import messages
-import ../../share/catalogue { Dollars, Hand }
+import ../../share/catalogue { Dollars, Hand, Room }
 
-pub table Say  | text: Literal? {
-  app_name     | `Fittings for Your Flat`
-  account_menu | `Account`
-  your_account | `Your account`
-  sign_out     | `Sign out`
-  go_home      | `Go to the first page`
-  left_hand    | `Left-hand`
-  right_hand   | `Right-hand`
-  either_hand  | `Fits either side`
-  cancel       | `Cancel`
+pub table Say    | text: Literal? {
+  app_name       | `Fittings for Your Flat`
+  account_menu   | `Account`
+  your_account   | `Your account`
+  sign_out       | `Sign out`
+  go_home        | `Go to the first page`
+  left_hand      | `Left-hand`
+  right_hand     | `Right-hand`
+  either_hand    | `Fits either side`
+  cancel         | `Cancel`
+  entrance       | `Entrance`
+  living_room    | `Living room`
+  kitchen        | `Kitchen`
+  bathroom       | `Bathroom`
+  main_bedroom   | `Main bedroom`
+  second_bedroom | `Second bedroom`
+  third_bedroom  | `Third bedroom`
+  balcony        | `Balcony`
 }
 
 pub Say is translated
@@ -22,6 +30,19 @@ pub fn hand_name(hand: Hand) -> Text {
     :left => say(:left_hand)
     :right => say(:right_hand)
     :either => say(:either_hand)
+  }
+}
+
+pub fn room_name(room: Room) -> Text {
+  match room {
+    :entrance => say(:entrance)
+    :living_room => say(:living_room)
+    :kitchen => say(:kitchen)
+    :bathroom => say(:bathroom)
+    :main_bedroom => say(:main_bedroom)
+    :second_bedroom => say(:second_bedroom)
+    :third_bedroom => say(:third_bedroom)
+    :balcony => say(:balcony)
   }
 }
 
