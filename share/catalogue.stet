@@ -56,6 +56,21 @@ pub fn Part.versions(self) -> List<(Hand, PartNumber)> {
   }
 }
 
+// One version of a part, as it's handed over the counter.
+pub data Item { number: Text, kind: Kind, hand: Hand, listing: Listing }
+
+// Returns none if the part doesn't come in that hand.
+pub fn Part.item(self, hand: Hand) -> Item? {
+  number: Text = match (@numbers, hand) {
+    (:single(only), :either) => only
+    (:pair(pair), :left) => pair.left
+    (:pair(pair), :right) => pair.right
+    else => return none
+  }
+
+  Item { number, kind: @kind, hand, listing: @listing }
+}
+
 pub type Room =
   | entrance
   | living_room

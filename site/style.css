@@ -29,3 +29,16 @@ fieldset[name=code] { display: contents }
 .drawing.flipped { scale: -1 1 }
 .pictured { display: flex; align-items: center; gap: 0.75rem; line-height: 1.3 }
 code { white-space: nowrap }
+.item-cell { --gap: 0.5rem; padding-block: 0.25rem }
+
+/* Links that look like cards */
+.tiles { display: grid; grid-template-columns: repeat(auto-fill, minmax(min(16rem, 100%), 1fr)); gap: 0.75rem }
+.tile {
+  display: flex; align-items: center; gap: 1rem; padding: 0.875rem 1rem;
+  border: 1px solid var(--border); border-radius: calc(var(--radius) * 1.5);
+  background: var(--card); color: inherit; text-decoration: none;
+}
+a.tile:hover { border-color: var(--primary) }
+.tile > div { display: grid; gap: 0.2rem; justify-items: start; min-width: 0; overflow-wrap: anywhere }
+.tile > svg:not(.drawing) { flex: none; width: 2rem; height: 2rem; color: var(--primary-text); stroke-width: 1.5 }
+.tile small { color: var(--muted-foreground) }

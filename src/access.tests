@@ -32,11 +32,14 @@ test "only staff can tell what a member's email address is" with scenarios {
   })
 }
 
+const only_for_staff: List<Text> = ["people", "parts", "fittings", "layouts"]
+
 // List what a lower role may use after `except`, so that a route that's added later is refused too.
 const only_for_managers = """
-  /_calls/people/* /_calls/parts/* /_calls/fittings/*
+  /_calls/people/* /_calls/parts/* /_calls/fittings/* /_calls/layouts/*
   except /_calls/people/list /_calls/people/invite /_calls/people/withdraw
   /_calls/people/set_disabled /_calls/parts/list /_calls/parts/count /_calls/fittings/list
+  /_calls/layouts/list /_calls/layouts/sheet
   """
 
 // This is called for each of two users, on one server. If the test can't make an export work, it
@@ -49,7 +52,7 @@ fn set_up_users(name: Str) -> Customer {
   Customer {
     people: [user],
     staff: [copy admin, copy clerk],  // They may see every user's data.
-    staff_only: ["/_calls/people/*", "/_calls/parts/*", "/_calls/fittings/*"],
+    staff_only: only_for_staff.map(file => "/_calls/{file}/*"),
     refused: [(signed_out, "/_calls/account/me"), (clerk, only_for_managers)],
     leavers: [(leaver, admin.new_call(Server.people.set_disabled(leaver_id, true)))],
   }

@@ -58,6 +58,10 @@ export mutation rename(
 
 export mutation delete(_: Staff, edit db: State, edit tx: Tx, id: Text) {
   access.check_manager(tx)
+  if db.uses_fitting(id) {
+    fail calls.invalid("A layout or a flat still has this fitting.")
+  }
+
   db.fittings.remove(id)
 }
 

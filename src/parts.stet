@@ -1,9 +1,9 @@
 // The parts that the counter sells, and how many of each are on the shelf.
 import calls { Edit }
 import server/backend { Staff, Tx }
-import ../share/catalogue { Count, Hand, Kind, Listing, Numbers, Part }
+import ../share/catalogue { Count, Fitting, Hand, Kind, Listing, Numbers, Part }
 import ./access
-import ./state { State }
+import ./state { Choice, State }
 
 pub data Version { hand: Hand, key number: Text, on_shelf: Count }
 pub data ListedPart { key id: Text, kind: Kind, listing: Listing, versions: List<Version> }
@@ -58,6 +58,10 @@ export mutation update(
 export mutation delete(_: Staff, edit db: State, edit tx: Tx, id: Text) {
   access.check_manager(tx)
   part = db.parts.get(id) else return
+  if db.uses_part(id) {
+    fail calls.invalid("A layout or a flat still uses this part.")
+  }
+
   for (_, number) in part.versions() {
     if db.on_shelf(number) > 0 {
       fail calls.invalid("{number} is still on the shelf. Set its count to 0 first.")
@@ -75,4 +79,17 @@ export mutation count(_: Staff, edit db: State, number: Text, change: Edit<Count
   counted = change.over(db.on_shelf(number))
   db.stock.put(number, counted)
   counted
+}
+
+// Finds the part and the hand that have this number.
+pub fn choice_for(db: State, fitting: Fitting, number: Str) -> Choice {
+  (part_id, part) =
+    db.parts.find(it => it.number, number) else fail calls.invalid("That part has been deleted.")
+  if part.kind != fitting.kind {
+    fail calls.invalid("{number} is the wrong kind of part for this fitting.")
+  }
+
+  (hand, _) =
+    part.versions().first_where(it => it.1 == number) else panic("the index has just its numbers")
+  Choice { part_id, hand }
 }

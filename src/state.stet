@@ -1,9 +1,11 @@
-// What the server saves, and the rules that it follows. Rows are held in memory, and each change is
-// synced to a log on disk before the reply is sent.
+// What the server saves. Rows are held in memory, and each change is synced to a log on disk before
+// the reply is sent.
+part rules
+
 import server/members
 import server/saved_state
 import server/store
-import ../share/catalogue { Count, Fitting, Part }
+import ../share/catalogue { Count, Fitting, Hand, Item, Part, Title }
 import ./roles { Role }
 
 // A form shows the message that follows each `where`.
@@ -24,17 +26,43 @@ pub PartIndexes is store.Indexes<Text, Part> {
   }
 }
 
+pub data Layout { name: Title }
+
+// Which part a fitting takes, and in which hand.
+pub data Choice { part_id: Text, hand: Hand }
+
+pub data ChoiceIndexes { part: store.Index<Text>, fitting: store.Index<Text> }
+
+pub ChoiceIndexes is store.Indexes<(Text, Text), Choice> {
+  fn add_keys(edit self, key: (Text, Text), choice: Choice) {
+    @part.add(choice.part_id)
+    @fitting.add(key.1)
+  }
+}
+
 pub type State {
   // By user id. Show these to others, and not email addresses.
   pub names: store.Table<Text, UserName> = store.Table(),
   pub parts: store.Table<Text, Part, store.InMemory, PartIndexes> = store.Table(),  // by id
   pub stock: store.Table<Text, Count> = store.Table(),  // by part number
   pub fittings: store.Table<Text, Fitting> = store.Table(),  // by id
+  pub layouts: store.Table<Text, Layout> = store.Table(),  // by id
+
+  // By layout and fitting. The hand is for a flat that isn't mirrored.
+  pub planned: store.Table<(Text, Text), Choice, store.InMemory, ChoiceIndexes> = store.Table(),
 }
 
 pub State is store.Tables
 
 pub fn State.on_shelf(self, number: Str) -> Count { @stock.get(number) else 0 }
+
+pub fn State.item(self, choice: Choice) -> Item? {
+  (try @parts.get(choice.part_id)).item(choice.hand)
+}
+
+pub fn State.uses_part(self, id: Str) -> Bool { @planned.count_by(it => it.part, id) > 0 }
+
+pub fn State.uses_fitting(self, id: Str) -> Bool { @planned.count_by(it => it.fitting, id) > 0 }
 
 pub const database = saved_state.Database<State>.new()
 
@@ -46,39 +74,4 @@ pub const store_options: saved_state.Options = saved_state.Options {
     // So that a manager who leaves can be removed by another.
     top_role: Role.manager.rank(),
   },
-}
-
-pub State is saved_state.Stored {
-  keeps_members = true
-  keeps_jobs = true
-  staff_role = Role.clerk.rank()  // The lowest rank for an export that takes `Staff`.
-
-  // This runs after every change, whichever mutation, job or sign-up made it. If a rule is broken,
-  // nothing is saved, and each `proved require` shows that no mutation breaks that one.
-  fn rules(before: State, after: State, edit tx: saved_state.Tx) {
-    // A new table won't compile until it's listed here.
-    State { names, parts, stock, fittings } = after
-    is_staff = roles.is_staff(tx.role)
-
-    only_own_name = names.all_changes(before.names, (member_id, _, _) => member_id == tx.user_id)
-    tx.guard_rule("only staff can set someone else's name", only_own_name or is_staff)
-
-    is_manager = roles.is_manager(tx.role)
-    by_manager = parts.all_changes(before.parts, (_, _, _) => is_manager)
-      and fittings.all_changes(before.fittings, (_, _, _) => is_manager)
-    kept_by_manager = tx.keeps_rule("only a manager changes the estate's records", by_manager)
-    proved require kept_by_manager
-
-    by_staff = stock.all_changes(before.stock, (_, _, _) => is_staff)
-    kept_by_staff = tx.keeps_rule("only the office changes the stock", by_staff)
-    proved require kept_by_staff
-
-    parts_are_fixed = parts.all_changes(before.parts, (_, old_part, new_part) => {
-      (some(was), some(now)) = (old_part, new_part) else return true
-      was.kind == now.kind and was.numbers == now.numbers
-    })
-
-    kept_parts_are_fixed = tx.keeps_rule("a part's kind and numbers never change", parts_are_fixed)
-    proved require kept_parts_are_fixed
-  }
 }

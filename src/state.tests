@@ -10,9 +10,14 @@ const handle = Part {
 
 const window = Fitting { room: :kitchen, kind: :window_handle, name: Name { english: "Window" } }
 
+const left_handle = Choice { part_id: "handle", hand: :left }
+
 fn small_estate() -> State {
   var db = State {}
   db.parts.insert("handle", handle)
+  db.fittings.insert("window", window)
+  db.layouts.insert("low", Layout { name: "Low" })
+  db.planned.insert(("low", "window"), left_handle)
   db
 }
 
@@ -49,4 +54,15 @@ test "only the office changes the stock" {
 test "a part's kind and numbers never change" {
   changed = each(Part { ..handle, numbers: :single("S") }, Part { ..handle, kind: :tap })
   expect broken_rule("manager", db => db.parts.put("handle", changed)).contains("never change")
+}
+
+test "a layout's part suits its fitting" {
+  unsuited =
+    each(Choice { ..left_handle, hand: :either }, Choice { ..left_handle, part_id: "gone" })
+  expect broken_rule("manager", db => db.planned.put(("low", "window"), unsuited)).contains("suits")
+}
+
+test "nothing that's in use is deleted" {
+  expect broken_rule("manager", db => db.parts.remove("handle")).contains("in use")
+  expect broken_rule("manager", db => db.fittings.remove("window")).contains("in use")
 }

@@ -6,6 +6,8 @@ import ./account_screen
 import ./frame { Frame }
 import ./home_screen
 import ./office/fittings_screen
+import ./office/layout_screen
+import ./office/layouts_screen
 import ./office/parts_screen
 import ./people_screen
 import ./reset_screens

@@ -1,7 +1,7 @@
 // The words that residents see. Those that only the office sees are in its screens.
 import locale
 import messages
-import ../../share/catalogue { Dollars, Hand, Room }
+import ../../share/catalogue { Dollars, Hand, Name, Room }
 
 pub table Say    | text: Literal? {
   app_name       | `Fittings for Your Flat`
@@ -45,5 +45,7 @@ pub fn room_name(room: Room) -> Text {
     :balcony => say(:balcony)
   }
 }
+
+pub fn fitting_title(room: Room, name: Name) -> Text { "{room_name(room)}: {name.english}" }
 
 pub fn dollars(amount: Dollars) -> Text { locale.money(amount, "HKD") }

@@ -9,17 +9,15 @@ import ../../../src/account
 import ../../../src/fittings { ListedFitting }
 import ../controls { FormButtons, FormDialog, NameFields, Pictured }
 import ../frame { Shell }
-import ../words { room_name }
+import ../words { fitting_title, room_name }
 import ./part_forms { KindField }
 
 view FittingsScreen() at "/fittings" in Shell {
   live me = await Server.account.me()
   live listed = await Server.fittings.list()
-  live rooms =
-    Room.all.map(room => data_table.FilterOption { value: room.name, label: room_name(room) })
   live columns = [
     data_table.column("name.english", "Fitting", also_shows: ["name.chinese"]),
-    data_table.column("room", "Room", options: @rooms),
+    room_column("room"),
     data_table.column("kind", "Kind of part"),
     data_table.actions_column("Actions"),
   ]
@@ -59,8 +57,13 @@ view FittingsScreen() at "/fittings" in Shell {
   }
 }
 
+pub fn room_column(field: Str, hidden: Bool = false) -> data_table.Column {
+  rooms = Room.all.map(room => data_table.FilterOption { value: room.name, label: room_name(room) })
+  data_table.column(field, "Room", options: rooms, hidden: hidden)
+}
+
 view FittingMenu(fitting: ListedFitting, on.rename) {
-  live title = "{room_name(fitting.room)}: {fitting.name.english}"
+  live title = fitting_title(fitting.room, fitting.name)
 
   action delete() {
     skip if running

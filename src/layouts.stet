@@ -1,0 +1,105 @@
+// A layout says which part each fitting takes, in a flat that's built as it was drawn.
+import calls { Edit }
+import fields
+import unicode
+import server/backend { Staff, Tx }
+import ../share/catalogue { Item, Title }
+import ./access
+import ./fittings { ListedFitting }
+import ./parts
+import ./state { Layout, State }
+
+pub data ListedLayout { key id: Text, name: Title, fitting_count: Int }
+
+// `item` is none if the layout doesn't have this fitting.
+pub data Line { fitting: ListedFitting, item: Item? }
+
+pub Line is fields.Fields
+
+pub data Sheet { name: Title, lines: List<Line> }
+
+pub fn saved(db: State, id: Str) -> Layout {
+  db.layouts.get(id) else fail calls.not_found("That layout has been deleted.")
+}
+
+export query list(_: Staff, db: State) -> List<ListedLayout> {
+  db.layouts.all().map(row => ListedLayout {
+    id: row.key(),
+    name: row.value().name,
+    fitting_count: db.planned.count_under(row.key()),
+  })
+}
+
+export query sheet(_: Staff, db: State, id: Text) -> Sheet {
+  lines = fittings.all(db).map(fitting => Line { fitting, item: planned_item(db, id, fitting.id) })
+  Sheet { name: saved(db, id).name, lines }
+}
+
+fn planned_item(db: State, id: Str, fitting_id: Str) -> Item? {
+  db.item(try db.planned.get((id, fitting_id)))
+}
+
+// The new layout starts with the parts of the one that's `copied`.
+export mutation add(_: Staff, edit db: State, edit tx: Tx, name: Title, copied: Text?) -> Text {
+  access.check_manager(tx)
+  id = tx.new_id()
+  check_name_is_free(db, id, name)
+  db.layouts.insert(id, Layout { name })
+  if copied is some(original) {
+    _ = saved(db, original)
+    for ((_, fitting_id), choice) in db.planned.all().under(original).to_list() {
+      db.planned.insert((id, fitting_id), choice)
+    }
+  }
+
+  id
+}
+
+export mutation rename(
+  _: Staff,
+  edit db: State,
+  edit tx: Tx,
+  id: Text,
+  change: Edit<Title>,
+) -> Title {
+  access.check_manager(tx)
+  name = change.over(saved(db, id).name)
+  check_name_is_free(db, id, name)
+  db.layouts.put(id, Layout { name })
+  name
+}
+
+// `change` has a part's number, or none to take the fitting out of the layout.
+export mutation set_part(
+  _: Staff,
+  edit db: State,
+  edit tx: Tx,
+  id: Text,
+  fitting_id: Text,
+  change: Edit<Text?>,
+) -> Text? {
+  access.check_manager(tx)
+  _ = saved(db, id)
+  fitting = fittings.saved(db, fitting_id)
+  chosen = change.over(planned_item(db, id, fitting_id)?.number)
+  match chosen {
+    some(number) => db.planned.put((id, fitting_id), parts.choice_for(db, fitting, number))
+    none => db.planned.remove((id, fitting_id))
+  }
+
+  chosen
+}
+
+export mutation delete(_: Staff, edit db: State, edit tx: Tx, id: Text) {
+  access.check_manager(tx)
+  for key in db.planned.all().under(id).keys() { db.planned.remove(key) }
+  db.layouts.remove(id)
+}
+
+fn check_name_is_free(db: State, id: Str, name: Str) {
+  for row in db.layouts.all() {
+    if row.key() != id and unicode.name_key(row.value().name) == unicode.name_key(name) {
+      fail calls.invalid("Another layout already has this name.")
+    }
+  }
+}

@@ -1,0 +1,65 @@
+// The rules that every change has to keep. state.tests breaks each one on purpose.
+part of state
+
+pub State is saved_state.Stored {
+  keeps_members = true
+  keeps_jobs = true
+  staff_role = Role.clerk.rank()  // The lowest rank for an export that takes `Staff`.
+
+  // This runs after every change, whichever mutation, job or sign-up made it. If a rule is broken,
+  // nothing is saved, and each `proved require` shows that no mutation breaks that one.
+  fn rules(before: State, after: State, edit tx: saved_state.Tx) {
+    // A new table won't compile until it's listed here.
+    State { names, parts, stock, fittings, layouts, planned } = after
+    is_staff = roles.is_staff(tx.role)
+
+    only_own_name = names.all_changes(before.names, (member_id, _, _) => member_id == tx.user_id)
+    tx.guard_rule("only staff can set someone else's name", only_own_name or is_staff)
+
+    is_manager = roles.is_manager(tx.role)
+    by_manager = parts.all_changes(before.parts, (_, _, _) => is_manager)
+      and fittings.all_changes(before.fittings, (_, _, _) => is_manager)
+      and layouts.all_changes(before.layouts, (_, _, _) => is_manager)
+      and planned.all_changes(before.planned, (_, _, _) => is_manager)
+    kept_by_manager = tx.keeps_rule("only a manager changes the estate's records", by_manager)
+    proved require kept_by_manager
+
+    by_staff = stock.all_changes(before.stock, (_, _, _) => is_staff)
+    kept_by_staff = tx.keeps_rule("only the office changes the stock", by_staff)
+    proved require kept_by_staff
+
+    parts_are_fixed = parts.all_changes(before.parts, (_, old_part, new_part) => {
+      (some(was), some(now)) = (old_part, new_part) else return true
+      was.kind == now.kind and was.numbers == now.numbers
+    })
+
+    kept_parts_are_fixed = tx.keeps_rule("a part's kind and numbers never change", parts_are_fixed)
+    proved require kept_parts_are_fixed
+  }
+
+  // These say how the rows agree with one another. They're checked after every change.
+  fn invariants(before: State, after: State, edit checks: saved_state.Checks) {
+    State { parts, fittings, layouts, planned, .. } = after
+
+    plans_suit = planned.all_changes(before.planned, ((layout_id, fitting_id), _, new_choice) => {
+      choice = new_choice else return true
+      layouts.has(layout_id) and after.suits(choice, fitting_id)
+    })
+
+    checks.guard_rule("a layout's part suits its fitting", plans_suit)
+
+    used_rows_stay = parts.all_changes(
+      before.parts,
+      (id, _, _) => parts.has(id) or not after.uses_part(id),
+    )
+      and fittings.all_changes(
+        before.fittings,
+        (id, _, _) => fittings.has(id) or not after.uses_fitting(id),
+      )
+    checks.guard_rule("nothing that's in use is deleted", used_rows_stay)
+  }
+}
+
+fn State.suits(self, choice: Choice, fitting_id: Str) -> Bool {
+  @item(choice) is some(item) and @fittings.get(fitting_id)?.kind == item.kind
+}
