@@ -18,6 +18,8 @@ fieldset[name=code] { display: contents }
 .form-dialog { width: 34rem }
 .form-dialog > h2 { margin-bottom: 1rem }
 .fields { display: grid; grid-template-columns: repeat(auto-fit, minmax(9rem, 1fr)); gap: 1rem; align-items: start }
+.labelled { display: grid; gap: 0.375rem }
+.labelled > span { font-weight: 500 }
 
 /* Drawings of parts */
 .drawing {

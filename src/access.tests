@@ -32,14 +32,14 @@ test "only staff can tell what a member's email address is" with scenarios {
   })
 }
 
-const only_for_staff: List<Text> = ["people", "parts", "fittings", "layouts"]
+const only_for_staff: List<Text> = ["people", "parts", "fittings", "layouts", "blocks"]
 
 // List what a lower role may use after `except`, so that a route that's added later is refused too.
 const only_for_managers = """
-  /_calls/people/* /_calls/parts/* /_calls/fittings/* /_calls/layouts/*
+  /_calls/people/* /_calls/parts/* /_calls/fittings/* /_calls/layouts/* /_calls/blocks/*
   except /_calls/people/list /_calls/people/invite /_calls/people/withdraw
   /_calls/people/set_disabled /_calls/parts/list /_calls/parts/count /_calls/fittings/list
-  /_calls/layouts/list /_calls/layouts/sheet
+  /_calls/layouts/list /_calls/layouts/sheet /_calls/blocks/list /_calls/blocks/one
   """
 
 // This is called for each of two users, on one server. If the test can't make an export work, it

@@ -92,6 +92,10 @@ export mutation set_part(
 
 export mutation delete(_: Staff, edit db: State, edit tx: Tx, id: Text) {
   access.check_manager(tx)
+  if db.uses_layout(id) {
+    fail calls.invalid("A run of floors still uses this layout.")
+  }
+
   for key in db.planned.all().under(id).keys() { db.planned.remove(key) }
   db.layouts.remove(id)
 }

@@ -10,7 +10,7 @@ pub State is saved_state.Stored {
   // nothing is saved, and each `proved require` shows that no mutation breaks that one.
   fn rules(before: State, after: State, edit tx: saved_state.Tx) {
     // A new table won't compile until it's listed here.
-    State { names, parts, stock, fittings, layouts, planned } = after
+    State { names, parts, stock, fittings, layouts, planned, blocks } = after
     is_staff = roles.is_staff(tx.role)
 
     only_own_name = names.all_changes(before.names, (member_id, _, _) => member_id == tx.user_id)
@@ -21,6 +21,7 @@ pub State is saved_state.Stored {
       and fittings.all_changes(before.fittings, (_, _, _) => is_manager)
       and layouts.all_changes(before.layouts, (_, _, _) => is_manager)
       and planned.all_changes(before.planned, (_, _, _) => is_manager)
+      and blocks.all_changes(before.blocks, (_, _, _) => is_manager)
     kept_by_manager = tx.keeps_rule("only a manager changes the estate's records", by_manager)
     proved require kept_by_manager
 
@@ -55,6 +56,10 @@ pub State is saved_state.Stored {
       and fittings.all_changes(
         before.fittings,
         (id, _, _) => fittings.has(id) or not after.uses_fitting(id),
+      )
+      and layouts.all_changes(
+        before.layouts,
+        (id, _, _) => layouts.has(id) or not after.uses_layout(id),
       )
     checks.guard_rule("nothing that's in use is deleted", used_rows_stay)
   }

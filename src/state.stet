@@ -5,6 +5,7 @@ part rules
 import server/members
 import server/saved_state
 import server/store
+import ../share/building { Outline, Run }
 import ../share/catalogue { Count, Fitting, Hand, Item, Part, Title }
 import ./roles { Role }
 
@@ -40,6 +41,11 @@ pub ChoiceIndexes is store.Indexes<(Text, Text), Choice> {
   }
 }
 
+pub data Block { outline: Outline, runs: Map<Text, Run> = Map() }
+  where runs.all(
+    (id, run) => runs.all((other_id, other) => id == other_id or not run.overlaps(other))
+  )
+
 pub type State {
   // By user id. Show these to others, and not email addresses.
   pub names: store.Table<Text, UserName> = store.Table(),
@@ -50,6 +56,7 @@ pub type State {
 
   // By layout and fitting. The hand is for a flat that isn't mirrored.
   pub planned: store.Table<(Text, Text), Choice, store.InMemory, ChoiceIndexes> = store.Table(),
+  pub blocks: store.Table<Text, Block> = store.Table(),  // by id
 }
 
 pub State is store.Tables
@@ -63,6 +70,10 @@ pub fn State.item(self, choice: Choice) -> Item? {
 pub fn State.uses_part(self, id: Str) -> Bool { @planned.count_by(it => it.part, id) > 0 }
 
 pub fn State.uses_fitting(self, id: Str) -> Bool { @planned.count_by(it => it.fitting, id) > 0 }
+
+pub fn State.uses_layout(self, id: Str) -> Bool {
+  @blocks.all().values().any(block => block.runs.any((_, run) => run.layout_id == id))
+}
 
 pub const database = saved_state.Database<State>.new()
 

@@ -5,6 +5,8 @@ import site
 import ./account_screen
 import ./frame { Frame }
 import ./home_screen
+import ./office/block_screen
+import ./office/blocks_screen
 import ./office/fittings_screen
 import ./office/layout_screen
 import ./office/layouts_screen

@@ -49,6 +49,7 @@ pub view Shell(children: view()) in Frame {
 }
 
 view OfficeLinks() {
+  <NavLink section="blocks" icon={icons.building}>"Flats"</NavLink>
   <NavLink section="layouts" icon={icons.layout_dashboard}>"Layouts"</NavLink>
   <NavLink section="fittings" icon={icons.door_open}>"Fittings"</NavLink>
   <NavLink section="parts" icon={icons.package}>"Parts"</NavLink>

@@ -1,0 +1,54 @@
+// The list of blocks.
+import icons { Icon }
+import ../../../src/account
+import ../../../src/blocks { ListedBlock }
+import ../frame { Shell }
+import ./block_forms { NewBlockForm }
+
+view BlocksScreen() at "/blocks" in Shell {
+  live me = await Server.account.me()
+  live listed = await Server.blocks.list()
+  var is_adding = false
+
+  <title>"Flats"</title>
+  <header>
+    <hgroup><h1>"Flats"</h1><p>"Every block, and the layout of each flat in it."</p></hgroup>
+    if @me.is_manager {
+      <button on.click={@is_adding = true}>"Add a block"</button>
+    }
+  </header>
+  if @listed.is_empty() { <p class="empty">"There are no blocks yet."</p> }
+  <div class="tiles">
+    for block in @listed { <BlockTile block={block}/> }
+  </div>
+  if @is_adding { <NewBlockForm on.close={@is_adding = false}/> }
+}
+
+view BlockTile(block: ListedBlock) {
+  live name = block.outline.name
+
+  <a class="tile" href="/blocks/{block.id}" aria-label={@name.english}>
+    <Icon name={icons.building}/>
+    <div>
+      <strong>"{@name.english} {@name.chinese}"</strong>
+      <small>{size_of(block)}</small>
+      <MissingLayouts block={block}/>
+    </div>
+  </a>
+}
+
+pub fn size_of(block: ListedBlock) -> Text {
+  floors = block.outline.floors().size
+  flats = floors * block.outline.flats.size
+  "{flats.with_noun("flat", "flats")} on {floors.with_noun("floor", "floors")}"
+}
+
+pub view MissingLayouts(block: ListedBlock) {
+  live missing = block.outline.floors().sum(floor => {
+    block.outline.flats.count(name => not block.runs.any(it => it.run.covers(floor, name)))
+  })
+
+  if @missing > 0 {
+    <span class="badge warning">"{@missing.with_noun("flat has", "flats have")} no layout"</span>
+  }
+}
