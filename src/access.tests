@@ -1,16 +1,22 @@
+import calls { Edit, Seen }
 import server/access_test { Customer }
-import server/scenarios { anonymous }
+import server/scenarios { TestClient, anonymous }
 import server/two_worlds
+import ../share/building { Outline, Run }
+import ../share/catalogue { Name }
 import ./account { joined, signed_in }
 import ./main { play }
 import ./people { invited }
+import ./sample { in_estate }
+import ./blocks
+import ./layouts
 
 // This fails if a user can see or change what's another's, or use what's only for staff. It finds
 // each export by itself, so keep it when you replace the example. If the app is meant to share
 // something, list that here.
 test "each route keeps users apart" with scenarios {
   set_time_limit(5m)
-  access_test.run(play, set_up_users, [
+  access_test.run(in_estate, set_up_users, [
     :shared("/_calls/account/join"),
     :shared("/_calls/reset/*"),
   ])
@@ -32,11 +38,12 @@ test "only staff can tell what a member's email address is" with scenarios {
   })
 }
 
-const only_for_staff: List<Text> = ["people", "parts", "fittings", "layouts", "blocks"]
+const only_for_staff: List<Text> = ["people", "parts", "fittings", "layouts", "blocks", "sample"]
 
 // List what a lower role may use after `except`, so that a route that's added later is refused too.
 const only_for_managers = """
   /_calls/people/* /_calls/parts/* /_calls/fittings/* /_calls/layouts/* /_calls/blocks/*
+  /_calls/sample/load
   except /_calls/people/list /_calls/people/invite /_calls/people/withdraw
   /_calls/people/set_disabled /_calls/parts/list /_calls/parts/count /_calls/fittings/list
   /_calls/layouts/list /_calls/layouts/sheet /_calls/blocks/list /_calls/blocks/one
@@ -49,6 +56,7 @@ fn set_up_users(name: Str) -> Customer {
   expect signed_out.post("/_calls/sign_out", "").status() == 204
   ((clerk, _), (leaver, leaver_id)) =
     (invited("clerk-{name}", :clerk), invited("left-{name}", :clerk))
+  edit_records(admin, name)
   Customer {
     people: [user],
     staff: [copy admin, copy clerk],  // They may see every user's data.
@@ -56,4 +64,20 @@ fn set_up_users(name: Str) -> Customer {
     refused: [(signed_out, "/_calls/account/me"), (clerk, only_for_managers)],
     leavers: [(leaver, admin.new_call(Server.people.set_disabled(leaver_id, true)))],
   }
+}
+
+// These calls have arguments that the test can't make up.
+fn edit_records(manager: TestClient, name: Str) {
+  outline = Outline { name: Name { english: name }, highest: 9, flats: ["A"] }
+  id = manager.send(Server.blocks.add(outline))
+  for floor in 1..=2 {
+    run = Run { lowest: floor, highest: floor, layout_id: "small_low", as_drawn: ["A"] }
+    manager.send(Server.blocks.add_run(id, run))
+  }
+
+  runs = manager.send(Server.blocks.one(id)).runs
+  _ = manager.send(Server.blocks.update_run(id, runs[0].id, Edit.of(runs[0].run, runs[0].run)))
+  manager.send(Server.blocks.remove_run(id, Seen.of(runs[1])))
+  same_tap: Edit<Text?> = Edit.of(some("TP-220"), some("TP-220"))
+  _ = manager.send(Server.layouts.set_part("small_low", "kitchen_tap", same_tap))
 }

@@ -2,6 +2,7 @@
 import icons { Icon }
 import ../../../src/account
 import ../../../src/blocks { ListedBlock }
+import ../../../src/sample
 import ../frame { Shell }
 import ./block_forms { NewBlockForm }
 
@@ -17,11 +18,23 @@ view BlocksScreen() at "/blocks" in Shell {
       <button on.click={@is_adding = true}>"Add a block"</button>
     }
   </header>
-  if @listed.is_empty() { <p class="empty">"There are no blocks yet."</p> }
+  if @listed.is_empty() { <NoBlocks is_manager={@me.is_manager}/> }
   <div class="tiles">
     for block in @listed { <BlockTile block={block}/> }
   </div>
   if @is_adding { <NewBlockForm on.close={@is_adding = false}/> }
+}
+
+view NoBlocks(is_manager: Bool) {
+  live may_load = Server.sample.may_load()
+
+  <div class="empty">
+    <h2>"There are no blocks yet"</h2>
+    <p>"A manager sets up the estate in this order: parts, fittings, layouts and then blocks."</p>
+    if is_manager and @may_load == true {
+      <button class="primary" on.click={await Server.sample.load()}>"Load a sample estate"</button>
+    }
+  </div>
 }
 
 view BlockTile(block: ListedBlock) {
