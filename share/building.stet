@@ -11,6 +11,7 @@ pub type FlatName = Text
     "A flat's name has up to four capital letters or digits, as in A or 01."
 
 pub data Flat { block_id: Text, floor: Int, name: Text }
+pub data Address { flat: Flat, block: Name }
 
 // Each floor has the same `flats`. Many blocks have no 4th or 14th floor, or have a refuge floor
 // with no flats on it, and those are `skipped`.

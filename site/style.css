@@ -44,3 +44,30 @@ a.tile:hover { border-color: var(--primary) }
 .tile > div { display: grid; gap: 0.2rem; justify-items: start; min-width: 0; overflow-wrap: anywhere }
 .tile > svg:not(.drawing) { flex: none; width: 2rem; height: 2rem; color: var(--primary-text); stroke-width: 1.5 }
 .tile small { color: var(--muted-foreground) }
+
+/* Picking a flat */
+.address-form { display: grid; grid-template-columns: 2fr 1fr 1fr auto; gap: 0.75rem; align-items: end; max-width: 44rem }
+@media (width < 40rem) {
+  .address-form { grid-template-columns: 1fr 1fr }
+  .address-form > :is(label, button) { grid-column: 1 / -1 }
+}
+
+/* A block seen from the street */
+.tower {
+  display: grid; gap: 2px; overflow-x: auto; padding: 0.75rem;
+  border: 1px solid var(--border); border-block: 0.5rem solid var(--muted-foreground);
+  border-radius: var(--radius) var(--radius) 0 0; background: var(--card);
+}
+.storey { display: flex; gap: 2px; font-size: 0.75rem; line-height: 1.5rem }
+.storey > span { flex: 0 0 2.75rem; color: var(--muted-foreground); font-variant-numeric: tabular-nums }
+.storey > a { flex: 1 0 1.75rem; color: var(--foreground); text-align: center; text-decoration: none }
+.storey > a:hover { outline: 2px solid var(--foreground) }
+.swatch {
+  --tint: light-dark(oklch(0.89 var(--chroma, 0.06) var(--hue, 0)), oklch(0.4 var(--chroma, 0.06) var(--hue, 0)));
+  position: relative; border-radius: 3px; background: var(--tint);
+}
+.swatch.mirrored { background: repeating-linear-gradient(135deg, var(--tint) 0 4px, color-mix(in oklab, var(--tint) 35%, var(--card)) 4px 8px) }
+.swatch.unplanned { background: none; outline: 1px dashed var(--muted-foreground); outline-offset: -1px }
+i.swatch { display: inline-block; flex: none; width: 1.25rem; height: 1.25rem }
+.legend { --chroma: 0; --gap: 1.25rem; font-size: 0.875rem }
+.legend > span { display: flex; align-items: center; gap: 0.4rem }

@@ -15,9 +15,10 @@ pub fn listed(id: Str, fitting: Fitting) -> ListedFitting {
   ListedFitting { id, room: fitting.room, kind: fitting.kind, name: fitting.name }
 }
 
-// Returns them room by room, and in the order that they were added.
+// Returns them by room, and then by name.
 pub fn all(db: State) -> List<ListedFitting> {
-  db.fittings.all().map(row => listed(row.key(), row.value())).sorted_by(it => Int(it.room))
+  unsorted = db.fittings.all().map(row => listed(row.key(), row.value()))
+  unsorted.sorted_by(it => (Int(it.room), it.name.english[..]))
 }
 
 pub fn saved(db: State, id: Str) -> Fitting {

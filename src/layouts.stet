@@ -6,13 +6,14 @@ import server/backend { Staff, Tx }
 import ../share/catalogue { Item, Title }
 import ./access
 import ./fittings { ListedFitting }
+import ./matching
 import ./parts
 import ./state { Layout, State }
 
 pub data ListedLayout { key id: Text, name: Title, fitting_count: Int }
 
 // `item` is none if the layout doesn't have this fitting.
-pub data Line { fitting: ListedFitting, item: Item? }
+pub data Line { fitting: ListedFitting, item: Item?, mirrored: Item? }
 
 pub Line is fields.Fields
 
@@ -31,12 +32,13 @@ export query list(_: Staff, db: State) -> List<ListedLayout> {
 }
 
 export query sheet(_: Staff, db: State, id: Text) -> Sheet {
-  lines = fittings.all(db).map(fitting => Line { fitting, item: planned_item(db, id, fitting.id) })
+  lines = fittings.all(db).map(fitting => line(db, id, fitting))
   Sheet { name: saved(db, id).name, lines }
 }
 
-fn planned_item(db: State, id: Str, fitting_id: Str) -> Item? {
-  db.item(try db.planned.get((id, fitting_id)))
+fn line(db: State, id: Str, fitting: ListedFitting) -> Line {
+  drawn = db.planned.get((id, fitting.id)) else return Line { fitting, item: none, mirrored: none }
+  Line { fitting, item: db.item(drawn), mirrored: db.item(matching.mirrored(drawn)) }
 }
 
 // The new layout starts with the parts of the one that's `copied`.
@@ -81,7 +83,7 @@ export mutation set_part(
   access.check_manager(tx)
   _ = saved(db, id)
   fitting = fittings.saved(db, fitting_id)
-  chosen = change.over(planned_item(db, id, fitting_id)?.number)
+  chosen = change.over(line(db, id, fittings.listed(fitting_id, fitting)).item?.number)
   match chosen {
     some(number) => db.planned.put((id, fitting_id), parts.choice_for(db, fitting, number))
     none => db.planned.remove((id, fitting_id))

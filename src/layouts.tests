@@ -27,7 +27,7 @@ test "a manager fills in a layout, and a copy of it is changed by itself"
     tab.type("Name", "High")
     tab.type("Start with", "The parts of Low")
     tab.click("Add")
-    expect tab.texts(css("tbody code")) == ["H-L"]
+    expect tab.texts(css("tbody code")) == ["H-L", "H-R"]
     tab.click("Change Kitchen: Window")
     tab.type("Which part", "Not fitted, or not a part that we sell")
     tab.click("Save")

@@ -5,6 +5,7 @@ import ./account
 import ./account_mail
 import ./blocks
 import ./fittings
+import ./flats
 import ./layouts
 import ./parts
 import ./people
@@ -24,6 +25,7 @@ pub fn add(edit router: backend.Router) {
   account.add_routes(edit router)
   blocks.add_routes(edit router)
   fittings.add_routes(edit router)
+  flats.add_routes(edit router)
   layouts.add_routes(edit router)
   parts.add_routes(edit router)
   people.add_routes(edit router)

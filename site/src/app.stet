@@ -8,6 +8,7 @@ import ./home_screen
 import ./office/block_screen
 import ./office/blocks_screen
 import ./office/fittings_screen
+import ./office/flat_screen
 import ./office/layout_screen
 import ./office/layouts_screen
 import ./office/parts_screen

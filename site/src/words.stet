@@ -1,26 +1,33 @@
 // The words that residents see. Those that only the office sees are in its screens.
 import locale
 import messages
+import ../../share/building { Address }
 import ../../share/catalogue { Dollars, Hand, Name, Room }
 
-pub table Say    | text: Literal? {
-  app_name       | `Fittings for Your Flat`
-  account_menu   | `Account`
-  your_account   | `Your account`
-  sign_out       | `Sign out`
-  go_home        | `Go to the first page`
-  left_hand      | `Left-hand`
-  right_hand     | `Right-hand`
-  either_hand    | `Fits either side`
-  cancel         | `Cancel`
-  entrance       | `Entrance`
-  living_room    | `Living room`
-  kitchen        | `Kitchen`
-  bathroom       | `Bathroom`
-  main_bedroom   | `Main bedroom`
-  second_bedroom | `Second bedroom`
-  third_bedroom  | `Third bedroom`
-  balcony        | `Balcony`
+pub table Say             | text: Literal? {
+  app_name                | `Fittings for Your Flat`
+  account_menu            | `Account`
+  your_account            | `Your account`
+  sign_out                | `Sign out`
+  go_home                 | `Go to the first page`
+  left_hand               | `Left-hand`
+  right_hand              | `Right-hand`
+  either_hand             | `Fits either side`
+  cancel                  | `Cancel`
+  entrance                | `Entrance`
+  living_room             | `Living room`
+  kitchen                 | `Kitchen`
+  bathroom                | `Bathroom`
+  main_bedroom            | `Main bedroom`
+  second_bedroom          | `Second bedroom`
+  third_bedroom           | `Third bedroom`
+  balcony                 | `Balcony`
+  block                   | `Block`
+  floor                   | `Floor`
+  flat                    | `Flat`
+  ground_floor            | `G/F`
+  upper_floor(floor: Int) | `{floor}/F`
+  address(block: Text, floor: Text, flat: Text) | `Flat {flat}, {floor}, {block}`
 }
 
 pub Say is translated
@@ -46,6 +53,16 @@ pub fn room_name(room: Room) -> Text {
   }
 }
 
-pub fn fitting_title(room: Room, name: Name) -> Text { "{room_name(room)}: {name.english}" }
+pub fn named(name: Name) -> Text { name.english }
+
+pub fn floor_name(floor: Int) -> Text {
+  if floor == 0 { say(:ground_floor) } else { say(:upper_floor(floor)) }
+}
+
+pub fn address_text(address: Address) -> Text {
+  say(:address(named(address.block), floor_name(address.flat.floor), address.flat.name))
+}
+
+pub fn fitting_title(room: Room, name: Name) -> Text { "{room_name(room)}: {named(name)}" }
 
 pub fn dollars(amount: Dollars) -> Text { locale.money(amount, "HKD") }

@@ -8,6 +8,7 @@ import ../../../src/layouts { ListedLayout }
 import ../frame { Shell }
 import ./block_forms { BlockEditor, NewRunForm, RunEditor }
 import ./blocks_screen { MissingLayouts, size_of }
+import ./tower { Tower, hue_of }
 
 view BlockScreen(id: Text) at "/blocks/{id}" in Shell {
   live me = await Server.account.me()
@@ -37,6 +38,7 @@ view BlockScreen(id: Text) at "/blocks/{id}" in Shell {
     }
   </header>
   <div class="columns">
+    <section><Tower block={@block} layouts={@all_layouts}/></section>
     <Runs block={@block} layouts={@all_layouts} may_change={@me.is_manager}/>
   </div>
   if @is_editing {
@@ -83,6 +85,7 @@ view RunRow(block: ListedBlock, listed: ListedRun, layouts: [ListedLayout], may_
   }
 
   <li>
+    <i class="swatch" style.--hue={hue_of(layouts, @run.layout_id)}></i>
     <div>
       <strong>{@title}</strong>
       if not @run.as_drawn.is_empty() {

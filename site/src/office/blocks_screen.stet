@@ -1,10 +1,13 @@
 // The list of blocks.
 import icons { Icon }
+import router
 import ../../../src/account
 import ../../../src/blocks { ListedBlock }
 import ../../../src/sample
+import ../address_form { AddressForm }
 import ../frame { Shell }
 import ./block_forms { NewBlockForm }
+import ./tower { flat_link }
 
 view BlocksScreen() at "/blocks" in Shell {
   live me = await Server.account.me()
@@ -19,6 +22,11 @@ view BlocksScreen() at "/blocks" in Shell {
     }
   </header>
   if @listed.is_empty() { <NoBlocks is_manager={@me.is_manager}/> }
+  <AddressForm
+    blocks={@listed.map(it => (it.id, it.outline))}
+    submit="Look up"
+    on.choose={router.push(flat_link(value))}
+  />
   <div class="tiles">
     for block in @listed { <BlockTile block={block}/> }
   </div>

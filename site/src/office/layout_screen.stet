@@ -51,6 +51,7 @@ view Lines(lines: List<Line>, may_change: Bool, on.change: Text) {
     data_table.column("fitting.name.english", "Fitting"),
     room_column("fitting.room", hidden: true),
     data_table.column("drawn", "As drawn", has_data: false),
+    data_table.column("mirrored", "In a mirrored flat", has_data: false),
     data_table.actions_column("Actions", width: 100),
   ]
   live table = data_table.table(lines, line => line.fitting.id, @columns)
@@ -60,6 +61,8 @@ view Lines(lines: List<Line>, may_change: Bool, on.change: Text) {
       fitting = line.fitting
       match field {
         "drawn" => <ItemCell item={line.item}/>
+        "mirrored" => <ItemCell item={line.mirrored}/>
+        "fitting.room" => "{room_name(fitting.room)}"
         "actions" => if may_change {
           <button
             class="small"

@@ -1,0 +1,77 @@
+// Works out which part a fitting takes in a flat. Every screen and every order gets its answer
+// here.
+import ../share/building { Flat, Run }
+import ../share/catalogue { Hand, Item }
+import ./state { Choice, State }
+
+pub fn has_flat(db: State, flat: Flat) -> Bool {
+  db.blocks.get(flat.block_id) is some(block) and block.outline.has_flat(flat.floor, flat.name)
+}
+
+pub fn run_of(db: State, flat: Flat) -> Run? {
+  // Every run that has the flat is the one that's found, so no flat has two layouts.
+  claim if has_flat(db, flat) and db.blocks.row(flat.block_id) is some(block) {
+    every _, run in block.runs {
+      if is_in(run, flat) { result == run }
+    }
+  }
+
+  claim if result is some(found) {
+    is_in(found, flat)
+      and db.blocks.row(flat.block_id) is some(block)
+      and any _, run in block.runs { run == found }
+  }
+
+  if not has_flat(db, flat) { return none }
+  block = try db.blocks.get(flat.block_id)
+  for _, run in block.runs {
+    if run.covers(flat.floor, flat.name) { return run }
+  }
+
+  none
+}
+
+spec fn is_in(run: Run, flat: Flat) -> Bool {
+  run.lowest <= flat.floor <= run.highest
+    and (run.as_drawn.has(flat.name) or run.mirrored.has(flat.name))
+}
+
+table opposite(hand: Hand) -> Hand {
+  :left   => :right
+  :right  => :left
+  :either => :either
+}
+
+pub fn mirrored(choice: Choice) -> Choice { Choice { ..choice, hand: opposite(choice.hand) } }
+
+// Mirroring swaps only a part that comes in left and right versions. It never loses a part, or
+// changes its size or its price.
+pub proof fn mirroring_swaps_only_pairs(db: State, choice: Choice) {
+  claim if db.item(choice) is some(drawn) and db.parts.row(choice.part_id) is some(part) {
+    db.item(mirrored(choice)) is some(swapped)
+      and swapped.listing == drawn.listing
+      and match part.numbers {
+        :single(_) => swapped == drawn
+        :pair(pair) if drawn.number == pair.left => swapped.number == pair.right
+        :pair(pair) => swapped.number == pair.left
+      }
+  }
+}
+
+// Returns the part that the flat was built with.
+pub fn built_item(db: State, flat: Flat, fitting_id: Str) -> Item? {
+  claim if run_of(db, flat) is some(run)
+      and db.planned.row((run.layout_id, fitting_id)) is some(drawn) {
+    if run.as_drawn.has(flat.name) {
+      result == db.item(drawn)
+    } else {
+      result == db.item(mirrored(drawn))
+    }
+  } else {
+    result is none
+  }
+
+  run = try run_of(db, flat)
+  drawn = try db.planned.get((run.layout_id, fitting_id))
+  db.item(if run.mirrored.has(flat.name) { mirrored(drawn) } else { drawn })
+}
