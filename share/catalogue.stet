@@ -6,6 +6,9 @@ pub type Title = Text
 
 pub type ShortText = Text where it.char_count() <= 60, "Keep this to 60 characters."
 
+pub type Note = Text
+  where not it.is_blank() and it.char_count() <= 300, "Write a note of up to 300 characters."
+
 pub data Name { english: Title, chinese: ShortText = "" }
 
 const number_characters = ascii_set_where(c => c is 'A'..='Z' | '0'..='9' | '-' | '/' | '.')

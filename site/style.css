@@ -32,6 +32,9 @@ fieldset[name=code] { display: contents }
 .pictured { display: flex; align-items: center; gap: 0.75rem; line-height: 1.3 }
 code { white-space: nowrap }
 .item-cell { --gap: 0.5rem; padding-block: 0.25rem }
+.item-cell small { display: block }
+.exception { max-width: 18rem; padding-inline-start: 0.6rem; border-inline-start: 3px solid var(--warning); overflow-wrap: anywhere }
+.row-buttons { display: flex; justify-content: end; gap: 0.375rem }
 
 /* Links that look like cards */
 .tiles { display: grid; grid-template-columns: repeat(auto-fill, minmax(min(16rem, 100%), 1fr)); gap: 0.75rem }
@@ -63,11 +66,15 @@ a.tile:hover { border-color: var(--primary) }
 .storey > a { flex: 1 0 1.75rem; color: var(--foreground); text-align: center; text-decoration: none }
 .storey > a:hover { outline: 2px solid var(--foreground) }
 .swatch {
-  --tint: light-dark(oklch(0.89 var(--chroma, 0.06) var(--hue, 0)), oklch(0.4 var(--chroma, 0.06) var(--hue, 0)));
+  --tint: color-mix(in oklab, oklch(0.7 var(--chroma, 0.15) var(--hue, 0)) 38%, var(--card));
   position: relative; border-radius: 3px; background: var(--tint);
 }
 .swatch.mirrored { background: repeating-linear-gradient(135deg, var(--tint) 0 4px, color-mix(in oklab, var(--tint) 35%, var(--card)) 4px 8px) }
 .swatch.unplanned { background: none; outline: 1px dashed var(--muted-foreground); outline-offset: -1px }
+.swatch.renovated::after {
+  content: ""; position: absolute; inset: 3px 3px auto auto; width: 7px; height: 7px;
+  border-radius: 50%; background: var(--foreground);
+}
 i.swatch { display: inline-block; flex: none; width: 1.25rem; height: 1.25rem }
 .legend { --chroma: 0; --gap: 1.25rem; font-size: 0.875rem }
 .legend > span { display: flex; align-items: center; gap: 0.4rem }

@@ -2,9 +2,10 @@ import calls { Edit, Seen }
 import server/access_test { Customer }
 import server/scenarios { TestClient, anonymous }
 import server/two_worlds
-import ../share/building { Outline, Run }
+import ../share/building { Flat, Outline, Run }
 import ../share/catalogue { Name }
 import ./account { joined, signed_in }
+import ./flats { Renovation, hoi_king, renovate }
 import ./main { play }
 import ./people { invited }
 import ./sample { in_estate }
@@ -38,7 +39,9 @@ test "only staff can tell what a member's email address is" with scenarios {
   })
 }
 
-const only_for_staff: List<Text> = ["people", "parts", "fittings", "layouts", "blocks", "sample"]
+const only_for_staff: List<Text> = [
+  "people", "parts", "fittings", "layouts", "blocks", "sample", "flats",
+]
 
 // List what a lower role may use after `except`, so that a route that's added later is refused too.
 const only_for_managers = """
@@ -80,4 +83,13 @@ fn edit_records(manager: TestClient, name: Str) {
   manager.send(Server.blocks.remove_run(id, Seen.of(runs[1])))
   same_tap: Edit<Text?> = Edit.of(some("TP-220"), some("TP-220"))
   _ = manager.send(Server.layouts.set_part("small_low", "kitchen_tap", same_tap))
+
+  flat = Flat { block_id: id, floor: 2, name: "A" }
+  for fitting_id in ["kitchen_window", "main_window"] {
+    renovate(manager, flat, fitting_id, "WH-150-L")
+  }
+
+  seen = Seen.of(Renovation { number: "WH-150-L", note: "Renovated" })
+  manager.send(Server.flats.remove_exception(flat, "main_window", seen))
+  _ = manager.send(Server.flats.record(flat))
 }

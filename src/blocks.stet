@@ -2,9 +2,11 @@
 import calls { Edit, Seen }
 import unicode
 import server/backend { Staff, Tx }
-import ../share/building { Outline, Run }
+import ../share/building { Flat, Outline, Run }
 import ./access
+import ./flats
 import ./layouts
+import ./matching
 import ./state { Block, State }
 
 pub data ListedRun { key id: Text, run: Run }
@@ -49,12 +51,27 @@ export mutation update(
   }
 
   db.blocks.put(id, Block { ..block, outline })
+  check_no_flat_is_lost(db, id)
   outline
 }
 
 export mutation delete(_: Staff, edit db: State, edit tx: Tx, id: Text) {
   access.check_manager(tx)
   db.blocks.remove(id)
+  check_no_flat_is_lost(db, id)
+}
+
+// This comes after the edit, which isn't saved if it fails.
+fn check_no_flat_is_lost(db: State, id: Str) {
+  for flat in flats.renovated_in(db, id) { check_still_there(db, flat, "an exception") }
+}
+
+fn check_still_there(db: State, flat: Flat, holding: Str) {
+  if not matching.has_flat(db, flat) {
+    fail calls.invalid(
+      "That would remove flat {flat.name} on floor {flat.floor}, which has {holding}."
+    )
+  }
 }
 
 fn check_name_is_free(db: State, id: Str, outline: Outline) {

@@ -1,18 +1,24 @@
 // The office's record of one flat.
-import calls
+import calls { Edit, Seen }
 import fields
-import server/backend { Staff }
+import server/backend { Staff, Tx }
 import ../share/building { Address, Flat }
-import ../share/catalogue { Item }
+import ../share/catalogue { Item, Note }
+import ./account
 import ./fittings { ListedFitting }
 import ./layouts
 import ./matching
-import ./state { State }
+import ./parts
+import ./state { Exception, State, exception_key }
 
 // The run of floors that a flat is in.
 pub data Placing { layout_id: Text, layout: Text, lowest: Int, highest: Int, is_mirrored: Bool }
 
-pub data Line { fitting: ListedFitting, built: Item? }
+// An exception, as a clerk enters it. `number` is the part's.
+pub data Renovation { number: Text?, note: Note }
+pub data Noted { renovation: Renovation, clerk: Text, recorded: Moment }
+
+pub data Line { fitting: ListedFitting, built: Item?, fitted: Item?, exception: Noted? }
 
 pub Line is fields.Fields
 
@@ -46,5 +52,67 @@ export query record(_: Staff, db: State, flat: Flat) -> Record {
 }
 
 fn line(db: State, flat: Flat, fitting: ListedFitting) -> Line {
-  Line { fitting, built: matching.built_item(db, flat, fitting.id) }
+  Line {
+    fitting,
+    built: matching.built_item(db, flat, fitting.id),
+    fitted: matching.fitted_item(db, flat, fitting.id),
+    exception: noted(db, flat, fitting.id),
+  }
+}
+
+// ## Exceptions
+
+fn noted(db: State, flat: Flat, fitting_id: Str) -> Noted? {
+  exception = try db.exceptions.get(exception_key(flat, fitting_id))
+  number = matching.fitted_item(db, flat, fitting_id)?.number
+  Noted {
+    renovation: Renovation { number, note: exception.note },
+    clerk: account.name_of(db, exception.clerk_id),
+    recorded: exception.recorded,
+  }
+}
+
+// Returns the flats in a block that have an exception.
+pub fn renovated_in(db: State, block_id: Str) -> Set<Flat> {
+  keys = db.exceptions.all().under(block_id).keys()
+  Set.of(keys.map(((_, floor, name, _)) => Flat { block_id, floor, name }))
+}
+
+export query renovated(_: Staff, db: State, block_id: Text) -> Set<Flat> {
+  renovated_in(db, block_id)
+}
+
+export mutation set_exception(
+  _: Staff,
+  edit db: State,
+  edit tx: Tx,
+  flat: Flat,
+  fitting_id: Text,
+  change: Edit<Renovation?>,
+) -> Renovation? {
+  _ = address_of(db, flat)
+  fitting = fittings.saved(db, fitting_id)
+  renovation = change.over(noted(db, flat, fitting_id)?.renovation)
+    else fail calls.invalid("Say what's fitted now.")
+  exception = Exception {
+    choice: renovation.number.map(number => parts.choice_for(db, fitting, number)),
+    note: renovation.note,
+    clerk_id: tx.user_id,
+    recorded: tx.now,
+  }
+
+  db.exceptions.put(exception_key(flat, fitting_id), exception)
+  renovation
+}
+
+export mutation remove_exception(
+  _: Staff,
+  edit db: State,
+  flat: Flat,
+  fitting_id: Text,
+  seen: Seen<Renovation>,
+) {
+  current = noted(db, flat, fitting_id) else return
+  seen.check_unchanged(current.renovation)
+  db.exceptions.remove(exception_key(flat, fitting_id))
 }

@@ -1,14 +1,22 @@
 import test_tabs { css }
 import server/scenarios { TestClient }
 import ./account { signed_in }
+import ./people { invited }
 import ./sample { in_estate }
+import ./blocks
 
 // Returns a flat in the sample's Hoi King House.
 pub fn hoi_king(floor: Int, name: Str) -> Flat { Flat { block_id: "hoi_king", floor, name } }
 
 pub fn item_in(staff: TestClient, flat: Flat, fitting_id: Str) -> Item? {
   lines = staff.send(Server.flats.record(flat)).lines
-  (try lines.first_where(line => line.fitting.id == fitting_id)).built
+  (try lines.first_where(line => line.fitting.id == fitting_id)).fitted
+}
+
+// Records a flat's first exception for a fitting.
+pub fn renovate(staff: TestClient, flat: Flat, fitting_id: Str, number: Text?) {
+  change: Edit<Renovation?> = Edit.of(none, some(Renovation { number, note: "Renovated" }))
+  _ = staff.send(Server.flats.set_exception(flat, fitting_id, change))
 }
 
 test "the floor decides the size, and a mirror image swaps only a handed part" with scenarios {
@@ -59,5 +67,51 @@ test "the office finds a flat by its address, or in the drawing of its block"
     expect tab.attribute("21/F D", "title") == "Three-bedroom, high, mirrored"
     tab.click("20/F C")
     expect tab.texts(css("hgroup p")) == ["Built as drawn in Three-bedroom, low (floors 1–20)"]
+  })
+}
+
+test "an exception overrides the layout, isn't mirrored, and is for one flat alone" with scenarios {
+  in_estate(() => {
+    (manager, flat) = (signed_in("admin"), hoi_king(12, "B"))
+    renovate(manager, flat, "kitchen_window", "WH-150-L")
+    renovate(manager, flat, "kitchen_tap", none)
+    renovate(manager, flat, "laundry_rack", "LR-450")
+    corrected: Edit<Text?> = Edit.of(some("WH-120-L"), some("WH-120-R"))
+    _ = manager.send(Server.layouts.set_part("small_low", "kitchen_window", corrected))
+
+    expect item_in(manager, flat, "kitchen_window")?.number == "WH-150-L"
+    expect item_in(manager, flat, "kitchen_tap") is none
+    expect item_in(manager, flat, "laundry_rack")?.number == "LR-450"
+    for neighbour in [hoi_king(13, "B"), hoi_king(12, "F")] {
+      expect item_in(manager, neighbour, "kitchen_window")?.number == "WH-120-L"
+    }
+
+    expect manager.send(Server.blocks.delete("hoi_king")) fails e
+      and e.message == "That would remove flat B on floor 12, which has an exception."
+    expect renovate(manager, flat, "kitchen_window", "WH-150-R") fails e
+      and e.code == "changed_elsewhere"
+    expect renovate(manager, hoi_king(14, "B"), "kitchen_tap", none) fails e
+      and e.kind is :not_found
+  })
+}
+
+test "a clerk records an exception, sees it in the block, and removes it"
+    with scenarios, test_tabs {
+  in_estate(() => {
+    tab = invited("kit", :clerk).0.open_tab("/blocks/hoi_king/12/B")
+    tab.click("Exception for Kitchen: Window handle")
+    tab.type("Which part", "WH-150-L")
+    tab.type("Note for the office", "New windows")
+    tab.click("Save")
+    expect tab.texts(css("tbody code"))[6] == "WH-150-L"
+    expect tab.texts(css(".exception")) == ["New windows kit, Mar 1, 2027"]
+
+    tab.click("Whole block")
+    expect tab.attribute(css(".tower .renovated"), "aria-label") == "12/F B"
+    tab.click("12/F B")
+    tab.click("Exception for Kitchen: Window handle")
+    expect tab.texts(css("dialog code")) == ["WH-120-R"]
+    tab.click("Remove exception")
+    expect tab.texts(css("tbody code"))[6] == "WH-120-R" and tab.count(css("dialog")) == 0
   })
 }

@@ -2,7 +2,7 @@
 // here.
 import ../share/building { Flat, Run }
 import ../share/catalogue { Hand, Item }
-import ./state { Choice, State }
+import ./state { Choice, State, exception_key }
 
 pub fn has_flat(db: State, flat: Flat) -> Bool {
   db.blocks.get(flat.block_id) is some(block) and block.outline.has_flat(flat.floor, flat.name)
@@ -74,4 +74,17 @@ pub fn built_item(db: State, flat: Flat, fitting_id: Str) -> Item? {
   run = try run_of(db, flat)
   drawn = try db.planned.get((run.layout_id, fitting_id))
   db.item(if run.mirrored.has(flat.name) { mirrored(drawn) } else { drawn })
+}
+
+// Returns the part that the flat has today, or none if the counter has no part for that fitting.
+pub fn fitted_item(db: State, flat: Flat, fitting_id: Str) -> Item? {
+  // A flat's own exception always overrides its layout, and is never mirrored.
+  claim match db.exceptions.row((flat.block_id, flat.floor, flat.name, fitting_id)) {
+    some(own) => if own.choice is some(choice) { result == db.item(choice) } else { result is none }
+    none => result == built_item(db, flat, fitting_id)
+  }
+
+  exception =
+    db.exceptions.get(exception_key(flat, fitting_id)) else return built_item(db, flat, fitting_id)
+  db.item(try exception.choice)
 }

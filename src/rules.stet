@@ -10,7 +10,7 @@ pub State is saved_state.Stored {
   // nothing is saved, and each `proved require` shows that no mutation breaks that one.
   fn rules(before: State, after: State, edit tx: saved_state.Tx) {
     // A new table won't compile until it's listed here.
-    State { names, parts, stock, fittings, layouts, planned, blocks } = after
+    State { names, parts, stock, fittings, layouts, planned, blocks, exceptions } = after
     is_staff = roles.is_staff(tx.role)
 
     only_own_name = names.all_changes(before.names, (member_id, _, _) => member_id == tx.user_id)
@@ -26,7 +26,8 @@ pub State is saved_state.Stored {
     proved require kept_by_manager
 
     by_staff = stock.all_changes(before.stock, (_, _, _) => is_staff)
-    kept_by_staff = tx.keeps_rule("only the office changes the stock", by_staff)
+      and exceptions.all_changes(before.exceptions, (_, _, _) => is_staff)
+    kept_by_staff = tx.keeps_rule("only the office changes the stock or an exception", by_staff)
     proved require kept_by_staff
 
     parts_are_fixed = parts.all_changes(before.parts, (_, old_part, new_part) => {
@@ -40,7 +41,7 @@ pub State is saved_state.Stored {
 
   // These say how the rows agree with one another. They're checked after every change.
   fn invariants(before: State, after: State, edit checks: saved_state.Checks) {
-    State { parts, fittings, layouts, planned, .. } = after
+    State { parts, fittings, layouts, planned, exceptions, .. } = after
 
     plans_suit = planned.all_changes(before.planned, ((layout_id, fitting_id), _, new_choice) => {
       choice = new_choice else return true
@@ -48,6 +49,13 @@ pub State is saved_state.Stored {
     })
 
     checks.guard_rule("a layout's part suits its fitting", plans_suit)
+
+    exceptions_suit = exceptions.all_changes(before.exceptions, (key, _, new_exception) => {
+      choice = new_exception?.choice else return true
+      after.suits(choice, key.3)
+    })
+
+    checks.guard_rule("an exception's part suits its fitting", exceptions_suit)
 
     used_rows_stay = parts.all_changes(
       before.parts,

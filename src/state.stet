@@ -5,8 +5,8 @@ part rules
 import server/members
 import server/saved_state
 import server/store
-import ../share/building { Outline, Run }
-import ../share/catalogue { Count, Fitting, Hand, Item, Part, Title }
+import ../share/building { Flat, Outline, Run }
+import ../share/catalogue { Count, Fitting, Hand, Item, Note, Part, Title }
 import ./roles { Role }
 
 // A form shows the message that follows each `where`.
@@ -46,6 +46,25 @@ pub data Block { outline: Outline, runs: Map<Text, Run> = Map() }
     (id, run) => runs.all((other_id, other) => id == other_id or not run.overlaps(other))
   )
 
+// What a renovation has left in one flat. `choice` is none if the counter has no part for that.
+pub data Exception { choice: Choice?, note: Note, clerk_id: Text, recorded: Moment }
+
+// A flat's block, floor and name, and then the fitting.
+pub type ExceptionKey = (Text, Int, Text, Text)
+
+pub fn exception_key(flat: Flat, fitting_id: Str) -> ExceptionKey {
+  (flat.block_id, flat.floor, flat.name, fitting_id)
+}
+
+pub data ExceptionIndexes { part: store.Index<Text>, fitting: store.Index<Text> }
+
+pub ExceptionIndexes is store.Indexes<ExceptionKey, Exception> {
+  fn add_keys(edit self, key: ExceptionKey, exception: Exception) {
+    if exception.choice is some(choice) { @part.add(choice.part_id) }
+    @fitting.add(key.3)
+  }
+}
+
 pub type State {
   // By user id. Show these to others, and not email addresses.
   pub names: store.Table<Text, UserName> = store.Table(),
@@ -57,6 +76,8 @@ pub type State {
   // By layout and fitting. The hand is for a flat that isn't mirrored.
   pub planned: store.Table<(Text, Text), Choice, store.InMemory, ChoiceIndexes> = store.Table(),
   pub blocks: store.Table<Text, Block> = store.Table(),  // by id
+  pub exceptions: store.Table<ExceptionKey, Exception, store.InMemory, ExceptionIndexes> =
+    store.Table(),
 }
 
 pub State is store.Tables
@@ -67,9 +88,13 @@ pub fn State.item(self, choice: Choice) -> Item? {
   (try @parts.get(choice.part_id)).item(choice.hand)
 }
 
-pub fn State.uses_part(self, id: Str) -> Bool { @planned.count_by(it => it.part, id) > 0 }
+pub fn State.uses_part(self, id: Str) -> Bool {
+  @planned.count_by(it => it.part, id) > 0 or @exceptions.count_by(it => it.part, id) > 0
+}
 
-pub fn State.uses_fitting(self, id: Str) -> Bool { @planned.count_by(it => it.fitting, id) > 0 }
+pub fn State.uses_fitting(self, id: Str) -> Bool {
+  @planned.count_by(it => it.fitting, id) > 0 or @exceptions.count_by(it => it.fitting, id) > 0
+}
 
 pub fn State.uses_layout(self, id: Str) -> Bool {
   @blocks.all().values().any(block => block.runs.any((_, run) => run.layout_id == id))

@@ -62,6 +62,18 @@ test "a layout's part suits its fitting" {
   expect broken_rule("manager", db => db.planned.put(("low", "window"), unsuited)).contains("suits")
 }
 
+fn renovate(edit db: State, choice: Choice) {
+  exception = Exception { choice, note: "New window", clerk_id: "clerk", recorded: Moment.epoch() }
+  db.exceptions.put(("tower", 1, "A", "window"), exception)
+}
+
+test "only the office records an exception, and its part suits its fitting" {
+  expect broken_rule("clerk", db => renovate(edit db, left_handle)) == ""
+  expect broken_rule("ann", db => renovate(edit db, left_handle)).contains("only the office")
+  unsuited = Choice { ..left_handle, hand: :either }
+  expect broken_rule("clerk", db => renovate(edit db, unsuited)).contains("suits")
+}
+
 test "nothing that's in use is deleted" {
   expect broken_rule("manager", db => db.parts.remove("handle")).contains("in use")
   expect broken_rule("manager", db => db.fittings.remove("window")).contains("in use")

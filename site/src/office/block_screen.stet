@@ -4,6 +4,7 @@ import router
 import widgets/dialog
 import ../../../src/account
 import ../../../src/blocks { ListedBlock, ListedRun }
+import ../../../src/flats
 import ../../../src/layouts { ListedLayout }
 import ../frame { Shell }
 import ./block_forms { BlockEditor, NewRunForm, RunEditor }
@@ -14,6 +15,7 @@ view BlockScreen(id: Text) at "/blocks/{id}" in Shell {
   live me = await Server.account.me()
   live block = await Server.blocks.one(id)
   live all_layouts = await Server.layouts.list()
+  live renovated = await Server.flats.renovated(id)
   live name = @block.outline.name
   var is_editing = false
 
@@ -29,7 +31,7 @@ view BlockScreen(id: Text) at "/blocks/{id}" in Shell {
   <title>{@name.english}</title>
   <header>
     <hgroup>
-      <h1>"{@name.english} {@name.chinese}"</h1>
+      <h1>{@name.english}</h1>
       <p>"{size_of(@block)} " <MissingLayouts block={@block}/></p>
     </hgroup>
     if @me.is_manager {
@@ -38,7 +40,7 @@ view BlockScreen(id: Text) at "/blocks/{id}" in Shell {
     }
   </header>
   <div class="columns">
-    <section><Tower block={@block} layouts={@all_layouts}/></section>
+    <section><Tower block={@block} renovated={@renovated} layouts={@all_layouts}/></section>
     <Runs block={@block} layouts={@all_layouts} may_change={@me.is_manager}/>
   </div>
   if @is_editing {

@@ -51,7 +51,7 @@ view BlockTile(block: ListedBlock) {
   <a class="tile" href="/blocks/{block.id}" aria-label={@name.english}>
     <Icon name={icons.building}/>
     <div>
-      <strong>"{@name.english} {@name.chinese}"</strong>
+      <strong>{@name.english}</strong>
       <small>{size_of(block)}</small>
       <MissingLayouts block={block}/>
     </div>

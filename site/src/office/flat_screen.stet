@@ -1,10 +1,13 @@
 // The office's record of one flat.
+import locale
 import extra/data_table { DataTable }
 import ../../../share/building { Flat }
-import ../../../src/flats { Placing, Record }
+import ../../../src/flats { Line, Noted, Placing }
+import ../../../src/parts
 import ../controls { Pictured }
 import ../frame { Shell }
-import ../words { address_text, room_name }
+import ../words { address_text, fitting_title, room_name }
+import ./exception_form { ExceptionForm }
 import ./fittings_screen { room_column }
 import ./part_picker { ItemCell }
 
@@ -14,6 +17,8 @@ view FlatScreen(
   name: Text,
 ) at "/blocks/{block_id}/{floor}/{name}" in Shell {
   live record = await Server.flats.record(Flat { block_id, floor, name })
+  live sold = await Server.parts.list()
+  var excepted_id = ""
 
   <title>{address_text(@record.address)}</title>
   <header>
@@ -23,7 +28,15 @@ view FlatScreen(
     </hgroup>
     <a class="button ghost" href="/blocks/{block_id}">"Whole block"</a>
   </header>
-  <Lines record={@record}/>
+  <Lines lines={@record.lines} on.except={@excepted_id = value}/>
+  if @record.lines.first_where(it => it.fitting.id == @excepted_id) is some(line) {
+    <ExceptionForm
+      flat={@record.address.flat}
+      line={line}
+      sold={@sold}
+      on.close={@excepted_id = ""}
+    />
+  }
 }
 
 view PlacingText(placing: Placing?) {
@@ -36,27 +49,55 @@ view PlacingText(placing: Placing?) {
   }
 }
 
-view Lines(record: Record) {
+view Lines(lines: [Line], on.except: Text) {
+  var shows_all = false
+  live shown =
+    lines.filter(line => @shows_all or line.built is not none or line.exception is not none)
   live columns = [
     data_table.column("fitting.name.english", "Fitting", also_shows: ["fitting.name.chinese"]),
     room_column("fitting.room", hidden: true),
     data_table.column("part", "Part", has_data: false),
+    data_table.column("note", "Exception", cell_class: "wrap", has_data: false),
+    data_table.actions_column("Actions", width: 180),
   ]
-  live lines = record.lines.filter(line => line.built is not none)
-  live table = data_table.table(@lines, line => line.fitting.id, @columns)
+  live table = data_table.table(@shown, line => line.fitting.id, @columns)
 
   <DataTable table={@table} label="Fittings" empty="Nothing is recorded for this flat.">
+    view filters() {
+      <label>
+        <input type="checkbox" checked={edit @shows_all}/>"Show fittings that it doesn't have"
+      </label>
+    }
     view cell(line, field) {
       fitting = line.fitting
+      title = fitting_title(fitting.room, fitting.name)
       match field {
-        "part" => <ItemCell item={line.built}/>
+        "part" => <ItemCell item={line.fitted}/>
+        "note" => if line.exception is some(noted) { <ExceptionNote noted={noted}/> }
         "fitting.room" => "{room_name(fitting.room)}"
+        "actions" => <div class="row-buttons">
+          <button
+            class="small ghost"
+            aria-label="Exception for {title}"
+            on.click={on.except(fitting.id)}
+          >
+            "Exception"
+          </button>
+        </div>
         else => <Pictured
           kind={fitting.kind}
+          hand={line.fitted?.hand else :either}
           title={fitting.name.english}
           detail={room_name(fitting.room)}
         />
       }
     }
   </DataTable>
+}
+
+view ExceptionNote(noted: Noted) {
+  <div class="item-cell exception">
+    {noted.renovation.note}
+    <small class="muted">"{noted.clerk}, {locale.moment_date(noted.recorded)}"</small>
+  </div>
 }
