@@ -1,9 +1,32 @@
 // Who may see and do what. An export that takes `Staff` is for the office, which may read every
 // row. All other tests of who is asking are here.
 import calls
-import server/backend { Tx }
+import server/backend { Staff, Tx, User }
+import server/private_rows { Private }
+import ../share/building { Flat }
 import ./roles
+import ./state { Home, State }
+
+// Who is asking. Only this module can make one, so an export can't ask as someone else.
+pub check Caller { pub readonly id: Text, is_staff: Bool }
+
+pub fn viewer(user: User) -> Caller { Caller { id: user.id, is_staff: roles.is_staff(user.role) } }
+pub fn office(staff: Staff) -> Caller { Caller { id: staff.id, is_staff: true } }
+pub fn author(tx: Tx) -> Caller { Caller { id: tx.user_id, is_staff: roles.is_staff(tx.role) } }
 
 pub fn check_manager(tx: Tx) {
   if not roles.is_manager(tx.role) { fail calls.forbidden("Only a manager can do that.") }
+}
+
+// This is an export's only way into a private row.
+pub fn open<T>(caller: Caller, stored: Private<T>) -> read T? {
+  from stored
+  claim (result is not none) == (caller.is_staff or stored.owner == caller.id)
+
+  stored.read(private_rows.read_as(if caller.is_staff { stored.owner } else { caller.id }))
+}
+
+pub fn home(db: State, caller: Caller, resident_id: Str) -> Home? {
+  stored = try db.homes.get(resident_id)
+  open(caller, stored)
 }

@@ -8,6 +8,7 @@ import ./account { joined, signed_in }
 import ./flats { Renovation, hoi_king, renovate }
 import ./main { play }
 import ./people { invited }
+import ./residents { living_at }
 import ./sample { in_estate }
 import ./blocks
 import ./layouts
@@ -20,6 +21,7 @@ test "each route keeps users apart" with scenarios {
   access_test.run(in_estate, set_up_users, [
     :shared("/_calls/account/join"),
     :shared("/_calls/reset/*"),
+    :shared("/_calls/homes/blocks"),
   ])
 }
 
@@ -40,7 +42,7 @@ test "only staff can tell what a member's email address is" with scenarios {
 }
 
 const only_for_staff: List<Text> = [
-  "people", "parts", "fittings", "layouts", "blocks", "sample", "flats",
+  "people", "parts", "fittings", "layouts", "blocks", "sample", "flats", "residents",
 ]
 
 // List what a lower role may use after `except`, so that a route that's added later is refused too.
@@ -55,7 +57,8 @@ const only_for_managers = """
 // This is called for each of two users, on one server. If the test can't make an export work, it
 // prints a line to add here, and a release waits for that.
 fn set_up_users(name: Str) -> Customer {
-  (user, signed_out, admin) = (joined(name), joined("old-{name}"), signed_in("admin"))
+  user = living_at(name, hoi_king(12, if name == access_test.names[0] { "A" } else { "B" }))
+  (signed_out, admin) = (joined("old-{name}"), signed_in("admin"))
   expect signed_out.post("/_calls/sign_out", "").status() == 204
   ((clerk, _), (leaver, leaver_id)) =
     (invited("clerk-{name}", :clerk), invited("left-{name}", :clerk))

@@ -7,6 +7,7 @@ import ./access
 import ./flats
 import ./layouts
 import ./matching
+import ./residents
 import ./state { Block, State }
 
 pub data ListedRun { key id: Text, run: Run }
@@ -51,19 +52,20 @@ export mutation update(
   }
 
   db.blocks.put(id, Block { ..block, outline })
-  check_no_flat_is_lost(db, id)
+  check_no_flat_is_lost(db, access.author(tx), id)
   outline
 }
 
 export mutation delete(_: Staff, edit db: State, edit tx: Tx, id: Text) {
   access.check_manager(tx)
   db.blocks.remove(id)
-  check_no_flat_is_lost(db, id)
+  check_no_flat_is_lost(db, access.author(tx), id)
 }
 
 // This comes after the edit, which isn't saved if it fails.
-fn check_no_flat_is_lost(db: State, id: Str) {
+fn check_no_flat_is_lost(db: State, caller: access.Caller, id: Str) {
   for flat in flats.renovated_in(db, id) { check_still_there(db, flat, "an exception") }
+  for _, home in residents.current(db, caller) { check_still_there(db, home.flat, "a resident") }
 }
 
 fn check_still_there(db: State, flat: Flat, holding: Str) {

@@ -6,10 +6,12 @@ import ./account_mail
 import ./blocks
 import ./fittings
 import ./flats
+import ./homes
 import ./layouts
 import ./parts
 import ./people
 import ./reset
+import ./residents
 import ./sample
 import ./state { database }
 
@@ -26,10 +28,12 @@ pub fn add(edit router: backend.Router) {
   blocks.add_routes(edit router)
   fittings.add_routes(edit router)
   flats.add_routes(edit router)
+  homes.add_routes(edit router)
   layouts.add_routes(edit router)
   parts.add_routes(edit router)
   people.add_routes(edit router)
   reset.add_routes(edit router)
+  residents.add_routes(edit router)
   sample.add_routes(edit router)
   backend.add_sign_out(edit router, database)
   router.background(() => account_mail.send_codes(database))

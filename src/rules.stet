@@ -10,7 +10,7 @@ pub State is saved_state.Stored {
   // nothing is saved, and each `proved require` shows that no mutation breaks that one.
   fn rules(before: State, after: State, edit tx: saved_state.Tx) {
     // A new table won't compile until it's listed here.
-    State { names, parts, stock, fittings, layouts, planned, blocks, exceptions } = after
+    State { names, parts, stock, fittings, layouts, planned, blocks, exceptions, homes } = after
     is_staff = roles.is_staff(tx.role)
 
     only_own_name = names.all_changes(before.names, (member_id, _, _) => member_id == tx.user_id)
@@ -37,6 +37,14 @@ pub State is saved_state.Stored {
 
     kept_parts_are_fixed = tx.keeps_rule("a part's kind and numbers never change", parts_are_fixed)
     proved require kept_parts_are_fixed
+
+    only_asks = homes.all_changes(before.homes, (id, _, new_home) => {
+      is_staff
+        or (id == tx.user_id and new_home is some(home) and inside(home).standing == :waiting)
+    })
+
+    kept_only_asks = tx.keeps_rule("only the office confirms where someone lives", only_asks)
+    proved require kept_only_asks
   }
 
   // These say how the rows agree with one another. They're checked after every change.
@@ -75,4 +83,11 @@ pub State is saved_state.Stored {
 
 fn State.suits(self, choice: Choice, fitting_id: Str) -> Bool {
   @item(choice) is some(item) and @fittings.get(fitting_id)?.kind == item.kind
+}
+
+// Only the rules may call this, as the claim in main.stet says.
+fn inside<T>(stored: Private<T>) -> read T {
+  from stored
+
+  stored.read(private_rows.read_as(stored.owner)) else panic("its owner can read any row")
 }

@@ -3,6 +3,7 @@
 part rules
 
 import server/members
+import server/private_rows { Private }
 import server/saved_state
 import server/store
 import ../share/building { Flat, Outline, Run }
@@ -65,6 +66,18 @@ pub ExceptionIndexes is store.Indexes<ExceptionKey, Exception> {
   }
 }
 
+pub type Standing = waiting | confirmed | ended
+pub data Home { flat: Flat, standing: Standing, since: Moment }
+
+pub data HomeIndexes { waiting: store.Index<Moment> }
+
+pub HomeIndexes is store.Indexes<Text, Private<Home>> {
+  fn add_keys(edit self, _id: Text, stored: Private<Home>) {
+    home = stored.read_for_index(@waiting)
+    if home.standing == :waiting { @waiting.add(home.since) }
+  }
+}
+
 pub type State {
   // By user id. Show these to others, and not email addresses.
   pub names: store.Table<Text, UserName> = store.Table(),
@@ -78,6 +91,9 @@ pub type State {
   pub blocks: store.Table<Text, Block> = store.Table(),  // by id
   pub exceptions: store.Table<ExceptionKey, Exception, store.InMemory, ExceptionIndexes> =
     store.Table(),
+
+  // By user id.
+  pub homes: store.Table<Text, Private<Home>, store.InMemory, HomeIndexes> = store.Table(),
 }
 
 pub State is store.Tables

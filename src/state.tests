@@ -78,3 +78,16 @@ test "nothing that's in use is deleted" {
   expect broken_rule("manager", db => db.parts.remove("handle")).contains("in use")
   expect broken_rule("manager", db => db.fittings.remove("window")).contains("in use")
 }
+
+const anns_flat = Flat { block_id: "tower", floor: 1, name: "A" }
+
+fn house(edit db: State, id: Str, standing: Standing) {
+  db.homes.put(id, Private(id, Home { flat: anns_flat, standing, since: Moment.epoch() }))
+}
+
+test "only the office confirms where someone lives" {
+  expect broken_rule("cy", db => house(edit db, "cy", :waiting)) == ""
+  expect broken_rule("clerk", db => house(edit db, "cy", :confirmed)) == ""
+  expect broken_rule("cy", db => house(edit db, "cy", :confirmed)).contains("confirms")
+  expect broken_rule("cy", db => house(edit db, "ann", :waiting)).contains("confirms")
+}

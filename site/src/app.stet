@@ -12,6 +12,7 @@ import ./office/flat_screen
 import ./office/layout_screen
 import ./office/layouts_screen
 import ./office/parts_screen
+import ./office/residents_screen
 import ./people_screen
 import ./reset_screens
 import ./sign_in { SignInForm }

@@ -6,6 +6,7 @@ import widgets/dialog
 import widgets/menus
 import widgets/toasts
 import ../../src/account
+import ../../src/residents
 import ./sign_in { SignInAgain }
 import ./words { say }
 
@@ -49,17 +50,24 @@ pub view Shell(children: view()) in Frame {
 }
 
 view OfficeLinks() {
+  live waiting = Server.residents.waiting_count()
+
   <NavLink section="blocks" icon={icons.building}>"Flats"</NavLink>
+  <NavLink section="residents" icon={icons.users} count={@waiting else 0}>"Residents"</NavLink>
   <NavLink section="layouts" icon={icons.layout_dashboard}>"Layouts"</NavLink>
   <NavLink section="fittings" icon={icons.door_open}>"Fittings"</NavLink>
   <NavLink section="parts" icon={icons.package}>"Parts"</NavLink>
 }
 
-view NavLink(section: Str, icon: icons.Drawing, children: view()) {
+view NavLink(section: Str, icon: icons.Drawing, count: Int = 0, children: view()) {
   live is_current = (router.segments().first() else "") == section
 
   <a href="/{section}" aria-current={if @is_current { "page" }}>
-    <Icon name={icon}/>children()
+    <Icon name={icon}/>
+    children()
+    if count > 0 {
+      <span class="badge primary" aria-hidden="true">"{count}"</span>
+    }
   </a>
 }
 

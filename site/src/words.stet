@@ -4,30 +4,36 @@ import messages
 import ../../share/building { Address }
 import ../../share/catalogue { Dollars, Hand, Name, Room }
 
-pub table Say             | text: Literal? {
-  app_name                | `Fittings for Your Flat`
-  account_menu            | `Account`
-  your_account            | `Your account`
-  sign_out                | `Sign out`
-  go_home                 | `Go to the first page`
-  left_hand               | `Left-hand`
-  right_hand              | `Right-hand`
-  either_hand             | `Fits either side`
-  cancel                  | `Cancel`
-  entrance                | `Entrance`
-  living_room             | `Living room`
-  kitchen                 | `Kitchen`
-  bathroom                | `Bathroom`
-  main_bedroom            | `Main bedroom`
-  second_bedroom          | `Second bedroom`
-  third_bedroom           | `Third bedroom`
-  balcony                 | `Balcony`
-  block                   | `Block`
-  floor                   | `Floor`
-  flat                    | `Flat`
-  ground_floor            | `G/F`
-  upper_floor(floor: Int) | `{floor}/F`
+pub table Say                   | text: Literal? {
+  app_name                      | `Fittings for Your Flat`
+  account_menu                  | `Account`
+  your_account                  | `Your account`
+  sign_out                      | `Sign out`
+  go_home                       | `Go to the first page`
+  left_hand                     | `Left-hand`
+  right_hand                    | `Right-hand`
+  either_hand                   | `Fits either side`
+  cancel                        | `Cancel`
+  entrance                      | `Entrance`
+  living_room                   | `Living room`
+  kitchen                       | `Kitchen`
+  bathroom                      | `Bathroom`
+  main_bedroom                  | `Main bedroom`
+  second_bedroom                | `Second bedroom`
+  third_bedroom                 | `Third bedroom`
+  balcony                       | `Balcony`
+  block                         | `Block`
+  floor                         | `Floor`
+  flat                          | `Flat`
+  ground_floor                  | `G/F`
+  upper_floor(floor: Int)       | `{floor}/F`
   address(block: Text, floor: Text, flat: Text) | `Flat {flat}, {floor}, {block}`
+  where_you_live                | `Where do you live?`
+  why_we_ask                    | `Your block, floor and flat tell us the size and the hand of every fitting in your home.`
+  being_checked(address: Text)  | `The office is checking that you live at {address}. You can order as soon as that's done. If that's the wrong flat, choose again below.`
+  not_registered(address: Text) | `The office doesn't have you down as living at {address}. Choose your flat again, or ask at the counter.`
+  no_blocks                     | `The office hasn't added the estate's blocks yet.`
+  this_is_my_flat               | `This is my flat`
 }
 
 pub Say is translated

@@ -1,0 +1,102 @@
+// Who lives where, and who is waiting to have their flat confirmed.
+import calls
+import fields
+import locale
+import extra/data_table { DataTable }
+import widgets/dialog
+import widgets/relative_time { RelativeTime }
+import ../../../src/residents { Resident }
+import ../frame { Shell }
+import ../words { address_text }
+import ./tower { flat_link }
+
+data Row { resident: Resident, address: Text }
+
+Row is fields.Fields
+
+view ResidentsScreen() at "/residents" in Shell {
+  live everyone = await Server.residents.list()
+  live waiting = @everyone.filter(it => it.tenancy.standing == :waiting).sorted_by(it => it.since)
+
+  <title>"Residents"</title>
+  <hgroup>
+    <h1>"Residents"</h1>
+    <p>"Check each newcomer against the estate's register. They can then order for that flat."</p>
+  </hgroup>
+  <section>
+    <h2>"Waiting"</h2>
+    if @waiting.is_empty() { <p class="muted">"Nobody is waiting."</p> }
+    <ul class="list">
+      for resident in @waiting key resident.tenancy.id { <Newcomer resident={resident}/> }
+    </ul>
+  </section>
+  <section>
+    <h2>"Confirmed"</h2>
+    <Confirmed confirmed={@everyone.filter(it => it.tenancy.standing == :confirmed)}/>
+  </section>
+}
+
+view Newcomer(resident: Resident) {
+  live decision = calls.deciding_on(resident.tenancy)
+
+  <li>
+    <div>
+      <strong>"{resident.name} · {address_text(resident.address)}"</strong>
+      <small>"{resident.email}, " <RelativeTime at={resident.since} is_past={true}/></small>
+    </div>
+    <button
+      class="primary"
+      aria-label="Confirm {resident.name}"
+      on.click={await Server.residents.confirm(@decision.seen)}
+    >
+      "Confirm"
+    </button>
+    <button
+      aria-label="Turn down {resident.name}"
+      on.click={await Server.residents.end(@decision.seen)}
+    >
+      "Turn down"
+    </button>
+  </li>
+}
+
+view Confirmed(confirmed: [Resident]) {
+  live rows = confirmed.map(resident => Row { resident, address: address_text(resident.address) })
+  live columns = [
+    data_table.column("resident.name", "Name"),
+    data_table.column("address", "Flat"),
+    data_table.column("resident.email", "Email"),
+    data_table.column("resident.since", "Since"),
+    data_table.actions_column("Actions", width: 110),
+  ]
+  live table =
+    data_table.table(@rows, row => row.resident.tenancy.id, @columns, default_sort: "resident.name")
+
+  <DataTable table={@table} label="Residents" empty="Nobody has been confirmed yet.">
+    view cell(row, field) {
+      match field {
+        "address" => <a href={flat_link(row.resident.address.flat)}>{row.address}</a>
+        "resident.since" => "{locale.moment_date(row.resident.since)}"
+        "actions" => <MoveOutButton resident={row.resident}/>
+        else => "{@table.cell_text(row, field)}"
+      }
+    }
+  </DataTable>
+}
+
+view MoveOutButton(resident: Resident) {
+  live decision = calls.deciding_on(resident.tenancy)
+
+  action move_out() {
+    skip if running
+
+    detail = "They won't be able to order for this flat. The orders that they've placed will stay."
+    if await dialog.confirm("Has {resident.name} moved out?", detail, accept: "Yes, move out") {
+      await Server.residents.end(@decision.seen)
+    }
+  }
+
+  <button class="small ghost" aria-label="Move out {resident.name}" on.click={move_out()}>
+    "Move out"
+  </button>
+}

@@ -1,0 +1,69 @@
+import test_tabs { css, open_tab }
+import server/scenarios { TestClient, becomes_true }
+import ./account { join_by_form, joined, signed_in }
+import ./blocks
+import ./flats { hoi_king }
+import ./people { invited }
+import ./sample { in_estate }
+
+// Returns a new resident, whose flat has been confirmed.
+pub fn living_at(name: Str, flat: Flat) -> TestClient {
+  (resident, manager) = (joined(name), signed_in("admin"))
+  resident.send(Server.homes.ask(flat))
+  manager.send(Server.residents.confirm(tenancy_of(manager, name)))
+  resident
+}
+
+pub fn tenancy_of(staff: TestClient, name: Str) -> Seen<Tenancy> {
+  everyone = staff.send(Server.residents.list())
+  Seen.of((everyone.first_where(it => it.name == name) else panic("not listed")).tenancy)
+}
+
+test "a newcomer names their flat, and a clerk confirms it and later moves them out"
+    with scenarios, test_tabs {
+  in_estate(() => {
+    ann = open_tab("/")
+    join_by_form(ann, "ann")
+    ann.type("Floor", "12/F")
+    ann.type("Flat", "B")
+    ann.click("This is my flat")
+    expect ann.has_text(css(".alert"), "checking that you live at Flat B, 12/F, Hoi King House")
+
+    clerk = invited("kit", :clerk).0.open_tab("/residents")
+    expect clerk.texts(css(".list strong")) == ["ann · Flat B, 12/F, Hoi King House"]
+    expect clerk.texts(css("nav .badge")) == ["1"]
+    clerk.click("Confirm ann")
+    expect clerk.texts(css("tbody td"))[..3]
+      == ["ann", "Flat B, 12/F, Hoi King House", "ann@example.com"]
+    expect clerk.count(css("nav .badge")) == 0
+    expect becomes_true(15s, () => ann.texts(css("h1")) == ["Flat B, 12/F, Hoi King House"])
+
+    clerk.click("Move out ann")
+    clerk.click("Yes, move out")
+    expect becomes_true(15s, () => ann.has_text(css("main"), "doesn't have you down as living at"))
+  })
+}
+
+test "a clerk confirms only the flat that they checked, and nobody confirms their own"
+    with scenarios {
+  in_estate(() => {
+    (ann, manager) = (joined("ann"), signed_in("admin"))
+    expect ann.send(Server.homes.ask(hoi_king(14, "B"))) fails e and e.kind is :not_found
+    ann.send(Server.homes.ask(hoi_king(12, "B")))
+    confirming = Server.residents.confirm(tenancy_of(manager, "ann"))
+    expect ann.send(confirming) fails e and e.kind is :forbidden
+    ann.send(Server.homes.ask(hoi_king(30, "C")))
+    expect manager.send(confirming) fails e and e.code == "changed_elsewhere"
+  })
+}
+
+test "a confirmed resident can't move by themselves, and their flat can't be removed"
+    with scenarios {
+  in_estate(() => {
+    ann = living_at("ann", hoi_king(12, "B"))
+    expect ann.send(Server.homes.ask(hoi_king(30, "C"))) fails e
+      and e.message.contains("tell the office")
+    expect signed_in("admin").send(Server.blocks.delete("hoi_king")) fails e
+      and e.message == "That would remove flat B on floor 12, which has a resident."
+  })
+}
