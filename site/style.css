@@ -3,7 +3,7 @@
 /* This is the green of the mosaic tiles in an estate's lift lobby. */
 @palette { color: #0b6b53; gray: warm }
 
-:root { --radius: 0.5rem }
+:root { --radius: 0.5rem; --font-size: 0.9375rem }
 
 /* Signing in */
 .sign-in { width: 100%; max-width: 24rem; margin-inline: auto }
@@ -78,3 +78,12 @@ a.tile:hover { border-color: var(--primary) }
 i.swatch { display: inline-block; flex: none; width: 1.25rem; height: 1.25rem }
 .legend { --chroma: 0; --gap: 1.25rem; font-size: 0.875rem }
 .legend > span { display: flex; align-items: center; gap: 0.4rem }
+
+/* A part, shown large */
+.offers { --drawing: 4rem; --line: 2.4; --gap: 0.5rem; grid-template-columns: 1fr }
+.price { margin-inline-start: auto; font-weight: 600; font-variant-numeric: tabular-nums }
+.item-card { --drawing: clamp(5.5rem, 20vw, 10rem); --line: 1.6; display: flex; align-items: center; gap: clamp(1rem, 3vw, 1.75rem) }
+.item-card h3 { margin-bottom: 0.6rem; font-size: 1.15rem }
+.facts { display: grid; grid-template-columns: auto 1fr; gap: 0.4rem 1rem; align-items: baseline; margin: 0 }
+.facts dt { color: var(--muted-foreground) }
+.facts dd { margin: 0; overflow-wrap: anywhere }

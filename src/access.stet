@@ -30,3 +30,9 @@ pub fn home(db: State, caller: Caller, resident_id: Str) -> Home? {
   stored = try db.homes.get(resident_id)
   open(caller, stored)
 }
+
+// Returns the flat whose fittings the caller may see and order.
+pub fn own_flat(db: State, caller: Caller) -> Flat {
+  if home(db, caller, caller.id) is some(own) and own.standing == :confirmed { return own.flat }
+  fail calls.forbidden("The office has to confirm where you live first.")
+}

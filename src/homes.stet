@@ -1,15 +1,28 @@
-// A resident says where they live. residents.stet has the office's side.
+// A resident says where they live, and sees that flat's fittings.
+// residents.stet has the office's side.
 import calls
 import server/backend { Tx, User }
 import server/private_rows { Private }
 import ../share/building { Address, Flat, Outline }
+import ../share/catalogue { Item }
 import ./access
+import ./fittings { ListedFitting }
 import ./flats
 import ./matching
-import ./state { Home, State }
+import ./state { Home, State, exception_key }
 
 pub type Standing = state.Standing
-pub data OwnHome { address: Address, standing: Standing }
+pub type Source = as_drawn | mirrored | exception
+
+// `item` is none if a renovation has left a fitting that the counter has no part for.
+pub data Offer { flat: Flat, fitting: ListedFitting, item: Item?, source: Source }
+
+pub data OwnHome {
+  address: Address,
+  standing: Standing,
+  is_mirrored: Bool = false,
+  offers: List<Offer> = [],
+}
 
 // Every block's floors and flats, by its id.
 export query blocks(_: User, db: State) -> List<(Text, Outline)> {
@@ -19,8 +32,32 @@ export query blocks(_: User, db: State) -> List<(Text, Outline)> {
 export query mine(user: User, db: State) -> OwnHome? {
   home = try access.home(db, access.viewer(user), user.id)
   if not matching.has_flat(db, home.flat) { return none }
-  OwnHome { address: flats.address_of(db, home.flat), standing: home.standing }
+  var own = OwnHome { address: flats.address_of(db, home.flat), standing: home.standing }
+  if home.standing == :confirmed {
+    own.is_mirrored = is_mirrored(db, home.flat)
+    own.offers = fittings.all(db).filter_map(fitting => offer_in(db, home.flat, fitting))
+  }
+
+  own
 }
+
+export query offer(user: User, db: State, fitting_id: Text) -> Offer {
+  flat = access.own_flat(db, access.viewer(user))
+  fitting = fittings.listed(fitting_id, fittings.saved(db, fitting_id))
+  offer_in(db, flat, fitting) else fail calls.not_found("Your flat doesn't have that fitting.")
+}
+
+fn offer_in(db: State, flat: Flat, fitting: ListedFitting) -> Offer? {
+  item = matching.fitted_item(db, flat, fitting.id)
+  if db.exceptions.has(exception_key(flat, fitting.id)) {
+    return Offer { flat, fitting, item, source: :exception }
+  }
+
+  if item is none { return none }
+  Offer { flat, fitting, item, source: if is_mirrored(db, flat) { :mirrored } else { :as_drawn } }
+}
+
+fn is_mirrored(db: State, flat: Flat) -> Bool { flats.placing_of(db, flat)?.is_mirrored == true }
 
 export mutation ask(_: User, edit db: State, edit tx: Tx, flat: Flat) {
   if access.home(db, access.author(tx), tx.user_id)?.standing == :confirmed {

@@ -15,6 +15,7 @@ import ./office/parts_screen
 import ./office/residents_screen
 import ./people_screen
 import ./reset_screens
+import ./resident/offer_screen
 import ./sign_in { SignInForm }
 import ./words { say }
 

@@ -41,12 +41,16 @@ pub view Shell(children: view()) in Frame {
     <header>
       <a class="brand" href="/"><Icon name={icons.building_2}/>{say(:app_name)}</a>
       <nav>
-        if @me.is_staff { <OfficeLinks/> }
+        if @me.is_staff { <OfficeLinks/> } else { <ResidentLinks/> }
       </nav>
       <div class="row"><AccountMenu me={@me}/></div>
     </header>
     <main class="flow">children()</main>
   </div>
+}
+
+view ResidentLinks() {
+  <NavLink section="" icon={icons.house}>{say(:my_flat)}</NavLink>
 }
 
 view OfficeLinks() {

@@ -1,16 +1,26 @@
 // The first screen, which depends on who has signed in.
+import router
+import ../../share/catalogue { Room }
+import ../../src/account
 import ../../src/homes
 import ./frame { Shell }
 import ./resident/moving_in { MovingIn }
-import ./words { address_text }
+import ./resident/my_flat { MyFlat }
 
-view HomeScreen() at "/" in Shell {
+view HomeScreen(edit room: Room = :kitchen) at "/" in Shell {
+  live me = await Server.account.me()
   live home = await Server.homes.mine()
   live blocks = await Server.homes.blocks()
 
-  if @home is some(own) and own.standing == :confirmed {
-    <h1>{address_text(own.address)}</h1>
+  if @me.is_staff {
+    <GoToOffice/>
+  } else if @home is some(own) and own.standing == :confirmed {
+    <MyFlat home={own} room={edit @room}/>
   } else {
     <MovingIn home={@home} blocks={@blocks}/>
   }
+}
+
+view GoToOffice() {
+  task leave { router.replace("/blocks") }
 }

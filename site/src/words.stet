@@ -34,6 +34,26 @@ pub table Say                   | text: Literal? {
   not_registered(address: Text) | `The office doesn't have you down as living at {address}. Choose your flat again, or ask at the counter.`
   no_blocks                     | `The office hasn't added the estate's blocks yet.`
   this_is_my_flat               | `This is my flat`
+  my_flat                       | `My flat`
+  what_needs_replacing          | `What needs replacing? Show us where it is, and we'll find the part that fits.`
+  choose_room                   | `Choose a room`
+  choose_fitting(room: Text)    | `{room}: choose a fitting`
+  flat_is_mirrored              | `Your flat is a mirror image, so we swap left and right for you.`
+  only_a_sketch                 | `This sketch isn't your real floor plan.`
+  no_fittings                   | `The office hasn't recorded your flat's fittings yet. Please ask at the counter.`
+  renovated_away                | `This was changed in a renovation, and we have no part for it.`
+  back_to_flat                  | `Back to my flat`
+  part_that_fits                | `The part that fits`
+  size                          | `Size`
+  hand                          | `Hand`
+  part_number                   | `Part number`
+  price_each                    | `Price each`
+  because_exception             | `The office has recorded this part for your flat alone, in place of the standard one.`
+  because_layout                | `This is the standard part for your flat's layout on your floor.`
+  because_mirrored_left         | `Your flat is a mirror image of the standard layout, so it takes the left-hand version.`
+  because_mirrored_right        | `Your flat is a mirror image of the standard layout, so it takes the right-hand version.`
+  because_mirrored_same         | `Your flat is a mirror image of the standard layout, but this part is the same either way.`
+  looks_different               | `If yours looks different, bring the old one or a photo to the counter, and we'll correct our records.`
 }
 
 pub Say is translated
