@@ -87,3 +87,8 @@ i.swatch { display: inline-block; flex: none; width: 1.25rem; height: 1.25rem }
 .facts { display: grid; grid-template-columns: auto 1fr; gap: 0.4rem 1rem; align-items: baseline; margin: 0 }
 .facts dt { color: var(--muted-foreground) }
 .facts dd { margin: 0; overflow-wrap: anywhere }
+
+/* Orders */
+.quantity { display: grid; grid-template-columns: 8rem 1fr; gap: 1rem; align-items: start }
+.quantity > p { display: grid; justify-items: end }
+.quantity output { font-size: 1.6rem; font-weight: 650; font-variant-numeric: tabular-nums }

@@ -5,7 +5,7 @@ import server/backend { Staff, Tx, User }
 import server/private_rows { Private }
 import ../share/building { Flat }
 import ./roles
-import ./state { Home, State }
+import ./state { Home, Order, State }
 
 // Who is asking. Only this module can make one, so an export can't ask as someone else.
 pub check Caller { pub readonly id: Text, is_staff: Bool }
@@ -35,4 +35,24 @@ pub fn home(db: State, caller: Caller, resident_id: Str) -> Home? {
 pub fn own_flat(db: State, caller: Caller) -> Flat {
   if home(db, caller, caller.id) is some(own) and own.standing == :confirmed { return own.flat }
   fail calls.forbidden("The office has to confirm where you live first.")
+}
+
+// An order that the caller may see.
+pub data Opened { number: Int, owner: Text, order: Order }
+
+// A stranger can't tell someone else's order from one that doesn't exist.
+pub fn order(db: State, caller: Caller, number: Int) -> Opened {
+  if db.orders.get(number) is some(stored) and open(caller, stored) is some(found) {
+    return Opened { number, owner: stored.owner, order: found }
+  }
+
+  fail calls.not_found("There's no such order.")
+}
+
+pub fn is_customer(caller: Caller, opened: Opened) -> Bool { opened.owner == caller.id }
+
+pub fn check_is_customer(caller: Caller, opened: Opened) {
+  if not is_customer(caller, opened) {
+    fail calls.forbidden("Only the resident who placed this order can decide that.")
+  }
 }

@@ -7,6 +7,7 @@ import ../share/catalogue { Name }
 import ./account { joined, signed_in }
 import ./flats { Renovation, hoi_king, renovate }
 import ./main { play }
+import ./orders { order_for, ticket_of }
 import ./people { invited }
 import ./residents { living_at }
 import ./sample { in_estate }
@@ -62,6 +63,7 @@ fn set_up_users(name: Str) -> Customer {
   expect signed_out.post("/_calls/sign_out", "").status() == 204
   ((clerk, _), (leaver, leaver_id)) =
     (invited("clerk-{name}", :clerk), invited("left-{name}", :clerk))
+  use_counter(user)
   edit_records(admin, name)
   Customer {
     people: [user],
@@ -95,4 +97,9 @@ fn edit_records(manager: TestClient, name: Str) {
   seen = Seen.of(Renovation { number: "WH-150-L", note: "Renovated" })
   manager.send(Server.flats.remove_exception(flat, "main_window", seen))
   _ = manager.send(Server.flats.record(flat))
+}
+
+fn use_counter(resident: TestClient) {
+  _ = order_for(resident, "kitchen_tap")
+  resident.send(Server.orders.cancel(ticket_of(resident, order_for(resident, "gate_lock"))))
 }

@@ -15,7 +15,13 @@ pub type Standing = state.Standing
 pub type Source = as_drawn | mirrored | exception
 
 // `item` is none if a renovation has left a fitting that the counter has no part for.
-pub data Offer { flat: Flat, fitting: ListedFitting, item: Item?, source: Source }
+pub data Offer {
+  flat: Flat,
+  fitting: ListedFitting,
+  item: Item?,
+  source: Source,
+  is_in_stock: Bool,
+}
 
 pub data OwnHome {
   address: Address,
@@ -49,12 +55,15 @@ export query offer(user: User, db: State, fitting_id: Text) -> Offer {
 
 fn offer_in(db: State, flat: Flat, fitting: ListedFitting) -> Offer? {
   item = matching.fitted_item(db, flat, fitting.id)
-  if db.exceptions.has(exception_key(flat, fitting.id)) {
-    return Offer { flat, fitting, item, source: :exception }
-  }
+  source = source_of(db, flat, fitting.id)
+  if item is none and source != :exception { return none }
+  is_in_stock = item is some(fitted) and db.on_shelf(fitted.number) > 0
+  Offer { flat, fitting, item, source, is_in_stock }
+}
 
-  if item is none { return none }
-  Offer { flat, fitting, item, source: if is_mirrored(db, flat) { :mirrored } else { :as_drawn } }
+fn source_of(db: State, flat: Flat, fitting_id: Str) -> Source {
+  if db.exceptions.has(exception_key(flat, fitting_id)) { return :exception }
+  if is_mirrored(db, flat) { :mirrored } else { :as_drawn }
 }
 
 fn is_mirrored(db: State, flat: Flat) -> Bool { flats.placing_of(db, flat)?.is_mirrored == true }

@@ -8,6 +8,7 @@ import ./fittings
 import ./flats
 import ./homes
 import ./layouts
+import ./orders
 import ./parts
 import ./people
 import ./reset
@@ -30,6 +31,7 @@ pub fn add(edit router: backend.Router) {
   flats.add_routes(edit router)
   homes.add_routes(edit router)
   layouts.add_routes(edit router)
+  orders.add_routes(edit router)
   parts.add_routes(edit router)
   people.add_routes(edit router)
   reset.add_routes(edit router)

@@ -10,7 +10,8 @@ pub State is saved_state.Stored {
   // nothing is saved, and each `proved require` shows that no mutation breaks that one.
   fn rules(before: State, after: State, edit tx: saved_state.Tx) {
     // A new table won't compile until it's listed here.
-    State { names, parts, stock, fittings, layouts, planned, blocks, exceptions, homes } = after
+    State { names, parts, stock, fittings, layouts, planned, blocks, exceptions, homes, orders } =
+      after
     is_staff = roles.is_staff(tx.role)
 
     only_own_name = names.all_changes(before.names, (member_id, _, _) => member_id == tx.user_id)
@@ -45,6 +46,26 @@ pub State is saved_state.Stored {
 
     kept_only_asks = tx.keeps_rule("only the office confirms where someone lives", only_asks)
     proved require kept_only_asks
+
+    own_flat = orders.all_changes(
+      before.orders,
+      (_, was, now) => is_for_own_flat(before, tx.user_id, was, now),
+    )
+    kept_own_flat = tx.keeps_rule("a resident orders only for their own flat", own_flat)
+    proved require kept_own_flat
+
+    own_orders = orders.all_old_rows(before.orders, was => is_staff or was.owner == tx.user_id)
+    kept_own_orders = tx.keeps_rule("a resident changes only their own orders", own_orders)
+    proved require kept_own_orders
+
+    fitted_part =
+      orders.all_changes(before.orders, (_, was, now) => is_for_fitted_part(before, was, now))
+    kept_fitted_part = tx.keeps_rule("an order gets the part that the records give", fitted_part)
+    proved require kept_fitted_part
+
+    past_stays = orders.all_changes(before.orders, (_, was, now) => keeps_its_past(was, now))
+    kept_past_stays = tx.keeps_rule("an order's past is never rewritten", past_stays)
+    proved require kept_past_stays
   }
 
   // These say how the rows agree with one another. They're checked after every change.

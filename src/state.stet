@@ -1,13 +1,16 @@
 // What the server saves. Rows are held in memory, and each change is synced to a log on disk before
 // the reply is sent.
+part order_rules
 part rules
 
 import server/members
 import server/private_rows { Private }
 import server/saved_state
 import server/store
-import ../share/building { Flat, Outline, Run }
-import ../share/catalogue { Count, Fitting, Hand, Item, Note, Part, Title }
+import ../share/building { Address, Flat, Outline, Run }
+import ../share/catalogue { Count, Fitting, Hand, Item, Name, Note, Part, Room, Title }
+import ../share/order_status { Quantity, Stage, Step }
+import ./matching
 import ./roles { Role }
 
 // A form shows the message that follows each `where`.
@@ -78,6 +81,26 @@ pub HomeIndexes is store.Indexes<Text, Private<Home>> {
   }
 }
 
+// An order has its own copy of every name, so that no later edit changes what it says.
+pub data Request {
+  customer: Text,
+  address: Address,
+  fitting_id: Text,
+  room: Room,
+  fitting: Name,
+  quantity: Quantity,
+  at: Moment,
+}
+
+pub data Event { step: Step, user_id: Text, at: Moment }
+pub data Order { request: Request, item: Item, stage: Stage, history: List<Event> }
+
+pub data OrderIndexes { owner: store.Index<Text> }
+
+pub OrderIndexes is store.Indexes<Int, Private<Order>> {
+  fn add_keys(edit self, _number: Int, stored: Private<Order>) { @owner.add(stored.owner) }
+}
+
 pub type State {
   // By user id. Show these to others, and not email addresses.
   pub names: store.Table<Text, UserName> = store.Table(),
@@ -94,6 +117,9 @@ pub type State {
 
   // By user id.
   pub homes: store.Table<Text, Private<Home>, store.InMemory, HomeIndexes> = store.Table(),
+
+  // By number.
+  pub orders: store.Table<Int, Private<Order>, store.InMemory, OrderIndexes> = store.Table(),
 }
 
 pub State is store.Tables

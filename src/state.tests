@@ -12,12 +12,26 @@ const window = Fitting { room: :kitchen, kind: :window_handle, name: Name { engl
 
 const left_handle = Choice { part_id: "handle", hand: :left }
 
+const tower = Name { english: "Tower" }
+
 fn small_estate() -> State {
   var db = State {}
   db.parts.insert("handle", handle)
   db.fittings.insert("window", window)
   db.layouts.insert("low", Layout { name: "Low" })
   db.planned.insert(("low", "window"), left_handle)
+  outline = Outline { name: tower, highest: 9, flats: ["A", "B"] }
+  run = Run { lowest: 1, highest: 9, layout_id: "low", as_drawn: ["A", "B"] }
+  db.blocks.insert("tower", Block { outline, runs: Map.of([run], it => (it.layout_id, it)) })
+  house(edit db, "ann", :confirmed)
+  house(edit db, "di", :waiting)
+
+  // These were placed while the layout had the wrong hand.
+  db.orders.insert(1, Private("ann", order_of(:right)))
+  db.orders.insert(
+    2,
+    Private("ann", then(Order { ..order_of(:right), stage: :collected }, :collected)),
+  )
   db
 }
 
@@ -90,4 +104,58 @@ test "only the office confirms where someone lives" {
   expect broken_rule("clerk", db => house(edit db, "cy", :confirmed)) == ""
   expect broken_rule("cy", db => house(edit db, "cy", :confirmed)).contains("confirms")
   expect broken_rule("cy", db => house(edit db, "ann", :waiting)).contains("confirms")
+}
+
+// ## Orders
+
+fn order_of(hand: Hand, flat: Flat = anns_flat) -> Order {
+  request = Request {
+    customer: "Ann",
+    address: Address { flat, block: tower },
+    fitting_id: "window",
+    room: :kitchen,
+    fitting: window.name,
+    quantity: 2,
+    at: Moment.epoch(),
+  }
+
+  item = handle.item(hand) else panic("it comes in both hands")
+  then(Order { request, item, stage: :placed, history: [] }, :placed)
+}
+
+fn then(take order: Order, step: Step, user_id: Str = "ann") -> Order {
+  order.history.push(Event { step, user_id, at: Moment.epoch() })
+  order
+}
+
+fn broken_by_saving(user_id: Str, number: Int, order: Order, owner: Str = "ann") -> Text {
+  broken_rule(user_id, db => db.orders.put(number, Private(owner, order)))
+}
+
+test "a resident orders only for their own flat" {
+  next_door = Flat { ..anns_flat, name: "B" }
+  expect broken_by_saving("ann", 9, order_of(:left)) == ""
+  expect broken_by_saving("ann", 9, order_of(:left, next_door)).contains("own flat")
+  for other in ["bo", "di", "clerk"] {
+    expect broken_by_saving(other, 9, order_of(:left), owner: other).contains("own flat")
+    expect broken_by_saving(other, 9, order_of(:left)).contains("own flat")
+  }
+}
+
+test "an order gets the part that the records give" {
+  expect broken_by_saving("ann", 9, order_of(:right)).contains("the records give")
+}
+
+test "a resident changes only their own orders, and nobody rewrites an order's past" {
+  unrecorded = Order { ..order_of(:right), stage: :cancelled }
+  cancelled = then(unrecorded, :cancelled(""))
+  expect broken_by_saving(each("ann", "clerk"), 1, cancelled) == ""
+  expect broken_by_saving("bo", 1, cancelled).contains("their own orders")
+
+  fewer = Order { ..cancelled, request: Request { ..cancelled.request, quantity: 1 } }
+  reopened = then(then(order_of(:right), :collected), :placed)
+  expect broken_by_saving("manager", 1, unrecorded).contains("past")
+  expect broken_by_saving("manager", 1, fewer).contains("past")
+  expect broken_by_saving("manager", 2, reopened).contains("past")
+  expect broken_rule("manager", db => db.orders.remove(1)).contains("past")
 }

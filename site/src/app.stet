@@ -13,9 +13,11 @@ import ./office/layout_screen
 import ./office/layouts_screen
 import ./office/parts_screen
 import ./office/residents_screen
+import ./order_screen
 import ./people_screen
 import ./reset_screens
 import ./resident/offer_screen
+import ./resident/orders_screen
 import ./sign_in { SignInForm }
 import ./words { say }
 

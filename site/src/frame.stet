@@ -6,6 +6,7 @@ import widgets/dialog
 import widgets/menus
 import widgets/toasts
 import ../../src/account
+import ../../src/orders
 import ../../src/residents
 import ./sign_in { SignInAgain }
 import ./words { say }
@@ -50,7 +51,11 @@ pub view Shell(children: view()) in Frame {
 }
 
 view ResidentLinks() {
+  live mine = Server.orders.mine()
+  live waiting = @mine?.count(order => order.ticket.stage == :ready) else 0
+
   <NavLink section="" icon={icons.house}>{say(:my_flat)}</NavLink>
+  <NavLink section="orders" icon={icons.receipt_text} count={@waiting}>{say(:my_orders)}</NavLink>
 }
 
 view OfficeLinks() {

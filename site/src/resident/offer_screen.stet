@@ -1,8 +1,12 @@
 // The part for one fitting in a resident's flat, and how it was worked out.
+import calls
+import router
 import ../../../share/catalogue { Item }
 import ../../../src/homes { Offer }
+import ../../../src/orders { Quote }
 import ../frame { Shell }
 import ../item_card { ItemCard }
+import ../order_views { QuantityField }
 import ../words { fitting_title, say }
 
 view OfferScreen(fitting_id: Text) at "/find/{fitting_id}" in Shell {
@@ -22,10 +26,48 @@ view OfferScreen(fitting_id: Text) at "/find/{fitting_id}" in Shell {
         <p class="reason">{reason(@offer, item)}</p>
         <p class="muted">{say(:looks_different)}</p>
       </section>
+      <section>
+        <h2>{say(:order_it)}</h2>
+        <EarlierOrders fitting_id={fitting_id}/>
+        <OrderForm offer={@offer} item={item}/>
+      </section>
     </div>
   } else {
     <p class="empty">{say(:renovated_away)}</p>
   }
+}
+
+view EarlierOrders(fitting_id: Str) {
+  live mine = Server.orders.mine()
+
+  loaded = @mine else return
+
+  for order in loaded key order.ticket.number {
+    number = order.ticket.number
+    if order.fitting_id == fitting_id and order.ticket.stage.is_open() {
+      <p class="alert"><a href="/orders/{number}">{say(:already_ordered("{number}"))}</a></p>
+    }
+  }
+}
+
+view OrderForm(offer: Offer, item: Item) {
+  live decision = calls.deciding_on(Quote { flat: offer.flat, fitting_id: offer.fitting.id, item })
+
+  <form
+    on.submit={
+      number = await Server.orders.place(@decision.seen, form)
+      router.push("/orders/{number}")
+    }
+  >
+    if offer.is_in_stock {
+      <p class="status success">{say(:in_stock)}</p>
+    } else {
+      <p class="status warning">{say(:out_of_stock)}</p>
+    }
+    <QuantityField item={item}/>
+    <button class="primary">{say(:place_order)}</button>
+    <small class="muted">{say(:pay_at_counter)}</small>
+  </form>
 }
 
 fn reason(offer: Offer, item: Item) -> Text {

@@ -1,0 +1,79 @@
+// One order, for its resident or for a clerk.
+import calls
+import widgets/dialog
+import ../../src/account
+import ../../src/orders { ShownOrder, Ticket }
+import ./frame { Shell }
+import ./item_card { ItemCard }
+import ./order_views { History, StageBadge }
+import ./words { address_text, dollars, fitting_title, say }
+
+view OrderScreen(number: Int) at "/orders/{number}" in Shell {
+  live me = await Server.account.me()
+  live order = await Server.orders.one(number)
+  live title = say(:order_number("{number}"))
+
+  <title>{@title}</title>
+  <header>
+    <hgroup>
+      <h1>{@title}</h1>
+      <p>{fitting_title(@order.room, @order.fitting)}</p>
+    </hgroup>
+    if not @me.is_staff and @order.ticket.stage.is_open() { <CancelButton ticket={@order.ticket}/> }
+  </header>
+  if not @me.is_staff { <WhatNext order={@order}/> }
+  <div class="columns">
+    <section class="wide">
+      <h2>{say(:what_was_ordered)}</h2>
+      <ItemCard item={@order.ticket.item}/>
+      <Facts order={@order}/>
+    </section>
+    <section>
+      <h2>{say(:history)}</h2>
+      <History entries={@order.history}/>
+    </section>
+  </div>
+}
+
+view WhatNext(order: ShownOrder) {
+  match order.ticket.stage {
+    :placed => <p class="alert primary next">{say(:we_have_your_order)}</p>
+    :ready => <p class="alert success next">
+      {say(:come_and_collect("{order.ticket.number}", dollars(order.total)))}
+    </p>
+    else => {}
+  }
+}
+
+view Facts(order: ShownOrder) {
+  <dl class="facts order-facts">
+    <dt>{say(:status)}</dt>
+    <dd><StageBadge stage={order.ticket.stage}/></dd>
+    <dt>{say(:how_many)}</dt>
+    <dd>"{order.quantity}"</dd>
+    <dt>{say(:total)}</dt>
+    <dd><strong>{dollars(order.total)}</strong></dd>
+    <dt>{say(:ordered_for)}</dt>
+    <dd>{order.customer}</dd>
+    <dt>{say(:flat)}</dt>
+    <dd>{address_text(order.address)}</dd>
+  </dl>
+}
+
+view CancelButton(ticket: Ticket) {
+  live decision = calls.deciding_on(ticket)
+
+  action cancel() {
+    skip if running
+
+    is_sure = await dialog.confirm(
+      say(:ask_to_cancel),
+      accept: say(:yes_cancel),
+      decline: say(:no_keep),
+      is_destructive: true,
+    )
+    if is_sure { await Server.orders.cancel(@decision.seen) }
+  }
+
+  <button on.click={cancel()}>{say(:cancel_order)}</button>
+}

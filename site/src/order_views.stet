@@ -1,0 +1,63 @@
+// The parts of an order that residents and clerks both see.
+import locale
+import ../../share/catalogue { Item }
+import ../../share/order_status { Quantity, Stage, Step }
+import ../../src/orders { Entry }
+import ./controls { Field }
+import ./words { dollars, say }
+
+pub view StageBadge(stage: Stage) {
+  match stage {
+    :placed => <span class="badge stage">{say(:stage_placed)}</span>
+    :ready => <span class="badge stage success">{say(:stage_ready)}</span>
+    :collected => <span class="status stage success">{say(:stage_collected)}</span>
+    :cancelled => <span class="status stage">{say(:stage_cancelled)}</span>
+  }
+}
+
+pub view History(entries: [Entry]) {
+  <ol class="list history">
+    for i, entry in entries key i {
+      <li>
+        <div>
+          <span>{step_text(entry.step)}</span>
+          <small>"{entry.person} · {locale.date_time(entry.at)}"</small>
+        </div>
+      </li>
+    }
+  </ol>
+}
+
+fn step_text(step: Step) -> Text {
+  match step {
+    :placed => say(:stage_placed)
+    :set_aside => say(:stage_ready)
+    :collected => say(:stage_collected)
+    :cancelled(reason) if reason.is_empty() => say(:stage_cancelled)
+    :cancelled(reason) => say(:cancelled_because(reason))
+  }
+}
+
+// A field named "quantity", and what that many cost.
+pub view QuantityField(item: Item) {
+  var typed = "1"
+  live quantity = Quantity.of(@typed.trim().to_int() else 0)
+
+  <div class="quantity">
+    <Field
+      label={say(:how_many)}
+      name="quantity"
+      type="number"
+      value="1"
+      min="1"
+      required
+      on.input={@typed = value}
+    />
+    if @quantity is some(count) {
+      <p>
+        <span class="muted">{say(:total)}</span>
+        <output>{dollars(item.listing.price * count)}</output>
+      </p>
+    }
+  </div>
+}

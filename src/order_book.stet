@@ -1,0 +1,67 @@
+// Every order is saved through here. The exports have already decided who may do what.
+import calls { Seen }
+import server/backend { Tx }
+import server/private_rows { Private }
+import ../share/building { Flat }
+import ../share/catalogue { Item }
+import ../share/order_status { Quantity, Step }
+import ./access { Opened }
+import ./fittings
+import ./flats
+import ./matching
+import ./state { Event, Order, Request, State }
+
+// What someone is shown before they order.
+pub data Quote { flat: Flat, fitting_id: Text, item: Item }
+
+const first_number = 1001
+
+// The part comes from the records. The quote is only compared with it.
+pub fn place(
+  edit db: State,
+  tx: Tx,
+  owner: Str,
+  customer: Str,
+  seen: Seen<Quote>,
+  quantity: Quantity,
+) -> Int {
+  Quote { flat, fitting_id, .. } = seen.value
+  address = flats.address_of(db, flat)
+  fitting = fittings.saved(db, fitting_id)
+  item = matching.fitted_item(db, flat, fitting_id)
+    else fail calls.invalid("We no longer have a part for this fitting, so nothing was ordered.")
+  seen.check_unchanged(
+    Quote { flat, fitting_id, item },
+    message: "The part or its price has just changed, so nothing was ordered. Check it, and order again.",
+  )
+
+  request = Request {
+    customer,
+    address,
+    fitting_id,
+    room: fitting.room,
+    fitting: fitting.name,
+    quantity,
+    at: tx.now,
+  }
+
+  history: List<Event> = [Event { step: :placed, user_id: tx.user_id, at: tx.now }]
+
+  // No order is ever deleted, so no number is given twice.
+  number = first_number + db.orders.size()
+  db.orders.insert(number, Private(owner, Order { request, item, stage: :placed, history }))
+  number
+}
+
+pub fn cancel(edit db: State, tx: Tx, opened: Opened, reason: Str) {
+  record(edit db, tx, opened, Order { ..opened.order, stage: :cancelled }, :cancelled(reason))
+}
+
+fn record(edit db: State, tx: Tx, was: Opened, take order: Order, step: Step) {
+  if not was.order.stage.is_open() {
+    fail calls.invalid("This order has already been collected or cancelled.")
+  }
+
+  order.history.push(Event { step, user_id: tx.user_id, at: tx.now })
+  db.orders.put(was.number, Private(was.owner, order))
+}

@@ -1,0 +1,36 @@
+// What the rules about orders mean. Each is given one order as it was and as it is, and either is
+// none if the order didn't exist then.
+part of state
+
+fn is_for_own_flat(
+  before: State,
+  user_id: Str,
+  was: Private<Order>?,
+  now: Private<Order>?,
+) -> Bool {
+  (none, some(placed)) = (was, now) else return true
+  stored = before.homes.get(user_id) else return false
+  home = inside(stored)
+  placed.owner == user_id
+    and home.standing == :confirmed
+    and home.flat == inside(placed).request.address.flat
+}
+
+fn is_for_fitted_part(before: State, was: Private<Order>?, now: Private<Order>?) -> Bool {
+  stored = now else return true
+  order = inside(stored)
+  if was is some(earlier) and inside(earlier).item == order.item { return true }
+  matching.fitted_item(before, order.request.address.flat, order.request.fitting_id) == order.item
+}
+
+fn keeps_its_past(was: Private<Order>?, now: Private<Order>?) -> Bool {
+  old_row = was else return true
+  new_row = now else return false
+  earlier = inside(old_row)
+  later = inside(new_row)
+  earlier.stage.is_open()
+    and new_row.owner == old_row.owner
+    and later.request == earlier.request
+    and later.history.size == earlier.history.size + 1
+    and later.history[..earlier.history.size] == earlier.history
+}

@@ -1,0 +1,109 @@
+import calls { Edit }
+import test_tabs { css }
+import server/scenarios { TestClient, anonymous, kill, start, wait }
+import ../share/catalogue { Listing }
+import ./account { joined, signed_in }
+import ./flats { hoi_king, renovate }
+import ./homes
+import ./parts
+import ./residents { living_at, tenancy_of }
+import ./sample { in_estate }
+
+pub fn quote_for(resident: TestClient, fitting_id: Str) -> Quote {
+  offer = resident.send(Server.homes.offer(fitting_id))
+  Quote { flat: offer.flat, fitting_id, item: offer.item else panic("there's no part") }
+}
+
+pub fn order_for(resident: TestClient, fitting_id: Str, quantity: Quantity = 1) -> Int {
+  resident.send(Server.orders.place(Seen.of(quote_for(resident, fitting_id)), quantity))
+}
+
+pub fn ticket_of(person: TestClient, number: Int) -> Seen<Ticket> {
+  Seen.of(person.send(Server.orders.one(number)).ticket)
+}
+
+test "a resident orders, sees their orders, and cancels one" with scenarios, test_tabs {
+  in_estate(() => {
+    ann = living_at("ann", hoi_king(12, "B"))
+    tab = ann.open_tab("/orders")
+    tab.click("Find a part")
+    _ = order_for(ann, "kitchen_window")
+    tab.click("Cabinet hinge")
+    tab.type("How many", "21")
+    tab.click("Place order")
+    expect tab.is_visible("Order from 1 to 20.")
+    tab.type("How many", "3")
+    expect tab.texts(css("output")) == ["HK$55.50"]
+    tab.click("Place order")
+    expect tab.address() == "/orders/1002"
+    expect tab.texts(css(".order-facts dd"))
+      == ["Ordered", "3", "HK$55.50", "ann", "Flat B, 12/F, Hoi King House"]
+
+    tab.visit("/find/cabinet_hinge")
+    tab.click("You already have order 1002 for this fitting.")
+    tab.click("Cancel order")
+    tab.click("Yes, cancel it")
+    tab.click("My orders")
+    expect tab.texts(css(".tile strong"))
+      == ["Kitchen: Window handle × 1", "Kitchen: Cabinet hinge × 3"]
+    expect tab.texts(css(".tile .stage")) == ["Ordered", "Cancelled"]
+    expect tab.texts(css(".tile .price")) == ["HK$48.00", "HK$55.50"]
+  })
+}
+
+test "a resident orders only for the flat where they're confirmed as living" with scenarios {
+  in_estate(() => {
+    (ann, bo, cy) =
+      (living_at("ann", hoi_king(12, "B")), living_at("bo", hoi_king(13, "B")), joined("cy"))
+    for_anns_flat = Server.orders.place(Seen.of(quote_for(ann, "gate_lock")), 1)
+    cy.send(Server.homes.ask(hoi_king(12, "B")))
+    expect bo.send(for_anns_flat) fails e and e.message == "You can only order for your own flat."
+    expect cy.send(for_anns_flat) fails e and e.message.contains("confirm where you live")
+    expect anonymous().send(for_anns_flat) fails e and e.kind is :signed_out
+
+    manager = signed_in("admin")
+    manager.send(Server.residents.end(tenancy_of(manager, "ann")))
+    expect ann.send(for_anns_flat) fails e and e.kind is :forbidden
+  })
+}
+
+test "nobody sees or cancels another's order, even in the same flat" with scenarios {
+  in_estate(() => {
+    (ann, bo) = (living_at("ann", hoi_king(12, "B")), living_at("bo", hoi_king(12, "B")))
+    number = order_for(ann, "gate_lock")
+    expect bo.send(Server.orders.mine()).is_empty()
+    expect bo.send(Server.orders.one(number)) fails e and e.kind is :not_found
+    expect bo.send(Server.orders.cancel(ticket_of(ann, number))) fails e and e.kind is :not_found
+  })
+}
+
+test "nothing is ordered if the part or the price isn't the one that was shown" with scenarios {
+  in_estate(() => {
+    (ann, manager) = (living_at("ann", hoi_king(12, "B")), signed_in("admin"))
+    quote = quote_for(ann, "kitchen_window")
+    if each(true, false) {
+      renovate(manager, quote.flat, "kitchen_window", each(some("WH-120-L"), none))
+    } else {
+      dearer = Listing { ..quote.item.listing, price: 480 }
+      _ = manager.send(Server.parts.update("handle", Edit.of(quote.item.listing, dearer)))
+    }
+
+    expect ann.send(Server.orders.place(Seen.of(quote), 1)) fails e
+      and e.message.contains("nothing was ordered")
+  })
+}
+
+test "an order is placed once whatever the network does, and outlasts a restart"
+    with scenarios, test_tabs {
+  in_estate(() => {
+    ann = living_at("ann", hoi_king(12, "B"))
+    tab = ann.open_tab("/find/kitchen_window")
+    tab.set_network(each(:lost_request(1), :lost_reply(1), :repeat(5s)))
+    tab.click("Place order")
+    wait(45s)
+    kill()
+    start([])
+    expect ann.send(Server.orders.mine()).map(it => it.ticket.item.number) == ["WH-120-R"]
+    expect tab.address() == "/orders/1001"
+  })
+}
