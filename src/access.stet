@@ -56,3 +56,8 @@ pub fn check_is_customer(caller: Caller, opened: Opened) {
     fail calls.forbidden("Only the resident who placed this order can decide that.")
   }
 }
+
+// A resident could follow their neighbours' orders by watching a count.
+pub fn stock(db: State, caller: Caller, number: Str) -> Int? {
+  if caller.is_staff { db.on_shelf(number) } else { none }
+}

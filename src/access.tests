@@ -13,6 +13,7 @@ import ./residents { living_at }
 import ./sample { in_estate }
 import ./blocks
 import ./layouts
+import ./counter
 
 // This fails if a user can see or change what's another's, or use what's only for staff. It finds
 // each export by itself, so keep it when you replace the example. If the app is meant to share
@@ -43,7 +44,7 @@ test "only staff can tell what a member's email address is" with scenarios {
 }
 
 const only_for_staff: List<Text> = [
-  "people", "parts", "fittings", "layouts", "blocks", "sample", "flats", "residents",
+  "people", "parts", "fittings", "layouts", "blocks", "sample", "flats", "residents", "counter",
 ]
 
 // List what a lower role may use after `except`, so that a route that's added later is refused too.
@@ -63,7 +64,7 @@ fn set_up_users(name: Str) -> Customer {
   expect signed_out.post("/_calls/sign_out", "").status() == 204
   ((clerk, _), (leaver, leaver_id)) =
     (invited("clerk-{name}", :clerk), invited("left-{name}", :clerk))
-  use_counter(user)
+  use_counter(user, admin)
   edit_records(admin, name)
   Customer {
     people: [user],
@@ -99,7 +100,11 @@ fn edit_records(manager: TestClient, name: Str) {
   _ = manager.send(Server.flats.record(flat))
 }
 
-fn use_counter(resident: TestClient) {
+fn use_counter(resident: TestClient, clerk: TestClient) {
   _ = order_for(resident, "kitchen_tap")
   resident.send(Server.orders.cancel(ticket_of(resident, order_for(resident, "gate_lock"))))
+  clerk.send(Server.counter.cancel(ticket_of(resident, order_for(resident, "gate_lock")), "Faulty"))
+  filled = order_for(resident, "cabinet_hinge")
+  clerk.send(Server.counter.set_aside(ticket_of(resident, filled)))
+  clerk.send(Server.counter.hand_over(ticket_of(resident, filled)))
 }

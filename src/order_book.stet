@@ -53,8 +53,32 @@ pub fn place(
   number
 }
 
+pub fn set_aside(edit db: State, tx: Tx, opened: Opened) {
+  order = opened.order
+  if order.stage != :placed { fail calls.invalid("This order isn't waiting to be filled.") }
+  (number, wanted) = (order.item.number, order.request.quantity)
+  on_shelf = db.on_shelf(number)
+  if on_shelf < wanted {
+    fail calls.invalid("This order needs {wanted} of {number}, and the shelf has {on_shelf}.")
+  }
+
+  db.stock.put(number, on_shelf - wanted)
+  record(edit db, tx, opened, Order { ..order, stage: :ready }, :set_aside)
+}
+
+pub fn hand_over(edit db: State, tx: Tx, opened: Opened) {
+  if opened.order.stage != :ready { fail calls.invalid("This order isn't ready to collect.") }
+  record(edit db, tx, opened, Order { ..opened.order, stage: :collected }, :collected)
+}
+
 pub fn cancel(edit db: State, tx: Tx, opened: Opened, reason: Str) {
+  put_back(edit db, opened.order)
   record(edit db, tx, opened, Order { ..opened.order, stage: :cancelled }, :cancelled(reason))
+}
+
+fn put_back(edit db: State, order: Order) {
+  if order.stage != :ready { return }
+  db.stock.put(order.item.number, db.on_shelf(order.item.number) + order.request.quantity)
 }
 
 fn record(edit db: State, tx: Tx, was: Opened, take order: Order, step: Step) {

@@ -34,3 +34,7 @@ fn keeps_its_past(was: Private<Order>?, now: Private<Order>?) -> Bool {
     and later.history.size == earlier.history.size + 1
     and later.history[..earlier.history.size] == earlier.history
 }
+
+fn taken_from_shelf(order: Order) -> Int {
+  if order.stage is :ready | :collected { order.request.quantity } else { 0 }
+}

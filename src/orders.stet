@@ -1,5 +1,6 @@
 // A resident's orders, and how an order is shown.
 import calls { Seen }
+import fields
 import server/backend { Tx, User }
 import ../share/building { Address }
 import ../share/catalogue { Dollars, Item, Name, Room }
@@ -27,13 +28,17 @@ pub data ShownOrder {
   total: Dollars,
   placed: Moment,
   history: List<Entry>,
+  on_shelf: Int?,  // Only the office is told.
 }
+
+pub ShownOrder is fields.Fields
 
 fn ticket(opened: Opened) -> Ticket {
   Ticket { number: opened.number, item: opened.order.item, stage: opened.order.stage }
 }
 
-pub fn shown(db: State, opened: Opened) -> ShownOrder {
+pub fn shown(db: State, caller: Caller, number: Int) -> ShownOrder {
+  opened = access.order(db, caller, number)
   order = opened.order
   request = order.request
   ShownOrder {
@@ -46,6 +51,7 @@ pub fn shown(db: State, opened: Opened) -> ShownOrder {
     quantity: request.quantity,
     total: order.item.listing.price * request.quantity,
     placed: request.at,
+    on_shelf: access.stock(db, caller, order.item.number),
     history: order.history.map(event => Entry {
       step: event.step,
       person: account.name_of(db, event.user_id),
@@ -65,12 +71,11 @@ pub fn as_seen(db: State, caller: Caller, seen: Seen<Ticket>) -> Opened {
 export query mine(user: User, db: State) -> List<ShownOrder> {
   caller = access.viewer(user)
   numbers = db.orders.all_with_key(it => it.owner, user.id).reversed().keys()
-  numbers.map(number => shown(db, access.order(db, caller, number)))
+  numbers.map(number => shown(db, caller, number))
 }
 
 export query one(user: User, db: State, number: Int) -> ShownOrder {
-  caller = access.viewer(user)
-  shown(db, access.order(db, caller, number))
+  shown(db, access.viewer(user), number)
 }
 
 export mutation place(

@@ -5,7 +5,8 @@ import ../share/catalogue { Count, Fitting, Hand, Kind, Listing, Numbers, Part }
 import ./access
 import ./state { Choice, State }
 
-pub data Version { hand: Hand, key number: Text, on_shelf: Count }
+// `wanted` is how many the orders that are waiting to be filled need.
+pub data Version { hand: Hand, key number: Text, on_shelf: Count, wanted: Int }
 pub data ListedPart { key id: Text, kind: Kind, listing: Listing, versions: List<Version> }
 
 export query list(_: Staff, db: State) -> List<ListedPart> {
@@ -13,8 +14,13 @@ export query list(_: Staff, db: State) -> List<ListedPart> {
 }
 
 fn listed(db: State, id: Str, part: Part) -> ListedPart {
-  versions =
-    part.versions().map(((hand, number)) => Version { hand, number, on_shelf: db.on_shelf(number) })
+  versions = part.versions().map(((hand, number)) => Version {
+    hand,
+    number,
+    on_shelf: db.on_shelf(number),
+    wanted: db.orders.sum_by(it => it.open_part, number),
+  })
+
   ListedPart { id, kind: part.kind, listing: part.listing, versions }
 }
 
@@ -63,6 +69,10 @@ export mutation delete(_: Staff, edit db: State, edit tx: Tx, id: Text) {
   }
 
   for (_, number) in part.versions() {
+    if db.orders.count_by(it => it.open_part, number) > 0 {
+      fail calls.invalid("An order for {number} is still open.")
+    }
+
     if db.on_shelf(number) > 0 {
       fail calls.invalid("{number} is still on the shelf. Set its count to 0 first.")
     }

@@ -43,7 +43,7 @@ test "a manager adds a part in two hands, counts one, and changes the price"
     tab.type("Price in HK$", "52.5")
     tab.click("Save")
     expect tab.texts(css("tbody tr"))
-      == ["Handle 120 mm H-L Left-hand HK$52.50 0", "Handle 120 mm H-R Right-hand HK$52.50 7"]
+      == ["Handle 120 mm H-L Left-hand HK$52.50 0 0", "Handle 120 mm H-R Right-hand HK$52.50 7 0"]
   })
 }
 

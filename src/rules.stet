@@ -26,9 +26,8 @@ pub State is saved_state.Stored {
     kept_by_manager = tx.keeps_rule("only a manager changes the estate's records", by_manager)
     proved require kept_by_manager
 
-    by_staff = stock.all_changes(before.stock, (_, _, _) => is_staff)
-      and exceptions.all_changes(before.exceptions, (_, _, _) => is_staff)
-    kept_by_staff = tx.keeps_rule("only the office changes the stock or an exception", by_staff)
+    by_staff = exceptions.all_changes(before.exceptions, (_, _, _) => is_staff)
+    kept_by_staff = tx.keeps_rule("only the office changes an exception", by_staff)
     proved require kept_by_staff
 
     parts_are_fixed = parts.all_changes(before.parts, (_, old_part, new_part) => {
@@ -66,6 +65,21 @@ pub State is saved_state.Stored {
     past_stays = orders.all_changes(before.orders, (_, was, now) => keeps_its_past(was, now))
     kept_past_stays = tx.keeps_rule("an order's past is never rewritten", past_stays)
     proved require kept_past_stays
+
+    is_a_count = is_staff and orders.all_changes(before.orders, (_, _, _) => false)
+    moves_with_orders = orders.totals_match(
+      before.orders,
+      key: stored => inside(stored).item.number,
+      amount: stored => -taken_from_shelf(inside(stored)),
+      totals: stock,
+      totals_before: before.stock,
+      total: on_shelf => on_shelf,
+    )
+    kept_stock = tx.keeps_rule(
+      "the stock moves with the orders, or by a clerk's count",
+      is_a_count or moves_with_orders,
+    )
+    proved require kept_stock
   }
 
   // These say how the rows agree with one another. They're checked after every change.

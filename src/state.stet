@@ -95,10 +95,23 @@ pub data Request {
 pub data Event { step: Step, user_id: Text, at: Moment }
 pub data Order { request: Request, item: Item, stage: Stage, history: List<Event> }
 
-pub data OrderIndexes { owner: store.Index<Text> }
+pub data OrderIndexes {
+  owner: store.Index<Text>,
+  stage: store.Index<Text>,
+  open_part: store.Index<Text>,  // Its amounts are what has yet to be set aside.
+}
 
 pub OrderIndexes is store.Indexes<Int, Private<Order>> {
-  fn add_keys(edit self, _number: Int, stored: Private<Order>) { @owner.add(stored.owner) }
+  fn add_keys(edit self, _number: Int, stored: Private<Order>) {
+    order = stored.read_for_index(@stage)
+    @owner.add(stored.owner)
+    @stage.add(order.stage.name)
+    match order.stage {
+      :placed => @open_part.add_amount(order.item.number, order.request.quantity)
+      :ready => @open_part.add_amount(order.item.number, 0)
+      :collected | :cancelled => {}
+    }
+  }
 }
 
 pub type State {

@@ -17,6 +17,7 @@ const tower = Name { english: "Tower" }
 fn small_estate() -> State {
   var db = State {}
   db.parts.insert("handle", handle)
+  db.stock.insert("H-R", 5)
   db.fittings.insert("window", window)
   db.layouts.insert("low", Layout { name: "Low" })
   db.planned.insert(("low", "window"), left_handle)
@@ -158,4 +159,15 @@ test "a resident changes only their own orders, and nobody rewrites an order's p
   expect broken_by_saving("manager", 1, fewer).contains("past")
   expect broken_by_saving("manager", 2, reopened).contains("past")
   expect broken_rule("manager", db => db.orders.remove(1)).contains("past")
+}
+
+test "the stock moves with the orders" {
+  ready = then(Order { ..order_of(:right), stage: :ready }, :set_aside)
+  left = each(2, 3, 5)
+  broken = broken_rule("clerk", db => {
+    db.orders.put(1, Private("ann", ready))
+    db.stock.put("H-R", left)
+  })
+
+  expect if left == 3 { broken == "" } else { broken.contains("stock") }
 }

@@ -7,6 +7,7 @@ import ./frame { Frame }
 import ./home_screen
 import ./office/block_screen
 import ./office/blocks_screen
+import ./office/counter_screen
 import ./office/fittings_screen
 import ./office/flat_screen
 import ./office/layout_screen

@@ -6,6 +6,7 @@ import widgets/dialog
 import widgets/menus
 import widgets/toasts
 import ../../src/account
+import ../../src/counter
 import ../../src/orders
 import ../../src/residents
 import ./sign_in { SignInAgain }
@@ -59,8 +60,12 @@ view ResidentLinks() {
 }
 
 view OfficeLinks() {
+  live counts = Server.counter.counts()
   live waiting = Server.residents.waiting_count()
 
+  <NavLink section="counter" icon={icons.concierge_bell} count={@counts?.to_fill else 0}>
+    "Counter"
+  </NavLink>
   <NavLink section="blocks" icon={icons.building}>"Flats"</NavLink>
   <NavLink section="residents" icon={icons.users} count={@waiting else 0}>"Residents"</NavLink>
   <NavLink section="layouts" icon={icons.layout_dashboard}>"Layouts"</NavLink>

@@ -22,5 +22,5 @@ view HomeScreen(edit room: Room = :kitchen) at "/" in Shell {
 }
 
 view GoToOffice() {
-  task leave { router.replace("/blocks") }
+  task leave { router.replace("/counter") }
 }

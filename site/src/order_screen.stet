@@ -5,6 +5,8 @@ import ../../src/account
 import ../../src/orders { ShownOrder, Ticket }
 import ./frame { Shell }
 import ./item_card { ItemCard }
+import ./office/order_buttons { CancelWithReason, NextStepButton }
+import ./office/tower { flat_link }
 import ./order_views { History, StageBadge }
 import ./words { address_text, dollars, fitting_title, say }
 
@@ -19,14 +21,21 @@ view OrderScreen(number: Int) at "/orders/{number}" in Shell {
       <h1>{@title}</h1>
       <p>{fitting_title(@order.room, @order.fitting)}</p>
     </hgroup>
-    if not @me.is_staff and @order.ticket.stage.is_open() { <CancelButton ticket={@order.ticket}/> }
+    if @order.ticket.stage.is_open() {
+      if @me.is_staff {
+        <NextStepButton order={@order} look="primary"/>
+        <CancelWithReason ticket={@order.ticket}/>
+      } else {
+        <CancelButton ticket={@order.ticket}/>
+      }
+    }
   </header>
   if not @me.is_staff { <WhatNext order={@order}/> }
   <div class="columns">
     <section class="wide">
       <h2>{say(:what_was_ordered)}</h2>
       <ItemCard item={@order.ticket.item}/>
-      <Facts order={@order}/>
+      <Facts order={@order} is_staff={@me.is_staff}/>
     </section>
     <section>
       <h2>{say(:history)}</h2>
@@ -45,7 +54,7 @@ view WhatNext(order: ShownOrder) {
   }
 }
 
-view Facts(order: ShownOrder) {
+view Facts(order: ShownOrder, is_staff: Bool) {
   <dl class="facts order-facts">
     <dt>{say(:status)}</dt>
     <dd><StageBadge stage={order.ticket.stage}/></dd>
@@ -56,7 +65,10 @@ view Facts(order: ShownOrder) {
     <dt>{say(:ordered_for)}</dt>
     <dd>{order.customer}</dd>
     <dt>{say(:flat)}</dt>
-    <dd>{address_text(order.address)}</dd>
+    <dd>
+      address = address_text(order.address)
+      if is_staff { <a href={flat_link(order.address.flat)}>{address}</a> } else { "{address}" }
+    </dd>
   </dl>
 }
 

@@ -21,6 +21,7 @@ data Row {
   hand: Hand,
   price: Dollars,
   on_shelf: Int,
+  wanted: Int,
 }
 
 Row is fields.Fields
@@ -35,6 +36,7 @@ fn rows_of(part: ListedPart) -> List<Row> {
     hand: version.hand,
     price: part.listing.price,
     on_shelf: version.on_shelf,
+    wanted: version.wanted,
   })
 }
 
@@ -47,6 +49,7 @@ fn columns() -> List<data_table.Column> {
     data_table.column("kind", "Kind", options: kinds, hidden: true),
     data_table.column("price", "Price"),
     data_table.column("on_shelf", "On the shelf"),
+    data_table.column("wanted", "On order"),
     data_table.actions_column("Actions"),
   ]
 }
@@ -78,6 +81,13 @@ view PartsScreen() at "/parts" in Shell {
         "number" => <code>{row.number}</code>
         "hand" => <HandBadge hand={row.hand}/>
         "price" => "{dollars(row.price)}"
+        "wanted" if row.wanted > row.on_shelf => <span
+          class="badge danger"
+          title="More than the shelf has"
+        >
+          "{row.wanted}"
+        </span>
+        "kind" => "{row.kind.label}"
         "actions" => <PartMenu row={row} is_manager={@me.is_manager} open={edit @open}/>
         else => "{@table.cell_text(row, field)}"
       }

@@ -1,0 +1,115 @@
+// The clerks' queue of orders.
+import extra/data_table { DataTable, Query }
+import widgets/relative_time { RelativeTime }
+import widgets/tabs
+import ../../../share/order_status { Stage }
+import ../../../src/counter
+import ../../../src/orders { ShownOrder }
+import ../frame { Shell }
+import ../order_views { StageBadge }
+import ../words { address_text }
+import ./order_buttons { NextStepButton }
+import ./part_picker { ItemCell }
+
+table Tray | stage: Stage? {
+  to_fill  | :placed
+  ready    | :ready
+  every    | none
+}
+
+fn columns() -> List<data_table.Column> {
+  [
+    data_table.column("order", "Order", sortable: false),
+    data_table.column("flat", "For", sortable: false, cell_class: "wrap"),
+    data_table.column("part", "Part", sortable: false, cell_class: "wrap"),
+    data_table.column("quantity", "Qty", sortable: false),
+    data_table.column("status", "Status", sortable: false),
+    data_table.actions_column("Actions", width: 116),
+  ]
+}
+
+view CounterScreen(
+  edit tray: Tray = :to_fill,
+  edit search: Text = "",
+  edit page: Int = 1,
+  edit page_size: Int = 25,
+) at "/counter" in Shell {
+  live counts = await Server.counter.counts()
+  live found = await Server.counter.list(@tray.stage, Query {
+    search: @search,
+    page: @page,
+    page_size: @page_size,
+  })
+
+  live query = Query { search: @search, page: @page, page_size: @page_size }
+  live table = data_table.table(
+    @found.rows,
+    order => "{order.ticket.number}",
+    columns(),
+    @query,
+    server_total: @found.total,
+    is_loading: @found.query != @query,
+    on.query: (@search, @page, @page_size) = (value.search, value.page, value.page_size),
+  )
+
+  <title>"Counter"</title>
+  <header>
+    <hgroup>
+      <h1>"Counter"</h1>
+      <p>"Search by an order's number, a name, a part, or a flat such as 12B."</p>
+    </hgroup>
+  </header>
+  <tabs.Tabs
+    id="trays"
+    aria-label="Orders"
+    items={Tray.all}
+    selected={@tray}
+    on.select={(@tray, @page) = (value, 1)}
+  >
+    view label(tab) {
+      match tab {
+        :to_fill => "To fill ({@counts.to_fill})"
+        :ready => "Ready ({@counts.ready})"
+        :every => "All orders"
+      }
+    }
+  </tabs.Tabs>
+  <tabs.Panel id="trays">
+    <DataTable table={@table} label="Orders" empty="There are no orders here.">
+      view cell(order, field) { <OrderCell order={order} field={field}/> }
+    </DataTable>
+  </tabs.Panel>
+}
+
+view OrderCell(order: ShownOrder, field: Str) {
+  live ticket = order.ticket
+
+  match field {
+    "order" => <div class="item-cell">
+      <a class="order-link" href="/orders/{@ticket.number}">"{@ticket.number}"</a>
+      <small class="muted"><RelativeTime at={order.placed} is_past={true}/></small>
+    </div>
+    "flat" => <div class="item-cell">
+      {order.customer}
+      <small class="muted">{address_text(order.address)}</small>
+    </div>
+    "part" => <ItemCell item={@ticket.item}/>
+    "quantity" => "{order.quantity}"
+    "status" => <div class="badges"><Status order={order}/></div>
+    else => <NextStepButton order={order} look="small"/>
+  }
+}
+
+view Status(order: ShownOrder) {
+  if order.ticket.stage == :placed and order.on_shelf is some(on_shelf) {
+    <span
+      class="status"
+      class.success={on_shelf >= order.quantity}
+      class.danger={on_shelf < order.quantity}
+    >
+      "{on_shelf} on the shelf"
+    </span>
+  } else {
+    <StageBadge stage={order.ticket.stage}/>
+  }
+}

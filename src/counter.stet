@@ -1,0 +1,60 @@
+// What clerks do with orders.
+import calls { Seen }
+import text_search
+import extra/data_table { Query, ServerPage }
+import server/backend { Staff, Tx }
+import ../share/catalogue { Note }
+import ../share/order_status { Stage }
+import ./access { Opened }
+import ./order_book
+import ./orders { ShownOrder, Ticket }
+import ./state { State }
+
+pub data Counts { to_fill: Int, ready: Int }
+
+export query counts(_: Staff, db: State) -> Counts {
+  Counts {
+    to_fill: db.orders.count_by(it => it.stage, Stage.placed.name),
+    ready: db.orders.count_by(it => it.stage, Stage.ready.name),
+  }
+}
+
+// Gives the orders at one stage with the oldest first, or else all of them with the newest first.
+export query list(staff: Staff, db: State, stage: Stage?, query: Query) -> ServerPage<ShownOrder> {
+  (caller, words) = (access.office(staff), query.search_words())
+  numbers = match stage {
+    some(wanted) => db.orders.all_with_key(it => it.stage, wanted.name).keys()
+    none => db.orders.all().reversed().keys()
+  }
+
+  found =
+    numbers.filter(number => words.is_empty() or has_words(access.order(db, caller, number), words))
+  page = query.page_of(found)
+  rows = page.rows.map(number => orders.shown(db, caller, number))
+  ServerPage { rows, total: page.total, query: page.query }
+}
+
+// A flat is found as clerks say it, as in "12B".
+fn has_words(opened: Opened, words: [Text]) -> Bool {
+  request = opened.order.request
+  (block, flat) = (request.address.block, request.address.flat)
+  address = "{block.english} {block.chinese} {flat.floor}{flat.name} {flat.floor}/F"
+  text = "{opened.number} {request.customer} {address} {request.fitting.english} {opened.order.item.number}"
+  words.all(word => text_search.contains(text, word))
+}
+
+export mutation set_aside(_: Staff, edit db: State, edit tx: Tx, seen: Seen<Ticket>) {
+  opened = orders.as_seen(db, access.author(tx), seen)
+  order_book.set_aside(edit db, tx, opened)
+}
+
+export mutation hand_over(_: Staff, edit db: State, edit tx: Tx, seen: Seen<Ticket>) {
+  opened = orders.as_seen(db, access.author(tx), seen)
+  order_book.hand_over(edit db, tx, opened)
+}
+
+// The resident is shown the reason.
+export mutation cancel(_: Staff, edit db: State, edit tx: Tx, seen: Seen<Ticket>, reason: Note) {
+  opened = orders.as_seen(db, access.author(tx), seen)
+  order_book.cancel(edit db, tx, opened, reason)
+}
