@@ -7,7 +7,7 @@ import ../share/catalogue { Name }
 import ./account { joined, signed_in }
 import ./flats { Renovation, hoi_king, renovate }
 import ./main { play }
-import ./orders { order_for, ticket_of }
+import ./orders { order_for, quote_for, ticket_of }
 import ./people { invited }
 import ./residents { living_at }
 import ./sample { in_estate }
@@ -87,6 +87,7 @@ fn edit_records(manager: TestClient, name: Str) {
   runs = manager.send(Server.blocks.one(id)).runs
   _ = manager.send(Server.blocks.update_run(id, runs[0].id, Edit.of(runs[0].run, runs[0].run)))
   manager.send(Server.blocks.remove_run(id, Seen.of(runs[1])))
+  _ = manager.send(Server.layouts.add(name, "small_low"))
   same_tap: Edit<Text?> = Edit.of(some("TP-220"), some("TP-220"))
   _ = manager.send(Server.layouts.set_part("small_low", "kitchen_tap", same_tap))
 
@@ -104,7 +105,11 @@ fn use_counter(resident: TestClient, clerk: TestClient) {
   _ = order_for(resident, "kitchen_tap")
   resident.send(Server.orders.cancel(ticket_of(resident, order_for(resident, "gate_lock"))))
   clerk.send(Server.counter.cancel(ticket_of(resident, order_for(resident, "gate_lock")), "Faulty"))
-  filled = order_for(resident, "cabinet_hinge")
-  clerk.send(Server.counter.set_aside(ticket_of(resident, filled)))
-  clerk.send(Server.counter.hand_over(ticket_of(resident, filled)))
+  _ = clerk.send(Server.counter.place(Seen.of(quote_for(resident, "gate_lock")), "Mrs Ho", 1))
+  filled = [order_for(resident, "cabinet_hinge"), order_for(resident, "kitchen_stay")]
+  for number in filled {
+    clerk.send(Server.counter.set_aside(ticket_of(resident, number)))
+  }
+
+  clerk.send(Server.counter.hand_over(ticket_of(resident, filled[0])))
 }

@@ -3,12 +3,12 @@ import calls { Seen }
 import text_search
 import extra/data_table { Query, ServerPage }
 import server/backend { Staff, Tx }
-import ../share/catalogue { Note }
-import ../share/order_status { Stage }
+import ../share/catalogue { Note, Title }
+import ../share/order_status { Quantity, Stage }
 import ./access { Opened }
 import ./order_book
-import ./orders { ShownOrder, Ticket }
-import ./state { State }
+import ./orders { Quote, ShownOrder, Ticket }
+import ./state { State, walk_in }
 
 pub data Counts { to_fill: Int, ready: Int }
 
@@ -41,6 +41,18 @@ fn has_words(opened: Opened, words: [Text]) -> Bool {
   address = "{block.english} {block.chinese} {flat.floor}{flat.name} {flat.floor}/F"
   text = "{opened.number} {request.customer} {address} {request.fitting.english} {opened.order.item.number}"
   words.all(word => text_search.contains(text, word))
+}
+
+// Takes an order for any flat, from someone who needs no account.
+export mutation place(
+  _: Staff,
+  edit db: State,
+  edit tx: Tx,
+  seen: Seen<Quote>,
+  customer: Title,
+  quantity: Quantity,
+) -> Int {
+  order_book.place(edit db, tx, walk_in, customer, seen, quantity)
 }
 
 export mutation set_aside(_: Staff, edit db: State, edit tx: Tx, seen: Seen<Ticket>) {

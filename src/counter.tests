@@ -3,7 +3,7 @@ import test_tabs { css }
 import server/scenarios { TestClient, becomes_true }
 import ./account { signed_in }
 import ./flats { hoi_king }
-import ./orders { order_for, ticket_of }
+import ./orders { order_for, quote_for, ticket_of }
 import ./parts
 import ./people { invited }
 import ./residents { living_at }
@@ -83,6 +83,24 @@ test "a cancelled order's parts go back, and the resident is told why" with scen
     tab.click("Yes, cancel it")
     expect on_shelf(manager, "TP-220") == 4
     expect ann.open_tab("/orders/1001").is_visible("Cancelled: The batch was faulty")
+  })
+}
+
+test "a clerk takes an order from someone at the counter, which a resident can't"
+    with scenarios, test_tabs {
+  in_estate(() => {
+    (ann, (kit, _)) = (living_at("ann", hoi_king(12, "B")), invited("kit", :clerk))
+    tab = kit.open_tab("/blocks/hoi_king/12/B")
+    tab.click("Order Bathroom: Flush lever")
+    tab.type("Their name and phone", "Mrs Ho")
+    tab.type("How many", "2")
+    tab.click("Place order")
+    expect tab.texts(css("code")) == ["FL-200-R"]
+    expect tab.texts(css(".order-facts dd"))[..4] == ["Ordered", "2", "HK$76.00", "Mrs Ho"]
+
+    expect ann.send(Server.orders.mine()).is_empty()
+    placing = Server.counter.place(Seen.of(quote_for(ann, "gate_lock")), "Ann", 1)
+    expect ann.send(placing) fails e and e.kind is :forbidden
   })
 }
 

@@ -5,10 +5,12 @@ part of state
 fn is_for_own_flat(
   before: State,
   user_id: Str,
+  is_staff: Bool,
   was: Private<Order>?,
   now: Private<Order>?,
 ) -> Bool {
   (none, some(placed)) = (was, now) else return true
+  if placed.owner == walk_in and is_staff { return true }
   stored = before.homes.get(user_id) else return false
   home = inside(stored)
   placed.owner == user_id

@@ -48,7 +48,7 @@ pub State is saved_state.Stored {
 
     own_flat = orders.all_changes(
       before.orders,
-      (_, was, now) => is_for_own_flat(before, tx.user_id, was, now),
+      (_, was, now) => is_for_own_flat(before, tx.user_id, is_staff, was, now),
     )
     kept_own_flat = tx.keeps_rule("a resident orders only for their own flat", own_flat)
     proved require kept_own_flat

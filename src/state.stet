@@ -95,6 +95,9 @@ pub data Request {
 pub data Event { step: Step, user_id: Text, at: Moment }
 pub data Order { request: Request, item: Item, stage: Stage, history: List<Event> }
 
+// An order belongs to its resident's account, or to this if a clerk took it at the counter.
+pub const walk_in = "walk-in"
+
 pub data OrderIndexes {
   owner: store.Index<Text>,
   stage: store.Index<Text>,

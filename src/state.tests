@@ -143,6 +143,11 @@ test "a resident orders only for their own flat" {
   }
 }
 
+test "only a clerk takes an order at the counter" {
+  expect broken_by_saving("clerk", 9, order_of(:left), owner: walk_in) == ""
+  expect broken_by_saving("ann", 9, order_of(:left), owner: walk_in).contains("own flat")
+}
+
 test "an order gets the part that the records give" {
   expect broken_by_saving("ann", 9, order_of(:right)).contains("the records give")
 }

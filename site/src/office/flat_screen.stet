@@ -3,6 +3,7 @@ import locale
 import extra/data_table { DataTable }
 import ../../../share/building { Flat }
 import ../../../src/flats { Line, Noted, Placing }
+import ../../../src/orders { Quote }
 import ../../../src/parts
 import ../controls { Pictured }
 import ../frame { Shell }
@@ -10,6 +11,7 @@ import ../words { address_text, fitting_title, room_name }
 import ./exception_form { ExceptionForm }
 import ./fittings_screen { room_column }
 import ./part_picker { ItemCell }
+import ./walk_in_form { WalkInForm }
 
 view FlatScreen(
   block_id: Text,
@@ -19,6 +21,7 @@ view FlatScreen(
   live record = await Server.flats.record(Flat { block_id, floor, name })
   live sold = await Server.parts.list()
   var excepted_id = ""
+  var ordered_id = ""
 
   <title>{address_text(@record.address)}</title>
   <header>
@@ -28,13 +31,21 @@ view FlatScreen(
     </hgroup>
     <a class="button ghost" href="/blocks/{block_id}">"Whole block"</a>
   </header>
-  <Lines lines={@record.lines} on.except={@excepted_id = value}/>
+  <Lines lines={@record.lines} on.except={@excepted_id = value} on.order={@ordered_id = value}/>
   if @record.lines.first_where(it => it.fitting.id == @excepted_id) is some(line) {
     <ExceptionForm
       flat={@record.address.flat}
       line={line}
       sold={@sold}
       on.close={@excepted_id = ""}
+    />
+  }
+  if @record.lines.first_where(it => it.fitting.id == @ordered_id) is some(line)
+      and line.fitted is some(item) {
+    <WalkInForm
+      title={fitting_title(line.fitting.room, line.fitting.name)}
+      quote={Quote { flat: @record.address.flat, fitting_id: line.fitting.id, item }}
+      on.close={@ordered_id = ""}
     />
   }
 }
@@ -49,7 +60,7 @@ view PlacingText(placing: Placing?) {
   }
 }
 
-view Lines(lines: [Line], on.except: Text) {
+view Lines(lines: [Line], on.except: Text, on.order: Text) {
   var shows_all = false
   live shown =
     lines.filter(line => @shows_all or line.built is not none or line.exception is not none)
@@ -70,20 +81,15 @@ view Lines(lines: [Line], on.except: Text) {
     }
     view cell(line, field) {
       fitting = line.fitting
-      title = fitting_title(fitting.room, fitting.name)
       match field {
         "part" => <ItemCell item={line.fitted}/>
         "note" => if line.exception is some(noted) { <ExceptionNote noted={noted}/> }
         "fitting.room" => "{room_name(fitting.room)}"
-        "actions" => <div class="row-buttons">
-          <button
-            class="small ghost"
-            aria-label="Exception for {title}"
-            on.click={on.except(fitting.id)}
-          >
-            "Exception"
-          </button>
-        </div>
+        "actions" => <LineButtons
+          line={line}
+          on.except={on.except(fitting.id)}
+          on.order={on.order(fitting.id)}
+        />
         else => <Pictured
           kind={fitting.kind}
           hand={line.fitted?.hand else :either}
@@ -93,6 +99,19 @@ view Lines(lines: [Line], on.except: Text) {
       }
     }
   </DataTable>
+}
+
+view LineButtons(line: Line, on.except, on.order) {
+  live title = fitting_title(line.fitting.room, line.fitting.name)
+
+  <div class="row-buttons">
+    if line.fitted is not none {
+      <button class="small" aria-label="Order {@title}" on.click={on.order()}>"Order"</button>
+    }
+    <button class="small ghost" aria-label="Exception for {@title}" on.click={on.except()}>
+      "Exception"
+    </button>
+  </div>
 }
 
 view ExceptionNote(noted: Noted) {
