@@ -1,4 +1,5 @@
 // How far an order has got, and what has happened to it.
+import ./catalogue { Item }
 
 pub type Quantity = Int where 1 <= it <= 20, "Order from 1 to 20."
 
@@ -7,4 +8,13 @@ pub type Stage = placed | ready | collected | cancelled
 
 pub fn Stage.is_open(self) -> Bool { self is :placed | :ready }
 
-pub type Step = placed | set_aside | collected | cancelled(reason: Text)
+pub type Step =
+  | placed
+  | set_aside
+  | collected
+  | cancelled(reason: Text)
+  | switched(old_number: Text, new_number: Text)
+  | kept(declined_number: Text?)
+
+// What the records now give in place of an order's part, which may be no part at all.
+pub data Correction { item: Item?, is_declined: Bool }

@@ -94,3 +94,10 @@ i.swatch { display: inline-block; flex: none; width: 1.25rem; height: 1.25rem }
 .quantity output { font-size: 1.6rem; font-weight: 650; font-variant-numeric: tabular-nums }
 .order-link { font-size: 1.1em; font-weight: 650 }
 .badges { display: grid; gap: 0.25rem; justify-items: start }
+.correction {
+  --tone: var(--warning);
+  padding: clamp(0.75rem, 3vw, 1.25rem); border: 1px solid var(--tone); border-radius: calc(var(--radius) * 1.5);
+  background: color-mix(in oklab, var(--tone) 8%, var(--card));
+}
+.correction.settled { --tone: var(--border) }
+:is(.correction, dialog) .item-card { --drawing: 5.5rem; --line: 2 }

@@ -5,7 +5,7 @@ import server/backend { Staff, Tx, User }
 import server/private_rows { Private }
 import ../share/building { Flat }
 import ./roles
-import ./state { Home, Order, State }
+import ./state { Home, Order, State, walk_in }
 
 // Who is asking. Only this module can make one, so an export can't ask as someone else.
 pub check Caller { pub readonly id: Text, is_staff: Bool }
@@ -49,12 +49,33 @@ pub fn order(db: State, caller: Caller, number: Int) -> Opened {
   fail calls.not_found("There's no such order.")
 }
 
-pub fn is_customer(caller: Caller, opened: Opened) -> Bool { opened.owner == caller.id }
+pub fn has_moved_out(db: State, caller: Caller, opened: Opened) -> Bool {
+  if opened.owner == walk_in { return false }
+  owners_home = home(db, caller, opened.owner) else return true
+  owners_home.standing != :confirmed or owners_home.flat != opened.order.request.address.flat
+}
 
-pub fn check_is_customer(caller: Caller, opened: Opened) {
-  if not is_customer(caller, opened) {
-    fail calls.forbidden("Only the resident who placed this order can decide that.")
+// Someone who has moved out isn't told what has been done to the flat since.
+pub fn may_see_correction(db: State, caller: Caller, opened: Opened) -> Bool {
+  caller.is_staff or not has_moved_out(db, caller, opened)
+}
+
+// Whether the caller may switch or keep an order's part.
+pub fn may_decide(db: State, caller: Caller, opened: Opened) -> Bool {
+  if opened.owner == walk_in { return caller.is_staff }
+  opened.owner == caller.id and not has_moved_out(db, caller, opened)
+}
+
+pub fn check_may_decide(db: State, caller: Caller, opened: Opened) {
+  if not may_decide(db, caller, opened) {
+    fail calls.forbidden(
+      "Only the resident who placed this order can decide that, while they live in the flat."
+    )
   }
+}
+
+pub fn check_is_own(caller: Caller, opened: Opened) {
+  if opened.owner != caller.id { fail calls.forbidden("That isn't your order.") }
 }
 
 // A resident could follow their neighbours' orders by watching a count.

@@ -112,4 +112,9 @@ fn use_counter(resident: TestClient, clerk: TestClient) {
   }
 
   clerk.send(Server.counter.hand_over(ticket_of(resident, filled[0])))
+
+  flat = quote_for(resident, "main_window").flat
+  corrected = [order_for(resident, "main_window"), order_for(resident, "main_window")]
+  renovate(clerk, flat, "main_window", "WH-150-L")
+  resident.send(Server.orders.switch_part(ticket_of(resident, corrected[0])))
 }

@@ -5,28 +5,44 @@ import extra/data_table { Query, ServerPage }
 import server/backend { Staff, Tx }
 import ../share/catalogue { Note, Title }
 import ../share/order_status { Quantity, Stage }
-import ./access { Opened }
+import ./access { Caller, Opened }
+import ./corrections
 import ./order_book
 import ./orders { Quote, ShownOrder, Ticket }
 import ./state { State, walk_in }
 
-pub data Counts { to_fill: Int, ready: Int }
+// An order is `corrected` as well while nobody has decided about a correction to it.
+pub type Tray = to_fill | ready | corrected | everything
+pub data Counts { to_fill: Int, ready: Int, corrected: Int }
 
-export query counts(_: Staff, db: State) -> Counts {
-  Counts {
-    to_fill: db.orders.count_by(it => it.stage, Stage.placed.name),
-    ready: db.orders.count_by(it => it.stage, Stage.ready.name),
+// Open orders come oldest first, and `everything` comes newest first.
+fn numbers_in(db: State, caller: Caller, tray: Tray) -> List<Int> {
+  match tray {
+    :to_fill => at_stage(db, :placed)
+    :ready => at_stage(db, :ready)
+    :corrected => (at_stage(db, :placed) + at_stage(db, :ready)).sorted().filter(number => {
+      corrections.find(db, access.order(db, caller, number).order)?.is_declined == false
+    })
+    :everything => db.orders.all().reversed().keys()
   }
 }
 
-// Gives the orders at one stage with the oldest first, or else all of them with the newest first.
-export query list(staff: Staff, db: State, stage: Stage?, query: Query) -> ServerPage<ShownOrder> {
-  (caller, words) = (access.office(staff), query.search_words())
-  numbers = match stage {
-    some(wanted) => db.orders.all_with_key(it => it.stage, wanted.name).keys()
-    none => db.orders.all().reversed().keys()
-  }
+fn at_stage(db: State, stage: Stage) -> List<Int> {
+  db.orders.all_with_key(it => it.stage, stage.name).keys()
+}
 
+export query counts(staff: Staff, db: State) -> Counts {
+  caller = access.office(staff)
+  Counts {
+    to_fill: numbers_in(db, caller, :to_fill).size,
+    ready: numbers_in(db, caller, :ready).size,
+    corrected: numbers_in(db, caller, :corrected).size,
+  }
+}
+
+export query list(staff: Staff, db: State, tray: Tray, query: Query) -> ServerPage<ShownOrder> {
+  (caller, words) = (access.office(staff), query.search_words())
+  numbers = numbers_in(db, caller, tray)
   found =
     numbers.filter(number => words.is_empty() or has_words(access.order(db, caller, number), words))
   page = query.page_of(found)

@@ -6,6 +6,7 @@ import ../share/building { Flat }
 import ../share/catalogue { Item }
 import ../share/order_status { Quantity, Step }
 import ./access { Opened }
+import ./corrections
 import ./fittings
 import ./flats
 import ./matching
@@ -74,6 +75,22 @@ pub fn hand_over(edit db: State, tx: Tx, opened: Opened) {
 pub fn cancel(edit db: State, tx: Tx, opened: Opened, reason: Str) {
   put_back(edit db, opened.order)
   record(edit db, tx, opened, Order { ..opened.order, stage: :cancelled }, :cancelled(reason))
+}
+
+// The order has to be filled again, with the part that the records now give.
+pub fn switch_part(edit db: State, tx: Tx, opened: Opened) {
+  order = opened.order
+  item =
+    corrections.find(db, order)?.item else fail calls.invalid("There's no other part to switch to.")
+  put_back(edit db, order)
+  step = Step.switched(order.item.number, item.number)
+  record(edit db, tx, opened, Order { ..order, item, stage: :placed }, step)
+}
+
+pub fn keep_part(edit db: State, tx: Tx, opened: Opened) {
+  correction = corrections.find(db, opened.order) else return
+  if correction.is_declined { return }
+  record(edit db, tx, opened, opened.order, :kept(correction.item?.number))
 }
 
 fn put_back(edit db: State, order: Order) {

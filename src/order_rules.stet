@@ -25,6 +25,23 @@ fn is_for_fitted_part(before: State, was: Private<Order>?, now: Private<Order>?)
   matching.fitted_item(before, order.request.address.flat, order.request.fitting_id) == order.item
 }
 
+fn changes_part_openly(
+  user_id: Str,
+  is_staff: Bool,
+  was: Private<Order>?,
+  now: Private<Order>?,
+) -> Bool {
+  (some(old_row), some(new_row)) = (was, now) else return true
+  earlier = inside(old_row)
+  later = inside(new_row)
+  if later.item == earlier.item { return true }
+  is_customer = old_row.owner == user_id or (old_row.owner == walk_in and is_staff)
+  is_customer
+    and later.history.last() is some(event)
+    and event.user_id == user_id
+    and event.step == Step.switched(earlier.item.number, later.item.number)
+}
+
 fn keeps_its_past(was: Private<Order>?, now: Private<Order>?) -> Bool {
   old_row = was else return true
   new_row = now else return false

@@ -4,16 +4,17 @@ import fields
 import server/backend { Tx, User }
 import ../share/building { Address }
 import ../share/catalogue { Dollars, Item, Name, Room }
-import ../share/order_status { Quantity, Stage, Step }
+import ../share/order_status { Correction, Quantity, Stage, Step }
 import ./access { Caller, Opened }
 import ./account
+import ./corrections
 import ./order_book
 import ./state { State }
 
 pub type Quote = order_book.Quote
 
 // What a decision about an order depends on. The page sends this back with the decision.
-pub data Ticket { number: Int, item: Item, stage: Stage }
+pub data Ticket { number: Int, item: Item, stage: Stage, correction: Correction? }
 
 pub data Entry { step: Step, person: Text, at: Moment }
 
@@ -28,13 +29,22 @@ pub data ShownOrder {
   total: Dollars,
   placed: Moment,
   history: List<Entry>,
+  may_decide: Bool,
+  has_moved_out: Bool,
   on_shelf: Int?,  // Only the office is told.
 }
 
 pub ShownOrder is fields.Fields
 
-fn ticket(opened: Opened) -> Ticket {
-  Ticket { number: opened.number, item: opened.order.item, stage: opened.order.stage }
+fn ticket(db: State, caller: Caller, opened: Opened) -> Ticket {
+  order = opened.order
+  correction = if access.may_see_correction(db, caller, opened) {
+    corrections.find(db, order)
+  } else {
+    none
+  }
+
+  Ticket { number: opened.number, item: order.item, stage: order.stage, correction }
 }
 
 pub fn shown(db: State, caller: Caller, number: Int) -> ShownOrder {
@@ -42,7 +52,7 @@ pub fn shown(db: State, caller: Caller, number: Int) -> ShownOrder {
   order = opened.order
   request = order.request
   ShownOrder {
-    ticket: ticket(opened),
+    ticket: ticket(db, caller, opened),
     customer: request.customer,
     address: request.address,
     fitting_id: request.fitting_id,
@@ -51,6 +61,8 @@ pub fn shown(db: State, caller: Caller, number: Int) -> ShownOrder {
     quantity: request.quantity,
     total: order.item.listing.price * request.quantity,
     placed: request.at,
+    may_decide: access.may_decide(db, caller, opened),
+    has_moved_out: access.has_moved_out(db, caller, opened),
     on_shelf: access.stock(db, caller, order.item.number),
     history: order.history.map(event => Entry {
       step: event.step,
@@ -63,7 +75,7 @@ pub fn shown(db: State, caller: Caller, number: Int) -> ShownOrder {
 // Returns the order, as long as it's still as the caller saw it.
 pub fn as_seen(db: State, caller: Caller, seen: Seen<Ticket>) -> Opened {
   opened = access.order(db, caller, seen.value.number)
-  seen.check_unchanged(ticket(opened))
+  seen.check_unchanged(ticket(db, caller, opened))
   opened
 }
 
@@ -94,6 +106,18 @@ export mutation place(
 
 export mutation cancel(_: User, edit db: State, edit tx: Tx, seen: Seen<Ticket>) {
   opened = as_seen(db, access.author(tx), seen)
-  access.check_is_customer(access.author(tx), opened)
+  access.check_is_own(access.author(tx), opened)
   order_book.cancel(edit db, tx, opened, "")
+}
+
+export mutation switch_part(_: User, edit db: State, edit tx: Tx, seen: Seen<Ticket>) {
+  opened = as_seen(db, access.author(tx), seen)
+  access.check_may_decide(db, access.author(tx), opened)
+  order_book.switch_part(edit db, tx, opened)
+}
+
+export mutation keep_part(_: User, edit db: State, edit tx: Tx, seen: Seen<Ticket>) {
+  opened = as_seen(db, access.author(tx), seen)
+  access.check_may_decide(db, access.author(tx), opened)
+  order_book.keep_part(edit db, tx, opened)
 }

@@ -62,6 +62,13 @@ pub State is saved_state.Stored {
     kept_fitted_part = tx.keeps_rule("an order gets the part that the records give", fitted_part)
     proved require kept_fitted_part
 
+    never_silently = orders.all_changes(
+      before.orders,
+      (_, was, now) => changes_part_openly(tx.user_id, is_staff, was, now),
+    )
+    kept_never_silently = tx.keeps_rule("an order's part never changes silently", never_silently)
+    proved require kept_never_silently
+
     past_stays = orders.all_changes(before.orders, (_, was, now) => keeps_its_past(was, now))
     kept_past_stays = tx.keeps_rule("an order's past is never rewritten", past_stays)
     proved require kept_past_stays

@@ -166,6 +166,14 @@ test "a resident changes only their own orders, and nobody rewrites an order's p
   expect broken_rule("manager", db => db.orders.remove(1)).contains("past")
 }
 
+test "an order's part never changes silently" {
+  switched = Step.switched("H-R", "H-L")
+  expect broken_by_saving("ann", 1, then(order_of(:left), switched)) == ""
+  expect broken_by_saving("ann", 1, then(order_of(:left), :placed)).contains("silently")
+  by_manager = then(order_of(:left), switched, each("ann", "manager"))
+  expect broken_by_saving("manager", 1, by_manager).contains("silently")
+}
+
 test "the stock moves with the orders" {
   ready = then(Order { ..order_of(:right), stage: :ready }, :set_aside)
   left = each(2, 3, 5)

@@ -9,6 +9,7 @@ import ../../src/account
 import ../../src/counter
 import ../../src/orders
 import ../../src/residents
+import ./correction_notice { is_undecided }
 import ./sign_in { SignInAgain }
 import ./words { say }
 
@@ -53,7 +54,7 @@ pub view Shell(children: view()) in Frame {
 
 view ResidentLinks() {
   live mine = Server.orders.mine()
-  live waiting = @mine?.count(order => order.ticket.stage == :ready) else 0
+  live waiting = @mine?.count(order => order.ticket.stage == :ready or is_undecided(order)) else 0
 
   <NavLink section="" icon={icons.house}>{say(:my_flat)}</NavLink>
   <NavLink section="orders" icon={icons.receipt_text} count={@waiting}>{say(:my_orders)}</NavLink>

@@ -3,6 +3,7 @@ import calls
 import widgets/dialog
 import ../../src/account
 import ../../src/orders { ShownOrder, Ticket }
+import ./correction_notice { CorrectionNotice, is_undecided }
 import ./frame { Shell }
 import ./item_card { ItemCard }
 import ./office/order_buttons { CancelWithReason, NextStepButton }
@@ -30,7 +31,13 @@ view OrderScreen(number: Int) at "/orders/{number}" in Shell {
       }
     }
   </header>
-  if not @me.is_staff { <WhatNext order={@order}/> }
+  if not @me.is_staff and not is_undecided(@order) { <WhatNext order={@order}/> }
+  if @me.is_staff and @order.has_moved_out {
+    <p class="alert warning">"{@order.customer} no longer lives in this flat."</p>
+  }
+  if @order.ticket.correction is some(correction) {
+    <CorrectionNotice order={@order} correction={correction}/>
+  }
   <div class="columns">
     <section class="wide">
       <h2>{say(:what_was_ordered)}</h2>

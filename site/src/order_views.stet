@@ -35,6 +35,8 @@ fn step_text(step: Step) -> Text {
     :collected => say(:stage_collected)
     :cancelled(reason) if reason.is_empty() => say(:stage_cancelled)
     :cancelled(reason) => say(:cancelled_because(reason))
+    :switched(was, now) => say(:part_was_switched(was, now))
+    :kept(_) => say(:part_was_kept)
   }
 }
 

@@ -2,20 +2,14 @@
 import extra/data_table { DataTable, Query }
 import widgets/relative_time { RelativeTime }
 import widgets/tabs
-import ../../../share/order_status { Stage }
-import ../../../src/counter
+import ../../../src/counter { Tray }
 import ../../../src/orders { ShownOrder }
+import ../correction_notice { CorrectionBadge }
 import ../frame { Shell }
 import ../order_views { StageBadge }
 import ../words { address_text }
 import ./order_buttons { NextStepButton }
 import ./part_picker { ItemCell }
-
-table Tray | stage: Stage? {
-  to_fill  | :placed
-  ready    | :ready
-  every    | none
-}
 
 fn columns() -> List<data_table.Column> {
   [
@@ -35,11 +29,8 @@ view CounterScreen(
   edit page_size: Int = 25,
 ) at "/counter" in Shell {
   live counts = await Server.counter.counts()
-  live found = await Server.counter.list(@tray.stage, Query {
-    search: @search,
-    page: @page,
-    page_size: @page_size,
-  })
+  live found =
+    await Server.counter.list(@tray, Query { search: @search, page: @page, page_size: @page_size })
 
   live query = Query { search: @search, page: @page, page_size: @page_size }
   live table = data_table.table(
@@ -70,7 +61,8 @@ view CounterScreen(
       match tab {
         :to_fill => "To fill ({@counts.to_fill})"
         :ready => "Ready ({@counts.ready})"
-        :every => "All orders"
+        :corrected => "To check ({@counts.corrected})"
+        :everything => "All orders"
       }
     }
   </tabs.Tabs>
@@ -111,5 +103,9 @@ view Status(order: ShownOrder) {
     </span>
   } else {
     <StageBadge stage={order.ticket.stage}/>
+  }
+  <CorrectionBadge order={order}/>
+  if order.has_moved_out and order.ticket.stage.is_open() {
+    <span class="badge warning">"Has moved out"</span>
   }
 }

@@ -5,6 +5,7 @@ import widgets/toasts
 import ../../../src/counter
 import ../../../src/orders { ShownOrder, Ticket }
 import ../controls { Field, FormDialog }
+import ../correction_notice { is_undecided }
 import ../words { dollars }
 
 pub view NextStepButton(order: ShownOrder, look: Literal) {
@@ -14,6 +15,7 @@ pub view NextStepButton(order: ShownOrder, look: Literal) {
   action set_aside() {
     skip if running
 
+    if is_undecided(order) and not await fills_anyway() { return }
     await Server.counter.set_aside(@decision.seen)
     toasts.show("Order {@number} is ready to collect.", kind: :success)
   }
@@ -21,6 +23,7 @@ pub view NextStepButton(order: ShownOrder, look: Literal) {
   action hand_over() {
     skip if running
 
+    if is_undecided(order) and not await fills_anyway() { return }
     detail = "Give {order.customer} {order.quantity} × {order.ticket.item.number}, and take {dollars(order.total)}."
     if await dialog.confirm("Hand over order {@number}?", detail, accept: "Paid and collected") {
       await Server.counter.hand_over(@decision.seen)
@@ -36,6 +39,12 @@ pub view NextStepButton(order: ShownOrder, look: Literal) {
     </button>
     else => {}
   }
+}
+
+fn fills_anyway() -> Bool {
+  detail =
+    "The flat's records have changed since this was ordered, and nobody has said to keep the part."
+  await dialog.confirm("This part may not fit", detail, accept: "Fill it as ordered")
 }
 
 pub view CancelWithReason(ticket: Ticket) {

@@ -1,6 +1,7 @@
 // A resident's own orders.
 import locale
 import ../../../src/orders { ShownOrder }
+import ../correction_notice { CorrectionBadge }
 import ../drawings { Drawing }
 import ../frame { Shell }
 import ../order_views { StageBadge }
@@ -31,7 +32,7 @@ view OrderTile(order: ShownOrder) {
     <div>
       <strong>"{fitting_title(order.room, order.fitting)} × {order.quantity}"</strong>
       <small>"{say(:order_number("{@ticket.number}"))} · {locale.moment_date(order.placed)}"</small>
-      <div class="row"><StageBadge stage={@ticket.stage}/></div>
+      <div class="row"><StageBadge stage={@ticket.stage}/><CorrectionBadge order={order}/></div>
     </div>
     <span class="price">{dollars(order.total)}</span>
   </a>
