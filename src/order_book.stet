@@ -55,6 +55,13 @@ pub fn place(
 }
 
 pub fn set_aside(edit db: State, tx: Tx, opened: Opened) {
+  // An order can be filled exactly when the shelf has enough, and it takes just what it needs.
+  spec left = old db.on_shelf(opened.order.item.number) - opened.order.request.quantity
+  claim succeeds == (opened.order.stage == :placed and left >= 0)
+  claim if succeeds {
+    db.stock.row(opened.order.item.number) is some(count) and count == left
+  }
+
   order = opened.order
   if order.stage != :placed { fail calls.invalid("This order isn't waiting to be filled.") }
   (number, wanted) = (order.item.number, order.request.quantity)

@@ -82,11 +82,10 @@ pub State is saved_state.Stored {
       totals_before: before.stock,
       total: on_shelf => on_shelf,
     )
-    kept_stock = tx.keeps_rule(
+    tx.guard_rule(
       "the stock moves with the orders, or by a clerk's count",
       is_a_count or moves_with_orders,
     )
-    proved require kept_stock
   }
 
   // These say how the rows agree with one another. They're checked after every change.
