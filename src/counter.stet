@@ -8,6 +8,7 @@ import ../share/order_status { Quantity, Stage }
 import ./access { Caller, Opened }
 import ./corrections
 import ./order_book
+import ./order_mail
 import ./orders { Quote, ShownOrder, Ticket }
 import ./state { State, walk_in }
 
@@ -74,6 +75,7 @@ export mutation place(
 export mutation set_aside(_: Staff, edit db: State, edit tx: Tx, seen: Seen<Ticket>) {
   opened = orders.as_seen(db, access.author(tx), seen)
   order_book.set_aside(edit db, tx, opened)
+  order_mail.queue(edit tx, opened, :ready)
 }
 
 export mutation hand_over(_: Staff, edit db: State, edit tx: Tx, seen: Seen<Ticket>) {
@@ -85,4 +87,5 @@ export mutation hand_over(_: Staff, edit db: State, edit tx: Tx, seen: Seen<Tick
 export mutation cancel(_: Staff, edit db: State, edit tx: Tx, seen: Seen<Ticket>, reason: Note) {
   opened = orders.as_seen(db, access.author(tx), seen)
   order_book.cancel(edit db, tx, opened, reason)
+  order_mail.queue(edit tx, opened, :cancelled)
 }

@@ -9,6 +9,7 @@ import ./fittings
 import ./flats
 import ./homes
 import ./layouts
+import ./order_mail
 import ./orders
 import ./parts
 import ./people
@@ -42,6 +43,7 @@ pub fn add(edit router: backend.Router) {
   backend.add_sign_out(edit router, database)
   router.background(() => account_mail.send_codes(database))
   router.background(() => account_mail.send_links(database))
+  router.background(() => order_mail.send_queued())
 }
 
 // Says who sent each request.

@@ -75,7 +75,7 @@ pub table Say                                  | text: Literal? {
   stage_collected                              | `Collected`
   stage_cancelled                              | `Cancelled`
   cancelled_because(reason: Text)              | `Cancelled: {reason}`
-  we_have_your_order                           | `We have your order. This page will show when it's ready to collect.`
+  we_have_your_order                           | `We have your order. We'll email you when it's ready to collect.`
   come_and_collect(number: Text, total: Text)  | `It's ready. Ask for order {number} at the estate office, and pay {total} there.`
   cancel_order                                 | `Cancel order`
   ask_to_cancel                                | `Cancel this order?`

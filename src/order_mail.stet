@@ -1,0 +1,56 @@
+// Tells a resident when the office has made their order ready, or has cancelled it.
+import error
+import json { Json }
+import smtp
+import server/backend { Tx }
+import server/jobs
+import server/mail
+import ./access { Opened }
+import ./mail_settings
+import ./state { database }
+
+// The server doesn't know which language a resident reads, so each mail has both.
+pub table News | english: Str          | chinese: Str {
+  ready        | "is ready to collect" | "可以領取"
+  cancelled    | "has been cancelled"  | "已取消"
+}
+
+data Notice { email: Text, number: Int, news: News }
+
+Notice is Json { is_saved = true }
+
+data Notices {}
+
+Notices is jobs.Queue {
+  name = "order-notices"
+  Value = Notice
+}
+
+// The mail is queued in the same change as the order, so a crash can't lose it.
+pub fn queue(edit tx: Tx, opened: Opened, news: News) {
+  email = tx.members.get(opened.owner)?.name else return
+  Notices {}.add(edit tx, opened.owner, Notice { email, number: opened.number, news })
+}
+
+// Runs until the server stops.
+pub fn send_queued() {
+  Notices {}.run_calls(database, :one_peer, job => send(job.value))
+}
+
+// A mail may be read after the order has moved on, so it leaves the details to the order's page.
+fn send(notice: Notice) {
+  Notice { email, number, news } = notice
+  mailer = mail_settings.mailer()
+  address =
+    smtp.Address.parse_international(email) else fail jobs.give_up(error.other("bad address"))
+  link: Href = "{mail_settings.site_url()}/orders/{number}"
+  subject: Text = "Order {number} {news.english} 訂單 {number} {news.chinese}"
+  message = smtp.Mail {
+    sender: smtp.Mailbox { name: "Fittings for Your Flat", address: mailer.sender },
+    to: [smtp.Mailbox { name: "", address }],
+    subject,
+    text: "{subject}\n\n{link}\n",
+  }
+
+  jobs.require_sent(mail.try_send_smtp(mailer.relay, "", message))
+}
