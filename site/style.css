@@ -18,6 +18,8 @@ fieldset[name=code] { display: contents }
 .form-dialog { width: 34rem }
 .form-dialog > h2 { margin-bottom: 1rem }
 .fields { display: grid; grid-template-columns: repeat(auto-fit, minmax(9rem, 1fr)); gap: 1rem; align-items: start }
+.flat-boxes > label { gap: 0.3rem; padding: 0.25rem 0.45rem; border: 1px solid var(--border); border-radius: var(--radius) }
+.flat-boxes > label:has(:checked) { border-color: var(--primary) }
 .labelled { display: grid; gap: 0.375rem }
 .labelled > span { font-weight: 500 }
 
@@ -50,6 +52,7 @@ a.tile:hover { border-color: var(--primary) }
 
 /* Picking a flat */
 .address-form { display: grid; grid-template-columns: 2fr 1fr 1fr auto; gap: 0.75rem; align-items: end; max-width: 44rem }
+.address-form > button { align-self: end }
 @media (width < 40rem) {
   .address-form { grid-template-columns: 1fr 1fr }
   .address-form > :is(label, button) { grid-column: 1 / -1 }
@@ -89,15 +92,24 @@ i.swatch { display: inline-block; flex: none; width: 1.25rem; height: 1.25rem }
 .facts dd { margin: 0; overflow-wrap: anywhere }
 
 /* Orders */
-.quantity { display: grid; grid-template-columns: 8rem 1fr; gap: 1rem; align-items: start }
+.quantity { display: grid; grid-template-columns: minmax(5rem, 8rem) 1fr; gap: 1rem; align-items: start }
 .quantity > p { display: grid; justify-items: end }
 .quantity output { font-size: 1.6rem; font-weight: 650; font-variant-numeric: tabular-nums }
 .order-link { font-size: 1.1em; font-weight: 650 }
 .badges { display: grid; gap: 0.25rem; justify-items: start }
 .correction {
-  --tone: var(--warning);
+  --tone: #e3a008;
+  display: grid; gap: 0.5rem;
   padding: clamp(0.75rem, 3vw, 1.25rem); border: 1px solid var(--tone); border-radius: calc(var(--radius) * 1.5);
   background: color-mix(in oklab, var(--tone) 8%, var(--card));
 }
 .correction.settled { --tone: var(--border) }
 :is(.correction, dialog) .item-card { --drawing: 5.5rem; --line: 2 }
+.choices { display: grid; grid-template-columns: repeat(auto-fit, minmax(min(22rem, 100%), 1fr)); gap: 1.25rem; margin-top: 0.5rem }
+.choices > div { display: grid; gap: 0.6rem; align-content: start }
+
+@media (width < 30rem) {
+  .offers { --drawing: 3rem }
+  .tile { gap: 0.75rem; padding: 0.75rem }
+  .item-card, :is(.correction, dialog) .item-card { --drawing: 4.25rem; --line: 2.2; padding: 0.875rem }
+}

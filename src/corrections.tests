@@ -73,9 +73,9 @@ test "a resident switches a ready order, which goes back to be filled" with scen
     tab = ann.open_tab("/orders")
     expect tab.is_visible("Check the part")
     tab.click(css(".tile"))
-    expect tab.texts(css("code")) == ["WH-150-R", "WH-120-R"]
+    expect tab.texts(css("code")) == ["WH-120-R", "WH-150-R"]
     expect tab.has_text(css(".correction"), "HK$152.00")
-    tab.click("Switch to WH-150-R")
+    tab.click("Switch to this part")
     expect tab.texts(css("code")) == ["WH-150-R"]
     expect tab.texts(css(".order-facts dd"))[..3] == ["Ordered", "2", "HK$152.00"]
     expect tab.texts(css(".history span")).last() == "Switched from WH-120-R to WH-150-R"
@@ -89,12 +89,12 @@ test "a resident keeps their part, and is asked again only about a different one
     make(manager, :layout)
     tab = ann.open_tab("/orders/1001")
     expect tab.texts(css("nav .badge")) == ["1"]
-    tab.click("Keep WH-120-R")
+    tab.click("Keep this part")
     expect tab.count(css("nav .badge")) == 0
       and manager.send(Server.counter.counts()).corrected == 0
     correct_layout(manager, "WH-150-L", none)
     tab.reload()
-    expect tab.texts(css(".correction button")) == ["Keep WH-120-R"]
+    expect tab.texts(css(".correction button")) == ["Keep this part"]
     expect ann.send(Server.orders.switch_part(ticket_of(ann, 1001))) fails e and e.kind is :invalid
     correct_layout(manager, none, "WH-120-L")
     expect ticket_of(ann, 1001).value.correction is none

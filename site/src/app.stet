@@ -13,13 +13,13 @@ import ./office/flat_screen
 import ./office/layout_screen
 import ./office/layouts_screen
 import ./office/parts_screen
+import ./office/people_screen
 import ./office/residents_screen
 import ./order_screen
-import ./people_screen
 import ./reset_screens
 import ./resident/offer_screen
 import ./resident/orders_screen
-import ./sign_in { SignInForm }
+import ./welcome { Welcome }
 import ./words { say }
 
 // The page's settings, which an ordinary app leaves as they are.
@@ -30,7 +30,7 @@ const config = site.Config {}
 view ErrorPage(error: CallError) at else in Frame {
   // If a session has just ended, the layout is already offering a sign-in.
   if error.kind is :signed_out and not Server.session_ended {
-    <SignInForm/>
+    <Welcome/>
   } else {
     <main class="flow narrow">
       <h1>{error.message}</h1>

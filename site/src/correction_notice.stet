@@ -6,45 +6,43 @@ import ./item_card { ItemCard }
 import ./words { dollars, say }
 
 pub view CorrectionNotice(order: ShownOrder, correction: Correction) {
-  <div class="correction stack" class.settled={correction.is_declined}>
+  <div class="correction" class.settled={correction.is_declined}>
     <h2>{say(:records_changed)}</h2>
-    if correction.item is some(item) {
-      <p>
-        {say(
-          :records_now_give(order.ticket.item.number, dollars(item.listing.price * order.quantity))
-        )}
-      </p>
-      <ItemCard item={item}/>
-    } else {
-      <p>{say(:records_give_nothing(order.ticket.item.number))}</p>
-    }
     if correction.is_declined { <p><strong>{say(:part_was_kept)}</strong></p> }
-    if order.may_decide {
-      <Choices order={order} correction={correction}/>
-    } else if not correction.is_declined {
-      <p class="muted">
-        "Only the resident can switch it. You can fill it as it is, or cancel it and say why."
-      </p>
+    if not order.may_decide {
+      <p>"Only the resident can switch it. You can fill it as it is, or cancel it and say why."</p>
+    } else if correction.item is some(item) {
+      <p>{say(:records_now_give(dollars(item.listing.price * order.quantity)))}</p>
     }
+    if correction.item is none { <p>{say(:records_give_nothing)}</p> }
+    <Choices order={order} correction={correction}/>
   </div>
 }
 
 view Choices(order: ShownOrder, correction: Correction) {
   live decision = calls.deciding_on(order.ticket)
 
-  <div class="row">
+  <div class="choices">
+    <div>
+      <h3>{say(:what_was_ordered)}</h3>
+      <ItemCard item={order.ticket.item}/>
+      if order.may_decide and not correction.is_declined {
+        <button on.click={await Server.orders.keep_part(@decision.seen)}>{say(:keep_part)}</button>
+      }
+    </div>
     if correction.item is some(item) {
-      <button
-        class.primary={not correction.is_declined}
-        on.click={await Server.orders.switch_part(@decision.seen)}
-      >
-        {say(:switch_to(item.number))}
-      </button>
-    }
-    if not correction.is_declined {
-      <button on.click={await Server.orders.keep_part(@decision.seen)}>
-        {say(:keep(order.ticket.item.number))}
-      </button>
+      <div>
+        <h3>{say(:what_fits_now)}</h3>
+        <ItemCard item={item}/>
+        if order.may_decide {
+          <button
+            class.primary={not correction.is_declined}
+            on.click={await Server.orders.switch_part(@decision.seen)}
+          >
+            {say(:switch_part)}
+          </button>
+        }
+      </div>
     }
   </div>
 }

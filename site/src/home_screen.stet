@@ -13,7 +13,7 @@ view HomeScreen(edit room: Room = :kitchen) at "/" in Shell {
   live blocks = await Server.homes.blocks()
 
   if @me.is_staff {
-    <GoToOffice/>
+    <GoToOffice is_set_up={not @blocks.is_empty()}/>
   } else if @home is some(own) and own.standing == :confirmed {
     <MyFlat home={own} room={edit @room}/>
   } else {
@@ -21,6 +21,8 @@ view HomeScreen(edit room: Room = :kitchen) at "/" in Shell {
   }
 }
 
-view GoToOffice() {
-  task leave { router.replace("/counter") }
+view GoToOffice(is_set_up: Bool) {
+  task leave {
+    router.replace(if is_set_up { "/counter" } else { "/blocks" })
+  }
 }

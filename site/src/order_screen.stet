@@ -39,9 +39,9 @@ view OrderScreen(number: Int) at "/orders/{number}" in Shell {
     <CorrectionNotice order={@order} correction={correction}/>
   }
   <div class="columns">
-    <section class="wide">
+    <section>
       <h2>{say(:what_was_ordered)}</h2>
-      <ItemCard item={@order.ticket.item}/>
+      if @order.ticket.correction is none { <ItemCard item={@order.ticket.item}/> }
       <Facts order={@order} is_staff={@me.is_staff}/>
     </section>
     <section>

@@ -4,91 +4,93 @@ import messages
 import ../../share/building { Address }
 import ../../share/catalogue { Dollars, Hand, Name, Room }
 
-pub table Say                                  | text: Literal? {
-  app_name                                     | `Fittings for Your Flat`
-  account_menu                                 | `Account`
-  your_account                                 | `Your account`
-  sign_out                                     | `Sign out`
-  go_home                                      | `Go to the first page`
-  left_hand                                    | `Left-hand`
-  right_hand                                   | `Right-hand`
-  either_hand                                  | `Fits either side`
-  cancel                                       | `Cancel`
-  entrance                                     | `Entrance`
-  living_room                                  | `Living room`
-  kitchen                                      | `Kitchen`
-  bathroom                                     | `Bathroom`
-  main_bedroom                                 | `Main bedroom`
-  second_bedroom                               | `Second bedroom`
-  third_bedroom                                | `Third bedroom`
-  balcony                                      | `Balcony`
-  block                                        | `Block`
-  floor                                        | `Floor`
-  flat                                         | `Flat`
-  ground_floor                                 | `G/F`
-  upper_floor(floor: Int)                      | `{floor}/F`
+pub table Say                                 | text: Literal? {
+  app_name                                    | `Fittings for Your Flat`
+  account_menu                                | `Account`
+  your_account                                | `Your account`
+  sign_out                                    | `Sign out`
+  go_home                                     | `Go to the first page`
+  left_hand                                   | `Left-hand`
+  right_hand                                  | `Right-hand`
+  either_hand                                 | `Fits either side`
+  cancel                                      | `Cancel`
+  entrance                                    | `Entrance`
+  living_room                                 | `Living room`
+  kitchen                                     | `Kitchen`
+  bathroom                                    | `Bathroom`
+  main_bedroom                                | `Main bedroom`
+  second_bedroom                              | `Second bedroom`
+  third_bedroom                               | `Third bedroom`
+  balcony                                     | `Balcony`
+  block                                       | `Block`
+  floor                                       | `Floor`
+  flat                                        | `Flat`
+  ground_floor                                | `G/F`
+  upper_floor(floor: Int)                     | `{floor}/F`
   address(block: Text, floor: Text, flat: Text) | `Flat {flat}, {floor}, {block}`
-  where_you_live                               | `Where do you live?`
-  why_we_ask                                   | `Your block, floor and flat tell us the size and the hand of every fitting in your home.`
-  being_checked(address: Text)                 | `The office is checking that you live at {address}. You can order as soon as that's done. If that's the wrong flat, choose again below.`
-  not_registered(address: Text)                | `The office doesn't have you down as living at {address}. Choose your flat again, or ask at the counter.`
-  no_blocks                                    | `The office hasn't added the estate's blocks yet.`
-  this_is_my_flat                              | `This is my flat`
-  my_flat                                      | `My flat`
-  what_needs_replacing                         | `What needs replacing? Show us where it is, and we'll find the part that fits.`
-  choose_room                                  | `Choose a room`
-  choose_fitting(room: Text)                   | `{room}: choose a fitting`
-  flat_is_mirrored                             | `Your flat is a mirror image, so we swap left and right for you.`
-  only_a_sketch                                | `This sketch isn't your real floor plan.`
-  no_fittings                                  | `The office hasn't recorded your flat's fittings yet. Please ask at the counter.`
-  renovated_away                               | `This was changed in a renovation, and we have no part for it.`
-  back_to_flat                                 | `Back to my flat`
-  part_that_fits                               | `The part that fits`
-  size                                         | `Size`
-  hand                                         | `Hand`
-  part_number                                  | `Part number`
-  price_each                                   | `Price each`
-  because_exception                            | `The office has recorded this part for your flat alone, in place of the standard one.`
-  because_layout                               | `This is the standard part for your flat's layout on your floor.`
-  because_mirrored_left                        | `Your flat is a mirror image of the standard layout, so it takes the left-hand version.`
-  because_mirrored_right                       | `Your flat is a mirror image of the standard layout, so it takes the right-hand version.`
-  because_mirrored_same                        | `Your flat is a mirror image of the standard layout, but this part is the same either way.`
-  looks_different                              | `If yours looks different, bring the old one or a photo to the counter, and we'll correct our records.`
-  my_orders                                    | `My orders`
-  no_orders                                    | `You haven't ordered anything yet.`
-  find_a_part                                  | `Find a part`
-  order_it                                     | `Order it`
-  how_many                                     | `How many`
-  total                                        | `Total`
-  place_order                                  | `Place order`
-  pay_at_counter                               | `You'll pay when you collect it from the estate office.`
-  in_stock                                     | `In stock`
-  out_of_stock                                 | `Out of stock, so it will take longer`
-  already_ordered(number: Text)                | `You already have order {number} for this fitting.`
-  order_number(number: Text)                   | `Order {number}`
-  what_was_ordered                             | `What was ordered`
-  history                                      | `History`
-  status                                       | `Status`
-  ordered_for                                  | `For`
-  stage_placed                                 | `Ordered`
-  stage_ready                                  | `Ready to collect`
-  stage_collected                              | `Collected`
-  stage_cancelled                              | `Cancelled`
-  cancelled_because(reason: Text)              | `Cancelled: {reason}`
-  we_have_your_order                           | `We have your order. We'll email you when it's ready to collect.`
-  come_and_collect(number: Text, total: Text)  | `It's ready. Ask for order {number} at the estate office, and pay {total} there.`
-  cancel_order                                 | `Cancel order`
-  ask_to_cancel                                | `Cancel this order?`
-  yes_cancel                                   | `Yes, cancel it`
-  no_keep                                      | `No, keep it`
-  check_the_part                               | `Check the part`
-  records_changed                              | `Our records for this flat have changed`
-  records_now_give(ordered: Text, total: Text) | `The order is still for {ordered}, but we now think that this is the part that fits. With it, the total would be {total}.`
-  records_give_nothing(ordered: Text)          | `The order is still for {ordered}, but we no longer list a part for this fitting, so it may not fit.`
-  switch_to(number: Text)                      | `Switch to {number}`
-  keep(number: Text)                           | `Keep {number}`
-  part_was_kept                                | `Kept the part that was ordered`
-  part_was_switched(was: Text, now: Text)      | `Switched from {was} to {now}`
+  where_you_live                              | `Where do you live?`
+  why_we_ask                                  | `Your block, floor and flat tell us the size and the hand of every fitting in your home.`
+  being_checked(address: Text)                | `The office is checking that you live at {address}. You can order as soon as that's done. If that's the wrong flat, choose again below.`
+  not_registered(address: Text)               | `The office doesn't have you down as living at {address}. Choose your flat again, or ask at the counter.`
+  no_blocks                                   | `The office hasn't added the estate's blocks yet.`
+  this_is_my_flat                             | `This is my flat`
+  my_flat                                     | `My flat`
+  what_needs_replacing                        | `What needs replacing? Show us where it is, and we'll find the part that fits.`
+  choose_room                                 | `Choose a room`
+  choose_fitting(room: Text)                  | `{room}: choose a fitting`
+  flat_is_mirrored                            | `Your flat is a mirror image, so we swap left and right for you.`
+  only_a_sketch                               | `This sketch isn't your real floor plan.`
+  no_fittings                                 | `The office hasn't recorded your flat's fittings yet. Please ask at the counter.`
+  renovated_away                              | `This was changed in a renovation, and we have no part for it.`
+  back_to_flat                                | `Back to my flat`
+  part_that_fits                              | `The part that fits`
+  size                                        | `Size`
+  hand                                        | `Hand`
+  part_number                                 | `Part number`
+  price_each                                  | `Price each`
+  because_exception                           | `The office has recorded this part for your flat alone, in place of the standard one.`
+  because_layout                              | `This is the standard part for your flat's layout on your floor.`
+  because_mirrored_left                       | `Your flat is a mirror image of the standard layout, so it takes the left-hand version.`
+  because_mirrored_right                      | `Your flat is a mirror image of the standard layout, so it takes the right-hand version.`
+  because_mirrored_same                       | `Your flat is a mirror image of the standard layout, but this part is the same either way.`
+  looks_different                             | `If yours looks different, bring the old one or a photo to the counter, and we'll correct our records.`
+  my_orders                                   | `My orders`
+  no_orders                                   | `You haven't ordered anything yet.`
+  find_a_part                                 | `Find a part`
+  order_it                                    | `Order it`
+  how_many                                    | `How many`
+  total                                       | `Total`
+  place_order                                 | `Place order`
+  pay_at_counter                              | `You'll pay when you collect it from the estate office.`
+  in_stock                                    | `In stock`
+  out_of_stock                                | `Out of stock, so it will take longer`
+  already_ordered(number: Text)               | `You already have order {number} for this fitting.`
+  order_number(number: Text)                  | `Order {number}`
+  what_was_ordered                            | `What was ordered`
+  history                                     | `History`
+  status                                      | `Status`
+  ordered_for                                 | `For`
+  stage_placed                                | `Ordered`
+  stage_ready                                 | `Ready to collect`
+  stage_collected                             | `Collected`
+  stage_cancelled                             | `Cancelled`
+  cancelled_because(reason: Text)             | `Cancelled: {reason}`
+  we_have_your_order                          | `We have your order. We'll email you when it's ready to collect.`
+  come_and_collect(number: Text, total: Text) | `It's ready. Ask for order {number} at the estate office, and pay {total} there.`
+  cancel_order                                | `Cancel order`
+  ask_to_cancel                               | `Cancel this order?`
+  yes_cancel                                  | `Yes, cancel it`
+  no_keep                                     | `No, keep it`
+  check_the_part                              | `Check the part`
+  records_changed                             | `Our records for this flat have changed`
+  part_was_kept                               | `Kept the part that was ordered`
+  part_was_switched(was: Text, now: Text)     | `Switched from {was} to {now}`
+  pitch                                       | `The estate office's spare parts counter. Tell us the room and the fitting, and we'll work out the size and the hand from your block, floor and flat.`
+  what_fits_now                               | `What we now think fits`
+  records_now_give(total: Text)               | `The order hasn't been changed. If you switch to the other part, its total will be {total}.`
+  records_give_nothing                        | `The order hasn't been changed, but we no longer list a part for this fitting, so it may not fit.`
+  switch_part                                 | `Switch to this part`
+  keep_part                                   | `Keep this part`
 }
 
 pub Say is translated

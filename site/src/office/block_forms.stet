@@ -138,7 +138,7 @@ view RunFields(edit run: Draft<Run>, outline: Outline, layouts: [ListedLayout]) 
 view FlatBoxes(legend: Str, outline: Outline, edit names: Draft<List<Text>>) {
   <fieldset>
     <legend>{legend}</legend>
-    <div class="row">
+    <div class="row flat-boxes">
       for name in outline.flats {
         <label>
           <input type="checkbox" aria-label="{legend}: {name}" value={name} checked={edit @names}/>

@@ -21,15 +21,24 @@ view BlocksScreen() at "/blocks" in Shell {
       <button on.click={@is_adding = true}>"Add a block"</button>
     }
   </header>
-  if @listed.is_empty() { <NoBlocks is_manager={@me.is_manager}/> }
-  <AddressForm
-    blocks={@listed.map(it => (it.id, it.outline))}
-    submit="Look up"
-    on.choose={router.push(flat_link(value))}
-  />
-  <div class="tiles">
-    for block in @listed { <BlockTile block={block}/> }
-  </div>
+  if @listed.is_empty() {
+    <NoBlocks is_manager={@me.is_manager}/>
+  } else {
+    <section>
+      <h2>"Find a flat, to take an order or record an exception"</h2>
+      <AddressForm
+        blocks={@listed.map(it => (it.id, it.outline))}
+        submit="Look up"
+        on.choose={router.push(flat_link(value))}
+      />
+    </section>
+    <section>
+      <h2>"Blocks"</h2>
+      <div class="tiles">
+        for block in @listed { <BlockTile block={block}/> }
+      </div>
+    </section>
+  }
   if @is_adding { <NewBlockForm on.close={@is_adding = false}/> }
 }
 

@@ -29,7 +29,7 @@ view FlatScreen(
       <h1>{address_text(@record.address)}</h1>
       <p><PlacingText placing={@record.placing}/></p>
     </hgroup>
-    <a class="button ghost" href="/blocks/{block_id}">"Whole block"</a>
+    <a class="button" href="/blocks/{block_id}">"Whole block"</a>
   </header>
   <Lines lines={@record.lines} on.except={@excepted_id = value} on.order={@ordered_id = value}/>
   if @record.lines.first_where(it => it.fitting.id == @excepted_id) is some(line) {

@@ -74,6 +74,7 @@ view Lines(lines: List<Line>, may_change: Bool, on.change: Text) {
         }
         else => <Pictured
           kind={fitting.kind}
+          hand={line.item?.hand else :either}
           title={fitting.name.english}
           detail={room_name(fitting.room)}
         />

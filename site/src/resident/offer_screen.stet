@@ -16,11 +16,11 @@ view OfferScreen(fitting_id: Text) at "/find/{fitting_id}" in Shell {
   <title>{@title}</title>
   <header>
     <h1>{@title}</h1>
-    <a class="button ghost" href="/?room={@offer.fitting.room.name}">{say(:back_to_flat)}</a>
+    <a class="button" href="/?room={@offer.fitting.room.name}">{say(:back_to_flat)}</a>
   </header>
   if @offer.item is some(item) {
     <div class="columns">
-      <section class="wide">
+      <section>
         <h2>{say(:part_that_fits)}</h2>
         <ItemCard item={item}/>
         <p class="reason">{reason(@offer, item)}</p>
