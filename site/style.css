@@ -15,6 +15,7 @@
 fieldset[name=code] { display: contents }
 
 /* Forms */
+.password-form { max-width: 28rem }
 .form-dialog { width: 34rem }
 .form-dialog > h2 { margin-bottom: 1rem }
 .fields { display: grid; grid-template-columns: repeat(auto-fit, minmax(9rem, 1fr)); gap: 1rem; align-items: start }

@@ -107,3 +107,16 @@ test "an order is placed once whatever the network does, and outlasts a restart"
     expect tab.address() == "/orders/1001"
   })
 }
+
+test "a resident switches to Chinese, and orders" with scenarios, test_tabs {
+  in_estate(() => {
+    tab = living_at("ann", hoi_king(12, "B")).open_tab("/")
+    tab.click("中文")
+    expect tab.texts(css("h1")) == ["海景樓 12樓 B室"]
+    tab.click("客廳")
+    tab.click("窗拉手")
+    expect tab.texts(css(".item-card dd"))[1..3] == ["左款", "WH-120-L"]
+    tab.click("確認訂購")
+    expect tab.texts(css("h1")) == ["訂單 1001"]
+  })
+}

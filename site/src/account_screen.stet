@@ -2,14 +2,15 @@
 import ../../src/account
 import ./controls { Field }
 import ./frame { Shell }
+import ./words { say }
 
 view AccountScreen() at "/account" in Shell {
   var is_changed = false
 
-  <title>"Your account"</title>
-  <h1>"Your account"</h1>
+  <title>{say(:your_account)}</title>
+  <h1>{say(:your_account)}</h1>
   <form
-    class="card"
+    class="card password-form"
     on.submit={
       @is_changed = false
       await Server.account.change_password(form)
@@ -18,22 +19,22 @@ view AccountScreen() at "/account" in Shell {
     }
   >
     <Field
-      label="Current password"
+      label={say(:current_password)}
       name="old_password"
       type="password"
       required
       autocomplete="current-password"
     />
     <Field
-      label="New password"
+      label={say(:new_password)}
       name="new_password"
       type="password"
       required
       autocomplete="new-password"
     />
-    <button class="primary">"Change password"</button>
+    <button class="primary">{say(:change_password)}</button>
     <p role="status">
-      if @is_changed { "Your password has been changed." }
+      if @is_changed { "{say(:password_was_changed)}" }
     </p>
   </form>
 }

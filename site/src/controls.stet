@@ -4,7 +4,7 @@ import icons { Icon }
 import widgets/dialog
 import ../../share/catalogue { Hand, Kind, Name }
 import ./drawings { Drawing }
-import ./words { hand_name, say }
+import ./words { hand_name, is_chinese, say }
 
 // An input and its label. If what's typed is refused, Stet puts the reason after the label, inside
 // the div.
@@ -45,4 +45,16 @@ pub view Pictured(kind: Kind, hand: Hand = :either, title: Str, detail: Str) {
     <Drawing kind={kind} hand={hand}/>
     <div><div>{title}</div><small class="muted">{detail}</small></div>
   </div>
+}
+
+pub view LanguageLink() {
+  if is_chinese() {
+    <a class="button ghost icon" href="?lang=en" lang="en" aria-label="English" title="English">
+      <Icon name={icons.languages}/>
+    </a>
+  } else {
+    <a class="button ghost icon" href="?lang=zh-HK" lang="zh-HK" aria-label="中文" title="中文">
+      <Icon name={icons.languages}/>
+    </a>
+  }
 }

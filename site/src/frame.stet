@@ -9,9 +9,10 @@ import ../../src/account
 import ../../src/counter
 import ../../src/orders
 import ../../src/residents
+import ./controls { LanguageLink }
 import ./correction_notice { is_undecided }
 import ./sign_in { SignInAgain }
-import ./words { say }
+import ./words { is_chinese, say }
 
 // Goes around every screen.
 pub view Frame(children: view()) {
@@ -26,7 +27,7 @@ pub view Frame(children: view()) {
   </div>
 
   // The last title wins, and the screen's may be private.
-  if Server.session_ended { <title>"Sign in again"</title> }
+  if Server.session_ended { <title>{say(:sign_in_again)}</title> }
 }
 
 // Goes around the screens that a visitor may open.
@@ -46,7 +47,11 @@ pub view Shell(children: view()) in Frame {
       <nav>
         if @me.is_staff { <OfficeLinks/> } else { <ResidentLinks/> }
       </nav>
-      <div class="row"><AccountMenu me={@me}/></div>
+      <div class="row">
+        // The office's own screens are only in English.
+        if not @me.is_staff or is_chinese() { <LanguageLink/> }
+        <AccountMenu me={@me}/>
+      </div>
     </header>
     <main class="flow">children()</main>
   </div>

@@ -1,4 +1,5 @@
 // What a visitor sees first.
+import ./controls { LanguageLink }
 import ./drawings { Drawing }
 import ./sign_in { SignInForm }
 import ./words { say }
@@ -13,6 +14,6 @@ pub view Welcome() {
       <h1>{say(:app_name)}</h1>
       <p>{say(:pitch)}</p>
     </div>
-    <div class="door"><SignInForm/></div>
+    <div class="door"><SignInForm/><LanguageLink/></div>
   </main>
 }

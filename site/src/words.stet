@@ -1,4 +1,5 @@
-// The words that residents see. Those that only the office sees are in its screens.
+// The words that residents see, which catalogs/zh-HK.json has in Chinese.
+// Those that only the office sees are in its screens.
 import locale
 import messages
 import ../../share/building { Address }
@@ -14,6 +15,8 @@ pub table Say                                 | text: Literal? {
   right_hand                                  | `Right-hand`
   either_hand                                 | `Fits either side`
   cancel                                      | `Cancel`
+
+  // Rooms and addresses
   entrance                                    | `Entrance`
   living_room                                 | `Living room`
   kitchen                                     | `Kitchen`
@@ -28,12 +31,16 @@ pub table Say                                 | text: Literal? {
   ground_floor                                | `G/F`
   upper_floor(floor: Int)                     | `{floor}/F`
   address(block: Text, floor: Text, flat: Text) | `Flat {flat}, {floor}, {block}`
+
+  // Moving in
   where_you_live                              | `Where do you live?`
   why_we_ask                                  | `Your block, floor and flat tell us the size and the hand of every fitting in your home.`
   being_checked(address: Text)                | `The office is checking that you live at {address}. You can order as soon as that's done. If that's the wrong flat, choose again below.`
   not_registered(address: Text)               | `The office doesn't have you down as living at {address}. Choose your flat again, or ask at the counter.`
   no_blocks                                   | `The office hasn't added the estate's blocks yet.`
   this_is_my_flat                             | `This is my flat`
+
+  // Finding a part
   my_flat                                     | `My flat`
   what_needs_replacing                        | `What needs replacing? Show us where it is, and we'll find the part that fits.`
   choose_room                                 | `Choose a room`
@@ -54,6 +61,8 @@ pub table Say                                 | text: Literal? {
   because_mirrored_right                      | `Your flat is a mirror image of the standard layout, so it takes the right-hand version.`
   because_mirrored_same                       | `Your flat is a mirror image of the standard layout, but this part is the same either way.`
   looks_different                             | `If yours looks different, bring the old one or a photo to the counter, and we'll correct our records.`
+
+  // Orders
   my_orders                                   | `My orders`
   no_orders                                   | `You haven't ordered anything yet.`
   find_a_part                                 | `Find a part`
@@ -81,16 +90,46 @@ pub table Say                                 | text: Literal? {
   ask_to_cancel                               | `Cancel this order?`
   yes_cancel                                  | `Yes, cancel it`
   no_keep                                     | `No, keep it`
+
+  // Corrections
   check_the_part                              | `Check the part`
   records_changed                             | `Our records for this flat have changed`
   part_was_kept                               | `Kept the part that was ordered`
   part_was_switched(was: Text, now: Text)     | `Switched from {was} to {now}`
-  pitch                                       | `The estate office's spare parts counter. Tell us the room and the fitting, and we'll work out the size and the hand from your block, floor and flat.`
   what_fits_now                               | `What we now think fits`
   records_now_give(total: Text)               | `The order hasn't been changed. If you switch to the other part, its total will be {total}.`
   records_give_nothing                        | `The order hasn't been changed, but we no longer list a part for this fitting, so it may not fit.`
   switch_part                                 | `Switch to this part`
   keep_part                                   | `Keep this part`
+
+  // Signing in
+  pitch                                       | `The estate office's spare parts counter. Tell us the room and the fitting, and we'll work out the size and the hand from your block, floor and flat.`
+  welcome                                     | `Welcome`
+  email                                       | `Email`
+  password                                    | `Password`
+  sign_in                                     | `Sign in`
+  forgot_password                             | `Forgot your password?`
+  back                                        | `Back`
+  create_account                              | `Create an account`
+  your_name                                   | `Name`
+  code_was_sent                               | `We've emailed you a code.`
+  code                                        | `Code`
+  join                                        | `Join`
+  sign_in_again                               | `Sign in again`
+  session_ended                               | `Your session has ended.`
+  continue_as_visitor                         | `Continue as a visitor`
+  may_have_joined                             | `Your account may have been created. If you can't sign in, try again.`
+  send_link                                   | `Send a link`
+  link_was_sent                               | `If that address has an account, a link is on its way. We send at most one every ten minutes. If your invitation has expired, ask to be invited again.`
+  choose_password                             | `Choose a password`
+  password_was_set                            | `Your password has been set.`
+  sign_in_with_it                             | `Sign in with it`
+  set_password                                | `Set password`
+  get_new_link                                | `Get a new link`
+  current_password                            | `Current password`
+  new_password                                | `New password`
+  change_password                             | `Change password`
+  password_was_changed                        | `Your password has been changed.`
 }
 
 pub Say is translated
@@ -116,7 +155,11 @@ pub fn room_name(room: Room) -> Text {
   }
 }
 
-pub fn named(name: Name) -> Text { name.english }
+pub fn is_chinese() -> Bool { locale.language().starts_with("zh") }
+
+pub fn named(name: Name) -> Text {
+  if is_chinese() and not name.chinese.is_blank() { name.chinese } else { name.english }
+}
 
 pub fn floor_name(floor: Int) -> Text {
   if floor == 0 { say(:ground_floor) } else { say(:upper_floor(floor)) }
