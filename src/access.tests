@@ -1,23 +1,24 @@
 import calls { Edit, Seen }
+import test_tabs
 import server/access_test { Customer }
 import server/scenarios { TestClient, anonymous }
 import server/two_worlds
 import ../share/building { Flat, Outline, Run }
 import ../share/catalogue { Name }
 import ./account { joined, signed_in }
+import ./blocks
+import ./counter
 import ./flats { Renovation, hoi_king, renovate }
+import ./homes
+import ./layouts
 import ./main { play }
-import ./orders { order_for, quote_for, ticket_of }
+import ./orders { Ticket, order_for, quote_for, ticket_of }
 import ./people { invited }
 import ./residents { living_at }
 import ./sample { in_estate }
-import ./blocks
-import ./layouts
-import ./counter
 
 // This fails if a user can see or change what's another's, or use what's only for staff. It finds
-// each export by itself, so keep it when you replace the example. If the app is meant to share
-// something, list that here.
+// each export by itself.
 test "each route keeps users apart" with scenarios {
   set_time_limit(5m)
   access_test.run(in_estate, set_up_users, [
@@ -28,8 +29,7 @@ test "each route keeps users apart" with scenarios {
 }
 
 // The test above lets a `:shared` route send anything. This one plays a scene twice, changing only
-// a secret, and fails if any route then sends an outsider something different. Copy it for each
-// thing that your app hides, such as a private title or a bid.
+// a secret, and fails if any route then sends an outsider something different.
 test "only staff can tell what a member's email address is" with scenarios {
   set_time_limit(5m)
   two_worlds.run(play, worlds => {
@@ -40,6 +40,58 @@ test "only staff can tell what a member's email address is" with scenarios {
       () => admin.post_call(Server.people.invite("Ann", "ann@example.com", :resident)),
       () => admin.post_call(Server.people.invite("Ann", "amy@example.com", :resident)),
     )
+  })
+}
+
+test "a neighbour can't tell what a resident has ordered" with scenarios {
+  set_time_limit(5m)
+  two_worlds.run(in_estate, worlds => {
+    (ann, bo) = (living_at("ann", hoi_king(12, "B")), living_at("bo", hoi_king(12, "A")))
+    _ = worlds.secretly_either(
+      owner: ann,
+      outsiders: [bo],
+      () => ann.post_call(Server.orders.place(Seen.of(quote_for(ann, "gate_lock")), 1)),
+      () => ann.post_call(Server.orders.place(Seen.of(quote_for(ann, "kitchen_tap")), 2)),
+    )
+
+    // Bo guesses at the whole order, and is right in one world.
+    tap = quote_for(bo, "kitchen_tap").item
+    guess = Seen.of(Ticket { number: 1001, item: tap, stage: :placed, correction: none })
+    _ = bo.post_call(Server.orders.cancel(guess))
+    _ = bo.post_call(Server.orders.switch_part(guess))
+    _ = bo.post_call(Server.orders.keep_part(guess))
+  })
+}
+
+test "a neighbour can't tell where someone lives" with scenarios {
+  set_time_limit(5m)
+  two_worlds.run(in_estate, worlds => {
+    (ann, bo) = (joined("ann"), living_at("bo", hoi_king(12, "A")))
+    _ = worlds.secretly_either(
+      owner: ann,
+      outsiders: [bo],
+      () => ann.post_call(Server.homes.ask(hoi_king(12, "A"))),
+      () => ann.post_call(Server.homes.ask(hoi_king(30, "C"))),
+    )
+  })
+}
+
+// The first test shows that the server refuses these too.
+test "a clerk is offered none of a manager's buttons" with scenarios, test_tabs {
+  in_estate(() => {
+    (manager, clerk) = (signed_in("admin").open_tab("/"), invited("kit", :clerk).0.open_tab("/"))
+    for (address, button) in [
+      ("/parts", "Add a part"),
+      ("/fittings", "Add a fitting"),
+      ("/layouts", "Add a layout"),
+      ("/layouts/small_low", "Change Kitchen: Sink tap"),
+      ("/blocks", "Add a block"),
+      ("/blocks/hoi_yuet", "Add a run"),
+    ] {
+      manager.visit(address)
+      clerk.visit(address)
+      expect manager.is_visible(button) and not clerk.is_visible(button)
+    }
   })
 }
 

@@ -69,3 +69,17 @@ test "a run stays inside its block, and keeps its layout" with scenarios {
       and e.message.contains("still uses")
   })
 }
+
+test "a mistake in a block's flats or floors is explained" with scenarios, test_tabs {
+  play(() => {
+    tab = signed_in("admin").open_tab("/blocks")
+    tab.click("Add a block")
+    tab.type("Name", "Tower 1")
+    tab.type("Highest floor", "15")
+    tab.click("Add")
+    expect tab.has_text(css("dialog"), "A floor has from 1 to 60 flats.")
+    tab.paste("Flats on each floor", "A B C,")
+    tab.click("Add")
+    expect tab.has_text(css("dialog"), "A flat's name has up to four capital letters or digits")
+  })
+}

@@ -5,6 +5,7 @@ import ../share/catalogue { Listing }
 import ./account { joined, signed_in }
 import ./flats { hoi_king, renovate }
 import ./homes
+import ./layouts
 import ./parts
 import ./residents { living_at, tenancy_of }
 import ./sample { in_estate }
@@ -118,5 +119,39 @@ test "a resident switches to Chinese, and orders" with scenarios, test_tabs {
     expect tab.texts(css(".item-card dd"))[1..3] == ["左款", "WH-120-L"]
     tab.click("確認訂購")
     expect tab.texts(css("h1")) == ["訂單 1001"]
+  })
+}
+
+test "an order that a correction overtakes is refused, and the new part is shown"
+    with scenarios, test_tabs {
+  in_estate(() => {
+    (ann, manager) = (living_at("ann", hoi_king(12, "B")), signed_in("admin"))
+    tab = ann.open_tab("/find/kitchen_window")
+    tab.set_network(:late_request(2s))
+    tab.click("Place order")
+    renovate(manager, hoi_king(12, "B"), "kitchen_window", "WH-150-L")
+    wait(20s)
+    expect tab.has_text(css("body"), "nothing was ordered")
+      and tab.texts(css("code")) == ["WH-150-L"]
+    expect ann.send(Server.orders.mine()).is_empty()
+  })
+}
+
+test "a part that's out of stock can be ordered, and then can't be deleted"
+    with scenarios, test_tabs {
+  in_estate(() => {
+    (ann, manager) = (living_at("ann", hoi_king(12, "B")), signed_in("admin"))
+    tab = ann.open_tab("/find/gate_lock")
+    expect tab.is_visible("In stock")
+    tab.visit("/find/floor_drain")
+    expect tab.is_visible("Out of stock, so it will take longer")
+    tab.click("Place order")
+    dropped: Edit<Text?> = Edit.of(some("DG-100"), none)
+    for layout in manager.send(Server.layouts.list()) {
+      _ = manager.send(Server.layouts.set_part(layout.id, "floor_drain", dropped))
+    }
+
+    expect manager.send(Server.parts.delete("grate")) fails e
+      and e.message == "An order for DG-100 is still open."
   })
 }
