@@ -5,6 +5,12 @@ import ../share/catalogue { Hand, Item }
 import ./state { Choice, State, exception_key }
 
 pub fn has_flat(db: State, flat: Flat) -> Bool {
+  claim result
+    == (db.blocks.row(flat.block_id) is some(saved)
+      and saved.outline.lowest <= flat.floor <= saved.outline.highest
+      and every skipped in saved.outline.skipped { skipped != flat.floor }
+      and any name in saved.outline.flats { name == flat.name })
+
   db.blocks.get(flat.block_id) is some(block) and block.outline.has_flat(flat.floor, flat.name)
 }
 

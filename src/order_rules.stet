@@ -47,7 +47,7 @@ fn keeps_its_past(was: Private<Order>?, now: Private<Order>?) -> Bool {
   new_row = now else return false
   earlier = inside(old_row)
   later = inside(new_row)
-  earlier.stage.is_open()
+  (earlier.stage is not :collected | :cancelled)
     and new_row.owner == old_row.owner
     and later.request == earlier.request
     and later.history.size == earlier.history.size + 1

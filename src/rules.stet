@@ -12,12 +12,12 @@ pub State is saved_state.Stored {
     // A new table won't compile until it's listed here.
     State { names, parts, stock, fittings, layouts, planned, blocks, exceptions, homes, orders } =
       after
-    is_staff = roles.is_staff(tx.role)
+    is_staff = tx.role >= Role.clerk.rank()
 
     only_own_name = names.all_changes(before.names, (member_id, _, _) => member_id == tx.user_id)
     tx.guard_rule("only staff can set someone else's name", only_own_name or is_staff)
 
-    is_manager = roles.is_manager(tx.role)
+    is_manager = tx.role >= Role.manager.rank()
     by_manager = parts.all_changes(before.parts, (_, _, _) => is_manager)
       and fittings.all_changes(before.fittings, (_, _, _) => is_manager)
       and layouts.all_changes(before.layouts, (_, _, _) => is_manager)

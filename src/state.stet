@@ -143,6 +143,19 @@ pub State is store.Tables
 pub fn State.on_shelf(self, number: Str) -> Count { @stock.get(number) else 0 }
 
 pub fn State.item(self, choice: Choice) -> Item? {
+  // The claims in matching.stet all rest on this function, so it has its own.
+  claim if @parts.row(choice.part_id) is some(part) {
+    match part.numbers {
+      :single(number) => if choice.hand == :either { result?.number == number }
+      :pair(pair) if choice.hand == :left => result?.number == pair.left
+      :pair(pair) => if choice.hand == :right { result?.number == pair.right }
+    }
+  }
+
+  claim if result is some(item) {
+    item.hand == choice.hand and @parts.row(choice.part_id)?.listing == item.listing
+  }
+
   (try @parts.get(choice.part_id)).item(choice.hand)
 }
 
