@@ -83,10 +83,13 @@ export mutation delete(_: Staff, edit db: State, edit tx: Tx, id: Text) {
   db.parts.remove(id)
 }
 
+const largest_count = 100_000
+
 // A count can't overwrite one that has moved since the clerk began, as when an order was filled.
 export mutation count(_: Staff, edit db: State, number: Text, change: Edit<Count>) -> Count {
   if not is_sold(db, number) { fail calls.not_found("That part has been deleted.") }
   counted = change.over(db.on_shelf(number))
+  if counted > largest_count { fail calls.invalid("That's more than a shelf could hold.") }
   db.stock.put(number, counted)
   counted
 }

@@ -66,6 +66,8 @@ test "a count doesn't overwrite a newer one, and a part that's in stock isn't de
       and e.code == "changed_elsewhere"
     expect manager.send(Server.parts.delete(id)) fails e
       and e.message.contains("still on the shelf")
+    absurd = Server.parts.count("H-R", Edit.of(5, Int.max_value()))
+    expect clerk.send(absurd) fails e and e.message.contains("more than a shelf")
     _ = clerk.send(Server.parts.count("H-R", Edit.of(5, 0)))
     manager.send(Server.parts.delete(id))
     expect clerk.send(Server.parts.list()).is_empty()
