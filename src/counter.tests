@@ -74,6 +74,19 @@ test "the queue has the oldest first, shows what's short, and can be searched"
   })
 }
 
+test "a long queue is in pages, and a resident's list has the newest first"
+    with scenarios, test_tabs {
+  in_estate(() => {
+    ann = living_at("ann", hoi_king(12, "B"))
+    for _ in 0..27 { _ = order_for(ann, "cabinet_hinge") }
+    tab = signed_in("admin").open_tab("/counter")
+    expect tab.is_visible("1–25 of 27")
+    tab.click("Next page")
+    expect tab.texts(css(".order-link")) == ["1026", "1027"]
+    expect ann.open_tab("/orders").texts(css(".tile small"))[0] == "Order 1027 · Mar 1, 2027"
+  })
+}
+
 test "a cancelled order's parts go back, and the resident is told why" with scenarios, test_tabs {
   in_estate(() => {
     (ann, manager) = (living_at("ann", hoi_king(12, "B")), signed_in("admin"))

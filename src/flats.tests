@@ -65,6 +65,13 @@ test "the office finds a flat by its address, or in the drawing of its block"
     expect tab.count(css(".tower a")) == 232 and tab.count(css(".tower .mirrored")) == 116
     expect tab.texts(css(".storey:first-child .mirrored")) == ["B", "D", "F", "H"]
     expect tab.attribute("21/F D", "title") == "Three-bedroom, high, mirrored"
+    for i, cell in ["21/F A", "21/F D", "20/F B", "20/F C"] {
+      swatch = css(".runs li:nth-child({i + 1}) .swatch")
+      expect tab.attribute(cell, "style") is some(colour)
+        and tab.attribute(swatch, "style") == colour
+    }
+
+    expect tab.attribute("20/F C", "style") != tab.attribute("21/F C", "style")
     tab.click("20/F C")
     expect tab.texts(css("hgroup p")) == ["Built as drawn in Three-bedroom, low (floors 1–20)"]
   })
@@ -113,5 +120,19 @@ test "a clerk records an exception, sees it in the block, and removes it"
     expect tab.texts(css("dialog code")) == ["WH-120-R"]
     tab.click("Remove exception")
     expect tab.texts(css("tbody code"))[6] == "WH-120-R" and tab.count(css("dialog")) == 0
+  })
+}
+
+test "a clerk adds a fitting that the flat was built without" with scenarios, test_tabs {
+  in_estate(() => {
+    tab = signed_in("admin").open_tab("/blocks/hoi_king/12/B")
+    expect tab.count(css("tbody tr")) == 14
+    tab.click("Show fittings that it doesn't have")
+    tab.click("Exception for Balcony: Laundry rack")
+    tab.type("Which part", "LR-450")
+    tab.type("Note for the office", "Added by the owner")
+    tab.click("Save")
+    tab.click("Show fittings that it doesn't have")
+    expect tab.count(css("tbody tr")) == 15 and tab.texts(css("tbody code")).last() == "LR-450"
   })
 }
