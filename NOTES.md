@@ -28,3 +28,17 @@ Orders:
 - The counter never sets aside more than is on the shelf, and what was set aside for a cancelled or switched order goes back.
 
 ## Other rules
+- An account has one flat, and several accounts may share one. A confirmed resident who moves has a clerk move them out first.
+- Someone who has moved out keeps their orders and may cancel them, but isn't shown later corrections. Clerks see that they've gone.
+- An order is for 1 to 20 of one part, and is paid for when it's collected. Orders are numbered in turn from 1001, so a resident can tell how many the estate has had.
+- A part that's out of stock can still be ordered. Nothing is reserved until a clerk sets it aside.
+- A resident may cancel until they've collected. A clerk who cancels has to give a reason, which the resident sees.
+- Switching to a corrected part takes that part's current price, and the order has to be filled again. A new price or wording for the same part isn't a correction.
+- When a ready order is cancelled or switched, its parts count as on the shelf at once. Nothing prompts a clerk to carry them back.
+- A clerk may fill an order whose correction hasn't been decided, after a warning.
+- A resident is mailed when their order is ready, and if the office cancels it. A correction shows only in the app.
+- An exception can name another part, add a fitting that the layout lacks, or say that the counter has no part.
+- Every floor of a block has the same flat names, and floor 0 is G/F. A flat that's in no run has only its exceptions.
+- A flat can't be removed from its block while it has an exception, or a resident who is confirmed or waiting. A part can't be deleted while it's in stock or on an open order.
+- The rooms and the kinds of part are fixed lists.
+- The office's own screens, the mail about accounts and some rare error messages are only in English.
