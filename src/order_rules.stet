@@ -54,6 +54,43 @@ fn keeps_its_past(was: Private<Order>?, now: Private<Order>?) -> Bool {
     and later.history[..earlier.history.size] == earlier.history
 }
 
+fn takes_named_step(was: Private<Order>?, now: Private<Order>?) -> Bool {
+  stored = now else return true
+  later = inside(stored)
+  step = later.history.last()?.step else return false
+  old_row = was else return later.history.size == 1 and step == :placed and later.stage == :placed
+  earlier = inside(old_row)
+  stage_after(earlier.stage, step) == later.stage
+    and if step is :switched(old_number, new_number) {
+      (old_number, new_number) == (earlier.item.number, later.item.number)
+        and old_number != new_number
+    } else {
+      later.item == earlier.item
+    }
+}
+
+// Returns none if an order at that stage can't take the step.
+table stage_after(stage: Stage, step: Step) -> Stage? {
+  :placed           | :set_aside      => :ready
+  :ready            | :collected      => :collected
+  :placed or :ready | :cancelled(_)   => :cancelled
+  :placed or :ready | :switched(_, _) => :placed
+  :placed           | :kept(_)        => :placed
+  :ready            | :kept(_)        => :ready
+  _                 | _               => none
+}
+
+fn is_signed(user_id: Str, time: Moment, now: Private<Order>?) -> Bool {
+  stored = now else return true
+  inside(stored).history.last() is some(event) and event.user_id == user_id and event.at == time
+}
+
+fn is_explained(user_id: Str, now: Private<Order>?) -> Bool {
+  stored = now else return true
+  some(:cancelled(reason)) = inside(stored).history.last()?.step else return true
+  stored.owner == user_id or not reason.is_blank()
+}
+
 fn taken_from_shelf(order: Order) -> Int {
   if order.stage is :ready | :collected { order.request.quantity } else { 0 }
 }

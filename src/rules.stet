@@ -73,6 +73,28 @@ pub State is saved_state.Stored {
     kept_past_stays = tx.keeps_rule("an order's past is never rewritten", past_stays)
     proved require kept_past_stays
 
+    in_turn = orders.all_changes(before.orders, (_, was, now) => takes_named_step(was, now))
+    kept_in_turn = tx.keeps_rule("an order takes the step that its history names", in_turn)
+    proved require kept_in_turn
+
+    signed = orders.all_changes(before.orders, (_, _, now) => is_signed(tx.user_id, tx.now, now))
+    kept_signed = tx.keeps_rule("an order's history says who took each step, and when", signed)
+    proved require kept_signed
+
+    office_fills = is_staff
+      or orders.all_new_values(
+        before.orders,
+        stored => inside(stored).stage,
+        stage => stage is :placed | :cancelled,
+      )
+    kept_office_fills =
+      tx.keeps_rule("only the office marks an order ready or collected", office_fills)
+    proved require kept_office_fills
+
+    explained = orders.all_changes(before.orders, (_, _, now) => is_explained(tx.user_id, now))
+    kept_explained = tx.keeps_rule("whoever cancels another's order gives a reason", explained)
+    proved require kept_explained
+
     is_a_count = is_staff and orders.all_changes(before.orders, (_, _, _) => false)
     moves_with_orders = orders.totals_match(
       before.orders,

@@ -14,6 +14,10 @@ const left_handle = Choice { part_id: "handle", hand: :left }
 
 const tower = Name { english: "Tower" }
 
+const saved_orders: List<(Int, Stage)> = [
+  (1, :placed), (2, :collected), (3, :ready), (4, :cancelled),
+]
+
 fn small_estate() -> State {
   var db = State {}
   db.parts.insert("handle", handle)
@@ -28,11 +32,8 @@ fn small_estate() -> State {
   house(edit db, "di", :waiting)
 
   // These were placed while the layout had the wrong hand.
-  db.orders.insert(1, Private("ann", order_of(:right)))
-  db.orders.insert(
-    2,
-    Private("ann", then(Order { ..order_of(:right), stage: :collected }, :collected)),
-  )
+  for (number, stage) in saved_orders { db.orders.put(number, Private("ann", order_at(stage))) }
+
   db
 }
 
@@ -109,7 +110,7 @@ test "only the office confirms where someone lives" {
 
 // ## Orders
 
-fn order_of(hand: Hand, flat: Flat = anns_flat) -> Order {
+fn order_of(hand: Hand, flat: Flat = anns_flat, user_id: Str = "ann") -> Order {
   request = Request {
     customer: "Ann",
     address: Address { flat, block: tower },
@@ -121,7 +122,17 @@ fn order_of(hand: Hand, flat: Flat = anns_flat) -> Order {
   }
 
   item = handle.item(hand) else panic("it comes in both hands")
-  then(Order { request, item, stage: :placed, history: [] }, :placed)
+  then(Order { request, item, stage: :placed, history: [] }, :placed, user_id)
+}
+
+fn order_at(stage: Stage) -> Order {
+  placed = Order { ..order_of(:right), stage }
+  match stage {
+    :placed => placed
+    :ready => then(placed, :set_aside, "clerk")
+    :collected => then(then(placed, :set_aside, "clerk"), :collected, "clerk")
+    :cancelled => then(placed, :cancelled(""))
+  }
 }
 
 fn then(take order: Order, step: Step, user_id: Str = "ann") -> Order {
@@ -144,7 +155,7 @@ test "a resident orders only for their own flat" {
 }
 
 test "only a clerk takes an order at the counter" {
-  expect broken_by_saving("clerk", 9, order_of(:left), owner: walk_in) == ""
+  expect broken_by_saving("clerk", 9, order_of(:left, user_id: "clerk"), owner: walk_in) == ""
   expect broken_by_saving("ann", 9, order_of(:left), owner: walk_in).contains("own flat")
 }
 
@@ -155,11 +166,12 @@ test "an order gets the part that the records give" {
 test "a resident changes only their own orders, and nobody rewrites an order's past" {
   unrecorded = Order { ..order_of(:right), stage: :cancelled }
   cancelled = then(unrecorded, :cancelled(""))
-  expect broken_by_saving(each("ann", "clerk"), 1, cancelled) == ""
+  expect broken_by_saving("ann", 1, cancelled) == ""
+  expect broken_by_saving("clerk", 1, then(unrecorded, :cancelled("Faulty"), "clerk")) == ""
   expect broken_by_saving("bo", 1, cancelled).contains("their own orders")
 
   fewer = Order { ..cancelled, request: Request { ..cancelled.request, quantity: 1 } }
-  reopened = then(then(order_of(:right), :collected), :placed)
+  reopened = then(Order { ..order_at(:collected), stage: :placed }, :placed)
   expect broken_by_saving("manager", 1, unrecorded).contains("past")
   expect broken_by_saving("manager", 1, fewer).contains("past")
   expect broken_by_saving("manager", 2, reopened).contains("past")
@@ -174,8 +186,81 @@ test "an order's part never changes silently" {
   expect broken_by_saving("manager", 1, by_manager).contains("silently")
 }
 
+test "a new order starts as placed, with nothing else in its history" {
+  stage = each(Stage.ready, Stage.collected, Stage.cancelled)
+  for order in [
+    Order { ..order_of(:left), stage },
+    Order { ..order_of(:left), history: [] },
+    then(Order { ..order_of(:left), history: [] }, :set_aside),
+    then(order_of(:left), :placed),
+  ] {
+    expect broken_by_saving("ann", 9, order).contains("the step")
+  }
+}
+
+// Saves a step of one of Ann's orders, and moves the stock to match.
+fn broken_by_step(
+  user_id: Str,
+  number: Int,
+  step: Step,
+  stage: Stage,
+  hand: Hand = :right,
+) -> Text {
+  broken_rule(user_id, db => {
+    was = order_at(saved_orders[number - 1].1)
+    now = then(Order { ..was, stage, item: order_of(hand).item }, step, user_id)
+    db.orders.put(number, Private("ann", now))
+    db.stock.put("H-R", 5 + taken_from_shelf(was) - taken_from_shelf(now))
+  })
+}
+
+test "of every step from every stage, just the fair ones are allowed, and to the right people" {
+  var allowed = List<Text>()
+  for (number, from) in saved_orders {
+    for (name, step, hand) in [
+      ("places", Step.placed, Hand.right),
+      ("sets aside", :set_aside, :right),
+      ("hands over", :collected, :right),
+      ("cancels", :cancelled("Faulty"), :right),
+      ("cancels in silence", :cancelled(" "), :right),
+      ("switches", :switched("H-R", "H-L"), :left),
+      ("pretends to switch", :switched("H-R", "H-L"), :right),
+      ("switches to the same", :switched("H-R", "H-R"), :right),
+    ] {
+      for to in Stage.all {
+        people =
+          ["ann", "bo", "clerk"].filter(id => broken_by_step(id, number, step, to, hand) == "")
+        if not people.is_empty() {
+          allowed.push("{people.join(" or ")} {name}: {from.name} to {to.name}")
+        }
+      }
+    }
+  }
+
+  expect allowed == [
+    "clerk sets aside: placed to ready",
+    "ann or clerk cancels: placed to cancelled",
+    "ann cancels in silence: placed to cancelled",
+    "ann switches: placed to placed",
+    "clerk hands over: ready to collected",
+    "ann or clerk cancels: ready to cancelled",
+    "ann cancels in silence: ready to cancelled",
+    "ann switches: ready to placed",
+  ]
+}
+
+test "an order's history says who took each step, and when" {
+  cancelled = Order { ..order_of(:right), stage: :cancelled }
+  expect broken_by_saving("clerk", 1, then(cancelled, :cancelled("Faulty"), "ann"))
+    .contains("who took")
+  expect broken_by_saving("ann", 9, order_of(:left, user_id: "clerk")).contains("who took")
+  var postdated = then(cancelled, :cancelled(""))
+  postdated.history[1].at = Moment.epoch() + 1h
+  expect broken_by_saving("ann", 1, postdated).contains("and when")
+}
+
 test "the stock moves with the orders" {
-  ready = then(Order { ..order_of(:right), stage: :ready }, :set_aside)
+  ready = order_at(:ready)
   left = each(2, 3, 5)
   broken = broken_rule("clerk", db => {
     db.orders.put(1, Private("ann", ready))
