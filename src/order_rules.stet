@@ -10,12 +10,29 @@ fn is_for_own_flat(
   now: Private<Order>?,
 ) -> Bool {
   (none, some(placed)) = (was, now) else return true
-  if placed.owner == walk_in and is_staff { return true }
+  speaks_for_flat(before, user_id, is_staff, placed)
+}
+
+// Either decision saves the number of the flat's part in the order, where its owner can read it.
+fn is_decided_by_customer(
+  before: State,
+  user_id: Str,
+  is_staff: Bool,
+  now: Private<Order>?,
+) -> Bool {
+  stored = now else return true
+  is_decision = inside(stored).history.last()?.step is some(:switched(_, _) | :kept(_))
+  not is_decision or speaks_for_flat(before, user_id, is_staff, stored)
+}
+
+// Whether this is the user's own order and they live in its flat, or a clerk is serving a walk-in.
+fn speaks_for_flat(before: State, user_id: Str, is_staff: Bool, order: Private<Order>) -> Bool {
+  if order.owner == walk_in and is_staff { return true }
   stored = before.homes.get(user_id) else return false
   home = inside(stored)
-  placed.owner == user_id
+  order.owner == user_id
     and home.standing == :confirmed
-    and home.flat == inside(placed).request.address.flat
+    and home.flat == inside(order).request.address.flat
 }
 
 fn is_for_fitted_part(before: State, was: Private<Order>?, now: Private<Order>?) -> Bool {
@@ -23,6 +40,14 @@ fn is_for_fitted_part(before: State, was: Private<Order>?, now: Private<Order>?)
   order = inside(stored)
   if was is some(earlier) and inside(earlier).item == order.item { return true }
   matching.fitted_item(before, order.request.address.flat, order.request.fitting_id) == order.item
+}
+
+// Otherwise, a correction could be marked as declined before anyone had seen it.
+fn declines_fitted_part(before: State, now: Private<Order>?) -> Bool {
+  order = inside(now else return true)
+  some(:kept(declined)) = order.history.last()?.step else return true
+  fitted = matching.fitted_item(before, order.request.address.flat, order.request.fitting_id)
+  declined == fitted?.number and declined != order.item.number
 }
 
 fn changes_part_openly(

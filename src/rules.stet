@@ -95,6 +95,22 @@ pub State is saved_state.Stored {
     kept_explained = tx.keeps_rule("whoever cancels another's order gives a reason", explained)
     proved require kept_explained
 
+    customer_decides = orders.all_changes(
+      before.orders,
+      (_, _, now) => is_decided_by_customer(before, tx.user_id, is_staff, now),
+    )
+    kept_customer_decides = tx.keeps_rule(
+      "only a resident who still lives in the flat switches or keeps their part",
+      customer_decides,
+    )
+    proved require kept_customer_decides
+
+    declines_fitted =
+      orders.all_changes(before.orders, (_, _, now) => declines_fitted_part(before, now))
+    kept_declines_fitted =
+      tx.keeps_rule("only the part that the records give can be declined", declines_fitted)
+    proved require kept_declines_fitted
+
     is_a_count = is_staff and orders.all_changes(before.orders, (_, _, _) => false)
     moves_with_orders = orders.totals_match(
       before.orders,

@@ -40,8 +40,11 @@ fn small_estate() -> State {
 // Returns the name of the rule that stops this edit, or "" if none does. Anyone but "manager" and
 // "clerk" is a resident.
 fn broken_rule(user_id: Str, make_edit: fn(edit State)) -> Text {
+  broken_in(small_estate(), user_id, make_edit)
+}
+
+fn broken_in(before: State, user_id: Str, make_edit: fn(edit State)) -> Text {
   role = Role.from_name(user_id) else Role.resident
-  before = small_estate()
   var after = copy before, tx = saved_state.fake_tx(user_id, Moment.epoch(), role.rank())
   make_edit(edit after)
   saved_state.run_rules(before, after, edit tx)
@@ -96,9 +99,10 @@ test "nothing that's in use is deleted" {
 }
 
 const anns_flat = Flat { block_id: "tower", floor: 1, name: "A" }
+const next_door = Flat { ..anns_flat, name: "B" }
 
-fn house(edit db: State, id: Str, standing: Standing) {
-  db.homes.put(id, Private(id, Home { flat: anns_flat, standing, since: Moment.epoch() }))
+fn house(edit db: State, id: Str, standing: Standing, flat: Flat = anns_flat) {
+  db.homes.put(id, Private(id, Home { flat, standing, since: Moment.epoch() }))
 }
 
 test "only the office confirms where someone lives" {
@@ -145,7 +149,6 @@ fn broken_by_saving(user_id: Str, number: Int, order: Order, owner: Str = "ann")
 }
 
 test "a resident orders only for their own flat" {
-  next_door = Flat { ..anns_flat, name: "B" }
   expect broken_by_saving("ann", 9, order_of(:left)) == ""
   expect broken_by_saving("ann", 9, order_of(:left, next_door)).contains("own flat")
   for other in ["bo", "di", "clerk"] {
@@ -226,6 +229,9 @@ test "of every step from every stage, just the fair ones are allowed, and to the
       ("switches", :switched("H-R", "H-L"), :left),
       ("pretends to switch", :switched("H-R", "H-L"), :right),
       ("switches to the same", :switched("H-R", "H-R"), :right),
+      ("keeps", :kept("H-L"), :right),
+      ("keeps but changes", :kept("H-L"), :left),
+      ("declines what wasn't offered", :kept(none), :right),
     ] {
       for to in Stage.all {
         people =
@@ -242,10 +248,12 @@ test "of every step from every stage, just the fair ones are allowed, and to the
     "ann or clerk cancels: placed to cancelled",
     "ann cancels in silence: placed to cancelled",
     "ann switches: placed to placed",
+    "ann keeps: placed to placed",
     "clerk hands over: ready to collected",
     "ann or clerk cancels: ready to cancelled",
     "ann cancels in silence: ready to cancelled",
     "ann switches: ready to placed",
+    "ann keeps: ready to ready",
   ]
 }
 
@@ -257,6 +265,26 @@ test "an order's history says who took each step, and when" {
   var postdated = then(cancelled, :cancelled(""))
   postdated.history[1].at = Moment.epoch() + 1h
   expect broken_by_saving("ann", 1, postdated).contains("and when")
+}
+
+test "someone who has left a flat can cancel an order, but not switch or keep its part" {
+  var estate = small_estate()
+  (standing, flat) = each(
+    (Standing.ended, anns_flat),
+    (Standing.waiting, anns_flat),
+    (Standing.confirmed, next_door),
+  )
+  house(edit estate, "ann", standing, flat)
+  for decided in [
+    then(order_of(:left), :switched("H-R", "H-L")),
+    then(order_of(:right), :kept("H-L")),
+  ] {
+    broken = broken_in(estate, "ann", db => db.orders.put(1, Private("ann", decided)))
+    expect broken.contains("still lives in the flat")
+  }
+
+  expect broken_in(estate, "ann", db => db.orders.put(1, Private("ann", order_at(:cancelled))))
+    == ""
 }
 
 test "the stock moves with the orders" {
