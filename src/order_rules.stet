@@ -115,7 +115,3 @@ fn is_explained(user_id: Str, now: Private<Order>?) -> Bool {
   some(:cancelled(reason)) = inside(stored).history.last()?.step else return true
   stored.owner == user_id or not reason.is_blank()
 }
-
-fn taken_from_shelf(order: Order) -> Int {
-  if order.stage is :ready | :collected { order.request.quantity } else { 0 }
-}

@@ -111,19 +111,20 @@ pub State is saved_state.Stored {
       tx.keeps_rule("only the part that the records give can be declined", declines_fitted)
     proved require kept_declines_fitted
 
-    is_a_count = is_staff and orders.all_changes(before.orders, (_, _, _) => false)
     moves_with_orders = orders.totals_match(
       before.orders,
-      key: stored => inside(stored).item.number,
-      amount: stored => -taken_from_shelf(inside(stored)),
+      key: stored => part_number(stored),
+      amount: stored => effect_on_shelf(stored),
       totals: stock,
       totals_before: before.stock,
       total: on_shelf => on_shelf,
     )
-    tx.guard_rule(
-      "the stock moves with the orders, or by a clerk's count",
-      is_a_count or moves_with_orders,
-    )
+    accounted_for = moves_with_orders
+      or (is_staff and is_one_count(before, after))
+      or (is_manager and is_opening_stock(before, after))
+    kept_accounted_for =
+      tx.keeps_rule("the stock moves with the orders, or by a clerk's count", accounted_for)
+    proved require kept_accounted_for
   }
 
   // These say how the rows agree with one another. They're checked after every change.

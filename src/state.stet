@@ -2,6 +2,7 @@
 // the reply is sent.
 part order_rules
 part rules
+part stock_rules
 
 import server/members
 import server/private_rows { Private }

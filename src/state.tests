@@ -201,6 +201,10 @@ test "a new order starts as placed, with nothing else in its history" {
   }
 }
 
+fn off_shelf(stage: Stage) -> Int {
+  if stage is :ready | :collected { 2 } else { 0 }
+}
+
 // Saves a step of one of Ann's orders, and moves the stock to match.
 fn broken_by_step(
   user_id: Str,
@@ -213,7 +217,7 @@ fn broken_by_step(
     was = order_at(saved_orders[number - 1].1)
     now = then(Order { ..was, stage, item: order_of(hand).item }, step, user_id)
     db.orders.put(number, Private("ann", now))
-    db.stock.put("H-R", 5 + taken_from_shelf(was) - taken_from_shelf(now))
+    db.stock.put("H-R", 5 + off_shelf(was.stage) - off_shelf(stage))
   })
 }
 
@@ -296,4 +300,58 @@ test "the stock moves with the orders" {
   })
 
   expect if left == 3 { broken == "" } else { broken.contains("stock") }
+}
+
+test "what was set aside goes back under its own number when an order is cancelled or switched" {
+  cancelled = then(Order { ..order_at(:ready), stage: :cancelled }, :cancelled(""))
+  switched = then(
+    Order { ..order_at(:ready), stage: :placed, item: order_of(:left).item },
+    :switched("H-R", "H-L"),
+  )
+  order = each(cancelled, switched)
+  for (left, right, is_fair) in [(0, 7, true), (0, 5, false), (2, 5, false), (1, 7, false)] {
+    broken = broken_rule("ann", db => {
+      db.orders.put(3, Private("ann", order))
+      db.stock.put("H-L", left)
+      db.stock.put("H-R", right)
+    })
+
+    expect if is_fair { broken == "" } else { broken.contains("stock") }
+  }
+}
+
+fn broken_by_counting_while(make_edit: fn(edit State)) -> Text {
+  broken_rule("manager", db => {
+    db.stock.put("H-R", 9)
+    make_edit(edit db)
+  })
+}
+
+test "a count is for one number, and can't ride along with another change" {
+  spare = Part { ..handle, numbers: :single("S") }
+  tower_block = small_estate().blocks.get("tower") else panic("it's there")
+  expect broken_by_counting_while(_ => {}) == ""
+  for broken in [
+    broken_by_counting_while(db => db.stock.put("H-L", 9)),
+    broken_by_counting_while(db => db.names.put("ann", "Ann")),
+    broken_by_counting_while(db => db.parts.put("spare", spare)),
+    broken_by_counting_while(db => db.fittings.put("spare", window)),
+    broken_by_counting_while(db => db.layouts.put("high", Layout { name: "High" })),
+    broken_by_counting_while(db => db.planned.remove(("low", "window"))),
+    broken_by_counting_while(db => db.blocks.put("annex", tower_block)),
+    broken_by_counting_while(db => renovate(edit db, left_handle)),
+    broken_by_counting_while(db => house(edit db, "di", :confirmed)),
+  ] {
+    expect broken.contains("stock")
+  }
+}
+
+test "an estate's first parts may come with their stock" {
+  broken = broken_in(State {}, "manager", db => {
+    db.parts.put("handle", handle)
+    db.stock.put("H-L", 3)
+    db.stock.put("H-R", 4)
+  })
+
+  expect broken == ""
 }
