@@ -35,7 +35,7 @@ export mutation add(
   access.check_manager(tx)
   part = Part { kind, numbers, listing }
   for (_, number) in part.versions() {
-    if is_sold(db, number) {
+    if db.sells(number) {
       fail calls.invalid("Another part already has the number {number}.")
     }
   }
@@ -44,8 +44,6 @@ export mutation add(
   db.parts.insert(id, part)
   id
 }
-
-fn is_sold(db: State, number: Str) -> Bool { db.parts.find(it => it.number, number) is not none }
 
 export mutation update(
   _: Staff,
@@ -87,7 +85,7 @@ const largest_count = 100_000
 
 // A count can't overwrite one that has moved since the clerk began, as when an order was filled.
 export mutation count(_: Staff, edit db: State, number: Text, change: Edit<Count>) -> Count {
-  if not is_sold(db, number) { fail calls.not_found("That part has been deleted.") }
+  if not db.sells(number) { fail calls.not_found("That part has been deleted.") }
   counted = change.over(db.on_shelf(number))
   if counted > largest_count { fail calls.invalid("That's more than a shelf could hold.") }
   db.stock.put(number, counted)

@@ -127,9 +127,21 @@ pub State is saved_state.Stored {
     proved require kept_accounted_for
   }
 
-  // These say how the rows agree with one another. They're checked after every change.
+  // These say how the rows agree with one another. They're checked after every change, and on
+  // rows that another release saved. A reference can be broken from either end, so each has two.
   fn invariants(before: State, after: State, edit checks: saved_state.Checks) {
-    State { parts, fittings, layouts, planned, exceptions, .. } = after
+    State {
+      names: _,
+      parts,
+      stock,
+      fittings,
+      layouts,
+      planned,
+      blocks,
+      exceptions,
+      homes,
+      orders,
+    } = after
 
     plans_suit = planned.all_changes(before.planned, ((layout_id, fitting_id), _, new_choice) => {
       choice = new_choice else return true
@@ -139,30 +151,66 @@ pub State is saved_state.Stored {
     checks.guard_rule("a layout's part suits its fitting", plans_suit)
 
     exceptions_suit = exceptions.all_changes(before.exceptions, (key, _, new_exception) => {
-      choice = new_exception?.choice else return true
-      after.suits(choice, key.3)
+      exception = new_exception else return true
+      after.suits_exception(exception, key.3)
     })
 
     checks.guard_rule("an exception's part suits its fitting", exceptions_suit)
 
-    used_rows_stay = parts.all_changes(
-      before.parts,
-      (id, _, _) => parts.has(id) or not after.uses_part(id),
-    )
-      and fittings.all_changes(
-        before.fittings,
-        (id, _, _) => fittings.has(id) or not after.uses_fitting(id),
-      )
+    runs_fit = blocks.all_changes(before.blocks, (_, _, new_block) => {
+      block = new_block else return true
+      after.suits_runs(block)
+    })
+
+    checks.guard_rule("a run fits its block, and its layout exists", runs_fit)
+
+    used_rows_stay = parts.all_changes(before.parts, (id, old_part, new_part) => {
+      was = old_part else return true
+      (new_part?.kind == was.kind and new_part?.numbers == was.numbers) or not after.uses_part(id)
+    })
+      and fittings.all_changes(before.fittings, (id, old_fitting, new_fitting) => {
+        was = old_fitting else return true
+        new_fitting?.kind == was.kind or not after.uses_fitting(id)
+      })
       and layouts.all_changes(
         before.layouts,
-        (id, _, _) => layouts.has(id) or not after.uses_layout(id),
+        (id, _, _) => layouts.has(id)
+          or (not after.uses_layout(id) and planned.count_under(id) == 0),
       )
-    checks.guard_rule("nothing that's in use is deleted", used_rows_stay)
-  }
-}
+    checks.guard_rule("nothing that's in use is deleted, or changes its kind", used_rows_stay)
 
-fn State.suits(self, choice: Choice, fitting_id: Str) -> Bool {
-  @item(choice) is some(item) and @fittings.get(fitting_id)?.kind == item.kind
+    flats_exist = exceptions.all_changes(
+      before.exceptions,
+      (key, _, now) => now is none or matching.has_flat(after, flat_of(key)),
+    )
+      and homes.all_changes(before.homes, (_, _, now) => {
+        stored = now else return true
+        after.has_room_for(inside(stored))
+      })
+      and blocks.all_changes(before.blocks, (id, was, now) => {
+        was is none or was?.outline == now?.outline or after.has_flats_in_use(id)
+      })
+
+    checks.guard_rule("a flat that has a resident or an exception is in its block", flats_exist)
+
+    parts_are_sold = stock.all_changes(
+      before.stock,
+      (number, _, _) => after.lists_if_needed(number),
+    )
+      and orders.all_changes(before.orders, (_, _, now) => {
+        stored = now else return true
+        after.lists_if_needed(inside(stored).item.number)
+      })
+      and parts.all_changes(before.parts, (_, old_part, _) => {
+        was = old_part else return true
+        match was.numbers {
+          :single(number) => after.lists_if_needed(number)
+          :pair(pair) => after.lists_if_needed(pair.left) and after.lists_if_needed(pair.right)
+        }
+      })
+
+    checks.guard_rule("a part that's in stock or on an open order is listed", parts_are_sold)
+  }
 }
 
 // Only the rules may call this, as the claim in main.stet says.

@@ -1,6 +1,7 @@
 // What the server saves. Rows are held in memory, and each change is synced to a log on disk before
 // the reply is sent.
 part order_rules
+part references
 part rules
 part stock_rules
 
@@ -159,6 +160,8 @@ pub fn State.item(self, choice: Choice) -> Item? {
 
   (try @parts.get(choice.part_id)).item(choice.hand)
 }
+
+pub fn State.sells(self, number: Str) -> Bool { @parts.find(it => it.number, number) is not none }
 
 pub fn State.uses_part(self, id: Str) -> Bool {
   @planned.count_by(it => it.part, id) > 0 or @exceptions.count_by(it => it.part, id) > 0

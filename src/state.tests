@@ -13,6 +13,11 @@ const window = Fitting { room: :kitchen, kind: :window_handle, name: Name { engl
 const left_handle = Choice { part_id: "handle", hand: :left }
 
 const tower = Name { english: "Tower" }
+const tower_outline = Outline { name: tower, highest: 9, flats: ["A", "B"] }
+
+fn build(edit db: State, outline: Outline, runs: [Run]) {
+  db.blocks.put("tower", Block { outline, runs: Map.of(runs, it => (it.layout_id, it)) })
+}
 
 const saved_orders: List<(Int, Stage)> = [
   (1, :placed), (2, :collected), (3, :ready), (4, :cancelled),
@@ -25,9 +30,8 @@ fn small_estate() -> State {
   db.fittings.insert("window", window)
   db.layouts.insert("low", Layout { name: "Low" })
   db.planned.insert(("low", "window"), left_handle)
-  outline = Outline { name: tower, highest: 9, flats: ["A", "B"] }
   run = Run { lowest: 1, highest: 9, layout_id: "low", as_drawn: ["A", "B"] }
-  db.blocks.insert("tower", Block { outline, runs: Map.of([run], it => (it.layout_id, it)) })
+  build(edit db, tower_outline, [run])
   house(edit db, "ann", :confirmed)
   house(edit db, "di", :waiting)
 
@@ -81,9 +85,9 @@ test "a layout's part suits its fitting" {
   expect broken_rule("manager", db => db.planned.put(("low", "window"), unsuited)).contains("suits")
 }
 
-fn renovate(edit db: State, choice: Choice) {
+fn renovate(edit db: State, choice: Choice?, flat: Flat = anns_flat, fitting_id: Str = "window") {
   exception = Exception { choice, note: "New window", clerk_id: "clerk", recorded: Moment.epoch() }
-  db.exceptions.put(("tower", 1, "A", "window"), exception)
+  db.exceptions.put(exception_key(flat, fitting_id), exception)
 }
 
 test "only the office records an exception, and its part suits its fitting" {
@@ -96,6 +100,94 @@ test "only the office records an exception, and its part suits its fitting" {
 test "nothing that's in use is deleted" {
   expect broken_rule("manager", db => db.parts.remove("handle")).contains("in use")
   expect broken_rule("manager", db => db.fittings.remove("window")).contains("in use")
+  expect broken_rule("manager", db => db.layouts.remove("low")).contains("in use")
+}
+
+test "a layout isn't deleted from under its parts" {
+  var estate = small_estate()
+  estate.layouts.put("high", Layout { name: "High" })
+  expect broken_in(estate, "manager", db => db.layouts.remove("high")) == ""
+  estate.planned.put(("high", "window"), left_handle)
+  expect broken_in(estate, "manager", db => db.layouts.remove("high")).contains("in use")
+}
+
+test "a fitting keeps its kind while a layout or an exception has it" {
+  var estate = small_estate()
+  tap = Fitting { ..window, kind: :tap }
+  expect broken_in(estate, "manager", db => db.fittings.put("window", tap)).contains("its kind")
+  estate.planned.remove(("low", "window"))
+  expect broken_in(estate, "manager", db => db.fittings.put("window", tap)) == ""
+  renovate(edit estate, left_handle)
+  expect broken_in(estate, "manager", db => db.fittings.put("window", tap)).contains("its kind")
+}
+
+test "a run fits its block, and its layout exists" {
+  run = Run { lowest: 1, highest: 9, layout_id: "low", as_drawn: ["A"] }
+  with_run = each(
+    Run { ..run, highest: 10 },
+    Run { ..run, lowest: 0 },
+    Run { ..run, mirrored: ["C"] },
+    Run { ..run, layout_id: "gone" },
+  )
+  expect broken_rule("manager", db => build(edit db, tower_outline, [run])) == ""
+  expect broken_rule("manager", db => build(edit db, tower_outline, [with_run]))
+    .contains("a run fits")
+}
+
+test "a flat that has a resident or an exception stays in its block" {
+  var estate = State {}
+  estate.fittings.put("window", window)
+  build(edit estate, tower_outline, [])
+  holder = each("waiting", "confirmed", "ended", "exception")
+  if Standing.from_name(holder) is some(standing) {
+    house(edit estate, "ann", standing)
+  } else {
+    renovate(edit estate, none)
+  }
+
+  expect broken_in(
+    estate,
+    "manager",
+    db => build(edit db, Outline { ..tower_outline, flats: ["A"] }, []),
+  ) == ""
+  for broken in [
+    broken_in(estate, "manager", db => db.blocks.remove("tower")),
+    broken_in(estate, "manager", db => build(edit db, Outline { ..tower_outline, lowest: 2 }, [])),
+    broken_in(
+      estate,
+      "manager",
+      db => build(edit db, Outline { ..tower_outline, skipped: [1] }, []),
+    ),
+    broken_in(
+      estate,
+      "manager",
+      db => build(edit db, Outline { ..tower_outline, flats: ["B"] }, []),
+    ),
+  ] {
+    expect if holder == "ended" { broken == "" } else { broken.contains("in its block") }
+  }
+}
+
+test "a home or an exception is for a flat that exists, and an exception's fitting exists" {
+  nowhere = Flat { ..anns_flat, floor: 10 }
+  expect broken_rule("cy", db => house(edit db, "cy", :waiting, nowhere)).contains("in its block")
+  expect broken_rule("clerk", db => renovate(edit db, none, nowhere)).contains("in its block")
+  expect broken_rule("clerk", db => renovate(edit db, none, fitting_id: "gone")).contains("suits")
+}
+
+test "a part that's in stock or on an open order isn't deleted" {
+  var estate = State {}
+  estate.parts.put("handle", handle)
+  (hand, number) = each((Hand.left, "H-L"), (Hand.right, "H-R"))
+  for stage in Stage.all {
+    estate.orders.put(1, Private("ann", Order { ..order_of(hand), stage }))
+    broken = broken_in(estate, "manager", db => db.parts.remove("handle"))
+    expect if stage is :placed | :ready { broken.contains("is listed") } else { broken == "" }
+  }
+
+  estate.stock.put(number, 1)
+  expect broken_in(estate, "manager", db => db.parts.remove("handle")).contains("is listed")
+  expect broken_rule("clerk", db => db.stock.put("UNKNOWN", 1)).contains("is listed")
 }
 
 const anns_flat = Flat { block_id: "tower", floor: 1, name: "A" }
