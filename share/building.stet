@@ -69,7 +69,16 @@ pub fn Run.overlaps(self, other: Run) -> Bool {
 }
 
 pub fn Run.fits(self, outline: Outline) -> Bool {
+  // The server's mutations and its checks both call this, so it has its own claim.
+  claim result
+    == (outline.lowest <= @lowest <= @highest <= outline.highest and every name: Text {
+      if @has_name(name) {
+        any flat in outline.flats { flat == name }
+      }
+    })
+
   outline.lowest <= @lowest
     and @highest <= outline.highest
-    and (@as_drawn + @mirrored).all(name => outline.flats.any(it => it == name))
+    and @as_drawn.all(name => outline.flats.any(it => it == name))
+    and @mirrored.all(name => outline.flats.any(it => it == name))
 }

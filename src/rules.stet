@@ -128,94 +128,44 @@ pub State is saved_state.Stored {
   }
 
   // These say how the rows agree with one another. They're checked after every change, and on
-  // rows that another release saved. A reference can be broken from either end, so each has two.
+  // rows that another release saved.
   fn invariants(before: State, after: State, edit checks: saved_state.Checks) {
-    State {
-      names: _,
-      parts,
-      stock,
-      fittings,
-      layouts,
-      planned,
-      blocks,
-      exceptions,
-      homes,
-      orders,
-    } = after
+    claim if is_one_change(before, after) and checks.have_passed() and before.is_valid() {
+      after.is_valid()
+    }
 
-    plans_suit = planned.all_changes(before.planned, ((layout_id, fitting_id), _, new_choice) => {
-      choice = new_choice else return true
-      layouts.has(layout_id) and after.suits(choice, fitting_id)
-    })
+    claim if is_one_change(before, after) and checks.have_passed() {
+      drops_no_needed_part(before, after)
+    }
 
-    checks.guard_rule("a layout's part suits its fitting", plans_suit)
-
-    exceptions_suit = exceptions.all_changes(before.exceptions, (key, _, new_exception) => {
-      exception = new_exception else return true
-      after.suits_exception(exception, key.3)
-    })
-
-    checks.guard_rule("an exception's part suits its fitting", exceptions_suit)
-
-    runs_fit = blocks.all_changes(before.blocks, (_, _, new_block) => {
-      block = new_block else return true
-      after.suits_runs(block)
-    })
-
-    checks.guard_rule("a run fits its block, and its layout exists", runs_fit)
-
-    used_rows_stay = parts.all_changes(before.parts, (id, old_part, new_part) => {
-      was = old_part else return true
-      (new_part?.kind == was.kind and new_part?.numbers == was.numbers) or not after.uses_part(id)
-    })
-      and fittings.all_changes(before.fittings, (id, old_fitting, new_fitting) => {
-        was = old_fitting else return true
-        new_fitting?.kind == was.kind or not after.uses_fitting(id)
-      })
-      and layouts.all_changes(
-        before.layouts,
-        (id, _, _) => layouts.has(id)
-          or (not after.uses_layout(id) and planned.count_under(id) == 0),
-      )
-    checks.guard_rule("nothing that's in use is deleted, or changes its kind", used_rows_stay)
-
-    flats_exist = exceptions.all_changes(
-      before.exceptions,
-      (key, _, now) => now is none or matching.has_flat(after, flat_of(key)),
+    checks.guard_rule("a layout's part suits its fitting", plans_suit(before, after))
+    checks.guard_rule("an exception's part suits its fitting", exceptions_suit(before, after))
+    checks.guard_rule(
+      "nothing that's in use is deleted, or changes its kind",
+      used_rows_stay(before, after),
     )
-      and homes.all_changes(before.homes, (_, _, now) => {
-        stored = now else return true
-        after.has_room_for(inside(stored))
-      })
-      and blocks.all_changes(before.blocks, (id, was, now) => {
-        was is none or was?.outline == now?.outline or after.has_flats_in_use(id)
-      })
-
-    checks.guard_rule("a flat that has a resident or an exception is in its block", flats_exist)
-
-    parts_are_sold = stock.all_changes(
-      before.stock,
-      (number, _, _) => after.lists_if_needed(number),
+    checks.guard_rule("a run fits its block, and its layout exists", runs_fit(before, after))
+    checks.guard_rule(
+      "a flat that has a resident or an exception is in its block",
+      flats_exist(before, after),
     )
-      and orders.all_changes(before.orders, (_, _, now) => {
-        stored = now else return true
-        after.lists_if_needed(inside(stored).item.number)
-      })
-      and parts.all_changes(before.parts, (_, old_part, _) => {
-        was = old_part else return true
-        match was.numbers {
-          :single(number) => after.lists_if_needed(number)
-          :pair(pair) => after.lists_if_needed(pair.left) and after.lists_if_needed(pair.right)
-        }
-      })
-
-    checks.guard_rule("a part that's in stock or on an open order is listed", parts_are_sold)
+    checks.guard_rule(
+      "a part that's in stock or on an open order is listed",
+      parts_are_listed(before, after),
+    )
   }
 }
 
-// Only the rules may call this, as the claim in main.stet says.
+// Only the rules and the invariants may call these two, as the claim in main.stet says.
 fn inside<T>(stored: Private<T>) -> read T {
   from stored
 
-  stored.read(private_rows.read_as(stored.owner)) else panic("its owner can read any row")
+  contents_of(stored) else panic("its owner can read any row")
+}
+
+// This never returns none. It's for the places where a proof can't follow code that might panic.
+fn contents_of<T>(stored: Private<T>) -> read T? {
+  from stored
+
+  stored.read(private_rows.read_as(stored.owner))
 }

@@ -4,13 +4,14 @@ part order_rules
 part references
 part rules
 part stock_rules
+part valid_state
 
 import server/members
 import server/private_rows { Private }
 import server/saved_state
 import server/store
 import ../share/building { Address, Flat, Outline, Run }
-import ../share/catalogue { Count, Fitting, Hand, Item, Name, Note, Part, Room, Title }
+import ../share/catalogue { Count, Fitting, Hand, Item, Name, Note, Numbers, Part, Room, Title }
 import ../share/order_status { Quantity, Stage, Step }
 import ./matching
 import ./roles { Role }
@@ -161,7 +162,11 @@ pub fn State.item(self, choice: Choice) -> Item? {
   (try @parts.get(choice.part_id)).item(choice.hand)
 }
 
-pub fn State.sells(self, number: Str) -> Bool { @parts.find(it => it.number, number) is not none }
+pub fn State.sells(self, number: Str) -> Bool {
+  claim result == @is_listed(number)
+
+  @parts.find(it => it.number, number) is not none
+}
 
 pub fn State.uses_part(self, id: Str) -> Bool {
   @planned.count_by(it => it.part, id) > 0 or @exceptions.count_by(it => it.part, id) > 0

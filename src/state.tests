@@ -103,12 +103,14 @@ test "nothing that's in use is deleted" {
   expect broken_rule("manager", db => db.layouts.remove("low")).contains("in use")
 }
 
-test "a layout isn't deleted from under its parts" {
+test "a layout isn't deleted from under its parts or its runs" {
   var estate = small_estate()
   estate.layouts.put("high", Layout { name: "High" })
   expect broken_in(estate, "manager", db => db.layouts.remove("high")) == ""
   estate.planned.put(("high", "window"), left_handle)
   expect broken_in(estate, "manager", db => db.layouts.remove("high")).contains("in use")
+  estate.planned.remove(("low", "window"))
+  expect broken_in(estate, "manager", db => db.layouts.remove("low")).contains("its layout exists")
 }
 
 test "a fitting keeps its kind while a layout or an exception has it" {

@@ -1,14 +1,10 @@
 // What the rule about the stock means.
 part of state
 
-// These two don't call `inside`, since a total can't be proved if working it out might panic. A
-// row's owner can always read it.
-fn part_number(stored: Private<Order>) -> Text {
-  stored.read(private_rows.read_as(stored.owner))?.item.number else ""
-}
+fn part_number(stored: Private<Order>) -> Text { contents_of(stored)?.item.number else "" }
 
 fn effect_on_shelf(stored: Private<Order>) -> Int {
-  order = stored.read(private_rows.read_as(stored.owner)) else return 0
+  order = contents_of(stored) else return 0
   if order.stage is :ready | :collected { -order.request.quantity } else { 0 }
 }
 
