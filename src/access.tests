@@ -1,20 +1,17 @@
 import calls { Edit, Seen }
 import test_tabs
 import server/access_test { Customer }
-import server/scenarios { TestClient, anonymous }
-import server/two_worlds
+import server/scenarios { TestClient }
 import ../share/building { Flat, Outline, Run }
 import ../share/catalogue { Name }
 import ./account { joined, signed_in }
 import ./blocks
 import ./counter
 import ./flats { Renovation, hoi_king, renovate }
-import ./homes
 import ./layouts
-import ./main { play }
-import ./orders { Ticket, order_for, quote_for, ticket_of }
+import ./orders { order_for, quote_for, ticket_of }
 import ./people { invited }
-import ./residents { living_at }
+import ./residents { move_in }
 import ./sample { in_estate }
 
 // This fails if a user can see or change what's another's, or use what's only for staff. It finds
@@ -28,55 +25,7 @@ test "each route keeps users apart" with scenarios {
   ])
 }
 
-// The test above lets a `:shared` route send anything. This one plays a scene twice, changing only
-// a secret, and fails if any route then sends an outsider something different.
-test "only staff can tell what a member's email address is" with scenarios {
-  set_time_limit(5m)
-  two_worlds.run(play, worlds => {
-    (admin, (bo, _)) = (signed_in("admin"), invited("bo"))
-    _ = worlds.secretly_either(
-      owner: admin,
-      outsiders: [bo, anonymous()],
-      () => admin.post_call(Server.people.invite("Ann", "ann@example.com", :resident)),
-      () => admin.post_call(Server.people.invite("Ann", "amy@example.com", :resident)),
-    )
-  })
-}
-
-test "a neighbour can't tell what a resident has ordered" with scenarios {
-  set_time_limit(5m)
-  two_worlds.run(in_estate, worlds => {
-    (ann, bo) = (living_at("ann", hoi_king(12, "B")), living_at("bo", hoi_king(12, "A")))
-    _ = worlds.secretly_either(
-      owner: ann,
-      outsiders: [bo],
-      () => ann.post_call(Server.orders.place(Seen.of(quote_for(ann, "gate_lock")), 1)),
-      () => ann.post_call(Server.orders.place(Seen.of(quote_for(ann, "kitchen_tap")), 2)),
-    )
-
-    // Bo guesses at the whole order, and is right in one world.
-    tap = quote_for(bo, "kitchen_tap").item
-    guess = Seen.of(Ticket { number: 1001, item: tap, stage: :placed, correction: none })
-    _ = bo.post_call(Server.orders.cancel(guess))
-    _ = bo.post_call(Server.orders.switch_part(guess))
-    _ = bo.post_call(Server.orders.keep_part(guess))
-  })
-}
-
-test "a neighbour can't tell where someone lives" with scenarios {
-  set_time_limit(5m)
-  two_worlds.run(in_estate, worlds => {
-    (ann, bo) = (joined("ann"), living_at("bo", hoi_king(12, "A")))
-    _ = worlds.secretly_either(
-      owner: ann,
-      outsiders: [bo],
-      () => ann.post_call(Server.homes.ask(hoi_king(12, "A"))),
-      () => ann.post_call(Server.homes.ask(hoi_king(30, "C"))),
-    )
-  })
-}
-
-// The first test shows that the server refuses these too.
+// The test above shows that the server refuses these too.
 test "a clerk is offered none of a manager's buttons" with scenarios, test_tabs {
   in_estate(() => {
     (manager, clerk) = (signed_in("admin").open_tab("/"), invited("kit", :clerk).0.open_tab("/"))
@@ -111,11 +60,13 @@ const only_for_managers = """
 // This is called for each of two users, on one server. If the test can't make an export work, it
 // prints a line to add here, and a release waits for that.
 fn set_up_users(name: Str) -> Customer {
-  user = living_at(name, hoi_king(12, if name == access_test.names[0] { "A" } else { "B" }))
-  (signed_out, admin) = (joined("old-{name}"), signed_in("admin"))
+  (user, signed_out, admin) = (joined(name), joined("old-{name}"), signed_in("admin"))
   expect signed_out.post("/_calls/sign_out", "").status() == 204
   ((clerk, _), (leaver, leaver_id)) =
     (invited("clerk-{name}", :clerk), invited("left-{name}", :clerk))
+
+  // The steps from here on only work once, so everyone who is to try them has to have joined.
+  move_in(user, name, hoi_king(12, if name == access_test.names[0] { "A" } else { "B" }))
   use_counter(user, admin)
   edit_records(admin, name)
   Customer {

@@ -8,10 +8,15 @@ import ./sample { in_estate }
 
 // Returns a new resident, whose flat has been confirmed.
 pub fn living_at(name: Str, flat: Flat) -> TestClient {
-  (resident, manager) = (joined(name), signed_in("admin"))
+  resident = joined(name)
+  move_in(resident, name, flat)
+  resident
+}
+
+pub fn move_in(resident: TestClient, name: Str, flat: Flat) {
+  manager = signed_in("admin")
   resident.send(Server.homes.ask(flat))
   manager.send(Server.residents.confirm(tenancy_of(manager, name)))
-  resident
 }
 
 pub fn tenancy_of(staff: TestClient, name: Str) -> Seen<Tenancy> {
