@@ -1,19 +1,20 @@
 // Each of these plays a scene twice, changing only a secret, and fails if any route then sends an
 // outsider something different.
 import calls { Edit, Seen }
-import server/scenarios { TestClient, anonymous }
+import server/scenarios { Reply, TestClient, anonymous }
 import server/two_worlds
 import ../share/building { Flat, Run }
-import ../share/catalogue { Item, Listing, Name }
+import ../share/catalogue { Item, Listing, Name, Note }
+import ../share/order_status { Correction }
 import ./account { joined, signed_in }
 import ./blocks { ListedRun }
 import ./counter
-import ./flats { hoi_king }
+import ./flats { Renovation, hoi_king, item_in, renovate }
 import ./homes
 import ./main { play }
-import ./orders { Ticket, quote_for }
+import ./orders { Quote, Ticket, order_for, quote_for, ticket_of }
 import ./people { invited }
-import ./residents { living_at, move_in }
+import ./residents { living_at, move_in, tenancy_of }
 import ./sample { in_estate }
 
 test "only staff can tell what a member's email address is" with scenarios {
@@ -60,6 +61,99 @@ test "a neighbour can't tell where someone lives" with scenarios {
     )
 
     pry(bo, hoi_king(30, "C"), made_up_ticket)
+  })
+}
+
+test "a resident can't tell what the clerks have noted about their flat, or who noted it"
+    with scenarios {
+  set_time_limit(5m)
+  two_worlds.run(in_estate, worlds => {
+    (flat, manager, (kit, _)) = (hoi_king(12, "B"), signed_in("admin"), invited("kit", :clerk))
+    bo = outsider_at(flat)
+    number = order_for(bo, "kitchen_window")
+    _ = worlds.secretly_either(
+      owner: manager,
+      outsiders: [bo],
+      () => note_window(manager, flat, "Fitted without a permit"),
+      () => note_window(kit, flat, "Leak"),
+    )
+
+    _ = manager.send(Server.flats.record(flat))
+    pry(bo, flat, ticket_of(bo, number).value)
+  })
+}
+
+test "a neighbour can't tell that another flat has an exception" with scenarios {
+  set_time_limit(5m)
+  two_worlds.run(in_estate, worlds => {
+    (flat, manager, cy) = (hoi_king(12, "B"), signed_in("admin"), joined("cy"))
+    bo = outsider_at(hoi_king(13, "B"))
+    number = order_for(bo, "kitchen_window")
+
+    // Bo has a correction of his own to decide about, and Cy only claims to live in the flat.
+    renovate(manager, hoi_king(13, "B"), "kitchen_window", "WH-120-L")
+    cy.send(Server.homes.ask(flat))
+    _ = worlds.secretly(
+      owner: manager,
+      outsiders: [bo, cy],
+      () => note_window(manager, flat, "New"),
+    )
+    _ = manager.send(Server.flats.record(flat))
+    guess = ticket_of(bo, number).value
+    for outsider in [bo, cy] { pry_at_window(outsider, flat, guess) }
+  })
+}
+
+test "someone who has moved out can't tell what is done to the flat afterward" with scenarios {
+  set_time_limit(10m)
+  next = each("leaves", "asks for it again", "moves upstairs")
+  two_worlds.run(in_estate, worlds => {
+    (flat, manager) = (hoi_king(12, "B"), signed_in("admin"))
+    bo = outsider_at(flat)
+    placed = ticket_of(bo, order_for(bo, "kitchen_window")).value
+    manager.send(Server.residents.end(tenancy_of(manager, "bo")))
+    if next == "asks for it again" { bo.send(Server.homes.ask(flat)) }
+    if next == "moves upstairs" { move_in(bo, "bo", hoi_king(13, "B")) }
+
+    _ = worlds.secretly(owner: manager, outsiders: [bo], () => note_window(manager, flat, "New"))
+    _ = manager.send(Server.flats.record(flat))
+    pry_at_window(bo, flat, placed)
+  })
+}
+
+const new_handle = Item {
+  number: "WH-150-L",
+  kind: :window_handle,
+  hand: :left,
+  listing: Listing {
+    name: Name { english: "Aluminium window handle", chinese: "鋁窗拉手" },
+    size: "150 mm",
+    price: 76,
+  },
+}
+
+fn note_window(clerk: TestClient, flat: Flat, note: Note) -> Reply {
+  change: Edit<Renovation?> = Edit.of(none, some(Renovation { number: new_handle.number, note }))
+  clerk.post_call(Server.flats.set_exception(flat, "kitchen_window", change))
+}
+
+// Guesses that the flat's kitchen window has the new handle, and then that it hasn't.
+fn pry_at_window(outsider: TestClient, flat: Flat, placed: Ticket) {
+  quote = Quote { flat, fitting_id: "kitchen_window", item: new_handle }
+  _ = outsider.post_call(Server.orders.place(Seen.of(quote), 1))
+  pry(outsider, flat, Ticket {
+    ..placed,
+    correction: Correction { item: new_handle, is_declined: false },
+  })
+
+  pry(outsider, flat, placed)
+}
+
+test "the outsiders' guess at the new handle is right" with scenarios {
+  in_estate(() => {
+    manager = signed_in("admin")
+    _ = note_window(manager, hoi_king(12, "B"), "New")
+    expect item_in(manager, hoi_king(12, "B"), "kitchen_window") == new_handle
   })
 }
 
