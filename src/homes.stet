@@ -41,7 +41,10 @@ export query mine(user: User, db: State) -> OwnHome? {
   var own = OwnHome { address: flats.address_of(db, home.flat), standing: home.standing }
   if home.standing == :confirmed {
     own.is_mirrored = is_mirrored(db, home.flat)
-    own.offers = fittings.all(db).filter_map(fitting => offer_in(db, home.flat, fitting))
+
+    // The proof in privacy.stet can follow a `map` that reads the exceptions, but not a filter.
+    offers = fittings.all(db).map(fitting => offer_in(db, home.flat, fitting))
+    own.offers = offers.filter_map(found => found)
   }
 
   own
@@ -53,7 +56,7 @@ export query offer(user: User, db: State, fitting_id: Text) -> Offer {
   offer_in(db, flat, fitting) else fail calls.not_found("Your flat doesn't have that fitting.")
 }
 
-fn offer_in(db: State, flat: Flat, fitting: ListedFitting) -> Offer? {
+pub fn offer_in(db: State, flat: Flat, fitting: ListedFitting) -> Offer? {
   item = matching.fitted_item(db, flat, fitting.id)
   source = source_of(db, flat, fitting.id)
   if item is none and source != :exception { return none }
@@ -66,7 +69,9 @@ fn source_of(db: State, flat: Flat, fitting_id: Str) -> Source {
   if is_mirrored(db, flat) { :mirrored } else { :as_drawn }
 }
 
-fn is_mirrored(db: State, flat: Flat) -> Bool { flats.placing_of(db, flat)?.is_mirrored == true }
+fn is_mirrored(db: State, flat: Flat) -> Bool {
+  matching.run_of(db, flat) is some(run) and run.mirrored.has(flat.name)
+}
 
 export mutation ask(_: User, edit db: State, edit tx: Tx, flat: Flat) {
   if access.home(db, access.author(tx), tx.user_id)?.standing == :confirmed {
