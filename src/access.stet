@@ -4,15 +4,25 @@ import calls
 import server/backend { Staff, Tx, User }
 import server/private_rows { Private }
 import ../share/building { Flat }
-import ./roles
+import ./roles { Role }
 import ./state { Home, Order, State, walk_in }
 
 // Who is asking. Only this module can make one, so an export can't ask as someone else.
 pub check Caller { pub readonly id: Text, is_staff: Bool }
 
-pub fn viewer(user: User) -> Caller { Caller { id: user.id, is_staff: roles.is_staff(user.role) } }
+pub fn viewer(user: User) -> Caller {
+  claim result.id == user.id and result.is_staff == (user.role >= Role.clerk.rank())
+
+  Caller { id: user.id, is_staff: roles.is_staff(user.role) }
+}
+
 pub fn office(staff: Staff) -> Caller { Caller { id: staff.id, is_staff: true } }
-pub fn author(tx: Tx) -> Caller { Caller { id: tx.user_id, is_staff: roles.is_staff(tx.role) } }
+
+pub fn author(tx: Tx) -> Caller {
+  claim result.id == tx.user_id and result.is_staff == (tx.role >= Role.clerk.rank())
+
+  Caller { id: tx.user_id, is_staff: roles.is_staff(tx.role) }
+}
 
 pub fn check_manager(tx: Tx) {
   if not roles.is_manager(tx.role) { fail calls.forbidden("Only a manager can do that.") }

@@ -26,6 +26,22 @@ pub fn place(
   seen: Seen<Quote>,
   quantity: Quantity,
 ) -> Int {
+  // An order is taken exactly when the records still give what was shown, and that's what is saved.
+  spec quote = seen.value
+  claim succeeds
+    == (matching.has_flat(old db, quote.flat)
+      and (old db).fittings.row(quote.fitting_id) is not none
+      and matching.fitted_item(old db, quote.flat, quote.fitting_id) == quote.item)
+  claim if succeeds {
+    db.orders.row(result) is some(stored)
+      and stored.owner == owner
+      and state.saved_order(stored) is some(order)
+      and order.item == quote.item
+      and order.request.address.flat == quote.flat
+      and order.request.fitting_id == quote.fitting_id
+      and order.request.quantity == quantity
+  }
+
   Quote { flat, fitting_id, .. } = seen.value
   address = flats.address_of(db, flat)
   fitting = fittings.saved(db, fitting_id)
@@ -75,11 +91,15 @@ pub fn set_aside(edit db: State, tx: Tx, opened: Opened) {
 }
 
 pub fn hand_over(edit db: State, tx: Tx, opened: Opened) {
+  claim succeeds == (opened.order.stage == :ready)
+
   if opened.order.stage != :ready { fail calls.invalid("This order isn't ready to collect.") }
   record(edit db, tx, opened, Order { ..opened.order, stage: :collected }, :collected)
 }
 
 pub fn cancel(edit db: State, tx: Tx, opened: Opened, reason: Str) {
+  claim succeeds == (opened.order.stage is :placed | :ready)
+
   put_back(edit db, opened.order)
   record(edit db, tx, opened, Order { ..opened.order, stage: :cancelled }, :cancelled(reason))
 }

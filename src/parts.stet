@@ -85,6 +85,10 @@ const largest_count = 100_000
 
 // A count can't overwrite one that has moved since the clerk began, as when an order was filled.
 export mutation count(_: Staff, edit db: State, number: Text, change: Edit<Count>) -> Count {
+  claim if succeeds {
+    db.on_shelf(number) == result and db.stock.differs_only_at(old db.stock, number)
+  }
+
   if not db.sells(number) { fail calls.not_found("That part has been deleted.") }
   counted = change.over(db.on_shelf(number))
   if counted > largest_count { fail calls.invalid("That's more than a shelf could hold.") }

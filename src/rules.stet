@@ -46,6 +46,19 @@ pub State is saved_state.Stored {
     kept_only_asks = tx.keeps_rule("only the office confirms where someone lives", only_asks)
     proved require kept_only_asks
 
+    stays_put = is_staff
+      or homes.all_old_rows(
+        before.homes,
+        was => was.owner != tx.user_id or inside(was).standing != :confirmed,
+      )
+    kept_stays_put = tx.keeps_rule("a confirmed resident can't move by themselves", stays_put)
+    proved require kept_stays_put
+
+    // Its owner is who may read it.
+    own_home = homes.all_changes(before.homes, (id, _, now) => now is none or now?.owner == id)
+    kept_own_home = tx.keeps_rule("a home belongs to its resident", own_home)
+    proved require kept_own_home
+
     own_flat = orders.all_changes(
       before.orders,
       (_, was, now) => is_for_own_flat(before, tx.user_id, is_staff, was, now),

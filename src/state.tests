@@ -206,6 +206,18 @@ test "only the office confirms where someone lives" {
   expect broken_rule("cy", db => house(edit db, "ann", :waiting)).contains("confirms")
 }
 
+test "a confirmed resident can't move by themselves" {
+  expect broken_rule("di", db => house(edit db, "di", :waiting, next_door)) == ""
+  expect broken_rule("clerk", db => house(edit db, "ann", :ended)) == ""
+  expect broken_rule("ann", db => house(edit db, "ann", :waiting, next_door)).contains("can't move")
+}
+
+test "a home belongs to its resident" {
+  home = Home { flat: anns_flat, standing: :waiting, since: Moment.epoch() }
+  broken = broken_rule(each("cy", "clerk"), db => db.homes.put("cy", Private("bo", home)))
+  expect broken.contains("belongs to its resident")
+}
+
 // ## Orders
 
 fn order_of(hand: Hand, flat: Flat = anns_flat, user_id: Str = "ann") -> Order {

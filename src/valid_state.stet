@@ -103,3 +103,6 @@ spec fn is_one_change(before: State, after: State) -> Bool {
     and after.homes.has_same_origin(before.homes)
     and after.orders.has_same_origin(before.orders)
 }
+
+// Lets a claim look inside an order.
+pub spec fn saved_order(stored: Private<Order>) -> Order? { contents_of(stored) }
