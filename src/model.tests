@@ -1,0 +1,275 @@
+// Runs generated steps on the real server and on a plain model of NOTES.md's rules. The proofs
+// would pass a server that refused too much, and this wouldn't. It's all about the kitchen window.
+import calls { Edit, Seen }
+import server/scenarios { Reply, TestClient, kill, start }
+import ../share/building { Flat }
+import ../share/order_status { Stage }
+import ./account { signed_in }
+import ./counter { on_shelf }
+import ./flats { Renovation, hoi_king, item_in }
+import ./layouts
+import ./orders { Quote, Ticket, ticket_of }
+import ./parts
+import ./residents { living_at, move_in, tenancy_of }
+import ./sample { in_estate }
+
+table Handle  | number: Str | opposite: Str {
+  short_left  | "WH-120-L"  | "WH-120-R"
+  short_right | "WH-120-R"  | "WH-120-L"
+  long_left   | "WH-150-L"  | "WH-150-R"
+  long_right  | "WH-150-R"  | "WH-150-L"
+}
+
+// Ann's flat is as drawn, and Bo's is mirrored. The office takes orders at the counter for Bo's.
+type Person = ann | bo | office
+type Resident = Person where it != :office
+
+type Few = Int where 1 <= it <= 3
+type Slot = Int where 0 <= it <= 3  // Which order, counting back from the newest.
+
+type Action =
+  | order(Person, Few)
+  | set_aside(Slot)
+  | hand_over(Slot)
+  | cancel(Person, Slot)
+  | switch_part(Person, Slot)
+  | keep_part(Person, Slot)
+  | plan(Handle?)
+  | renovate(Resident, Handle?)
+  | restore(Resident)
+  | count(Handle, Few)
+  | move(Resident)
+  | restart
+
+type Actions = List<Action> where it.size <= 24
+
+fn flat_of(person: Person) -> Flat {
+  hoi_king(12, if person == :ann { "A" } else { "B" })
+}
+
+// ## The model
+
+data Slip {
+  customer: Person,
+  part: Text,
+  quantity: Int,
+  stage: Stage = :placed,
+  declined: List<Text?> = [],  // The part in the latest decision, if that was to keep the old one.
+}
+
+data Model {
+  slips: List<Slip> = [],
+  shelf: Map<Text, Int> =
+    Map.of(Handle.all, it => (Text(it.number), if it.number.contains("120") { 12 } else { 6 })),
+  planned: Handle? = :short_left,
+  exceptions: Map<Text, Handle?> = Map(),  // by the flat's name
+  gone: Set<Person> = Set(),
+}
+
+fn Model.fitted(self, person: Person) -> Text? {
+  if @exceptions.get(flat_of(person).name) is some(own) { return Text((try own).number) }
+  drawn = try @planned
+  Text(if person == :ann { drawn.number } else { drawn.opposite })
+}
+
+fn Model.is_corrected(self, slip: Slip) -> Bool {
+  slip.stage is :placed | :ready and @fitted(slip.customer) != slip.part
+}
+
+fn Model.index(self, slot: Slot) -> Int { (@slips.size - 1 - slot).floor_mod(@slips.size) }
+
+fn Model.reshelve(edit self, slip: Slip) {
+  if slip.stage == :ready { @shelf.get_or_insert(slip.part, 0) += slip.quantity }
+}
+
+// Returns whether the action is allowed.
+fn Model.apply(edit self, action: Action) -> Bool {
+  match action {
+    :order(customer, quantity) => {
+      if @gone.has(customer) { return false }
+      @slips.push(Slip { customer, part: @fitted(customer) else return false, quantity })
+    }
+    :set_aside(slot)
+        | :hand_over(slot)
+        | :cancel(_, slot)
+        | :switch_part(_, slot)
+        | :keep_part(_, slot) => {
+      at = @index(slot)
+      @slips[at] = @moved_on(copy @slips[at], action) else return false
+    }
+    :plan(handle) => @planned = handle
+    :renovate(resident, handle) => @exceptions[flat_of(resident).name] = handle
+    :restore(resident) => _ = @exceptions.swap_remove(flat_of(resident).name)
+    :count(handle, count) => @shelf[handle.number] = count
+    :move(resident) => if @gone.has(resident) {
+      _ = @gone.swap_remove(resident)
+    } else {
+      @gone.add(resident)
+    }
+    :restart => {}
+  }
+
+  true
+}
+
+fn Model.moved_on(edit self, slip: Slip, action: Action) -> Slip? {
+  may_decide = not @gone.has(slip.customer)
+  match action {
+    :set_aside(_) if slip.stage == :placed and (@shelf.get(slip.part) else 0) >= slip.quantity => {
+      @shelf.get_or_insert(slip.part, 0) -= slip.quantity
+      Slip { ..slip, stage: :ready }
+    }
+    :hand_over(_) if slip.stage == :ready => Slip { ..slip, stage: :collected }
+    :cancel(by, _) if slip.stage is :placed | :ready and (by == slip.customer or by == :office) => {
+      @reshelve(slip)
+      Slip { ..slip, stage: :cancelled }
+    }
+    :switch_part(by, _) if by == slip.customer and may_decide and @is_corrected(slip) => {
+      part = try @fitted(by)
+      @reshelve(slip)
+      Slip { ..slip, part, stage: :placed, declined: [] }
+    }
+    :keep_part(by, _) if by == slip.customer and may_decide => {
+      if @is_corrected(slip) { Slip { ..slip, declined: [@fitted(by)] } } else { slip }
+    }
+    else => none
+  }
+}
+
+// ## The server
+
+// Makes the action's call, from an up-to-date screen. The model is as it was before the action.
+fn send(clients: [TestClient], model: Model, action: Action) -> Bool {
+  office = clients[Int(Person.office)]
+  reply = match action {
+    :order(by, quantity) => {
+      // With no part to order, they ask for another fitting's.
+      item = item_in(office, flat_of(by), "kitchen_window")
+        else (item_in(office, flat_of(by), "main_window") else panic("it's in the sample"))
+      seen = Seen.of(Quote { flat: flat_of(by), fitting_id: "kitchen_window", item })
+      clients[Int(by)].post_call(
+        if by == :office {
+          Server.counter.place(seen, "Mrs Ho", quantity)
+        } else {
+          Server.orders.place(seen, quantity)
+        }
+      )
+    }
+    :set_aside(slot) =>
+      office.post_call(Server.counter.set_aside(ticket(clients, model, :office, slot)))
+    :hand_over(slot) =>
+      office.post_call(Server.counter.hand_over(ticket(clients, model, :office, slot)))
+    :cancel(:office, slot) =>
+      office.post_call(Server.counter.cancel(ticket(clients, model, :office, slot), "Faulty"))
+    :cancel(by, slot) =>
+      clients[Int(by)].post_call(Server.orders.cancel(ticket(clients, model, by, slot)))
+    :switch_part(by, slot) =>
+      clients[Int(by)].post_call(Server.orders.switch_part(ticket(clients, model, by, slot)))
+    :keep_part(by, slot) =>
+      clients[Int(by)].post_call(Server.orders.keep_part(ticket(clients, model, by, slot)))
+    else => {
+      change_records(clients, model, action)
+      return true
+    }
+  }
+
+  expect reply.status() < 500
+  reply.status() < 300
+}
+
+// Someone who may not see an order uses the office's view of it.
+fn ticket(clients: [TestClient], model: Model, by: Person, slot: Slot) -> Seen<Ticket> {
+  at = model.index(slot)
+  ticket_of(
+    clients[Int(if model.slips[at].customer == by { by } else { Person.office })],
+    1001 + at,
+  )
+}
+
+fn number_of(handle: Handle?) -> Text? { Text((try handle).number) }
+
+fn renovation(handle: Handle?) -> Renovation {
+  Renovation { number: number_of(handle), note: "Renovated" }
+}
+
+fn change_records(clients: [TestClient], model: Model, action: Action) {
+  office = clients[Int(Person.office)]
+  match action {
+    :plan(handle) => {
+      change = Edit.of(number_of(model.planned), number_of(handle))
+      _ = office.send(Server.layouts.set_part("small_low", "kitchen_window", change))
+    }
+    :renovate(resident, handle) => {
+      flat = flat_of(resident)
+      change =
+        Edit.of(model.exceptions.get(flat.name).map(it => renovation(it)), some(renovation(handle)))
+      _ = office.send(Server.flats.set_exception(flat, "kitchen_window", change))
+    }
+    :restore(resident) => if model.exceptions.get(flat_of(resident).name) is some(handle) {
+      office.send(
+        Server.flats.remove_exception(
+          flat_of(resident),
+          "kitchen_window",
+          Seen.of(renovation(handle)),
+        )
+      )
+    }
+    :count(handle, count) => {
+      _ = office.send(
+        Server.parts.count(handle.number, Edit.of(on_shelf(office, handle.number), count))
+      )
+    }
+    :move(resident) if model.gone.has(resident) =>
+      move_in(clients[Int(resident)], resident.name, flat_of(resident))
+    :move(resident) => office.send(Server.residents.end(tenancy_of(office, resident.name)))
+    else => {
+      kill()
+      start([])
+    }
+  }
+}
+
+fn expect_to_agree(clients: [TestClient], model: Model) {
+  office = clients[Int(Person.office)]
+  for number, count in model.shelf { expect on_shelf(office, number) == count }
+  for at, slip in model.slips {
+    shown = clients[Int(slip.customer)].send(Server.orders.one(1001 + at))
+    expect (shown.ticket.item.number, shown.quantity, shown.ticket.stage)
+      == (slip.part, slip.quantity, slip.stage)
+    expect (shown.ticket.correction is not none)
+      == (model.is_corrected(slip) and not model.gone.has(slip.customer))
+    if shown.ticket.correction is some(correction) {
+      expect correction.item?.number == model.fitted(slip.customer)
+      expect correction.is_declined == slip.declined.has(model.fitted(slip.customer))
+    }
+  }
+}
+
+// Each run starts with an order of each kind, one of them ready, so that few steps are wasted.
+fn compare(actions: [Action]) {
+  opening: List<Action> = [:order(:ann, 2), :order(:office, 1), :order(:bo, 3), :set_aside(0)]
+  in_estate(() => {
+    clients = [living_at("ann", flat_of(:ann)), living_at("bo", flat_of(:bo)), signed_in("admin")]
+    var model = Model {}
+    for action in opening + actions {
+      is_accepted = send(clients, model, action)
+      expect is_accepted == model.apply(action)
+      expect_to_agree(clients, model)
+    }
+  })
+}
+
+test "the server agrees with a plain model of orders, corrections and the shelf" (actions: Actions)
+    with scenarios {
+  set_time_limit(5m)
+  compare(actions)
+}
+
+test "it agrees when a declined correction is undone, made again and then accepted" with scenarios {
+  compare([
+    :plan(:long_left), :keep_part(:bo, 0), :plan(:short_left), :plan(:long_left), :move(:bo),
+    :switch_part(:bo, 0), :move(:bo), :switch_part(:bo, 0), :count(:long_right, 2), :set_aside(0),
+    :count(:long_right, 3), :set_aside(0), :renovate(:bo, none), :keep_part(:office, 1), :restart,
+    :restore(:bo), :hand_over(0), :cancel(:bo, 0),
+  ])
+}
