@@ -1,7 +1,16 @@
+import calls { Edit, Seen }
 import test_tabs { css }
 import server/scenarios
 import ./account { signed_in }
+import ./blocks
+import ./counter
+import ./fittings
+import ./flats { Renovation, renovate }
+import ./layouts
 import ./main { play }
+import ./orders { order_for, ticket_of }
+import ./parts
+import ./residents { living_at, tenancy_of }
 
 // Runs a scene on a server that has the sample estate.
 pub fn in_estate(scene: fn()) {
@@ -19,5 +28,47 @@ test "a manager loads the sample, but never over other records" with scenarios, 
     expect tab.texts(css(".tile small")) == ["232 flats on 29 floors", "156 flats on 26 floors"]
     expect tab.count(css(".tile .warning")) == 0 and not tab.is_visible("Load a sample estate")
     expect manager.send(Server.sample.load()) fails e and e.message.contains("has no records")
+  })
+}
+
+// The checks on saved rows look hardest at changes like these, and mustn't stop a fair one.
+test "a block can be edited around its residents, and an estate that's unused can be deleted"
+    with scenarios {
+  in_estate(() => {
+    flat = flats.hoi_king(12, "B")
+    (ann, manager) = (living_at("ann", flat), signed_in("admin"))
+    number = order_for(ann, "kitchen_tap")
+    renovate(manager, flat, "kitchen_window", "WH-150-L")
+    outline = manager.send(Server.blocks.one("hoi_king")).outline
+    taller = Outline { ..outline, highest: 40, skipped: [13] }
+    expect manager.send(Server.blocks.update("hoi_king", Edit.of(outline, taller))) == taller
+    hollow = Edit.of(taller, Outline { ..taller, skipped: [12] })
+    expect manager.send(Server.blocks.update("hoi_king", hollow)) fails e
+      and e.message.contains("would remove flat B")
+
+    manager.send(Server.counter.set_aside(ticket_of(manager, number)))
+    manager.send(Server.counter.hand_over(ticket_of(manager, number)))
+    manager.send(Server.residents.end(tenancy_of(manager, "ann")))
+    seen = Seen.of(Renovation { number: "WH-150-L", note: "Renovated" })
+    manager.send(Server.flats.remove_exception(flat, "kitchen_window", seen))
+    for block in manager.send(Server.blocks.list()) { manager.send(Server.blocks.delete(block.id)) }
+    for layout in manager.send(Server.layouts.list()) {
+      manager.send(Server.layouts.delete(layout.id))
+    }
+
+    for fitting in manager.send(Server.fittings.list()) {
+      manager.send(Server.fittings.delete(fitting.id))
+    }
+
+    for part in manager.send(Server.parts.list()) {
+      for version in part.versions {
+        _ = manager.send(Server.parts.count(version.number, Edit.of(version.on_shelf, 0)))
+      }
+
+      manager.send(Server.parts.delete(part.id))
+    }
+
+    expect manager.send(Server.sample.may_load())
+    expect ticket_of(ann, number).value.item.number == "TP-220"
   })
 }
