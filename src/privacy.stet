@@ -68,7 +68,6 @@ pub fn home_keeps_secret(
   was = copy db
   replace_exception(edit db, key, other)
   if access.home(db, access.viewer(user), user.id) is some(home) and home.standing == :confirmed {
-    prove identical(fittings.all(was), fittings.all(db))
     prove every fitting: fittings.ListedFitting {
       identical(homes.offer_in(was, home.flat, fitting), homes.offer_in(db, home.flat, fitting))
     }

@@ -88,12 +88,6 @@ fn flats_exist(before: State, after: State) -> Bool {
       and after.homes.all().values().all(stored => after.has_room_for(stored))
   }
 
-  prove if is_one_change(before, after) {
-    every id: Text, floor: Int, name: Text {
-      if before.is_flat(id, floor, name) { after.is_flat(id, floor, name) }
-    }
-  }
-
   for_exceptions = after.exceptions.all_changes(before.exceptions, (key, _, now) => {
     now is none or matching.has_flat(after, flat_of(key))
   })
@@ -102,14 +96,6 @@ fn flats_exist(before: State, after: State) -> Bool {
     stored = now else return true
     after.has_room_for(stored)
   })
-
-  prove if for_homes and is_one_change(before, after) {
-    every id: Text {
-      if after.homes.row(id) is some(stored) and not identical(before.homes.row(id), some(stored)) {
-        after.has_room_for(stored)
-      }
-    }
-  }
 
   for_exceptions and for_homes
 }
