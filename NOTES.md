@@ -16,22 +16,25 @@ Who may see and do what:
 Finding the part:
 - A flat's own exception always overrides its layout. It says what's really fitted, so it's never mirrored.
 - In a mirrored flat, left becomes right and right becomes left. A part that comes in one version stays as it is, and no part changes its size.
-- No flat has two layouts.
+- No flat has two layouts. A run fits its block, and names a layout that exists.
+- A flat stays in its block while it has an exception, or a resident who is confirmed or waiting.
 - A layout or an exception only names a part that exists, that suits the fitting, and that comes in that hand.
-- No two parts share a number, and a part's numbers never change.
+- No two parts share a number, and a part's numbers never change. A part can't be deleted while it's in stock or on an open order.
 
 Orders:
 - A resident orders only for their own flat, and only the office can confirm which flat that is.
 - An order is for the part that the records give at that moment, which is the part and the price that the person was shown.
 - A later correction never silently changes the part on a placed order. The part changes only when the resident agrees, or a clerk for an order taken at the counter, and the order's history then says so.
+- Someone who has moved out can't switch or keep an order's part, and doesn't learn what is done to the flat afterward.
+- An order starts as placed, and only the office marks it ready and then collected. Its history says truly what each step was, who took it and when.
 - An order that has been collected or cancelled never changes again, and no order is deleted.
-- The counter never sets aside more than is on the shelf, and what was set aside for a cancelled or switched order goes back.
+- The counter never sets aside more than is on the shelf, and what was set aside for a cancelled or switched order goes back. Otherwise, only the office's count of a part changes the stock, apart from an estate's opening stock.
 
 ## Other rules
 - An account has one flat, and several accounts may share one. A confirmed resident who moves has a clerk move them out first.
-- Someone who has moved out keeps their orders and may cancel them, but isn't shown later corrections. Clerks see that they've gone.
+- Someone who has moved out keeps their orders and may cancel them. Clerks see that they've gone.
 - An order is for 1 to 20 of one part, and is paid for when it's collected. Orders are numbered in turn from 1001, so a resident can tell how many the estate has had.
-- A part that's out of stock can still be ordered. Nothing is reserved until a clerk sets it aside.
+- A part that's out of stock can still be ordered. Nothing is reserved until a clerk sets it aside. A resident sees whether a part is in stock but not how many there are, so they can tell when the last one has gone.
 - A resident may cancel until they've collected. A clerk who cancels has to give a reason, which the resident sees.
 - Switching to a corrected part takes that part's current price, and the order has to be filled again. A new price or wording for the same part isn't a correction.
 - When a ready order is cancelled or switched, its parts count as on the shelf at once. Nothing prompts a clerk to carry them back.
@@ -39,6 +42,5 @@ Orders:
 - A resident is mailed when their order is ready, and if the office cancels it. A correction shows only in the app.
 - An exception can name another part, add a fitting that the layout lacks, or say that the counter has no part.
 - Every floor of a block has the same flat names, and floor 0 is G/F. A flat that's in no run has only its exceptions.
-- A flat can't be removed from its block while it has an exception, or a resident who is confirmed or waiting. A part can't be deleted while it's in stock or on an open order.
 - The rooms and the kinds of part are fixed lists.
 - The office's own screens, the mail about accounts and some rare error messages are only in English.

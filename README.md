@@ -11,24 +11,44 @@ That needs Node 22.15 or later. Sign in as the manager at http://127.0.0.1:8081,
     stet test --thorough --scripts
 
 ## What's proved
-These are proved for every mutation (src/rules.stet):
-- A resident can order only for the flat where they're confirmed as living, and only the office can confirm that.
+The proofs take the word of Stet's store and sign-in, and say nothing about a call that panics.
+
+These are proved for every mutation (src/rules.stet). They're about changes, and not about rows that an older release saved.
+- A resident can order only for the flat where they're confirmed as living. Only the office can confirm that, or move them out.
 - An order gets the part and the price that the records give at that moment.
-- After that, only its resident can change its part, or a clerk if it was taken at the counter, and its history then says so.
+- After that, its part can be switched or kept only by its resident while they live in the flat, or by a clerk if it was taken at the counter.
+- An order starts as placed, and only the office marks it ready and then collected. A switch sends it back to be filled. A clerk who cancels someone's order gives a reason.
+- Each change to an order adds one entry to its history, which has the step that was really taken, who took it and when.
 - A resident changes no one else's order. No order is deleted or has its history rewritten, and a collected or cancelled one never changes.
-- Only a manager changes parts, fittings, layouts or blocks, and only the office changes exceptions. A part's numbers never change.
+- The stock goes down by just what's set aside, and back up by just what's cancelled or switched. There are two other ways for it to change: the office counts one part number and changes nothing else, or a manager stocks an estate that has no parts yet, as the sample does.
+- Only a manager changes parts, fittings, layouts or blocks, and only the office changes exceptions. A part's kind and numbers never change.
 
 These are proved of the functions that decide them:
 - A flat's own exception always overrides its layout, and isn't mirrored. Any other fitting gets its layout's part, mirrored if the flat is (src/matching.stet).
 - Mirroring swaps the two versions of a handed part, leaves any other part alone, and never changes a size or a price.
 - An open order has a correction exactly when the flat's part isn't the one that was ordered (src/corrections.stet). Showing it, and remembering that it was declined, are only tested.
-- An order that's waiting can be set aside exactly when the shelf has enough (src/order_book.stet).
-- Orders and homes are private rows, which `access.open` opens only for their owner or the office. The compiler checks that no export opens one another way. That it's told truly who is asking is only tested, and the indexes on those rows aren't private.
+- An order is taken exactly when its flat and its fitting exist, and the records still give the part and the price that the page sent. That's what is saved, in the quantity that was asked for. It can be set aside exactly when it's waiting and the shelf has enough, handed over exactly when it's ready, and cancelled exactly when it's open (src/order_book.stet). That the exports let the right people get that far is only tested.
+- Orders and homes are private rows, which `access.open` opens only for their owner or the office. The compiler checks that no export opens one another way. The indexes on those rows aren't private.
+- A resident learns nothing of an exception's note, clerk or date, and nothing at all of an exception for a flat where they aren't confirmed as living, even one that they've left (src/privacy.stet). That covers the replies and refusals of the four queries that show their flat, a fitting, an order and their orders. It doesn't cover mutations, other queries or timing.
 
-## What's only checked or tested
-These are checked on every change: no flat is in two runs, the stock moves only with an order or by a count, a layout's or an exception's part suits its fitting, and no part, fitting or layout is deleted while it's in use.
+## What's checked on every change
+A change that breaks one of these isn't saved. That no mutation ever tries to is only tested.
+- A layout or an exception names a part that exists, suits the fitting and comes in that hand. So nothing that's in use is deleted, or changes its kind.
+- A run fits its block, and its layout exists.
+- A flat that has an exception, or a resident who is confirmed or waiting, is in its block.
+- A part that's in stock or on an open order isn't deleted.
+- No flat is in two runs, no two parts share a number, and only the office sets someone else's name.
 
-The rest is only tested. That includes everything on the screens, the mail, that a valid order is accepted, that it's for what the person was shown, and that a neighbour can't tell what someone has ordered or where they live. The tests also cover out-of-date screens, people acting at once, lost replies and crashes. The Chinese hasn't been read by a native speaker, or seen in a Chinese font.
+The first four are also checked on the rows that another release saved, when the server starts. It's proved that those four checks miss nothing, whichever table a change edits (src/references.stet and src/valid_state.stet).
+
+## What's only tested
+- Everything on the screens, including that the page sends the part and the price that it showed.
+- The mail, accounts and roles, and that only the office can read its own lists.
+- That the server accepts what it should. src/model.tests compares it with a plain model, on generated orders, corrections, counts and moves.
+- That no route tells an outsider what someone has ordered, where they live, their email address, or the secrets about exceptions above (src/privacy.tests). These leave out two things that do show: how many orders there have been, and that a part has run out.
+- Out-of-date screens, people acting at once, lost replies and crashes.
+
+The Chinese hasn't been read by a native speaker, or seen in a Chinese font.
 
 ## The code
 Start at src/matching.stet, then src/state.stet and src/rules.stet. src/access.stet says who may do what. share/ has the types that the server and the page both use, and site/src/ has the screens.
