@@ -105,15 +105,30 @@ test "a neighbour can't tell that another flat has an exception" with scenarios 
 }
 
 test "someone who has moved out can't tell what is done to the flat afterward" with scenarios {
-  set_time_limit(10m)
-  next = each("leaves", "asks for it again", "moves upstairs")
+  set_time_limit(5m)
+  renovate_after_bo(:leaves)
+}
+
+test "nor can they tell by claiming to live there again" with scenarios {
+  set_time_limit(5m)
+  renovate_after_bo(:asks_again)
+}
+
+test "nor can they tell once they're confirmed in another flat" with scenarios {
+  set_time_limit(5m)
+  renovate_after_bo(:moves_upstairs)
+}
+
+type Leaving = leaves | asks_again | moves_upstairs
+
+fn renovate_after_bo(leaving: Leaving) {
   two_worlds.run(in_estate, worlds => {
     (flat, manager) = (hoi_king(12, "B"), signed_in("admin"))
     bo = outsider_at(flat)
     placed = ticket_of(bo, order_for(bo, "kitchen_window")).value
     manager.send(Server.residents.end(tenancy_of(manager, "bo")))
-    if next == "asks for it again" { bo.send(Server.homes.ask(flat)) }
-    if next == "moves upstairs" { move_in(bo, "bo", hoi_king(13, "B")) }
+    if leaving == :asks_again { bo.send(Server.homes.ask(flat)) }
+    if leaving == :moves_upstairs { move_in(bo, "bo", hoi_king(13, "B")) }
 
     _ = worlds.secretly(owner: manager, outsiders: [bo], () => note_window(manager, flat, "New"))
     _ = manager.send(Server.flats.record(flat))
