@@ -1,4 +1,4 @@
-import server/scenarios { checkpoint, last_as_reply, wait }
+import server/scenarios { checkpoint, last_as_reply, set_peer, wait }
 import ./account { signed_in }
 import ./counter
 import ./flats { hoi_king }
@@ -20,5 +20,20 @@ test "a resident is mailed when their order is ready, and if the office cancels 
     wait(1m)
     sent = since.outgoing_calls("MAIL ann@example.com")
     expect sent.size == 2 and last_as_reply(sent).contains("Order 1001 has been cancelled")
+  })
+}
+
+test "a mail that an outage held up doesn't call a cancelled order ready" with scenarios {
+  in_estate(() => {
+    (ann, manager) = (living_at("ann", hoi_king(12, "B")), signed_in("admin"))
+    (number, since) = (order_for(ann, "kitchen_tap"), checkpoint())
+    set_peer("smtp", :down)
+    manager.send(Server.counter.set_aside(ticket_of(manager, number)))
+    wait(30m)
+    manager.send(Server.counter.cancel(ticket_of(manager, number), "Faulty"))
+    set_peer("smtp", :ok)
+    wait(30m)
+    sent = since.outgoing_calls("MAIL ann@example.com")
+    expect sent.size == 1 and last_as_reply(sent).contains("Order 1001 has been cancelled")
   })
 }
