@@ -1,8 +1,10 @@
-import server/scenarios { checkpoint, last_as_reply, set_peer, wait }
+import calls { Edit }
+import server/scenarios { TestClient, checkpoint, last_as_reply, set_peer, wait }
 import ./account { signed_in }
 import ./counter
 import ./flats { hoi_king }
-import ./orders { order_for, ticket_of }
+import ./layouts
+import ./orders { order_for, quote_for, ticket_of }
 import ./residents { living_at }
 import ./sample { in_estate }
 
@@ -35,5 +37,62 @@ test "a mail that an outage held up doesn't call a cancelled order ready" with s
     wait(30m)
     sent = since.outgoing_calls("MAIL ann@example.com")
     expect sent.size == 1 and last_as_reply(sent).contains("Order 1001 has been cancelled")
+  })
+}
+
+type Move = set_aside | hand_over | office_cancels | resident_cancels | switch_part
+
+// Each move is made while the relay is down. The Bool says whether it then works for a while.
+type Moves = List<(Move, Bool)> where it.size <= 5
+
+// Returns false if order 1001 can't make that move.
+fn make(ann: TestClient, manager: TestClient, move: Move) -> Bool {
+  if move == :switch_part {
+    // Ann's flat is as drawn, so her part is the layout's.
+    was = quote_for(ann, "kitchen_window").item.number
+    now: Text = if was == "WH-120-L" { "WH-150-L" } else { "WH-120-L" }
+    change: Edit<Text?> = Edit.of(some(was), some(now))
+    _ = manager.send(Server.layouts.set_part("small_low", "kitchen_window", change))
+  }
+
+  seen = ticket_of(ann, 1001)
+  reply = match move {
+    :set_aside => manager.post_call(Server.counter.set_aside(seen))
+    :hand_over => manager.post_call(Server.counter.hand_over(seen))
+    :office_cancels => manager.post_call(Server.counter.cancel(seen, "Faulty"))
+    :resident_cancels => ann.post_call(Server.orders.cancel(seen))
+    :switch_part => ann.post_call(Server.orders.switch_part(seen))
+  }
+
+  expect reply.status() < 500
+  reply.status() < 300
+}
+
+test "each mail is true when it's sent, and news that's still true is never lost" (moves: Moves)
+    with scenarios {
+  set_time_limit(2m)
+  in_estate(() => {
+    (ann, manager) = (living_at("ann", hoi_king(12, "A")), signed_in("admin"))
+    _ = order_for(ann, "kitchen_window")
+    var is_owed_mail = false
+    for (move, relay_returns) in [(Move.set_aside, false)] + moves {
+      set_peer("smtp", :down)
+      if make(ann, manager, move) { is_owed_mail = move is :set_aside | :office_cancels }
+      if not relay_returns { continue }
+
+      since = checkpoint()
+      set_peer("smtp", :ok)
+      wait(30s)
+      sent = since.outgoing_calls("MAIL ann@example.com")
+      truth = match ticket_of(ann, 1001).value.stage {
+        :ready => some("is ready")
+        :cancelled => some("has been cancelled")
+        else => none
+      }
+
+      expect sent.all(mail => truth is some(words) and mail.body.contains(words))
+      expect sent.is_empty() != is_owed_mail
+      is_owed_mail = false
+    }
   })
 }
