@@ -39,7 +39,7 @@ Orders:
 - Switching to a corrected part takes that part's current price, and the order has to be filled again. A new price or wording for the same part isn't a correction.
 - When a ready order is cancelled or switched, its parts count as on the shelf at once. Nothing prompts a clerk to carry them back.
 - A clerk may fill an order whose correction hasn't been decided, after a warning.
-- A resident is mailed when their order is ready, and if the office cancels it. A correction shows only in the app.
+- A resident is mailed when their order is ready, and if the office cancels it. A mail that's held up is dropped if the order has moved on meanwhile. A correction shows only in the app.
 - An exception can name another part, add a fitting that the layout lacks, or say that the counter has no part.
 - Every floor of a block has the same flat names, and floor 0 is G/F. A flat that's in no run has only its exceptions.
 - The rooms and the kinds of part are fixed lists.

@@ -5,14 +5,20 @@ import smtp
 import server/backend { Tx }
 import server/jobs
 import server/mail
+import ../share/order_status { Stage }
 import ./access { Opened }
 import ./mail_settings
-import ./state { database }
+import ./state { database, State }
 
 // The server doesn't know which language a resident reads, so each mail has both.
 pub table News | english: Str          | chinese: Str {
   ready        | "is ready to collect" | "可以領取"
   cancelled    | "has been cancelled"  | "已取消"
+}
+
+table News.stage(self) -> Stage {
+  :ready     => :ready
+  :cancelled => :cancelled
 }
 
 data Notice { email: Text, number: Int, news: News }
@@ -37,8 +43,15 @@ pub fn send_queued() {
   Notices {}.run_calls(database, :one_peer, job => send(job.value))
 }
 
+// A mail can wait for days if the relay is down, and mails don't go out in order.
+fn is_still_true(db: State, notice: Notice) -> Bool {
+  at_stage = db.orders.all_with_key(it => it.stage, notice.news.stage().name)
+  at_stage.from(notice.number).through(notice.number).count() > 0
+}
+
 // A mail may be read after the order has moved on, so it leaves the details to the order's page.
 fn send(notice: Notice) {
+  if not is_still_true(database.state(), notice) { return }
   Notice { email, number, news } = notice
   mailer = mail_settings.mailer()
   address =
