@@ -1,0 +1,1 @@
+// People choose between fittings, blocks and layouts by their names alone.
