@@ -11,6 +11,8 @@ pub type Note = Text
 
 pub data Name { english: Title, chinese: ShortText = "" }
 
+pub fn Name.in_chinese(self) -> Text { if @chinese.is_blank() { @english } else { @chinese } }
+
 const number_characters = ascii_set_where(c => c is 'A'..='Z' | '0'..='9' | '-' | '/' | '.')
 
 // There are no small letters or spaces, so a number has only one spelling.

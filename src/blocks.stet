@@ -1,12 +1,12 @@
 // The estate's blocks, and the runs of floors in each.
 import calls { Edit, Seen }
-import unicode
 import server/backend { Staff, Tx }
 import ../share/building { Flat, Outline, Run }
 import ./access
 import ./flats
 import ./layouts
 import ./matching
+import ./names
 import ./residents
 import ./state { Block, State }
 
@@ -77,9 +77,8 @@ fn check_still_there(db: State, flat: Flat, holding: Str) {
 }
 
 fn check_name_is_free(db: State, id: Str, outline: Outline) {
-  wanted = unicode.name_key(outline.name.english)
   for row in db.blocks.all() {
-    if row.key() != id and unicode.name_key(row.value().outline.name.english) == wanted {
+    if row.key() != id and names.clash(row.value().outline.name, outline.name) {
       fail calls.invalid("Another block already has this name.")
     }
   }

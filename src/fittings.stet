@@ -1,10 +1,10 @@
 // The things that a resident can ask for, such as the kitchen's window handle.
 import calls { Edit }
 import fields
-import unicode
 import server/backend { Staff, Tx }
 import ../share/catalogue { Fitting, Kind, Name, Room }
 import ./access
+import ./names
 import ./state { State }
 
 pub data ListedFitting { key id: Text, room: Room, kind: Kind, name: Name }
@@ -69,7 +69,7 @@ export mutation delete(_: Staff, edit db: State, edit tx: Tx, id: Text) {
 // A resident couldn't choose between two fittings that had the same room and name.
 fn check_name_is_free(db: State, id: Str, room: Room, name: Name) {
   others = all(db).filter(other => other.id != id and other.room == room)
-  if others.any(other => unicode.name_key(other.name.english) == unicode.name_key(name.english)) {
+  if others.any(other => names.clash(other.name, name)) {
     fail calls.invalid("That room already has a fitting with this name.")
   }
 }

@@ -1,12 +1,12 @@
 // A layout says which part each fitting takes, in a flat that's built as it was drawn.
 import calls { Edit }
 import fields
-import unicode
 import server/backend { Staff, Tx }
 import ../share/catalogue { Item, Title }
 import ./access
 import ./fittings { ListedFitting }
 import ./matching
+import ./names
 import ./parts
 import ./state { Layout, State }
 
@@ -104,7 +104,7 @@ export mutation delete(_: Staff, edit db: State, edit tx: Tx, id: Text) {
 
 fn check_name_is_free(db: State, id: Str, name: Str) {
   for row in db.layouts.all() {
-    if row.key() != id and unicode.name_key(row.value().name) == unicode.name_key(name) {
+    if row.key() != id and names.read_alike(row.value().name, name) {
       fail calls.invalid("Another layout already has this name.")
     }
   }

@@ -158,7 +158,7 @@ pub fn room_name(room: Room) -> Text {
 pub fn is_chinese() -> Bool { locale.language().starts_with("zh") }
 
 pub fn named(name: Name) -> Text {
-  if is_chinese() and not name.chinese.is_blank() { name.chinese } else { name.english }
+  if is_chinese() { name.in_chinese() } else { name.english }
 }
 
 pub fn floor_name(floor: Int) -> Text {
