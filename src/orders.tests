@@ -155,3 +155,20 @@ test "a part that's out of stock can be ordered, and then can't be deleted"
       and e.message == "An order for DG-100 is still open."
   })
 }
+
+test "one account can't bury the counter in orders, even by cancelling them" with scenarios {
+  in_estate(() => {
+    (ann, bo) = (living_at("ann", hoi_king(12, "B")), living_at("bo", hoi_king(12, "B")))
+    for i in 0..100 {
+      number = order_for(ann, "cabinet_hinge")
+      if i % 2 == 0 { ann.send(Server.orders.cancel(ticket_of(ann, number))) }
+    }
+
+    wait(23h)
+    expect order_for(ann, "gate_lock") fails e and e.message.contains("too many orders")
+    expect order_for(bo, "gate_lock") == 1101
+    ann.send(Server.orders.cancel(ticket_of(ann, 1002)))
+    wait(2h)
+    expect order_for(ann, "gate_lock") == 1102
+  })
+}
