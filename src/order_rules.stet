@@ -13,6 +13,18 @@ fn is_for_own_flat(
   speaks_for_flat(before, user_id, is_staff, placed)
 }
 
+// That's enough to order every fitting in a flat several times over.
+const most_orders_a_day = 100
+
+// Cancelled orders count too, since they're never deleted.
+fn is_within_limit(after: State, time: Moment, was: Private<Order>?, now: Private<Order>?) -> Bool {
+  (none, some(placed)) = (was, now) else return true
+  if placed.owner == walk_in { return true }
+  newest_first = after.orders.all_with_key(it => it.owner, placed.owner).reversed()
+  latest = newest_first.limit(most_orders_a_day + 1).values()
+  latest.count(stored => time - inside(stored).request.at < 24h) <= most_orders_a_day
+}
+
 // Either decision saves the number of the flat's part in the order, where its owner can read it.
 fn is_decided_by_customer(
   before: State,

@@ -66,6 +66,10 @@ pub State is saved_state.Stored {
     kept_own_flat = tx.keeps_rule("a resident orders only for their own flat", own_flat)
     proved require kept_own_flat
 
+    within_limit =
+      orders.all_changes(before.orders, (_, was, now) => is_within_limit(after, tx.now, was, now))
+    tx.guard_rule("an account places a limited number of orders a day", within_limit)
+
     own_orders = orders.all_old_rows(before.orders, was => is_staff or was.owner == tx.user_id)
     kept_own_orders = tx.keeps_rule("a resident changes only their own orders", own_orders)
     proved require kept_own_orders

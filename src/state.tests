@@ -268,6 +268,19 @@ test "only a clerk takes an order at the counter" {
   expect broken_by_saving("ann", 9, order_of(:left), owner: walk_in).contains("own flat")
 }
 
+test "an account places up to 100 orders in any 24 hours, and the counter any number" {
+  (user_id, owner) = each(("ann", "ann"), ("clerk", walk_in))
+  (count, age) = (each(99, 100), each(24h - 1ms, 24h))
+  var estate = State { ..small_estate(), orders: store.Table() }, earlier = order_at(:cancelled)
+  earlier.request.at = Moment.epoch() - age
+  for number in 0..count { estate.orders.put(number, Private(owner, earlier)) }
+
+  placed = Private(owner, order_of(:left, user_id: user_id))
+  broken = broken_in(estate, user_id, db => db.orders.put(count, placed))
+  is_one_too_many = owner == "ann" and count == 100 and age < 24h
+  expect if is_one_too_many { broken.contains("orders a day") } else { broken == "" }
+}
+
 test "an order gets the part that the records give" {
   expect broken_by_saving("ann", 9, order_of(:right)).contains("the records give")
 }
