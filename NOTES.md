@@ -34,6 +34,7 @@ Orders:
 - An account has one flat, and several accounts may share one. A confirmed resident who moves has a clerk move them out first.
 - Someone who has moved out keeps their orders and may cancel them. Clerks see that they've gone.
 - An order is for 1 to 20 of one part, and is paid for when it's collected. Orders are numbered in turn from 1001, so a resident can tell how many the estate has had.
+- An account can place 100 orders in any 24 hours, counting those that it cancels. Orders taken at the counter have no limit.
 - A part that's out of stock can still be ordered. Nothing is reserved until a clerk sets it aside. A resident sees whether a part is in stock but not how many there are, so they can tell when the last one has gone.
 - A resident may cancel until they've collected. A clerk who cancels has to give a reason, which the resident sees.
 - Switching to a corrected part takes that part's current price, and the order has to be filled again. A new price or wording for the same part isn't a correction.

@@ -37,6 +37,7 @@ A change that breaks one of these isn't saved. That no mutation ever tries to is
 - A run fits its block, and its layout exists.
 - A flat that has an exception, or a resident who is confirmed or waiting, is in its block.
 - A part that's in stock or on an open order isn't deleted.
+- An account places at most 100 orders in any 24 hours. This one does refuse a resident who tries, and tells them why.
 - No flat is in two runs, no two parts share a number, and only the office sets someone else's name.
 
 The first four are also checked on the rows that another release saved, when the server starts. It's proved that those four checks miss nothing, whichever table a change edits (src/references.stet and src/valid_state.stet).

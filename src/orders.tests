@@ -156,7 +156,8 @@ test "a part that's out of stock can be ordered, and then can't be deleted"
   })
 }
 
-test "one account can't bury the counter in orders, even by cancelling them" with scenarios {
+test "one account can't bury the counter in orders, even by cancelling them"
+    with scenarios, test_tabs {
   in_estate(() => {
     (ann, bo) = (living_at("ann", hoi_king(12, "B")), living_at("bo", hoi_king(12, "B")))
     for i in 0..100 {
@@ -166,6 +167,9 @@ test "one account can't bury the counter in orders, even by cancelling them" wit
 
     wait(23h)
     expect order_for(ann, "gate_lock") fails e and e.message.contains("too many orders")
+    tab = ann.open_tab("/find/gate_lock?lang=zh-HK")
+    tab.click("確認訂購")
+    expect tab.has_text(css("form"), "你今天下的訂單太多")
     expect order_for(bo, "gate_lock") == 1101
     ann.send(Server.orders.cancel(ticket_of(ann, 1002)))
     wait(2h)

@@ -68,7 +68,11 @@ pub State is saved_state.Stored {
 
     within_limit =
       orders.all_changes(before.orders, (_, was, now) => is_within_limit(after, tx.now, was, now))
-    tx.guard_rule("an account places a limited number of orders a day", within_limit)
+    tx.guard_rule(
+      "an account places a limited number of orders a day",
+      within_limit,
+      message: "You've placed too many orders today, so this one wasn't taken. Please ask at the counter.",
+    )
 
     own_orders = orders.all_old_rows(before.orders, was => is_staff or was.owner == tx.user_id)
     kept_own_orders = tx.keeps_rule("a resident changes only their own orders", own_orders)

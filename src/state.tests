@@ -278,7 +278,7 @@ test "an account places up to 100 orders in any 24 hours, and the counter any nu
   placed = Private(owner, order_of(:left, user_id: user_id))
   broken = broken_in(estate, user_id, db => db.orders.put(count, placed))
   is_one_too_many = owner == "ann" and count == 100 and age < 24h
-  expect if is_one_too_many { broken.contains("orders a day") } else { broken == "" }
+  expect if is_one_too_many { broken.contains("too many orders") } else { broken == "" }
 }
 
 test "an order gets the part that the records give" {

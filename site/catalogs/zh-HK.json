@@ -156,6 +156,7 @@
   "text: Those details don't match an account.": "電郵或密碼不正確。",
   "text: We no longer have a part for this fitting, so nothing was ordered.": "此配件已沒有相應零件，所以沒有下單。",
   "text: You can only order for your own flat.": "你只可以為自己的單位訂購。",
+  "text: You've placed too many orders today, so this one wasn't taken. Please ask at the counter.": "你今天下的訂單太多，所以未能接受此訂單。請向櫃台查詢。",
   "text: Your flat doesn't have that fitting.": "你的單位沒有此配件。",
   "text: Your flat has already been confirmed. If you've moved, tell the office.": "你的單位已核實。如已搬遷，請通知管理處。",
   "text: The part or its price has just changed, so nothing was ordered. Check it, and order again.": "零件或價錢剛有更改，所以沒有下單。請核對後再訂購。"
