@@ -1,5 +1,5 @@
 import test_tabs { BrowserTab, css }
-import server/scenarios
+import server/scenarios { wait }
 import ../share/catalogue { Name }
 import ./account { signed_in }
 import ./main { play }
@@ -81,5 +81,22 @@ test "a mistake in a block's flats or floors is explained" with scenarios, test_
     tab.paste("Flats on each floor", "A B C,")
     tab.click("Add")
     expect tab.has_text(css("dialog"), "A flat's name has up to four capital letters or digits")
+  })
+}
+
+test "a block isn't deleted with a run that was added while the manager was being asked"
+    with scenarios, test_tabs {
+  play(() => {
+    manager = signed_in("admin")
+    outline = Outline { name: Name { english: "Tower 1" }, highest: 10, flats: ["A", "B"] }
+    (id, layout_id) =
+      (manager.send(Server.blocks.add(outline)), manager.send(Server.layouts.add("Low", none)))
+    tab = manager.open_tab("/blocks/{id}")
+    tab.click("Delete block")
+    run = Run { lowest: 1, highest: 10, layout_id, as_drawn: ["A"] }
+    manager.send(Server.blocks.add_run(id, run))
+    wait(5s)
+    tab.click("Delete")
+    expect manager.send(Server.blocks.list()).size == 1
   })
 }
