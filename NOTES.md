@@ -44,5 +44,6 @@ Orders:
 - An exception can name another part, add a fitting that the layout lacks, or say that the counter has no part.
 - Every floor of a block has the same flat names, and floor 0 is G/F. A flat that's in no run has only its exceptions.
 - No two blocks, layouts, or fittings in one room have names that read the same, in English or in Chinese. A name with no Chinese is shown in English.
+- Nothing is deleted if someone has changed it since it was shown. The person is told, and can press again.
 - The rooms and the kinds of part are fixed lists.
 - The office's own screens, the mail about accounts and some rare error messages are only in English.

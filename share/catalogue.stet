@@ -11,7 +11,9 @@ pub type Note = Text
 
 pub data Name { english: Title, chinese: ShortText = "" }
 
-pub fn Name.in_chinese(self) -> Text { if @chinese.is_blank() { @english } else { @chinese } }
+pub fn Name.in_chinese(self) -> Text {
+  if @chinese.is_blank() { @english } else { @chinese }
+}
 
 const number_characters = ascii_set_where(c => c is 'A'..='Z' | '0'..='9' | '-' | '/' | '.')
 

@@ -56,8 +56,10 @@ export mutation update(
   outline
 }
 
-export mutation delete(_: Staff, edit db: State, edit tx: Tx, id: Text) {
+export mutation delete(_: Staff, edit db: State, edit tx: Tx, id: Text, seen: Seen<ListedBlock>) {
   access.check_manager(tx)
+  block = db.blocks.get(id) else return
+  seen.check_unchanged(listed(id, block))
   db.blocks.remove(id)
   check_no_flat_is_lost(db, access.author(tx), id)
 }

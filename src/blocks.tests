@@ -1,7 +1,8 @@
 import test_tabs { BrowserTab, css }
-import server/scenarios { wait }
+import server/scenarios { TestClient, wait }
 import ../share/catalogue { Name }
 import ./account { signed_in }
+import ./layouts { delete_layout }
 import ./main { play }
 
 fn add_run_by_form(tab: BrowserTab, lowest: Int, highest: Int) {
@@ -12,6 +13,10 @@ fn add_run_by_form(tab: BrowserTab, lowest: Int, highest: Int) {
   tab.click("Built as drawn: A")
   tab.click("Mirror images: B")
   tab.click("Add")
+}
+
+pub fn delete_block(manager: TestClient, id: Str) {
+  manager.send(Server.blocks.delete(id, Seen.of(manager.send(Server.blocks.one(id)))))
 }
 
 test "a manager adds a block, and gives its floors a layout" with scenarios, test_tabs {
@@ -65,8 +70,7 @@ test "a run stays inside its block, and keeps its layout" with scenarios {
     lowered = Edit.of(outline, Outline { ..outline, highest: 9 })
     expect manager.send(Server.blocks.update(id, lowered)) fails e
       and e.message.contains("Change the run")
-    expect manager.send(Server.layouts.delete(layout_id)) fails e
-      and e.message.contains("still uses")
+    expect delete_layout(manager, layout_id) fails e and e.message.contains("still uses")
   })
 }
 

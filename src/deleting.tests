@@ -94,7 +94,7 @@ test "a record is deleted exactly when it's still as it was shown" with scenario
       wait(5s)
     }
 
-    tab.set_network(:late_request(2s))
+    if changed == :while_it_is_sent { tab.set_network(:late_request(2s)) }
     tab.click(css("dialog button", text: label))
     if changed == :while_it_is_sent { change(manager, record, id) }
     wait(10s)

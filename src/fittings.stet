@@ -1,5 +1,5 @@
 // The things that a resident can ask for, such as the kitchen's window handle.
-import calls { Edit }
+import calls { Edit, Seen }
 import fields
 import server/backend { Staff, Tx }
 import ../share/catalogue { Fitting, Kind, Name, Room }
@@ -57,8 +57,10 @@ export mutation rename(
   fitting.name
 }
 
-export mutation delete(_: Staff, edit db: State, edit tx: Tx, id: Text) {
+export mutation delete(_: Staff, edit db: State, edit tx: Tx, id: Text, seen: Seen<Name>) {
   access.check_manager(tx)
+  fitting = db.fittings.get(id) else return
+  seen.check_unchanged(fitting.name)
   if db.uses_fitting(id) {
     fail calls.invalid("A layout or a flat still has this fitting.")
   }

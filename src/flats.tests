@@ -3,7 +3,7 @@ import server/scenarios { TestClient }
 import ./account { signed_in }
 import ./people { invited }
 import ./sample { in_estate }
-import ./blocks
+import ./blocks { delete_block }
 
 // Returns a flat in the sample's Hoi King House.
 pub fn hoi_king(floor: Int, name: Str) -> Flat { Flat { block_id: "hoi_king", floor, name } }
@@ -93,7 +93,7 @@ test "an exception overrides the layout, isn't mirrored, and is for one flat alo
       expect item_in(manager, neighbour, "kitchen_window")?.number == "WH-120-L"
     }
 
-    expect manager.send(Server.blocks.delete("hoi_king")) fails e
+    expect delete_block(manager, "hoi_king") fails e
       and e.message == "That would remove flat B on floor 12, which has an exception."
     expect renovate(manager, flat, "kitchen_window", "WH-150-R") fails e
       and e.code == "changed_elsewhere"

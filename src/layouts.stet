@@ -1,5 +1,5 @@
 // A layout says which part each fitting takes, in a flat that's built as it was drawn.
-import calls { Edit }
+import calls { Edit, Seen }
 import fields
 import server/backend { Staff, Tx }
 import ../share/catalogue { Item, Title }
@@ -31,7 +31,9 @@ export query list(_: Staff, db: State) -> List<ListedLayout> {
   })
 }
 
-export query sheet(_: Staff, db: State, id: Text) -> Sheet {
+export query sheet(_: Staff, db: State, id: Text) -> Sheet { sheet_of(db, id) }
+
+fn sheet_of(db: State, id: Str) -> Sheet {
   lines = fittings.all(db).map(fitting => line(db, id, fitting))
   Sheet { name: saved(db, id).name, lines }
 }
@@ -92,8 +94,10 @@ export mutation set_part(
   chosen
 }
 
-export mutation delete(_: Staff, edit db: State, edit tx: Tx, id: Text) {
+export mutation delete(_: Staff, edit db: State, edit tx: Tx, id: Text, seen: Seen<Sheet>) {
   access.check_manager(tx)
+  if not db.layouts.has(id) { return }
+  seen.check_unchanged(sheet_of(db, id))
   if db.uses_layout(id) {
     fail calls.invalid("A run of floors still uses this layout.")
   }

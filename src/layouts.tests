@@ -3,10 +3,14 @@ import server/scenarios { TestClient }
 import ../share/catalogue { Kind, Name }
 import ./account { signed_in }
 import ./main { play }
-import ./parts { add_handle }
+import ./parts { add_handle, delete_part }
 
 fn add_fitting(manager: TestClient, english: Title, kind: Kind) -> Text {
   manager.send(Server.fittings.add(Name { english }, :kitchen, kind))
+}
+
+pub fn delete_layout(manager: TestClient, id: Str) {
+  manager.send(Server.layouts.delete(id, Seen.of(manager.send(Server.layouts.sheet(id)))))
 }
 
 test "a manager fills in a layout, and a copy of it is changed by itself"
@@ -56,8 +60,9 @@ test "a layout takes only a part that suits, and what it uses isn't deleted" wit
       and e.message == "H-L is the wrong kind of part for this fitting."
 
     _ = manager.send(Server.layouts.set_part(id, window, to_left))
-    expect manager.send(Server.parts.delete(handle)) fails e and e.message.contains("still uses")
-    expect manager.send(Server.fittings.delete(window)) fails e and e.message.contains("still has")
+    expect delete_part(manager, handle) fails e and e.message.contains("still uses")
+    expect manager.send(Server.fittings.delete(window, Seen.of(Name { english: "Window" }))) fails e
+      and e.message.contains("still has")
     expect manager.send(Server.layouts.add("low", none)) fails e and e.message.contains("this name")
   })
 }

@@ -6,7 +6,7 @@ import ./account { joined, signed_in }
 import ./flats { hoi_king, renovate }
 import ./homes
 import ./layouts
-import ./parts
+import ./parts { delete_part }
 import ./residents { living_at, tenancy_of }
 import ./sample { in_estate }
 
@@ -151,7 +151,7 @@ test "a part that's out of stock can be ordered, and then can't be deleted"
       _ = manager.send(Server.layouts.set_part(layout.id, "floor_drain", dropped))
     }
 
-    expect manager.send(Server.parts.delete("grate")) fails e
+    expect delete_part(manager, "grate") fails e
       and e.message == "An order for DG-100 is still open."
   })
 }

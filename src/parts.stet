@@ -1,5 +1,5 @@
 // The parts that the counter sells, and how many of each are on the shelf.
-import calls { Edit }
+import calls { Edit, Seen }
 import server/backend { Staff, Tx }
 import ../share/catalogue { Count, Fitting, Hand, Kind, Listing, Numbers, Part }
 import ./access
@@ -59,9 +59,10 @@ export mutation update(
   part.listing
 }
 
-export mutation delete(_: Staff, edit db: State, edit tx: Tx, id: Text) {
+export mutation delete(_: Staff, edit db: State, edit tx: Tx, id: Text, seen: Seen<Listing>) {
   access.check_manager(tx)
   part = db.parts.get(id) else return
+  seen.check_unchanged(part.listing)
   if db.uses_part(id) {
     fail calls.invalid("A layout or a flat still uses this part.")
   }

@@ -11,6 +11,12 @@ pub fn add_handle(manager: TestClient) -> Text {
   manager.send(Server.parts.add(handle, :window_handle, :pair(Pair { left: "H-L", right: "H-R" })))
 }
 
+pub fn delete_part(manager: TestClient, id: Str) {
+  listed = manager.send(Server.parts.list())
+  part = listed.first_where(it => it.id == id) else panic("not listed")
+  manager.send(Server.parts.delete(id, Seen.of(part.listing)))
+}
+
 test "the parts start empty, and only the office sees them" with scenarios, test_tabs {
   play(() => {
     expect signed_in("admin").open_tab("/parts").is_visible("There are no parts yet.")
@@ -64,12 +70,11 @@ test "a count doesn't overwrite a newer one, and a part that's in stock isn't de
     _ = clerk.send(Server.parts.count("H-R", Edit.of(0, 5)))
     expect manager.send(Server.parts.count("H-R", Edit.of(0, 9))) fails e
       and e.code == "changed_elsewhere"
-    expect manager.send(Server.parts.delete(id)) fails e
-      and e.message.contains("still on the shelf")
+    expect delete_part(manager, id) fails e and e.message.contains("still on the shelf")
     absurd = Server.parts.count("H-R", Edit.of(5, Int.max_value()))
     expect clerk.send(absurd) fails e and e.message.contains("more than a shelf")
     _ = clerk.send(Server.parts.count("H-R", Edit.of(5, 0)))
-    manager.send(Server.parts.delete(id))
+    delete_part(manager, id)
     expect clerk.send(Server.parts.list()).is_empty()
   })
 }

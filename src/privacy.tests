@@ -3,11 +3,11 @@
 import calls { Edit, Seen }
 import server/scenarios { Reply, TestClient, anonymous }
 import server/two_worlds
-import ../share/building { Flat, Run }
+import ../share/building { Flat, Outline, Run }
 import ../share/catalogue { Item, Listing, Name, Note }
 import ../share/order_status { Correction }
 import ./account { joined, signed_in }
-import ./blocks { ListedRun }
+import ./blocks { ListedBlock, ListedRun }
 import ./counter
 import ./flats { Renovation, hoi_king, item_in, renovate }
 import ./homes
@@ -205,6 +205,9 @@ fn pry(outsider: TestClient, flat: Flat, guess: Ticket) {
   _ = outsider.post_call(Server.flats.record(flat))
   _ = outsider.post_call(Server.blocks.update_run(flat.block_id, "small_low", Edit.of(run, run)))
   _ = outsider.post_call(Server.blocks.remove_run(flat.block_id, listed))
+  outline = Outline { name: Name { english: "Hoi King House" }, highest: 32, flats: ["B"] }
+  block = Seen.of(ListedBlock { id: flat.block_id, outline, runs: [listed.value] })
+  _ = outsider.post_call(Server.blocks.delete(flat.block_id, block))
   _ = outsider.post_call(Server.sample.load())
 
   seen = Seen.of(guess)

@@ -1,7 +1,7 @@
 import test_tabs { css, open_tab }
 import server/scenarios { TestClient, becomes_true }
 import ./account { join_by_form, joined, signed_in }
-import ./blocks
+import ./blocks { delete_block }
 import ./flats { hoi_king }
 import ./people { invited }
 import ./sample { in_estate }
@@ -68,7 +68,7 @@ test "a confirmed resident can't move by themselves, and their flat can't be rem
     ann = living_at("ann", hoi_king(12, "B"))
     expect ann.send(Server.homes.ask(hoi_king(30, "C"))) fails e
       and e.message.contains("tell the office")
-    expect signed_in("admin").send(Server.blocks.delete("hoi_king")) fails e
+    expect delete_block(signed_in("admin"), "hoi_king") fails e
       and e.message == "That would remove flat B on floor 12, which has a resident."
   })
 }

@@ -2,14 +2,14 @@ import calls { Edit, Seen }
 import test_tabs { css }
 import server/scenarios
 import ./account { signed_in }
-import ./blocks
+import ./blocks { delete_block }
 import ./counter
 import ./fittings
 import ./flats { Renovation, renovate }
-import ./layouts
+import ./layouts { delete_layout }
 import ./main { play }
 import ./orders { order_for, ticket_of }
-import ./parts
+import ./parts { delete_part }
 import ./residents { living_at, tenancy_of }
 
 // Runs a scene on a server that has the sample estate.
@@ -51,13 +51,11 @@ test "a block can be edited around its residents, and an estate that's unused ca
     manager.send(Server.residents.end(tenancy_of(manager, "ann")))
     seen = Seen.of(Renovation { number: "WH-150-L", note: "Renovated" })
     manager.send(Server.flats.remove_exception(flat, "kitchen_window", seen))
-    for block in manager.send(Server.blocks.list()) { manager.send(Server.blocks.delete(block.id)) }
-    for layout in manager.send(Server.layouts.list()) {
-      manager.send(Server.layouts.delete(layout.id))
-    }
+    for block in manager.send(Server.blocks.list()) { delete_block(manager, block.id) }
+    for layout in manager.send(Server.layouts.list()) { delete_layout(manager, layout.id) }
 
     for fitting in manager.send(Server.fittings.list()) {
-      manager.send(Server.fittings.delete(fitting.id))
+      manager.send(Server.fittings.delete(fitting.id, Seen.of(fitting.name)))
     }
 
     for part in manager.send(Server.parts.list()) {
@@ -65,7 +63,7 @@ test "a block can be edited around its residents, and an estate that's unused ca
         _ = manager.send(Server.parts.count(version.number, Edit.of(version.on_shelf, 0)))
       }
 
-      manager.send(Server.parts.delete(part.id))
+      delete_part(manager, part.id)
     }
 
     expect manager.send(Server.sample.may_load())

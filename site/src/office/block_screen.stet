@@ -17,13 +17,14 @@ view BlockScreen(id: Text) at "/blocks/{id}" in Shell {
   live all_layouts = await Server.layouts.list()
   live renovated = await Server.flats.renovated(id)
   live name = @block.outline.name
+  live decision = calls.deciding_on(@block)
   var is_editing = false
 
   action delete() {
     skip if running
 
     if await dialog.confirm("Delete {@name.english}?", accept: "Delete", is_destructive: true) {
-      await Server.blocks.delete(id)
+      await Server.blocks.delete(id, @decision.seen)
       router.replace("/blocks")
     }
   }

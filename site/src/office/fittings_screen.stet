@@ -1,4 +1,5 @@
 // The names by which residents ask for parts.
+import calls
 import editing { Draft }
 import icons { Icon }
 import extra/data_table { DataTable }
@@ -64,12 +65,13 @@ pub fn room_column(field: Str, hidden: Bool = false) -> data_table.Column {
 
 view FittingMenu(fitting: ListedFitting, on.rename) {
   live title = fitting_title(fitting.room, fitting.name)
+  live decision = calls.deciding_on(fitting.name)
 
   action delete() {
     skip if running
 
     if await dialog.confirm("Delete “{@title}”?", accept: "Delete", is_destructive: true) {
-      await Server.fittings.delete(fitting.id)
+      await Server.fittings.delete(fitting.id, @decision.seen)
     }
   }
 

@@ -1,4 +1,5 @@
 // One layout, with the part for each fitting.
+import calls
 import editing { Draft }
 import router
 import extra/data_table { DataTable }
@@ -17,6 +18,7 @@ view LayoutScreen(id: Text) at "/layouts/{id}" in Shell {
   live me = await Server.account.me()
   live sheet = await Server.layouts.sheet(id)
   live sold = await Server.parts.list()
+  live decision = calls.deciding_on(@sheet)
   var is_renaming = false
   var fitting_id = ""
 
@@ -24,7 +26,7 @@ view LayoutScreen(id: Text) at "/layouts/{id}" in Shell {
     skip if running
 
     if await dialog.confirm("Delete {@sheet.name}?", accept: "Delete", is_destructive: true) {
-      await Server.layouts.delete(id)
+      await Server.layouts.delete(id, @decision.seen)
       router.replace("/layouts")
     }
   }

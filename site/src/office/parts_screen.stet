@@ -1,10 +1,11 @@
 // Every part that the counter sells, with a row for each version.
+import calls
 import fields
 import icons { Icon }
 import extra/data_table { DataTable }
 import widgets/dialog
 import widgets/menus
-import ../../../share/catalogue { Dollars, Hand, Kind }
+import ../../../share/catalogue { Dollars, Hand, Kind, Listing }
 import ../../../src/account
 import ../../../src/parts { ListedPart }
 import ../controls { HandBadge, Pictured }
@@ -14,6 +15,7 @@ import ./part_forms { CountForm, NewPartForm, PartEditor }
 
 data Row {
   part_id: Text,
+  listing: Listing,
   number: Text,
   name: Text,
   size: Text,
@@ -29,6 +31,7 @@ Row is fields.Fields
 fn rows_of(part: ListedPart) -> List<Row> {
   part.versions.map(version => Row {
     part_id: part.id,
+    listing: part.listing,
     number: version.number,
     name: part.listing.name.english,
     size: part.listing.size,
@@ -97,23 +100,25 @@ view PartsScreen() at "/parts" in Shell {
 }
 
 view PartMenu(row: Row, is_manager: Bool, edit open: OpenForm) {
+  live decision = calls.deciding_on(row.listing)
+
+  action delete() {
+    skip if running
+
+    detail = if row.hand == :either { "" } else { "Both its left and right versions will go." }
+    if await dialog.confirm("Delete {row.name}?", detail, accept: "Delete", is_destructive: true) {
+      await Server.parts.delete(row.part_id, @decision.seen)
+    }
+  }
+
   <menus.Menu class="ghost icon" aria-label="Actions for {row.number}">
     view label() { <Icon name={icons.ellipsis}/> }
     <menus.MenuItem on.click={@open = :count(row.number)}>"Count stock"</menus.MenuItem>
     if is_manager {
       <menus.MenuItem on.click={@open = :editor(row.part_id)}>"Edit"</menus.MenuItem>
-      <menus.MenuItem on.click={delete(row)}>"Delete"</menus.MenuItem>
+      <menus.MenuItem on.click={delete()}>"Delete"</menus.MenuItem>
     }
   </menus.Menu>
-}
-
-action delete(row: Row) {
-  skip if running
-
-  detail = if row.hand == :either { "" } else { "Both its left and right versions will go." }
-  if await dialog.confirm("Delete {row.name}?", detail, accept: "Delete", is_destructive: true) {
-    await Server.parts.delete(row.part_id)
-  }
 }
 
 view PartForm(open: OpenForm, listed: [ListedPart], on.close) {
