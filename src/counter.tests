@@ -1,6 +1,7 @@
 import tasks
 import test_tabs { css }
 import server/scenarios { TestClient, becomes_true }
+import ../share/building { Flat }
 import ./account { signed_in }
 import ./flats { hoi_king }
 import ./orders { order_for, quote_for, ticket_of }
@@ -156,5 +157,18 @@ test "parts leave the shelf once, even if the server crashes or its disk fails" 
     _ = simulate(() => same_call.post_call(filling))
     same_call.send(filling)
     expect on_shelf(manager, "TP-220") == 3 and ticket_of(ann, 1001).value.stage == :ready
+  })
+}
+
+const ground_floor_flat = Flat { block_id: "hoi_yuet", floor: 0, name: "04" }
+
+test "an order is found by its part's name, or by a flat on the ground floor"
+    with scenarios, test_tabs {
+  in_estate(() => {
+    _ = order_for(living_at("ann", hoi_king(10, "B")), "gate_lock")
+    _ = order_for(living_at("bo", ground_floor_flat), "kitchen_tap")
+    tab = signed_in("admin").open_tab("/counter")
+    tab.type(css("input[type=search]"), each("swan-neck", "G/F", "G04"))
+    expect becomes_true(5s, () => tab.texts(css(".order-link")) == ["1002"])
   })
 }
