@@ -1,6 +1,6 @@
 import tasks
 import test_tabs { css }
-import server/scenarios { TestClient, becomes_true }
+import server/scenarios { TestClient, becomes_true, wait }
 import ../share/building { Flat }
 import ./account { signed_in }
 import ./flats { hoi_king }
@@ -170,5 +170,22 @@ test "an order is found by its part's name, or by a flat on the ground floor"
     tab = signed_in("admin").open_tab("/counter")
     tab.type(css("input[type=search]"), each("swan-neck", "G/F", "G04"))
     expect becomes_true(5s, () => tab.texts(css(".order-link")) == ["1002"])
+  })
+}
+
+test "whatever the queue shows of an order's customer, flat or part finds that order"
+    with scenarios, test_tabs {
+  in_estate(() => {
+    (flat, fitting_id) =
+      (each(ground_floor_flat, hoi_king(21, "B")), each("gate_lock", "kitchen_tap"))
+    _ = order_for(living_at("ann", flat), fitting_id)
+    tab = signed_in("admin").open_tab("/counter")
+    for shown in tab.texts(css("tbody td"))[1..3] + tab.texts(css(".order-link")) {
+      for (search, found) in [(shown, 1), ("{shown} hinge", 0)] {
+        tab.type(css("input[type=search]"), search)
+        wait(2s)
+        expect (search, tab.count(css(".order-link"))) == (search, found)
+      }
+    }
   })
 }
