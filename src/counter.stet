@@ -51,12 +51,15 @@ export query list(staff: Staff, db: State, tray: Tray, query: Query) -> ServerPa
   ServerPage { rows, total: page.total, query: page.query }
 }
 
-// A flat is found as clerks say it, as in "12B".
+// An order is found by what the queue shows of it, and by its flat as clerks say it, as in "12B".
 fn has_words(opened: Opened, words: [Text]) -> Bool {
-  request = opened.order.request
+  (request, item) = (opened.order.request, opened.order.item)
   (block, flat) = (request.address.block, request.address.flat)
-  address = "{block.english} {block.chinese} {flat.floor}{flat.name} {flat.floor}/F"
-  text = "{opened.number} {request.customer} {address} {request.fitting.english} {opened.order.item.number}"
+  floor: Text = if flat.floor == 0 { "G" } else { "{flat.floor}" }
+  address = "Flat {flat.name}, {floor}/F, {block.english} {block.chinese} {floor}{flat.name}"
+  hand: Text = if item.hand == :either { "" } else { "{item.hand.name}-hand" }
+  part = "{item.number} {hand} {item.listing.name.english} {item.listing.size}"
+  text = "{opened.number} {request.customer} {address} {request.fitting.english} {part}"
   words.all(word => text_search.contains(text, word))
 }
 
