@@ -7,7 +7,7 @@ import ./flats { hoi_king, renovate }
 import ./homes
 import ./layouts
 import ./parts { delete_part }
-import ./residents { living_at, tenancy_of }
+import ./residents { living_at, move_in, tenancy_of }
 import ./sample { in_estate }
 
 pub fn quote_for(resident: TestClient, fitting_id: Str) -> Quote {
@@ -174,5 +174,18 @@ test "one account can't bury the counter in orders, even by cancelling them"
     ann.send(Server.orders.cancel(ticket_of(ann, 1002)))
     wait(2h)
     expect order_for(ann, "gate_lock") == 1102
+  })
+}
+
+test "an order for someone's old flat isn't taken for one for their new flat"
+    with scenarios, test_tabs {
+  in_estate(() => {
+    (ann, manager) = (living_at("ann", hoi_king(12, "B")), signed_in("admin"))
+    _ = order_for(ann, "kitchen_window")
+    manager.send(Server.residents.end(tenancy_of(manager, "ann")))
+    move_in(ann, "ann", hoi_king(21, "A"))
+    tab = ann.open_tab("/find/kitchen_window")
+    expect tab.texts(css("code")) == ["WH-150-L"]
+    expect not tab.is_visible("You already have order 1001 for this fitting.")
   })
 }
