@@ -3,6 +3,7 @@ import test_tabs { css }
 import server/scenarios { TestClient, anonymous, kill, start, wait }
 import ../share/catalogue { Listing }
 import ./account { joined, signed_in }
+import ./counter
 import ./flats { hoi_king, renovate }
 import ./homes
 import ./layouts
@@ -188,4 +189,45 @@ test "an order for someone's old flat isn't taken for one for their new flat"
     expect tab.texts(css("code")) == ["WH-150-L"]
     expect not tab.is_visible("You already have order 1001 for this fitting.")
   })
+}
+
+test "a resident is reminded of just their open orders for this fitting in this flat"
+    with scenarios, test_tabs {
+  in_estate(() => {
+    (ann, manager) = (joined("ann"), signed_in("admin"))
+    here = hoi_king(12, "B")
+    var expected = List<Text>()
+    for flat in [hoi_king(12, "A"), hoi_king(13, "B"), here] {
+      move_in(ann, "ann", flat)
+      for fitting_id in ["cabinet_hinge", "kitchen_stay"] {
+        for stage in Stage.all {
+          number = order_for(ann, fitting_id)
+          bring_to(manager, number, stage)
+          if flat == here and fitting_id == "cabinet_hinge" and stage is :placed | :ready {
+            expected.push("You already have order {number} for this fitting.")
+          }
+        }
+      }
+
+      if flat != here {
+        manager.send(Server.residents.end(tenancy_of(manager, "ann")))
+      }
+    }
+
+    expect ann.open_tab("/find/cabinet_hinge").texts(css(".alert")).sorted() == expected
+  })
+}
+
+fn bring_to(clerk: TestClient, number: Int, stage: Stage) {
+  if stage is :ready | :collected {
+    clerk.send(Server.counter.set_aside(ticket_of(clerk, number)))
+  }
+
+  if stage == :collected {
+    clerk.send(Server.counter.hand_over(ticket_of(clerk, number)))
+  }
+
+  if stage == :cancelled {
+    clerk.send(Server.counter.cancel(ticket_of(clerk, number), "Faulty"))
+  }
 }
