@@ -28,7 +28,7 @@ view OfferScreen(fitting_id: Text) at "/find/{fitting_id}" in Shell {
       </section>
       <section>
         <h2>{say(:order_it)}</h2>
-        <EarlierOrders fitting_id={fitting_id}/>
+        <EarlierOrders offer={@offer}/>
         <OrderForm offer={@offer} item={item}/>
       </section>
     </div>
@@ -37,14 +37,15 @@ view OfferScreen(fitting_id: Text) at "/find/{fitting_id}" in Shell {
   }
 }
 
-view EarlierOrders(fitting_id: Str) {
+view EarlierOrders(offer: Offer) {
   live mine = Server.orders.mine()
 
   loaded = @mine else return
 
   for order in loaded key order.ticket.number {
     number = order.ticket.number
-    if order.fitting_id == fitting_id and order.ticket.stage.is_open() {
+    is_same_fitting = order.address.flat == offer.flat and order.fitting_id == offer.fitting.id
+    if is_same_fitting and order.ticket.stage.is_open() {
       <p class="alert"><a href="/orders/{number}">{say(:already_ordered("{number}"))}</a></p>
     }
   }
