@@ -231,3 +231,20 @@ fn bring_to(clerk: TestClient, number: Int, stage: Stage) {
     clerk.send(Server.counter.cancel(ticket_of(clerk, number), "Faulty"))
   }
 }
+
+test "a resident who reads Chinese is told in Chinese that a new price stopped their order"
+    with scenarios, test_tabs {
+  in_estate(() => {
+    (ann, manager) = (living_at("ann", hoi_king(12, "B")), signed_in("admin"))
+    tab = ann.open_tab("/find/kitchen_tap?lang=zh-HK")
+    listing = quote_for(ann, "kitchen_tap").item.listing
+    _ = manager.send(Server.parts.update("mixer", Edit.of(listing, Listing {
+      ..listing,
+      price: 999,
+    })))
+
+    wait(5s)
+    tab.click("確認訂購")
+    expect tab.has_text(css("form"), "內容已有更改") and ann.send(Server.orders.mine()).is_empty()
+  })
+}
