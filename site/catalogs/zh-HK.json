@@ -159,5 +159,10 @@
   "text: You've placed too many orders today, so this one wasn't taken. Please ask at the counter.": "你今天下的訂單太多，所以未能接受此訂單。請向櫃台查詢。",
   "text: Your flat doesn't have that fitting.": "你的單位沒有此配件。",
   "text: Your flat has already been confirmed. If you've moved, tell the office.": "你的單位已核實。如已搬遷，請通知管理處。",
-  "text: The part or its price has just changed, so nothing was ordered. Check it, and order again.": "零件或價錢剛有更改，所以沒有下單。請核對後再訂購。"
+  "text: The part or its price has just changed, so nothing was ordered. Check it, and order again.": "零件或價錢剛有更改，所以沒有下單。請核對後再訂購。",
+  "text: That wasn't saved, because this has changed since you opened it. Please check it and try again.": "內容已有更改，所以沒有儲存。請核對後再試。",
+  "text: This page changed before you could answer “{text}”": "你還未回答「{text}」，此頁已有更改。",
+  "text: This page has changed, and your text may not have been saved. You had typed: “{text}”": "此頁已有更改，你輸入的內容可能未儲存。你曾輸入：「{text}」",
+  "text: What you had typed here has been put back.": "已還原你先前輸入的內容。",
+  "text: You've already been invited. To choose a password, open the link in your invitation. If that's lost or has expired, ask to be invited again.": "你已獲邀請。請開啟邀請電郵中的連結以設定密碼。如連結已遺失或過期，請向管理處要求重新邀請。"
 }
