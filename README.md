@@ -26,8 +26,10 @@ These are proved for every mutation (src/rules.stet). They're about changes, and
 These are proved of the functions that decide them:
 - A flat's own exception always overrides its layout, and isn't mirrored. Any other fitting gets its layout's part, mirrored if the flat is (src/matching.stet).
 - Mirroring swaps the two versions of a handed part, leaves any other part alone, and never changes a size or a price.
+- Saving an exception or a layout's part records the very part and hand that the office is told was saved (src/flats.stet and src/layouts.stet). That this is the one that they picked is only tested.
+- Confirming someone, or moving them out, is for the flat that the clerk was shown, and changes nobody else's home (src/residents.stet).
 - An open order has a correction exactly when the flat's part isn't the one that was ordered (src/corrections.stet). Showing it, and remembering that it was declined, are only tested.
-- An order is taken exactly when its flat and its fitting exist, and the records still give the part and the price that the page sent. That's what is saved, in the quantity that was asked for. It can be set aside exactly when it's waiting and the shelf has enough, handed over exactly when it's ready, and cancelled exactly when it's open (src/order_book.stet). That the exports let the right people get that far is only tested.
+- Within the daily limit below, an order is taken exactly when its flat and its fitting exist, and the records still give the part and the price that the page sent. That's what is saved, in the quantity that was asked for. It can be set aside exactly when it's waiting and the shelf has enough, handed over exactly when it's ready, and cancelled exactly when it's open (src/order_book.stet). That the exports let the right people get that far is only tested.
 - Orders and homes are private rows, which `access.open` opens only for their owner or the office. The compiler checks that no export opens one another way. The indexes on those rows aren't private.
 - A resident learns nothing of an exception's note, clerk or date, and nothing at all of an exception for a flat where they aren't confirmed as living, even one that they've left (src/privacy.stet). That covers the replies and refusals of the four queries that show their flat, a fitting, an order and their orders. It doesn't cover mutations, other queries or timing.
 

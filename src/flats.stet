@@ -90,6 +90,11 @@ export mutation set_exception(
   fitting_id: Text,
   change: Edit<Renovation?>,
 ) -> Renovation? {
+  // The flat then has the very part that the clerk is told was saved.
+  claim if succeeds {
+    result is some(saved) and matching.fitted_item(db, flat, fitting_id)?.number == saved.number
+  }
+
   _ = address_of(db, flat)
   fitting = fittings.saved(db, fitting_id)
   renovation = change.over(noted(db, flat, fitting_id)?.renovation)

@@ -82,6 +82,14 @@ export mutation set_part(
   fitting_id: Text,
   change: Edit<Text?>,
 ) -> Text? {
+  // The layout then has the very part that the manager is told was saved.
+  claim if succeeds {
+    match db.planned.row((id, fitting_id)) {
+      some(choice) => result is not none and db.item(choice)?.number == result
+      none => result is none
+    }
+  }
+
   access.check_manager(tx)
   _ = saved(db, id)
   fitting = fittings.saved(db, fitting_id)

@@ -99,6 +99,8 @@ export mutation count(_: Staff, edit db: State, number: Text, change: Edit<Count
 
 // Finds the part and the hand that have this number.
 pub fn choice_for(db: State, fitting: Fitting, number: Str) -> Choice {
+  claim if succeeds { db.item(result)?.number == number }
+
   (part_id, part) =
     db.parts.find(it => it.number, number) else fail calls.invalid("That part has been deleted.")
   if part.kind != fitting.kind {

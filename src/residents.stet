@@ -49,6 +49,14 @@ export mutation end(_: Staff, edit db: State, edit tx: Tx, seen: Seen<Tenancy>) 
 }
 
 fn decide(edit db: State, tx: Tx, seen: Seen<Tenancy>, standing: Standing) {
+  // The decision is for the flat that the clerk checked, and for nobody else.
+  claim if succeeds {
+    db.homes.row(seen.value.id) is some(stored)
+      and state.saved_home(stored) is some(now)
+      and (now.flat, now.standing) == (seen.value.flat, standing)
+      and db.homes.differs_only_at(old db.homes, seen.value.id)
+  }
+
   id = seen.value.id
   home = access.home(db, access.author(tx), id) else fail calls.not_found()
   if home.standing == :ended {

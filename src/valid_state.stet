@@ -104,5 +104,6 @@ spec fn is_one_change(before: State, after: State) -> Bool {
     and after.orders.has_same_origin(before.orders)
 }
 
-// Lets a claim look inside an order.
+// These let a claim look inside a private row.
+pub spec fn saved_home(stored: Private<Home>) -> Home? { contents_of(stored) }
 pub spec fn saved_order(stored: Private<Order>) -> Order? { contents_of(stored) }
