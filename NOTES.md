@@ -5,12 +5,20 @@
 - **Who keeps the layouts?** The brief says "the office" for layouts and "clerks" for exceptions. A wrong layout affects hundreds of flats, so only a manager changes one.
 - **What should a correction do to an open order?** It may not change it silently. Here it doesn't change it at all: the resident and the clerks are shown both parts, and the resident switches or keeps theirs.
 - **May a clerk order for someone with no account?** Here they may, for any flat, under the name of whoever came to the counter.
+- **Is 100 orders a day for one account right?** The brief has no limit, but without one a resident can bury the counter. It's set well above a whole flat's fittings.
+- **Who carries a set-aside part back to the shelf?** If a resident cancels or switches a ready order, no clerk is told, and the count says that the shelf has parts which are still in the collection box. The alternative is a "To put back" tray, with the count going up when a clerk has done it.
+- **Should a resident be asked again about a part that they once declined?** If a correction is undone and later made again, their earlier "Keep" still stands, and the clerk gets no warning. The alternative is to ask afresh each time.
+- **Is a new size for the same part number a correction?** Here it's only wording, so an open order keeps the old size and isn't flagged. If the office would ever reuse a number for another size, it should be.
+- **Should a resident be mailed about a correction?** Here they aren't, so they may first hear of it at the counter, where a clerk can't switch it for them.
+- **Should confirming a newcomer show who already lives there?** It doesn't, so a former tenant can go on ordering and seeing the flat until a clerk thinks to move them out.
+- **Should a removed manager's invitations lapse?** They don't. Someone whom they invited as a manager can still accept, and could then disable the others, unless the invitation is withdrawn under People.
+- **May residents learn a little about the estate's trade?** Order numbers tell them how many orders there have been, and "In stock" tells them when a part's last one has gone. Neither says who ordered. The alternatives are random numbers, and not showing the stock.
 
 ## Rules that always hold
 Who may see and do what:
 - A **visitor** can only join, sign in or reset a password.
 - A **resident** sees the estate's blocks, floors and flat names. Once confirmed, they see their own flat's fittings and order them. They see and cancel only the orders that they placed, and never learn who lives elsewhere or what the clerks have noted.
-- A **clerk** sees everything. Clerks fill orders, take orders at the counter, count stock, record exceptions, and confirm residents or move them out.
+- A **clerk** sees everything. Clerks fill orders, take orders at the counter, count stock, record exceptions, and confirm residents or move them out. They can also invite a resident, or disable one's account.
 - A **manager** does what a clerk does, keeps the parts, fittings, layouts and blocks, and gives out roles.
 
 Finding the part:

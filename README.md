@@ -5,7 +5,7 @@ A Hong Kong estate office's spare parts counter. A resident picks a room and a f
 ## Starting it
     ADMIN_EMAIL=you@example.com ADMIN_PASSWORD=… stet run --watch
 
-That needs Node 22.15 or later. Sign in as the manager at http://127.0.0.1:8081, and press "Load a sample estate" to try it. Then join as a resident in another browser, with the code that the server prints, and confirm their flat under Residents. To invite a clerk, open People in the account menu. Any manager can demote or disable another. For a real estate, start with a new DATA folder, since the sample can only be deleted a row at a time.
+That needs Node 22.15 or later. Sign in as the manager at http://127.0.0.1:8081, and press "Load a sample estate" to try it. Then join as a resident in another browser, with the code that the server prints, and confirm their flat under Residents. To invite a clerk, open People in the account menu. Any manager can demote or disable another, and should then withdraw any invitations that they sent. For a real estate, start with a new DATA folder, since the sample can only be deleted a row at a time.
 
     stet prove --thorough
     stet test --thorough --scripts
@@ -46,7 +46,10 @@ The first four are also checked on the rows that another release saved, when the
 
 ## What's only tested
 - Everything on the screens, including that the page sends the part and the price that it showed.
-- The mail, accounts and roles, and that only the office can read its own lists.
+- Accounts and roles, and that only the office can read its own lists.
+- The mail, including that it's true when it's sent, whatever outages there have been.
+- That no two blocks, layouts or fittings in a room read the same, and that nothing is deleted unless it's as it was shown.
+- An order's total, and the counter's search.
 - That the server accepts what it should. src/model.tests compares it with a plain model, on generated orders, corrections, counts and moves.
 - That no route tells an outsider what someone has ordered, where they live, their email address, or the secrets about exceptions above (src/privacy.tests). These leave out two things that do show: how many orders there have been, and that a part has run out.
 - Out-of-date screens, people acting at once, lost replies and crashes.
