@@ -11,7 +11,6 @@
 - **Is a new size for the same part number a correction?** Here it's only wording, so an open order keeps the old size and isn't flagged. If the office would ever reuse a number for another size, it should be.
 - **Should a resident be mailed about a correction?** Here they aren't, so they may first hear of it at the counter, where a clerk can't switch it for them.
 - **Should confirming a newcomer show who already lives there?** It doesn't, so a former tenant can go on ordering and seeing the flat until a clerk thinks to move them out.
-- **Should a removed manager's invitations lapse?** They don't. Someone whom they invited as a manager can still accept, and could then disable the others, unless the invitation is withdrawn under People.
 - **May residents learn a little about the estate's trade?** Order numbers tell them how many orders there have been, and "In stock" tells them when a part's last one has gone. Neither says who ordered. The alternatives are random numbers, and not showing the stock.
 
 ## Rules that always hold
@@ -20,6 +19,7 @@ Who may see and do what:
 - A **resident** sees the estate's blocks, floors and flat names. Once confirmed, they see their own flat's fittings and order them. They see and cancel only the orders that they placed, and never learn who lives elsewhere or what the clerks have noted.
 - A **clerk** sees everything. Clerks fill orders, take orders at the counter, count stock, record exceptions, and confirm residents or move them out. They can also invite a resident, or disable one's account.
 - A **manager** does what a clerk does, keeps the parts, fittings, layouts and blocks, and gives out roles.
+- Nobody joins the office by the invitation of a manager who has since been disabled or demoted.
 
 Finding the part:
 - A flat's own exception always overrides its layout. It says what's really fitted, so it's never mirrored.
@@ -39,6 +39,7 @@ Orders:
 - The counter never sets aside more than is on the shelf, and what was set aside for a cancelled or switched order goes back. Otherwise, only the office's count of a part changes the stock, apart from an estate's opening stock.
 
 ## Other rules
+- An invitation to the office is withdrawn with the manager who sent it, even as a resident's, and with any who raised its role. Lowering its role doesn't count. A removed manager's invitation to be a resident stays, and another manager may then raise it. Inviting someone again replaces their invitation, which is then only the new sender's. Disabling or demoting someone who hasn't accepted withdraws nothing.
 - An account has one flat, and several accounts may share one. A confirmed resident who moves has a clerk move them out first.
 - Someone who has moved out keeps their orders and may cancel them. Clerks see that they've gone.
 - An order is for 1 to 20 of one part, and is paid for when it's collected. Orders are numbered in turn from 1001, so a resident can tell how many the estate has had.

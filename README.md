@@ -5,7 +5,9 @@ A Hong Kong estate office's spare parts counter. A resident picks a room and a f
 ## Starting it
     ADMIN_EMAIL=you@example.com ADMIN_PASSWORD=… stet run --watch
 
-That needs Node 22.15 or later. Sign in as the manager at http://127.0.0.1:8081, and press "Load a sample estate" to try it. Then join as a resident in another browser, with the code that the server prints, and confirm their flat under Residents. To invite a clerk, open People in the account menu. Any manager can demote or disable another, and should then withdraw any invitations that they sent. For a real estate, start with a new DATA folder, since the sample can only be deleted a row at a time.
+That needs Node 22.15 or later. Sign in as the manager at http://127.0.0.1:8081, and press "Load a sample estate" to try it. Then join as a resident in another browser, with the code that the server prints, and confirm their flat under Residents. To invite a clerk, open People in the account menu. For a real estate, start with a new DATA folder, since the sample can only be deleted a row at a time.
+
+Any manager can demote or disable another. That withdraws every unaccepted invitation to be a clerk or a manager that they sent or raised, and restoring them doesn't bring it back. **An older such invitation, from before senders were recorded, is withdrawn when any manager is disabled or demoted.** The upgrade itself withdraws none, so if a manager was removed before it, look under People for invitations of theirs.
 
     stet prove --thorough
     stet test --thorough --scripts
@@ -40,13 +42,15 @@ A change that breaks one of these isn't saved. That no mutation ever tries to is
 - A flat that has an exception, or a resident who is confirmed or waiting, is in its block.
 - A part that's in stock or on an open order isn't deleted.
 - An account places at most 100 orders in any 24 hours. This one does refuse a resident who tries, and tells them why.
-- No flat is in two runs, no two parts share a number, and only the office sets someone else's name.
+- No flat is in two runs, no two parts share a number, and only the office sets someone else's name or changes who invited them.
 
 The first four are also checked on the rows that another release saved, when the server starts. It's proved that those four checks miss nothing, whichever table a change edits (src/references.stet and src/valid_state.stet).
 
 ## What's only tested
 - Everything on the screens, including that the page sends the part and the price that it showed.
 - Accounts and roles, and that only the office can read its own lists.
+- That a removed manager's invitations are withdrawn, and no others (src/invitations.tests).
+- That the server opens what an older release saved (src/old_data.tests).
 - The mail, including that it's true when it's sent, whatever outages there have been.
 - That no two blocks, layouts or fittings in a room read the same, and that nothing is deleted unless it's as it was shown.
 - An order's total, and the counter's search.

@@ -2,7 +2,7 @@ import tasks
 import server/scenarios { TestClient, anonymous, checkpoint }
 import ./account { mailed_code, signed_in }
 import ./main { play }
-import ./people { id_of, invited }
+import ./people { id_of, invited, names_in_people }
 import ./reset
 import ./roles { Role }
 
@@ -21,10 +21,6 @@ fn accept(code: Str) -> Bool {
   }
 
   true
-}
-
-fn names_in_people(staff: TestClient) -> List<Text> {
-  staff.send(Server.people.list()).map(person => person.name).sorted()
 }
 
 type Removal = disabled | made_clerk | made_resident
@@ -65,6 +61,16 @@ test "so is an invitation that they raised" with scenarios {
   })
 }
 
+test "so is one for someone who is disabled, and might be enabled again" with scenarios {
+  play(() => {
+    (first, (second, second_id)) = (signed_in("admin"), invited("mo", :manager))
+    _ = invite(second, "ann", :manager)
+    second.send(Server.people.set_disabled(id_of(second, "ann"), true))
+    remove(first, second_id, :disabled)
+    expect names_in_people(first) == ["Estate manager", "mo"]
+  })
+}
+
 // ## Any mix of invitations, roles and removals
 
 type Manager = mo | ng | po
@@ -81,10 +87,7 @@ type Actions = List<Action> where it.size <= 10
 // `owed_to` has whoever sent the link, and whoever has raised its role since.
 data Link { code: Text, role: Role, owed_to: List<Manager> }
 
-test "a link works unless it leads into the office, and is owed to a manager who was removed" (
-  actions: Actions,
-) with scenarios {
-  set_time_limit(5m)
+fn compare(actions: [Action]) {
   play(() => {
     first = signed_in("admin")
     var managers = Manager.all.map(it => invited(it.name, :manager))
@@ -129,6 +132,25 @@ test "a link works unless it leads into the office, and is owed to a manager who
     for code in dead_codes { expect not accept(code) }
     for _, link in links { expect accept(link.code) }
   })
+}
+
+test "a link works unless it leads into the office, and is owed to a manager who was removed" (
+  actions: Actions,
+) with scenarios {
+  set_time_limit(5m)
+  compare(actions)
+}
+
+test "that holds when a second manager sends it again, raises it or lowers it" with scenarios {
+  change: Action = each(
+    :invite(:po, :ann, :clerk),
+    :give_role(:po, :ann, :manager),
+    :give_role(:po, :ann, :clerk),
+    :give_role(:po, :ann, :resident),
+    :give_role(:po, :bo, :clerk),
+    :accept(:ann),
+  )
+  compare([change, :remove(each(Manager.all), :made_clerk)])
 }
 
 test "an invitation that's sent or raised as its manager is removed doesn't outlast them"

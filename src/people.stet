@@ -71,31 +71,57 @@ Invitation is backend.Change {
     member = password_reset.invite(edit tx, @email, members.as_staff(staff), database)
     members.set_role(edit tx, member.id, @role.rank(), members.as_staff(staff), database)
     db.names.put(member.id, @name)
+    db.inviters.put(member.id, Set.of([tx.user_id]))
   }
 }
 
 // Removes someone who hasn't accepted, which ends their link and frees their address.
 export mutation withdraw(staff: Staff, edit db: State, edit tx: Tx, id: Text) {
-  members.withdraw_invitation(edit tx, id, members.as_staff(staff), database)
-  db.names.remove(id)
+  withdraw_invitation(staff, edit db, edit tx, id)
 }
 
-export mutation set_role(staff: Staff, edit _db: State, edit tx: Tx, id: Text, role: Role) {
+fn withdraw_invitation(staff: Staff, edit db: State, edit tx: Tx, id: Str) {
+  members.withdraw_invitation(edit tx, id, members.as_staff(staff), database)
+  db.names.remove(id)
+  db.inviters.remove(id)
+}
+
+export mutation set_role(staff: Staff, edit db: State, edit tx: Tx, id: Text, role: Role) {
   access.check_manager(tx)
+  member = tx.members.get(id)
   members.set_role(edit tx, id, role.rank(), members.as_staff(staff), database)
+  was = member else return
+  if role.rank() < was.role { withdraw_invitations_of(staff, edit db, edit tx, was) }
+  if role.rank() > was.role and was.invited {
+    _ = db.inviters.update(id, inviters => { inviters.add(tx.user_id) })
+  }
 }
 
 // For someone who has left. They're signed out and can't sign in, and their rows stay.
 export mutation set_disabled(
   staff: Staff,
-  edit _db: State,
+  edit db: State,
   edit tx: Tx,
   id: Text,
   is_disabled: Bool,
 ) {
   if is_disabled {
     members.disable(edit tx, id, members.as_staff(staff), database)
+    if tx.members.get(id) is some(member) {
+      withdraw_invitations_of(staff, edit db, edit tx, member)
+    }
   } else {
     members.enable(edit tx, id, members.as_staff(staff), database)
+  }
+}
+
+// Nobody joins the office on the word of a manager who has been disabled or demoted. If an
+// invitation's sender isn't known, it may have been theirs.
+fn withdraw_invitations_of(staff: Staff, edit db: State, edit tx: Tx, leaver: members.Member) {
+  if not roles.is_manager(leaver.role) or leaver.invited { return }
+  pending = tx.members.list().items.filter(it => it.invited and roles.is_staff(it.role))
+  for member in pending {
+    may_be_theirs = db.inviters.get(member.id)?.has(leaver.id) else true
+    if may_be_theirs { withdraw_invitation(staff, edit db, edit tx, member.id) }
   }
 }

@@ -19,6 +19,10 @@ pub fn id_of(staff: TestClient, name: Str) -> Text {
   copy (everyone.first_where(it => it.email == "{name}@example.com") else panic("not listed")).id
 }
 
+pub fn names_in_people(staff: TestClient) -> List<Text> {
+  staff.send(Server.people.list()).map(person => person.name).sorted()
+}
+
 test "a manager invites a clerk, demotes them, and disables them" with scenarios, test_tabs {
   play(() => {
     (office, since) = (signed_in("admin").open_tab("/account"), checkpoint())

@@ -10,12 +10,27 @@ pub State is saved_state.Stored {
   // nothing is saved, and each `proved require` shows that no mutation breaks that one.
   fn rules(before: State, after: State, edit tx: saved_state.Tx) {
     // A new table won't compile until it's listed here.
-    State { names, parts, stock, fittings, layouts, planned, blocks, exceptions, homes, orders } =
-      after
+    State {
+      names,
+      inviters,
+      parts,
+      stock,
+      fittings,
+      layouts,
+      planned,
+      blocks,
+      exceptions,
+      homes,
+      orders,
+    } = after
+
     is_staff = tx.role >= Role.clerk.rank()
 
     only_own_name = names.all_changes(before.names, (member_id, _, _) => member_id == tx.user_id)
     tx.guard_rule("only staff can set someone else's name", only_own_name or is_staff)
+
+    office_invites = inviters.all_changes(before.inviters, (_, _, _) => is_staff)
+    tx.guard_rule("only the office changes who invited someone", office_invites)
 
     is_manager = tx.role >= Role.manager.rank()
     by_manager = parts.all_changes(before.parts, (_, _, _) => is_manager)

@@ -123,6 +123,10 @@ pub OrderIndexes is store.Indexes<Int, Private<Order>> {
 pub type State {
   // By user id. Show these to others, and not email addresses.
   pub names: store.Table<Text, UserName> = store.Table(),
+
+  // By the invited person's id: whoever sent their latest invitation, and each manager who has
+  // raised its role since. An older release's invitations have no row.
+  pub inviters: store.Table<Text, Set<Text>> = store.Table(),
   pub parts: store.Table<Text, Part, store.InMemory, PartIndexes> = store.Table(),  // by id
   pub stock: store.Table<Text, Count> = store.Table(),  // by part number
   pub fittings: store.Table<Text, Fitting> = store.Table(),  // by id

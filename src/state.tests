@@ -61,6 +61,11 @@ test "only staff can set someone else's name" {
   expect broken_rule("bo", db => db.names.put("ann", "Ann")).contains("someone else's name")
 }
 
+test "only the office changes who invited someone" {
+  expect broken_rule("clerk", db => db.inviters.put("bo", Set())) == ""
+  expect broken_rule("ann", db => db.inviters.put("bo", Set())).contains("who invited")
+}
+
 test "only a manager changes the estate's records" {
   user_id = each("ann", "clerk", "manager")
   expected = if user_id == "manager" { "" } else { "only a manager changes the estate's records" }
@@ -453,6 +458,7 @@ test "a count is for one number, and can't ride along with another change" {
   for broken in [
     broken_by_counting_while(db => db.stock.put("H-L", 9)),
     broken_by_counting_while(db => db.names.put("ann", "Ann")),
+    broken_by_counting_while(db => db.inviters.put("ann", Set())),
     broken_by_counting_while(db => db.parts.put("spare", spare)),
     broken_by_counting_while(db => db.fittings.put("spare", window)),
     broken_by_counting_while(db => db.layouts.put("high", Layout { name: "High" })),

@@ -11,14 +11,27 @@ fn effect_on_shelf(stored: Private<Order>) -> Int {
 // A count is for one part number and changes nothing else, so no other job can move the stock on
 // the side.
 inline fn is_one_count(before: State, after: State) -> Bool {
-  State { names, parts, stock, fittings, layouts, planned, blocks, exceptions, homes, orders } =
-    after
+  State {
+    names,
+    inviters,
+    parts,
+    stock,
+    fittings,
+    layouts,
+    planned,
+    blocks,
+    exceptions,
+    homes,
+    orders,
+  } = after
+
   is_one_number = stock.all_changes(before.stock, (number, _, _) => {
     stock.all_changes(before.stock, (other, _, _) => other == number)
   })
 
   is_one_number
     and names.all_changes(before.names, (_, _, _) => false)
+    and inviters.all_changes(before.inviters, (_, _, _) => false)
     and parts.all_changes(before.parts, (_, _, _) => false)
     and fittings.all_changes(before.fittings, (_, _, _) => false)
     and layouts.all_changes(before.layouts, (_, _, _) => false)

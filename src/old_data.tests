@@ -1,0 +1,49 @@
+// old_data/ is what commit 4070b13 saved, on the sample estate:
+// - The first manager invited Bo as a clerk. Mo, a second manager, invited Cy as a manager and Di
+//   as a resident. None of those three has accepted.
+// - Ann lives in Flat B, 12/F, Hoi King House, and has five orders, each for one part:
+//   - 1001, for GL-60-L, was set aside and then cancelled.
+//   - 1002, for WH-120-R, was set aside and then switched to WH-120-L.
+//   - 1003 is for WH-120-L, which she kept when her flat's part became WH-150-L.
+//   - 1004 is for WS-300 at 300 mm, whose size then became 350 mm.
+//   - 1005, for TP-220, is ready.
+import server/scenarios { wait }
+import ./account { signed_in }
+import ./main { play_on }
+import ./people { id_of, invited, names_in_people }
+
+const header: [u8] = embed "old_data/state.0"
+const journal: [u8] = embed "old_data/state.1"
+const journal_end: [u8] = embed "old_data/state.end"
+const repeats: [u8] = embed "old_data/state.repeats"
+
+fn on_old_data(scene: fn()) {
+  files: [(Str, [u8])] = [
+    ("data/state.0", header),
+    ("data/state.1", journal),
+    ("data/state.end", journal_end),
+    ("data/state.repeats", repeats),
+  ]
+
+  play_on(files, () => {
+    wait(48h)  // Until the old calls' idempotency keys expire, this scene's would clash with them.
+    scene()
+  })
+}
+
+test "an older invitation to the office is withdrawn when any manager is removed" with scenarios {
+  on_old_data(() => {
+    (first, (_, kit_id), (_, ng_id)) =
+      (signed_in("admin"), invited("kit", :clerk), invited("ng", :manager))
+
+    // None of these removes a manager, or tells us who sent an invitation.
+    first.send(Server.people.set_disabled(kit_id, true))
+    first.send(Server.people.set_role(ng_id, :manager))
+    first.send(Server.people.set_role(id_of(first, "bo"), :manager))
+    first.send(Server.people.set_role(id_of(first, "cy"), :clerk))
+    expect names_in_people(first) == ["Estate manager", "ann", "bo", "cy", "di", "kit", "mo", "ng"]
+
+    first.send(each(Server.people.set_disabled(ng_id, true), Server.people.set_role(ng_id, :clerk)))
+    expect names_in_people(first) == ["Estate manager", "ann", "di", "kit", "mo", "ng"]
+  })
+}

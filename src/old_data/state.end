@@ -1,0 +1,2 @@
+
+2769753348 34626 48 2 6243
