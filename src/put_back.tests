@@ -1,0 +1,78 @@
+import calls { Edit }
+import test_tabs { css }
+import server/scenarios { kill, start, wait }
+import ./account { signed_in }
+import ./counter { on_shelf }
+import ./flats { hoi_king }
+import ./layouts
+import ./orders { order_for, ticket_of }
+import ./parts
+import ./people { invited }
+import ./residents { living_at }
+import ./sample { in_estate }
+
+test "a cancelled order's lock isn't on the shelf until a clerk has put it back"
+    with scenarios, test_tabs {
+  in_estate(() => {
+    ann = living_at("ann", hoi_king(12, "B"))
+    ((kit, _), (lam, _)) = (invited("kit", :clerk), invited("lam", :clerk))
+    kit.send(Server.counter.set_aside(ticket_of(kit, order_for(ann, "gate_lock"))))
+    ann.send(Server.orders.cancel(ticket_of(ann, 1001)))
+    cancelled = ann.send(Server.orders.one(1001))
+    expect on_shelf(kit, "GL-60-L") == 0
+    expect ann.open_tab("/find/gate_lock").is_visible("Out of stock, so it will take longer")
+    filling = Server.counter.set_aside(ticket_of(kit, order_for(ann, "gate_lock")))
+    expect kit.send(filling) fails e and e.message.contains("the shelf has 0")
+
+    (kits_tab, lams_tab) = (kit.open_tab("/counter"), lam.open_tab("/counter"))
+    for tab in [kits_tab, lams_tab] {
+      tab.click("To put back (1)")
+      expect tab.texts(css("tbody td"))[..4] == [
+        "1001",
+        "Flat B, 12/F, Hoi King House",
+        "GL-60-L Left-hand Sliding gate lock 60 mm backset",
+        "1",
+      ]
+    }
+
+    lams_tab.set_network(:late_request(2s))
+    for tab in [lams_tab, kits_tab] { tab.click("Put back 1 × GL-60-L from 1001") }
+    wait(10s)
+    expect lams_tab.has_text(css("body"), "Those parts have already been put back.")
+    expect on_shelf(kit, "GL-60-L") == 1
+    expect kits_tab.is_visible("To put back (0)")
+      and kits_tab.is_visible("There's nothing to put back.")
+    expect ann.send(Server.orders.one(1001)) == cancelled
+    kit.send(filling)
+  })
+}
+
+test "an order that's switched and then cancelled leaves two lines, which a count leaves out"
+    with scenarios, test_tabs {
+  in_estate(() => {
+    (ann, manager) = (living_at("ann", hoi_king(12, "B")), signed_in("admin"))
+    manager.send(Server.counter.set_aside(ticket_of(manager, order_for(ann, "kitchen_window", 2))))
+    longer: Edit<Text?> = Edit.of(some("WH-120-L"), some("WH-150-L"))
+    _ = manager.send(Server.layouts.set_part("small_low", "kitchen_window", longer))
+    ann.send(Server.orders.switch_part(ticket_of(ann, 1001)))
+    manager.send(Server.counter.set_aside(ticket_of(manager, 1001)))
+    manager.send(Server.counter.cancel(ticket_of(manager, 1001), "Faulty"))
+    kill()
+    start([])
+    expect (on_shelf(manager, "WH-120-R"), on_shelf(manager, "WH-150-R")) == (10, 4)
+
+    tab = manager.open_tab("/parts")
+    tab.click("Actions for WH-120-R")
+    tab.click("Count stock")
+    expect tab.has_text(css("dialog"), "waiting to be put back")
+    tab.type("How many are on the shelf?", "9")
+    tab.click("Save")
+
+    tab.visit("/counter")
+    tab.click("To put back (2)")
+    expect tab.texts(css("tbody code")) == ["WH-120-R", "WH-150-R"]
+    tab.click("Put back 2 × WH-120-R from 1001")
+    tab.click("Put back 2 × WH-150-R from 1001")
+    expect (on_shelf(manager, "WH-120-R"), on_shelf(manager, "WH-150-R")) == (11, 6)
+  })
+}
