@@ -14,7 +14,7 @@ pub State is saved_state.Stored {
       names,
       inviters,
       parts,
-      stock,
+      stock: _,
       fittings,
       layouts,
       planned,
@@ -22,6 +22,7 @@ pub State is saved_state.Stored {
       exceptions,
       homes,
       orders,
+      leftovers,
     } = after
 
     is_staff = tx.role >= Role.clerk.rank()
@@ -147,19 +148,33 @@ pub State is saved_state.Stored {
       tx.keeps_rule("only the part that the records give can be declined", declines_fitted)
     proved require kept_declines_fitted
 
-    moves_with_orders = orders.totals_match(
+    listed_in_tray = orders.all_changes(
       before.orders,
-      key: stored => part_number(stored),
-      amount: stored => effect_on_shelf(stored),
-      totals: stock,
-      totals_before: before.stock,
-      total: on_shelf => on_shelf,
+      (number, was, now) => lists_what_is_left(after, tx.now, number, was, now),
     )
-    accounted_for = moves_with_orders
+    kept_listed_in_tray = tx.keeps_rule(
+      "a ready order that's cancelled or switched leaves a line to put back",
+      listed_in_tray,
+    )
+    proved require kept_listed_in_tray
+
+    true_lines = leftovers.all_changes(before.leftovers, (key, was, now) => {
+      if was is none { was_just_left(before, after, key) } else { now is none and is_staff }
+    })
+
+    kept_true_lines =
+      tx.keeps_rule("only such an order adds a line, and only the office takes it away", true_lines)
+    proved require kept_true_lines
+
+    accounted_for = is_shelf_to_order(before, after)
+      or is_order_to_tray(before, after)
+      or is_tray_to_shelf(before, after)
       or (is_staff and is_one_count(before, after))
       or (is_manager and is_opening_stock(before, after))
-    kept_accounted_for =
-      tx.keeps_rule("the stock moves with the orders, or by a clerk's count", accounted_for)
+    kept_accounted_for = tx.keeps_rule(
+      "the stock moves with the orders and the tray, or by a clerk's count",
+      accounted_for,
+    )
     proved require kept_accounted_for
   }
 

@@ -120,6 +120,27 @@ pub OrderIndexes is store.Indexes<Int, Private<Order>> {
   }
 }
 
+// Parts that were set aside for an order, and were left in the collection box when it was cancelled
+// or switched.
+pub data Leftover { item: Item, quantity: Quantity, at: Moment }
+
+// The order's number, and the place in its history of the step that left the parts. So no key is
+// used twice.
+pub type LeftoverKey = (Int, Int)
+
+// This owns each leftover. No account has it as an id, so only the office can open one.
+pub const the_office = "office"
+
+pub data LeftoverIndexes { part: store.Index<Text>, at: store.Index<Moment> }
+
+pub LeftoverIndexes is store.Indexes<LeftoverKey, Private<Leftover>> {
+  fn add_keys(edit self, _key: LeftoverKey, stored: Private<Leftover>) {
+    leftover = stored.read_for_index(@part)
+    @part.add(leftover.item.number)
+    @at.add(leftover.at)
+  }
+}
+
 pub type State {
   // By user id. Show these to others, and not email addresses.
   pub names: store.Table<Text, UserName> = store.Table(),
@@ -143,6 +164,10 @@ pub type State {
 
   // By number.
   pub orders: store.Table<Int, Private<Order>, store.InMemory, OrderIndexes> = store.Table(),
+
+  // The tray "To put back".
+  pub leftovers: store.Table<LeftoverKey, Private<Leftover>, store.InMemory, LeftoverIndexes> =
+    store.Table(),
 }
 
 pub State is store.Tables

@@ -329,7 +329,15 @@ fn off_shelf(stage: Stage) -> Int {
   if stage is :ready | :collected { 2 } else { 0 }
 }
 
-// Saves a step of one of Ann's orders, and moves the stock to match.
+fn leftover(
+  hand: Hand = :right,
+  quantity: Quantity = 2,
+  owner: Str = the_office,
+) -> Private<Leftover> {
+  Private(owner, Leftover { item: order_of(hand).item, quantity, at: Moment.epoch() })
+}
+
+// Saves a step of one of Ann's orders, and moves the parts to match.
 fn broken_by_step(
   user_id: Str,
   number: Int,
@@ -341,7 +349,11 @@ fn broken_by_step(
     was = order_at(saved_orders[number - 1].1)
     now = then(Order { ..was, stage, item: order_of(hand).item }, step, user_id)
     db.orders.put(number, Private("ann", now))
-    db.stock.put("H-R", 5 + off_shelf(was.stage) - off_shelf(stage))
+    if was.stage == :ready and off_shelf(stage) == 0 {
+      db.leftovers.put((number, was.history.size), leftover())
+    } else {
+      db.stock.put("H-R", 5 + off_shelf(was.stage) - off_shelf(stage))
+    }
   })
 }
 
@@ -426,21 +438,55 @@ test "the stock moves with the orders" {
   expect if left == 3 { broken == "" } else { broken.contains("stock") }
 }
 
-test "what was set aside goes back under its own number when an order is cancelled or switched" {
+test "what was set aside goes to the tray, and not the shelf, when an order is cancelled or switched" {
   cancelled = then(Order { ..order_at(:ready), stage: :cancelled }, :cancelled(""))
   switched = then(
     Order { ..order_at(:ready), stage: :placed, item: order_of(:left).item },
     :switched("H-R", "H-L"),
   )
   order = each(cancelled, switched)
-  for (left, right, is_fair) in [(0, 7, true), (0, 5, false), (2, 5, false), (1, 7, false)] {
+  for (line, left, right, expected) in [
+    (some(leftover()), 0, 5, ""),
+    (none, 0, 5, "leaves a line"),
+    (none, 0, 7, "leaves a line"),
+    (some(leftover(hand: :left)), 0, 5, "leaves a line"),
+    (some(leftover(quantity: 1)), 0, 6, "leaves a line"),
+    (some(leftover(owner: "ann")), 0, 5, "leaves a line"),
+    (some(leftover()), 0, 7, "stock"),
+    (some(leftover()), 2, 5, "stock"),
+  ] {
     broken = broken_rule("ann", db => {
       db.orders.put(3, Private("ann", order))
-      db.stock.put("H-L", left)
+      if line is some(stored) { db.leftovers.put((3, 2), stored) }
+      if left > 0 { db.stock.put("H-L", left) }
       db.stock.put("H-R", right)
     })
 
-    expect if is_fair { broken == "" } else { broken.contains("stock") }
+    expect if expected == "" { broken == "" } else { broken.contains(expected) }
+  }
+}
+
+test "a line isn't made up or edited, and goes only when the office shelves just its parts" {
+  var estate = small_estate()
+  estate.leftovers.put((4, 1), leftover())
+  for (key, line) in [((3, 2), leftover()), ((4, 2), leftover()), ((4, 1), leftover(quantity: 1))] {
+    expect broken_in(estate, "clerk", db => db.leftovers.put(key, line)).contains("adds a line")
+  }
+
+  for (user_id, left, right, expected) in [
+    ("clerk", 0, 7, ""),
+    ("ann", 0, 7, "only the office"),
+    ("clerk", 0, 5, "stock"),
+    ("clerk", 0, 9, "stock"),
+    ("clerk", 2, 5, "stock"),
+  ] {
+    broken = broken_in(estate, user_id, db => {
+      db.leftovers.remove((4, 1))
+      if left > 0 { db.stock.put("H-L", left) }
+      db.stock.put("H-R", right)
+    })
+
+    expect if expected == "" { broken == "" } else { broken.contains(expected) }
   }
 }
 

@@ -1,5 +1,67 @@
-// What the rule about the stock means.
+// What the rules about the stock mean.
 part of state
+
+fn leaves_parts(was: Order, now: Order) -> Bool {
+  was.stage == :ready and now.stage is :placed | :cancelled
+}
+
+fn lists_what_is_left(
+  after: State,
+  time: Moment,
+  number: Int,
+  was: Private<Order>?,
+  now: Private<Order>?,
+) -> Bool {
+  (some(old_row), some(new_row)) = (was, now) else return true
+  earlier = inside(old_row)
+  if not leaves_parts(earlier, inside(new_row)) { return true }
+  after.leftovers.get((number, earlier.history.size)) is some(line)
+    and line.owner == the_office
+    and inside(line)
+      == Leftover { item: earlier.item, quantity: earlier.request.quantity, at: time }
+}
+
+fn was_just_left(before: State, after: State, key: LeftoverKey) -> Bool {
+  (some(was), some(now)) = (before.orders.get(key.0), after.orders.get(key.0)) else return false
+  leaves_parts(inside(was), inside(now)) and inside(was).history.size == key.1
+}
+
+// A part moves from the shelf to an order, from an order to the tray, or from the tray to the
+// shelf. Each move leaves the third place alone.
+
+inline fn is_shelf_to_order(before: State, after: State) -> Bool {
+  after.leftovers.all_changes(before.leftovers, (_, _, _) => false)
+    and after.orders.totals_match(
+      before.orders,
+      key: stored => part_number(stored),
+      amount: stored => effect_on_shelf(stored),
+      totals: after.stock,
+      totals_before: before.stock,
+      total: on_shelf => on_shelf,
+    )
+}
+
+// The rules about lines say that each of these orders gets just one, with just its parts.
+inline fn is_order_to_tray(before: State, after: State) -> Bool {
+  after.stock.all_changes(before.stock, (_, _, _) => false)
+    and after.leftovers.all_old_rows(before.leftovers, _ => false)
+    and after.orders.all_changes(before.orders, (_, was, now) => {
+      (some(old_row), some(new_row)) = (was, now) else return false
+      leaves_parts(inside(old_row), inside(new_row))
+    })
+}
+
+inline fn is_tray_to_shelf(before: State, after: State) -> Bool {
+  after.orders.all_changes(before.orders, (_, _, _) => false)
+    and after.leftovers.totals_match(
+      before.leftovers,
+      key: stored => leftover_number(stored),
+      amount: stored => -leftover_quantity(stored),
+      totals: after.stock,
+      totals_before: before.stock,
+      total: on_shelf => on_shelf,
+    )
+}
 
 fn part_number(stored: Private<Order>) -> Text { contents_of(stored)?.item.number else "" }
 
@@ -7,6 +69,9 @@ fn effect_on_shelf(stored: Private<Order>) -> Int {
   order = contents_of(stored) else return 0
   if order.stage is :ready | :collected { -order.request.quantity } else { 0 }
 }
+
+fn leftover_number(stored: Private<Leftover>) -> Text { contents_of(stored)?.item.number else "" }
+fn leftover_quantity(stored: Private<Leftover>) -> Int { contents_of(stored)?.quantity else 0 }
 
 // A count is for one part number and changes nothing else, so no other job can move the stock on
 // the side.
@@ -23,6 +88,7 @@ inline fn is_one_count(before: State, after: State) -> Bool {
     exceptions,
     homes,
     orders,
+    leftovers,
   } = after
 
   is_one_number = stock.all_changes(before.stock, (number, _, _) => {
@@ -40,9 +106,12 @@ inline fn is_one_count(before: State, after: State) -> Bool {
     and exceptions.all_changes(before.exceptions, (_, _, _) => false)
     and homes.all_changes(before.homes, (_, _, _) => false)
     and orders.all_changes(before.orders, (_, _, _) => false)
+    and leftovers.all_changes(before.leftovers, (_, _, _) => false)
 }
 
 // An estate's first parts may come with their stock, as the sample's do.
 inline fn is_opening_stock(before: State, after: State) -> Bool {
-  before.parts.size() == 0 and after.orders.all_changes(before.orders, (_, _, _) => false)
+  before.parts.size() == 0
+    and after.orders.all_changes(before.orders, (_, _, _) => false)
+    and after.leftovers.all_changes(before.leftovers, (_, _, _) => false)
 }
