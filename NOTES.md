@@ -6,7 +6,6 @@
 - **What should a correction do to an open order?** It may not change it silently. Here it doesn't change it at all: the resident and the clerks are shown both parts, and the resident switches or keeps theirs.
 - **May a clerk order for someone with no account?** Here they may, for any flat, under the name of whoever came to the counter.
 - **Is 100 orders a day for one account right?** The brief has no limit, but without one a resident can bury the counter. It's set well above a whole flat's fittings.
-- **Who carries a set-aside part back to the shelf?** If a resident cancels or switches a ready order, no clerk is told, and the count says that the shelf has parts which are still in the collection box. The alternative is a "To put back" tray, with the count going up when a clerk has done it.
 - **Should a resident be asked again about a part that they once declined?** If a correction is undone and later made again, their earlier "Keep" still stands, and the clerk gets no warning. The alternative is to ask afresh each time.
 - **Is a new size for the same part number a correction?** Here it's only wording, so an open order keeps the old size and isn't flagged. If the office would ever reuse a number for another size, it should be.
 - **Should a resident be mailed about a correction?** Here they aren't, so they may first hear of it at the counter, where a clerk can't switch it for them.
@@ -17,7 +16,7 @@
 Who may see and do what:
 - A **visitor** can only join, sign in or reset a password.
 - A **resident** sees the estate's blocks, floors and flat names. Once confirmed, they see their own flat's fittings and order them. They see and cancel only the orders that they placed, and never learn who lives elsewhere or what the clerks have noted.
-- A **clerk** sees everything. Clerks fill orders, take orders at the counter, count stock, record exceptions, and confirm residents or move them out. They can also invite a resident, or disable one's account.
+- A **clerk** sees everything. Clerks fill orders, take orders at the counter, put parts back, count stock, record exceptions, and confirm residents or move them out. They can also invite a resident, or disable one's account.
 - A **manager** does what a clerk does, keeps the parts, fittings, layouts and blocks, and gives out roles.
 - Nobody joins the office by the invitation of a manager who has since been disabled or demoted.
 
@@ -27,7 +26,7 @@ Finding the part:
 - No flat has two layouts. A run fits its block, and names a layout that exists.
 - A flat stays in its block while it has an exception, or a resident who is confirmed or waiting.
 - A layout or an exception only names a part that exists, that suits the fitting, and that comes in that hand.
-- No two parts share a number, and a part's numbers never change. A part can't be deleted while it's in stock or on an open order.
+- No two parts share a number, and a part's numbers never change. A part can't be deleted while it's in stock, on an open order or waiting to be put back.
 
 Orders:
 - A resident orders only for their own flat, and only the office can confirm which flat that is.
@@ -36,7 +35,8 @@ Orders:
 - Someone who has moved out can't switch or keep an order's part, and doesn't learn what is done to the flat afterward.
 - An order starts as placed, and only the office marks it ready and then collected. Its history says truly what each step was, who took it and when.
 - An order that has been collected or cancelled never changes again, and no order is deleted.
-- The counter never sets aside more than is on the shelf, and what was set aside for a cancelled or switched order goes back. Otherwise, only the office's count of a part changes the stock, apart from an estate's opening stock.
+- Every part that's set aside is still held for its order, collected, waiting to be put back, or put back exactly once.
+- The counter never sets aside more than is on the shelf. The stock changes only when the office sets parts aside, puts them back or counts them, apart from an estate's opening stock.
 
 ## Other rules
 - An invitation to the office is withdrawn with the manager who sent it, even as a resident's, and with any who raised its role. Lowering its role doesn't count. A removed manager's invitation to be a resident stays, and another manager may then raise it. Inviting someone again replaces their invitation, which is then only the new sender's. Disabling or demoting someone who hasn't accepted withdraws nothing.
@@ -47,7 +47,7 @@ Orders:
 - A part that's out of stock can still be ordered. Nothing is reserved until a clerk sets it aside. A resident sees whether a part is in stock but not how many there are, so they can tell when the last one has gone.
 - A resident may cancel until they've collected. A clerk who cancels has to give a reason, which the resident sees.
 - Switching to a corrected part takes that part's current price, and the order has to be filled again. A new price or wording for the same part isn't a correction.
-- When a ready order is cancelled or switched, its parts count as on the shelf at once. Nothing prompts a clerk to carry them back.
+- When a ready order is cancelled or switched, its parts get a line in the counter's tray "To put back", oldest first, which only the office sees. Until a clerk presses "Put back", they can't fill an order, aren't "In stock" and are left out of a count. Putting back doesn't change the order, and a second clerk who presses is told that it's been done. Orders that were cancelled or switched before the tray existed have no line.
 - A clerk may fill an order whose correction hasn't been decided, after a warning.
 - A resident is mailed when their order is ready, and if the office cancels it. A mail that's held up is dropped if the order has moved on meanwhile. A correction shows only in the app.
 - An exception can name another part, add a fitting that the layout lacks, or say that the counter has no part.

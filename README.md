@@ -22,7 +22,8 @@ These are proved for every mutation (src/rules.stet). They're about changes, and
 - An order starts as placed, and only the office marks it ready and then collected. A switch sends it back to be filled. A clerk who cancels someone's order gives a reason.
 - Each change to an order adds one entry to its history, which has the step that was really taken, who took it and when.
 - A resident changes no one else's order. No order is deleted or has its history rewritten, and a collected or cancelled one never changes.
-- The stock goes down by just what's set aside, and back up by just what's cancelled or switched. There are two other ways for it to change: the office counts one part number and changes nothing else, or a manager stocks an estate that has no parts yet, as the sample does.
+- A ready order that's cancelled or switched leaves one line in "To put back", with just the part and the quantity that were set aside. Nothing else adds a line, none is edited, and only the office takes one away.
+- The stock goes down by just what's set aside, and up by just what's taken from that tray. There are two other ways for it to change: the office counts one part number and changes nothing else, or a manager stocks an estate that has no parts yet, as the sample does.
 - Only a manager changes parts, fittings, layouts or blocks, and only the office changes exceptions. A part's kind and numbers never change.
 
 These are proved of the functions that decide them:
@@ -32,7 +33,8 @@ These are proved of the functions that decide them:
 - Confirming someone, or moving them out, is for the flat that the clerk was shown, and changes nobody else's home (src/residents.stet).
 - An open order has a correction exactly when the flat's part isn't the one that was ordered (src/corrections.stet). Showing it, and remembering that it was declined, are only tested.
 - Within the daily limit below, an order is taken exactly when its flat and its fitting exist, and the records still give the part and the price that the page sent. That's what is saved, in the quantity that was asked for. It can be set aside exactly when it's waiting and the shelf has enough, handed over exactly when it's ready, and cancelled exactly when it's open (src/order_book.stet). That the exports let the right people get that far is only tested.
-- Orders and homes are private rows, which `access.open` opens only for their owner or the office. The compiler checks that no export opens one another way. The indexes on those rows aren't private.
+- A clerk can put a line back exactly when it's still in the tray (src/counter.stet). Listing the lines, oldest first, is only tested.
+- Orders, homes and the tray's lines are private rows, which `access.open` opens only for their owner or the office. The compiler checks that no export opens one another way. The indexes on those rows aren't private.
 - A resident learns nothing of an exception's note, clerk or date, and nothing at all of an exception for a flat where they aren't confirmed as living, even one that they've left (src/privacy.stet). That covers the replies and refusals of the four queries that show their flat, a fitting, an order and their orders. It doesn't cover mutations, other queries or timing.
 
 ## What's checked on every change
@@ -40,7 +42,7 @@ A change that breaks one of these isn't saved. That no mutation ever tries to is
 - A layout or an exception names a part that exists, suits the fitting and comes in that hand. So nothing that's in use is deleted, or changes its kind.
 - A run fits its block, and its layout exists.
 - A flat that has an exception, or a resident who is confirmed or waiting, is in its block.
-- A part that's in stock or on an open order isn't deleted.
+- A part that's in stock, on an open order or waiting to be put back isn't deleted.
 - An account places at most 100 orders in any 24 hours. This one does refuse a resident who tries, and tells them why.
 - No flat is in two runs, no two parts share a number, and only the office sets someone else's name or changes who invited them.
 
@@ -54,7 +56,7 @@ The first four are also checked on the rows that another release saved, when the
 - The mail, including that it's true when it's sent, whatever outages there have been.
 - That no two blocks, layouts or fittings in a room read the same, and that nothing is deleted unless it's as it was shown.
 - An order's total, and the counter's search.
-- That the server accepts what it should. src/model.tests compares it with a plain model, on generated orders, corrections, counts and moves.
+- That the server accepts what it should. src/model.tests compares it with a plain model, on generated orders, corrections, put-backs, counts and moves.
 - That no route tells an outsider what someone has ordered, where they live, their email address, or the secrets about exceptions above (src/privacy.tests). These leave out two things that do show: how many orders there have been, and that a part has run out.
 - Out-of-date screens, people acting at once, lost replies and crashes.
 

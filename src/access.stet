@@ -5,7 +5,7 @@ import server/backend { Staff, Tx, User }
 import server/private_rows { Private }
 import ../share/building { Flat }
 import ./roles { Role }
-import ./state { Home, Order, State, walk_in }
+import ./state { Home, Leftover, LeftoverKey, Order, State, walk_in }
 
 // Who is asking. Only this module can make one, so an export can't ask as someone else.
 pub check Caller { pub readonly id: Text, is_staff: Bool }
@@ -86,6 +86,11 @@ pub fn check_may_decide(db: State, caller: Caller, opened: Opened) {
 
 pub fn check_is_own(caller: Caller, opened: Opened) {
   if opened.owner != caller.id { fail calls.forbidden("That isn't your order.") }
+}
+
+pub fn leftover(db: State, caller: Caller, key: LeftoverKey) -> Leftover? {
+  stored = try db.leftovers.get(key)
+  open(caller, stored)
 }
 
 // A resident could follow their neighbours' orders by watching a count.

@@ -6,7 +6,7 @@ import ../share/building { Flat, Outline, Run }
 import ../share/catalogue { Name }
 import ./account { joined, signed_in }
 import ./blocks
-import ./counter
+import ./counter { lines_to_put_back }
 import ./flats { Renovation, hoi_king, renovate }
 import ./layouts
 import ./orders { order_for, quote_for, ticket_of }
@@ -115,6 +115,15 @@ fn use_counter(resident: TestClient, clerk: TestClient) {
   }
 
   clerk.send(Server.counter.hand_over(ticket_of(resident, filled[0])))
+
+  for _ in 0..2 {
+    number = order_for(resident, "cabinet_hinge")
+    clerk.send(Server.counter.set_aside(ticket_of(resident, number)))
+    resident.send(Server.orders.cancel(ticket_of(resident, number)))
+  }
+
+  line = copy lines_to_put_back(clerk)[0]
+  clerk.send(Server.counter.put_back(line.order_number, line.step))
 
   flat = quote_for(resident, "main_window").flat
   corrected = [order_for(resident, "main_window"), order_for(resident, "main_window")]

@@ -6,7 +6,7 @@ import ../share/building { Run }
 import ../share/catalogue { Listing }
 import ./account { signed_in }
 import ./blocks
-import ./counter { on_shelf }
+import ./counter { on_shelf, put_all_back }
 import ./flats { hoi_king, renovate }
 import ./layouts
 import ./orders { order_for, quote_for, ticket_of }
@@ -79,6 +79,7 @@ test "a resident switches a ready order, which goes back to be filled" with scen
     expect tab.texts(css("code")) == ["WH-150-R"]
     expect tab.texts(css(".order-facts dd"))[..3] == ["Ordered", "2", "HK$152.00"]
     expect tab.texts(css(".history span")).last() == "Switched from WH-120-R to WH-150-R"
+    put_all_back(manager)
     expect on_shelf(manager, "WH-120-R") == 12 and on_shelf(manager, "WH-150-R") == 6
   })
 }
@@ -168,6 +169,7 @@ test "if a switch and a hand-over meet, just one of them happens" with scenarios
     })
 
     ticket = ticket_of(ann, 1001).value
+    put_all_back(manager)
     outcome = "{ticket.stage.name} {ticket.item.number} {on_shelf(manager, "WH-120-R")}"
     expect outcome is "placed WH-150-R 12" | "collected WH-120-R 10"
   })

@@ -1,20 +1,23 @@
 // What clerks do with orders.
 import calls { Seen }
+import fields
 import text_search
 import extra/data_table { Query, ServerPage }
 import server/backend { Staff, Tx }
-import ../share/catalogue { Note, Title }
+import ../share/building { Address }
+import ../share/catalogue { Item, Note, Title }
 import ../share/order_status { Quantity, Stage }
 import ./access { Caller, Opened }
 import ./corrections
 import ./order_book
 import ./order_mail
 import ./orders { Quote, ShownOrder, Ticket }
-import ./state { State, walk_in }
+import ./roles { Role }
+import ./state { Leftover, State, walk_in }
 
 // An order is `corrected` as well while nobody has decided about a correction to it.
-pub type Tray = to_fill | ready | corrected | everything
-pub data Counts { to_fill: Int, ready: Int, corrected: Int }
+pub type Tray = to_fill | ready | corrected | to_put_back | everything
+pub data Counts { to_fill: Int, ready: Int, corrected: Int, to_put_back: Int }
 
 // Open orders come oldest first, and `everything` comes newest first.
 fn numbers_in(db: State, caller: Caller, tray: Tray) -> List<Int> {
@@ -24,6 +27,7 @@ fn numbers_in(db: State, caller: Caller, tray: Tray) -> List<Int> {
     :corrected => (at_stage(db, :placed) + at_stage(db, :ready)).sorted().filter(number => {
       corrections.find(db, access.order(db, caller, number).order)?.is_declined == false
     })
+    :to_put_back => []  // It holds parts, which `leftovers` lists.
     :everything => db.orders.all().reversed().keys()
   }
 }
@@ -38,22 +42,27 @@ export query counts(staff: Staff, db: State) -> Counts {
     to_fill: numbers_in(db, caller, :to_fill).size,
     ready: numbers_in(db, caller, :ready).size,
     corrected: numbers_in(db, caller, :corrected).size,
+    to_put_back: db.leftovers.size(),
   }
 }
 
 export query list(staff: Staff, db: State, tray: Tray, query: Query) -> ServerPage<ShownOrder> {
   (caller, words) = (access.office(staff), query.search_words())
   numbers = numbers_in(db, caller, tray)
-  found =
-    numbers.filter(number => words.is_empty() or has_words(access.order(db, caller, number), words))
+  found = numbers.filter(number => {
+    if words.is_empty() { return true }
+    opened = access.order(db, caller, number)
+    has_words(opened, opened.order.item, words)
+  })
+
   page = query.page_of(found)
   rows = page.rows.map(number => orders.shown(db, caller, number))
   ServerPage { rows, total: page.total, query: page.query }
 }
 
 // An order is found by what the queue shows of it, and by its flat as clerks say it, as in "12B".
-fn has_words(opened: Opened, words: [Text]) -> Bool {
-  (request, item) = (opened.order.request, opened.order.item)
+fn has_words(opened: Opened, item: Item, words: [Text]) -> Bool {
+  request = opened.order.request
   (block, flat) = (request.address.block, request.address.flat)
   floor: Text = if flat.floor == 0 { "G" } else { "{flat.floor}" }
   address = "Flat {flat.name}, {floor}/F, {block.english} {block.chinese} {floor}{flat.name}"
@@ -91,4 +100,40 @@ export mutation cancel(_: Staff, edit db: State, edit tx: Tx, seen: Seen<Ticket>
   opened = orders.as_seen(db, access.author(tx), seen)
   order_book.cancel(edit db, tx, opened, reason)
   order_mail.queue(edit tx, opened, :cancelled)
+}
+
+// ## Putting parts back
+
+// `item` is the part that was set aside, which the order may no longer be for.
+pub data Line { order_number: Int, step: Int, address: Address, item: Item, quantity: Int }
+
+pub Line is fields.Fields
+
+// Gives the oldest first.
+export query leftovers(staff: Staff, db: State, query: Query) -> ServerPage<Line> {
+  (caller, words) = (access.office(staff), query.search_words())
+  var found = List<Line>()
+  for key in db.leftovers.all_by(it => it.at).keys() {
+    Leftover { item, quantity, .. } =
+      access.leftover(db, caller, key) else panic("the office can open any row")
+    opened = access.order(db, caller, key.0)
+    if not has_words(opened, item, words) { continue }
+    address = opened.order.request.address
+    found.push(Line { order_number: key.0, step: key.1, address, item, quantity })
+  }
+
+  query.page_of(found)
+}
+
+// A line never changes and its key is never reused, so the key says all that the clerk saw.
+export mutation put_back(_: Staff, edit db: State, edit tx: Tx, order_number: Int, step: Int) {
+  spec line = (old db).leftovers.row((order_number, step))
+  claim if tx.role >= Role.clerk.rank() { succeeds == (line is not none) }
+  claim if succeeds { db.leftovers.row((order_number, step)) is none }
+
+  key = (order_number, step)
+  Leftover { item, quantity, .. } = access.leftover(db, access.author(tx), key)
+    else fail calls.invalid("Those parts have already been put back.")
+  db.stock.put(item.number, db.on_shelf(item.number) + quantity)
+  db.leftovers.remove(key)
 }

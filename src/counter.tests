@@ -15,6 +15,16 @@ pub fn on_shelf(staff: TestClient, number: Str) -> Int {
   (versions.first_where(it => it.number == number) else panic("not sold")).on_shelf
 }
 
+pub fn lines_to_put_back(staff: TestClient) -> List<Line> {
+  staff.send(Server.counter.leftovers(Query {})).rows
+}
+
+pub fn put_all_back(staff: TestClient) {
+  for line in lines_to_put_back(staff) {
+    staff.send(Server.counter.put_back(line.order_number, line.step))
+  }
+}
+
 test "a clerk sets an order aside and hands it over, as the resident watches"
     with scenarios, test_tabs {
   in_estate(() => {
@@ -52,7 +62,7 @@ test "the queue has the oldest first, shows what's short, and can be searched"
     tab = signed_in("admin").open_tab("/counter")
     tab.click("Set aside 1003")
     expect tab.texts(css("[role=tab]"))
-      == ["To fill (2)", "Ready (1)", "To check (0)", "All orders"]
+      == ["To fill (2)", "Ready (1)", "To check (0)", "To put back (0)", "All orders"]
     expect tab.texts(css("nav .badge")) == ["2"]
     expect tab.texts(css(".order-link")) == ["1001", "1002"]
     expect tab.texts(css("tbody td"))[1..5] == [
@@ -96,6 +106,7 @@ test "a cancelled order's parts go back, and the resident is told why" with scen
     tab.click("Cancel order")
     tab.type("Reason, which the resident will see", "The batch was faulty")
     tab.click("Yes, cancel it")
+    put_all_back(manager)
     expect on_shelf(manager, "TP-220") == 4
     expect ann.open_tab("/orders/1001").is_visible("Cancelled: The batch was faulty")
   })

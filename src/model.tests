@@ -5,7 +5,7 @@ import server/scenarios { Reply, TestClient, kill, start }
 import ../share/building { Flat }
 import ../share/order_status { Stage }
 import ./account { signed_in }
-import ./counter { on_shelf }
+import ./counter { lines_to_put_back, on_shelf }
 import ./flats { Renovation, hoi_king, item_in }
 import ./layouts
 import ./orders { Quote, Ticket, ticket_of }
@@ -25,7 +25,7 @@ type Person = ann | bo | office
 type Resident = Person where it != :office
 
 type Few = Int where 1 <= it <= 3
-type Slot = Int where 0 <= it <= 3  // Which order, counting back from the newest.
+type Slot = Int where 0 <= it <= 3  // Which order or line, counting back from the newest.
 
 type Action =
   | order(Person, Few)
@@ -34,6 +34,7 @@ type Action =
   | cancel(Person, Slot)
   | switch_part(Person, Slot)
   | keep_part(Person, Slot)
+  | put_back(Person, Slot)
   | plan(Handle?)
   | renovate(Resident, Handle?)
   | restore(Resident)
@@ -58,6 +59,7 @@ data Slip {
 }
 
 data Model {
+  tray: List<(Int, Text, Int)> = [],  // Each line's order, part and quantity, oldest first.
   slips: List<Slip> = [],
   shelf: Map<Text, Int> =
     Map.of(Handle.all, it => (Text(it.number), if it.number.contains("120") { 12 } else { 6 })),
@@ -78,8 +80,12 @@ fn Model.is_corrected(self, slip: Slip) -> Bool {
 
 fn Model.index(self, slot: Slot) -> Int { (@slips.size - 1 - slot).floor_mod(@slips.size) }
 
-fn Model.reshelve(edit self, slip: Slip) {
-  if slip.stage == :ready { @shelf.get_or_insert(slip.part, 0) += slip.quantity }
+fn Model.line_index(self, slot: Slot) -> Int? {
+  if @tray.is_empty() { none } else { (@tray.size - 1 - slot).floor_mod(@tray.size) }
+}
+
+fn Model.leave_parts(edit self, slot: Slot, slip: Slip) {
+  if slip.stage == :ready { @tray.push((1001 + @index(slot), slip.part, slip.quantity)) }
 }
 
 // Returns whether the action is allowed.
@@ -96,6 +102,11 @@ fn Model.apply(edit self, action: Action) -> Bool {
         | :keep_part(_, slot) => {
       at = @index(slot)
       @slips[at] = @moved_on(copy @slips[at], action) else return false
+    }
+    :put_back(by, slot) => {
+      if by != :office { return false }
+      (_, part, quantity) = @tray.remove(@line_index(slot) else return false)
+      @shelf.get_or_insert(part, 0) += quantity
     }
     :plan(handle) => @planned = handle
     :renovate(resident, handle) => @exceptions[flat_of(resident).name] = handle
@@ -120,13 +131,14 @@ fn Model.moved_on(edit self, slip: Slip, action: Action) -> Slip? {
       Slip { ..slip, stage: :ready }
     }
     :hand_over(_) if slip.stage == :ready => Slip { ..slip, stage: :collected }
-    :cancel(by, _) if slip.stage is :placed | :ready and (by == slip.customer or by == :office) => {
-      @reshelve(slip)
+    :cancel(by, slot)
+        if slip.stage is :placed | :ready and (by == slip.customer or by == :office) => {
+      @leave_parts(slot, slip)
       Slip { ..slip, stage: :cancelled }
     }
-    :switch_part(by, _) if by == slip.customer and may_decide and @is_corrected(slip) => {
+    :switch_part(by, slot) if by == slip.customer and may_decide and @is_corrected(slip) => {
       part = try @fitted(by)
-      @reshelve(slip)
+      @leave_parts(slot, slip)
       Slip { ..slip, part, stage: :placed, declined: [] }
     }
     :keep_part(by, _) if by == slip.customer and may_decide => {
@@ -167,6 +179,13 @@ fn send(clients: [TestClient], model: Model, action: Action) -> Bool {
       clients[Int(by)].post_call(Server.orders.switch_part(ticket(clients, model, by, slot)))
     :keep_part(by, slot) =>
       clients[Int(by)].post_call(Server.orders.keep_part(ticket(clients, model, by, slot)))
+    :put_back(by, slot) => {
+      // With nothing in the tray, they try the line that the first ready order would leave.
+      line = model.line_index(slot).map(at => copy lines_to_put_back(office)[at])
+      clients[Int(by)].post_call(
+        Server.counter.put_back(line?.order_number else 1003, line?.step else 2)
+      )
+    }
     else => {
       change_records(clients, model, action)
       return true
@@ -232,6 +251,8 @@ fn change_records(clients: [TestClient], model: Model, action: Action) {
 fn expect_to_agree(clients: [TestClient], model: Model) {
   office = clients[Int(Person.office)]
   for number, count in model.shelf { expect on_shelf(office, number) == count }
+  lines = lines_to_put_back(office)
+  expect lines.map(it => (it.order_number, it.item.number, it.quantity)) == model.tray
   for at, slip in model.slips {
     shown = clients[Int(slip.customer)].send(Server.orders.one(1001 + at))
     expect (shown.ticket.item.number, shown.quantity, shown.ticket.stage)
@@ -271,5 +292,14 @@ test "it agrees when a declined correction is undone, made again and then accept
     :switch_part(:bo, 0), :move(:bo), :switch_part(:bo, 0), :count(:long_right, 2), :set_aside(0),
     :count(:long_right, 3), :set_aside(0), :renovate(:bo, none), :keep_part(:office, 1), :restart,
     :restore(:bo), :hand_over(0), :cancel(:bo, 0),
+  ])
+}
+
+test "it agrees when a newer order's parts reach the tray first, and each is put back once"
+    with scenarios {
+  compare([
+    :set_aside(2), :cancel(:bo, 0), :plan(:long_left), :switch_part(:ann, 2), :set_aside(2),
+    :cancel(:office, 2), :cancel(:office, 1), :count(:short_right, 1), :restart, :put_back(:bo, 2),
+    :put_back(:office, 1), :put_back(:office, 1), :put_back(:office, 0), :put_back(:office, 0),
   ])
 }

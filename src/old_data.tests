@@ -9,7 +9,9 @@
 //   - 1005, for TP-220, is ready.
 import server/scenarios { wait }
 import ./account { signed_in }
+import ./counter { lines_to_put_back, on_shelf }
 import ./main { play_on }
+import ./orders { ticket_of }
 import ./people { id_of, invited, names_in_people }
 
 const header: [u8] = embed "old_data/state.0"
@@ -45,5 +47,16 @@ test "an older invitation to the office is withdrawn when any manager is removed
 
     first.send(each(Server.people.set_disabled(ng_id, true), Server.people.set_role(ng_id, :clerk)))
     expect names_in_people(first) == ["Estate manager", "ann", "di", "kit", "mo", "ng"]
+  })
+}
+
+test "an older cancellation or switch leaves no line, but an order that was ready can"
+    with scenarios {
+  on_old_data(() => {
+    manager = signed_in("admin")
+    expect lines_to_put_back(manager).is_empty()
+    expect (on_shelf(manager, "GL-60-L"), on_shelf(manager, "WH-120-R")) == (1, 12)
+    manager.send(Server.counter.cancel(ticket_of(manager, 1005), "Faulty"))
+    expect lines_to_put_back(manager).map(it => it.item.number) == ["TP-220"]
   })
 }

@@ -10,7 +10,7 @@ import ./corrections
 import ./fittings
 import ./flats
 import ./matching
-import ./state { Event, Order, Request, State }
+import ./state { Event, Leftover, Order, Request, State, the_office }
 
 // What someone is shown before they order.
 pub data Quote { flat: Flat, fitting_id: Text, item: Item }
@@ -100,7 +100,7 @@ pub fn hand_over(edit db: State, tx: Tx, opened: Opened) {
 pub fn cancel(edit db: State, tx: Tx, opened: Opened, reason: Str) {
   claim succeeds == (opened.order.stage is :placed | :ready)
 
-  put_back(edit db, opened.order)
+  leave_in_tray(edit db, tx, opened)
   record(edit db, tx, opened, Order { ..opened.order, stage: :cancelled }, :cancelled(reason))
 }
 
@@ -109,7 +109,7 @@ pub fn switch_part(edit db: State, tx: Tx, opened: Opened) {
   order = opened.order
   item =
     corrections.find(db, order)?.item else fail calls.invalid("There's no other part to switch to.")
-  put_back(edit db, order)
+  leave_in_tray(edit db, tx, opened)
   step = Step.switched(order.item.number, item.number)
   record(edit db, tx, opened, Order { ..order, item, stage: :placed }, step)
 }
@@ -120,9 +120,12 @@ pub fn keep_part(edit db: State, tx: Tx, opened: Opened) {
   record(edit db, tx, opened, opened.order, :kept(correction.item?.number))
 }
 
-fn put_back(edit db: State, order: Order) {
+// What was set aside stays in the collection box until a clerk carries it back.
+fn leave_in_tray(edit db: State, tx: Tx, opened: Opened) {
+  order = opened.order
   if order.stage != :ready { return }
-  db.stock.put(order.item.number, db.on_shelf(order.item.number) + order.request.quantity)
+  leftover = Leftover { item: order.item, quantity: order.request.quantity, at: tx.now }
+  db.leftovers.insert((opened.number, order.history.size), Private(the_office, leftover))
 }
 
 fn record(edit db: State, tx: Tx, was: Opened, take order: Order, step: Step) {

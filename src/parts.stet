@@ -72,6 +72,10 @@ export mutation delete(_: Staff, edit db: State, edit tx: Tx, id: Text, seen: Se
       fail calls.invalid("An order for {number} is still open.")
     }
 
+    if db.leftovers.count_by(it => it.part, number) > 0 {
+      fail calls.invalid("{number} is waiting to be put back. See that tray at the counter.")
+    }
+
     if db.on_shelf(number) > 0 {
       fail calls.invalid("{number} is still on the shelf. Set its count to 0 first.")
     }

@@ -1,12 +1,13 @@
 import calls { Edit }
+import tasks
 import test_tabs { css }
-import server/scenarios { kill, start, wait }
+import server/scenarios { TestClient, becomes_true, kill, start, wait }
 import ./account { signed_in }
-import ./counter { on_shelf }
+import ./counter { lines_to_put_back, on_shelf, put_all_back }
 import ./flats { hoi_king }
 import ./layouts
 import ./orders { order_for, ticket_of }
-import ./parts
+import ./parts { delete_part }
 import ./people { invited }
 import ./residents { living_at }
 import ./sample { in_estate }
@@ -74,5 +75,63 @@ test "an order that's switched and then cancelled leaves two lines, which a coun
     tab.click("Put back 2 × WH-120-R from 1001")
     tab.click("Put back 2 × WH-150-R from 1001")
     expect (on_shelf(manager, "WH-120-R"), on_shelf(manager, "WH-150-R")) == (11, 6)
+  })
+}
+
+// Ann's order 1001, for the last GL-60-L, has been set aside and cancelled.
+fn with_lock_in_tray(scene: fn(TestClient, TestClient)) {
+  in_estate(() => {
+    (ann, manager) = (living_at("ann", hoi_king(12, "B")), signed_in("admin"))
+    manager.send(Server.counter.set_aside(ticket_of(manager, order_for(ann, "gate_lock"))))
+    ann.send(Server.orders.cancel(ticket_of(ann, 1001)))
+    scene(ann, manager)
+  })
+}
+
+test "of three clerks who put back one line at once, one does" with scenarios {
+  with_lock_in_tray((_, manager) => {
+    clerks = ["kit", "lam", "mei"].map(name => invited(name, :clerk).0)
+    line = copy lines_to_put_back(manager)[0]
+    putting = Server.counter.put_back(line.order_number, line.step)
+    simulate(only: [], () => {
+      replies = tasks.map_index(3, i => clerks[i].post_call(putting))
+      expect replies.count(reply => reply.status() < 300) == 1
+    })
+
+    expect on_shelf(manager, "GL-60-L") == 1 and lines_to_put_back(manager).is_empty()
+  })
+}
+
+test "a part that's waiting to be put back can't be deleted" with scenarios {
+  with_lock_in_tray((_, manager) => {
+    dropped: Edit<Text?> = Edit.of(some("GL-60-R"), none)
+    for layout in manager.send(Server.layouts.list()) {
+      _ = manager.send(Server.layouts.set_part(layout.id, "gate_lock", dropped))
+    }
+
+    _ = manager.send(Server.parts.count("GL-60-R", Edit.of(1, 0)))
+    expect delete_part(manager, "gate_lock") fails e
+      and e.message.contains("GL-60-L is waiting to be put back")
+    put_all_back(manager)
+    _ = manager.send(Server.parts.count("GL-60-L", Edit.of(1, 0)))
+    delete_part(manager, "gate_lock")
+  })
+}
+
+test "the tray is in pages, and is searched as the other trays are" with scenarios, test_tabs {
+  with_lock_in_tray((ann, manager) => {
+    for _ in 0..26 {
+      number = order_for(ann, "cabinet_hinge")
+      manager.send(Server.counter.set_aside(ticket_of(manager, number)))
+      ann.send(Server.orders.cancel(ticket_of(ann, number)))
+    }
+
+    tab = manager.open_tab("/counter")
+    tab.click("To put back (27)")
+    tab.click("Next page")
+    expect tab.texts(css(".order-link")) == ["1026", "1027"]
+    tab.type(css("input[type=search]"), "12B lock")
+    expect becomes_true(5s, () => tab.texts(css(".order-link")) == ["1001"])
+    expect tab.is_focused(css("input[type=search]"))
   })
 }

@@ -116,7 +116,12 @@ fn parts_are_listed(before: State, after: State) -> Bool {
     after.lists_if_needed(inside(stored).item.number)
   })
 
-  none_is_dropped and for_stock and for_orders
+  for_leftovers = after.leftovers.all_changes(before.leftovers, (_, _, now) => {
+    stored = now else return true
+    after.lists_if_needed(inside(stored).item.number)
+  })
+
+  none_is_dropped and for_stock and for_orders and for_leftovers
 }
 
 // ## Whether anything has been taken away
@@ -163,5 +168,8 @@ inline fn State.has_room_for(self, stored: Private<Home>) -> Bool {
 fn State.lists_if_needed(self, number: Str) -> Bool {
   claim if result { @is_listed(number) or @is_unneeded(number) }
 
-  @sells(number) or (@on_shelf(number) == 0 and @orders.count_by(it => it.open_part, number) == 0)
+  @sells(number)
+    or (@on_shelf(number) == 0
+      and @orders.count_by(it => it.open_part, number) == 0
+      and @leftovers.count_by(it => it.part, number) == 0)
 }

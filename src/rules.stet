@@ -201,7 +201,7 @@ pub State is saved_state.Stored {
       flats_exist(before, after),
     )
     checks.guard_rule(
-      "a part that's in stock or on an open order is listed",
+      "a part that's in stock, on an open order or waiting to be put back is listed",
       parts_are_listed(before, after),
     )
   }

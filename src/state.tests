@@ -197,6 +197,13 @@ test "a part that's in stock or on an open order isn't deleted" {
   expect broken_rule("clerk", db => db.stock.put("UNKNOWN", 1)).contains("is listed")
 }
 
+test "nor is one that's waiting to be put back" {
+  var estate = State {}
+  estate.parts.put("handle", handle)
+  estate.leftovers.put((1, 2), leftover(hand: each(Hand.left, Hand.right)))
+  expect broken_in(estate, "manager", db => db.parts.remove("handle")).contains("is listed")
+}
+
 const anns_flat = Flat { block_id: "tower", floor: 1, name: "A" }
 const next_door = Flat { ..anns_flat, name: "B" }
 

@@ -71,10 +71,16 @@ spec fn drops_no_needed_part(before: State, after: State) -> Bool {
 }
 
 spec fn State.is_unneeded(self, number: Text) -> Bool {
-  (@stock.row(number) else 0) == 0 and every key: Int {
+  (@stock.row(number) else 0) == 0 and @has_no_leftover(number) and every key: Int {
     if @orders.row(key) is some(stored) and inside(stored).item.number == number {
       inside(stored).stage is :collected | :cancelled
     }
+  }
+}
+
+spec fn State.has_no_leftover(self, number: Text) -> Bool {
+  every key: LeftoverKey {
+    if @leftovers.row(key) is some(stored) { inside(stored).item.number != number }
   }
 }
 
@@ -102,6 +108,7 @@ spec fn is_one_change(before: State, after: State) -> Bool {
     and after.exceptions.has_same_origin(before.exceptions)
     and after.homes.has_same_origin(before.homes)
     and after.orders.has_same_origin(before.orders)
+    and after.leftovers.has_same_origin(before.leftovers)
 }
 
 // These let a claim look inside a private row.

@@ -1,5 +1,5 @@
 // The clerks' queue of orders.
-import extra/data_table { DataTable, Query }
+import extra/data_table { DataTable, Query, ServerPage }
 import widgets/relative_time { RelativeTime }
 import widgets/tabs
 import ../../../src/counter { Tray }
@@ -10,6 +10,7 @@ import ../order_views { StageBadge }
 import ../words { address_text }
 import ./order_buttons { NextStepButton }
 import ./part_picker { ItemCell }
+import ./put_back_tray { PutBackTray }
 
 fn columns() -> List<data_table.Column> {
   [
@@ -31,17 +32,12 @@ view CounterScreen(
   live counts = await Server.counter.counts()
   live found =
     await Server.counter.list(@tray, Query { search: @search, page: @page, page_size: @page_size })
+  live leftovers =
+    await Server.counter.leftovers(Query { search: @search, page: @page, page_size: @page_size })
 
   live query = Query { search: @search, page: @page, page_size: @page_size }
-  live table = data_table.table(
-    @found.rows,
-    order => "{order.ticket.number}",
-    columns(),
-    @query,
-    server_total: @found.total,
-    is_loading: @found.query != @query,
-    on.query: (@search, @page, @page_size) = (value.search, value.page, value.page_size),
-  )
+
+  fn show(next: Query) { (@search, @page, @page_size) = (next.search, next.page, next.page_size) }
 
   <title>"Counter"</title>
   <header>
@@ -62,15 +58,34 @@ view CounterScreen(
         :to_fill => "To fill ({@counts.to_fill})"
         :ready => "Ready ({@counts.ready})"
         :corrected => "To check ({@counts.corrected})"
+        :to_put_back => "To put back ({@counts.to_put_back})"
         :everything => "All orders"
       }
     }
   </tabs.Tabs>
   <tabs.Panel id="trays">
-    <DataTable table={@table} label="Orders" empty="There are no orders here.">
-      view cell(order, field) { <OrderCell order={order} field={field}/> }
-    </DataTable>
+    if @tray == :to_put_back {
+      <PutBackTray found={@leftovers} query={@query} on.query={show(value)}/>
+    } else {
+      <OrderTray found={@found} query={@query} on.query={show(value)}/>
+    }
   </tabs.Panel>
+}
+
+view OrderTray(found: ServerPage<ShownOrder>, query: Query, on.query: Query) {
+  live table = data_table.table(
+    found.rows,
+    order => "{order.ticket.number}",
+    columns(),
+    query,
+    server_total: found.total,
+    is_loading: found.query != query,
+    on.query: on.query(value),
+  )
+
+  <DataTable table={@table} label="Orders" empty="There are no orders here.">
+    view cell(order, field) { <OrderCell order={order} field={field}/> }
+  </DataTable>
 }
 
 view OrderCell(order: ShownOrder, field: Str) {
