@@ -1,9 +1,10 @@
 import calls { Edit, Seen }
 import tasks
 import test_tabs { css }
+import extra/data_table { Query }
 import server/scenarios { TestClient }
 import ../share/building { Run }
-import ../share/catalogue { Listing }
+import ../share/catalogue { Listing, ShortText }
 import ./account { signed_in }
 import ./blocks
 import ./counter { on_shelf, put_all_back }
@@ -172,5 +173,54 @@ test "if a switch and a hand-over meet, just one of them happens" with scenarios
     put_all_back(manager)
     outcome = "{ticket.stage.name} {ticket.item.number} {on_shelf(manager, "WH-120-R")}"
     expect outcome is "placed WH-150-R 12" | "collected WH-120-R 10"
+  })
+}
+
+fn relist(manager: TestClient, id: Str, change: fn(edit Listing)) {
+  listed = manager.send(Server.parts.list())
+  was = copy (listed.first_where(it => it.id == id) else panic("not listed")).listing
+  var now = copy was
+  change(edit now)
+  _ = manager.send(Server.parts.update(id, Edit.of(was, now)))
+}
+
+pub fn resize(manager: TestClient, id: Str, size: ShortText) {
+  relist(manager, id, listing => { listing.size = size })
+}
+
+pub fn to_check(staff: TestClient) -> List<Int> {
+  staff.send(Server.counter.list(:corrected, Query {})).rows.map(it => it.ticket.number)
+}
+
+test "a new size is a correction, and keeping one's part answers only the size that was shown"
+    with scenarios, test_tabs {
+  in_estate(() => {
+    (ann, manager) = (living_at("ann", hoi_king(12, "B")), signed_in("admin"))
+    _ = order_for(ann, "kitchen_stay")
+    relist(manager, "stay", listing => { listing.price = 70 })
+    expect to_check(manager).is_empty() and ticket_of(ann, 1001).value.correction is none
+
+    resize(manager, "stay", "350 mm")
+    expect to_check(manager) == [1001]
+    tab = ann.open_tab("/orders/1001")
+    expect tab.texts(css(".choices dd:first-of-type")) == ["300 mm", "350 mm"]
+    tab.click("Keep this part")
+    expect to_check(manager).is_empty()
+
+    resize(manager, "stay", "400 mm")
+    expect to_check(manager) == [1001]
+    tab.reload()
+    tab.click("Switch to this part")
+    expect tab.texts(css(".item-card dd")) == ["400 mm", "Fits either side", "WS-300", "HK$70.00"]
+    expect to_check(manager).is_empty() and ticket_of(ann, 1001).value.correction is none
+    expect tab.texts(css(".history span"))[1..] == [
+      "Kept WS-300 at 300 mm, after its size changed to 350 mm",
+      "Switched WS-300 to its new size, from 300 mm to 400 mm",
+    ]
+    tab.click("中文")
+    expect tab.texts(css(".history span"))[1..] == [
+      "WS-300 的尺寸改為 350 mm 後，已選擇保留原先的 300 mm",
+      "已改用 WS-300 的新尺寸，由 300 mm 改為 400 mm",
+    ]
   })
 }
