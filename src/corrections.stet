@@ -5,10 +5,10 @@ import ./matching
 import ./state { Order, State }
 
 pub fn find(db: State, order: Order) -> Correction? {
-  // An open order is flagged whenever the flat's part isn't the one that was ordered.
+  // An open order is flagged exactly when the flat's part differs from it in number or size.
   spec fitted = matching.fitted_item(db, order.request.address.flat, order.request.fitting_id)
-  claim (result is not none)
-    == ((order.stage == :placed or order.stage == :ready) and fitted?.number != order.item.number)
+  spec differs = fitted?.number != order.item.number or fitted?.listing.size != order.item.listing.size
+  claim (result is not none) == ((order.stage == :placed or order.stage == :ready) and differs)
   claim if result is some(correction) { correction.item == fitted }
 
   if not order.stage.is_open() { return none }

@@ -3,8 +3,10 @@
 import calls { Edit, Seen }
 import server/scenarios { Reply, TestClient, kill, start }
 import ../share/building { Flat }
+import ../share/catalogue { Item }
 import ../share/order_status { Stage }
 import ./account { signed_in }
+import ./corrections { resize }
 import ./counter { lines_to_put_back, on_shelf }
 import ./flats { Renovation, hoi_king, item_in }
 import ./layouts
@@ -18,6 +20,20 @@ table Handle  | number: Str | opposite: Str {
   short_right | "WH-120-R"  | "WH-120-L"
   long_left   | "WH-150-L"  | "WH-150-R"
   long_right  | "WH-150-R"  | "WH-150-L"
+}
+
+// The sample has the short handles at 120 mm, and the long ones at 150 mm.
+table Length | text: Str {
+  short      | "120 mm"
+  long       | "150 mm"
+  blank      | ""
+}
+
+// A part's number and size.
+type Sized = (Text, Text)
+
+fn part_id(number: Str) -> Str {
+  if number.contains("120") { "handle" } else { "long_handle" }
 }
 
 // Ann's flat is as drawn, and Bo's is mirrored. The office takes orders at the counter for Bo's.
@@ -36,6 +52,7 @@ type Action =
   | keep_part(Person, Slot)
   | put_back(Person, Slot)
   | plan(Handle?)
+  | resize(Handle, Length)
   | renovate(Resident, Handle?)
   | restore(Resident)
   | count(Handle, Few)
@@ -52,23 +69,30 @@ fn flat_of(person: Person) -> Flat {
 
 data Slip {
   customer: Person,
-  part: Text,
+  part: Sized,
   quantity: Int,
   stage: Stage = :placed,
-  declined: List<Text?> = [],  // The part in the latest decision, if that was to keep the old one.
+  declined: List<Sized?> = [],  // The part in the latest decision, if that was to keep the old one.
 }
 
 data Model {
-  tray: List<(Int, Text, Int)> = [],  // Each line's order, part and quantity, oldest first.
+  tray: List<(Int, Sized, Int)> = [],  // Each line's order, part and quantity, oldest first.
   slips: List<Slip> = [],
   shelf: Map<Text, Int> =
     Map.of(Handle.all, it => (Text(it.number), if it.number.contains("120") { 12 } else { 6 })),
+  lengths: Map<Text, Length> =
+    Map.of([("handle", Length.short), ("long_handle", Length.long)], it => (Text(it.0), it.1)),
   planned: Handle? = :short_left,
   exceptions: Map<Text, Handle?> = Map(),  // by the flat's name
   gone: Set<Person> = Set(),
 }
 
-fn Model.fitted(self, person: Person) -> Text? {
+fn Model.fitted(self, person: Person) -> Sized? {
+  number = try @fitted_number(person)
+  (number, Text((try @lengths.get(part_id(number))).text))
+}
+
+fn Model.fitted_number(self, person: Person) -> Text? {
   if @exceptions.get(flat_of(person).name) is some(own) { return Text((try own).number) }
   drawn = try @planned
   Text(if person == :ann { drawn.number } else { drawn.opposite })
@@ -106,9 +130,10 @@ fn Model.apply(edit self, action: Action) -> Bool {
     :put_back(by, slot) => {
       if by != :office { return false }
       (_, part, quantity) = @tray.remove(@line_index(slot) else return false)
-      @shelf.get_or_insert(part, 0) += quantity
+      @shelf.get_or_insert(part.0, 0) += quantity
     }
     :plan(handle) => @planned = handle
+    :resize(handle, length) => @lengths[part_id(handle.number)] = length
     :renovate(resident, handle) => @exceptions[flat_of(resident).name] = handle
     :restore(resident) => _ = @exceptions.swap_remove(flat_of(resident).name)
     :count(handle, count) => @shelf[handle.number] = count
@@ -126,8 +151,9 @@ fn Model.apply(edit self, action: Action) -> Bool {
 fn Model.moved_on(edit self, slip: Slip, action: Action) -> Slip? {
   may_decide = not @gone.has(slip.customer)
   match action {
-    :set_aside(_) if slip.stage == :placed and (@shelf.get(slip.part) else 0) >= slip.quantity => {
-      @shelf.get_or_insert(slip.part, 0) -= slip.quantity
+    :set_aside(_)
+        if slip.stage == :placed and (@shelf.get(slip.part.0) else 0) >= slip.quantity => {
+      @shelf.get_or_insert(slip.part.0, 0) -= slip.quantity
       Slip { ..slip, stage: :ready }
     }
     :hand_over(_) if slip.stage == :ready => Slip { ..slip, stage: :collected }
@@ -218,6 +244,7 @@ fn change_records(clients: [TestClient], model: Model, action: Action) {
       change = Edit.of(number_of(model.planned), number_of(handle))
       _ = office.send(Server.layouts.set_part("small_low", "kitchen_window", change))
     }
+    :resize(handle, length) => resize(office, part_id(handle.number), length.text)
     :renovate(resident, handle) => {
       flat = flat_of(resident)
       change =
@@ -248,19 +275,21 @@ fn change_records(clients: [TestClient], model: Model, action: Action) {
   }
 }
 
+fn sized(item: Item) -> Sized { (item.number, item.listing.size) }
+
 fn expect_to_agree(clients: [TestClient], model: Model) {
   office = clients[Int(Person.office)]
   for number, count in model.shelf { expect on_shelf(office, number) == count }
   lines = lines_to_put_back(office)
-  expect lines.map(it => (it.order_number, it.item.number, it.quantity)) == model.tray
+  expect lines.map(it => (it.order_number, sized(it.item), it.quantity)) == model.tray
   for at, slip in model.slips {
     shown = clients[Int(slip.customer)].send(Server.orders.one(1001 + at))
-    expect (shown.ticket.item.number, shown.quantity, shown.ticket.stage)
+    expect (sized(shown.ticket.item), shown.quantity, shown.ticket.stage)
       == (slip.part, slip.quantity, slip.stage)
     expect (shown.ticket.correction is not none)
       == (model.is_corrected(slip) and not model.gone.has(slip.customer))
     if shown.ticket.correction is some(correction) {
-      expect correction.item?.number == model.fitted(slip.customer)
+      expect correction.item.map(it => sized(it)) == model.fitted(slip.customer)
       expect correction.is_declined == slip.declined.has(model.fitted(slip.customer))
     }
   }
@@ -301,5 +330,16 @@ test "it agrees when a newer order's parts reach the tray first, and each is put
     :set_aside(2), :cancel(:bo, 0), :plan(:long_left), :switch_part(:ann, 2), :set_aside(2),
     :cancel(:office, 2), :cancel(:office, 1), :count(:short_right, 1), :restart, :put_back(:bo, 2),
     :put_back(:office, 1), :put_back(:office, 1), :put_back(:office, 0), :put_back(:office, 0),
+  ])
+}
+
+test "it agrees when sizes change under orders, and under corrections that were declined"
+    with scenarios {
+  compare([
+    :resize(:short_left, :long), :keep_part(:bo, 0), :resize(:short_left, :short),
+    :resize(:short_left, :long), :resize(:short_left, :blank), :switch_part(:bo, 0),
+    :switch_part(:ann, 1), :switch_part(:office, 1), :put_back(:office, 0), :plan(:long_left),
+    :keep_part(:ann, 2), :resize(:long_left, :short), :resize(:long_left, :long), :move(:bo),
+    :keep_part(:bo, 0),
   ])
 }
