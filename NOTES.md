@@ -7,7 +7,6 @@
 - **May a clerk order for someone with no account?** Here they may, for any flat, under the name of whoever came to the counter.
 - **Is 100 orders a day for one account right?** The brief has no limit, but without one a resident can bury the counter. It's set well above a whole flat's fittings.
 - **Should a resident be asked again about a part that they once declined?** If a correction is undone and later made again, their earlier "Keep" still stands, and the clerk gets no warning. The alternative is to ask afresh each time.
-- **Is a new size for the same part number a correction?** Here it's only wording, so an open order keeps the old size and isn't flagged. If the office would ever reuse a number for another size, it should be.
 - **Should a resident be mailed about a correction?** Here they aren't, so they may first hear of it at the counter, where a clerk can't switch it for them.
 - **Should confirming a newcomer show who already lives there?** It doesn't, so a former tenant can go on ordering and seeing the flat until a clerk thinks to move them out.
 - **May residents learn a little about the estate's trade?** Order numbers tell them how many orders there have been, and "In stock" tells them when a part's last one has gone. Neither says who ordered. The alternatives are random numbers, and not showing the stock.
@@ -31,7 +30,7 @@ Finding the part:
 Orders:
 - A resident orders only for their own flat, and only the office can confirm which flat that is.
 - An order is for the part that the records give at that moment, which is the part and the price that the person was shown.
-- A later correction never silently changes the part on a placed order. The part changes only when the resident agrees, or a clerk for an order taken at the counter, and the order's history then says so.
+- An open order whose part differs in number or size from the flat's is always flagged, and never changes unasked. The part changes only when the resident agrees, or a clerk for an order taken at the counter, and the order's history then says so.
 - Someone who has moved out can't switch or keep an order's part, and doesn't learn what is done to the flat afterward.
 - An order starts as placed, and only the office marks it ready and then collected. Its history says truly what each step was, who took it and when.
 - An order that has been collected or cancelled never changes again, and no order is deleted.
@@ -46,7 +45,8 @@ Orders:
 - An account can place 100 orders in any 24 hours, counting those that it cancels. Orders taken at the counter have no limit.
 - A part that's out of stock can still be ordered. Nothing is reserved until a clerk sets it aside. A resident sees whether a part is in stock but not how many there are, so they can tell when the last one has gone.
 - A resident may cancel until they've collected. A clerk who cancels has to give a reason, which the resident sees.
-- Switching to a corrected part takes that part's current price, and the order has to be filled again. A new price or wording for the same part isn't a correction.
+- Switching to a corrected part takes that part's current price, and the order has to be filled again. Any change to a part's size is a correction, even a respelling, but a new name or price isn't.
+- "Keep" answers only the number and the size that were shown. One from before sizes were recorded answers the size that the part had at the upgrade.
 - When a ready order is cancelled or switched, its parts get a line in the counter's tray "To put back", oldest first, which only the office sees. Until a clerk presses "Put back", they can't fill an order, aren't "In stock" and are left out of a count. Putting back doesn't change the order, and a second clerk who presses is told that it's been done. Orders that were cancelled or switched before the tray existed have no line.
 - A clerk may fill an order whose correction hasn't been decided, after a warning.
 - A resident is mailed when their order is ready, and if the office cancels it. A mail that's held up is dropped if the order has moved on meanwhile. A correction shows only in the app.

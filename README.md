@@ -18,7 +18,7 @@ The proofs take the word of Stet's store and sign-in, and say nothing about a ca
 These are proved for every mutation (src/rules.stet). They're about changes, and not about rows that an older release saved.
 - A resident can order only for the flat where they're confirmed as living. Only the office can confirm that, or move them out.
 - An order gets the part and the price that the records give at that moment.
-- After that, its part can be switched or kept only by its resident while they live in the flat, or by a clerk if it was taken at the counter.
+- After that, its part can be switched or kept only by its resident while they live in the flat, or by a clerk if it was taken at the counter. The history then has the true number and size of both parts.
 - An order starts as placed, and only the office marks it ready and then collected. A switch sends it back to be filled. A clerk who cancels someone's order gives a reason.
 - Each change to an order adds one entry to its history, which has the step that was really taken, who took it and when.
 - A resident changes no one else's order. No order is deleted or has its history rewritten, and a collected or cancelled one never changes.
@@ -31,7 +31,7 @@ These are proved of the functions that decide them:
 - Mirroring swaps the two versions of a handed part, leaves any other part alone, and never changes a size or a price.
 - Saving an exception or a layout's part records the very part and hand that the office is told was saved (src/flats.stet and src/layouts.stet). That this is the one that they picked is only tested.
 - Confirming someone, or moving them out, is for the flat that the clerk was shown, and changes nobody else's home (src/residents.stet).
-- An open order has a correction exactly when the flat's part isn't the one that was ordered (src/corrections.stet). Showing it, and remembering that it was declined, are only tested.
+- An open order has a correction exactly when the flat's part differs from it in number or size (src/corrections.stet). Showing it, and remembering that it was declined, are only tested.
 - Within the daily limit below, an order is taken exactly when its flat and its fitting exist, and the records still give the part and the price that the page sent. That's what is saved, in the quantity that was asked for. It can be set aside exactly when it's waiting and the shelf has enough, handed over exactly when it's ready, and cancelled exactly when it's open (src/order_book.stet). That the exports let the right people get that far is only tested.
 - A clerk can put a line back exactly when it's still in the tray (src/counter.stet). Listing the lines, oldest first, is only tested.
 - Orders, homes and the tray's lines are private rows, which `access.open` opens only for their owner or the office. The compiler checks that no export opens one another way. The indexes on those rows aren't private.

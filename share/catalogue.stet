@@ -1,4 +1,5 @@
 // The parts that the counter sells, and the fittings that residents know them by.
+import bytes { Bytes }
 
 // A form shows the message that follows each `where`.
 pub type Title = Text
@@ -54,7 +55,25 @@ pub type Numbers = single(PartNumber) | pair(Pair)
 // All that can be edited about a part.
 pub data Listing { name: Name, size: ShortText, price: Price }
 
-pub data Part { kind: Kind, numbers: Numbers, listing: Listing }
+pub data Part {
+  kind: Kind,
+  numbers: Numbers,
+  listing: Listing,
+
+  // A "Keep" that an older release saved has no size, and is taken to be about this one.
+  size_at_upgrade: Text? = none,
+}
+
+pub Part is Bytes {
+  version = 2
+  fn upgrade(take old: PartV1) -> Part {
+    Part { kind: old.kind, numbers: old.numbers, listing: old.listing, size_at_upgrade: old.listing.size }
+  }
+}
+
+data PartV1 { kind: Kind, numbers: Numbers, listing: Listing }
+
+pub PartV1 is Bytes
 
 pub fn Part.versions(self) -> List<(Hand, PartNumber)> {
   match @numbers {
@@ -65,6 +84,16 @@ pub fn Part.versions(self) -> List<(Hand, PartNumber)> {
 
 // One version of a part, as it's handed over the counter.
 pub data Item { number: Text, kind: Kind, hand: Hand, listing: Listing }
+
+// All that decides whether an item fits. Its name and its price don't.
+pub data Fit { number: Text, size: Text }
+
+pub fn Item.fit(self) -> Fit {
+  // The mutations and the rules both call this, so it has its own claim.
+  claim result.number == @number and result.size == @listing.size
+
+  Fit { number: @number, size: @listing.size }
+}
 
 // Returns none if the part doesn't come in that hand.
 pub fn Part.item(self, hand: Hand) -> Item? {

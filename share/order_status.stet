@@ -1,5 +1,5 @@
 // How far an order has got, and what has happened to it.
-import ./catalogue { Item }
+import ./catalogue { Fit, Item }
 
 pub type Quantity = Int where 1 <= it <= 20, "Order from 1 to 20."
 
@@ -13,6 +13,9 @@ pub type Step =
   | set_aside
   | collected
   | cancelled(reason: Text)
+  | switched_part(was: Fit, now: Fit)
+  | kept_part(own: Fit, declined: Fit?)
+  // Only an older release saved these two, which have no sizes.
   | switched(old_number: Text, new_number: Text)
   | kept(declined_number: Text?)
 

@@ -4,7 +4,7 @@ import test_tabs { css }
 import extra/data_table { Query }
 import server/scenarios { TestClient }
 import ../share/building { Run }
-import ../share/catalogue { Listing, ShortText }
+import ../share/catalogue { Listing, Name, ShortText }
 import ./account { signed_in }
 import ./blocks
 import ./counter { on_shelf, put_all_back }
@@ -61,7 +61,7 @@ test "each kind of correction flags an order, and leaves its part alone" with sc
 test "an order keeps its price and wording, and isn't flagged for those" with scenarios {
   after_ordering((ann, manager) => {
     placed = ticket_of(ann, 1001).value
-    edited = Listing { ..placed.item.listing, size: "12 cm", price: 99 }
+    edited = Listing { ..placed.item.listing, name: Name { english: "Grip" }, price: 99 }
     _ = manager.send(Server.parts.update("handle", Edit.of(placed.item.listing, edited)))
     expect ticket_of(ann, 1001).value == placed
   })
@@ -222,5 +222,14 @@ test "a new size is a correction, and keeping one's part answers only the size t
       "WS-300 的尺寸改為 350 mm 後，已選擇保留原先的 300 mm",
       "已改用 WS-300 的新尺寸，由 300 mm 改為 400 mm",
     ]
+  })
+}
+
+test "the history says so when a size is taken away" with scenarios, test_tabs {
+  after_ordering((ann, manager) => {
+    resize(manager, "handle", "")
+    ann.send(Server.orders.switch_part(ticket_of(ann, 1001)))
+    expect ann.open_tab("/orders/1001").texts(css(".history span")).last()
+      == "Switched WH-120-R to its new size, from 120 mm to (no size given)"
   })
 }

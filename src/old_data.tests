@@ -7,8 +7,10 @@
 //   - 1003 is for WH-120-L, which she kept when her flat's part became WH-150-L.
 //   - 1004 is for WS-300 at 300 mm, whose size then became 350 mm.
 //   - 1005, for TP-220, is ready.
-import server/scenarios { wait }
+import test_tabs { css }
+import server/scenarios { kill, start, wait }
 import ./account { signed_in }
+import ./corrections { resize, to_check }
 import ./counter { lines_to_put_back, on_shelf }
 import ./main { play_on }
 import ./orders { ticket_of }
@@ -58,5 +60,25 @@ test "an older cancellation or switch leaves no line, but an order that was read
     expect (on_shelf(manager, "GL-60-L"), on_shelf(manager, "WH-120-R")) == (1, 12)
     manager.send(Server.counter.cancel(ticket_of(manager, 1005), "Faulty"))
     expect lines_to_put_back(manager).map(it => it.item.number) == ["TP-220"]
+  })
+}
+
+test "an older Keep stands until the size changes, and an older change of size is flagged"
+    with scenarios, test_tabs {
+  on_old_data(() => {
+    manager = signed_in("admin")
+    expect to_check(manager) == [1004]
+    resize(manager, "long_handle", "160 mm")
+    kill()
+    start([])
+    expect to_check(manager) == [1003, 1004]
+    resize(manager, "long_handle", "150 mm")
+    expect to_check(manager) == [1004]
+
+    last_steps = [1002, 1003].map(number => {
+      copy manager.open_tab("/orders/{number}").texts(css(".history span")).last()
+    })
+
+    expect last_steps == ["Switched from WH-120-R to WH-120-L", "Kept the part that was ordered"]
   })
 }

@@ -110,14 +110,14 @@ pub fn switch_part(edit db: State, tx: Tx, opened: Opened) {
   item =
     corrections.find(db, order)?.item else fail calls.invalid("There's no other part to switch to.")
   leave_in_tray(edit db, tx, opened)
-  step = Step.switched(order.item.number, item.number)
+  step = Step.switched_part(order.item.fit(), item.fit())
   record(edit db, tx, opened, Order { ..order, item, stage: :placed }, step)
 }
 
 pub fn keep_part(edit db: State, tx: Tx, opened: Opened) {
   correction = corrections.find(db, opened.order) else return
   if correction.is_declined { return }
-  record(edit db, tx, opened, opened.order, :kept(correction.item?.number))
+  record(edit db, tx, opened, opened.order, :kept_part(opened.order.item.fit(), correction.item?.fit()))
 }
 
 // What was set aside stays in the collection box until a clerk carries it back.

@@ -25,7 +25,8 @@ fn is_within_limit(after: State, time: Moment, was: Private<Order>?, now: Privat
   latest.count(stored => time - inside(stored).request.at < 24h) <= most_orders_a_day
 }
 
-// Either decision saves the number of the flat's part in the order, where its owner can read it.
+// Either decision saves the number and the size of the flat's part in the order, where its owner
+// can read it.
 fn is_decided_by_customer(
   before: State,
   user_id: Str,
@@ -33,7 +34,7 @@ fn is_decided_by_customer(
   now: Private<Order>?,
 ) -> Bool {
   stored = now else return true
-  is_decision = inside(stored).history.last()?.step is some(:switched(_, _) | :kept(_))
+  is_decision = inside(stored).history.last()?.step is some(:switched_part(_, _) | :kept_part(_, _))
   not is_decision or speaks_for_flat(before, user_id, is_staff, stored)
 }
 
@@ -57,9 +58,9 @@ fn is_for_fitted_part(before: State, was: Private<Order>?, now: Private<Order>?)
 // Otherwise, a correction could be marked as declined before anyone had seen it.
 fn declines_fitted_part(before: State, now: Private<Order>?) -> Bool {
   order = inside(now else return true)
-  some(:kept(declined)) = order.history.last()?.step else return true
+  some(:kept_part(own, declined)) = order.history.last()?.step else return true
   fitted = matching.fitted_item(before, order.request.address.flat, order.request.fitting_id)
-  declined == fitted?.number and declined != order.item.number
+  own == order.item.fit() and declined == fitted?.fit() and declined != own
 }
 
 fn changes_part_openly(
@@ -76,7 +77,7 @@ fn changes_part_openly(
   is_customer
     and later.history.last() is some(event)
     and event.user_id == user_id
-    and event.step == Step.switched(earlier.item.number, later.item.number)
+    and event.step == Step.switched_part(earlier.item.fit(), later.item.fit())
 }
 
 fn keeps_its_past(was: Private<Order>?, now: Private<Order>?) -> Bool {
@@ -98,9 +99,8 @@ fn takes_named_step(was: Private<Order>?, now: Private<Order>?) -> Bool {
   old_row = was else return later.history.size == 1 and step == :placed and later.stage == :placed
   earlier = inside(old_row)
   stage_after(earlier.stage, step) == later.stage
-    and if step is :switched(old_number, new_number) {
-      (old_number, new_number) == (earlier.item.number, later.item.number)
-        and old_number != new_number
+    and if step is :switched_part(old_fit, new_fit) {
+      (old_fit, new_fit) == (earlier.item.fit(), later.item.fit()) and old_fit != new_fit
     } else {
       later.item == earlier.item
     }
@@ -108,13 +108,13 @@ fn takes_named_step(was: Private<Order>?, now: Private<Order>?) -> Bool {
 
 // Returns none if an order at that stage can't take the step.
 table stage_after(stage: Stage, step: Step) -> Stage? {
-  :placed           | :set_aside      => :ready
-  :ready            | :collected      => :collected
-  :placed or :ready | :cancelled(_)   => :cancelled
-  :placed or :ready | :switched(_, _) => :placed
-  :placed           | :kept(_)        => :placed
-  :ready            | :kept(_)        => :ready
-  _                 | _               => none
+  :placed           | :set_aside           => :ready
+  :ready            | :collected           => :collected
+  :placed or :ready | :cancelled(_)        => :cancelled
+  :placed or :ready | :switched_part(_, _) => :placed
+  :placed           | :kept_part(_, _)     => :placed
+  :ready            | :kept_part(_, _)     => :ready
+  _                 | _                    => none
 }
 
 fn is_signed(user_id: Str, time: Moment, now: Private<Order>?) -> Bool {

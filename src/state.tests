@@ -1,6 +1,6 @@
 // These tests break each rule on purpose. The mutations never do, so nothing else would notice if a
 // rule were weakened or removed.
-import ../share/catalogue { Listing, Name, Pair }
+import ../share/catalogue { Fit, Listing, Name, Pair }
 
 const handle = Part {
   kind: :window_handle,
@@ -232,6 +232,9 @@ test "a home belongs to its resident" {
 
 // ## Orders
 
+const left_fit = Fit { number: "H-L", size: "120 mm" }
+const right_fit = Fit { number: "H-R", size: "120 mm" }
+
 fn order_of(hand: Hand, flat: Flat = anns_flat, user_id: Str = "ann") -> Order {
   request = Request {
     customer: "Ann",
@@ -313,11 +316,28 @@ test "a resident changes only their own orders, and nobody rewrites an order's p
 }
 
 test "an order's part never changes silently" {
-  switched = Step.switched("H-R", "H-L")
+  switched = Step.switched_part(right_fit, left_fit)
   expect broken_by_saving("ann", 1, then(order_of(:left), switched)) == ""
   expect broken_by_saving("ann", 1, then(order_of(:left), :placed)).contains("silently")
   by_manager = then(order_of(:left), switched, each("ann", "manager"))
   expect broken_by_saving("manager", 1, by_manager).contains("silently")
+}
+
+test "nor does its size" {
+  var estate = small_estate(), order = order_of(:left)
+  estate.orders.put(1, Private("ann", order))
+  estate.parts.put("handle", Part { ..handle, listing: Listing { ..handle.listing, size: "9" } })
+  order.item.listing.size = "9"
+  resized = Fit { ..left_fit, size: "9" }
+  for (user_id, step, is_fair) in [
+    ("ann", Step.switched_part(left_fit, resized), true),
+    ("ann", Step.kept_part(left_fit, resized), false),
+    ("manager", Step.switched_part(left_fit, resized), false),
+  ] {
+    saved = Private("ann", then(order, step, user_id))
+    broken = broken_in(estate, user_id, db => db.orders.put(1, saved))
+    expect if is_fair { broken == "" } else { broken.contains("silently") }
+  }
 }
 
 test "a new order starts as placed, with nothing else in its history" {
@@ -373,12 +393,17 @@ test "of every step from every stage, just the fair ones are allowed, and to the
       ("hands over", :collected, :right),
       ("cancels", :cancelled("Faulty"), :right),
       ("cancels in silence", :cancelled(" "), :right),
-      ("switches", :switched("H-R", "H-L"), :left),
-      ("pretends to switch", :switched("H-R", "H-L"), :right),
-      ("switches to the same", :switched("H-R", "H-R"), :right),
-      ("keeps", :kept("H-L"), :right),
-      ("keeps but changes", :kept("H-L"), :left),
-      ("declines what wasn't offered", :kept(none), :right),
+      ("switches", :switched_part(right_fit, left_fit), :left),
+      ("pretends to switch", :switched_part(right_fit, left_fit), :right),
+      ("switches to the same", :switched_part(right_fit, right_fit), :right),
+      ("keeps", :kept_part(right_fit, left_fit), :right),
+      ("keeps but changes", :kept_part(right_fit, left_fit), :left),
+      ("declines what wasn't offered", :kept_part(right_fit, none), :right),
+      ("declines another size", :kept_part(right_fit, Fit { ..left_fit, size: "9" }), :right),
+      ("misstates the size kept", :kept_part(Fit { ..right_fit, size: "9" }, left_fit), :right),
+      ("misstates the new size", :switched_part(right_fit, Fit { ..left_fit, size: "9" }), :left),
+      ("keeps without sizes", :kept("H-L"), :right),
+      ("switches without sizes", :switched("H-R", "H-L"), :left),
     ] {
       for to in Stage.all {
         people =
@@ -423,8 +448,8 @@ test "someone who has left a flat can cancel an order, but not switch or keep it
   )
   house(edit estate, "ann", standing, flat)
   for decided in [
-    then(order_of(:left), :switched("H-R", "H-L")),
-    then(order_of(:right), :kept("H-L")),
+    then(order_of(:left), :switched_part(right_fit, left_fit)),
+    then(order_of(:right), :kept_part(right_fit, left_fit)),
   ] {
     broken = broken_in(estate, "ann", db => db.orders.put(1, Private("ann", decided)))
     expect broken.contains("still lives in the flat")
@@ -449,7 +474,7 @@ test "what was set aside goes to the tray, and not the shelf, when an order is c
   cancelled = then(Order { ..order_at(:ready), stage: :cancelled }, :cancelled(""))
   switched = then(
     Order { ..order_at(:ready), stage: :placed, item: order_of(:left).item },
-    :switched("H-R", "H-L"),
+    :switched_part(right_fit, left_fit),
   )
   order = each(cancelled, switched)
   for (line, left, right, expected) in [

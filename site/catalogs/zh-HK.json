@@ -79,6 +79,9 @@
   "site/src/words.Say.records_changed: Our records for this flat have changed": "此單位的紀錄已更改",
   "site/src/words.Say.part_was_kept: Kept the part that was ordered": "已選擇保留原先訂購的零件",
   "site/src/words.Say.part_was_switched: Switched from {was} to {now}": "已由 {was} 改為 {now}",
+  "site/src/words.Say.size_was_kept: Kept {number} at {was}, after its size changed to {now}": "{number} 的尺寸改為 {now} 後，已選擇保留原先的 {was}",
+  "site/src/words.Say.size_was_switched: Switched {number} to its new size, from {was} to {now}": "已改用 {number} 的新尺寸，由 {was} 改為 {now}",
+  "site/src/words.Say.no_size: (no size given)": "（未註明尺寸）",
   "site/src/words.Say.pitch: The estate office's spare parts counter. Tell us the room and the fitting, and we'll work out the size and the hand from your block, floor and flat.": "管理處的零件櫃台。只需選擇房間及配件，我們便會按你的大廈、樓層及單位，找出正確的尺寸及左右款。",
   "site/src/words.Say.what_fits_now: What we now think fits": "按最新紀錄合用的零件",
   "site/src/words.Say.records_now_give: The order hasn't been changed. If you switch to the other part, its total will be {total}.": "訂單並未更改。如改用另一款零件，總額將為 {total}。",

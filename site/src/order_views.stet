@@ -1,6 +1,6 @@
 // The parts of an order that residents and clerks both see.
 import locale
-import ../../share/catalogue { Item }
+import ../../share/catalogue { Fit, Item }
 import ../../share/order_status { Quantity, Stage, Step }
 import ../../src/orders { Entry }
 import ./controls { Field }
@@ -35,10 +35,17 @@ fn step_text(step: Step) -> Text {
     :collected => say(:stage_collected)
     :cancelled(reason) if reason.is_empty() => say(:stage_cancelled)
     :cancelled(reason) => say(:cancelled_because(reason))
+    :switched_part(was, now) if was.number == now.number =>
+      say(:size_was_switched(was.number, size_text(was), size_text(now)))
+    :switched_part(was, now) => say(:part_was_switched(was.number, now.number))
     :switched(was, now) => say(:part_was_switched(was, now))
-    :kept(_) => say(:part_was_kept)
+    :kept_part(own, some(declined)) if own.number == declined.number =>
+      say(:size_was_kept(own.number, size_text(own), size_text(declined)))
+    :kept_part(_, _) | :kept(_) => say(:part_was_kept)
   }
 }
+
+fn size_text(fit: Fit) -> Text { if fit.size.is_blank() { say(:no_size) } else { fit.size } }
 
 // A field named "quantity", and what that many cost.
 pub view QuantityField(item: Item) {

@@ -65,7 +65,7 @@ pub view PartEditor(part: ListedPart, on.close) {
     >
       <ListingFields listing={edit @draft}/>
       <small class="muted">
-        "Orders that have been placed keep their wording and their price."
+        "Orders that have been placed keep their wording and their price. A new size flags the open ones, to be switched or kept."
       </small>
       <FormButtons submit="Save" on.cancel={on.close()}/>
     </form>
