@@ -1,8 +1,9 @@
-import test_tabs { css, open_tab }
-import server/scenarios { TestClient, becomes_true }
+import test_tabs { BrowserTab, css, open_tab }
+import server/scenarios { TestClient, becomes_true, wait }
 import ./account { join_by_form, joined, signed_in }
 import ./blocks { delete_block }
 import ./flats { hoi_king }
+import ./orders { order_for }
 import ./people { invited }
 import ./sample { in_estate }
 
@@ -70,5 +71,31 @@ test "a confirmed resident can't move by themselves, and their flat can't be rem
       and e.message.contains("tell the office")
     expect delete_block(signed_in("admin"), "hoi_king") fails e
       and e.message == "That would remove flat B on floor 12, which has a resident."
+  })
+}
+
+// What's shown beside a newcomer of those who already live in their flat.
+fn beside(tab: BrowserTab, newcomer: Str) -> List<Text> {
+  tab.texts(css("[aria-label='Already in the flat that {newcomer} named'] li > span"))
+}
+
+test "a clerk sees who is already in a newcomer's flat, and confirming moves nobody out"
+    with scenarios, test_tabs {
+  in_estate(() => {
+    ann = living_at("ann", hoi_king(12, "B"))
+    wait(48h)
+    (bo, cy) = (joined("bo"), joined("cy"))
+    bo.send(Server.homes.ask(hoi_king(12, "B")))
+    cy.send(Server.homes.ask(hoi_king(2, "B")))
+    tab = invited("kit", :clerk).0.open_tab("/residents")
+    expect beside(tab, "bo") == ["ann, confirmed here since Mar 1, 2027"]
+    expect beside(tab, "cy").is_empty()
+
+    newcomers_tabs = [bo.open_tab("/"), cy.open_tab("/")]
+    expect newcomers_tabs.all(it => not it.screen().contains("ann"))
+    tab.click("Confirm bo")
+    expect [order_for(ann, "gate_lock"), order_for(bo, "gate_lock")] == [1001, 1002]
+    wait(15s)
+    expect newcomers_tabs.all(it => not it.screen().contains("ann"))
   })
 }
