@@ -1,5 +1,7 @@
 import test_tabs { BrowserTab, css, open_tab }
 import server/scenarios { TestClient, becomes_true, wait }
+import ../share/building { Outline }
+import ../share/catalogue { Name }
 import ./account { join_by_form, joined, signed_in }
 import ./blocks { delete_block }
 import ./flats { hoi_king }
@@ -98,4 +100,38 @@ test "a clerk sees who is already in a newcomer's flat, and confirming moves nob
     wait(15s)
     expect newcomers_tabs.all(it => not it.screen().contains("ann"))
   })
+}
+
+test "beside each newcomer are just those confirmed in that flat, and each can be moved out"
+    with scenarios, test_tabs {
+  in_estate(() => {
+    manager = signed_in("admin")
+    twin = Outline { name: Name { english: "Twin" }, highest: 12, flats: ["B"] }
+    flat = hoi_king(12, "B")
+    flats = [
+      flat,
+      Flat { ..flat, floor: 2 },
+      Flat { ..flat, name: "A" },
+      Flat { ..flat, block_id: manager.send(Server.blocks.add(twin)) },
+    ]
+
+    for i, home in flats {
+      for name in ["first{i}", "second{i}", "gone{i}"] { move_in(invited(name).0, name, home) }
+      manager.send(Server.residents.end(tenancy_of(manager, "gone{i}")))
+      for name in ["new{i}", "rival{i}"] { invited(name).0.send(Server.homes.ask(home)) }
+    }
+
+    tab = manager.open_tab("/residents")
+    for i in 0..flats.size {
+      expect names_beside(tab, "new{i}") == ["first{i}", "second{i}"]
+      tab.click("Move out first{i} from the flat that new{i} named")
+      tab.click("Yes, move out")
+      tab.click("Confirm new{i}")
+      expect names_beside(tab, "rival{i}") == ["second{i}", "new{i}"]
+    }
+  })
+}
+
+fn names_beside(tab: BrowserTab, newcomer: Str) -> List<Text> {
+  beside(tab, newcomer).map(shown => Text(shown.cut(',').0))
 }
