@@ -8,7 +8,6 @@
 - **Is 100 orders a day for one account right?** The brief has no limit, but without one a resident can bury the counter. It's set well above a whole flat's fittings.
 - **Should a resident be asked again about a part that they once declined?** If a correction is undone and later made again, their earlier "Keep" still stands, and the clerk gets no warning. The alternative is to ask afresh each time.
 - **Should a resident be mailed about a correction?** Here they aren't, so they may first hear of it at the counter, where a clerk can't switch it for them.
-- **Should confirming a newcomer show who already lives there?** It doesn't, so a former tenant can go on ordering and seeing the flat until a clerk thinks to move them out.
 - **May residents learn a little about the estate's trade?** Order numbers tell them how many orders there have been, and "In stock" tells them when a part's last one has gone. Neither says who ordered. The alternatives are random numbers, and not showing the stock.
 
 ## Rules that always hold
@@ -40,6 +39,7 @@ Orders:
 ## Other rules
 - An invitation to the office is withdrawn with the manager who sent it, even as a resident's, and with any who raised its role. Lowering its role doesn't count. A removed manager's invitation to be a resident stays, and another manager may then raise it. Inviting someone again replaces their invitation, which is then only the new sender's. Disabling or demoting someone who hasn't accepted withdraws nothing.
 - An account has one flat, and several accounts may share one. A confirmed resident who moves has a clerk move them out first.
+- Beside each newcomer, a clerk sees everyone who is already confirmed in that flat, and since when, and can move each out. Confirming never moves anyone out.
 - Someone who has moved out keeps their orders and may cancel them. Clerks see that they've gone.
 - An order is for 1 to 20 of one part, and is paid for when it's collected. Orders are numbered in turn from 1001, so a resident can tell how many the estate has had.
 - An account can place 100 orders in any 24 hours, counting those that it cancels. Orders taken at the counter have no limit.

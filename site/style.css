@@ -59,6 +59,10 @@ a.tile:hover { border-color: var(--primary) }
   .address-form > :is(label, button) { grid-column: 1 / -1 }
 }
 
+/* Who is already in a newcomer's flat */
+.occupants { margin: 0.5rem 0 0; padding-inline-start: 0.6rem; border-inline-start: 3px solid var(--warning); list-style: none }
+.occupants > li { display: flex; flex-wrap: wrap; align-items: center; column-gap: 0.5rem }
+
 /* A block seen from the street */
 .tower {
   display: grid; gap: 2px; overflow-x: auto; padding: 0.75rem;

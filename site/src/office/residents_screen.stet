@@ -5,6 +5,7 @@ import locale
 import extra/data_table { DataTable }
 import widgets/dialog
 import widgets/relative_time { RelativeTime }
+import ../../../share/building { Flat }
 import ../../../src/residents { Resident }
 import ../frame { Shell }
 import ../words { address_text }
@@ -14,9 +15,21 @@ data Row { resident: Resident, address: Text }
 
 Row is fields.Fields
 
+// Each flat's residents come in the order that they were confirmed.
+fn by_flat(confirmed: [Resident]) -> Map<Flat, List<Resident>> {
+  var found = Map<Flat, List<Resident>>()
+  for resident in confirmed.sorted_by(it => it.since) {
+    found.get_or_insert(resident.tenancy.flat, []).push(resident)
+  }
+
+  found
+}
+
 view ResidentsScreen() at "/residents" in Shell {
   live everyone = await Server.residents.list()
   live waiting = @everyone.filter(it => it.tenancy.standing == :waiting).sorted_by(it => it.since)
+  live confirmed = @everyone.filter(it => it.tenancy.standing == :confirmed)
+  live occupants = by_flat(@confirmed)
 
   <title>"Residents"</title>
   <hgroup>
@@ -27,22 +40,25 @@ view ResidentsScreen() at "/residents" in Shell {
     <h2>"Waiting"</h2>
     if @waiting.is_empty() { <p class="muted">"Nobody is waiting."</p> }
     <ul class="list">
-      for resident in @waiting key resident.tenancy.id { <Newcomer resident={resident}/> }
+      for resident in @waiting key resident.tenancy.id {
+        <Newcomer resident={resident} occupants={@occupants.get(resident.tenancy.flat) else []}/>
+      }
     </ul>
   </section>
   <section>
     <h2>"Confirmed"</h2>
-    <Confirmed confirmed={@everyone.filter(it => it.tenancy.standing == :confirmed)}/>
+    <Confirmed confirmed={@confirmed}/>
   </section>
 }
 
-view Newcomer(resident: Resident) {
+view Newcomer(resident: Resident, occupants: [Resident]) {
   live decision = calls.deciding_on(resident.tenancy)
 
   <li>
     <div>
       <strong>"{resident.name} · {address_text(resident.address)}"</strong>
       <small>"{resident.email}, " <RelativeTime at={resident.since} is_past={true}/></small>
+      if not occupants.is_empty() { <Occupants newcomer={resident.name} occupants={occupants}/> }
     </div>
     <button
       class="primary"
@@ -58,6 +74,20 @@ view Newcomer(resident: Resident) {
       "Turn down"
     </button>
   </li>
+}
+
+view Occupants(newcomer: Str, occupants: [Resident]) {
+  <ul class="occupants" aria-label="Already in the flat that {newcomer} named">
+    for occupant in occupants key occupant.tenancy.id {
+      <li>
+        <span>"{occupant.name}, confirmed here since {locale.moment_date(occupant.since)}"</span>
+        <MoveOutButton
+          resident={occupant}
+          label="Move out {occupant.name} from the flat that {newcomer} named"
+        />
+      </li>
+    }
+  </ul>
 }
 
 view Confirmed(confirmed: [Resident]) {
@@ -77,14 +107,14 @@ view Confirmed(confirmed: [Resident]) {
       match field {
         "address" => <a href={flat_link(row.resident.address.flat)}>{row.address}</a>
         "resident.since" => "{locale.moment_date(row.resident.since)}"
-        "actions" => <MoveOutButton resident={row.resident}/>
+        "actions" => <MoveOutButton resident={row.resident} label="Move out {row.resident.name}"/>
         else => "{@table.cell_text(row, field)}"
       }
     }
   </DataTable>
 }
 
-view MoveOutButton(resident: Resident) {
+view MoveOutButton(resident: Resident, label: Str) {
   live decision = calls.deciding_on(resident.tenancy)
 
   action move_out() {
@@ -96,7 +126,7 @@ view MoveOutButton(resident: Resident) {
     }
   }
 
-  <button class="small ghost" aria-label="Move out {resident.name}" on.click={move_out()}>
+  <button class="small ghost" aria-label={label} on.click={move_out()}>
     "Move out"
   </button>
 }
