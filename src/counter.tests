@@ -3,7 +3,7 @@ import test_tabs { css }
 import server/scenarios { TestClient, becomes_true, wait }
 import ../share/building { Flat }
 import ./account { signed_in }
-import ./flats { hoi_king }
+import ./flats { hoi_king, item_in }
 import ./orders { order_for, quote_for, ticket_of }
 import ./parts
 import ./people { invited }
@@ -199,4 +199,26 @@ test "whatever the queue shows of an order's customer, flat or part finds that o
       }
     }
   })
+}
+
+test "a search for a flat on 2/F doesn't list those on 12/F, 22/F and 32/F"
+    with scenarios, test_tabs {
+  in_estate(() => {
+    manager = signed_in("admin")
+    for floor in [2, 12, 22, 32] { order_tap_for(manager, hoi_king(floor, "B")) }
+    tab = manager.open_tab("/counter")
+    for (search, found) in [
+      ("2B", "1001"), ("12B", "1002"), ("2b", "1001"), ("2/F", "1001"), ("Flat B, 2/F", "1001"),
+    ] {
+      tab.type(css("input[type=search]"), search)
+      wait(2s)
+      expect (search, tab.texts(css(".order-link")).join(" ")) == (search, found)
+    }
+  })
+}
+
+fn order_tap_for(clerk: TestClient, flat: Flat) {
+  item = item_in(clerk, flat, "kitchen_tap") else panic("every layout has one")
+  quote = Quote { flat, fitting_id: "kitchen_tap", item }
+  _ = clerk.send(Server.counter.place(Seen.of(quote), "Mrs Ho 91234567", 1))
 }
