@@ -1,8 +1,10 @@
 import tasks
 import test_tabs { css }
 import server/scenarios { TestClient, becomes_true, wait }
-import ../share/building { Flat }
+import ../share/building { Flat, Outline, Run }
+import ../share/catalogue { Name }
 import ./account { signed_in }
+import ./blocks
 import ./flats { hoi_king, item_in }
 import ./orders { order_for, quote_for, ticket_of }
 import ./parts
@@ -221,4 +223,53 @@ fn order_tap_for(clerk: TestClient, flat: Flat) {
   item = item_in(clerk, flat, "kitchen_tap") else panic("every layout has one")
   quote = Quote { flat, fitting_id: "kitchen_tap", item }
   _ = clerk.send(Server.counter.place(Seen.of(quote), "Mrs Ho 91234567", 1))
+}
+
+fn search_for(clerk: TestClient, search: Str) -> List<ShownOrder> {
+  clerk.send(Server.counter.list(:to_fill, Query { search })).rows
+}
+
+// These floors begin or end with one another, and so do their flats' short names, as in 201 and
+// 2010.
+test "however an address is typed, it finds just the orders for that address" with scenarios {
+  in_estate(() => {
+    manager = signed_in("admin")
+    names: List<Text> = ["B", "01", "10"]
+    outline = Outline { name: Name { english: "Tall" }, highest: 120, flats: ["B", "01", "10"] }
+    block_id = manager.send(Server.blocks.add(outline))
+    run = Run { lowest: 1, highest: 120, layout_id: "small_low", as_drawn: names }
+    manager.send(Server.blocks.add_run(block_id, run))
+    flats = [2, 12, 20, 21, 22, 102, 112].flat_map(floor => names.map(name => Flat {
+      block_id,
+      floor,
+      name,
+    }))
+
+    for flat in flats { order_tap_for(manager, flat) }
+
+    for flat in flats {
+      searches: List<(Text, List<Flat>)> = [
+        ("{flat.floor}{flat.name}", [flat]),
+        ("{flat.floor}{flat.name.lower_ascii()} tall", [flat]),
+        ("Flat {flat.name}, {flat.floor}/F", [flat]),
+        ("Flat {flat.name}, {flat.floor}/F, Tall", [flat]),
+        ("{flat.floor}/F", flats.filter(it => it.floor == flat.floor)),
+      ]
+
+      for (search, expected) in searches {
+        expect (search, search_for(manager, search).map(it => it.address.flat))
+          == (search, expected)
+      }
+    }
+  })
+}
+
+test "a piece of a name, a part or an order's number still finds the order" with scenarios {
+  in_estate(() => {
+    manager = signed_in("admin")
+    order_tap_for(manager, hoi_king(3, "B"))
+    for search in ["001", "rs", "4567", "P-22", "20", "neck", "ink", "oi kin", "景"] {
+      expect (search, search_for(manager, search).size) == (search, 1)
+    }
+  })
 }
