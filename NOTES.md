@@ -50,6 +50,7 @@ Orders:
 - When a ready order is cancelled or switched, its parts get a line in the counter's tray "To put back", oldest first, which only the office sees. Until a clerk presses "Put back", they can't fill an order, aren't "In stock" and are left out of a count. Putting back doesn't change the order, and a second clerk who presses is told that it's been done. Orders that were cancelled or switched before the tray existed have no line.
 - A clerk may fill an order whose correction hasn't been decided, after a warning.
 - A resident is mailed when their order is ready, and if the office cancels it. A mail that's held up is dropped if the order has moved on meanwhile. A correction shows only in the app.
+- A search matches a floor's number only whole, so "2B" and "2/F" don't find 12/F. Any piece of a name, a part or an order's number matches, so a bare number such as "201" may find those too.
 - An exception can name another part, add a fitting that the layout lacks, or say that the counter has no part.
 - Every floor of a block has the same flat names, and floor 0 is G/F. A flat that's in no run has only its exceptions.
 - No two blocks, layouts, or fittings in one room have names that read the same, in English or in Chinese. A name with no Chinese is shown in English.

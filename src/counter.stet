@@ -6,6 +6,7 @@ import extra/data_table { Query, ServerPage }
 import server/backend { Staff, Tx }
 import ../share/building { Address }
 import ../share/catalogue { Item, Note, Title }
+import ../share/floor_search
 import ../share/order_status { Quantity, Stage }
 import ./access { Caller, Opened }
 import ./corrections
@@ -64,12 +65,11 @@ export query list(staff: Staff, db: State, tray: Tray, query: Query) -> ServerPa
 fn has_words(opened: Opened, item: Item, words: [Text]) -> Bool {
   request = opened.order.request
   (block, flat) = (request.address.block, request.address.flat)
-  floor: Text = if flat.floor == 0 { "G" } else { "{flat.floor}" }
-  address = "Flat {flat.name}, {floor}/F, {block.english} {block.chinese} {floor}{flat.name}"
+  names = "Flat {flat.name}, {block.english} {block.chinese}"
   hand: Text = if item.hand == :either { "" } else { "{item.hand.name}-hand" }
   part = "{item.number} {hand} {item.listing.name.english} {item.listing.size}"
-  text = "{opened.number} {request.customer} {address} {request.fitting.english} {part}"
-  words.all(word => text_search.contains(text, word))
+  text = "{opened.number} {request.customer} {names} {request.fitting.english} {part}"
+  words.all(word => text_search.contains(text, word) or floor_search.has_word(flat, word))
 }
 
 // Takes an order for any flat, from someone who needs no account.

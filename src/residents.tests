@@ -148,5 +148,9 @@ test "a search of the residents for 2/F doesn't list those on 12/F" with scenari
       wait(2s)
       expect (search, tab.texts(css("tbody td:first-child")).join(" ")) == (search, found)
     }
+
+    tab.type(css("input[type=search]"), "1/F")
+    wait(2s)
+    expect not tab.is_visible("Nobody has been confirmed yet.")
   })
 }

@@ -2,10 +2,11 @@
 import calls
 import fields
 import locale
-import extra/data_table { DataTable }
+import extra/data_table { DataTable, Query }
 import widgets/dialog
 import widgets/relative_time { RelativeTime }
 import ../../../share/building { Flat }
+import ../../../share/floor_search
 import ../../../src/residents { Resident }
 import ../frame { Shell }
 import ../words { address_text }
@@ -91,7 +92,13 @@ view Occupants(newcomer: Str, occupants: [Resident]) {
 }
 
 view Confirmed(confirmed: [Resident]) {
-  live rows = confirmed.map(resident => Row { resident, address: address_text(resident.address) })
+  var query = Query {}
+
+  // By itself, the table would find "2/F" in 12/F.
+  live floors = @query.search_words().filter(word => word.contains("/f"))
+  live rows = confirmed
+    .filter(resident => @floors.all(word => floor_search.has_word(resident.tenancy.flat, word)))
+    .map(resident => Row { resident, address: address_text(resident.address) })
   live columns = [
     data_table.column("resident.name", "Name"),
     data_table.column("address", "Flat"),
@@ -100,7 +107,7 @@ view Confirmed(confirmed: [Resident]) {
     data_table.actions_column("Actions", width: 110),
   ]
   live table =
-    data_table.table(@rows, row => row.resident.tenancy.id, @columns, default_sort: "resident.name")
+    data_table.table(@rows, row => row.resident.tenancy.id, @columns, @query, default_sort: "resident.name", on.query: @query = value)
 
   <DataTable table={@table} label="Residents" empty="Nobody has been confirmed yet.">
     view cell(row, field) {
