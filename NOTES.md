@@ -1,14 +1,8 @@
 # Notes
 
 ## Open questions
-- **How does the office know that someone lives where they say?** The brief doesn't say. A resident names their flat, and can't see its fittings or order until a clerk has confirmed that against the office's own register.
-- **Who keeps the layouts?** The brief says "the office" for layouts and "clerks" for exceptions. A wrong layout affects hundreds of flats, so only a manager changes one.
-- **What should a correction do to an open order?** It may not change it silently. Here it doesn't change it at all: the resident and the clerks are shown both parts, and the resident switches or keeps theirs.
-- **May a clerk order for someone with no account?** Here they may, for any flat, under the name of whoever came to the counter.
-- **Is 100 orders a day for one account right?** The brief has no limit, but without one a resident can bury the counter. It's set well above a whole flat's fittings.
-- **Should a resident be asked again about a part that they once declined?** If a correction is undone and later made again, their earlier "Keep" still stands, and the clerk gets no warning. The alternative is to ask afresh each time.
-- **Should a resident be mailed about a correction?** Here they aren't, so they may first hear of it at the counter, where a clerk can't switch it for them.
-- **May residents learn a little about the estate's trade?** Order numbers tell them how many orders there have been, and "In stock" tells them when a part's last one has gone. Neither says who ordered. The alternatives are random numbers, and not showing the stock.
+- **Should the upgrade itself withdraw older invitations to the office?** It doesn't, so one from a manager who was removed before the upgrade works until it expires, is withdrawn by hand, or a manager is next removed. The alternative is to withdraw them all at the upgrade, fair ones included.
+- **Should parts of an old size go back on the shelf?** The stock is counted by number. So after a new size, "Put back" adds the old ones to the same count, and an order that kept the old size is filled from it. The clerk is shown the size each time, and has to check it.
 
 ## Rules that always hold
 Who may see and do what:
@@ -38,6 +32,8 @@ Orders:
 
 ## Other rules
 - An invitation to the office is withdrawn with the manager who sent it, even as a resident's, and with any who raised its role. Lowering its role doesn't count. A removed manager's invitation to be a resident stays, and another manager may then raise it. Inviting someone again replaces their invitation, which is then only the new sender's. Disabling or demoting someone who hasn't accepted withdraws nothing.
+- A resident names their flat, and can't see its fittings or order until a clerk has confirmed that against the office's own register.
+- A clerk may take an order for any flat, under the name of whoever came to the counter, who needs no account.
 - An account has one flat, and several accounts may share one. A confirmed resident who moves has a clerk move them out first.
 - Beside each newcomer, a clerk sees everyone who is already confirmed in that flat, and since when, and can move each out. Confirming never moves anyone out.
 - Someone who has moved out keeps their orders and may cancel them. Clerks see that they've gone.
@@ -45,6 +41,7 @@ Orders:
 - An account can place 100 orders in any 24 hours, counting those that it cancels. Orders taken at the counter have no limit.
 - A part that's out of stock can still be ordered. Nothing is reserved until a clerk sets it aside. A resident sees whether a part is in stock but not how many there are, so they can tell when the last one has gone.
 - A resident may cancel until they've collected. A clerk who cancels has to give a reason, which the resident sees.
+- A correction leaves an order as it is. The resident and the clerks are shown both parts, and the resident switches or keeps theirs. Their latest "Keep" stands if the same correction is undone and made again.
 - Switching to a corrected part takes that part's current price, and the order has to be filled again. Any change to a part's size is a correction, even a respelling, but a new name or price isn't.
 - "Keep" answers only the number and the size that were shown. One from before sizes were recorded answers the size that the part had at the upgrade.
 - When a ready order is cancelled or switched, its parts get a line in the counter's tray "To put back", oldest first, which only the office sees. Until a clerk presses "Put back", they can't fill an order, aren't "In stock" and are left out of a count. Putting back doesn't change the order, and a second clerk who presses is told that it's been done. Orders that were cancelled or switched before the tray existed have no line.
