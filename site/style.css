@@ -60,8 +60,8 @@ a.tile:hover { border-color: var(--primary) }
 }
 
 /* Who is already in a newcomer's flat */
-.occupants { margin: 0.5rem 0 0; padding-inline-start: 0.6rem; border-inline-start: 3px solid var(--warning); list-style: none }
-.occupants > li { display: flex; flex-wrap: wrap; align-items: center; column-gap: 0.5rem }
+.occupants { display: grid; gap: 0.375rem; margin: 0.5rem 0 0; padding-inline-start: 0.6rem; border-inline-start: 3px solid var(--warning); list-style: none }
+.occupants > li { display: flex; flex-wrap: wrap; align-items: center; gap: 0.25rem 0.75rem }
 
 /* A block seen from the street */
 .tower {

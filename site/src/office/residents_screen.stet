@@ -85,6 +85,7 @@ view Occupants(newcomer: Str, occupants: [Resident]) {
         <MoveOutButton
           resident={occupant}
           label="Move out {occupant.name} from the flat that {newcomer} named"
+          look="small"
         />
       </li>
     }
@@ -114,14 +115,14 @@ view Confirmed(confirmed: [Resident]) {
       match field {
         "address" => <a href={flat_link(row.resident.address.flat)}>{row.address}</a>
         "resident.since" => "{locale.moment_date(row.resident.since)}"
-        "actions" => <MoveOutButton resident={row.resident} label="Move out {row.resident.name}"/>
+        "actions" => <MoveOutButton resident={row.resident} label="Move out {row.resident.name}" look="small ghost"/>
         else => "{@table.cell_text(row, field)}"
       }
     }
   </DataTable>
 }
 
-view MoveOutButton(resident: Resident, label: Str) {
+view MoveOutButton(resident: Resident, label: Str, look: Literal) {
   live decision = calls.deciding_on(resident.tenancy)
 
   action move_out() {
@@ -133,7 +134,7 @@ view MoveOutButton(resident: Resident, label: Str) {
     }
   }
 
-  <button class="small ghost" aria-label={label} on.click={move_out()}>
+  <button class={look} aria-label={label} on.click={move_out()}>
     "Move out"
   </button>
 }
