@@ -67,7 +67,12 @@ pub data Part {
 pub Part is Bytes {
   version = 2
   fn upgrade(take old: PartV1) -> Part {
-    Part { kind: old.kind, numbers: old.numbers, listing: old.listing, size_at_upgrade: old.listing.size }
+    Part {
+      kind: old.kind,
+      numbers: old.numbers,
+      listing: old.listing,
+      size_at_upgrade: old.listing.size,
+    }
   }
 }
 

@@ -117,7 +117,13 @@ pub fn switch_part(edit db: State, tx: Tx, opened: Opened) {
 pub fn keep_part(edit db: State, tx: Tx, opened: Opened) {
   correction = corrections.find(db, opened.order) else return
   if correction.is_declined { return }
-  record(edit db, tx, opened, opened.order, :kept_part(opened.order.item.fit(), correction.item?.fit()))
+  record(
+    edit db,
+    tx,
+    opened,
+    opened.order,
+    :kept_part(opened.order.item.fit(), correction.item?.fit()),
+  )
 }
 
 // What was set aside stays in the collection box until a clerk carries it back.

@@ -45,7 +45,9 @@ fn step_text(step: Step) -> Text {
   }
 }
 
-fn size_text(fit: Fit) -> Text { if fit.size.is_blank() { say(:no_size) } else { fit.size } }
+fn size_text(fit: Fit) -> Text {
+  if fit.size.is_blank() { say(:no_size) } else { fit.size }
+}
 
 // A field named "quantity", and what that many cost.
 pub view QuantityField(item: Item) {

@@ -98,7 +98,7 @@ pub table Say                                 | text: Literal? {
   part_was_switched(was: Text, now: Text)     | `Switched from {was} to {now}`
   size_was_kept(number: Text, was: Text, now: Text) | `Kept {number} at {was}, after its size changed to {now}`
   size_was_switched(number: Text, was: Text, now: Text) | `Switched {number} to its new size, from {was} to {now}`
-  no_size | `(no size given)`
+  no_size                                     | `(no size given)`
   what_fits_now                               | `What we now think fits`
   records_now_give(total: Text)               | `The order hasn't been changed. If you switch to the other part, its total will be {total}.`
   records_give_nothing                        | `The order hasn't been changed, but we no longer list a part for this fitting, so it may not fit.`

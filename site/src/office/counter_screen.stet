@@ -37,7 +37,9 @@ view CounterScreen(
 
   live query = Query { search: @search, page: @page, page_size: @page_size }
 
-  fn show(next: Query) { (@search, @page, @page_size) = (next.search, next.page, next.page_size) }
+  fn show(next: Query) {
+    (@search, @page, @page_size) = (next.search, next.page, next.page_size)
+  }
 
   <title>"Counter"</title>
   <header>

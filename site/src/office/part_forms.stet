@@ -93,7 +93,9 @@ pub view CountForm(version: Version, on.close) {
       }
     >
       <Field label="How many are on the shelf?" value={edit @draft} inputmode="numeric" required/>
-      <small class="muted">"Leave out any that are set aside for collection, or waiting to be put back."</small>
+      <small class="muted">
+        "Leave out any that are set aside for collection, or waiting to be put back."
+      </small>
       <FormButtons submit="Save" on.cancel={on.close()}/>
     </form>
   </FormDialog>

@@ -59,7 +59,9 @@ view Newcomer(resident: Resident, occupants: [Resident]) {
     <div>
       <strong>"{resident.name} · {address_text(resident.address)}"</strong>
       <small>"{resident.email}, " <RelativeTime at={resident.since} is_past={true}/></small>
-      if not occupants.is_empty() { <Occupants newcomer={resident.name} occupants={occupants}/> }
+      if not occupants.is_empty() {
+        <Occupants newcomer={resident.name} occupants={occupants}/>
+      }
     </div>
     <button
       class="primary"
@@ -107,15 +109,25 @@ view Confirmed(confirmed: [Resident]) {
     data_table.column("resident.since", "Since"),
     data_table.actions_column("Actions", width: 110),
   ]
-  live table =
-    data_table.table(@rows, row => row.resident.tenancy.id, @columns, @query, default_sort: "resident.name", on.query: @query = value)
+  live table = data_table.table(
+    @rows,
+    row => row.resident.tenancy.id,
+    @columns,
+    @query,
+    default_sort: "resident.name",
+    on.query: @query = value,
+  )
 
   <DataTable table={@table} label="Residents" empty="Nobody has been confirmed yet.">
     view cell(row, field) {
       match field {
         "address" => <a href={flat_link(row.resident.address.flat)}>{row.address}</a>
         "resident.since" => "{locale.moment_date(row.resident.since)}"
-        "actions" => <MoveOutButton resident={row.resident} label="Move out {row.resident.name}" look="small ghost"/>
+        "actions" => <MoveOutButton
+          resident={row.resident}
+          label="Move out {row.resident.name}"
+          look="small ghost"
+        />
         else => "{@table.cell_text(row, field)}"
       }
     }
@@ -134,7 +146,5 @@ view MoveOutButton(resident: Resident, label: Str, look: Literal) {
     }
   }
 
-  <button class={look} aria-label={label} on.click={move_out()}>
-    "Move out"
-  </button>
+  <button class={look} aria-label={label} on.click={move_out()}>"Move out"</button>
 }
