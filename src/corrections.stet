@@ -27,13 +27,13 @@ fn has_declined(db: State, order: Order, offered: Fit?) -> Bool {
 
   match decision?.step {
     some(:kept_part(_, declined)) => declined == offered
-    some(:kept(number)) => number == offered?.number and not is_resized_since_upgrade(db, offered)
+    some(:kept(number)) => number == offered?.number and size_at_upgrade(db, order) == offered?.size
     else => false
   }
 }
 
-fn is_resized_since_upgrade(db: State, offered: Fit?) -> Bool {
-  fit = offered else return false
-  (_, part) = db.parts.find(it => it.number, fit.number) else panic("a flat's part is listed")
-  part.size_at_upgrade != fit.size
+// This goes by the part's id, since privacy.stet's proof can't follow a lookup in an index.
+fn size_at_upgrade(db: State, order: Order) -> Text? {
+  choice = try matching.fitted_choice(db, order.request.address.flat, order.request.fitting_id)
+  (try db.parts.get(choice.part_id)).size_at_upgrade
 }

@@ -77,9 +77,13 @@ pub fn built_item(db: State, flat: Flat, fitting_id: Str) -> Item? {
     result is none
   }
 
+  db.item(try built_choice(db, flat, fitting_id))
+}
+
+fn built_choice(db: State, flat: Flat, fitting_id: Str) -> Choice? {
   run = try run_of(db, flat)
   drawn = try db.planned.get((run.layout_id, fitting_id))
-  db.item(if run.mirrored.has(flat.name) { mirrored(drawn) } else { drawn })
+  if run.mirrored.has(flat.name) { mirrored(drawn) } else { drawn }
 }
 
 // Returns the part that the flat has today, or none if the counter has no part for that fitting.
@@ -90,7 +94,11 @@ pub fn fitted_item(db: State, flat: Flat, fitting_id: Str) -> Item? {
     none => result == built_item(db, flat, fitting_id)
   }
 
-  exception =
-    db.exceptions.get(exception_key(flat, fitting_id)) else return built_item(db, flat, fitting_id)
-  db.item(try exception.choice)
+  db.item(try fitted_choice(db, flat, fitting_id))
+}
+
+pub fn fitted_choice(db: State, flat: Flat, fitting_id: Str) -> Choice? {
+  exception = db.exceptions.get(exception_key(flat, fitting_id))
+    else return built_choice(db, flat, fitting_id)
+  exception.choice
 }

@@ -72,7 +72,7 @@ export mutation delete(_: Staff, edit db: State, edit tx: Tx, id: Text, seen: Se
       fail calls.invalid("An order for {number} is still open.")
     }
 
-    if db.leftovers.count_by(it => it.part, number) > 0 {
+    if db.has_leftover(number) {
       fail calls.invalid("{number} is waiting to be put back. See that tray at the counter.")
     }
 

@@ -171,5 +171,5 @@ fn State.lists_if_needed(self, number: Str) -> Bool {
   @sells(number)
     or (@on_shelf(number) == 0
       and @orders.count_by(it => it.open_part, number) == 0
-      and @leftovers.count_by(it => it.part, number) == 0)
+      and not @has_leftover(number))
 }

@@ -197,6 +197,12 @@ pub fn State.sells(self, number: Str) -> Bool {
   @parts.find(it => it.number, number) is not none
 }
 
+pub fn State.has_leftover(self, number: Str) -> Bool {
+  claim result or @has_no_leftover(number)
+
+  @leftovers.count_by(it => it.part, number) > 0
+}
+
 pub fn State.uses_part(self, id: Str) -> Bool {
   @planned.count_by(it => it.part, id) > 0 or @exceptions.count_by(it => it.part, id) > 0
 }

@@ -41,13 +41,14 @@ inline fn is_shelf_to_order(before: State, after: State) -> Bool {
     )
 }
 
-// The rules about lines say that each of these orders gets just one, with just its parts.
+// No order that changes ends up holding parts. The rules about lines say that each one that was
+// ready gets just one line, with just its parts.
 inline fn is_order_to_tray(before: State, after: State) -> Bool {
   after.stock.all_changes(before.stock, (_, _, _) => false)
     and after.leftovers.all_old_rows(before.leftovers, _ => false)
-    and after.orders.all_changes(before.orders, (_, was, now) => {
-      (some(old_row), some(new_row)) = (was, now) else return false
-      leaves_parts(inside(old_row), inside(new_row))
+    and after.orders.all_changes(before.orders, (_, _, now) => {
+      stored = now else return false
+      inside(stored).stage is :placed | :cancelled
     })
 }
 
@@ -56,7 +57,7 @@ inline fn is_tray_to_shelf(before: State, after: State) -> Bool {
     and after.leftovers.totals_match(
       before.leftovers,
       key: stored => leftover_number(stored),
-      amount: stored => -leftover_quantity(stored),
+      amount: stored => effect_of_waiting(stored),
       totals: after.stock,
       totals_before: before.stock,
       total: on_shelf => on_shelf,
@@ -71,7 +72,11 @@ fn effect_on_shelf(stored: Private<Order>) -> Int {
 }
 
 fn leftover_number(stored: Private<Leftover>) -> Text { contents_of(stored)?.item.number else "" }
-fn leftover_quantity(stored: Private<Leftover>) -> Int { contents_of(stored)?.quantity else 0 }
+
+fn effect_of_waiting(stored: Private<Leftover>) -> Int {
+  leftover = contents_of(stored) else return 0
+  -leftover.quantity
+}
 
 // A count is for one part number and changes nothing else, so no other job can move the stock on
 // the side.
