@@ -14,7 +14,7 @@ import ./order_book
 import ./order_mail
 import ./orders { Quote, ShownOrder, Ticket }
 import ./roles { Role }
-import ./state { Leftover, State, walk_in }
+import ./state { Leftover, LeftoverKey, State, walk_in }
 
 // An order is `corrected` as well while nobody has decided about a correction to it.
 pub type Tray = to_fill | ready | corrected | to_put_back | everything
@@ -112,17 +112,21 @@ pub Line is fields.Fields
 // Gives the oldest first.
 export query leftovers(staff: Staff, db: State, query: Query) -> ServerPage<Line> {
   (caller, words) = (access.office(staff), query.search_words())
-  var found = List<Line>()
-  for key in db.leftovers.all_by(it => it.at).keys() {
-    Leftover { item, quantity, .. } =
-      access.leftover(db, caller, key) else panic("the office can open any row")
-    opened = access.order(db, caller, key.0)
-    if not has_words(opened, item, words) { continue }
-    address = opened.order.request.address
-    found.push(Line { order_number: key.0, step: key.1, address, item, quantity })
-  }
+  found = db.leftovers.all_by(it => it.at).keys().filter(key => {
+    words.is_empty()
+      or has_words(access.order(db, caller, key.0), line_at(db, caller, key).item, words)
+  })
 
-  query.page_of(found)
+  page = query.page_of(found)
+  rows = page.rows.map(key => line_at(db, caller, key))
+  ServerPage { rows, total: page.total, query: page.query }
+}
+
+fn line_at(db: State, caller: Caller, key: LeftoverKey) -> Line {
+  Leftover { item, quantity, .. } =
+    access.leftover(db, caller, key) else panic("the office can open any row")
+  address = access.order(db, caller, key.0).order.request.address
+  Line { order_number: key.0, step: key.1, address, item, quantity }
 }
 
 // A line never changes and its key is never reused, so the key says all that the clerk saw.
