@@ -1,6 +1,6 @@
 # Fittings for Your Flat
 
-A Hong Kong estate office's spare parts counter. A resident picks a room and a fitting, in English or Chinese, and the app works out the part's size and hand from their block, floor and flat. Clerks fill the orders, confirm who lives where, and record exceptions for renovated flats. A manager keeps the parts, fittings, layouts and blocks. NOTES.md has the rules.
+A Hong Kong estate office's spare parts counter. A resident picks a room and a fitting, in English or Chinese, and the app works out the part's size and hand from their block, floor and flat. Clerks fill the orders, put cancelled parts back, confirm who lives where, and record exceptions for renovated flats. A manager keeps the parts, fittings, layouts and blocks. NOTES.md has the rules.
 
 ## Starting it
     ADMIN_EMAIL=you@example.com ADMIN_PASSWORD=… stet run --watch
@@ -55,7 +55,7 @@ The first four are also checked on the rows that another release saved, when the
 - That the server opens what an older release saved (src/old_data.tests).
 - The mail, including that it's true when it's sent, whatever outages there have been.
 - That no two blocks, layouts or fittings in a room read the same, and that nothing is deleted unless it's as it was shown.
-- An order's total, and the counter's search.
+- An order's total, the counter's search, and who is shown beside a newcomer.
 - That the server accepts what it should. src/model.tests compares it with a plain model, on generated orders, corrections, put-backs, counts and moves.
 - That no route tells an outsider what someone has ordered, where they live, their email address, or the secrets about exceptions above (src/privacy.tests). These leave out two things that do show: how many orders there have been, and that a part has run out.
 - Out-of-date screens, people acting at once, lost replies and crashes.
@@ -68,7 +68,7 @@ Start at src/matching.stet, then src/state.stet and src/rules.stet. src/access.s
 The page uses Stet's look, data tables, dialogs, menus, tabs, toasts, icons and MultiSelect. Parts and addresses are picked from plain selects and not from a combobox, since those lists are short, and a phone has its own picker for them. A resident's orders are tiles and not a table, because there are few and the drawing matters most. The picture of a block is drawn by hand, as it has nothing to sort or filter.
 
 ## Putting it online
-Stet's pages are experimental. After changing a saved type, run `stet accept`.
+Stet's pages are experimental. After changing a saved type, run `stet accept`. Take a backup before an upgrade, since an older release may not open what a newer one has saved.
 
 For a hosting service, run `stet release --verify --target x86_64-linux-gnu` and then `stet deploy docker`, which adds a Dockerfile and out/backup. Ship everything in out/, and give it these settings. `stet doc DEPLOY BACKUPS` has the rest.
 - HOST=0.0.0.0 serves other machines, and PORT is 8080 by default. HOSTS lists the names that people call it by, separated by commas, such as notes.example.com or a router's nas.lan or nas.fritz.box. The server refuses any other, apart from an address or a local name such as localhost.
