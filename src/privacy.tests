@@ -214,6 +214,7 @@ fn pry(outsider: TestClient, flat: Flat, guess: Ticket) {
   _ = outsider.post_call(Server.counter.set_aside(seen))
   _ = outsider.post_call(Server.counter.hand_over(seen))
   _ = outsider.post_call(Server.counter.cancel(seen, "Prying"))
+  _ = outsider.post_call(Server.counter.put_back(guess.number, 2))
   _ = outsider.post_call(Server.orders.switch_part(seen))
   _ = outsider.post_call(Server.orders.keep_part(seen))
   _ = outsider.post_call(Server.orders.cancel(seen))
