@@ -21,3 +21,6 @@ pub type Step =
 
 // What the records now give in place of an order's part, which may be no part at all.
 pub data Correction { item: Item?, is_declined: Bool }
+
+// Why collected parts came back.
+pub type Reason = didnt_fit | faulty | not_needed

@@ -5,7 +5,7 @@ import server/backend { Staff, Tx, User }
 import server/private_rows { Private }
 import ../share/building { Flat }
 import ./roles { Role }
-import ./state { Home, Leftover, LeftoverKey, Order, State, walk_in }
+import ./state { Home, Leftover, LeftoverKey, Order, Return, ReturnKey, State, walk_in }
 
 // Who is asking. Only this module can make one, so an export can't ask as someone else.
 pub check Caller { pub readonly id: Text, is_staff: Bool }
@@ -86,6 +86,31 @@ pub fn check_may_decide(db: State, caller: Caller, opened: Opened) {
 
 pub fn check_is_own(caller: Caller, opened: Opened) {
   if opened.owner != caller.id { fail calls.forbidden("That isn't your order.") }
+}
+
+const clerks_time_limit = 24h * 30
+
+// Only the office can take parts back, so this is asked only of a clerk or a manager.
+pub fn check_may_take_back(tx: Tx, collected: Moment) {
+  if tx.now - collected > clerks_time_limit and not roles.is_manager(tx.role) {
+    fail calls.forbidden(
+      "This order was collected over 30 days ago, so only a manager can take it back."
+    )
+  }
+}
+
+pub fn taken_back(db: State, caller: Caller, key: ReturnKey) -> Return? {
+  stored = try db.returns.get(key)
+  open(caller, stored)
+}
+
+pub fn note_on(caller: Caller, taken: Return) -> Text? {
+  stored = try taken.note
+  open(caller, stored)?.text
+}
+
+pub fn is_written_off(caller: Caller, taken: Return) -> Bool? {
+  if caller.is_staff { taken.is_written_off } else { none }
 }
 
 pub fn leftover(db: State, caller: Caller, key: LeftoverKey) -> Leftover? {

@@ -12,6 +12,7 @@ import ./layouts
 import ./orders { order_for, quote_for, ticket_of }
 import ./people { invited }
 import ./residents { move_in }
+import ./returns { one_not_needed, take_in }
 import ./sample { in_estate }
 
 // This fails if a user can see or change what's another's, or use what's only for staff. It finds
@@ -46,6 +47,7 @@ test "a clerk is offered none of a manager's buttons" with scenarios, test_tabs 
 
 const only_for_staff: List<Text> = [
   "people", "parts", "fittings", "layouts", "blocks", "sample", "flats", "residents", "counter",
+  "returns",
 ]
 
 // List what a lower role may use after `except`, so that a route that's added later is refused too.
@@ -109,12 +111,13 @@ fn use_counter(resident: TestClient, clerk: TestClient) {
   resident.send(Server.orders.cancel(ticket_of(resident, order_for(resident, "gate_lock"))))
   clerk.send(Server.counter.cancel(ticket_of(resident, order_for(resident, "gate_lock")), "Faulty"))
   _ = clerk.send(Server.counter.place(Seen.of(quote_for(resident, "gate_lock")), "Mrs Ho", 1))
-  filled = [order_for(resident, "cabinet_hinge"), order_for(resident, "kitchen_stay")]
+  filled = [order_for(resident, "cabinet_hinge", 3), order_for(resident, "kitchen_stay")]
   for number in filled {
     clerk.send(Server.counter.set_aside(ticket_of(resident, number)))
   }
 
   clerk.send(Server.counter.hand_over(ticket_of(resident, filled[0])))
+  take_in(clerk, filled[0], one_not_needed)
 
   for _ in 0..2 {
     number = order_for(resident, "cabinet_hinge")

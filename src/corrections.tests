@@ -176,7 +176,7 @@ test "if a switch and a hand-over meet, just one of them happens" with scenarios
   })
 }
 
-fn relist(manager: TestClient, id: Str, change: fn(edit Listing)) {
+pub fn relist(manager: TestClient, id: Str, change: fn(edit Listing)) {
   listed = manager.send(Server.parts.list())
   was = copy (listed.first_where(it => it.id == id) else panic("not listed")).listing
   var now = copy was

@@ -4,12 +4,12 @@ import fields
 import server/backend { Tx, User }
 import ../share/building { Address }
 import ../share/catalogue { Dollars, Item, Name, Room }
-import ../share/order_status { Correction, Quantity, Stage, Step }
+import ../share/order_status { Correction, Quantity, Reason, Stage, Step }
 import ./access { Caller, Opened }
 import ./account
 import ./corrections
 import ./order_book
-import ./state { State }
+import ./state { ReturnKey, State }
 
 pub type Quote = order_book.Quote
 
@@ -17,6 +17,16 @@ pub type Quote = order_book.Quote
 pub data Ticket { number: Int, item: Item, stage: Stage, correction: Correction? }
 
 pub data Entry { step: Step, person: Text, at: Moment }
+
+pub data ShownReturn {
+  quantity: Int,
+  reason: Reason,
+  refund: Dollars,
+  person: Text,
+  at: Moment,
+  note: Text?,  // Only the office is told this, or whether the parts were written off.
+  is_written_off: Bool?,
+}
 
 pub data ShownOrder {
   ticket: Ticket,
@@ -29,6 +39,7 @@ pub data ShownOrder {
   total: Dollars,
   placed: Moment,
   history: List<Entry>,
+  returns: List<ShownReturn>,
   may_decide: Bool,
   has_moved_out: Bool,
   on_shelf: Int?,  // Only the office is told.
@@ -69,6 +80,21 @@ pub fn shown(db: State, caller: Caller, number: Int) -> ShownOrder {
       person: account.name_of(db, event.user_id),
       at: event.at,
     }),
+    returns: db.returns.all().under(number).keys().map(key => shown_return(db, caller, key)),
+  }
+}
+
+// The caller has already opened the return's order.
+pub fn shown_return(db: State, caller: Caller, key: ReturnKey) -> ShownReturn {
+  taken = access.taken_back(db, caller, key) else panic("a return has its order's owner")
+  ShownReturn {
+    quantity: taken.quantity,
+    reason: taken.reason,
+    refund: taken.refund,
+    person: account.name_of(db, taken.clerk_id),
+    at: taken.at,
+    note: access.note_on(caller, taken),
+    is_written_off: access.is_written_off(caller, taken),
   }
 }
 

@@ -15,6 +15,7 @@ import ./main { play }
 import ./orders { Quote, Ticket, order_for, quote_for, ticket_of }
 import ./people { invited }
 import ./residents { living_at, move_in, tenancy_of }
+import ./returns { Slip, Tally, collect, one_not_needed, tally_of }
 import ./sample { in_estate }
 
 test "only staff can tell what a member's email address is" with scenarios {
@@ -80,6 +81,28 @@ test "a resident can't tell what the clerks have noted about their flat, or who 
 
     _ = manager.send(Server.flats.record(flat))
     pry(bo, flat, ticket_of(bo, number).value)
+  })
+}
+
+test "a resident can't tell what a clerk has noted about their return" with scenarios {
+  set_time_limit(5m)
+  two_worlds.run(in_estate, worlds => {
+    (flat, manager) = (hoi_king(12, "B"), signed_in("admin"))
+    bo = outsider_at(flat)
+    collect(manager, order_for(bo, "kitchen_window"))
+
+    // This gives Bo a correction to decide about, so that every route has something to work on.
+    corrected = order_for(bo, "kitchen_window")
+    renovate(manager, flat, "kitchen_window", "WH-150-L")
+    (tally, noted) = (tally_of(bo, 1001), Slip { ..one_not_needed, note: "Rude" })
+    _ = worlds.secretly_either(
+      owner: manager,
+      outsiders: [bo],
+      () => manager.post_call(Server.returns.take_back(tally, noted)),
+      () => manager.post_call(Server.returns.take_back(tally, one_not_needed)),
+    )
+
+    pry(bo, flat, ticket_of(bo, corrected).value)
   })
 }
 
@@ -215,6 +238,8 @@ fn pry(outsider: TestClient, flat: Flat, guess: Ticket) {
   _ = outsider.post_call(Server.counter.hand_over(seen))
   _ = outsider.post_call(Server.counter.cancel(seen, "Prying"))
   _ = outsider.post_call(Server.counter.put_back(guess.number, 2))
+  tally = Seen.of(Tally { order_number: guess.number, taken_back: 0 })
+  _ = outsider.post_call(Server.returns.take_back(tally, one_not_needed))
   _ = outsider.post_call(Server.orders.switch_part(seen))
   _ = outsider.post_call(Server.orders.keep_part(seen))
   _ = outsider.post_call(Server.orders.cancel(seen))

@@ -15,6 +15,7 @@ import ./parts
 import ./people
 import ./reset
 import ./residents
+import ./returns
 import ./sample
 import ./state { database }
 
@@ -39,6 +40,7 @@ pub fn add(edit router: backend.Router) {
   people.add_routes(edit router)
   reset.add_routes(edit router)
   residents.add_routes(edit router)
+  returns.add_routes(edit router)
   sample.add_routes(edit router)
   backend.add_sign_out(edit router, database)
   router.background(() => account_mail.send_codes(database))

@@ -22,6 +22,7 @@ pub State is saved_state.Stored {
       exceptions,
       homes,
       orders,
+      returns,
       leftovers,
     } = after
 
@@ -158,12 +159,54 @@ pub State is saved_state.Stored {
     )
     proved require kept_listed_in_tray
 
+    returns_stay = returns.all_old_rows(before.returns, _ => false)
+    kept_returns_stay = tx.keeps_rule("a return is never edited or deleted", returns_stay)
+    proved require kept_returns_stay
+
+    office_takes_back = returns.all_changes(
+      before.returns,
+      (_, _, now) => is_staff and is_signed_return(tx.user_id, tx.now, now),
+    )
+    kept_office_takes_back =
+      tx.keeps_rule("only the office takes parts back, and says who and when", office_takes_back)
+    proved require kept_office_takes_back
+
+    in_time = returns.all_changes(
+      before.returns,
+      (key, _, _) => may_come_back(before, is_manager, tx.now, key),
+    )
+    kept_in_time =
+      tx.keeps_rule("only collected parts come back, and to a clerk for 30 days", in_time)
+    proved require kept_in_time
+
+    true_refund =
+      returns.all_changes(before.returns, (key, _, now) => refunds_its_order(before, key, now))
+    kept_true_refund =
+      tx.keeps_rule("a return is its order's owner's, at the price on that order", true_refund)
+    proved require kept_true_refund
+
+    within_order = returns.all_changes(before.returns, (key, _, _) => is_within_order(after, key))
+    kept_within_order = tx.keeps_rule("no more comes back than was collected", within_order)
+    proved require kept_within_order
+
+    within_total = returns.all_changes(before.returns, (key, _, _) => is_within_total(after, key))
+    tx.guard_rule("no more is refunded than was paid", within_total)
+
+    disposed_of =
+      returns.all_changes(before.returns, (key, _, now) => is_disposed_of(before, after, key, now))
+    kept_disposed_of =
+      tx.keeps_rule("a return is written off, or else leaves a line to put back", disposed_of)
+    proved require kept_disposed_of
+
     true_lines = leftovers.all_changes(before.leftovers, (key, was, now) => {
-      if was is none { was_just_left(before, after, key) } else { now is none and is_staff }
+      if was is not none { return now is none and is_staff }
+      was_just_left(before, after, key) or was_just_returned(before, after, key)
     })
 
-    kept_true_lines =
-      tx.keeps_rule("only such an order adds a line, and only the office takes it away", true_lines)
+    kept_true_lines = tx.keeps_rule(
+      "only such an order or return adds a line, and only the office takes it away",
+      true_lines,
+    )
     proved require kept_true_lines
 
     accounted_for = is_shelf_to_order(before, after)

@@ -2,6 +2,7 @@
 // the reply is sent.
 part order_rules
 part references
+part return_rules
 part rules
 part stock_rules
 part valid_state
@@ -11,8 +12,10 @@ import server/private_rows { Private }
 import server/saved_state
 import server/store
 import ../share/building { Address, Flat, Outline, Run }
-import ../share/catalogue { Count, Fitting, Hand, Item, Name, Note, Numbers, Part, Room, Title }
-import ../share/order_status { Quantity, Stage, Step }
+import ../share/catalogue {
+  Count, Dollars, Fitting, Hand, Item, Name, Note, Numbers, Part, Room, Title,
+}
+import ../share/order_status { Quantity, Reason, Stage, Step }
 import ./matching
 import ./roles { Role }
 
@@ -120,12 +123,40 @@ pub OrderIndexes is store.Indexes<Int, Private<Order>> {
   }
 }
 
+// Parts that a clerk took back from a collected order. It has the same owner as that order.
+pub data Return {
+  quantity: Quantity,
+  reason: Reason,
+  refund: Dollars,
+  is_written_off: Bool,
+  note: Private<Remark>?,  // The office owns this.
+  clerk_id: Text,
+  at: Moment,
+}
+
+pub data Remark { text: Note }
+
+// The order's number, and a place that counts on from the end of its history. So a return's line in
+// the tray can have the same key.
+pub type ReturnKey = (Int, Int)
+
+pub data ReturnIndexes {
+  order: store.Index<Int>,  // Its amounts are the parts that were taken back.
+}
+
+pub ReturnIndexes is store.Indexes<ReturnKey, Private<Return>> {
+  fn add_keys(edit self, key: ReturnKey, stored: Private<Return>) {
+    taken = stored.read_for_index(@order)
+    @order.add_amount(key.0, taken.quantity)
+  }
+}
+
 // Parts that were set aside for an order, and were left in the collection box when it was cancelled
-// or switched.
+// or switched, or that were taken back and can be sold again.
 pub data Leftover { item: Item, quantity: Quantity, at: Moment }
 
-// The order's number, and the place in its history of the step that left the parts. So no key is
-// used twice.
+// The order's number, and the place of the step in its history, or of the return, that left the
+// parts. So no key is used twice.
 pub type LeftoverKey = (Int, Int)
 
 // This owns each leftover. No account has it as an id, so only the office can open one.
@@ -165,6 +196,9 @@ pub type State {
   // By number.
   pub orders: store.Table<Int, Private<Order>, store.InMemory, OrderIndexes> = store.Table(),
 
+  pub returns: store.Table<ReturnKey, Private<Return>, store.InMemory, ReturnIndexes> =
+    store.Table(),
+
   // The tray "To put back".
   pub leftovers: store.Table<LeftoverKey, Private<Leftover>, store.InMemory, LeftoverIndexes> =
     store.Table(),
@@ -173,6 +207,10 @@ pub type State {
 pub State is store.Tables
 
 pub fn State.on_shelf(self, number: Str) -> Count { @stock.get(number) else 0 }
+
+pub fn State.taken_back(self, order_number: Int) -> Int {
+  @returns.sum_by(it => it.order, order_number)
+}
 
 pub fn State.item(self, choice: Choice) -> Item? {
   // The claims in matching.stet all rest on this function, so it has its own.

@@ -558,3 +558,121 @@ test "an estate's first parts may come with their stock" {
 
   expect broken == ""
 }
+
+// ## Returns
+
+// This is for one of the two parts in Ann's order 2.
+const fair_return = Return {
+  quantity: 1,
+  reason: :not_needed,
+  refund: 48,
+  is_written_off: false,
+  note: none,
+  clerk_id: "clerk",
+  at: Moment.epoch(),
+}
+
+const faulty_return = Return { ..fair_return, reason: :faulty, is_written_off: true }
+
+// Saves a return, and its line unless it's written off.
+fn bring_back(edit db: State, taken: Return, key: ReturnKey = (2, 3)) {
+  db.returns.put(key, Private("ann", taken))
+  if not taken.is_written_off { db.leftovers.put(key, leftover(quantity: taken.quantity)) }
+}
+
+test "only the office takes parts back, under its own name, and only from a collected order" {
+  expect broken_rule("clerk", db => bring_back(edit db, each(fair_return, faulty_return))) == ""
+  for (user_id, taken) in [
+    ("ann", Return { ..fair_return, clerk_id: "ann" }),
+    ("manager", fair_return),
+    ("clerk", Return { ..fair_return, at: Moment.epoch() - 1h }),
+  ] {
+    expect broken_rule(user_id, db => bring_back(edit db, taken)).contains("who and when")
+  }
+
+  for number in [1, 3, 4, 9] {
+    expect broken_rule("clerk", db => bring_back(edit db, fair_return, (number, 3)))
+      .contains("only collected parts")
+  }
+}
+
+test "a clerk takes parts back for just 30 days" {
+  (user_id, age) = (each("clerk", "manager"), each(720h, 720h + 1ms))
+  var estate = small_estate(), order = order_at(:collected)
+  order.history[2].at = Moment.epoch() - age
+  estate.orders.put(2, Private("ann", order))
+  taken = Return { ..fair_return, clerk_id: user_id }
+  broken = broken_in(estate, user_id, db => bring_back(edit db, taken))
+  expect if user_id == "clerk" and age > 720h { broken.contains("30 days") } else { broken == "" }
+}
+
+test "a return is never edited or deleted" {
+  var estate = small_estate()
+  bring_back(edit estate, fair_return)
+  expect broken_in(estate, "clerk", db => db.returns.remove((2, 3))).contains("never edited")
+  expect broken_in(estate, "clerk", db => bring_back(edit db, faulty_return))
+    .contains("never edited")
+}
+
+test "a return has its order's price and owner, and its note is the office's" {
+  for stored in [
+    Private("ann", Return { ..faulty_return, refund: 60 }),
+    Private("ann", Return { ..faulty_return, quantity: 2 }),
+    Private("ann", Return { ..faulty_return, note: Private("ann", Remark { text: "Rude" }) }),
+    Private("bo", faulty_return),
+  ] {
+    expect broken_rule("clerk", db => db.returns.put((2, 3), stored)).contains("at the price")
+  }
+}
+
+test "no more comes back than was collected, and no more is refunded than was paid" {
+  for (earlier, expected) in [
+    (faulty_return, ""),
+    (Return { ..faulty_return, quantity: 2 }, "no more comes back than was collected"),
+    (Return { ..faulty_return, refund: 48.01 }, "no more is refunded than was paid"),
+  ] {
+    var estate = small_estate()
+    bring_back(edit estate, earlier)
+    expect broken_in(estate, "clerk", db => bring_back(edit db, fair_return, (2, 4))) == expected
+  }
+}
+
+test "a return is written off or leaves one true line, and never goes straight to the shelf" {
+  one = leftover(quantity: 1)
+  attempts: List<(Return, Private<Leftover>?, Count, Text)> = [
+    (fair_return, some(one), 5, ""),
+    (fair_return, none, 6, "or else leaves a line"),
+    (fair_return, some(leftover()), 5, "or else leaves a line"),
+    (fair_return, some(leftover(hand: :left, quantity: 1)), 5, "or else leaves a line"),
+    (fair_return, some(leftover(quantity: 1, owner: "ann")), 5, "or else leaves a line"),
+    (Return { ..fair_return, is_written_off: true }, none, 5, "or else leaves a line"),
+    (Return { ..fair_return, reason: :faulty }, some(one), 5, "or else leaves a line"),
+    (faulty_return, some(one), 5, "adds a line"),
+    (faulty_return, none, 6, "stock"),
+    (fair_return, some(one), 6, "stock"),
+    (fair_return, some(one), 4, "stock"),
+  ]
+
+  for (taken, line, on_shelf, expected) in attempts {
+    broken = broken_rule("clerk", db => {
+      db.returns.put((2, 3), Private("ann", taken))
+      if line is some(stored) { db.leftovers.put((2, 3), stored) }
+      db.stock.put("H-R", on_shelf)
+    })
+
+    expect if expected == "" { broken == "" } else { broken.contains(expected) }
+  }
+}
+
+test "a return that has been put back gets no second line, and an unsold part gets none" {
+  var estate = small_estate()
+  estate.returns.put((2, 3), Private("ann", fair_return))
+  expect broken_in(estate, "clerk", db => db.leftovers.put((2, 3), leftover(quantity: 1)))
+    .contains("adds a line")
+
+  var emptied = State {}
+  emptied.orders.put(2, Private("ann", order_at(:collected)))
+  written_off = Return { ..fair_return, is_written_off: true }
+  expect broken_in(emptied, "clerk", db => bring_back(edit db, written_off)) == ""
+  expect broken_in(emptied, "clerk", db => bring_back(edit db, fair_return)).contains("written off")
+}

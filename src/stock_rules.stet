@@ -26,6 +26,11 @@ fn was_just_left(before: State, after: State, key: LeftoverKey) -> Bool {
   leaves_parts(inside(was), inside(now)) and inside(was).history.size == key.1
 }
 
+fn was_just_returned(before: State, after: State, key: LeftoverKey) -> Bool {
+  (none, some(now)) = (before.returns.get(key), after.returns.get(key)) else return false
+  not inside(now).is_written_off
+}
+
 // A part moves from the shelf to an order, from an order to the tray, or from the tray to the
 // shelf. Each move leaves the third place alone.
 
@@ -42,7 +47,7 @@ inline fn is_shelf_to_order(before: State, after: State) -> Bool {
 }
 
 // No order that changes ends up holding parts. The rules about lines say that each one that was
-// ready gets just one line, with just its parts.
+// ready, and each return that isn't written off, gets just one line, with just its parts.
 inline fn is_order_to_tray(before: State, after: State) -> Bool {
   after.stock.all_changes(before.stock, (_, _, _) => false)
     and after.leftovers.all_old_rows(before.leftovers, _ => false)
@@ -54,6 +59,7 @@ inline fn is_order_to_tray(before: State, after: State) -> Bool {
 
 inline fn is_tray_to_shelf(before: State, after: State) -> Bool {
   after.orders.all_changes(before.orders, (_, _, _) => false)
+    and after.returns.all_changes(before.returns, (_, _, _) => false)
     and after.leftovers.totals_match(
       before.leftovers,
       key: stored => leftover_number(stored),
@@ -93,6 +99,7 @@ inline fn is_one_count(before: State, after: State) -> Bool {
     exceptions,
     homes,
     orders,
+    returns,
     leftovers,
   } = after
 
@@ -111,6 +118,7 @@ inline fn is_one_count(before: State, after: State) -> Bool {
     and exceptions.all_changes(before.exceptions, (_, _, _) => false)
     and homes.all_changes(before.homes, (_, _, _) => false)
     and orders.all_changes(before.orders, (_, _, _) => false)
+    and returns.all_changes(before.returns, (_, _, _) => false)
     and leftovers.all_changes(before.leftovers, (_, _, _) => false)
 }
 

@@ -1,0 +1,50 @@
+// What the rules about returns mean. `now` is a return as it's saved, or none if it has been
+// deleted.
+part of state
+
+fn is_signed_return(user_id: Str, time: Moment, now: Private<Return>?) -> Bool {
+  stored = now else return true
+  inside(stored).clerk_id == user_id and inside(stored).at == time
+}
+
+fn may_come_back(before: State, is_manager: Bool, time: Moment, key: ReturnKey) -> Bool {
+  stored = before.orders.get(key.0) else return false
+  order = inside(stored)
+  if order.stage != :collected { return false }
+  is_manager or (order.history.last() is some(collection) and time - collection.at <= 24h * 30)
+}
+
+fn refunds_its_order(before: State, key: ReturnKey, now: Private<Return>?) -> Bool {
+  stored = now else return true
+  order = before.orders.get(key.0) else return false
+  taken = inside(stored)
+  stored.owner == order.owner
+    and taken.refund == inside(order).item.listing.price * taken.quantity
+    and (taken.note is none or taken.note?.owner == the_office)
+}
+
+fn is_within_order(after: State, key: ReturnKey) -> Bool {
+  order = after.orders.get(key.0) else return false
+  after.taken_back(key.0) <= inside(order).request.quantity
+}
+
+// This adds up the rows themselves, so it doesn't rest on the index or on the rule about prices.
+fn is_within_total(after: State, key: ReturnKey) -> Bool {
+  stored = after.orders.get(key.0) else return false
+  order = inside(stored)
+  refunded = after.returns.all().under(key.0).values().sum(row => inside(row).refund)
+  refunded <= order.item.listing.price * order.request.quantity
+}
+
+fn is_disposed_of(before: State, after: State, key: ReturnKey, now: Private<Return>?) -> Bool {
+  stored = now else return true
+  order = before.orders.get(key.0) else return false
+  taken = inside(stored)
+  item = inside(order).item
+  if taken.reason == :faulty or not before.sells(item.number) { return taken.is_written_off }
+  not taken.is_written_off
+    and not before.leftovers.has(key)
+    and after.leftovers.get(key) is some(line)
+    and line.owner == the_office
+    and inside(line) == Leftover { item, quantity: taken.quantity, at: taken.at }
+}

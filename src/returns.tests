@@ -1,0 +1,181 @@
+import calls { Edit }
+import tasks
+import server/saved_state
+import server/scenarios { TestClient, anonymous, checkpoint, kill, start, wait }
+import ../share/catalogue { Dollars }
+import ./account { signed_in }
+import ./corrections { relist }
+import ./counter { lines_to_put_back, on_shelf, put_all_back }
+import ./flats { hoi_king }
+import ./layouts
+import ./orders { order_for, ticket_of }
+import ./parts { delete_part }
+import ./people { invited }
+import ./residents { living_at }
+import ./roles { Role }
+import ./sample { in_estate }
+
+pub fn collect(clerk: TestClient, number: Int) {
+  clerk.send(Server.counter.set_aside(ticket_of(clerk, number)))
+  clerk.send(Server.counter.hand_over(ticket_of(clerk, number)))
+}
+
+// Ann, of Flat B, 12/F, has collected order 1001 from Kit, who is a clerk. The scene gets them
+// both.
+pub fn after_collecting(fitting_id: Str, quantity: Quantity, scene: fn(TestClient, TestClient)) {
+  in_estate(() => {
+    (ann, (kit, _)) = (living_at("ann", hoi_king(12, "B")), invited("kit", :clerk))
+    collect(kit, order_for(ann, fitting_id, quantity))
+    scene(ann, kit)
+  })
+}
+
+pub fn tally_of(person: TestClient, order_number: Int) -> Seen<Tally> {
+  taken_back = person.send(Server.orders.one(order_number)).returns.sum(it => it.quantity)
+  Seen.of(Tally { order_number, taken_back })
+}
+
+// Takes parts back from an up-to-date screen.
+pub fn take_in(clerk: TestClient, order_number: Int, slip: Slip) {
+  clerk.send(Server.returns.take_back(tally_of(clerk, order_number), slip))
+}
+
+pub fn refunds_of(person: TestClient, order_number: Int) -> List<Dollars> {
+  person.send(Server.orders.one(order_number)).returns.map(it => it.refund)
+}
+
+pub fn tray_of(clerk: TestClient) -> List<Text> {
+  lines_to_put_back(clerk).map(it => "{it.quantity} of {it.item.number}")
+}
+
+pub const one_not_needed = Slip { quantity: 1, reason: :not_needed }
+
+test "parts come back at the order's price, up to the number that was collected" with scenarios {
+  after_collecting("kitchen_window", 3, (ann, kit) => {
+    collected = ann.send(Server.orders.one(1001))
+    relist(signed_in("admin"), "handle", listing => { listing.price = 60 })
+    take_in(kit, 1001, one_not_needed)
+    expect refunds_of(kit, 1001) == [48] and tray_of(kit) == ["1 of WH-120-R"]
+    expect on_shelf(kit, "WH-120-R") == 9
+    put_all_back(kit)
+    expect on_shelf(kit, "WH-120-R") == 10
+
+    for quantity in [3, 0, -1, Int.max_value()] {
+      expect take_in(kit, 1001, Slip { quantity, reason: :not_needed }) fails e
+        and e.message == "Take back at least 1, and no more than 2."
+    }
+
+    take_in(kit, 1001, Slip { quantity: 2, reason: :faulty, note: "Cracked" })
+    expect tray_of(kit).is_empty() and on_shelf(kit, "WH-120-R") == 10
+    expect take_in(kit, 1001, one_not_needed) fails e and e.message.contains("already been taken")
+
+    kill()
+    start([])
+    order = ann.send(Server.orders.one(1001))
+    expect (order.ticket.stage, order.total, order.history.size) == (:collected, 144, 3)
+    expect order.history == collected.history
+    expect order.returns.map(it => (it.person, it.quantity, it.reason, it.refund))
+      == [("kit", 1, :not_needed, 48), ("kit", 2, :faulty, 96)]
+    expect order.returns.all(it => it.note is none and it.is_written_off is none)
+    expect kit.send(Server.orders.one(1001)).returns.map(it => (it.note, it.is_written_off))
+      == [(none, some(false)), (some("Cracked"), some(true))]
+  })
+}
+
+test "only the office takes parts back, and only from a collected order" with scenarios {
+  after_collecting("cabinet_hinge", 3, (ann, kit) => {
+    taking = Server.returns.take_back(tally_of(ann, 1001), one_not_needed)
+    expect ann.send(taking) fails e and e.kind is :forbidden
+    expect anonymous().send(taking) fails e and e.kind is :signed_out
+
+    (placed, ready, cancelled) =
+      (order_for(ann, "gate_lock"), order_for(ann, "gate_lock"), order_for(ann, "gate_lock"))
+    kit.send(Server.counter.set_aside(ticket_of(kit, ready)))
+    ann.send(Server.orders.cancel(ticket_of(ann, cancelled)))
+    for number in [placed, ready, cancelled] {
+      for person in [kit, signed_in("admin")] {
+        expect take_in(person, number, one_not_needed) fails e
+          and e.message == "Only a collected order can be taken back."
+      }
+    }
+  })
+}
+
+test "of three clerks who each take back one hinge at once, one does" with scenarios {
+  after_collecting("cabinet_hinge", 3, (_, kit) => {
+    clerks = [kit, invited("lam", :clerk).0, invited("mei", :clerk).0]
+    taking = Server.returns.take_back(tally_of(kit, 1001), one_not_needed)
+    simulate(only: [], () => {
+      replies = tasks.map_index(3, i => clerks[i].post_call(taking))
+      expect replies.count(reply => reply.status() < 300) == 1
+      expect replies.count(reply => reply.contains("returns have changed")) == 2
+    })
+
+    expect refunds_of(kit, 1001) == [18.50] and tray_of(kit) == ["1 of CH-35"]
+  })
+}
+
+// Waits until the server's clock says this.
+pub fn wait_until(time: Moment) {
+  wait(time - Moment.epoch() - Duration.from_ms(checkpoint().at))
+}
+
+test "a clerk has 30 days from the collection, and a manager has no limit" with scenarios {
+  in_estate(() => {
+    (ann, _) = (living_at("ann", hoi_king(12, "B")), invited("kit", :clerk))
+    _ = order_for(ann, "cabinet_hinge", 3)
+    wait(48h)
+    collect(signed_in("kit"), 1001)
+    collected = signed_in("kit").send(Server.orders.one(1001)).history[2].at
+    take_in(signed_in("kit"), 1001, one_not_needed)
+    wait_until(collected + 24h * 30 - 1m)
+    (kit, manager) = (signed_in("kit"), signed_in("admin"))
+    taking = Server.returns.take_back(tally_of(kit, 1001), one_not_needed)
+
+    // A call takes time. The next test has the very instant.
+    wait_until(collected + 24h * 30 - 10ms)
+    kit.send(taking)
+
+    wait(1m)
+    expect take_in(kit, 1001, one_not_needed) fails e and e.message.contains("only a manager")
+    take_in(manager, 1001, one_not_needed)
+    expect refunds_of(kit, 1001) == [18.50, 18.50, 18.50]
+    expect tray_of(kit) == ["1 of CH-35", "1 of CH-35", "1 of CH-35"]
+  })
+}
+
+test "exactly 30 days after the collection is still in time" {
+  tx = saved_state.fake_tx("kit", Moment.epoch(), Role.clerk.rank())
+  access.check_may_take_back(tx, Moment.epoch() - 720h)
+  expect access.check_may_take_back(tx, Moment.epoch() - 720h - 1ms) fails e
+    and e.kind is :forbidden
+}
+
+pub fn unplan(manager: TestClient, fitting_id: Str, number: Text) {
+  for layout in manager.send(Server.layouts.list()) {
+    _ = manager.send(Server.layouts.set_part(layout.id, fitting_id, Edit.of(some(number), none)))
+  }
+}
+
+test "a part that's no longer sold is refunded and written off" with scenarios {
+  after_collecting("kitchen_tap", 1, (_, kit) => {
+    manager = signed_in("admin")
+    unplan(manager, "kitchen_tap", "TP-220")
+    _ = manager.send(Server.parts.count("TP-220", Edit.of(3, 0)))
+    delete_part(manager, "mixer")
+    take_in(kit, 1001, one_not_needed)
+    expect kit.send(Server.orders.one(1001)).returns.map(it => (it.refund, it.is_written_off))
+      == [(320, some(true))]
+    expect tray_of(kit).is_empty()
+  })
+}
+
+test "a returned part can't be deleted until it has been put back" with scenarios {
+  after_collecting("kitchen_tap", 1, (_, kit) => {
+    manager = signed_in("admin")
+    take_in(kit, 1001, Slip { quantity: 1, reason: :didnt_fit })
+    unplan(manager, "kitchen_tap", "TP-220")
+    _ = manager.send(Server.parts.count("TP-220", Edit.of(3, 0)))
+    expect delete_part(manager, "mixer") fails e and e.message.contains("waiting to be put back")
+  })
+}
