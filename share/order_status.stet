@@ -24,3 +24,6 @@ pub data Correction { item: Item?, is_declined: Bool }
 
 // Why collected parts came back.
 pub type Reason = didnt_fit | faulty | not_needed
+
+pub const returns_changed =
+  "This order's returns have changed, so nothing was saved. Check them, and press again."

@@ -3,7 +3,7 @@ import calls { Seen }
 import server/backend { Staff, Tx }
 import server/private_rows { Private }
 import ../share/catalogue { Note }
-import ../share/order_status { Quantity, Reason }
+import ../share/order_status { Quantity, Reason, returns_changed }
 import ./access { Opened }
 import ./state { Leftover, Remark, Return, ReturnKey, State, the_office }
 
@@ -33,10 +33,7 @@ fn checked_quantity(db: State, tx: Tx, opened: Opened, seen: Seen<Tally>, wanted
   access.check_may_take_back(tx, collection.at)
 
   taken_back = db.taken_back(opened.number)
-  seen.check_unchanged(
-    Tally { order_number: opened.number, taken_back },
-    message: "This order's returns have changed, so nothing was saved. Check them, and press again.",
-  )
+  seen.check_unchanged(Tally { order_number: opened.number, taken_back }, message: returns_changed)
 
   left = order.request.quantity - taken_back
   if left <= 0 {

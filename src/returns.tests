@@ -1,5 +1,6 @@
 import calls { Edit }
 import tasks
+import test_tabs { BrowserTab, css }
 import server/saved_state
 import server/scenarios { TestClient, anonymous, checkpoint, kill, start, wait }
 import ../share/catalogue { Dollars }
@@ -177,5 +178,85 @@ test "a returned part can't be deleted until it has been put back" with scenario
     unplan(manager, "kitchen_tap", "TP-220")
     _ = manager.send(Server.parts.count("TP-220", Edit.of(3, 0)))
     expect delete_part(manager, "mixer") fails e and e.message.contains("waiting to be put back")
+  })
+}
+
+// ## The order's page
+
+pub fn open_form(clerk: TestClient, reason: Str, number: Int = 1001) -> BrowserTab {
+  tab = clerk.open_tab("/orders/{number}")
+  tab.click("Take back")
+  tab.type("Reason", reason)
+  tab
+}
+
+test "a clerk sees the refund first, and the resident sees each return but never its note"
+    with scenarios, test_tabs {
+  after_collecting("kitchen_window", 3, (ann, kit) => {
+    relist(signed_in("admin"), "handle", listing => { listing.price = 60 })
+    tab = open_form(kit, "Not needed")
+    expect tab.texts(css(".refund")) == ["HK$48.00"]
+    tab.click("Take back and refund")
+    expect tab.is_visible("Taken back. Refund HK$48.00.")
+
+    tab.click("Take back")
+    tab.type("Reason", "Faulty")
+    tab.type("How many", "3")
+    expect tab.count(css(".refund")) == 0
+    tab.click("Take back and refund")
+    expect tab.is_visible("Take back at least 1, and no more than 2.")
+    tab.type("How many", "2")
+    tab.type("Note for the office (optional)", "Cracked spindle")
+    expect tab.texts(css(".refund")) == ["HK$96.00"]
+    tab.click("Take back and refund")
+    expect not tab.is_visible("Take back")
+    expect tab.texts(css(".returns .exception, .returns .badge"))
+      == ["Cracked spindle", "Written off"]
+
+    anns_tab = ann.open_tab("/orders/1001")
+    expect anns_tab.texts(css(".order-facts dd"))[..3] == ["Collected", "3", "HK$144.00"]
+    expect anns_tab.texts(css(".history span")) == ["Ordered", "Ready to collect", "Collected"]
+    expect anns_tab.texts(css(".returns :is(span, small, strong)")) == [
+      "1 taken back: Not needed", "kit · Mar 1, 2027, 9:00 AM", "HK$48.00 refunded",
+      "2 taken back: Faulty", "kit · Mar 1, 2027, 9:00 AM", "HK$96.00 refunded",
+    ]
+    anns_tab.click("中文")
+    expect anns_tab.texts(css(".returns :is(span, strong)"))
+      == ["已退回 1 件：不需要", "已退款 HK$48.00", "已退回 2 件：有損壞", "已退款 HK$96.00"]
+    expect not anns_tab.received_text().contains("Cracked")
+  })
+}
+
+test "only the office is offered Take back, on a collected order, and has to give a reason"
+    with scenarios, test_tabs {
+  after_collecting("cabinet_hinge", 3, (ann, kit) => {
+    expect not ann.open_tab("/orders/1001").is_visible("Take back")
+    expect not kit.open_tab("/orders/{order_for(ann, "gate_lock")}").is_visible("Take back")
+    tab = kit.open_tab("/orders/1001")
+    tab.click("Take back")
+    tab.click("Take back and refund")
+    expect tab.count(css(".field-error")) == 1 and refunds_of(kit, 1001).is_empty()
+  })
+}
+
+test "the second of two clerks is told that the returns have changed, whether or not their page knew"
+    with scenarios, test_tabs {
+  has_heard = each(false, true)
+  after_collecting("cabinet_hinge", 3, (_, kit) => {
+    (first, second) = (open_form(kit, "Not needed"), open_form(invited("lam", :clerk).0, "Faulty"))
+    if not has_heard {
+      second.set_network(:late_request(2s))
+      second.click("Take back and refund")
+    }
+
+    first.click("Take back and refund")
+    wait(20s)
+    if has_heard { second.click("Take back and refund") }
+    expect second.is_visible(returns_changed) and refunds_of(kit, 1001) == [18.50]
+    expect second.is_visible("3 collected, and 1 taken back so far.")
+
+    second.click("Take back and refund")
+    wait(20s)
+    expect refunds_of(kit, 1001) == [18.50, 18.50]
   })
 }

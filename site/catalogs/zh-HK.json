@@ -88,6 +88,12 @@
   "site/src/words.Say.records_give_nothing: The order hasn't been changed, but we no longer list a part for this fitting, so it may not fit.": "訂單並未更改，但此配件已沒有相應的零件紀錄，所訂零件可能不合用。",
   "site/src/words.Say.switch_part: Switch to this part": "改用這款零件",
   "site/src/words.Say.keep_part: Keep this part": "保留這款零件",
+  "site/src/words.Say.returns: Returns": "退貨",
+  "site/src/words.Say.taken_back: {quantity} taken back: {reason}": "已退回 {quantity} 件：{reason}",
+  "site/src/words.Say.refunded: {amount} refunded": "已退款 {amount}",
+  "site/src/words.Say.didnt_fit: Didn't fit": "不合用",
+  "site/src/words.Say.faulty: Faulty": "有損壞",
+  "site/src/words.Say.not_needed: Not needed": "不需要",
   "site/src/words.Say.welcome: Welcome": "歡迎",
   "site/src/words.Say.email: Email": "電郵",
   "site/src/words.Say.password: Password": "密碼",

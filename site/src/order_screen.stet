@@ -7,8 +7,9 @@ import ./correction_notice { CorrectionNotice, is_undecided }
 import ./frame { Shell }
 import ./item_card { ItemCard }
 import ./office/order_buttons { CancelWithReason, NextStepButton }
+import ./office/return_form { TakeBack }
 import ./office/tower { flat_link }
-import ./order_views { History, StageBadge }
+import ./order_views { History, Returns, StageBadge }
 import ./words { address_text, dollars, fitting_title, say }
 
 view OrderScreen(number: Int) at "/orders/{number}" in Shell {
@@ -29,6 +30,8 @@ view OrderScreen(number: Int) at "/orders/{number}" in Shell {
       } else {
         <CancelButton ticket={@order.ticket}/>
       }
+    } else if @me.is_staff and @order.ticket.stage == :collected {
+      <TakeBack order={@order}/>
     }
   </header>
   if not @me.is_staff and not is_undecided(@order) { <WhatNext order={@order}/> }
@@ -49,6 +52,12 @@ view OrderScreen(number: Int) at "/orders/{number}" in Shell {
       <History entries={@order.history}/>
     </section>
   </div>
+  if not @order.returns.is_empty() {
+    <section>
+      <h2>{say(:returns)}</h2>
+      <Returns returns={@order.returns}/>
+    </section>
+  }
 }
 
 view WhatNext(order: ShownOrder) {

@@ -2,9 +2,9 @@
 import locale
 import ../../share/catalogue { Fit, Item }
 import ../../share/order_status { Quantity, Stage, Step }
-import ../../src/orders { Entry }
+import ../../src/orders { Entry, ShownReturn }
 import ./controls { Field }
-import ./words { dollars, say }
+import ./words { dollars, reason_name, say }
 
 pub view StageBadge(stage: Stage) {
   match stage {
@@ -47,6 +47,22 @@ fn step_text(step: Step) -> Text {
 
 fn size_text(fit: Fit) -> Text {
   if fit.size.is_blank() { say(:no_size) } else { fit.size }
+}
+
+pub view Returns(returns: [ShownReturn]) {
+  <ol class="list returns">
+    for i, taken in returns key i {
+      <li>
+        <div>
+          <span>{say(:taken_back(taken.quantity, reason_name(taken.reason)))}</span>
+          <small>"{taken.person} · {locale.date_time(taken.at)}"</small>
+          if taken.note is some(note) { <small class="exception">{note}</small> }
+        </div>
+        if taken.is_written_off == true { <span class="badge">"Written off"</span> }
+        <strong>{say(:refunded(dollars(taken.refund)))}</strong>
+      </li>
+    }
+  </ol>
 }
 
 // A field named "quantity", and what that many cost.

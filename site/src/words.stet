@@ -4,6 +4,7 @@ import locale
 import messages
 import ../../share/building { Address }
 import ../../share/catalogue { Dollars, Hand, Name, Room }
+import ../../share/order_status { Reason }
 
 pub table Say                                 | text: Literal? {
   app_name                                    | `Fittings for Your Flat`
@@ -105,6 +106,14 @@ pub table Say                                 | text: Literal? {
   switch_part                                 | `Switch to this part`
   keep_part                                   | `Keep this part`
 
+  // Returns
+  returns                                     | `Returns`
+  taken_back(quantity: Int, reason: Text)     | `{quantity} taken back: {reason}`
+  refunded(amount: Text)                      | `{amount} refunded`
+  didnt_fit                                   | `Didn't fit`
+  faulty                                      | `Faulty`
+  not_needed                                  | `Not needed`
+
   // Signing in
   pitch                                       | `The estate office's spare parts counter. Tell us the room and the fitting, and we'll work out the size and the hand from your block, floor and flat.`
   welcome                                     | `Welcome`
@@ -155,6 +164,14 @@ pub fn room_name(room: Room) -> Text {
     :second_bedroom => say(:second_bedroom)
     :third_bedroom => say(:third_bedroom)
     :balcony => say(:balcony)
+  }
+}
+
+pub fn reason_name(reason: Reason) -> Text {
+  match reason {
+    :didnt_fit => say(:didnt_fit)
+    :faulty => say(:faulty)
+    :not_needed => say(:not_needed)
   }
 }
 
