@@ -51,7 +51,7 @@ export query record(_: Staff, db: State, flat: Flat) -> Record {
   }
 }
 
-fn line(db: State, flat: Flat, fitting: ListedFitting) -> Line {
+pub fn line(db: State, flat: Flat, fitting: ListedFitting) -> Line {
   Line {
     fitting,
     built: matching.built_item(db, flat, fitting.id),
@@ -62,7 +62,7 @@ fn line(db: State, flat: Flat, fitting: ListedFitting) -> Line {
 
 // ## Exceptions
 
-fn noted(db: State, flat: Flat, fitting_id: Str) -> Noted? {
+pub fn noted(db: State, flat: Flat, fitting_id: Str) -> Noted? {
   exception = try db.exceptions.get(exception_key(flat, fitting_id))
   number = matching.fitted_item(db, flat, fitting_id)?.number
   Noted {

@@ -15,7 +15,7 @@ import ./main { play }
 import ./orders { Quote, Ticket, order_for, quote_for, ticket_of }
 import ./people { invited }
 import ./residents { living_at, move_in, tenancy_of }
-import ./returns { Slip, Tally, collect, one_not_needed, tally_of }
+import ./returns { Slip, Tally, collect, one_not_needed, taking }
 import ./sample { in_estate }
 
 test "only staff can tell what a member's email address is" with scenarios {
@@ -94,12 +94,13 @@ test "a resident can't tell what a clerk has noted about their return" with scen
     // This gives Bo a correction to decide about, so that every route has something to work on.
     corrected = order_for(bo, "kitchen_window")
     renovate(manager, flat, "kitchen_window", "WH-150-L")
-    (tally, noted) = (tally_of(bo, 1001), Slip { ..one_not_needed, note: "Rude" })
+    noted = taking(manager, 1001, Slip { ..one_not_needed, note: "Rude" })
+    plain = taking(manager, 1001, one_not_needed)
     _ = worlds.secretly_either(
       owner: manager,
       outsiders: [bo],
-      () => manager.post_call(Server.returns.take_back(tally, noted)),
-      () => manager.post_call(Server.returns.take_back(tally, one_not_needed)),
+      () => manager.post_call(noted),
+      () => manager.post_call(plain),
     )
 
     pry(bo, flat, ticket_of(bo, corrected).value)
@@ -239,7 +240,8 @@ fn pry(outsider: TestClient, flat: Flat, guess: Ticket) {
   _ = outsider.post_call(Server.counter.cancel(seen, "Prying"))
   _ = outsider.post_call(Server.counter.put_back(guess.number, 2))
   tally = Seen.of(Tally { order_number: guess.number, taken_back: 0 })
-  _ = outsider.post_call(Server.returns.take_back(tally, one_not_needed))
+  _ = outsider.post_call(Server.returns.records(guess.number))
+  _ = outsider.post_call(Server.returns.take_back(tally, Seen.of(none), one_not_needed))
   _ = outsider.post_call(Server.orders.switch_part(seen))
   _ = outsider.post_call(Server.orders.keep_part(seen))
   _ = outsider.post_call(Server.orders.cancel(seen))

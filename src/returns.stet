@@ -1,23 +1,55 @@
 // Taking collected parts back.
-import calls { Seen }
+import calls { Edit, Seen }
 import server/backend { Staff, Tx }
 import server/private_rows { Private }
 import ../share/catalogue { Note }
 import ../share/order_status { Quantity, Reason, returns_changed }
 import ./access { Opened }
+import ./fittings
+import ./flats { Line, Renovation }
+import ./matching
+import ./parts { ListedPart }
 import ./state { Leftover, Remark, Return, ReturnKey, State, the_office }
 
 // How many of an order's parts have come back. Returns are only ever added, so this changes
 // whenever they do.
 pub data Tally { order_number: Int, taken_back: Int }
 
-// What the clerk fills in.
-pub data Slip { quantity: Int, reason: Reason, note: Note? = none }
+// What the clerk fills in. `fitted` is an exception to record for the order's flat and fitting.
+pub data Slip { quantity: Int, reason: Reason, note: Note? = none, fitted: Renovation? = none }
 
-export mutation take_back(_: Staff, edit db: State, edit tx: Tx, seen: Seen<Tally>, slip: Slip) {
+// What the form shows of the records. `line` is none if the flat or the fitting has been deleted.
+pub data Records { line: Line?, sold: List<ListedPart> }
+
+export query records(staff: Staff, db: State, order_number: Int) -> Records {
+  request = access.order(db, access.office(staff), order_number).order.request
+  (flat, id) = (request.address.flat, request.fitting_id)
+  line = if matching.has_flat(db, flat) and db.fittings.get(id) is some(fitting) {
+    some(flats.line(db, flat, fittings.listed(id, fitting)))
+  } else {
+    none
+  }
+
+  Records { line, sold: parts.list(staff, db) }
+}
+
+// This is one change, so if any piece of it is refused, none is saved. `replaced` is the exception
+// that the clerk was shown, which only matters if the slip has a new one.
+export mutation take_back(
+  staff: Staff,
+  edit db: State,
+  edit tx: Tx,
+  seen: Seen<Tally>,
+  replaced: Seen<Renovation?>,
+  slip: Slip,
+) {
   opened = access.order(db, access.author(tx), seen.value.order_number)
   quantity = checked_quantity(db, tx, opened, seen, slip.quantity)
   key = (opened.number, opened.order.history.size + db.returns.count_under(opened.number))
+  if slip.fitted is not none {
+    correct_flat(staff, edit db, edit tx, opened, replaced, slip)
+  }
+
   record(edit db, tx, opened, key, slip, quantity)
 }
 
@@ -45,6 +77,28 @@ fn checked_quantity(db: State, tx: Tx, opened: Opened, seen: Seen<Tally>, wanted
   }
 
   wanted
+}
+
+fn correct_flat(
+  staff: Staff,
+  edit db: State,
+  edit tx: Tx,
+  opened: Opened,
+  replaced: Seen<Renovation?>,
+  slip: Slip,
+) {
+  if slip.reason != :didnt_fit {
+    fail calls.invalid("What's really fitted can only be recorded here if the part didn't fit.")
+  }
+
+  (flat, fitting_id) = (opened.order.request.address.flat, opened.order.request.fitting_id)
+  replaced.check_unchanged(
+    flats.noted(db, flat, fitting_id)?.renovation,
+    message: "The flat's exception has changed, so nothing was saved. Check it, and press again.",
+  )
+
+  change = Edit.of(replaced.value, slip.fitted)
+  _ = flats.set_exception(staff, edit db, edit tx, flat, fitting_id, change)
 }
 
 fn record(edit db: State, tx: Tx, opened: Opened, key: ReturnKey, slip: Slip, quantity: Quantity) {

@@ -1,13 +1,14 @@
-import calls { Edit }
+import calls { ExportCall }
 import tasks
 import test_tabs { BrowserTab, css }
 import server/saved_state
 import server/scenarios { TestClient, anonymous, checkpoint, kill, start, wait }
 import ../share/catalogue { Dollars }
 import ./account { signed_in }
-import ./corrections { relist }
+import ./corrections { relist, to_check }
 import ./counter { lines_to_put_back, on_shelf, put_all_back }
-import ./flats { hoi_king }
+import ./flats { hoi_king, item_in, renovate }
+import ./homes
 import ./layouts
 import ./orders { order_for, ticket_of }
 import ./parts { delete_part }
@@ -31,14 +32,20 @@ pub fn after_collecting(fitting_id: Str, quantity: Quantity, scene: fn(TestClien
   })
 }
 
-pub fn tally_of(person: TestClient, order_number: Int) -> Seen<Tally> {
+fn tally_of(person: TestClient, order_number: Int) -> Seen<Tally> {
   taken_back = person.send(Server.orders.one(order_number)).returns.sum(it => it.quantity)
   Seen.of(Tally { order_number, taken_back })
 }
 
-// Takes parts back from an up-to-date screen.
+// The call that an up-to-date form would make.
+pub fn taking(clerk: TestClient, order_number: Int, slip: Slip) -> ExportCall<()> {
+  line = clerk.send(Server.returns.records(order_number)).line
+  replaced = Seen.of(line?.exception?.renovation)
+  Server.returns.take_back(tally_of(clerk, order_number), replaced, slip)
+}
+
 pub fn take_in(clerk: TestClient, order_number: Int, slip: Slip) {
-  clerk.send(Server.returns.take_back(tally_of(clerk, order_number), slip))
+  clerk.send(taking(clerk, order_number, slip))
 }
 
 pub fn refunds_of(person: TestClient, order_number: Int) -> List<Dollars> {
@@ -85,9 +92,9 @@ test "parts come back at the order's price, up to the number that was collected"
 
 test "only the office takes parts back, and only from a collected order" with scenarios {
   after_collecting("cabinet_hinge", 3, (ann, kit) => {
-    taking = Server.returns.take_back(tally_of(ann, 1001), one_not_needed)
-    expect ann.send(taking) fails e and e.kind is :forbidden
-    expect anonymous().send(taking) fails e and e.kind is :signed_out
+    call = taking(kit, 1001, one_not_needed)
+    expect ann.send(call) fails e and e.kind is :forbidden
+    expect anonymous().send(call) fails e and e.kind is :signed_out
 
     (placed, ready, cancelled) =
       (order_for(ann, "gate_lock"), order_for(ann, "gate_lock"), order_for(ann, "gate_lock"))
@@ -105,9 +112,9 @@ test "only the office takes parts back, and only from a collected order" with sc
 test "of three clerks who each take back one hinge at once, one does" with scenarios {
   after_collecting("cabinet_hinge", 3, (_, kit) => {
     clerks = [kit, invited("lam", :clerk).0, invited("mei", :clerk).0]
-    taking = Server.returns.take_back(tally_of(kit, 1001), one_not_needed)
+    call = taking(kit, 1001, one_not_needed)
     simulate(only: [], () => {
-      replies = tasks.map_index(3, i => clerks[i].post_call(taking))
+      replies = tasks.map_index(3, i => clerks[i].post_call(call))
       expect replies.count(reply => reply.status() < 300) == 1
       expect replies.count(reply => reply.contains("returns have changed")) == 2
     })
@@ -131,11 +138,11 @@ test "a clerk has 30 days from the collection, and a manager has no limit" with 
     take_in(signed_in("kit"), 1001, one_not_needed)
     wait_until(collected + 24h * 30 - 1m)
     (kit, manager) = (signed_in("kit"), signed_in("admin"))
-    taking = Server.returns.take_back(tally_of(kit, 1001), one_not_needed)
+    call = taking(kit, 1001, one_not_needed)
 
     // A call takes time. The next test has the very instant.
     wait_until(collected + 24h * 30 - 10ms)
-    kit.send(taking)
+    kit.send(call)
 
     wait(1m)
     expect take_in(kit, 1001, one_not_needed) fails e and e.message.contains("only a manager")
@@ -258,5 +265,98 @@ test "the second of two clerks is told that the returns have changed, whether or
     second.click("Take back and refund")
     wait(20s)
     expect refunds_of(kit, 1001) == [18.50, 18.50]
+  })
+}
+
+// ## Correcting the flat
+
+pub fn misfit(number: Text?) -> Slip {
+  Slip { quantity: 1, reason: :didnt_fit, fitted: Renovation { number, note: "Measured" } }
+}
+
+pub fn record_fitted(tab: BrowserTab, part: Str) {
+  tab.click("Record what's really fitted")
+  tab.type("Which part", part)
+  tab.type("Note for the flat's record", "Measured")
+}
+
+test "what's really fitted is recorded as an ordinary exception, for that flat alone"
+    with scenarios, test_tabs {
+  after_collecting("kitchen_window", 2, (ann, kit) => {
+    _ = order_for(ann, "kitchen_window")
+    tab = open_form(kit, "Didn't fit")
+    record_fitted(tab, "WH-150-L")
+    tab.click("Take back and refund")
+    expect tray_of(kit) == ["1 of WH-120-R"] and to_check(kit) == [1002]
+    expect ann.send(Server.homes.offer("kitchen_window")).item?.number == "WH-150-L"
+    expect item_in(kit, hoi_king(11, "B"), "kitchen_window")?.number == "WH-120-R"
+    tab.visit("/blocks/hoi_king/12/B")
+    expect tab.texts(css(".exception")) == ["Measured kit, Mar 1, 2027"]
+  })
+}
+
+test "an exception that's refused takes its return with it" with scenarios {
+  after_collecting("kitchen_window", 1, (_, kit) => {
+    for (slip, why) in [
+      (misfit("TP-220"), "wrong kind of part"),
+      (misfit("GONE"), "has been deleted"),
+      (Slip { ..misfit("WH-150-L"), reason: :faulty }, "if the part didn't fit"),
+      (Slip { ..misfit("WH-150-L"), reason: :not_needed }, "if the part didn't fit"),
+      (Slip { ..misfit("WH-150-L"), quantity: 2 }, "no more than 1"),
+    ] {
+      expect take_in(kit, 1001, slip) fails e and e.message.contains(why)
+    }
+
+    expect refunds_of(kit, 1001).is_empty() and tray_of(kit).is_empty()
+    expect kit.send(Server.flats.renovated("hoi_king")).is_empty()
+  })
+}
+
+test "an exception that the clerk wasn't shown isn't replaced, but doesn't stop a plain return"
+    with scenarios, test_tabs {
+  after_collecting("kitchen_window", 2, (_, kit) => {
+    (flat, plain) = (hoi_king(12, "B"), taking(kit, 1001, one_not_needed))
+    tab = open_form(kit, "Didn't fit")
+    record_fitted(tab, "WH-150-L")
+    renovate(signed_in("admin"), flat, "kitchen_window", "WH-120-L")
+    wait(20s)
+    tab.click("Take back and refund")
+    expect tab.has_text(css("dialog"), "The flat's exception has changed")
+    expect tab.texts(css(".recorded code")) == ["WH-120-L"] and refunds_of(kit, 1001).is_empty()
+
+    if each(true, false) {
+      tab.click("Take back and refund")
+      expect item_in(kit, flat, "kitchen_window")?.number == "WH-150-L"
+    } else {
+      kit.send(plain)
+      expect item_in(kit, flat, "kitchen_window")?.number == "WH-120-L"
+    }
+
+    expect refunds_of(kit, 1001) == [48]
+  })
+}
+
+test "an exception that's hidden by a change of reason isn't saved" with scenarios, test_tabs {
+  after_collecting("kitchen_window", 1, (_, kit) => {
+    tab = open_form(kit, "Didn't fit")
+    record_fitted(tab, "WH-150-L")
+    tab.type("Reason", "Faulty")
+    tab.click("Take back and refund")
+    expect refunds_of(kit, 1001) == [48] and kit.send(Server.flats.renovated("hoi_king")).is_empty()
+  })
+}
+
+test "parts come back after their fitting has been deleted, though with no exception"
+    with scenarios, test_tabs {
+  after_collecting("kitchen_tap", 1, (_, kit) => {
+    manager = signed_in("admin")
+    unplan(manager, "kitchen_tap", "TP-220")
+    name = kit.send(Server.orders.one(1001)).fitting
+    manager.send(Server.fittings.delete("kitchen_tap", Seen.of(name)))
+    expect take_in(kit, 1001, misfit("TP-220")) fails e and e.message.contains("no longer listed")
+    tab = open_form(kit, "Didn't fit")
+    expect not tab.is_visible("Record what's really fitted")
+    tab.click("Take back and refund")
+    expect tray_of(kit) == ["1 of TP-220"]
   })
 }

@@ -114,7 +114,7 @@ view LineButtons(line: Line, on.except, on.order) {
   </div>
 }
 
-view ExceptionNote(noted: Noted) {
+pub view ExceptionNote(noted: Noted) {
   <div class="item-cell exception">
     {noted.renovation.note}
     <small class="muted">"{noted.clerk}, {locale.moment_date(noted.recorded)}"</small>

@@ -1,63 +1,101 @@
-// Takes back some of a collected order's parts.
-import calls
+// Takes back some of a collected order's parts, and may correct the flat's records too.
+import calls { Seen }
 import editing { Draft }
 import widgets/toasts
 import ../../../share/order_status { Reason, returns_changed }
+import ../../../src/flats { Line, Renovation }
 import ../../../src/orders { ShownOrder }
-import ../../../src/returns { Slip, Tally }
+import ../../../src/parts { ListedPart }
+import ../../../src/returns { Records, Slip, Tally }
 import ../controls { Field, FormButtons, FormDialog }
 import ../words { dollars, reason_name }
-import ./part_picker { ItemCell }
+import ./flat_screen { ExceptionNote }
+import ./part_picker { ItemCell, PartPicker }
 
 pub view TakeBack(order: ShownOrder) {
   live number = order.ticket.number
   live taken_back = order.returns.sum(it => it.quantity)
-  live left = order.quantity - @taken_back
   live tally = calls.deciding_on(Tally { order_number: @number, taken_back: @taken_back })
-  var is_open = false
+
+  // The form is open while there are records. They hold still while the clerk reads them, so the
+  // server is sent just what was shown, and can say which piece has changed since.
+  var shown: Records? = none
   var draft = Draft<Slip>.blank().preset((edit new) => new.quantity.set(1))
 
   fn save(slip: Slip) {
-    await Server.returns.take_back(@tally.seen, slip) catch e {
-      // The page stops a press itself if it has heard of another return, but doesn't say what changed.
-      if e.code == "changed_elsewhere" and e.status is none { fail calls.invalid(returns_changed) }
+    records = @shown else return
+    replaced = Seen.of(records.line?.exception?.renovation)
+    await Server.returns.take_back(@tally.seen, replaced, slip) catch e {
+      if e.code != "changed_elsewhere" { fail e }
+
+      // The page stops a press itself if it has heard of another return, but doesn't say what
+      // changed.
+      if e.status is none { fail calls.invalid(returns_changed) }
+      latest = await Server.returns.records(@number)
+      if @shown is not none { @shown = latest }
       fail e
     }
 
-    @is_open = false
+    @shown = none
     refund = order.ticket.item.listing.price * slip.quantity
     toasts.show("Taken back. Refund {dollars(refund)}.", kind: :success)
   }
 
-  if @left > 0 { <button on.click={@is_open = true}>"Take back"</button> }
-  if @is_open {
-    <FormDialog title="Take back from order {@number}" on.close={@is_open = false}>
+  if @taken_back < order.quantity {
+    <button on.click={@shown = await Server.returns.records(@number)}>"Take back"</button>
+  }
+  if @shown is some(records) {
+    <FormDialog title="Take back from order {@number}" on.close={@shown = none}>
       <form edits={edit @draft} key={@number} on.submit={await save(form)}>
-        <ItemCell item={order.ticket.item}/>
-        <div class="quantity">
-          <Field label="How many" type="number" value={edit @draft.quantity} min="1" required/>
-          if @draft.quantity.value() is some(quantity) and 1 <= quantity <= @left {
-            <p>
-              <span class="muted">"Refund"</span>
-              <output class="refund">{dollars(order.ticket.item.listing.price * quantity)}</output>
-            </p>
-          }
-        </div>
-        <small class="muted">
-          "{order.quantity} collected, and {@taken_back} taken back so far."
-        </small>
-        <label>
-          "Reason"
-          <select value={edit @draft.reason} required>
-            <option value="">"Choose a reason"</option>
-            for reason in Reason.all {
-              <option value={reason.name}>{reason_name(reason)}</option>
-            }
-          </select>
-        </label>
-        <Field label="Note for the office (optional)" value={edit @draft.note} autocomplete="off"/>
-        <FormButtons submit="Take back and refund" on.cancel={@is_open = false}/>
+        <ReturnFields slip={edit @draft} order={order} taken_back={@taken_back}/>
+        if @draft.reason.value() is some(:didnt_fit) and records.line is some(line) {
+          <FittedFields fitted={edit @draft.fitted} line={line} sold={records.sold}/>
+        }
+        <FormButtons submit="Take back and refund" on.cancel={@shown = none}/>
       </form>
     </FormDialog>
+  }
+}
+
+view ReturnFields(edit slip: Draft<Slip>, order: ShownOrder, taken_back: Int) {
+  // What's hidden would still be sent.
+  fn drop_hidden_choices() {
+    if @slip.reason.value() is not some(:didnt_fit) { @slip.fitted.switch(false) }
+  }
+
+  <ItemCell item={order.ticket.item}/>
+  <div class="quantity">
+    <Field label="How many" type="number" value={edit @slip.quantity} min="1" required/>
+    if @slip.quantity.value() is some(quantity) and 1 <= quantity <= order.quantity - taken_back {
+      <p>
+        <span class="muted">"Refund"</span>
+        <output class="refund">{dollars(order.ticket.item.listing.price * quantity)}</output>
+      </p>
+    }
+  </div>
+  <small class="muted">"{order.quantity} collected, and {taken_back} taken back so far."</small>
+  <label>
+    "Reason"
+    <select value={edit @slip.reason} required on.change={drop_hidden_choices()}>
+      <option value="">"Choose a reason"</option>
+      for reason in Reason.all {
+        <option value={reason.name}>{reason_name(reason)}</option>
+      }
+    </select>
+  </label>
+  <Field label="Note for the office (optional)" value={edit @slip.note} autocomplete="off"/>
+}
+
+view FittedFields(edit fitted: Draft<Renovation?>, line: Line, sold: [ListedPart]) {
+  <label><input type="checkbox" checked={edit @fitted}/>"Record what's really fitted"</label>
+  if @fitted.is_on() {
+    <div class="labelled recorded">
+      <span>"The records now give"</span>
+      <ItemCell item={line.fitted}/>
+      if line.exception is some(noted) { <ExceptionNote noted={noted}/> }
+    </div>
+    <PartPicker number={edit @fitted.number} kind={line.fitting.kind} sold={sold}/>
+    <small class="muted">"Choose the hand that's really fitted. An exception is never mirrored."</small>
+    <Field label="Note for the flat's record" value={edit @fitted.note} required autocomplete="off"/>
   }
 }
