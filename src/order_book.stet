@@ -10,7 +10,7 @@ import ./corrections
 import ./fittings
 import ./flats
 import ./matching
-import ./state { Event, Leftover, Order, Request, State, the_office }
+import ./state { Event, Leftover, Order, Request, ReturnKey, State, the_office }
 
 // What someone is shown before they order.
 pub data Quote { flat: Flat, fitting_id: Text, item: Item }
@@ -25,6 +25,7 @@ pub fn place(
   customer: Str,
   seen: Seen<Quote>,
   quantity: Quantity,
+  replaces: ReturnKey? = none,
 ) -> Int {
   // An order is taken exactly when the records still give what was shown, and that's what is saved.
   spec quote = seen.value
@@ -60,6 +61,7 @@ pub fn place(
     fitting: fitting.name,
     quantity,
     at: tx.now,
+    replaces,
   }
 
   history: List<Event> = [Event { step: :placed, user_id: tx.user_id, at: tx.now }]

@@ -10,17 +10,22 @@ fn is_for_own_flat(
   now: Private<Order>?,
 ) -> Bool {
   (none, some(placed)) = (was, now) else return true
-  speaks_for_flat(before, user_id, is_staff, placed)
+  if inside(placed).request.replaces is none {
+    return speaks_for_flat(before, user_id, is_staff, placed)
+  }
+
+  // The office orders a replacement in its owner's place.
+  is_staff and speaks_for_flat(before, placed.owner, is_staff, placed)
 }
 
 // That's enough to order every fitting in a flat several times over.
 const most_orders_a_day = 100
 
-// Cancelled orders count too, since they're never deleted.
+// Cancelled orders count too, since they're never deleted. Replacements don't.
 fn is_within_limit(after: State, time: Moment, was: Private<Order>?, now: Private<Order>?) -> Bool {
   (none, some(placed)) = (was, now) else return true
-  if placed.owner == walk_in { return true }
-  newest_first = after.orders.all_with_key(it => it.owner, placed.owner).reversed()
+  if placed.owner == walk_in or inside(placed).request.replaces is not none { return true }
+  newest_first = after.orders.all_with_key(it => it.placed_by, placed.owner).reversed()
   latest = newest_first.limit(most_orders_a_day + 1).values()
   latest.count(stored => time - inside(stored).request.at < 24h) <= most_orders_a_day
 }
@@ -48,11 +53,23 @@ fn speaks_for_flat(before: State, user_id: Str, is_staff: Bool, order: Private<O
     and home.flat == inside(order).request.address.flat
 }
 
-fn is_for_fitted_part(before: State, was: Private<Order>?, now: Private<Order>?) -> Bool {
+fn is_for_fitted_part(
+  before: State,
+  after: State,
+  was: Private<Order>?,
+  now: Private<Order>?,
+) -> Bool {
   stored = now else return true
   order = inside(stored)
   if was is some(earlier) and inside(earlier).item == order.item { return true }
-  matching.fitted_item(before, order.request.address.flat, order.request.fitting_id) == order.item
+  (flat, fitting_id) = (order.request.address.flat, order.request.fitting_id)
+
+  // A replacement follows any exception that's saved with it.
+  if was is none and order.request.replaces is not none {
+    return matching.fitted_item(after, flat, fitting_id) == order.item
+  }
+
+  matching.fitted_item(before, flat, fitting_id) == order.item
 }
 
 // Otherwise, a correction could be marked as declined before anyone had seen it.

@@ -24,6 +24,7 @@ pub data ShownReturn {
   refund: Dollars,
   person: Text,
   at: Moment,
+  replacement: Int?,  // The new order's number.
   note: Text?,  // Only the office is told this, or whether the parts were written off.
   is_written_off: Bool?,
 }
@@ -40,6 +41,7 @@ pub data ShownOrder {
   placed: Moment,
   history: List<Entry>,
   returns: List<ShownReturn>,
+  replaces: Int?,  // The number of the order whose returned parts this replaces.
   may_decide: Bool,
   has_moved_out: Bool,
   on_shelf: Int?,  // Only the office is told.
@@ -81,6 +83,7 @@ pub fn shown(db: State, caller: Caller, number: Int) -> ShownOrder {
       at: event.at,
     }),
     returns: db.returns.all().under(number).keys().map(key => shown_return(db, caller, key)),
+    replaces: request.replaces.map(key => key.0),
   }
 }
 
@@ -93,6 +96,7 @@ pub fn shown_return(db: State, caller: Caller, key: ReturnKey) -> ShownReturn {
     refund: taken.refund,
     person: account.name_of(db, taken.clerk_id),
     at: taken.at,
+    replacement: taken.replacement,
     note: access.note_on(caller, taken),
     is_written_off: access.is_written_off(caller, taken),
   }

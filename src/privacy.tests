@@ -241,7 +241,9 @@ fn pry(outsider: TestClient, flat: Flat, guess: Ticket) {
   _ = outsider.post_call(Server.counter.put_back(guess.number, 2))
   tally = Seen.of(Tally { order_number: guess.number, taken_back: 0 })
   _ = outsider.post_call(Server.returns.records(guess.number))
-  _ = outsider.post_call(Server.returns.take_back(tally, Seen.of(none), one_not_needed))
+  exchange = Slip { quantity: 1, reason: :faulty, is_exchange: true }
+  offered: Seen<Item?> = Seen.of(some(new_handle))
+  _ = outsider.post_call(Server.returns.take_back(tally, Seen.of(none), offered, exchange))
   _ = outsider.post_call(Server.orders.switch_part(seen))
   _ = outsider.post_call(Server.orders.keep_part(seen))
   _ = outsider.post_call(Server.orders.cancel(seen))

@@ -48,3 +48,48 @@ fn is_disposed_of(before: State, after: State, key: ReturnKey, now: Private<Retu
     and line.owner == the_office
     and inside(line) == Leftover { item, quantity: taken.quantity, at: taken.at }
 }
+
+// ## Replacements
+
+fn is_saved_with_replacement(
+  before: State,
+  after: State,
+  key: ReturnKey,
+  now: Private<Return>?,
+) -> Bool {
+  number = inside(now else return true).replacement else return true
+  (none, some(placed)) = (before.orders.get(number), after.orders.get(number)) else return false
+  inside(placed).request.replaces == key
+}
+
+fn is_saved_with_return(
+  before: State,
+  after: State,
+  number: Int,
+  was: Private<Order>?,
+  now: Private<Order>?,
+) -> Bool {
+  (none, some(placed)) = (was, now) else return true
+  key = inside(placed).request.replaces else return true
+  (none, some(taken)) = (before.returns.get(key), after.returns.get(key)) else return false
+  inside(taken).replacement == number
+}
+
+fn is_fairly_replaced(after: State, key: ReturnKey, now: Private<Return>?) -> Bool {
+  taken = inside(now else return true)
+  number = taken.replacement else return true
+  (some(old_row), some(new_row)) =
+    (after.orders.get(key.0), after.orders.get(number)) else return false
+  earlier = inside(old_row)
+  later = inside(new_row)
+  new_row.owner == old_row.owner
+    and (old_row.owner != walk_in or later.request.customer == earlier.request.customer)
+    and later.request.address.flat == earlier.request.address.flat
+    and later.request.fitting_id == earlier.request.fitting_id
+    and later.request.quantity == taken.quantity
+    and match taken.reason {
+      :didnt_fit => later.item.fit() != earlier.item.fit()
+      :faulty => true
+      :not_needed => false
+    }
+}

@@ -2,21 +2,29 @@
 import calls { Edit, Seen }
 import server/backend { Staff, Tx }
 import server/private_rows { Private }
-import ../share/catalogue { Note }
+import ../share/catalogue { Item, Note }
 import ../share/order_status { Quantity, Reason, returns_changed }
 import ./access { Opened }
+import ./account
 import ./fittings
 import ./flats { Line, Renovation }
 import ./matching
+import ./order_book { Quote }
 import ./parts { ListedPart }
-import ./state { Leftover, Remark, Return, ReturnKey, State, the_office }
+import ./state { Leftover, Remark, Return, ReturnKey, State, the_office, walk_in }
 
 // How many of an order's parts have come back. Returns are only ever added, so this changes
 // whenever they do.
 pub data Tally { order_number: Int, taken_back: Int }
 
 // What the clerk fills in. `fitted` is an exception to record for the order's flat and fitting.
-pub data Slip { quantity: Int, reason: Reason, note: Note? = none, fitted: Renovation? = none }
+pub data Slip {
+  quantity: Int,
+  reason: Reason,
+  note: Note? = none,
+  fitted: Renovation? = none,
+  is_exchange: Bool = false,
+}
 
 // What the form shows of the records. `line` is none if the flat or the fitting has been deleted.
 pub data Records { line: Line?, sold: List<ListedPart> }
@@ -33,14 +41,16 @@ export query records(staff: Staff, db: State, order_number: Int) -> Records {
   Records { line, sold: parts.list(staff, db) }
 }
 
-// This is one change, so if any piece of it is refused, none is saved. `replaced` is the exception
-// that the clerk was shown, which only matters if the slip has a new one.
+// This is one change, so if any piece of it is refused, none is saved. `replaced` and `offered` are
+// the exception and the replacement that the clerk was shown. Each only matters if the slip asks
+// for one.
 export mutation take_back(
   staff: Staff,
   edit db: State,
   edit tx: Tx,
   seen: Seen<Tally>,
   replaced: Seen<Renovation?>,
+  offered: Seen<Item?>,
   slip: Slip,
 ) {
   opened = access.order(db, access.author(tx), seen.value.order_number)
@@ -50,7 +60,24 @@ export mutation take_back(
     correct_flat(staff, edit db, edit tx, opened, replaced, slip)
   }
 
-  record(edit db, tx, opened, key, slip, quantity)
+  replacement = if slip.is_exchange {
+    quote = replacement_for(db, tx, opened, offered, slip.reason)
+    some(
+      order_book.place(
+        edit db,
+        tx,
+        opened.owner,
+        customer_of(db, opened),
+        Seen.of(quote),
+        quantity,
+        replaces: key,
+      )
+    )
+  } else {
+    none
+  }
+
+  record(edit db, tx, opened, key, slip, quantity, replacement)
 }
 
 // Refuses the return unless that many of the order's parts can come back now.
@@ -101,7 +128,59 @@ fn correct_flat(
   _ = flats.set_exception(staff, edit db, edit tx, flat, fitting_id, change)
 }
 
-fn record(edit db: State, tx: Tx, opened: Opened, key: ReturnKey, slip: Slip, quantity: Quantity) {
+// Any exception has been recorded by now.
+fn replacement_for(
+  db: State,
+  tx: Tx,
+  opened: Opened,
+  offered: Seen<Item?>,
+  reason: Reason,
+) -> Quote {
+  if reason == :not_needed {
+    fail calls.invalid("A part that isn't needed isn't replaced.")
+  }
+
+  if access.has_moved_out(db, access.author(tx), opened) {
+    fail calls.invalid(
+      "This resident no longer lives in the flat, so they can't have a replacement. Nothing was saved."
+    )
+  }
+
+  (flat, fitting_id) = (opened.order.request.address.flat, opened.order.request.fitting_id)
+  fitted = matching.fitted_item(db, flat, fitting_id)
+  offered.check_unchanged(
+    fitted,
+    message: "The replacement's part or price has changed, so nothing was saved. Check it, and press again.",
+  )
+
+  item = fitted
+    else fail calls.invalid("The records give no part to replace it with, so nothing was saved.")
+  if reason == :didnt_fit and item.fit() == opened.order.item.fit() {
+    fail calls.invalid(
+      "The replacement would be the same part that didn't fit, so nothing was saved. Record what's really fitted."
+    )
+  }
+
+  Quote { flat, fitting_id, item }
+}
+
+fn customer_of(db: State, opened: Opened) -> Text {
+  if opened.owner == walk_in {
+    opened.order.request.customer
+  } else {
+    account.name_of(db, opened.owner)
+  }
+}
+
+fn record(
+  edit db: State,
+  tx: Tx,
+  opened: Opened,
+  key: ReturnKey,
+  slip: Slip,
+  quantity: Quantity,
+  replacement: Int?,
+) {
   item = opened.order.item
   is_written_off = slip.reason == :faulty or not db.sells(item.number)
   taken = Return {
@@ -112,6 +191,7 @@ fn record(edit db: State, tx: Tx, opened: Opened, key: ReturnKey, slip: Slip, qu
     note: slip.note.map(text => Private(the_office, Remark { text })),
     clerk_id: tx.user_id,
     at: tx.now,
+    replacement,
   }
 
   db.returns.insert(key, Private(opened.owner, taken))

@@ -39,9 +39,21 @@ fn tally_of(person: TestClient, order_number: Int) -> Seen<Tally> {
 
 // The call that an up-to-date form would make.
 pub fn taking(clerk: TestClient, order_number: Int, slip: Slip) -> ExportCall<()> {
-  line = clerk.send(Server.returns.records(order_number)).line
+  Records { line, sold } = clerk.send(Server.returns.records(order_number))
+  offered = if slip.fitted is some(fitted) {
+    item_numbered(sold, fitted.number)
+  } else {
+    line?.fitted
+  }
+
   replaced = Seen.of(line?.exception?.renovation)
-  Server.returns.take_back(tally_of(clerk, order_number), replaced, slip)
+  Server.returns.take_back(tally_of(clerk, order_number), replaced, Seen.of(offered), slip)
+}
+
+fn item_numbered(sold: [ListedPart], number: Text?) -> Item? {
+  part = try sold.first_where(it => it.versions.any(version => version.number == number))
+  version = try part.versions.first_where(it => it.number == number)
+  Item { number: version.number, kind: part.kind, hand: version.hand, listing: part.listing }
 }
 
 pub fn take_in(clerk: TestClient, order_number: Int, slip: Slip) {

@@ -95,8 +95,10 @@ pub State is saved_state.Stored {
     kept_own_orders = tx.keeps_rule("a resident changes only their own orders", own_orders)
     proved require kept_own_orders
 
-    fitted_part =
-      orders.all_changes(before.orders, (_, was, now) => is_for_fitted_part(before, was, now))
+    fitted_part = orders.all_changes(
+      before.orders,
+      (_, was, now) => is_for_fitted_part(before, after, was, now),
+    )
     kept_fitted_part = tx.keeps_rule("an order gets the part that the records give", fitted_part)
     proved require kept_fitted_part
 
@@ -197,6 +199,24 @@ pub State is saved_state.Stored {
     kept_disposed_of =
       tx.keeps_rule("a return is written off, or else leaves a line to put back", disposed_of)
     proved require kept_disposed_of
+
+    linked = returns.all_changes(before.returns, (key, _, now) => {
+      is_saved_with_replacement(before, after, key, now)
+    })
+      and orders.all_changes(before.orders, (number, was, now) => {
+        is_saved_with_return(before, after, number, was, now)
+      })
+
+    kept_linked = tx.keeps_rule("a return and its replacement are saved together", linked)
+    proved require kept_linked
+
+    like_for_like =
+      returns.all_changes(before.returns, (key, _, now) => is_fairly_replaced(after, key, now))
+    kept_like_for_like = tx.keeps_rule(
+      "a replacement matches its return, and isn't the part that didn't fit",
+      like_for_like,
+    )
+    proved require kept_like_for_like
 
     true_lines = leftovers.all_changes(before.leftovers, (key, was, now) => {
       if was is not none { return now is none and is_staff }

@@ -96,6 +96,7 @@ pub data Request {
   fitting: Name,
   quantity: Quantity,
   at: Moment,
+  replaces: ReturnKey? = none,  // The return for which a clerk ordered this.
 }
 
 pub data Event { step: Step, user_id: Text, at: Moment }
@@ -106,6 +107,7 @@ pub const walk_in = "walk-in"
 
 pub data OrderIndexes {
   owner: store.Index<Text>,
+  placed_by: store.Index<Text>,  // The same, without replacements.
   stage: store.Index<Text>,
   open_part: store.Index<Text>,  // Its amounts are what has yet to be set aside.
 }
@@ -114,6 +116,7 @@ pub OrderIndexes is store.Indexes<Int, Private<Order>> {
   fn add_keys(edit self, _number: Int, stored: Private<Order>) {
     order = stored.read_for_index(@stage)
     @owner.add(stored.owner)
+    if order.request.replaces is none { @placed_by.add(stored.owner) }
     @stage.add(order.stage.name)
     match order.stage {
       :placed => @open_part.add_amount(order.item.number, order.request.quantity)
@@ -132,6 +135,7 @@ pub data Return {
   note: Private<Remark>?,  // The office owns this.
   clerk_id: Text,
   at: Moment,
+  replacement: Int? = none,  // The new order's number.
 }
 
 pub data Remark { text: Note }

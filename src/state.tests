@@ -676,3 +676,79 @@ test "a return that has been put back gets no second line, and an unsold part ge
   expect broken_in(emptied, "clerk", db => bring_back(edit db, written_off)) == ""
   expect broken_in(emptied, "clerk", db => bring_back(edit db, fair_return)).contains("written off")
 }
+
+// ## Replacements
+
+const replaced_return = Return { ..faulty_return, replacement: 9 }
+
+fn replacement(hand: Hand = :left, flat: Flat = anns_flat) -> Order {
+  var order = order_of(hand, flat, "clerk")
+  (order.request.quantity, order.request.replaces) = (1, some((2, 3)))
+  order
+}
+
+fn broken_by_exchange(estate: State, taken: Return, order: Order, owner: Str = "ann") -> Text {
+  broken_in(estate, "clerk", db => {
+    bring_back(edit db, taken)
+    db.orders.put(9, Private(owner, order))
+  })
+}
+
+test "a return and its replacement are saved together" {
+  var estate = small_estate()
+  expect broken_by_exchange(estate, replaced_return, replacement()) == ""
+  for broken in [
+    broken_by_saving("clerk", 9, replacement()),
+    broken_by_exchange(estate, faulty_return, replacement()),
+    broken_rule("clerk", db => bring_back(edit db, replaced_return)),
+    broken_rule("clerk", db => bring_back(edit db, Return { ..faulty_return, replacement: 1 })),
+  ] {
+    expect broken.contains("saved together")
+  }
+
+  bring_back(edit estate, replaced_return)
+  expect broken_in(estate, "clerk", db => db.orders.put(9, Private("ann", replacement())))
+    .contains("saved together")
+}
+
+test "only the office orders a replacement, and only for someone who still lives in the flat" {
+  expect broken_by_saving("ann", 9, replacement()).contains("own flat")
+  var estate = small_estate()
+  (standing, flat) = each((Standing.ended, anns_flat), (Standing.confirmed, next_door))
+  house(edit estate, "ann", standing, flat)
+  expect broken_by_exchange(estate, replaced_return, replacement()).contains("own flat")
+}
+
+test "a replacement has its return's owner, flat and quantity, and a reason" {
+  var estate = small_estate(), larger = replacement()
+  larger.request.quantity = 2
+  house(edit estate, "bo", :confirmed)
+  for broken in [
+    broken_by_exchange(estate, replaced_return, larger),
+    broken_by_exchange(estate, replaced_return, replacement(), owner: each("bo", walk_in)),
+    broken_by_exchange(estate, Return { ..fair_return, replacement: 9 }, replacement()),
+  ] {
+    expect broken.contains("matches its return")
+  }
+
+  house(edit estate, "ann", :confirmed, next_door)
+  expect broken_by_exchange(estate, replaced_return, replacement(flat: next_door))
+    .contains("matches its return")
+}
+
+test "a replacement follows the exception that's saved with it, and isn't the part that didn't fit" {
+  for (reason, hand, expected) in [
+    (Reason.faulty, Hand.right, ""),
+    (Reason.faulty, Hand.left, "the records give"),
+    (Reason.didnt_fit, Hand.right, "the part that didn't fit"),
+  ] {
+    taken = Return { ..replaced_return, reason, is_written_off: reason == :faulty }
+    broken = broken_rule("clerk", db => {
+      renovate(edit db, Choice { ..left_handle, hand: :right })
+      bring_back(edit db, taken)
+      db.orders.put(9, Private("ann", replacement(hand)))
+    })
+
+    expect if expected == "" { broken == "" } else { broken.contains(expected) }
+  }
+}

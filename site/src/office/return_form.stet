@@ -25,7 +25,7 @@ pub view TakeBack(order: ShownOrder) {
   fn save(slip: Slip) {
     records = @shown else return
     replaced = Seen.of(records.line?.exception?.renovation)
-    await Server.returns.take_back(@tally.seen, replaced, slip) catch e {
+    await Server.returns.take_back(@tally.seen, replaced, Seen.of(none), slip) catch e {
       if e.code != "changed_elsewhere" { fail e }
 
       // The page stops a press itself if it has heard of another return, but doesn't say what

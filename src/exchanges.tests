@@ -1,0 +1,166 @@
+import calls { Edit, Seen }
+import test_tabs
+import extra/data_table { Query }
+import server/scenarios { TestClient, becomes_true, checkpoint }
+import ./account { signed_in }
+import ./corrections { relist, resize, to_check }
+import ./counter { on_shelf }
+import ./flats { hoi_king, item_in }
+import ./homes
+import ./layouts
+import ./orders { order_for, quote_for, ticket_of }
+import ./residents { living_at, move_in, tenancy_of }
+import ./returns { Slip, after_collecting, collect, misfit, refunds_of, take_in, taking, tray_of }
+import ./sample { in_estate }
+
+pub fn exchanged(slip: Slip) -> Slip { Slip { ..slip, is_exchange: true } }
+
+pub const faulty_exchange = Slip { quantity: 1, reason: :faulty, is_exchange: true }
+const misfit_exchange = Slip { quantity: 1, reason: :didnt_fit, is_exchange: true }
+
+fn orders_in(clerk: TestClient, tray: counter.Tray) -> List<Int> {
+  clerk.send(Server.counter.list(tray, Query {})).rows.map(it => it.ticket.number)
+}
+
+// Order 1001 has left no return, line, exception or replacement.
+fn is_untouched(clerk: TestClient) -> Bool {
+  refunds_of(clerk, 1001).is_empty()
+    and tray_of(clerk).is_empty()
+    and clerk.send(Server.flats.renovated("hoi_king")).is_empty()
+    and orders_in(clerk, :everything) == [1001]
+}
+
+fn plan_long_handle() {
+  longer: Edit<Text?> = Edit.of(some("WH-120-L"), some("WH-150-L"))
+  _ = signed_in("admin").send(Server.layouts.set_part("small_low", "kitchen_window", longer))
+}
+
+test "a replacement is the resident's own order, for the part that's really fitted" with scenarios {
+  after_collecting("kitchen_window", 2, (ann, kit) => {
+    _ = order_for(ann, "kitchen_window")
+    take_in(kit, 1001, Slip { ..exchanged(misfit("WH-150-L")), quantity: 2 })
+    expect refunds_of(kit, 1001) == [96] and tray_of(kit) == ["2 of WH-120-R"]
+    expect orders_in(kit, :to_fill) == [1002, 1003] and to_check(kit) == [1002]
+    mine = ann.send(Server.orders.mine())
+    expect mine.map(it => (it.ticket.number, it.ticket.item.number, it.quantity, it.total))
+      == [(1003, "WH-150-L", 2, 152), (1002, "WH-120-R", 1, 48), (1001, "WH-120-R", 2, 96)]
+    expect (mine[0].customer, mine[0].history.map(it => it.person)) == ("ann", ["kit"])
+    expect mine[0].replaces == 1001 and mine[2].returns[0].replacement == 1003
+    expect item_in(kit, hoi_king(11, "B"), "kitchen_window")?.number == "WH-120-R"
+
+    since = checkpoint()
+    kit.send(Server.counter.set_aside(ticket_of(kit, 1003)))
+    expect becomes_true(20s, () => not since.outgoing_calls("MAIL ann@example.com").is_empty())
+    ann.send(Server.orders.cancel(ticket_of(ann, 1003)))
+  })
+}
+
+test "a part that didn't fit isn't replaced by the same part, or by none" with scenarios {
+  after_collecting("kitchen_window", 1, (_, kit) => {
+    for (slip, why) in [
+      (misfit_exchange, "the same part that didn't fit"),
+      (exchanged(misfit("WH-120-R")), "the same part that didn't fit"),
+      (exchanged(misfit(none)), "The records give no part"),
+      (Slip { ..misfit_exchange, reason: :not_needed }, "isn't replaced"),
+    ] {
+      expect take_in(kit, 1001, slip) fails e and e.message.contains(why)
+      expect is_untouched(kit)
+    }
+
+    plan_long_handle()
+    take_in(kit, 1001, misfit_exchange)
+    replacement = kit.send(Server.orders.one(1002))
+    expect (replacement.ticket.item.number, replacement.total) == ("WH-150-R", 76)
+  })
+}
+
+test "a new size makes it another part, and a new price doesn't" with scenarios {
+  after_collecting("kitchen_stay", 1, (_, kit) => {
+    relist(signed_in("admin"), "stay", listing => { listing.price = 70 })
+    expect take_in(kit, 1001, misfit_exchange) fails e and e.message.contains("the same part")
+    resize(signed_in("admin"), "stay", "350 mm")
+    take_in(kit, 1001, misfit_exchange)
+    expect refunds_of(kit, 1001) == [65] and kit.send(Server.orders.one(1002)).total == 70
+  })
+}
+
+test "nothing is saved if the replacement's part or price isn't what was shown" with scenarios {
+  after_collecting("kitchen_window", 1, (_, kit) => {
+    (plain, corrected) =
+      (taking(kit, 1001, faulty_exchange), taking(kit, 1001, exchanged(misfit("WH-150-L"))))
+    plan_long_handle()
+    relist(signed_in("admin"), "long_handle", listing => { listing.price = 80 })
+    for call in [plain, corrected] {
+      expect kit.send(call) fails e and e.message.contains("part or price has changed")
+      expect is_untouched(kit)
+    }
+  })
+}
+
+test "a counter order's replacement is a counter order under the same name" with scenarios {
+  in_estate(() => {
+    (ann, manager) = (living_at("ann", hoi_king(12, "B")), signed_in("admin"))
+    placing = Server.counter.place(Seen.of(quote_for(ann, "gate_lock")), "Mrs Ho", 1)
+    collect(manager, manager.send(placing))
+    take_in(manager, 1001, faulty_exchange)
+    expect refunds_of(manager, 1001) == [285] and tray_of(manager).is_empty()
+    expect on_shelf(manager, "GL-60-L") == 0 and ann.send(Server.orders.mine()).is_empty()
+    replacement = manager.send(Server.orders.one(1002))
+    expect (replacement.customer, replacement.ticket.item.number) == ("Mrs Ho", "GL-60-L")
+    expect replacement.may_decide
+    expect collect(manager, 1002) fails e and e.message.contains("the shelf has 0")
+  })
+}
+
+test "a former resident is refunded, but gets no replacement and learns nothing of the flat"
+    with scenarios, test_tabs {
+  after_collecting("kitchen_stay", 1, (ann, kit) => {
+    kit.send(Server.residents.end(tenancy_of(kit, "ann")))
+    if each(false, true) { move_in(ann, "ann", hoi_king(13, "B")) }
+    expect take_in(kit, 1001, exchanged(misfit("WS-400"))) fails e
+      and e.message.contains("no longer lives in the flat")
+    expect is_untouched(kit)
+    take_in(kit, 1001, misfit("WS-400"))
+    tab = ann.open_tab("/orders/1001")
+    expect tab.is_visible("HK$65.00 refunded") and not tab.received_text().contains("WS-400")
+
+    bo = living_at("bo", hoi_king(12, "B"))
+    expect bo.send(Server.homes.offer("kitchen_stay")).item?.number == "WS-400"
+    expect bo.send(Server.orders.mine()).is_empty()
+    expect bo.send(Server.orders.one(1001)) fails e and e.kind is :not_found
+    for resident in [ann, bo] {
+      expect resident.send(taking(kit, 1001, misfit("WS-400"))) fails e and e.kind is :forbidden
+    }
+  })
+}
+
+test "the daily limit neither counts a replacement nor refuses one" with scenarios {
+  set_time_limit(2m)
+  after_collecting("cabinet_hinge", 2, (ann, kit) => {
+    take_in(kit, 1001, faulty_exchange)
+    for _ in 0..99 { _ = order_for(ann, "kitchen_tap") }
+    take_in(kit, 1001, faulty_exchange)
+    expect order_for(ann, "kitchen_tap") fails e and e.message.contains("too many orders")
+    expect ann.send(Server.orders.mine()).size == 102
+  })
+}
+
+test "a return, its exception and its replacement are saved together, once, whatever goes wrong"
+    with scenarios {
+  set_time_limit(2m)
+  after_collecting("kitchen_window", 2, (_, kit) => {
+    call = taking(kit, 1001, exchanged(misfit("WH-150-L")))
+    same_call = kit.with_header("idempotency-key", "first-try")
+    _ = simulate(() => same_call.post_call(call))
+    expect is_untouched(kit) or is_exchanged_once(kit)
+    same_call.send(call)
+    expect is_exchanged_once(kit)
+  })
+}
+
+fn is_exchanged_once(clerk: TestClient) -> Bool {
+  refunds_of(clerk, 1001) == [48]
+    and tray_of(clerk) == ["1 of WH-120-R"]
+    and item_in(clerk, hoi_king(12, "B"), "kitchen_window")?.number == "WH-150-L"
+    and orders_in(clerk, :everything) == [1002, 1001]
+}
