@@ -100,6 +100,7 @@ i.swatch { display: inline-block; flex: none; width: 1.25rem; height: 1.25rem }
 .quantity { display: grid; grid-template-columns: minmax(5rem, 8rem) 1fr; gap: 1rem; align-items: start }
 .quantity > p { display: grid; justify-items: end }
 .quantity output { font-size: 1.6rem; font-weight: 650; font-variant-numeric: tabular-nums }
+.replacement { grid-template-columns: 1fr auto }
 .order-link { font-size: 1.1em; font-weight: 650 }
 .badges { display: grid; gap: 0.25rem; justify-items: start }
 .correction {

@@ -1,7 +1,7 @@
 import calls { Edit, Seen }
-import test_tabs
+import test_tabs { css }
 import extra/data_table { Query }
-import server/scenarios { TestClient, becomes_true, checkpoint }
+import server/scenarios { TestClient, becomes_true, checkpoint, wait }
 import ./account { signed_in }
 import ./corrections { relist, resize, to_check }
 import ./counter { on_shelf }
@@ -10,7 +10,10 @@ import ./homes
 import ./layouts
 import ./orders { order_for, quote_for, ticket_of }
 import ./residents { living_at, move_in, tenancy_of }
-import ./returns { Slip, after_collecting, collect, misfit, refunds_of, take_in, taking, tray_of }
+import ./returns {
+  Slip, after_collecting, collect, misfit, open_form, record_fitted, refunds_of, take_in, taking,
+  tray_of,
+}
 import ./sample { in_estate }
 
 pub fn exchanged(slip: Slip) -> Slip { Slip { ..slip, is_exchange: true } }
@@ -163,4 +166,69 @@ fn is_exchanged_once(clerk: TestClient) -> Bool {
     and tray_of(clerk) == ["1 of WH-120-R"]
     and item_in(clerk, hoi_king(12, "B"), "kitchen_window")?.number == "WH-150-L"
     and orders_in(clerk, :everything) == [1002, 1001]
+}
+
+// ## The form
+
+test "the form shows the replacement and its total first, and the two orders link to each other"
+    with scenarios, test_tabs {
+  after_collecting("kitchen_window", 2, (ann, kit) => {
+    tab = open_form(kit, "Didn't fit")
+    tab.type("How many", "2")
+    tab.click("Order a replacement")
+    expect tab.texts(css(".replacement :is(code, output)")) == ["WH-120-R", "HK$96.00"]
+    tab.click("Take back and refund")
+    expect tab.has_text(css("dialog"), "the same part that didn't fit")
+
+    record_fitted(tab, "Not fitted, or not a part that we sell")
+    expect tab.is_visible("The records give no part for this fitting.")
+    tab.click("Take back and refund")
+    expect tab.has_text(css("dialog"), "no part to replace it with") and is_untouched(kit)
+
+    tab.type("Which part", "WH-150-L")
+    expect tab.texts(css(".refund, .replacement :is(code, output)"))
+      == ["HK$96.00", "WH-150-L", "HK$152.00"]
+    tab.click("Take back and refund")
+    for reader in [tab, ann.open_tab("/orders/1001")] {
+      reader.click("Replaced by order 1002")
+      expect reader.texts(css(".order-facts dd"))[..4] == ["Ordered", "2", "HK$152.00", "ann"]
+      expect reader.texts(css(".history small")) == ["kit · Mar 1, 2027, 9:00 AM"]
+      reader.click("This replaces parts that were taken back from order 1001.")
+      expect reader.address() == "/orders/1001"
+    }
+
+    chinese = ann.open_tab("/orders/1001?lang=zh-HK")
+    chinese.click("已另開訂單 1002 換貨")
+    expect chinese.is_visible("此訂單用以更換訂單 1001 退回的零件。")
+  })
+}
+
+test "a replacement's new price is refused once, and then shown" with scenarios, test_tabs {
+  after_collecting("kitchen_tap", 1, (_, kit) => {
+    tab = open_form(kit, "Faulty")
+    tab.click("Order a replacement")
+    relist(signed_in("admin"), "mixer", listing => { listing.price = 350 })
+    wait(20s)
+    tab.click("Take back and refund")
+    expect tab.has_text(css("dialog"), "part or price has changed") and is_untouched(kit)
+    expect tab.texts(css("output")) == ["HK$320.00", "HK$350.00"]
+    tab.click("Take back and refund")
+    expect refunds_of(kit, 1001) == [320] and kit.send(Server.orders.one(1002)).total == 350
+  })
+}
+
+test "a replacement follows the choices that still show after a change of reason"
+    with scenarios, test_tabs {
+  after_collecting("kitchen_window", 1, (_, kit) => {
+    tab = open_form(kit, "Didn't fit")
+    record_fitted(tab, "WH-150-L")
+    tab.click("Order a replacement")
+    reason = each("Faulty", "Not needed")
+    tab.type("Reason", reason)
+    tab.click("Take back and refund")
+    replacements = kit.send(Server.counter.list(:to_fill, Query {})).rows
+    expect replacements.map(it => it.ticket.item.number).join(" ")
+      == if reason == "Faulty" { "WH-120-R" } else { "" }
+    expect refunds_of(kit, 1001) == [48]
+  })
 }

@@ -91,6 +91,8 @@
   "site/src/words.Say.returns: Returns": "退貨",
   "site/src/words.Say.taken_back: {quantity} taken back: {reason}": "已退回 {quantity} 件：{reason}",
   "site/src/words.Say.refunded: {amount} refunded": "已退款 {amount}",
+  "site/src/words.Say.replaced_by: Replaced by order {number}": "已另開訂單 {number} 換貨",
+  "site/src/words.Say.replaces: This replaces parts that were taken back from order {number}.": "此訂單用以更換訂單 {number} 退回的零件。",
   "site/src/words.Say.didnt_fit: Didn't fit": "不合用",
   "site/src/words.Say.faulty: Faulty": "有損壞",
   "site/src/words.Say.not_needed: Not needed": "不需要",

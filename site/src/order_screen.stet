@@ -38,6 +38,9 @@ view OrderScreen(number: Int) at "/orders/{number}" in Shell {
   if @me.is_staff and @order.has_moved_out {
     <p class="alert warning">"{@order.customer} no longer lives in this flat."</p>
   }
+  if @order.replaces is some(original) {
+    <p><a href="/orders/{original}">{say(:replaces("{original}"))}</a></p>
+  }
   if @order.ticket.correction is some(correction) {
     <CorrectionNotice order={@order} correction={correction}/>
   }

@@ -56,6 +56,9 @@ pub view Returns(returns: [ShownReturn]) {
         <div>
           <span>{say(:taken_back(taken.quantity, reason_name(taken.reason)))}</span>
           <small>"{taken.person} · {locale.date_time(taken.at)}"</small>
+          if taken.replacement is some(number) {
+            <small><a href="/orders/{number}">{say(:replaced_by("{number}"))}</a></small>
+          }
           if taken.note is some(note) { <small class="exception">{note}</small> }
         </div>
         if taken.is_written_off == true { <span class="badge">"Written off"</span> }

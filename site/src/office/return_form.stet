@@ -1,8 +1,9 @@
-// Takes back some of a collected order's parts, and may correct the flat's records too.
+// Takes back some of a collected order's parts, and may correct the flat and order a replacement.
 import calls { Seen }
 import editing { Draft }
 import widgets/toasts
-import ../../../share/order_status { Reason, returns_changed }
+import ../../../share/catalogue { Item }
+import ../../../share/order_status { Quantity, Reason, returns_changed }
 import ../../../src/flats { Line, Renovation }
 import ../../../src/orders { ShownOrder }
 import ../../../src/parts { ListedPart }
@@ -25,7 +26,8 @@ pub view TakeBack(order: ShownOrder) {
   fn save(slip: Slip) {
     records = @shown else return
     replaced = Seen.of(records.line?.exception?.renovation)
-    await Server.returns.take_back(@tally.seen, replaced, Seen.of(none), slip) catch e {
+    offered = Seen.of(replacement_in(records, @draft))
+    await Server.returns.take_back(@tally.seen, replaced, offered, slip) catch e {
       if e.code != "changed_elsewhere" { fail e }
 
       // The page stops a press itself if it has heard of another return, but doesn't say what
@@ -51,6 +53,14 @@ pub view TakeBack(order: ShownOrder) {
         if @draft.reason.value() is some(:didnt_fit) and records.line is some(line) {
           <FittedFields fitted={edit @draft.fitted} line={line} sold={records.sold}/>
         }
+        if @draft.reason.value() is some(:didnt_fit | :faulty) {
+          <label>
+            <input type="checkbox" checked={edit @draft.is_exchange}/>"Order a replacement"
+          </label>
+          if @draft.is_exchange.value() == true {
+            <Replacement item={replacement_in(records, @draft)} quantity={@draft.quantity.value()}/>
+          }
+        }
         <FormButtons submit="Take back and refund" on.cancel={@shown = none}/>
       </form>
     </FormDialog>
@@ -61,6 +71,7 @@ view ReturnFields(edit slip: Draft<Slip>, order: ShownOrder, taken_back: Int) {
   // What's hidden would still be sent.
   fn drop_hidden_choices() {
     if @slip.reason.value() is not some(:didnt_fit) { @slip.fitted.switch(false) }
+    if @slip.reason.value() is not some(:didnt_fit | :faulty) { @slip.is_exchange.set(false) }
   }
 
   <ItemCell item={order.ticket.item}/>
@@ -97,5 +108,34 @@ view FittedFields(edit fitted: Draft<Renovation?>, line: Line, sold: [ListedPart
     <PartPicker number={edit @fitted.number} kind={line.fitting.kind} sold={sold}/>
     <small class="muted">"Choose the hand that's really fitted. An exception is never mirrored."</small>
     <Field label="Note for the flat's record" value={edit @fitted.note} required autocomplete="off"/>
+  }
+}
+
+// The part that the records will give once the slip's exception is saved. The server works that out
+// for itself, and refuses any other.
+fn replacement_in(records: Records, slip: Draft<Slip>) -> Item? {
+  if not slip.fitted.is_on() { return records.line?.fitted }
+  number = slip.fitted.number.text()
+  for part in records.sold {
+    version = part.versions.first_where(it => it.number == number) else continue
+    return Item { number, kind: part.kind, hand: version.hand, listing: part.listing }
+  }
+
+  none
+}
+
+view Replacement(item: Item?, quantity: Int?) {
+  if item is some(part) {
+    <div class="quantity replacement">
+      <ItemCell item={part}/>
+      if Quantity.of(quantity else 0) is some(count) {
+        <p>
+          <span class="muted">"To pay on collection"</span>
+          <output>{dollars(part.listing.price * count)}</output>
+        </p>
+      }
+    </div>
+  } else {
+    <p class="alert warning">"The records give no part for this fitting."</p>
   }
 }
