@@ -12,12 +12,12 @@ import ./access { Caller, Opened }
 import ./corrections
 import ./order_book
 import ./order_mail
-import ./orders { Quote, ShownOrder, Ticket }
+import ./orders { Quote, ShownOrder, ShownReturn, Ticket }
 import ./roles { Role }
-import ./state { Leftover, LeftoverKey, State, walk_in }
+import ./state { Leftover, LeftoverKey, Order, ReturnKey, State, walk_in }
 
 // An order is `corrected` as well while nobody has decided about a correction to it.
-pub type Tray = to_fill | ready | corrected | to_put_back | everything
+pub type Tray = to_fill | ready | corrected | to_put_back | everything | returns
 pub data Counts { to_fill: Int, ready: Int, corrected: Int, to_put_back: Int }
 
 // Open orders come oldest first, and `everything` comes newest first.
@@ -29,6 +29,7 @@ fn numbers_in(db: State, caller: Caller, tray: Tray) -> List<Int> {
       corrections.find(db, access.order(db, caller, number).order)?.is_declined == false
     })
     :to_put_back => []  // It holds parts, which `leftovers` lists.
+    :returns => []      // And `returns` lists these.
     :everything => db.orders.all().reversed().keys()
   }
 }
@@ -140,4 +141,36 @@ export mutation put_back(_: Staff, edit db: State, edit tx: Tx, order_number: In
     else fail calls.invalid("Those parts have already been put back.")
   db.stock.put(item.number, db.on_shelf(item.number) + quantity)
   db.leftovers.remove(key)
+}
+
+// ## Checking the cash box
+
+pub data ReturnLine {
+  order_number: Int,
+  place: Int,
+  address: Address,
+  item: Item,
+  taken: ShownReturn,
+}
+
+pub ReturnLine is fields.Fields
+
+// Gives the newest first.
+export query returns(staff: Staff, db: State, query: Query) -> ServerPage<ReturnLine> {
+  (caller, words) = (access.office(staff), query.search_words())
+  found = db.returns.all_by(it => it.at).reversed().keys().filter(key => {
+    if words.is_empty() { return true }
+    opened = access.order(db, caller, key.0)
+    has_words(opened, opened.order.item, words)
+  })
+
+  page = query.page_of(found)
+  rows = page.rows.map(key => return_at(db, caller, key))
+  ServerPage { rows, total: page.total, query: page.query }
+}
+
+fn return_at(db: State, caller: Caller, key: ReturnKey) -> ReturnLine {
+  Order { request, item, .. } = access.order(db, caller, key.0).order
+  taken = orders.shown_return(db, caller, key)
+  ReturnLine { order_number: key.0, place: key.1, address: request.address, item, taken }
 }

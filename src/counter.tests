@@ -64,7 +64,7 @@ test "the queue has the oldest first, shows what's short, and can be searched"
     tab = signed_in("admin").open_tab("/counter")
     tab.click("Set aside 1003")
     expect tab.texts(css("[role=tab]"))
-      == ["To fill (2)", "Ready (1)", "To check (0)", "To put back (0)", "All orders"]
+      == ["To fill (2)", "Ready (1)", "To check (0)", "To put back (0)", "All orders", "Returns"]
     expect tab.texts(css("nav .badge")) == ["2"]
     expect tab.texts(css(".order-link")) == ["1001", "1002"]
     expect tab.texts(css("tbody td"))[1..5] == [

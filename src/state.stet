@@ -146,12 +146,14 @@ pub type ReturnKey = (Int, Int)
 
 pub data ReturnIndexes {
   order: store.Index<Int>,  // Its amounts are the parts that were taken back.
+  at: store.Index<Moment>,
 }
 
 pub ReturnIndexes is store.Indexes<ReturnKey, Private<Return>> {
   fn add_keys(edit self, key: ReturnKey, stored: Private<Return>) {
     taken = stored.read_for_index(@order)
     @order.add_amount(key.0, taken.quantity)
+    @at.add(taken.at)
   }
 }
 

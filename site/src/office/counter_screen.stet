@@ -11,6 +11,7 @@ import ../words { address_text }
 import ./order_buttons { NextStepButton }
 import ./part_picker { ItemCell }
 import ./put_back_tray { PutBackTray }
+import ./returns_tray { ReturnsTray }
 
 fn columns() -> List<data_table.Column> {
   [
@@ -62,12 +63,15 @@ view CounterScreen(
         :corrected => "To check ({@counts.corrected})"
         :to_put_back => "To put back ({@counts.to_put_back})"
         :everything => "All orders"
+        :returns => "Returns"
       }
     }
   </tabs.Tabs>
   <tabs.Panel id="trays">
     if @tray == :to_put_back {
       <PutBackTray found={@leftovers} query={@query} on.query={show(value)}/>
+    } else if @tray == :returns {
+      <ReturnsTray query={@query} on.query={show(value)}/>
     } else {
       <OrderTray found={@found} query={@query} on.query={show(value)}/>
     }

@@ -1,0 +1,63 @@
+// Every return, for checking the cash box.
+import calls
+import locale
+import extra/data_table { DataTable, Query, ServerPage }
+import ../../../src/counter { ReturnLine }
+import ../words { address_text, dollars, reason_name }
+import ./part_picker { ItemCell }
+
+fn columns() -> List<data_table.Column> {
+  [
+    data_table.column("order", "Order", sortable: false),
+    data_table.column("flat", "Flat", sortable: false, cell_class: "wrap"),
+    data_table.column("part", "Part", sortable: false, cell_class: "wrap"),
+    data_table.column("quantity", "Qty", sortable: false),
+    data_table.column("reason", "Reason", sortable: false),
+    data_table.column("refund", "Refund", sortable: false),
+    data_table.column("clerk", "Taken back", sortable: false, cell_class: "wrap"),
+  ]
+}
+
+// The screen doesn't await this list, so the counter's other tabs never wait for it.
+pub view ReturnsTray(query: Query, on.query: Query) {
+  live latest = Server.counter.returns(query)
+  live kept = calls.keep_previous(@latest)
+
+  if @kept.value is some(found) { <ReturnsTable found={found} query={query} on.query={on.query(value)}/> }
+}
+
+view ReturnsTable(found: ServerPage<ReturnLine>, query: Query, on.query: Query) {
+  live table = data_table.table(
+    found.rows,
+    line => "{line.order_number}/{line.place}",
+    columns(),
+    query,
+    server_total: found.total,
+    is_loading: found.query != query,
+    on.query: on.query(value),
+  )
+
+  <DataTable table={@table} label="Returns" empty="There are no returns here.">
+    view cell(line, field) { <ReturnCell line={line} field={field}/> }
+  </DataTable>
+}
+
+view ReturnCell(line: ReturnLine, field: Str) {
+  live taken = line.taken
+
+  match field {
+    "order" => <a class="order-link" href="/orders/{line.order_number}">"{line.order_number}"</a>
+    "flat" => "{address_text(line.address)}"
+    "part" => <ItemCell item={line.item}/>
+    "quantity" => "{@taken.quantity}"
+    "reason" => <div class="badges">
+      {reason_name(@taken.reason)}
+      if @taken.is_written_off == true { <span class="badge">"Written off"</span> }
+    </div>
+    "refund" => "{dollars(@taken.refund)}"
+    else => <div class="item-cell">
+      {@taken.person}
+      <small class="muted">{locale.date_time(@taken.at, zone: "Asia/Hong_Kong")}</small>
+    </div>
+  }
+}
