@@ -102,6 +102,8 @@ i.swatch { display: inline-block; flex: none; width: 1.25rem; height: 1.25rem }
 .quantity output { font-size: 1.6rem; font-weight: 650; font-variant-numeric: tabular-nums }
 .replacement { grid-template-columns: 1fr auto }
 .order-link { font-size: 1.1em; font-weight: 650 }
+.takings { display: flex; flex-wrap: wrap; align-items: center; gap: 1rem 2rem; margin-bottom: 1rem }
+.takings > .stats { flex: 1 1 24rem }
 .badges { display: grid; gap: 0.25rem; justify-items: start }
 .correction {
   --tone: #e3a008;

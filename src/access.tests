@@ -47,7 +47,7 @@ test "a clerk is offered none of a manager's buttons" with scenarios, test_tabs 
 
 const only_for_staff: List<Text> = [
   "people", "parts", "fittings", "layouts", "blocks", "sample", "flats", "residents", "counter",
-  "returns",
+  "returns", "cash_box",
 ]
 
 // List what a lower role may use after `except`, so that a route that's added later is refused too.

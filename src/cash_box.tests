@@ -1,13 +1,15 @@
 import calls { Seen }
 import test_tabs { BrowserTab, css, open_blank_tab }
-import server/scenarios { becomes_true, wait }
+import extra/data_table { Query }
+import server/scenarios { TestClient, anonymous, becomes_true, kill, start, wait }
 import ./account { sign_in_by_form, signed_in }
 import ./counter
 import ./exchanges { faulty_exchange }
 import ./flats { hoi_king }
-import ./orders { order_for, quote_for }
+import ./orders { order_for, quote_for, ticket_of }
+import ./people { invited }
 import ./residents { living_at }
-import ./returns { Slip, after_collecting, collect, one_not_needed, take_in }
+import ./returns { Slip, after_collecting, collect, one_not_needed, take_in, wait_until }
 import ./sample { in_estate }
 
 // Kit's browser is 16 hours behind Hong Kong.
@@ -74,5 +76,74 @@ test "Returns is in pages, and is searched as the other trays are" with scenario
     expect becomes_true(15s, () => tab.is_visible("1–25 of 27"))
     tab.click("Next page")
     expect tab.texts(css(".order-link")) == ["1003", "1001"]
+  })
+}
+
+fn wait_for_clock(hong_kong_time: Str) {
+  wait_until(time.parse("2027-{hong_kong_time}:00+08:00") else panic("that's not a time"))
+}
+
+pub fn money_on(clerk: TestClient, day: Str) -> (Dollars, Dollars, Dollars) {
+  found = clerk.send(Server.cash_box.takings(time.Date.parse(day)))
+  (found.taken, found.refunded, found.net)
+}
+
+test "money counts on the Hong Kong day when it changes hands" with scenarios, test_tabs {
+  in_estate(() => {
+    (ann, (kit, _)) = (living_at("ann", hoi_king(12, "B")), invited("kit", :clerk))
+    _ = [order_for(ann, "cabinet_hinge", 2), order_for(ann, "shower_head")]
+
+    // Neither of these is ever paid for.
+    kit.send(Server.counter.set_aside(ticket_of(kit, order_for(ann, "kitchen_tap"))))
+    ann.send(Server.orders.cancel(ticket_of(ann, order_for(ann, "gate_lock"))))
+
+    wait_for_clock("03-01T23:59")
+    collect(kit, 1001)
+    wait_for_clock("03-02T00:01")
+    take_in(kit, 1001, one_not_needed)
+    wait_for_clock("03-02T15:00")
+    collect(kit, 1002)
+    wait_for_clock("03-03T07:00")
+    take_in(kit, 1002, one_not_needed)
+    kill()
+    start([])
+
+    tab = counter_abroad()
+    tab.click("Returns")
+    expect tab.value("Day, by Hong Kong time") == "2027-03-03"
+    expect tab.texts(css(".takings dd")) == ["HK$0.00", "HK$95.00", "-HK$95.00"]
+    for (day, money) in [
+      ("2027-03-01", "HK$37.00 HK$0.00 HK$37.00"),
+      ("2027-03-02", "HK$95.00 HK$18.50 HK$76.50"),
+      ("2027-02-28", "HK$0.00 HK$0.00 HK$0.00"),
+      ("9999-12-31", "HK$0.00 HK$0.00 HK$0.00"),
+      ("", "HK$0.00 HK$95.00 -HK$95.00"),
+    ] {
+      tab.type("Day, by Hong Kong time", day)
+      expect (day, tab.texts(css(".takings dd")).join(" ")) == (day, money)
+    }
+  })
+}
+
+test "a day begins at midnight in Hong Kong, in summer too" {
+  for (at, day) in [
+    ("2027-03-01T15:59:59.999Z", "2027-03-01"),
+    ("2027-03-01T16:00:00Z", "2027-03-02"),
+    ("2027-07-31T15:59:59.999Z", "2027-07-31"),
+    ("2027-12-31T16:00:00Z", "2028-01-01"),
+  ] {
+    expect time.parse(at).map(it => hong_kong_day(it)) == time.Date.parse(day)
+  }
+}
+
+test "only the office sees Returns or a day's money" with scenarios {
+  after_collecting("cabinet_hinge", 1, (ann, kit) => {
+    take_in(kit, 1001, one_not_needed)
+    expect money_on(kit, "2027-03-01") == (18.50, 18.50, 0)
+    for outsider in [ann, living_at("bo", hoi_king(12, "B")), anonymous()] {
+      expect outsider.send(Server.counter.returns(Query {})) fails e
+        and e.kind is :forbidden | :signed_out
+      expect money_on(outsider, "2027-03-01") fails e and e.kind is :forbidden | :signed_out
+    }
   })
 }

@@ -143,7 +143,7 @@ export mutation put_back(_: Staff, edit db: State, edit tx: Tx, order_number: In
   db.leftovers.remove(key)
 }
 
-// ## Checking the cash box
+// ## Returns
 
 pub data ReturnLine {
   order_number: Int,

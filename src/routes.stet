@@ -4,6 +4,7 @@ import server/http
 import ./account
 import ./account_mail
 import ./blocks
+import ./cash_box
 import ./counter
 import ./fittings
 import ./flats
@@ -30,6 +31,7 @@ pub fn config() -> http.Config {
 pub fn add(edit router: backend.Router) {
   account.add_routes(edit router)
   blocks.add_routes(edit router)
+  cash_box.add_routes(edit router)
   counter.add_routes(edit router)
   fittings.add_routes(edit router)
   flats.add_routes(edit router)

@@ -7,6 +7,7 @@ part rules
 part stock_rules
 part valid_state
 
+import time
 import server/members
 import server/private_rows { Private }
 import server/saved_state
@@ -105,11 +106,15 @@ pub data Order { request: Request, item: Item, stage: Stage, history: List<Event
 // An order belongs to its resident's account, or to this if a clerk took it at the counter.
 pub const walk_in = "walk-in"
 
+// Hong Kong keeps the same time all year.
+pub fn hong_kong_day(at: Moment) -> time.Date { time.date(at + 8h) }
+
 pub data OrderIndexes {
   owner: store.Index<Text>,
   placed_by: store.Index<Text>,  // The same, without replacements.
   stage: store.Index<Text>,
   open_part: store.Index<Text>,  // Its amounts are what has yet to be set aside.
+  paid_on: store.Index<time.Date>,  // Its amounts are the cents that were taken.
 }
 
 pub OrderIndexes is store.Indexes<Int, Private<Order>> {
@@ -121,7 +126,11 @@ pub OrderIndexes is store.Indexes<Int, Private<Order>> {
     match order.stage {
       :placed => @open_part.add_amount(order.item.number, order.request.quantity)
       :ready => @open_part.add_amount(order.item.number, 0)
-      :collected | :cancelled => {}
+      :collected => if order.history.last() is some(collection) {
+        total = order.item.listing.price * order.request.quantity
+        @paid_on.add_amount(hong_kong_day(collection.at), total.units)
+      }
+      :cancelled => {}
     }
   }
 }
@@ -147,6 +156,7 @@ pub type ReturnKey = (Int, Int)
 pub data ReturnIndexes {
   order: store.Index<Int>,  // Its amounts are the parts that were taken back.
   at: store.Index<Moment>,
+  refunded_on: store.Index<time.Date>,  // Its amounts are the cents that were refunded.
 }
 
 pub ReturnIndexes is store.Indexes<ReturnKey, Private<Return>> {
@@ -154,6 +164,7 @@ pub ReturnIndexes is store.Indexes<ReturnKey, Private<Return>> {
     taken = stored.read_for_index(@order)
     @order.add_amount(key.0, taken.quantity)
     @at.add(taken.at)
+    @refunded_on.add_amount(hong_kong_day(taken.at), taken.refund.units)
   }
 }
 

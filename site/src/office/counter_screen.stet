@@ -1,4 +1,5 @@
 // The clerks' queue of orders.
+import time
 import extra/data_table { DataTable, Query, ServerPage }
 import widgets/relative_time { RelativeTime }
 import widgets/tabs
@@ -11,7 +12,7 @@ import ../words { address_text }
 import ./order_buttons { NextStepButton }
 import ./part_picker { ItemCell }
 import ./put_back_tray { PutBackTray }
-import ./returns_tray { ReturnsTray }
+import ./returns_tray { DayTakings, ReturnsTray }
 
 fn columns() -> List<data_table.Column> {
   [
@@ -29,6 +30,7 @@ view CounterScreen(
   edit search: Text = "",
   edit page: Int = 1,
   edit page_size: Int = 25,
+  edit day: time.Date? = none,
 ) at "/counter" in Shell {
   live counts = await Server.counter.counts()
   live found =
@@ -71,6 +73,7 @@ view CounterScreen(
     if @tray == :to_put_back {
       <PutBackTray found={@leftovers} query={@query} on.query={show(value)}/>
     } else if @tray == :returns {
+      <DayTakings day={edit @day}/>
       <ReturnsTray query={@query} on.query={show(value)}/>
     } else {
       <OrderTray found={@found} query={@query} on.query={show(value)}/>

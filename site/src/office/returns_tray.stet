@@ -1,10 +1,34 @@
-// Every return, for checking the cash box.
+// Every return, and a day's money, for checking the cash box.
 import calls
 import locale
+import time
 import extra/data_table { DataTable, Query, ServerPage }
+import ../../../share/catalogue { Dollars }
+import ../../../src/cash_box
 import ../../../src/counter { ReturnLine }
 import ../words { address_text, dollars, reason_name }
 import ./part_picker { ItemCell }
+
+// With no day picked, the server says which day it is.
+pub view DayTakings(edit day: time.Date?) {
+  live latest = Server.cash_box.takings(@day)
+  live kept = calls.keep_previous(@latest)
+
+  <div class="takings">
+    <label>
+      "Day, by Hong Kong time"
+      <input type="date" value={if @day is none { @kept.value?.day } else { @day }} on.change={@day = value}/>
+    </label>
+    <dl class="stats">
+      <div><dt>"Taken"</dt><dd>{amount(@latest?.taken)}</dd></div>
+      <div><dt>"Refunded"</dt><dd>{amount(@latest?.refunded)}</dd></div>
+      <div><dt>"Net"</dt><dd>{amount(@latest?.net)}</dd></div>
+    </dl>
+  </div>
+}
+
+// One day's money is never shown under another's date.
+fn amount(loaded: Dollars?) -> Text { loaded.map(it => dollars(it)) else "…" }
 
 fn columns() -> List<data_table.Column> {
   [
