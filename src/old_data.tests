@@ -10,11 +10,14 @@
 import test_tabs { css }
 import server/scenarios { kill, start, wait }
 import ./account { signed_in }
+import ./cash_box { money_on }
 import ./corrections { resize, to_check }
 import ./counter { lines_to_put_back, on_shelf }
+import ./exchanges { faulty_exchange }
 import ./main { play_on }
 import ./orders { ticket_of }
 import ./people { id_of, invited, names_in_people }
+import ./returns { one_not_needed, refunds_of, take_in, tray_of }
 
 const header: [u8] = embed "old_data/state.0"
 const journal: [u8] = embed "old_data/state.1"
@@ -80,5 +83,34 @@ test "an older Keep stands until the size changes, and an older change of size i
     })
 
     expect last_steps == ["Switched from WH-120-R to WH-120-L", "Kept the part that was ordered"]
+  })
+}
+
+// old_data/collected/ is what commit ec24c3e saved, just before there were returns. On 1 March, Ann
+// collected order 1001, for 2 of CH-35, and Mrs Ho collected counter order 1002, for GL-60-L.
+const collected_journal: [u8] = embed "old_data/collected/state.0"
+const collected_header: [u8] = embed "old_data/collected/state.1"
+const collected_repeats: [u8] = embed "old_data/collected/state.repeats"
+
+test "an older collection counts on its day, and can be taken back and exchanged" with scenarios {
+  files: [(Str, [u8])] = [
+    ("data/state.0", collected_journal),
+    ("data/state.1", collected_header),
+    ("data/state.repeats", collected_repeats),
+  ]
+
+  play_on(files, () => {
+    wait(48h)
+    (ann, (kit, _)) = (signed_in("ann"), invited("kit", :clerk))
+    take_in(kit, 1001, one_not_needed)
+    take_in(kit, 1001, faulty_exchange)
+    take_in(kit, 1002, faulty_exchange)
+    kill()
+    start([])
+    expect refunds_of(ann, 1001) == [18.50, 18.50] and tray_of(kit) == ["1 of CH-35"]
+    expect ann.send(Server.orders.mine()).map(it => it.replaces) == [some(1001), none]
+    expect kit.send(Server.orders.one(1004)).customer == "Mrs Ho"
+    expect money_on(kit, "2027-03-01") == (322, 0, 322)
+    expect money_on(kit, "2027-03-03") == (0, 322, -322)
   })
 }
