@@ -1,11 +1,13 @@
 // Runs generated steps on the real server and on a plain model of NOTES.md's rules. The proofs
 // would pass a server that refused too much, and this wouldn't. It's all about the kitchen window.
 import calls { Edit, Seen }
+import extra/data_table { Query }
 import server/scenarios { Reply, TestClient, kill, start }
 import ../share/building { Flat }
-import ../share/catalogue { Item }
-import ../share/order_status { Stage }
+import ../share/catalogue { Dollars, Item }
+import ../share/order_status { Reason, Stage }
 import ./account { signed_in }
+import ./cash_box
 import ./corrections { resize }
 import ./counter { lines_to_put_back, on_shelf }
 import ./flats { Renovation, hoi_king, item_in }
@@ -13,6 +15,7 @@ import ./layouts
 import ./orders { Quote, Ticket, ticket_of }
 import ./parts
 import ./residents { living_at, move_in, tenancy_of }
+import ./returns { taking }
 import ./sample { in_estate }
 
 table Handle  | number: Str | opposite: Str {
@@ -36,12 +39,26 @@ fn part_id(number: Str) -> Str {
   if number.contains("120") { "handle" } else { "long_handle" }
 }
 
+fn price_of(part: Sized) -> Dollars {
+  if part.0.contains("120") { 48 } else { 76 }
+}
+
 // Ann's flat is as drawn, and Bo's is mirrored. The office takes orders at the counter for Bo's.
 type Person = ann | bo | office
 type Resident = Person where it != :office
 
 type Few = Int where 1 <= it <= 3
 type Slot = Int where 0 <= it <= 3  // Which order or line, counting back from the newest.
+
+// What a return's form says is really fitted.
+type Finding = nothing | no_part | part(Handle)
+
+data Comeback {
+  quantity: Few,
+  reason: Reason,
+  finding: Finding = :nothing,
+  is_exchange: Bool = false,
+}
 
 type Action =
   | order(Person, Few)
@@ -50,6 +67,7 @@ type Action =
   | cancel(Person, Slot)
   | switch_part(Person, Slot)
   | keep_part(Person, Slot)
+  | take_back(Slot, Comeback)
   | put_back(Person, Slot)
   | plan(Handle?)
   | resize(Handle, Length)
@@ -73,6 +91,7 @@ data Slip {
   quantity: Int,
   stage: Stage = :placed,
   declined: List<Sized?> = [],  // The part in the latest decision, if that was to keep the old one.
+  returned: List<Int> = [],     // Each return's quantity.
 }
 
 data Model {
@@ -104,6 +123,16 @@ fn Model.is_corrected(self, slip: Slip) -> Bool {
 
 fn Model.index(self, slot: Slot) -> Int { (@slips.size - 1 - slot).floor_mod(@slips.size) }
 
+// A return goes for a collected order if there is one.
+fn Model.return_index(self, slot: Slot) -> Int {
+  var collected = List<Int>()
+  for at, slip in reverse @slips {
+    if slip.stage == :collected { collected.push(at) }
+  }
+
+  if collected.is_empty() { @index(slot) } else { collected[slot % collected.size] }
+}
+
 fn Model.line_index(self, slot: Slot) -> Int? {
   if @tray.is_empty() { none } else { (@tray.size - 1 - slot).floor_mod(@tray.size) }
 }
@@ -127,6 +156,9 @@ fn Model.apply(edit self, action: Action) -> Bool {
       at = @index(slot)
       @slips[at] = @moved_on(copy @slips[at], action) else return false
     }
+    :take_back(slot, comeback) => {
+      self = @taken_back(@return_index(slot), comeback) else return false
+    }
     :put_back(by, slot) => {
       if by != :office { return false }
       (_, part, quantity) = @tray.remove(@line_index(slot) else return false)
@@ -146,6 +178,33 @@ fn Model.apply(edit self, action: Action) -> Bool {
   }
 
   true
+}
+
+// Returns none if any piece of the return is refused.
+fn Model.taken_back(self, at: Int, comeback: Comeback) -> Model? {
+  Comeback { quantity, reason, finding, is_exchange } = comeback
+  slip = @slips[at]
+  if slip.stage != :collected or slip.returned.sum() + quantity > slip.quantity { return none }
+  if finding != :nothing and reason != :didnt_fit { return none }
+  var next = copy self
+  next.slips[at].returned.push(quantity)
+  if reason != :faulty { next.tray.push((1001 + at, slip.part, quantity)) }
+  if finding != :nothing {
+    next.exceptions[flat_of(slip.customer).name] = finding.handle()
+  }
+
+  if is_exchange {
+    part = try next.fitted(slip.customer)
+    if reason == :not_needed or @gone.has(slip.customer) { return none }
+    if reason == :didnt_fit and part == slip.part { return none }
+    next.slips.push(Slip { customer: slip.customer, part, quantity })
+  }
+
+  next
+}
+
+fn Finding.handle(self) -> Handle? {
+  if self is :part(handle) { handle } else { none }
 }
 
 fn Model.moved_on(edit self, slip: Slip, action: Action) -> Slip? {
@@ -205,6 +264,12 @@ fn send(clients: [TestClient], model: Model, action: Action) -> Bool {
       clients[Int(by)].post_call(Server.orders.switch_part(ticket(clients, model, by, slot)))
     :keep_part(by, slot) =>
       clients[Int(by)].post_call(Server.orders.keep_part(ticket(clients, model, by, slot)))
+    :take_back(slot, comeback) => {
+      Comeback { quantity, reason, finding, is_exchange } = comeback
+      fitted = if finding == :nothing { none } else { some(renovation(finding.handle())) }
+      filled = returns.Slip { quantity, reason, fitted, is_exchange }
+      office.post_call(taking(office, 1001 + model.return_index(slot), filled))
+    }
     :put_back(by, slot) => {
       // With nothing in the tray, they try the line that the first ready order would leave.
       line = model.line_index(slot).map(at => copy lines_to_put_back(office)[at])
@@ -282,10 +347,22 @@ fn expect_to_agree(clients: [TestClient], model: Model) {
   for number, count in model.shelf { expect on_shelf(office, number) == count }
   lines = lines_to_put_back(office)
   expect lines.map(it => (it.order_number, sized(it.item), it.quantity)) == model.tray
+  expect office.send(Server.counter.list(:everything, Query {})).total == model.slips.size
+  for person in [Person.ann, Person.bo] {
+    expect item_in(office, flat_of(person), "kitchen_window").map(it => sized(it))
+      == model.fitted(person)
+  }
+
+  money = office.send(Server.cash_box.takings(none))
+  collected = model.slips.filter(it => it.stage == :collected)
+  expect money.taken == collected.sum(it => price_of(it.part) * it.quantity)
+  expect money.refunded == collected.sum(it => price_of(it.part) * it.returned.sum())
   for at, slip in model.slips {
     shown = clients[Int(slip.customer)].send(Server.orders.one(1001 + at))
     expect (sized(shown.ticket.item), shown.quantity, shown.ticket.stage)
       == (slip.part, slip.quantity, slip.stage)
+    expect shown.returns.map(it => (it.quantity, it.refund))
+      == slip.returned.map(quantity => (quantity, price_of(slip.part) * quantity))
     expect (shown.ticket.correction is not none)
       == (model.is_corrected(slip) and not model.gone.has(slip.customer))
     if shown.ticket.correction is some(correction) {
@@ -342,4 +419,42 @@ test "it agrees when sizes change under orders, and under corrections that were 
     :keep_part(:ann, 2), :resize(:long_left, :short), :resize(:long_left, :long), :move(:bo),
     :keep_part(:bo, 0),
   ])
+}
+
+// These leave Bo's order in slot 0, the counter's in slot 1 and Ann's in slot 2.
+const collecting_all: List<Action> = [
+  :hand_over(0), :set_aside(1), :hand_over(1), :set_aside(2), :hand_over(2),
+]
+
+type Comebacks = List<(Action, Slot, Comeback)> where it.size <= 10
+
+test "it agrees when every other step is a return" (steps: Comebacks) with scenarios {
+  set_time_limit(5m)
+  mixed = steps.flat_map(((action, slot, comeback)) => [action, :take_back(slot, comeback)])
+  compare(collecting_all + mixed)
+}
+
+test "it agrees when a replacement is corrected, collected and exchanged in its turn"
+    with scenarios {
+  exchange = Comeback { quantity: 1, reason: :didnt_fit, is_exchange: true }
+  compare(
+    collecting_all + [
+      :take_back(0, exchange),
+      :take_back(0, Comeback { ..exchange, finding: :part(:long_left) }),
+      :renovate(:bo, :long_right),
+      :switch_part(:bo, 0),
+      :set_aside(0),
+      :hand_over(0),
+      :take_back(0, exchange),
+      :resize(:long_left, :short),
+      :take_back(0, exchange),
+      :move(:bo),
+      :take_back(1, exchange),
+      :take_back(2, exchange),
+      :put_back(:office, 1),
+      :restart,
+      :take_back(1, Comeback { quantity: 3, reason: :faulty }),
+      :take_back(1, Comeback { quantity: 2, reason: :didnt_fit, finding: :no_part }),
+    ]
+  )
 }
