@@ -48,7 +48,7 @@ test "a replacement is the resident's own order, for the part that's really fitt
     expect mine.map(it => (it.ticket.number, it.ticket.item.number, it.quantity, it.total))
       == [(1003, "WH-150-L", 2, 152), (1002, "WH-120-R", 1, 48), (1001, "WH-120-R", 2, 96)]
     expect (mine[0].customer, mine[0].history.map(it => it.person)) == ("ann", ["kit"])
-    expect mine[0].replaces == 1001 and mine[2].returns[0].replacement == 1003
+    expect mine[0].replaces == 1001 and ann.send(Server.orders.returns(1001))[0].replacement == 1003
     expect item_in(kit, hoi_king(11, "B"), "kitchen_window")?.number == "WH-120-R"
 
     since = checkpoint()
@@ -131,6 +131,7 @@ test "a former resident is refunded, but gets no replacement and learns nothing 
     expect bo.send(Server.homes.offer("kitchen_stay")).item?.number == "WS-400"
     expect bo.send(Server.orders.mine()).is_empty()
     expect bo.send(Server.orders.one(1001)) fails e and e.kind is :not_found
+    expect bo.send(Server.orders.returns(1001)) fails e and e.kind is :not_found
     for resident in [ann, bo] {
       expect resident.send(taking(kit, 1001, misfit("WS-400"))) fails e and e.kind is :forbidden
     }

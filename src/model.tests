@@ -361,7 +361,8 @@ fn expect_to_agree(clients: [TestClient], model: Model) {
     shown = clients[Int(slip.customer)].send(Server.orders.one(1001 + at))
     expect (sized(shown.ticket.item), shown.quantity, shown.ticket.stage)
       == (slip.part, slip.quantity, slip.stage)
-    expect shown.returns.map(it => (it.quantity, it.refund))
+    returned = clients[Int(slip.customer)].send(Server.orders.returns(1001 + at))
+    expect returned.map(it => (it.quantity, it.refund))
       == slip.returned.map(quantity => (quantity, price_of(slip.part) * quantity))
     expect (shown.ticket.correction is not none)
       == (model.is_corrected(slip) and not model.gone.has(slip.customer))

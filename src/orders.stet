@@ -25,7 +25,7 @@ pub data ShownReturn {
   person: Text,
   at: Moment,
   replacement: Int?,  // The new order's number.
-  note: Text?,  // Only the office is told this, or whether the parts were written off.
+  note: Text?,        // Only the office is told this, or whether the parts were written off.
   is_written_off: Bool?,
 }
 
@@ -40,7 +40,6 @@ pub data ShownOrder {
   total: Dollars,
   placed: Moment,
   history: List<Entry>,
-  returns: List<ShownReturn>,
   replaces: Int?,  // The number of the order whose returned parts this replaces.
   may_decide: Bool,
   has_moved_out: Bool,
@@ -82,8 +81,7 @@ pub fn shown(db: State, caller: Caller, number: Int) -> ShownOrder {
       person: account.name_of(db, event.user_id),
       at: event.at,
     }),
-    returns: db.returns.all().under(number).keys().map(key => shown_return(db, caller, key)),
-    replaces: request.replaces.map(key => key.0),
+    replaces: request.replaces?.0,
   }
 }
 
@@ -118,6 +116,13 @@ export query mine(user: User, db: State) -> List<ShownOrder> {
 
 export query one(user: User, db: State, number: Int) -> ShownOrder {
   shown(db, access.viewer(user), number)
+}
+
+// Gives an order's returns, oldest first.
+export query returns(user: User, db: State, number: Int) -> List<ShownReturn> {
+  caller = access.viewer(user)
+  opened = access.order(db, caller, number)
+  db.returns.all().under(opened.number).keys().map(key => shown_return(db, caller, key))
 }
 
 export mutation place(

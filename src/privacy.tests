@@ -103,6 +103,7 @@ test "a resident can't tell what a clerk has noted about their return" with scen
       () => manager.post_call(plain),
     )
 
+    _ = bo.send(Server.orders.returns(1001))
     pry(bo, flat, ticket_of(bo, corrected).value)
   })
 }
@@ -240,6 +241,7 @@ fn pry(outsider: TestClient, flat: Flat, guess: Ticket) {
   _ = outsider.post_call(Server.counter.cancel(seen, "Prying"))
   _ = outsider.post_call(Server.counter.put_back(guess.number, 2))
   tally = Seen.of(Tally { order_number: guess.number, taken_back: 0 })
+  _ = outsider.post_call(Server.orders.returns(guess.number))
   _ = outsider.post_call(Server.returns.records(guess.number))
   exchange = Slip { quantity: 1, reason: :faulty, is_exchange: true }
   offered: Seen<Item?> = Seen.of(some(new_handle))

@@ -33,7 +33,7 @@ pub fn after_collecting(fitting_id: Str, quantity: Quantity, scene: fn(TestClien
 }
 
 fn tally_of(person: TestClient, order_number: Int) -> Seen<Tally> {
-  taken_back = person.send(Server.orders.one(order_number)).returns.sum(it => it.quantity)
+  taken_back = person.send(Server.orders.returns(order_number)).sum(it => it.quantity)
   Seen.of(Tally { order_number, taken_back })
 }
 
@@ -61,7 +61,7 @@ pub fn take_in(clerk: TestClient, order_number: Int, slip: Slip) {
 }
 
 pub fn refunds_of(person: TestClient, order_number: Int) -> List<Dollars> {
-  person.send(Server.orders.one(order_number)).returns.map(it => it.refund)
+  person.send(Server.orders.returns(order_number)).map(it => it.refund)
 }
 
 pub fn tray_of(clerk: TestClient) -> List<Text> {
@@ -94,10 +94,11 @@ test "parts come back at the order's price, up to the number that was collected"
     order = ann.send(Server.orders.one(1001))
     expect (order.ticket.stage, order.total, order.history.size) == (:collected, 144, 3)
     expect order.history == collected.history
-    expect order.returns.map(it => (it.person, it.quantity, it.reason, it.refund))
+    seen = ann.send(Server.orders.returns(1001))
+    expect seen.map(it => (it.person, it.quantity, it.reason, it.refund))
       == [("kit", 1, :not_needed, 48), ("kit", 2, :faulty, 96)]
-    expect order.returns.all(it => it.note is none and it.is_written_off is none)
-    expect kit.send(Server.orders.one(1001)).returns.map(it => (it.note, it.is_written_off))
+    expect seen.all(it => it.note is none and it.is_written_off is none)
+    expect kit.send(Server.orders.returns(1001)).map(it => (it.note, it.is_written_off))
       == [(none, some(false)), (some("Cracked"), some(true))]
   })
 }
@@ -184,7 +185,7 @@ test "a part that's no longer sold is refunded and written off" with scenarios {
     _ = manager.send(Server.parts.count("TP-220", Edit.of(3, 0)))
     delete_part(manager, "mixer")
     take_in(kit, 1001, one_not_needed)
-    expect kit.send(Server.orders.one(1001)).returns.map(it => (it.refund, it.is_written_off))
+    expect kit.send(Server.orders.returns(1001)).map(it => (it.refund, it.is_written_off))
       == [(320, some(true))]
     expect tray_of(kit).is_empty()
   })

@@ -15,6 +15,7 @@ import ./words { address_text, dollars, fitting_title, say }
 view OrderScreen(number: Int) at "/orders/{number}" in Shell {
   live me = await Server.account.me()
   live order = await Server.orders.one(number)
+  live returns = await Server.orders.returns(number)
   live title = say(:order_number("{number}"))
 
   <title>{@title}</title>
@@ -31,7 +32,7 @@ view OrderScreen(number: Int) at "/orders/{number}" in Shell {
         <CancelButton ticket={@order.ticket}/>
       }
     } else if @me.is_staff and @order.ticket.stage == :collected {
-      <TakeBack order={@order}/>
+      <TakeBack order={@order} taken_back={@returns.sum(it => it.quantity)}/>
     }
   </header>
   if not @me.is_staff and not is_undecided(@order) { <WhatNext order={@order}/> }
@@ -55,10 +56,10 @@ view OrderScreen(number: Int) at "/orders/{number}" in Shell {
       <History entries={@order.history}/>
     </section>
   </div>
-  if not @order.returns.is_empty() {
+  if not @returns.is_empty() {
     <section>
       <h2>{say(:returns)}</h2>
-      <Returns returns={@order.returns}/>
+      <Returns returns={@returns}/>
     </section>
   }
 }

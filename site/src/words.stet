@@ -110,8 +110,8 @@ pub table Say                                 | text: Literal? {
   returns                                     | `Returns`
   taken_back(quantity: Int, reason: Text)     | `{quantity} taken back: {reason}`
   refunded(amount: Text)                      | `{amount} refunded`
-  replaced_by(number: Text) | `Replaced by order {number}`
-  replaces(number: Text) | `This replaces parts that were taken back from order {number}.`
+  replaced_by(number: Text)                   | `Replaced by order {number}`
+  replaces(number: Text)                      | `This replaces parts that were taken back from order {number}.`
   didnt_fit                                   | `Didn't fit`
   faulty                                      | `Faulty`
   not_needed                                  | `Not needed`

@@ -13,10 +13,9 @@ import ../words { dollars, reason_name }
 import ./flat_screen { ExceptionNote }
 import ./part_picker { ItemCell, PartPicker }
 
-pub view TakeBack(order: ShownOrder) {
+pub view TakeBack(order: ShownOrder, taken_back: Int) {
   live number = order.ticket.number
-  live taken_back = order.returns.sum(it => it.quantity)
-  live tally = calls.deciding_on(Tally { order_number: @number, taken_back: @taken_back })
+  live tally = calls.deciding_on(Tally { order_number: @number, taken_back })
 
   // The form is open while there are records. They hold still while the clerk reads them, so the
   // server is sent just what was shown, and can say which piece has changed since.
@@ -25,7 +24,11 @@ pub view TakeBack(order: ShownOrder) {
 
   fn save(slip: Slip) {
     records = @shown else return
+
+    // allow(unchecked-edit): no refresh changes `records`, so it's just what the clerk read.
     replaced = Seen.of(records.line?.exception?.renovation)
+
+    // allow(unchecked-edit): this is worked out from `records` too.
     offered = Seen.of(replacement_in(records, @draft))
     await Server.returns.take_back(@tally.seen, replaced, offered, slip) catch e {
       if e.code != "changed_elsewhere" { fail e }
@@ -43,13 +46,13 @@ pub view TakeBack(order: ShownOrder) {
     toasts.show("Taken back. Refund {dollars(refund)}.", kind: :success)
   }
 
-  if @taken_back < order.quantity {
+  if taken_back < order.quantity {
     <button on.click={@shown = await Server.returns.records(@number)}>"Take back"</button>
   }
   if @shown is some(records) {
     <FormDialog title="Take back from order {@number}" on.close={@shown = none}>
       <form edits={edit @draft} key={@number} on.submit={await save(form)}>
-        <ReturnFields slip={edit @draft} order={order} taken_back={@taken_back}/>
+        <ReturnFields slip={edit @draft} order={order} taken_back={taken_back}/>
         if @draft.reason.value() is some(:didnt_fit) and records.line is some(line) {
           <FittedFields fitted={edit @draft.fitted} line={line} sold={records.sold}/>
         }
@@ -106,8 +109,15 @@ view FittedFields(edit fitted: Draft<Renovation?>, line: Line, sold: [ListedPart
       if line.exception is some(noted) { <ExceptionNote noted={noted}/> }
     </div>
     <PartPicker number={edit @fitted.number} kind={line.fitting.kind} sold={sold}/>
-    <small class="muted">"Choose the hand that's really fitted. An exception is never mirrored."</small>
-    <Field label="Note for the flat's record" value={edit @fitted.note} required autocomplete="off"/>
+    <small class="muted">
+      "Choose the hand that's really fitted. An exception is never mirrored."
+    </small>
+    <Field
+      label="Note for the flat's record"
+      value={edit @fitted.note}
+      required
+      autocomplete="off"
+    />
   }
 }
 

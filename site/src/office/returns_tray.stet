@@ -17,7 +17,11 @@ pub view DayTakings(edit day: time.Date?) {
   <div class="takings">
     <label>
       "Day, by Hong Kong time"
-      <input type="date" value={if @day is none { @kept.value?.day } else { @day }} on.change={@day = value}/>
+      <input
+        type="date"
+        value={if @day is none { @kept.value?.day } else { @day }}
+        on.change={@day = value}
+      />
     </label>
     <dl class="stats">
       <div><dt>"Taken"</dt><dd>{amount(@latest?.taken)}</dd></div>
@@ -47,7 +51,9 @@ pub view ReturnsTray(query: Query, on.query: Query) {
   live latest = Server.counter.returns(query)
   live kept = calls.keep_previous(@latest)
 
-  if @kept.value is some(found) { <ReturnsTable found={found} query={query} on.query={on.query(value)}/> }
+  if @kept.value is some(found) {
+    <ReturnsTable found={found} query={query} on.query={on.query(value)}/>
+  }
 }
 
 view ReturnsTable(found: ServerPage<ReturnLine>, query: Query, on.query: Query) {
