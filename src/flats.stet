@@ -95,6 +95,8 @@ export mutation set_exception(
     result is some(saved) and matching.fitted_item(db, flat, fitting_id)?.number == saved.number
   }
 
+  claim identical(db, State { ..old db, exceptions: db.exceptions })
+
   _ = address_of(db, flat)
   fitting = fittings.saved(db, fitting_id)
   renovation = change.over(noted(db, flat, fitting_id)?.renovation)

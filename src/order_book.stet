@@ -41,7 +41,19 @@ pub fn place(
       and order.request.address.flat == quote.flat
       and order.request.fitting_id == quote.fitting_id
       and order.request.quantity == quantity
+      and order.request.customer == customer
+      and order.request.replaces == replaces
+      and order.stage == :placed
+      and order.history.size == 1
+      and order.history[0] == Event { step: :placed, user_id: tx.user_id, at: tx.now }
   }
+
+  // It adds that order, and changes nothing else.
+  claim if succeeds {
+    (old db).orders.row(result) is none and db.orders.differs_only_at(old db.orders, result)
+  }
+
+  claim identical(db, State { ..old db, orders: db.orders })
 
   Quote { flat, fitting_id, .. } = seen.value
   address = flats.address_of(db, flat)

@@ -93,6 +93,22 @@ pub fn order_keeps_secret(
   proof_only(identical(before, after))
 }
 
+pub fn returns_keep_secret(
+  edit db: State,
+  user: User,
+  number: Int,
+  key: ExceptionKey,
+  other: Exception?,
+) -> ProofOnly<Bool> fails nothing {
+  claim result
+
+  if not is_secret(db, user, key, other) { return proof_only(true) }
+  before = outcome(() => orders.returns(user, db, number))
+  replace_exception(edit db, key, other)
+  after = outcome(() => orders.returns(user, db, number))
+  proof_only(identical(before, after))
+}
+
 pub fn orders_keep_secret(
   edit db: State,
   user: User,

@@ -23,12 +23,14 @@ fn refunds_its_order(before: State, key: ReturnKey, now: Private<Return>?) -> Bo
     and (taken.note is none or taken.note?.owner == the_office)
 }
 
+// These two add up the rows themselves, so they rest on no index and no other rule.
+
 fn is_within_order(after: State, key: ReturnKey) -> Bool {
   order = after.orders.get(key.0) else return false
-  after.taken_back(key.0) <= inside(order).request.quantity
+  taken_back = after.returns.all().under(key.0).values().sum(row => inside(row).quantity)
+  taken_back <= inside(order).request.quantity
 }
 
-// This adds up the rows themselves, so it doesn't rest on the index or on the rule about prices.
 fn is_within_total(after: State, key: ReturnKey) -> Bool {
   stored = after.orders.get(key.0) else return false
   order = inside(stored)

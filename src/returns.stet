@@ -11,6 +11,7 @@ import ./flats { Line, Renovation }
 import ./matching
 import ./order_book { Quote }
 import ./parts { ListedPart }
+import ./roles { Role }
 import ./state { Leftover, Remark, Return, ReturnKey, State, the_office, walk_in }
 
 // How many of an order's parts have come back. Returns are only ever added, so this changes
@@ -53,6 +54,30 @@ export mutation take_back(
   offered: Seen<Item?>,
   slip: Slip,
 ) {
+  // All that the clerk asked for is saved, and nothing that they didn't.
+  spec number = seen.value.order_number
+  claim if succeeds {
+    (old db).orders.row(number) is some(stored)
+      and state.saved_order(stored) is some(order)
+      and db.returns.row((number, order.history.size + (old db).returns.count_under(number)))
+        is some(row)
+      and state.saved_return(row) is some(taken)
+      and (taken.quantity, taken.reason) == (slip.quantity, slip.reason)
+      and (taken.replacement is not none) == slip.is_exchange
+  }
+
+  claim if succeeds
+      and (old db).orders.row(number) is some(stored)
+      and state.saved_order(stored) is some(order) {
+    fitted = matching.fitted_item(db, order.request.address.flat, order.request.fitting_id)
+    (if slip.is_exchange { fitted == offered.value })
+      and if slip.fitted is some(found) {
+        fitted?.number == found.number
+      } else {
+        identical(db.exceptions, old db.exceptions)
+      }
+  }
+
   opened = access.order(db, access.author(tx), seen.value.order_number)
   quantity = checked_quantity(db, tx, opened, seen, slip.quantity)
   key = (opened.number, opened.order.history.size + db.returns.count_under(opened.number))
@@ -82,6 +107,18 @@ export mutation take_back(
 
 // Refuses the return unless that many of the order's parts can come back now.
 fn checked_quantity(db: State, tx: Tx, opened: Opened, seen: Seen<Tally>, wanted: Int) -> Quantity {
+  // A fair return is never refused, and it's for the quantity that was asked for.
+  spec so_far = db.taken_back(opened.number)
+  claim if opened.order.history.last() is some(last) {
+    succeeds
+      == (opened.order.stage == :collected
+        and (tx.role >= Role.manager.rank() or tx.now - last.at <= 720h)
+        and seen.value == Tally { order_number: opened.number, taken_back: so_far }
+        and 1 <= wanted <= opened.order.request.quantity - so_far)
+  }
+
+  claim if succeeds { result == wanted }
+
   order = opened.order
   if order.stage != :collected {
     fail calls.invalid("Only a collected order can be taken back.")
@@ -136,6 +173,20 @@ fn replacement_for(
   offered: Seen<Item?>,
   reason: Reason,
 ) -> Quote {
+  // A fair replacement is never refused, and it's the part that the clerk was shown.
+  spec request = opened.order.request
+  claim succeeds
+    == (reason != :not_needed
+      and not access.has_moved_out(db, access.author(tx), opened)
+      and matching.fitted_item(db, request.address.flat, request.fitting_id) == offered.value
+      and offered.value is some(shown)
+      and (reason == :faulty or shown.fit() != opened.order.item.fit()))
+  claim if succeeds {
+    result.flat == request.address.flat
+      and result.fitting_id == request.fitting_id
+      and offered.value == result.item
+  }
+
   if reason == :not_needed {
     fail calls.invalid("A part that isn't needed isn't replaced.")
   }
@@ -181,6 +232,27 @@ fn record(
   quantity: Quantity,
   replacement: Int?,
 ) {
+  // It adds one return, and a line under the same key unless that's written off.
+  claim (old db).returns.row(key) is none
+    and db.returns.differs_only_at(old db.returns, key)
+    and db.returns.row(key) is some(row)
+    and state.saved_return(row) is some(saved)
+    and (saved.quantity, saved.reason, saved.replacement) == (quantity, slip.reason, replacement)
+    and row.owner == opened.owner
+    and saved.refund == opened.order.item.listing.price * saved.quantity
+    and (saved.note is none or saved.note?.owner == the_office)
+    and saved.at == tx.now
+    and saved.is_written_off
+      == (slip.reason == :faulty or not (old db).sells(opened.order.item.number))
+    and if saved.is_written_off {
+      identical(db.leftovers, old db.leftovers)
+    } else {
+      (old db).leftovers.row(key) is none
+        and db.leftovers.differs_only_at(old db.leftovers, key)
+        and db.leftovers.row(key)
+          == Private(the_office, Leftover { item: opened.order.item, quantity, at: tx.now })
+    }
+
   item = opened.order.item
   is_written_off = slip.reason == :faulty or not db.sells(item.number)
   taken = Return {
@@ -188,7 +260,7 @@ fn record(
     reason: slip.reason,
     refund: item.listing.price * quantity,
     is_written_off,
-    note: slip.note.map(text => Private(the_office, Remark { text })),
+    note: if slip.note is some(text) { Private(the_office, Remark { text }) } else { none },
     clerk_id: tx.user_id,
     at: tx.now,
     replacement,

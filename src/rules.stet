@@ -188,8 +188,7 @@ pub State is saved_state.Stored {
     proved require kept_true_refund
 
     within_order = returns.all_changes(before.returns, (key, _, _) => is_within_order(after, key))
-    kept_within_order = tx.keeps_rule("no more comes back than was collected", within_order)
-    proved require kept_within_order
+    tx.guard_rule("no more comes back than was collected", within_order)
 
     within_total = returns.all_changes(before.returns, (key, _, _) => is_within_total(after, key))
     tx.guard_rule("no more is refunded than was paid", within_total)

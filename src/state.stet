@@ -113,7 +113,7 @@ pub data OrderIndexes {
   owner: store.Index<Text>,
   placed_by: store.Index<Text>,  // The same, without replacements.
   stage: store.Index<Text>,
-  open_part: store.Index<Text>,  // Its amounts are what has yet to be set aside.
+  open_part: store.Index<Text>,     // Its amounts are what has yet to be set aside.
   paid_on: store.Index<time.Date>,  // Its amounts are the cents that were taken.
 }
 

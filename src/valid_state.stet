@@ -114,3 +114,4 @@ spec fn is_one_change(before: State, after: State) -> Bool {
 // These let a claim look inside a private row.
 pub spec fn saved_home(stored: Private<Home>) -> Home? { contents_of(stored) }
 pub spec fn saved_order(stored: Private<Order>) -> Order? { contents_of(stored) }
+pub spec fn saved_return(stored: Private<Return>) -> Return? { contents_of(stored) }
