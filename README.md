@@ -1,6 +1,6 @@
 # Fittings for Your Flat
 
-A Hong Kong estate office's spare parts counter. A resident picks a room and a fitting, in English or Chinese, and the app works out the part's size and hand from their block, floor and flat. Clerks fill the orders, put cancelled parts back, confirm who lives where, and record exceptions for renovated flats. A manager keeps the parts, fittings, layouts and blocks. NOTES.md has the rules.
+A Hong Kong estate office's spare parts counter. A resident picks a room and a fitting, in English or Chinese, and the app works out the part's size and hand from their block, floor and flat. Clerks fill the orders, take parts back, refund and exchange them, put parts back on the shelf, check the cash box, confirm who lives where, and record exceptions for renovated flats. A manager keeps the parts, fittings, layouts and blocks. NOTES.md has the rules.
 
 ## Starting it
     ADMIN_EMAIL=you@example.com ADMIN_PASSWORD=… stet run --watch
@@ -16,13 +16,16 @@ Any manager can demote or disable another. That withdraws every unaccepted invit
 The proofs take the word of Stet's store and sign-in, and say nothing about a call that panics.
 
 These are proved for every mutation (src/rules.stet). They're about changes, and not about rows that an older release saved.
-- A resident can order only for the flat where they're confirmed as living. Only the office can confirm that, or move them out.
-- An order gets the part and the price that the records give at that moment.
+- A resident can order only for the flat where they're confirmed as living. Only the office can confirm that, or move them out. The office orders for a resident only to replace a return, and only while they live in that flat.
+- An order gets the part and the price that the records give at that moment. For a replacement, that's after any exception that's saved with it.
 - After that, its part can be switched or kept only by its resident while they live in the flat, or by a clerk if it was taken at the counter. The history then has the true number and size of both parts.
 - An order starts as placed, and only the office marks it ready and then collected. A switch sends it back to be filled. A clerk who cancels someone's order gives a reason.
 - Each change to an order adds one entry to its history, which has the step that was really taken, who took it and when.
 - A resident changes no one else's order. No order is deleted or has its history rewritten, and a collected or cancelled one never changes.
-- A ready order that's cancelled or switched leaves one line in "To put back", with just the part and the quantity that were set aside. Nothing else adds a line, none is edited, and only the office takes one away.
+- A ready order that's cancelled or switched leaves one line in "To put back", with just the part and the quantity that were set aside. Only that or a return adds a line, none is edited, and only the office takes one away.
+- Only the office takes parts back, only from a collected order, and a clerk only within 30 days of 24 hours. The return says who and when, refunds its quantity at the order's price, and is never edited or deleted.
+- A return is written off exactly when it's faulty or its number is no longer sold. Any other leaves one line in the tray, with just its part and quantity.
+- A replacement is saved in the same change as its return, and each names the other. It has the same owner, flat and fitting as the original order, and the quantity that came back. It never follows "Not needed", and after "Didn't fit" it never has the same number and size.
 - The stock goes down by just what's set aside, and up by just what's taken from that tray. There are two other ways for it to change: the office counts one part number and changes nothing else, or a manager stocks an estate that has no parts yet, as the sample does.
 - Only a manager changes parts, fittings, layouts or blocks, and only the office changes exceptions. A part's kind and numbers never change.
 
@@ -34,8 +37,10 @@ These are proved of the functions that decide them:
 - An open order has a correction exactly when the flat's part differs from it in number or size (src/corrections.stet). Showing it, and remembering that it was declined, are only tested.
 - Within the daily limit below, an order is taken exactly when its flat and its fitting exist, and the records still give the part and the price that the page sent. That's what is saved, in the quantity that was asked for. It can be set aside exactly when it's waiting and the shelf has enough, handed over exactly when it's ready, and cancelled exactly when it's open (src/order_book.stet). That the exports let the right people get that far is only tested.
 - A clerk can put a line back exactly when it's still in the tray (src/counter.stet). Listing the lines, oldest first, is only tested.
-- Orders, homes and the tray's lines are private rows, which `access.open` opens only for their owner or the office. The compiler checks that no export opens one another way. The indexes on those rows aren't private.
-- A resident learns nothing of an exception's note, clerk or date, and nothing at all of an exception for a flat where they aren't confirmed as living, even one that they've left (src/privacy.stet). That covers the replies and refusals of the four queries that show their flat, a fitting, an order and their orders. It doesn't cover mutations, other queries or timing.
+- A return that's accepted has the quantity and the reason that were sent. It has a replacement exactly when one was asked for, and the flat's part is then the one that the page sent. An exception that was asked for gives the flat that very part, and otherwise no exception changes (src/returns.stet). That the notes are saved, and that a refusal or a crash saves none of the three, are only tested.
+- A return's quantity is allowed exactly when the order is collected, it's in time, its returns are as they were shown, and that many are left. Its replacement is allowed exactly when the reason permits one, the resident hasn't moved out, and the records give the part that was shown, which after "Didn't fit" has to differ. Adding up the earlier returns, and finding whether the resident has moved out, are only tested.
+- Orders, returns, homes and the tray's lines are private rows, which `access.open` opens only for their owner or the office. A return's note is one too, and the office owns it. The compiler checks that no export opens one another way. The indexes on those rows aren't private.
+- A resident learns nothing of an exception's note, clerk or date, and nothing at all of an exception for a flat where they aren't confirmed as living, even one that they've left (src/privacy.stet). That covers the replies and refusals of the five queries that show their flat, a fitting, an order, its returns and their orders. It doesn't cover mutations, other queries or timing. A return shows its own clerk and time, from which a resident could guess those of an exception that was saved with it.
 
 ## What's checked on every change
 A change that breaks one of these isn't saved. That no mutation ever tries to is only tested.
@@ -43,27 +48,28 @@ A change that breaks one of these isn't saved. That no mutation ever tries to is
 - A run fits its block, and its layout exists.
 - A flat that has an exception, or a resident who is confirmed or waiting, is in its block.
 - A part that's in stock, on an open order or waiting to be put back isn't deleted.
-- An account places at most 100 orders in any 24 hours. This one does refuse a resident who tries, and tells them why.
+- No order has more parts taken back than were collected, or more refunded than was paid.
+- An account places at most 100 orders in any 24 hours, not counting replacements. This one does refuse a resident who tries, and tells them why.
 - No flat is in two runs, no two parts share a number, and only the office sets someone else's name or changes who invited them.
 
 The first four are also checked on the rows that another release saved, when the server starts. It's proved that those four checks miss nothing, whichever table a change edits (src/references.stet and src/valid_state.stet).
 
 ## What's only tested
-- Everything on the screens, including that the page sends the part and the price that it showed.
+- Everything on the screens, including that the page sends the part and the price that it showed, and shows the refund that's saved.
 - Accounts and roles, and that only the office can read its own lists.
 - That a removed manager's invitations are withdrawn, and no others (src/invitations.tests).
 - That the server opens what an older release saved (src/old_data.tests).
 - The mail, including that it's true when it's sent, whatever outages there have been.
 - That no two blocks, layouts or fittings in a room read the same, and that nothing is deleted unless it's as it was shown.
-- An order's total, the counter's search, and who is shown beside a newcomer.
-- That the server accepts what it should. src/model.tests compares it with a plain model, on generated orders, corrections, put-backs, counts and moves.
-- That no route tells an outsider what someone has ordered, where they live, their email address, or the secrets about exceptions above (src/privacy.tests). These leave out two things that do show: how many orders there have been, and that a part has run out.
+- An order's total, a day's money, the list of returns, the counter's search, and who is shown beside a newcomer.
+- That the server accepts what it should. src/model.tests compares it with a plain model, on generated orders, corrections, returns, exchanges, put-backs, counts and moves.
+- That no route tells an outsider what someone has ordered, where they live, their email address, a return's note, or the secrets about exceptions above (src/privacy.tests). These leave out two things that do show: how many orders there have been, and that a part has run out.
 - Out-of-date screens, people acting at once, lost replies and crashes.
 
 The Chinese hasn't been read by a native speaker, or seen in a Chinese font.
 
 ## The code
-Start at src/matching.stet, then src/state.stet and src/rules.stet. src/access.stet says who may do what. share/ has the types that the server and the page both use, and site/src/ has the screens.
+Start at src/matching.stet, then src/state.stet and src/rules.stet. Orders are saved in src/order_book.stet, and returns in src/returns.stet. src/access.stet says who may do what. share/ has the types that the server and the page both use, and site/src/ has the screens.
 
 The page uses Stet's look, data tables, dialogs, menus, tabs, toasts, icons and MultiSelect. Parts and addresses are picked from plain selects and not from a combobox, since those lists are short, and a phone has its own picker for them. A resident's orders are tiles and not a table, because there are few and the drawing matters most. The picture of a block is drawn by hand, as it has nothing to sort or filter.
 

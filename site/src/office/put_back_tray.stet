@@ -1,4 +1,5 @@
-// The parts that cancelled and switched orders have left in the collection box.
+// The parts that cancelled and switched orders have left in the collection box, and those that were
+// taken back and can be sold again.
 import extra/data_table { DataTable, Query, ServerPage }
 import ../../../src/counter { Line }
 import ../words { address_text }
