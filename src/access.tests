@@ -3,16 +3,17 @@ import test_tabs
 import server/access_test { Customer }
 import server/scenarios { TestClient }
 import ../share/building { Flat, Outline, Run }
-import ../share/catalogue { Name }
+import ../share/catalogue { Kind, Name }
 import ./account { joined, signed_in }
 import ./blocks
 import ./counter { lines_to_put_back }
+import ./fittings
 import ./flats { Renovation, hoi_king, renovate }
 import ./layouts
 import ./orders { order_for, quote_for, ticket_of }
 import ./people { invited }
 import ./residents { move_in }
-import ./returns { one_not_needed, take_in }
+import ./returns { collect, one_not_needed, take_in }
 import ./sample { in_estate }
 
 // This fails if a user can see or change what's another's, or use what's only for staff. It finds
@@ -69,7 +70,7 @@ fn set_up_users(name: Str) -> Customer {
 
   // The steps from here on only work once, so everyone who is to try them has to have joined.
   move_in(user, name, hoi_king(12, if name == access_test.names[0] { "A" } else { "B" }))
-  use_counter(user, admin)
+  use_counter(user, admin, clerk)
   edit_records(admin, name)
   Customer {
     people: [user],
@@ -92,6 +93,10 @@ fn edit_records(manager: TestClient, name: Str) {
   runs = manager.send(Server.blocks.one(id)).runs
   _ = manager.send(Server.blocks.update_run(id, runs[0].id, Edit.of(runs[0].run, runs[0].run)))
   manager.send(Server.blocks.remove_run(id, Seen.of(runs[1])))
+  for kind in Kind.all {
+    _ = manager.send(Server.fittings.add(Name { english: "{name} {kind.name}" }, :balcony, kind))
+  }
+
   _ = manager.send(Server.layouts.add(name, "small_low"))
   same_tap: Edit<Text?> = Edit.of(some("TP-220"), some("TP-220"))
   _ = manager.send(Server.layouts.set_part("small_low", "kitchen_tap", same_tap))
@@ -106,18 +111,22 @@ fn edit_records(manager: TestClient, name: Str) {
   _ = manager.send(Server.flats.record(flat))
 }
 
-fn use_counter(resident: TestClient, clerk: TestClient) {
+fn use_counter(resident: TestClient, clerk: TestClient, namesake: TestClient) {
+  // The test reads the resident's first order, and looks for their name, which `namesake` shares.
+  returned = order_for(resident, "flush_lever", 2)
+  collect(clerk, returned)
+  take_in(namesake, returned, one_not_needed)
+
   _ = order_for(resident, "kitchen_tap")
   resident.send(Server.orders.cancel(ticket_of(resident, order_for(resident, "gate_lock"))))
   clerk.send(Server.counter.cancel(ticket_of(resident, order_for(resident, "gate_lock")), "Faulty"))
   _ = clerk.send(Server.counter.place(Seen.of(quote_for(resident, "gate_lock")), "Mrs Ho", 1))
-  filled = [order_for(resident, "cabinet_hinge", 3), order_for(resident, "kitchen_stay")]
+  filled = [order_for(resident, "cabinet_hinge"), order_for(resident, "kitchen_stay")]
   for number in filled {
     clerk.send(Server.counter.set_aside(ticket_of(resident, number)))
   }
 
   clerk.send(Server.counter.hand_over(ticket_of(resident, filled[0])))
-  take_in(clerk, filled[0], one_not_needed)
 
   for _ in 0..2 {
     number = order_for(resident, "cabinet_hinge")
