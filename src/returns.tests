@@ -2,7 +2,7 @@ import calls { ExportCall }
 import tasks
 import test_tabs { BrowserTab, css }
 import server/saved_state
-import server/scenarios { TestClient, anonymous, checkpoint, kill, start, wait }
+import server/scenarios { TestClient, anonymous, becomes_true, checkpoint, kill, start, wait }
 import ../share/catalogue { Dollars }
 import ./account { signed_in }
 import ./corrections { relist, to_check }
@@ -278,6 +278,16 @@ test "the second of two clerks is told that the returns have changed, whether or
     second.click("Take back and refund")
     wait(20s)
     expect refunds_of(kit, 1001) == [18.50, 18.50]
+  })
+}
+
+test "a return whose reply is lost is refunded once" with scenarios, test_tabs {
+  after_collecting("cabinet_hinge", 3, (_, kit) => {
+    tab = open_form(kit, "Not needed")
+    tab.set_network(:lost_reply(1))
+    tab.click("Take back and refund")
+    expect becomes_true(1m, () => tab.is_visible("Taken back. Refund HK$18.50."))
+    expect refunds_of(kit, 1001) == [18.50] and tab.count(css("dialog")) == 0
   })
 }
 
