@@ -1,7 +1,7 @@
 # Notes
 
 ## Open questions
-None.
+- Should someone who has moved out be told that their open order needs checking? They aren't mailed, since the mail would say what has been done to the flat, and they can't switch or keep. Clerks still see the order under "To check".
 
 ## Rules that always hold
 Who may see and do what:
@@ -23,7 +23,9 @@ Orders:
 - A resident orders only for their own flat, and only the office can confirm which flat that is. The office orders for a resident only to replace a return, and only while they live in the flat.
 - An order is for the part that the records give at that moment, which is the part and the price that the person was shown.
 - An open order whose part differs in number or size from the flat's is always flagged, and never changes unasked. The part changes only when the resident agrees, or a clerk for an order taken at the counter, and the order's history then says so.
-- Someone who has moved out can't switch or keep an order's part, and doesn't learn what is done to the flat afterward.
+- Someone who has moved out can't switch or keep an order's part, and doesn't learn what is done to the flat afterward, in the app or by mail.
+- A mail never changes an order, and never has a clerk's note.
+- A mail about a correction is true when it's sent, and a change that's refused sends none.
 - An order starts as placed, and only the office marks it ready and then collected. Its history says truly what each step was, who took it and when.
 - An order that has been collected or cancelled never changes again, and no order is deleted.
 - Every part that's set aside is still held for its order, collected, waiting to be put back, or put back exactly once.
@@ -61,7 +63,10 @@ Returns:
 - The counter's "Returns" lists every return, newest first, whichever day is picked. It's searched by order, customer, flat and part, as the other tabs are.
 - A day's money is what was taken for the orders collected on that day, less the refunds made on it. Days, and the times in "Returns", go by Hong Kong time. An order's own page gives times by the reader's clock.
 - A clerk may fill an order whose correction hasn't been decided, after a warning.
-- A resident is mailed when their order is ready, and if the office cancels it. A mail that's held up is dropped if the order has moved on meanwhile. A correction shows only in the app.
+- A resident is mailed when their order is ready, and if the office cancels it. A mail that's held up is dropped if the order has moved on meanwhile.
+- A resident is mailed when any change to the records gives their open order a correction, or makes it a correction to another number or size, or to no part. That includes one that was undone and is made again. Each order gets its own mail, in both languages, with the number and size of both parts and a link.
+- No mail is sent for a correction that the latest "Keep" answers, that's on a counter order, or that was there before such mail began. Nor is one sent for a correction made while the resident was moved out, even if they're confirmed there again. A disabled account is still mailed, as it is about its orders, until a clerk moves it out.
+- A mail about a correction that's held up is dropped if the order has been collected or cancelled, the correction has been decided, undone or replaced, or the resident has moved out. So an outage leaves at most one for each order.
 - A search matches a floor's number only whole, so "2B" and "2/F" don't find 12/F. Any piece of a name, a part or an order's number matches, so a bare number such as "201" may find those too.
 - An exception can name another part, add a fitting that the layout lacks, or say that the counter has no part.
 - Every floor of a block has the same flat names, and floor 0 is G/F. A flat that's in no run has only its exceptions.
