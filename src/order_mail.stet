@@ -53,17 +53,21 @@ fn is_still_true(db: State, notice: Notice) -> Bool {
 fn send(notice: Notice) {
   if not is_still_true(database.state(), notice) { return }
   Notice { email, number, news } = notice
-  mailer = mail_settings.mailer()
+  subject: Text = "Order {number} {news.english} 訂單 {number} {news.chinese}"
+  message = about_order(number, email, subject, subject)
+  jobs.require_sent(mail.try_send_smtp(mail_settings.mailer().relay, "", message))
+}
+
+// Returns a mail whose text ends with a link to the order.
+pub fn about_order(number: Int, email: Str, subject: Str, text: Str) -> smtp.Mail {
+  sender = mail_settings.mailer().sender
   address =
     smtp.Address.parse_international(email) else fail jobs.give_up(error.other("bad address"))
   link: Href = "{mail_settings.site_url()}/orders/{number}"
-  subject: Text = "Order {number} {news.english} 訂單 {number} {news.chinese}"
-  message = smtp.Mail {
-    sender: smtp.Mailbox { name: "Fittings for Your Flat", address: mailer.sender },
+  smtp.Mail {
+    sender: smtp.Mailbox { name: "Fittings for Your Flat", address: sender },
     to: [smtp.Mailbox { name: "", address }],
     subject,
-    text: "{subject}\n\n{link}\n",
+    text: "{text}\n\n{link}\n",
   }
-
-  jobs.require_sent(mail.try_send_smtp(mailer.relay, "", message))
 }
