@@ -24,6 +24,9 @@ pub fn author(tx: Tx) -> Caller {
   Caller { id: tx.user_id, is_staff: roles.is_staff(tx.role) }
 }
 
+// A mail says only what the owner of its row may see. No export may call this, as main.stet claims.
+pub fn addressee<T>(stored: Private<T>) -> Caller { Caller { id: stored.owner, is_staff: false } }
+
 pub fn check_manager(tx: Tx) {
   if not roles.is_manager(tx.role) { fail calls.forbidden("Only a manager can do that.") }
 }

@@ -23,19 +23,15 @@ pub data Counts { to_fill: Int, ready: Int, corrected: Int, to_put_back: Int }
 // Open orders come oldest first, and `everything` comes newest first.
 fn numbers_in(db: State, caller: Caller, tray: Tray) -> List<Int> {
   match tray {
-    :to_fill => at_stage(db, :placed)
-    :ready => at_stage(db, :ready)
-    :corrected => (at_stage(db, :placed) + at_stage(db, :ready)).sorted().filter(number => {
+    :to_fill => db.at_stage(:placed)
+    :ready => db.at_stage(:ready)
+    :corrected => (db.at_stage(:placed) + db.at_stage(:ready)).sorted().filter(number => {
       corrections.find(db, access.order(db, caller, number).order)?.is_declined == false
     })
     :to_put_back => []  // It holds parts, which `leftovers` lists.
     :returns => []      // And `returns` lists these.
     :everything => db.orders.all().reversed().keys()
   }
-}
-
-fn at_stage(db: State, stage: Stage) -> List<Int> {
-  db.orders.all_with_key(it => it.stage, stage.name).keys()
 }
 
 export query counts(staff: Staff, db: State) -> Counts {

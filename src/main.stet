@@ -13,6 +13,7 @@ import server/http
 import server/private_rows
 import server/saved_state
 import ./access
+import ./correction_mail
 import ./people
 import ./privacy
 import ./routes
@@ -24,6 +25,9 @@ claim never uses private_rows.read_as except [
   state.State.rules,
   state.State.invariants,
 ]
+
+// Nor can one ask in someone else's name.
+claim never uses access.addressee except [correction_mail.notice_for]
 
 fn main() {
   system.private_file_modes()  // so that this machine's other users can't read what it saves

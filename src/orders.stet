@@ -48,7 +48,7 @@ pub data ShownOrder {
 
 pub ShownOrder is fields.Fields
 
-fn ticket(db: State, caller: Caller, opened: Opened) -> Ticket {
+pub fn ticket(db: State, caller: Caller, opened: Opened) -> Ticket {
   order = opened.order
   correction = if access.may_see_correction(db, caller, opened) {
     corrections.find(db, order)

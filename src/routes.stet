@@ -5,6 +5,7 @@ import ./account
 import ./account_mail
 import ./blocks
 import ./cash_box
+import ./correction_mail
 import ./counter
 import ./fittings
 import ./flats
@@ -48,6 +49,7 @@ pub fn add(edit router: backend.Router) {
   router.background(() => account_mail.send_codes(database))
   router.background(() => account_mail.send_links(database))
   router.background(() => order_mail.send_queued())
+  router.background(() => correction_mail.send_queued())
 }
 
 // Says who sent each request.

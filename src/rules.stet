@@ -6,6 +6,10 @@ pub State is saved_state.Stored {
   keeps_jobs = true
   staff_role = Role.clerk.rank()  // The lowest rank for an export that takes `Staff`.
 
+  fn add_to_change(before: State, edit after: State, edit tx: saved_state.Tx) {
+    correction_mail.queue(before, after, edit tx)
+  }
+
   // This runs after every change, whichever mutation, job or sign-up made it. If a rule is broken,
   // nothing is saved, and each `proved require` shows that no mutation breaks that one.
   fn rules(before: State, after: State, edit tx: saved_state.Tx) {

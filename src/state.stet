@@ -17,6 +17,7 @@ import ../share/catalogue {
   Count, Dollars, Fitting, Hand, Item, Name, Note, Numbers, Part, Room, Title,
 }
 import ../share/order_status { Quantity, Reason, Stage, Step }
+import ./correction_mail
 import ./matching
 import ./roles { Role }
 
@@ -224,6 +225,11 @@ pub type State {
 pub State is store.Tables
 
 pub fn State.on_shelf(self, number: Str) -> Count { @stock.get(number) else 0 }
+
+// Returns the orders' numbers, oldest first.
+pub fn State.at_stage(self, stage: Stage) -> List<Int> {
+  @orders.all_with_key(it => it.stage, stage.name).keys()
+}
 
 pub fn State.taken_back(self, order_number: Int) -> Int {
   @returns.sum_by(it => it.order, order_number)

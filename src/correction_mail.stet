@@ -1,0 +1,102 @@
+// Tells a resident when a change to the records gives their order a correction.
+import json { Json }
+import server/backend { Tx }
+import server/jobs
+import server/mail
+import ../share/catalogue { Fit }
+import ./access { Opened }
+import ./mail_settings
+import ./order_mail
+import ./orders
+import ./state { database, State, walk_in }
+
+// All that a mail says. `offered` is none if the records give no part.
+data Notice { number: Int, resident_id: Text, ordered: Fit, offered: Fit? }
+
+Notice is Json { is_saved = true }
+
+data Notices {}
+
+Notices is jobs.Queue {
+  name = "correction-notices"
+  Value = Notice
+}
+
+// Returns what the order's resident has yet to decide about, as its page would show it to them.
+fn notice_for(db: State, number: Int) -> Notice? {
+  stored = try db.orders.get(number)
+  if stored.owner == walk_in { return none }
+  resident = access.addressee(stored)
+  order = access.open(resident, stored) else panic("its owner can open any row")
+  ticket = orders.ticket(db, resident, Opened { number, owner: stored.owner, order })
+  correction = try ticket.correction
+  if correction.is_declined { return none }
+  Notice {
+    number,
+    resident_id: resident.id,
+    ordered: ticket.item.fit(),
+    offered: correction.item?.fit(),
+  }
+}
+
+// This is part of every change, so no kind of correction can be missed, a crash can't lose its
+// mail, and a change that's refused has none.
+pub fn queue(before: State, after: State, edit tx: Tx) {
+  if has_same_records(before, after) { return }
+  for number in after.at_stage(:placed) + after.at_stage(:ready) {
+    notice = notice_for(after, number) else continue
+    if notice_for(before, number) == notice { continue }
+    Notices {}.add(edit tx, "{number}", notice)
+  }
+}
+
+// These are the tables that a flat's part is worked out from.
+fn has_same_records(before: State, after: State) -> Bool {
+  after.exceptions.all_changes(before.exceptions, (_, _, _) => false)
+    and after.planned.all_changes(before.planned, (_, _, _) => false)
+    and after.blocks.all_changes(before.blocks, (_, _, _) => false)
+    and after.parts.all_changes(before.parts, (_, _, _) => false)
+}
+
+// Runs until the server stops.
+pub fn send_queued() {
+  Notices {}.run_calls(database, :one_peer, job => send(job.value, job.idempotency_key))
+}
+
+fn is_still_true(notice: Notice) -> Bool { notice_for(database.state(), notice.number) == notice }
+
+fn send(notice: Notice, key: Str) {
+  if not is_still_true(notice) { return }
+  email = database.members().get(notice.resident_id)?.name else return
+  number = notice.number
+  subject: Text = "Order {number} needs checking 訂單 {number} 需要確認"
+  text: Text = "{in_english(notice)}\n\n{in_chinese(notice)}"
+  message = order_mail.about_order(number, email, subject, text)
+  jobs.require_sent(mail.try_send_smtp(mail_settings.mailer().relay, key, message))
+}
+
+fn in_english(notice: Notice) -> Text {
+  no_size = "no size given"
+  offered = notice.offered.map(fit => described(fit, no_size)) else "no part for this fitting"
+  """
+    Our records for your flat have changed.
+    You ordered: {described(notice.ordered, no_size)}
+    Our records now give: {offered}
+    Your order hasn't been changed. Please check it at the link below.
+    """
+}
+
+fn in_chinese(notice: Notice) -> Text {
+  no_size = "未註明尺寸"
+  offered = notice.offered.map(fit => described(fit, no_size)) else "此配件沒有相應的零件"
+  """
+    你單位的紀錄已更改。
+    你訂購的零件：{described(notice.ordered, no_size)}
+    按最新紀錄：{offered}
+    訂單並未更改。請按以下連結核對。
+    """
+}
+
+fn described(fit: Fit, no_size: Str) -> Text {
+  "{fit.number}, {if fit.size.is_blank() { no_size } else { fit.size }}"
+}

@@ -1,0 +1,213 @@
+import calls { Edit, Seen }
+import server/scenarios { Checkpoint, OutgoingCall, TestClient, checkpoint, wait }
+import ../share/building { Run }
+import ../share/catalogue { Name, Note }
+import ./account { signed_in }
+import ./blocks
+import ./corrections { relist, resize, to_check }
+import ./counter
+import ./exchanges { exchanged }
+import ./flats { Renovation, hoi_king }
+import ./layouts
+import ./orders { order_for, quote_for, ticket_of }
+import ./people { invited }
+import ./residents { living_at, move_in, tenancy_of }
+import ./returns { after_collecting, collect, misfit, take_in }
+import ./sample { in_estate }
+import ./homes
+
+// Waits for the queue, and returns the mails about corrections that begin with `prefix`.
+fn mails(since: Checkpoint, prefix: Str = "MAIL") -> List<OutgoingCall> {
+  wait(20s)
+  since.outgoing_calls(prefix).filter(it => it.header("subject").contains("needs checking"))
+}
+
+// Gives each mail's order and the two parts, sorted, since mails don't go out in order.
+pub fn mailed(since: Checkpoint, prefix: Str = "MAIL") -> List<Text> {
+  mails(since, prefix).map(it => gist(it)).sorted()
+}
+
+fn gist(sent: OutgoingCall) -> Text {
+  (subject, lines) = (sent.header("subject"), sent.body.lines())
+  number = subject.words().list()[1].utf8_lossy()
+  (ordered, offered) = (lines[1].cut_text(": ").1 else "", lines[2].cut_text(": ").1 else "")
+  "{number}: {ordered} -> {offered}"
+}
+
+const to_long_left = "1001: WH-120-R, 120 mm -> WH-150-L, 150 mm"
+const to_long_right = "1001: WH-120-R, 120 mm -> WH-150-R, 150 mm"
+const to_nothing = "1001: WH-120-R, 120 mm -> no part for this fitting"
+
+// Ann, of Flat B, 12/F, has order 1001 for WH-120-R. The scene gets her, and Kit, who is a clerk.
+fn after_ordering(scene: fn(TestClient, TestClient, Checkpoint)) {
+  in_estate(() => {
+    (ann, (kit, _)) = (living_at("ann", hoi_king(12, "B")), invited("kit", :clerk))
+    _ = order_for(ann, "kitchen_window")
+    scene(ann, kit, checkpoint())
+  })
+}
+
+fn exception_of(clerk: TestClient) -> Renovation? {
+  lines = clerk.send(Server.flats.record(hoi_king(12, "B"))).lines
+  (try lines.first_where(line => line.fitting.id == "kitchen_window")).exception?.renovation
+}
+
+// Records what's fitted to Ann's kitchen window.
+fn record(clerk: TestClient, number: Text?, note: Note = "Measured on site") {
+  change = Edit.of(exception_of(clerk), some(Renovation { number, note }))
+  _ = clerk.send(Server.flats.set_exception(hoi_king(12, "B"), "kitchen_window", change))
+}
+
+fn remove_exception(clerk: TestClient) {
+  seen = Seen.of(exception_of(clerk) else panic("there's no exception"))
+  clerk.send(Server.flats.remove_exception(hoi_king(12, "B"), "kitchen_window", seen))
+}
+
+fn plan(was: Text?, now: Text?) {
+  change = Edit.of(was, now)
+  _ = signed_in("admin").send(Server.layouts.set_part("small_low", "kitchen_window", change))
+}
+
+test "an exception is mailed once, without its note, and leaves the order alone" with scenarios {
+  after_ordering((ann, kit, since) => {
+    placed = ann.send(Server.orders.one(1001))
+    record(kit, "WH-150-L")
+    [sent] = mails(since, "MAIL ann@example.com") else panic("there should be one mail")
+    expect sent.header("subject") == "Order 1001 needs checking 訂單 1001 需要確認"
+    expect sent.body.trim().lines() == [
+      "Our records for your flat have changed.",
+      "You ordered: WH-120-R, 120 mm",
+      "Our records now give: WH-150-L, 150 mm",
+      "Your order hasn't been changed. Please check it at the link below.",
+      "",
+      "你單位的紀錄已更改。",
+      "你訂購的零件：WH-120-R, 120 mm",
+      "按最新紀錄：WH-150-L, 150 mm",
+      "訂單並未更改。請按以下連結核對。",
+      "",
+      "https://app.example/orders/1001",
+    ]
+
+    now = ann.send(Server.orders.one(1001))
+    expect (now.ticket.item, now.history) == (placed.ticket.item, placed.history)
+    expect to_check(kit) == [1001]
+
+    record(kit, "WH-150-L", "Measured again")
+    expect mailed(since) == [to_long_left] and since.places_reached("Measured").is_empty()
+  })
+}
+
+test "a layout's change is mailed for each resident's open order, in their own hand"
+    with scenarios {
+  after_ordering((ann, kit, since) => {
+    _ = order_for(living_at("bo", hoi_king(12, "A")), "kitchen_window")
+    collect(kit, order_for(ann, "kitchen_window"))
+    _ = kit.send(Server.counter.place(Seen.of(quote_for(ann, "kitchen_window")), "Mrs Ho", 1))
+    plan("WH-120-L", "WH-150-L")
+    expect mailed(since, "MAIL ann@example.com") == [to_long_right]
+    expect mailed(since, "MAIL bo@example.com") == ["1002: WH-120-L, 120 mm -> WH-150-L, 150 mm"]
+    expect mailed(since).size == 2
+  })
+}
+
+test "a ready order is mailed for a new size, but not for a new price or name" with scenarios {
+  in_estate(() => {
+    (ann, manager) = (living_at("ann", hoi_king(12, "B")), signed_in("admin"))
+    manager.send(Server.counter.set_aside(ticket_of(manager, order_for(ann, "kitchen_stay"))))
+    since = checkpoint()
+    relist(manager, "stay", listing => { listing.price = 70 })
+    relist(manager, "stay", listing => { listing.name = Name { english: "Stay" } })
+    expect mailed(since).is_empty()
+
+    resize(manager, "stay", "350 mm")
+    expect mailed(since) == ["1001: WS-300, 300 mm -> WS-300, 350 mm"]
+    relist(manager, "stay", listing => { listing.price = 80 })
+    expect mailed(since).size == 1
+
+    later = checkpoint()
+    resize(manager, "stay", "")
+    expect mailed(later) == ["1001: WS-300, 300 mm -> WS-300, no size given"]
+    expect mails(later)[0].body.contains("按最新紀錄：WS-300, 未註明尺寸")
+  })
+}
+
+test "a correction that Keep has answered isn't mailed again, but a different one is"
+    with scenarios {
+  after_ordering((ann, kit, since) => {
+    record(kit, "WH-150-L")
+    expect mailed(since) == [to_long_left]
+    ann.send(Server.orders.keep_part(ticket_of(ann, 1001)))
+    remove_exception(kit)
+    record(kit, "WH-150-L")
+    expect mailed(since) == [to_long_left]
+    record(kit, "WH-150-R")
+    expect mailed(since) == [to_long_left, to_long_right]
+    record(kit, none)
+    expect mailed(since) == [to_long_left, to_long_right, to_nothing]
+    expect mails(since)[2].body.contains("按最新紀錄：此配件沒有相應的零件")
+  })
+}
+
+test "an exception on Take back is mailed for other orders, unless the return is refused"
+    with scenarios {
+  after_collecting("kitchen_window", 1, (ann, kit) => {
+    (_, since) = (order_for(ann, "kitchen_window"), checkpoint())
+    expect take_in(kit, 1001, exchanged(misfit(none))) fails e and e.message.contains("no part")
+    expect mailed(since).is_empty()
+    take_in(kit, 1001, exchanged(misfit("WH-150-L")))
+    expect ann.send(Server.orders.one(1003)).replaces == 1001
+    expect mailed(since) == ["1002: WH-120-R, 120 mm -> WH-150-L, 150 mm"]
+  })
+}
+
+test "changing, removing or adding a run is mailed, for each of a resident's orders"
+    with scenarios {
+  after_ordering((ann, _, since) => {
+    (_, manager) = (order_for(ann, "kitchen_stay"), signed_in("admin"))
+    runs = manager.send(Server.blocks.one("hoi_king")).runs
+    listed = runs.first_where(it => it.id == "small_low") else panic("it's in the sample")
+    flipped = Run { ..listed.run, as_drawn: listed.run.mirrored, mirrored: listed.run.as_drawn }
+    _ = manager.send(Server.blocks.update_run("hoi_king", listed.id, Edit.of(listed.run, flipped)))
+    expect mailed(since) == ["1001: WH-120-R, 120 mm -> WH-120-L, 120 mm"]
+
+    removed = checkpoint()
+    seen = Seen.of(blocks.ListedRun { ..listed, run: flipped })
+    manager.send(Server.blocks.remove_run("hoi_king", seen))
+    expect mailed(removed) == [to_nothing, "1002: WS-300, 300 mm -> no part for this fitting"]
+
+    added = checkpoint()
+    manager.send(Server.blocks.add_run("hoi_king", Run { ..listed.run, layout_id: "small_high" }))
+    expect mailed(added) == [to_long_right, "1002: WS-300, 300 mm -> WS-400, 400 mm"]
+  })
+}
+
+test "a correction is mailed again if it was undone, but not if only its cause has changed"
+    with scenarios {
+  after_ordering((_, kit, since) => {
+    record(kit, "WH-150-R")
+    expect mailed(since) == [to_long_right]
+    remove_exception(kit)
+    expect mailed(since) == [to_long_right]
+    record(kit, "WH-150-R")
+    expect mailed(since) == [to_long_right, to_long_right]
+    plan("WH-120-L", "WH-150-L")
+    remove_exception(kit)
+    expect mailed(since) == [to_long_right, to_long_right]
+  })
+}
+
+test "someone who has moved out isn't mailed what is done to the flat" with scenarios {
+  after_ordering((ann, kit, since) => {
+    kit.send(Server.residents.end(tenancy_of(kit, "ann")))
+    match each(0..3) {
+      0 => ann.send(Server.homes.ask(hoi_king(12, "B")))
+      1 => move_in(ann, "ann", hoi_king(13, "B"))
+      else => {}
+    }
+
+    _ = order_for(living_at("bo", hoi_king(12, "B")), "kitchen_window")
+    record(kit, "WH-150-L")
+    expect mailed(since, "MAIL ann@example.com").is_empty() and to_check(kit) == [1001, 1002]
+    expect mailed(since) == ["1002: WH-120-R, 120 mm -> WH-150-L, 150 mm"]
+  })
+}
