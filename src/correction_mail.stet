@@ -46,7 +46,11 @@ pub fn queue(before: State, after: State, edit tx: Tx) {
   for number in after.at_stage(:placed) + after.at_stage(:ready) {
     notice = notice_for(after, number) else continue
     if notice_for(before, number) == notice { continue }
-    Notices {}.add(edit tx, "{number}", notice)
+
+    // An earlier mail that's held up could come true again, and would then be sent as well.
+    owner: Text = "{number}"
+    Notices {}.remove_for(edit tx, owner)
+    Notices {}.add(edit tx, owner, notice)
   }
 }
 
@@ -72,7 +76,10 @@ fn send(notice: Notice, key: Str) {
   subject: Text = "Order {number} needs checking 訂單 {number} 需要確認"
   text: Text = "{in_english(notice)}\n\n{in_chinese(notice)}"
   message = order_mail.about_order(number, email, subject, text)
-  jobs.require_sent(mail.try_send_smtp(mail_settings.mailer().relay, key, message))
+
+  // A relay may be slow to answer, so this looks again just before the mail's last line.
+  relay = mail_settings.mailer().relay
+  jobs.require_sent(mail.try_send_smtp_if(relay, key, message, () => is_still_true(notice)))
 }
 
 fn in_english(notice: Notice) -> Text {

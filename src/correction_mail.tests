@@ -1,5 +1,8 @@
 import calls { Edit, Seen }
-import server/scenarios { Checkpoint, OutgoingCall, TestClient, checkpoint, wait }
+import server/scenarios {
+  Checkpoint, OutgoingCall, TestClient, checkpoint, kill, listen_at, set_peer, start, wait,
+  write_bytes,
+}
 import ../share/building { Run }
 import ../share/catalogue { Name, Note }
 import ./account { signed_in }
@@ -9,6 +12,7 @@ import ./counter
 import ./exchanges { exchanged }
 import ./flats { Renovation, hoi_king }
 import ./layouts
+import ./main { play_with }
 import ./orders { order_for, quote_for, ticket_of }
 import ./people { invited }
 import ./residents { living_at, move_in, tenancy_of }
@@ -209,5 +213,86 @@ test "someone who has moved out isn't mailed what is done to the flat" with scen
     record(kit, "WH-150-L")
     expect mailed(since, "MAIL ann@example.com").is_empty() and to_check(kit) == [1001, 1002]
     expect mailed(since) == ["1002: WH-120-R, 120 mm -> WH-150-L, 150 mm"]
+  })
+}
+
+// ## Mail that's held up
+
+fn restart_and_restore_relay() {
+  wait(5m)
+  kill()
+  start([])
+  set_peer("smtp", :ok)
+  wait(15m)
+}
+
+test "after an outage and a restart, only the latest correction is mailed" with scenarios {
+  after_ordering((_, kit, since) => {
+    set_peer("smtp", :down)
+    record(kit, "WH-150-L")
+    record(kit, "WH-150-R")
+    restart_and_restore_relay()
+    expect mailed(since) == [to_long_right]
+  })
+}
+
+type Meanwhile = switches | keeps | cancels | collects | moves_out | is_undone
+
+fn make(ann: TestClient, kit: TestClient, meanwhile: Meanwhile) {
+  match meanwhile {
+    :switches => ann.send(Server.orders.switch_part(ticket_of(ann, 1001)))
+    :keeps => ann.send(Server.orders.keep_part(ticket_of(ann, 1001)))
+    :cancels => ann.send(Server.orders.cancel(ticket_of(ann, 1001)))
+    :collects => collect(kit, 1001)
+    :moves_out => kit.send(Server.residents.end(tenancy_of(kit, "ann")))
+    :is_undone => remove_exception(kit)
+  }
+}
+
+test "a mail that an outage held up is dropped if it's no longer true" with scenarios {
+  after_ordering((ann, kit, since) => {
+    set_peer("smtp", :down)
+    record(kit, "WH-150-L")
+    record(kit, "WH-150-R")
+    make(ann, kit, Meanwhile.all[each(0..Meanwhile.all.size)])
+    restart_and_restore_relay()
+    expect mailed(since).is_empty()
+  })
+}
+
+test "a correction that comes back during an outage is mailed once" with scenarios {
+  after_ordering((_, kit, since) => {
+    set_peer("smtp", :down)
+    record(kit, "WH-150-L")
+    if each(true, false) { record(kit, "WH-150-R") } else { remove_exception(kit) }
+    record(kit, "WH-150-L")
+    restart_and_restore_relay()
+    expect mailed(since) == [to_long_left]
+  })
+}
+
+// Sends the server a relay's line, and returns its answer.
+fn as_relay(line: Str) -> Text { write_bytes("relay", "{line}\r\n", 10s).bytes().utf8_lossy() }
+
+// The fake relay takes a mail at once, however slow it's set to be, so this scene plays the relay.
+// The manager is the resident, since joining would need a mail.
+test "a mail is dropped if it stops being true while the relay is answering" with scenarios {
+  play_with("127.0.0.1:2525", [], () => {
+    manager = signed_in("admin")
+    manager.send(Server.sample.load())
+    move_in(manager, "Estate manager", hoi_king(12, "B"))
+    _ = order_for(manager, "kitchen_window")
+    listen_at("relay", 2525)
+    record(manager, "WH-150-L")
+    for (line, answer) in [
+      ("220 Hi", "EHLO"), ("250 Hi", "MAIL"), ("250 OK", "RCPT"), ("250 OK", "DATA"),
+    ] {
+      expect as_relay(line).starts_with(answer)
+    }
+
+    is_undone = each(false, true)
+    if is_undone { remove_exception(manager) }
+    is_completed = as_relay("354 Go on").contains("\r\n.\r\n")
+    expect is_completed != is_undone
   })
 }

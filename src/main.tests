@@ -7,10 +7,15 @@ pub fn play(scene: fn()) { play_on([], scene) }
 
 // The same, on a disk that already has these files.
 pub fn play_on(files: [(Str, [u8])], scene: fn()) {
+  play_with(scenarios.mail_relay_address("smtp"), files, scene)
+}
+
+// The same, with the mail relay at this address.
+pub fn play_with(relay: Str, files: [(Str, [u8])], scene: fn()) {
   settings: [Str] = [
     "ADMIN_EMAIL=admin@example.com",
     "ADMIN_PASSWORD=a-password",
-    "SMTP={scenarios.mail_relay_address("smtp")}",
+    "SMTP={relay}",
     "MAIL_FROM=app@example.com",
     "SITE_URL=https://app.example",
   ]
