@@ -2,12 +2,13 @@
 // would pass a server that refused too much, and this wouldn't. It's all about the kitchen window.
 import calls { Edit, Seen }
 import extra/data_table { Query }
-import server/scenarios { Reply, TestClient, kill, start }
+import server/scenarios { Reply, TestClient, checkpoint, kill, set_peer, start }
 import ../share/building { Flat }
 import ../share/catalogue { Dollars, Item }
 import ../share/order_status { Reason, Stage }
 import ./account { signed_in }
 import ./cash_box
+import ./correction_mail { mailed }
 import ./corrections { resize }
 import ./counter { lines_to_put_back, on_shelf }
 import ./flats { Renovation, hoi_king, item_in }
@@ -92,6 +93,7 @@ data Slip {
   stage: Stage = :placed,
   declined: List<Sized?> = [],  // The part in the latest decision, if that was to keep the old one.
   returned: List<Int> = [],     // Each return's quantity.
+  is_owed_mail: Bool = false,
 }
 
 data Model {
@@ -231,6 +233,35 @@ fn Model.moved_on(edit self, slip: Slip, action: Action) -> Slip? {
     }
     else => none
   }
+}
+
+// A resident is owed a mail when their flat's part changes, for as long as they have that to
+// decide.
+fn Model.note_mail(edit self, earlier: Model) {
+  for at, was in earlier.slips {
+    (slip, fitted) = (copy @slips[at], @fitted(was.customer))
+    @slips[at].is_owed_mail = (was.is_owed_mail or fitted != earlier.fitted(was.customer))
+      and slip.customer != :office
+      and not @gone.has(slip.customer)
+      and @is_corrected(slip)
+      and not slip.declined.has(fitted)
+  }
+}
+
+fn Model.mail_for(self, resident: Person) -> List<Text> {
+  offered = @fitted(resident).map(it => in_mail(it)) else "no part for this fitting"
+  var owed = List<Text>()
+  for at, slip in @slips {
+    if slip.is_owed_mail and slip.customer == resident {
+      owed.push("{1001 + at}: {in_mail(slip.part)} -> {offered}")
+    }
+  }
+
+  owed
+}
+
+fn in_mail(part: Sized) -> Text {
+  if part.1 == "" { "{part.0}, no size given" } else { "{part.0}, {part.1}" }
 }
 
 // ## The server
@@ -373,24 +404,42 @@ fn expect_to_agree(clients: [TestClient], model: Model) {
   }
 }
 
+fn expect_mail(edit model: Model) {
+  since = checkpoint()
+  set_peer("smtp", :ok, optional: true)
+  (to_ann, to_bo) = (model.mail_for(:ann), model.mail_for(:bo))
+  expect mailed(since) == (to_ann + to_bo).sorted()
+  expect mailed(since, "MAIL ann@example.com") == to_ann
+  for edit slip in model.slips { slip.is_owed_mail = false }
+}
+
 // Each run starts with an order of each kind, one of them ready, so that few steps are wasted.
-fn compare(actions: [Action]) {
+// The mail relay is down for `outage` steps at a time.
+fn compare(actions: [Action], outage: Few = 1) {
   opening: List<Action> = [:order(:ann, 2), :order(:office, 1), :order(:bo, 3), :set_aside(0)]
   in_estate(() => {
     clients = [living_at("ann", flat_of(:ann)), living_at("bo", flat_of(:bo)), signed_in("admin")]
     var model = Model {}
-    for action in opening + actions {
-      is_accepted = send(clients, model, action)
+    steps = opening + actions
+    for at, action in steps {
+      set_peer("smtp", :down, optional: true)
+      (is_accepted, earlier) = (send(clients, model, action), copy model)
       expect is_accepted == model.apply(action)
       expect_to_agree(clients, model)
+      model.note_mail(earlier)
+
+      // If someone left and came back in one outage, their mail could fairly be sent or dropped.
+      if at % outage == 0 or at == steps.size - 1 or action is :move(_) { expect_mail(edit model) }
     }
   })
 }
 
-test "the server agrees with a plain model of orders, corrections and the shelf" (actions: Actions)
-    with scenarios {
+test "the server agrees with a plain model of orders, corrections, their mail and the shelf" (
+  actions: Actions,
+  outage: Few,
+) with scenarios {
   set_time_limit(5m)
-  compare(actions)
+  compare(actions, outage: outage)
 }
 
 test "it agrees when a declined correction is undone, made again and then accepted" with scenarios {

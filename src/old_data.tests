@@ -8,10 +8,11 @@
 //   - 1004 is for WS-300 at 300 mm, whose size then became 350 mm.
 //   - 1005, for TP-220, is ready.
 import test_tabs { css }
-import server/scenarios { kill, start, wait }
+import server/scenarios { checkpoint, kill, start, wait }
 import ./account { signed_in }
 import ./cash_box { money_on }
-import ./corrections { resize, to_check }
+import ./correction_mail { mailed }
+import ./corrections { relist, resize, to_check }
 import ./counter { lines_to_put_back, on_shelf }
 import ./exchanges { faulty_exchange }
 import ./main { play_on }
@@ -83,6 +84,24 @@ test "an older Keep stands until the size changes, and an older change of size i
     })
 
     expect last_steps == ["Switched from WH-120-R to WH-120-L", "Kept the part that was ordered"]
+  })
+}
+
+test "a correction from before the upgrade isn't mailed until it changes" with scenarios {
+  since = checkpoint()
+  on_old_data(() => {
+    manager = signed_in("admin")
+    relist(manager, "stay", listing => { listing.price = 70 })
+    expect to_check(manager) == [1004] and mailed(since).is_empty()
+    resize(manager, "stay", "400 mm")
+    expect mailed(since) == ["1004: WS-300, 300 mm -> WS-300, 400 mm"]
+
+    // Ann's older Keep answers the size that this part had at the upgrade.
+    later = checkpoint()
+    resize(manager, "long_handle", "160 mm")
+    expect mailed(later).has("1003: WH-120-L, 120 mm -> WH-150-L, 160 mm")
+    resize(manager, "long_handle", "150 mm")
+    expect mailed(later).count(it => it.starts_with("1003")) == 1
   })
 }
 
