@@ -1,4 +1,5 @@
-import calls { Edit, Seen }
+import calls { Edit, ExportCall, Seen }
+import tasks
 import server/scenarios {
   Checkpoint, OutgoingCall, TestClient, checkpoint, kill, listen_at, set_peer, start, wait,
   write_bytes,
@@ -294,5 +295,38 @@ test "a mail is dropped if it stops being true while the relay is answering" wit
     if is_undone { remove_exception(manager) }
     is_completed = as_relay("354 Go on").contains("\r\n.\r\n")
     expect is_completed != is_undone
+  })
+}
+
+// ## Crashes, and people acting at once
+
+fn recording(number: Text?) -> ExportCall<Renovation?> {
+  change: Edit<Renovation?> = Edit.of(none, some(Renovation { number, note: "Measured on site" }))
+  Server.flats.set_exception(hoi_king(12, "B"), "kitchen_window", change)
+}
+
+test "whatever fails, an exception is mailed exactly if it was saved" with scenarios {
+  after_ordering((_, kit, since) => {
+    set_peer("smtp", :down, optional: true)
+    _ = simulate(() => kit.post_call(recording("WH-150-L")))
+    restart_and_restore_relay()
+    expected: List<Text> = if to_check(kit) == [1001] { [to_long_left] } else { [] }
+    expect mailed(since) == expected
+  })
+}
+
+test "when three clerks record an exception at once, only the one that's saved is mailed"
+    with scenarios {
+  after_ordering((_, kit, since) => {
+    clerks = [kit, invited("lam", :clerk).0, invited("mei", :clerk).0]
+    numbers: List<Text?> = ["WH-150-L", "WH-150-R", none]
+    simulate(only: [], () => {
+      replies = tasks.map_index(3, i => clerks[i].post_call(recording(numbers[i])))
+      expect replies.count(reply => reply.status() < 300) == 1
+    })
+
+    saved =
+      numbers.find((exception_of(kit) else panic("one was saved")).number) else panic("it's theirs")
+    expect mailed(since) == [[to_long_left, to_long_right, to_nothing][saved]]
   })
 }
