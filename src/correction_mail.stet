@@ -54,12 +54,14 @@ pub fn queue(before: State, after: State, edit tx: Tx) {
   }
 }
 
-// These are the tables that a flat's part is worked out from.
+// Most changes can't give any flat another number or size, and needn't look through the orders.
 fn has_same_records(before: State, after: State) -> Bool {
   after.exceptions.all_changes(before.exceptions, (_, _, _) => false)
     and after.planned.all_changes(before.planned, (_, _, _) => false)
     and after.blocks.all_changes(before.blocks, (_, _, _) => false)
-    and after.parts.all_changes(before.parts, (_, _, _) => false)
+    and after.parts.all_changes(before.parts, (_, was, now) => {
+      was?.numbers == now?.numbers and was?.listing.size == now?.listing.size
+    })
 }
 
 // Runs until the server stops.
