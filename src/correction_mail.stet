@@ -3,9 +3,13 @@ import json { Json }
 import server/backend { Tx }
 import server/jobs
 import server/mail
+import server/saved_state
+import ../share/building { Flat }
 import ../share/catalogue { Fit }
 import ./access { Opened }
+import ./corrections
 import ./mail_settings
+import ./matching
 import ./order_mail
 import ./orders
 import ./state { database, State, walk_in }
@@ -24,6 +28,28 @@ Notices is jobs.Queue {
 
 // Returns what the order's resident has yet to decide about, as its page would show it to them.
 fn notice_for(db: State, number: Int) -> Notice? {
+  // A notice is true, and is for the order's own resident, who still lives in the flat.
+  claim if result is some(notice) {
+    db.orders.row(number) is some(row)
+      and state.saved_order(row) is some(saved)
+      and (notice.number, notice.resident_id) == (number, row.owner)
+      and row.owner != walk_in
+      and lives_in(db, row.owner, saved.request.address.flat)
+      and saved.stage is :placed | :ready
+      and notice.ordered == saved.item.fit()
+      and notice.offered
+        == matching.fitted_item(db, saved.request.address.flat, saved.request.fitting_id)?.fit()
+      and notice.offered != notice.ordered
+  }
+
+  // Such a resident has one exactly when their order has a correction that they haven't declined.
+  claim if db.orders.row(number) is some(row)
+      and state.saved_order(row) is some(saved)
+      and row.owner != walk_in
+      and lives_in(db, row.owner, saved.request.address.flat) {
+    (result is not none) == (corrections.find(db, saved)?.is_declined == false)
+  }
+
   stored = try db.orders.get(number)
   if stored.owner == walk_in { return none }
   resident = access.addressee(stored)
@@ -39,9 +65,19 @@ fn notice_for(db: State, number: Int) -> Notice? {
   }
 }
 
+spec fn lives_in(db: State, resident_id: Text, flat: Flat) -> Bool {
+  db.homes.row(resident_id) is some(row)
+    and row.owner == resident_id
+    and state.saved_home(row) is some(home)
+    and (home.flat, home.standing) == (flat, :confirmed)
+}
+
 // This is part of every change, so no kind of correction can be missed, a crash can't lose its
 // mail, and a change that's refused has none.
 pub fn queue(before: State, after: State, edit tx: Tx) {
+  // The rules that run next see the same change.
+  claim (tx.user_id, tx.role, tx.now) == (old tx.user_id, old tx.role, old tx.now)
+
   if has_same_records(before, after) { return }
   for number in after.at_stage(:placed) + after.at_stage(:ready) {
     notice = notice_for(after, number) else continue
@@ -56,6 +92,19 @@ pub fn queue(before: State, after: State, edit tx: Tx) {
 
 // Most changes can't give any flat another number or size, and needn't look through the orders.
 fn has_same_records(before: State, after: State) -> Bool {
+  claim every flat: Flat {
+    every id: Text {
+      if result and state.is_one_change(before, after) {
+        matching.fitted_item(before, flat, id)?.fit()
+          == matching.fitted_item(after, flat, id)?.fit()
+      }
+    }
+  } by {
+    if result and state.is_one_change(before, after) {
+      matching.same_rows_give_same_fit(before, after, flat, id)
+    }
+  }
+
   after.exceptions.all_changes(before.exceptions, (_, _, _) => false)
     and after.planned.all_changes(before.planned, (_, _, _) => false)
     and after.blocks.all_changes(before.blocks, (_, _, _) => false)
@@ -72,6 +121,9 @@ pub fn send_queued() {
 fn is_still_true(notice: Notice) -> Bool { notice_for(database.state(), notice.number) == notice }
 
 fn send(notice: Notice, key: Str) {
+  // A mail changes nothing.
+  claim never uses saved_state.Database.change
+
   if not is_still_true(notice) { return }
   email = database.members().get(notice.resident_id)?.name else return
   number = notice.number

@@ -24,6 +24,7 @@ pub fn run_of(db: State, flat: Flat) -> Run? {
 
   claim if result is some(found) {
     is_in(found, flat)
+      and has_flat(db, flat)
       and db.blocks.row(flat.block_id) is some(block)
       and any _, run in block.runs { run == found }
   }
@@ -35,6 +36,24 @@ pub fn run_of(db: State, flat: Flat) -> Run? {
   }
 
   none
+}
+
+// A flat's number and size depend only on these rows, and not on a part's name or price.
+pub proof fn same_rows_give_same_fit(one: State, other: State, flat: Flat, fitting_id: Text) {
+  require one.exceptions.row((flat.block_id, flat.floor, flat.name, fitting_id))
+    == other.exceptions.row((flat.block_id, flat.floor, flat.name, fitting_id))
+  require one.blocks.row(flat.block_id) == other.blocks.row(flat.block_id)
+  require every key: (Text, Text) { one.planned.row(key) == other.planned.row(key) }
+  require every id: Text {
+    one.parts.row(id)?.numbers == other.parts.row(id)?.numbers
+      and one.parts.row(id)?.listing.size == other.parts.row(id)?.listing.size
+  }
+
+  claim fitted_item(one, flat, fitting_id)?.fit() == fitted_item(other, flat, fitting_id)?.fit()
+
+  prove has_flat(one, flat) == has_flat(other, flat)
+  prove run_of(one, flat) == run_of(other, flat)
+  prove fitted_choice(one, flat, fitting_id) == fitted_choice(other, flat, fitting_id)
 }
 
 spec fn is_in(run: Run, flat: Flat) -> Bool {

@@ -98,7 +98,7 @@ spec fn has_number(numbers: Numbers, number: Text) -> Bool {
 }
 
 // `all_changes` can only compare a table with an earlier copy of itself.
-spec fn is_one_change(before: State, after: State) -> Bool {
+pub spec fn is_one_change(before: State, after: State) -> Bool {
   after.parts.has_same_origin(before.parts)
     and after.stock.has_same_origin(before.stock)
     and after.fittings.has_same_origin(before.fittings)
