@@ -1,6 +1,6 @@
 # Fittings for Your Flat
 
-A Hong Kong estate office's spare parts counter. A resident picks a room and a fitting, in English or Chinese, and the app works out the part's size and hand from their block, floor and flat. Clerks fill the orders, take parts back, refund and exchange them, put parts back on the shelf, check the cash box, confirm who lives where, and record exceptions for renovated flats. A manager keeps the parts, fittings, layouts and blocks. NOTES.md has the rules.
+A Hong Kong estate office's spare parts counter. A resident picks a room and a fitting, in English or Chinese, and the app works out the part's size and hand from their block, floor and flat. Clerks fill the orders, take parts back, refund and exchange them, put parts back on the shelf, check the cash box, confirm who lives where, and record exceptions for renovated flats. A manager keeps the parts, fittings, layouts and blocks. A resident is mailed when their order is ready, is cancelled by the office, or needs checking because the records have changed. NOTES.md has the rules.
 
 ## Starting it
     ADMIN_EMAIL=you@example.com ADMIN_PASSWORD=… stet run --watch
@@ -35,11 +35,12 @@ These are proved of the functions that decide them:
 - Saving an exception or a layout's part records the very part and hand that the office is told was saved (src/flats.stet and src/layouts.stet). That this is the one that they picked is only tested.
 - Confirming someone, or moving them out, is for the flat that the clerk was shown, and changes nobody else's home (src/residents.stet).
 - An open order has a correction exactly when the flat's part differs from it in number or size (src/corrections.stet). Showing it, and remembering that it was declined, are only tested.
+- What a mail about a correction is made from is true of the records that it was worked out on (src/correction_mail.stet). The order is open and undecided, it's the addressee's own, they live in its flat, and the numbers and sizes are the order's and the flat's. Every such order has something to be mailed. A change for which the orders aren't looked through gives no flat another number or size. Which changes queue a mail, its wording, and the second look as it's sent are only tested.
 - Within the daily limit below, an order is taken exactly when its flat and its fitting exist, and the records still give the part and the price that the page sent. That's what is saved, in the quantity that was asked for. It can be set aside exactly when it's waiting and the shelf has enough, handed over exactly when it's ready, and cancelled exactly when it's open (src/order_book.stet). That the exports let the right people get that far is only tested.
 - A clerk can put a line back exactly when it's still in the tray (src/counter.stet). Listing the lines, oldest first, is only tested.
 - A return that's accepted has the quantity and the reason that were sent. It has a replacement exactly when one was asked for, and the flat's part is then the one that the page sent. An exception that was asked for gives the flat that very part, and otherwise no exception changes (src/returns.stet). That the notes are saved, and that a refusal or a crash saves none of the three, are only tested.
 - A return's quantity is allowed exactly when the order is collected, it's in time, its returns are as they were shown, and that many are left. Its replacement is allowed exactly when the reason permits one, the resident hasn't moved out, and the records give the part that was shown, which after "Didn't fit" has to differ. Adding up the earlier returns, and finding whether the resident has moved out, are only tested.
-- Orders, returns, homes and the tray's lines are private rows, which `access.open` opens only for their owner or the office. A return's note is one too, and the office owns it. The compiler checks that no export opens one another way. The indexes on those rows aren't private.
+- Orders, returns, homes and the tray's lines are private rows, which `access.open` opens only for their owner or the office. A return's note is one too, and the office owns it. The compiler checks that no export opens one another way, and that only the mail about corrections asks in an owner's name. The indexes on those rows aren't private.
 - A resident learns nothing of an exception's note, clerk or date, and nothing at all of an exception for a flat where they aren't confirmed as living, even one that they've left (src/privacy.stet). That covers the replies and refusals of the five queries that show their flat, a fitting, an order, its returns and their orders. It doesn't cover mutations, other queries or timing. A return shows its own clerk and time, from which a resident could guess those of an exception that was saved with it.
 
 ## What's checked on every change
@@ -59,17 +60,17 @@ The first four are also checked on the rows that another release saved, when the
 - Accounts and roles, and that only the office can read its own lists.
 - That a removed manager's invitations are withdrawn, and no others (src/invitations.tests).
 - That the server opens what an older release saved (src/old_data.tests).
-- The mail, including that it's true when it's sent, whatever outages there have been.
+- The mail, including that it's true when it's sent, whatever outages there have been, that it never has a clerk's note, and that a refused change sends none. A mail can arrive twice if the server stops just as the relay takes it. The compiler checks that the code that sends a correction's mail makes no change to the store.
 - That no two blocks, layouts or fittings in a room read the same, and that nothing is deleted unless it's as it was shown.
 - An order's total, a day's money, the list of returns, the counter's search, and who is shown beside a newcomer.
-- That the server accepts what it should. src/model.tests compares it with a plain model, on generated orders, corrections, returns, exchanges, put-backs, counts and moves.
+- That the server accepts what it should. src/model.tests compares it with a plain model, on generated orders, corrections, returns, exchanges, put-backs, counts and moves, and on the mail about corrections, with outages.
 - That no route tells an outsider what someone has ordered, where they live, their email address, a return's note, or the secrets about exceptions above (src/privacy.tests). These leave out two things that do show: how many orders there have been, and that a part has run out.
 - Out-of-date screens, people acting at once, lost replies and crashes.
 
 The Chinese hasn't been read by a native speaker, or seen in a Chinese font.
 
 ## The code
-Start at src/matching.stet, then src/state.stet and src/rules.stet. Orders are saved in src/order_book.stet, and returns in src/returns.stet. src/access.stet says who may do what. share/ has the types that the server and the page both use, and site/src/ has the screens.
+Start at src/matching.stet, then src/state.stet and src/rules.stet. Orders are saved in src/order_book.stet, and returns in src/returns.stet. src/access.stet says who may do what. Every change passes through src/correction_mail.stet, which queues the mail for any correction that it makes. share/ has the types that the server and the page both use, and site/src/ has the screens.
 
 The page uses Stet's look, data tables, dialogs, menus, tabs, toasts, icons and MultiSelect. Parts and addresses are picked from plain selects and not from a combobox, since those lists are short, and a phone has its own picker for them. A resident's orders are tiles and not a table, because there are few and the drawing matters most. The picture of a block is drawn by hand, as it has nothing to sort or filter.
 
