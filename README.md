@@ -15,10 +15,10 @@ Any manager can demote or disable another. That withdraws every unaccepted invit
 ## What's proved
 The proofs take the word of Stet's store and sign-in, and say nothing about a call that panics.
 
-These are proved for every mutation (src/rules.stet). They're about changes, and not about rows that an older release saved.
+These are proved of every change that the server saves (src/rules.stet). They don't cover what an older release saved.
 - A resident can order only for the flat where they're confirmed as living. Only the office can confirm that, or move them out. The office orders for a resident only to replace a return, and only while they live in that flat.
 - An order gets the part and the price that the records give at that moment. For a replacement, that's after any exception that's saved with it.
-- After that, its part can be switched or kept only by its resident while they live in the flat, or by a clerk if it was taken at the counter. The history then has the true number and size of both parts.
+- Once an order is placed, its part can be switched or kept only by its resident while they live in the flat, or by a clerk if it was taken at the counter. The history then has the true number and size of both parts.
 - An order starts as placed, and only the office marks it ready and then collected. A switch sends it back to be filled. A clerk who cancels someone's order gives a reason.
 - Each change to an order adds one entry to its history, which has the step that was really taken, who took it and when.
 - A resident changes no one else's order. No order is deleted or has its history rewritten, and a collected or cancelled one never changes.
@@ -29,19 +29,20 @@ These are proved for every mutation (src/rules.stet). They're about changes, and
 - The stock goes down by just what's set aside, and up by just what's taken from that tray. There are two other ways for it to change: the office counts one part number and changes nothing else, or a manager stocks an estate that has no parts yet, as the sample does.
 - Only a manager changes parts, fittings, layouts or blocks, and only the office changes exceptions. A part's kind and numbers never change.
 
-These are proved of the functions that decide them:
+These are proved of the functions that decide them. The code that calls those functions is only tested. It may refuse first, as when the person isn't allowed or their screen is out of date.
 - A flat's own exception always overrides its layout, and isn't mirrored. Any other fitting gets its layout's part, mirrored if the flat is (src/matching.stet).
 - Mirroring swaps the two versions of a handed part, leaves any other part alone, and never changes a size or a price.
-- Saving an exception or a layout's part records the very part and hand that the office is told was saved (src/flats.stet and src/layouts.stet). That this is the one that they picked is only tested.
+- Saving an exception or a layout's part records the very part and hand that the office is told was saved (src/flats.stet and src/layouts.stet). It's only tested that this is the one that they picked, and that other exceptions and layouts are left alone. So is saving a run of floors, or a part's size and price.
 - Confirming someone, or moving them out, is for the flat that the clerk was shown, and changes nobody else's home (src/residents.stet).
-- An open order has a correction exactly when the flat's part differs from it in number or size (src/corrections.stet). Showing it, and remembering that it was declined, are only tested.
-- What a mail about a correction is made from is true of the records that it was worked out on (src/correction_mail.stet). The order is open and undecided, it's the addressee's own, they live in its flat, and the numbers and sizes are the order's and the flat's. Every such order has something to be mailed. A change for which the orders aren't looked through gives no flat another number or size. Which changes queue a mail, its wording, and the second look as it's sent are only tested.
-- Within the daily limit below, an order is taken exactly when its flat and its fitting exist, and the records still give the part and the price that the page sent. That's what is saved, in the quantity that was asked for. It can be set aside exactly when it's waiting and the shelf has enough, handed over exactly when it's ready, and cancelled exactly when it's open (src/order_book.stet). That the exports let the right people get that far is only tested.
+- An open order has a correction exactly when the flat's part differs from it in number or size (src/corrections.stet). Showing it, and remembering that the resident chose "Keep", are only tested.
+- A mail about a correction is prepared only for an open order's own resident, while they live in its flat. It's given the true number and size of the part ordered, and of the different part that the records then give, if any (src/correction_mail.stet). The rest is only tested: that each new correction is mailed unless "Keep" has answered it, the mail's address and wording, and that it's still true when it's sent.
+- Within the daily limit below, an order is taken exactly when its flat and its fitting exist, and the records still give the part and the price that the page sent. That's what is saved, in the quantity that was asked for (src/order_book.stet).
+- An order can be set aside exactly when it's waiting and the shelf has enough, handed over exactly when it's ready, and cancelled exactly when it's open.
 - A clerk can put a line back exactly when it's still in the tray (src/counter.stet). Listing the lines, oldest first, is only tested.
-- A return that's accepted has the quantity and the reason that were sent. It has a replacement exactly when one was asked for, and the flat's part is then the one that the page sent. An exception that was asked for gives the flat that very part, and otherwise no exception changes (src/returns.stet). That the notes are saved, and that a refusal or a crash saves none of the three, are only tested.
+- A return that's accepted has the quantity and the reason that were sent. It has a replacement exactly when one was asked for, and the flat's part is then the one that the page sent. If the clerk records what's really fitted, the flat gets that very part, and if they don't, no exception changes (src/returns.stet). It's only tested that the notes are saved, and that a refusal or a crash leaves no return, exception or replacement.
 - A return's quantity is allowed exactly when the order is collected, it's in time, its returns are as they were shown, and that many are left. Its replacement is allowed exactly when the reason permits one, the resident hasn't moved out, and the records give the part that was shown, which after "Didn't fit" has to differ. Adding up the earlier returns, and finding whether the resident has moved out, are only tested.
-- Orders, returns, homes and the tray's lines are private rows, which `access.open` opens only for their owner or the office. A return's note is one too, and the office owns it. The compiler checks that no export opens one another way, and that only the mail about corrections asks in an owner's name. The indexes on those rows aren't private.
-- A resident learns nothing of an exception's note, clerk or date, and nothing at all of an exception for a flat where they aren't confirmed as living, even one that they've left (src/privacy.stet). That covers the replies and refusals of the five queries that show their flat, a fitting, an order, its returns and their orders. It doesn't cover mutations, other queries or timing. A return shows its own clerk and time, from which a resident could guess those of an exception that was saved with it.
+- An order, a return or where someone lives can be read only for that resident or for the office. A return's note and the tray's lines can be read only for the office (src/access.stet). The compiler checks that no request gets at them another way. That doesn't cover the indexes that are used to find them, such as which orders are at each stage.
+- A resident learns nothing of an exception's note, clerk or date, and nothing at all of an exception for a flat where they aren't confirmed as living, even one that they've left (src/privacy.stet). That covers the replies and refusals of the five queries that show their flat, a fitting, an order, its returns and their orders. It doesn't cover mail, timing, other queries, or the reply when they save something. A return shows its own clerk and time, from which a resident could guess those of an exception that was saved with it.
 
 ## What's checked on every change
 A change that breaks one of these isn't saved. That no mutation ever tries to is only tested.
