@@ -34,3 +34,28 @@ I saw each of these. They follow NOTES.md or fall outside it, but could hurt som
 - **A resident who is moved out by mistake misses a correction's mail.** If the correction is made before they're confirmed again, they're never mailed, though the order is theirs to decide again.
 - **A full mailbox loses a mail at once.** After the relay answered "552 mailbox full", the "ready" mail was given up on its first try. Only the server's log says so.
 - **An outage can leave two "ready" mails.** An order that's set aside, switched and set aside again while the relay is down gets both.
+
+## 2027-01-08, of commit a3e6559
+I looked where the review above didn't, and drove the built server through Chromium.
+- **Forms:** setting up an estate from nothing, odd prices, quantities and dates, two clerks in one exception, two returns in a row, Back and reload, and four browser languages.
+- **Accounts:** inviting an address that's taken, two managers demoting each other at once, restarts with another ADMIN_EMAIL, a session that ends over an open form, and odd names.
+- **Saved data:** a file that's cut short, changed, missing, linked or replaced in use, and two servers on one folder. Each was read correctly or refused, except that a killed server's file that I cut short was opened without its last orders, with a warning in the log.
+- **Size:** 3,000 residents and 32,000 collected orders. No screen, search or restart that I timed took over two seconds, and the day's money was the same after a kill.
+
+I couldn't try `stet deploy docker` or out/backup, since this toolchain lacks their tools. I found one small bug, and no wrong part, wrong money or leak. I didn't try the four bugs above again, as the code hasn't changed.
+
+### Bugs
+**1. Searching for a Flat F by its address lists its neighbours too.**
+- Input: in the sample estate, residents are confirmed in Flats A, B and F on 12/F of Hoi King House, and each has an order. A clerk searches for "Flat F, 12/F, Hoi King House", just as the screen writes it.
+- Right answer: only Flat F's row, as "Flat B, 12/F, Hoi King House" finds only Flat B's. An earlier ticket had the search mended so that a clerk wouldn't hand over a neighbour's part, and Flat A's handle is the other hand.
+- What it did: it listed all three flats, both at the counter and under Residents. At the counter, Flat A came first. "Flat A 12/F", with no comma, also listed all three on both screens.
+
+### For the owner to decide
+I saw each of these. They follow NOTES.md or fall outside it, but could hurt someone.
+- **A search can't tell numbered blocks apart.** With an order from Flat B, 12/F in each of Tower 1, Tower 2 and Tower 12, "Flat B, 12/F, Tower 2" lists all three, at the counter and under Residents. So does "12B Tower 2" at the counter. NOTES.md lets a bare number match a piece of anything, but many estates number their blocks.
+- **A fitting that's deleted and added again strands its orders.** The manager takes the kitchen's "Sink tap" out of the layouts, deletes it, and sets it up again with TP-220. Ann's flat offers TP-220, but her open order for it stays flagged as having no part, and a faulty one that she collected is refused a replacement. Nothing stops the deletion while an order is open.
+- **A newcomer's name can pass for an address.** Someone joins as "Eve Lam · Flat C, 5/F, Hoi King House" followed by wide spaces, and names Flat H, 30/F. The first line under Waiting then reads just like a claim to Flat C, and the flat that "Confirm" would give is on the next line. If the name ends in U+202E instead, the real address is written backward.
+- **A disabled account looks like any other under Waiting,** and a clerk can confirm it.
+- **The quantity runs into the phone number at a hand-over.** A counter order asks for "Their name and phone", so the clerk reads "Give Mrs Chan 9123 4561 2 × CH-35".
+- **Some searches miss what's on the screen.** "WH-120-R" finds nothing in Flat B, 12/F's record, nor "WH-120" in its layout, nor "Left-hand" under Parts. "12B" finds that flat at the counter, but nobody under Residents.
+- **Disabling someone who is invited, and enabling them again, ends their link.** People still lists them as invited.
