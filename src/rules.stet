@@ -232,6 +232,14 @@ pub State is saved_state.Stored {
     )
     proved require kept_true_lines
 
+    only_current = after.stock.all_changes(before.stock, (_, _, _) => false)
+      or leftovers.all_old_rows(before.leftovers, line => after.is_current(inside(line).item))
+    kept_only_current = tx.keeps_rule(
+      "a line is shelved only if it's the size, kind and hand that its number has",
+      only_current,
+    )
+    proved require kept_only_current
+
     accounted_for = is_shelf_to_order(before, after)
       or is_order_to_tray(before, after)
       or is_tray_to_shelf(before, after)

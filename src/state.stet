@@ -258,6 +258,23 @@ pub fn State.sells(self, number: Str) -> Bool {
   @parts.find(it => it.number, number) is not none
 }
 
+// Whether an item is the size, kind and hand that its number has today. A part's size can be
+// edited, and a deleted part's number can be given to another.
+pub fn State.is_current(self, item: Item) -> Bool {
+  claim result == any id: Text {
+    @parts.row(id) is some(part)
+      and (part.kind, part.listing.size) == (item.kind, item.listing.size)
+      and match part.numbers {
+        :single(number) => (item.number, item.hand) == (number, :either)
+        :pair(pair) => (item.number, item.hand) == (pair.left, :left)
+          or (item.number, item.hand) == (pair.right, :right)
+      }
+  }
+
+  (_, part) = @parts.find(it => it.number, item.number) else return false
+  part.kind == item.kind and part.item(item.hand)?.fit() == item.fit()
+}
+
 pub fn State.has_leftover(self, number: Str) -> Bool {
   claim result or @has_no_leftover(number)
 

@@ -1,6 +1,6 @@
 // These tests break each rule on purpose. The mutations never do, so nothing else would notice if a
 // rule were weakened or removed.
-import ../share/catalogue { Fit, Listing, Name, Pair }
+import ../share/catalogue { Fit, Kind, Listing, Name, Pair }
 
 const handle = Part {
   kind: :window_handle,
@@ -519,6 +519,30 @@ test "a line isn't made up or edited, and goes only when the office shelves just
     })
 
     expect if expected == "" { broken == "" } else { broken.contains(expected) }
+  }
+}
+
+// Takes a line for two of this item out of the tray, and leaves the shelf with `right` of H-R.
+fn broken_by_clearing(user_id: Str, item: Item, right: Count) -> Text {
+  var estate = small_estate()
+  line = Leftover { item, quantity: 2, at: Moment.epoch() }
+  estate.leftovers.put((4, 1), Private(the_office, line))
+  broken_in(estate, user_id, db => {
+    db.leftovers.remove((4, 1))
+    if right != 5 { db.stock.put("H-R", right) }
+  })
+}
+
+test "a line is shelved only if it's the size, kind and hand that its number has" {
+  (size, kind, hand) =
+    (each("120 mm", "120mm", ""), each(Kind.window_handle, Kind.tap), each(Hand.all))
+  listing = Listing { name: Name { english: each("Handle", "Grip") }, size, price: each(48, 50) }
+  item = Item { number: "H-R", kind, hand, listing }
+  shelving = broken_by_clearing("clerk", item, 7)
+  if (size, kind, hand) == ("120 mm", :window_handle, :right) {
+    expect shelving == ""
+  } else {
+    expect shelving.contains("size, kind and hand")
   }
 }
 
