@@ -7,7 +7,7 @@
 Who may see and do what:
 - A **visitor** can only join, sign in or reset a password.
 - A **resident** sees the estate's blocks, floors and flat names. Once confirmed, they see their own flat's fittings and order them. They see and cancel only their own orders, see those orders' returns, and never learn who lives elsewhere or what the clerks have noted.
-- A **clerk** sees everything. Clerks fill orders, take orders at the counter, take parts back, put parts back, count stock, record exceptions, and confirm residents or move them out. They can also invite a resident, or disable one's account.
+- A **clerk** sees everything. Clerks fill orders, take orders at the counter, take parts back, put parts back or write them off, count stock, record exceptions, and confirm residents or move them out. They can also invite a resident, or disable one's account.
 - A **manager** does what a clerk does, takes parts back at any time, keeps the parts, fittings, layouts and blocks, and gives out roles.
 - Nobody joins the office by the invitation of a manager who has since been disabled or demoted.
 
@@ -28,14 +28,15 @@ Orders:
 - A mail about a correction is true when it's sent, and a change that's refused sends none.
 - An order starts as placed, and only the office marks it ready and then collected. Its history says truly what each step was, who took it and when.
 - An order that has been collected or cancelled never changes again, and no order is deleted.
-- Every part that's set aside is still held for its order, collected, waiting to be put back, or put back exactly once.
+- Every part that's set aside is still held for its order, collected, waiting to be put back, or else put back or written off exactly once.
+- Every line in "To put back" leaves at most once, and goes into stock only if it's the size, kind and hand that its number has then.
 - The counter never sets aside more than is on the shelf. The stock changes only when the office sets parts aside, puts them back or counts them, apart from an estate's opening stock.
 
 Returns:
 - Only the office takes parts back, and only from a collected order. A clerk has 30 days of 24 hours from its collection.
 - No order ever has more parts taken back than were collected, or more refunded than was paid. A refund is the quantity times the price on the order.
 - A return is never edited or deleted, and its note is for the office alone.
-- Every part that's taken back is written off, waiting to be put back, or put back exactly once.
+- Every part that's taken back is waiting to be put back, or else put back or written off exactly once.
 - A return, its exception and its replacement are saved together or not at all.
 
 ## Other rules
@@ -53,7 +54,7 @@ Returns:
 - Switching to a corrected part takes that part's current price, and the order has to be filled again. Any change to a part's size is a correction, even a respelling, but a new name or price isn't.
 - "Keep" answers only the number and the size that were shown. One from before sizes were recorded answers the size that the part had at the upgrade.
 - When a ready order is cancelled or switched, its parts get a line in the counter's tray "To put back", oldest first, which only the office sees. Until a clerk presses "Put back", they can't fill an order, aren't "In stock" and are left out of a count. Putting back doesn't change the order, and a second clerk who presses is told that it's been done. Orders that were cancelled or switched before the tray existed have no line.
-- The stock is counted by number, whatever the size. So parts of an old size go back into the same count, and the clerk is shown the size each time.
+- A line whose size, kind or hand isn't what its number has today offers "Write off" in place of "Put back". A new name or price makes no difference. Writing off removes the line, and changes no stock, order or return, so the return isn't marked as written off. Each press is judged as it reaches the server, and is refused if the line then needs the other button.
 - An order can have several returns, each for "Didn't fit", "Faulty" or "Not needed". It stays collected, with the same total and history. Its resident, even a former one, sees each return's time, clerk, quantity, reason and refund.
 - A return is written off if it's faulty, or if its number is no longer sold at that moment. Any other leaves one line in "To put back". Only the office is told which.
 - With "Didn't fit", the clerk may record an exception for the order's flat and fitting. Like any exception it needs a note, which is apart from the return's own.

@@ -1,6 +1,6 @@
 # Fittings for Your Flat
 
-A Hong Kong estate office's spare parts counter. A resident picks a room and a fitting, in English or Chinese, and the app works out the part's size and hand from their block, floor and flat. Clerks fill the orders, take parts back, refund and exchange them, put parts back on the shelf, check the cash box, confirm who lives where, and record exceptions for renovated flats. A manager keeps the parts, fittings, layouts and blocks. A resident is mailed when their order is ready, is cancelled by the office, or needs checking because the records have changed. NOTES.md has the rules.
+A Hong Kong estate office's spare parts counter. A resident picks a room and a fitting, in English or Chinese, and the app works out the part's size and hand from their block, floor and flat. Clerks fill the orders, take parts back, refund and exchange them, put parts back on the shelf or write them off, check the cash box, confirm who lives where, and record exceptions for renovated flats. A manager keeps the parts, fittings, layouts and blocks. A resident is mailed when their order is ready, is cancelled by the office, or needs checking because the records have changed. NOTES.md has the rules.
 
 ## Starting it
     ADMIN_EMAIL=you@example.com ADMIN_PASSWORD=… stet run --watch
@@ -8,6 +8,8 @@ A Hong Kong estate office's spare parts counter. A resident picks a room and a f
 That needs Node 22.15 or later. Sign in as the manager at http://127.0.0.1:8081, and press "Load a sample estate" to try it. Then join as a resident in another browser, with the code that the server prints, and confirm their flat under Residents. To invite a clerk, open People in the account menu. For a real estate, start with a new DATA folder, since the sample can only be deleted a row at a time.
 
 Any manager can demote or disable another. That withdraws every unaccepted invitation to be a clerk or a manager that they sent or raised, and restoring them doesn't bring it back. **An older such invitation, from before senders were recorded, is withdrawn when any manager is disabled or demoted.** The upgrade itself withdraws none, so if a manager was removed before it, look under People for invitations of theirs.
+
+Stock is counted by number, and a part's count stays as it is when its size is edited. **The app can't tell a respelling from a new size, so a clerk counts the shelf after either.** Lines in "To put back" that have the old wording can only be written off, so after a respelling, shelve those parts before counting.
 
     stet prove --thorough
     stet test --thorough --scripts
@@ -26,7 +28,8 @@ These are proved of every change that the server saves (src/rules.stet). They do
 - Only the office takes parts back, only from a collected order, and a clerk only within 30 days of 24 hours. The return says who and when, refunds its quantity at the order's price, and is never edited or deleted.
 - A return is written off exactly when it's faulty or its number is no longer sold. Any other leaves one line in the tray, with just its part and quantity.
 - A replacement is saved in the same change as its return, and each names the other. It has the same owner, flat and fitting as the original order, and the quantity that came back. It never follows "Not needed", and after "Didn't fit" it never has the same number and size.
-- The stock goes down by just what's set aside, and up by just what's taken from that tray. There are two other ways for it to change: the office counts one part number and changes nothing else, or a manager stocks an estate that has no parts yet, as the sample does.
+- A line goes into stock only if it's the size, kind and hand that its number has then. A line is written off only if it isn't, and that changes no stock, order or return.
+- The stock goes down by just what's set aside, and up by just what's put back from that tray. There are two other ways for it to change: the office counts one part number and changes nothing else, or a manager stocks an estate that has no parts yet, as the sample does.
 - Only a manager changes parts, fittings, layouts or blocks, and only the office changes exceptions. A part's kind and numbers never change.
 
 These are proved of the functions that decide them. The code that calls those functions is only tested. It may refuse first, as when the person isn't allowed or their screen is out of date.
@@ -38,7 +41,7 @@ These are proved of the functions that decide them. The code that calls those fu
 - A mail about a correction is prepared only for an open order's own resident, while they live in its flat. It's given the true number and size of the part ordered, and of the different part that the records then give, if any (src/correction_mail.stet). The rest is only tested: that each new correction is mailed unless "Keep" has answered it, the mail's address and wording, and that it's still true when it's sent.
 - Within the daily limit below, an order is taken exactly when its flat and its fitting exist, and the records still give the part and the price that the page sent. That's what is saved, in the quantity that was asked for (src/order_book.stet).
 - An order can be set aside exactly when it's waiting and the shelf has enough, handed over exactly when it's ready, and cancelled exactly when it's open.
-- A clerk can put a line back exactly when it's still in the tray (src/counter.stet). Listing the lines, oldest first, is only tested.
+- While a line is in the tray, a clerk can put it back exactly when it's the size, kind and hand that its number has, and write it off exactly when it isn't. Either removes it, and both are then refused (src/counter.stet). Listing the lines, oldest first, each with the right button, is only tested.
 - A return that's accepted has the quantity and the reason that were sent. It has a replacement exactly when one was asked for, and the flat's part is then the one that the page sent. If the clerk records what's really fitted, the flat gets that very part, and if they don't, no exception changes (src/returns.stet). It's only tested that the notes are saved, and that a refusal or a crash leaves no return, exception or replacement.
 - A return's quantity is allowed exactly when the order is collected, it's in time, its returns are as they were shown, and that many are left. Its replacement is allowed exactly when the reason permits one, the resident hasn't moved out, and the records give the part that was shown, which after "Didn't fit" has to differ. Adding up the earlier returns, and finding whether the resident has moved out, are only tested.
 - An order, a return or where someone lives can be read only for that resident or for the office. A return's note and the tray's lines can be read only for the office (src/access.stet). The compiler checks that no request gets at them another way. That doesn't cover the indexes that are used to find them, such as which orders are at each stage.
@@ -64,7 +67,7 @@ The first four are also checked on the rows that another release saved, when the
 - The mail, including that it's true when it's sent, whatever outages there have been, that it never has a clerk's note, and that a refused change sends none. A mail can arrive twice if the server stops just as the relay takes it. The compiler checks that the code that sends a correction's mail makes no change to the store.
 - That no two blocks, layouts or fittings in a room read the same, and that nothing is deleted unless it's as it was shown.
 - An order's total, a day's money, the list of returns, the counter's search, and who is shown beside a newcomer.
-- That the server accepts what it should. src/model.tests compares it with a plain model, on generated orders, corrections, returns, exchanges, put-backs, counts and moves, and on the mail about corrections, with outages.
+- That the server accepts what it should. src/model.tests compares it with a plain model, on generated orders, corrections, returns, exchanges, put-backs, write-offs, counts and moves, and on the mail about corrections, with outages.
 - That no route tells an outsider what someone has ordered, where they live, their email address, a return's note, or the secrets about exceptions above (src/privacy.tests). These leave out two things that do show: how many orders there have been, and that a part has run out.
 - Out-of-date screens, people acting at once, lost replies and crashes.
 

@@ -6,6 +6,7 @@ import ../share/building { Flat, Outline, Run }
 import ../share/catalogue { Kind, Name }
 import ./account { joined, signed_in }
 import ./blocks
+import ./corrections { resize }
 import ./counter { lines_to_put_back }
 import ./fittings
 import ./flats { Renovation, hoi_king, renovate }
@@ -136,6 +137,18 @@ fn use_counter(resident: TestClient, clerk: TestClient, namesake: TestClient) {
 
   line = copy lines_to_put_back(clerk)[0]
   clerk.send(Server.counter.put_back(line.order_number, line.step))
+
+  // These two lines are of a size that's no longer sold.
+  resize(clerk, "shower", "110 mm")
+  for _ in 0..2 {
+    number = order_for(resident, "shower_head")
+    clerk.send(Server.counter.set_aside(ticket_of(resident, number)))
+    resident.send(Server.orders.cancel(ticket_of(resident, number)))
+  }
+
+  resize(clerk, "shower", "100 mm")
+  outdated = lines_to_put_back(clerk).last() else panic("there are two")
+  clerk.send(Server.counter.write_off(outdated.order_number, outdated.step))
 
   flat = quote_for(resident, "main_window").flat
   corrected = [order_for(resident, "main_window"), order_for(resident, "main_window")]

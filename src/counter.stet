@@ -102,7 +102,14 @@ export mutation cancel(_: Staff, edit db: State, edit tx: Tx, seen: Seen<Ticket>
 // ## Putting parts back
 
 // `item` is the part that was set aside, which the order may no longer be for.
-pub data Line { order_number: Int, step: Int, address: Address, item: Item, quantity: Int }
+pub data Line {
+  order_number: Int,
+  step: Int,
+  address: Address,
+  item: Item,
+  quantity: Int,
+  may_put_back: Bool,  // If not, it can only be written off.
+}
 
 pub Line is fields.Fields
 
@@ -123,20 +130,60 @@ fn line_at(db: State, caller: Caller, key: LeftoverKey) -> Line {
   Leftover { item, quantity, .. } =
     access.leftover(db, caller, key) else panic("the office can open any row")
   address = access.order(db, caller, key.0).order.request.address
-  Line { order_number: key.0, step: key.1, address, item, quantity }
+  Line { order_number: key.0, step: key.1, address, item, quantity, may_put_back: db.is_current(item) }
 }
 
 // A line never changes and its key is never reused, so the key says all that the clerk saw.
 export mutation put_back(_: Staff, edit db: State, edit tx: Tx, order_number: Int, step: Int) {
-  spec line = (old db).leftovers.row((order_number, step))
-  claim if tx.role >= Role.clerk.rank() { succeeds == (line is not none) }
+  spec line = saved_line(old db, (order_number, step))
+  claim if tx.role >= Role.clerk.rank() {
+    succeeds == (line is some(left) and (old db).is_current(left.item))
+  }
+
   claim if succeeds { db.leftovers.row((order_number, step)) is none }
 
   key = (order_number, step)
-  Leftover { item, quantity, .. } = access.leftover(db, access.author(tx), key)
-    else fail calls.invalid("Those parts have already been put back.")
+  Leftover { item, quantity, .. } = still_in_tray(db, tx, key)
+  if not db.is_current(item) {
+    fail calls.invalid(
+      "Those parts aren't the size, kind or hand that {item.number} has now, so they can only be written off."
+    )
+  }
+
   db.stock.put(item.number, db.on_shelf(item.number) + quantity)
   db.leftovers.remove(key)
+}
+
+export mutation write_off(_: Staff, edit db: State, edit tx: Tx, order_number: Int, step: Int) {
+  spec line = saved_line(old db, (order_number, step))
+  claim if tx.role >= Role.clerk.rank() {
+    succeeds == (line is some(left) and not (old db).is_current(left.item))
+  }
+
+  // It takes that line away, and changes nothing else.
+  claim if succeeds {
+    db.leftovers.row((order_number, step)) is none
+      and db.leftovers.differs_only_at(old db.leftovers, (order_number, step))
+  }
+
+  claim identical(db, State { ..old db, leftovers: db.leftovers })
+
+  key = (order_number, step)
+  item = still_in_tray(db, tx, key).item
+  if db.is_current(item) {
+    fail calls.invalid("Those parts are what {item.number} is now, so put them back instead.")
+  }
+
+  db.leftovers.remove(key)
+}
+
+fn still_in_tray(db: State, tx: Tx, key: LeftoverKey) -> Leftover {
+  access.leftover(db, access.author(tx), key)
+    else fail calls.invalid("Those parts have already been put back or written off.")
+}
+
+spec fn saved_line(db: State, key: LeftoverKey) -> Leftover? {
+  state.saved_leftover(try db.leftovers.row(key))
 }
 
 // ## Returns

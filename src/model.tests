@@ -70,6 +70,7 @@ type Action =
   | keep_part(Person, Slot)
   | take_back(Slot, Comeback)
   | put_back(Person, Slot)
+  | write_off(Person, Slot)
   | plan(Handle?)
   | resize(Handle, Length)
   | renovate(Resident, Handle?)
@@ -119,6 +120,8 @@ fn Model.fitted_number(self, person: Person) -> Text? {
   Text(if person == :ann { drawn.number } else { drawn.opposite })
 }
 
+fn Model.is_sold(self, part: Sized) -> Bool { @lengths.get(part_id(part.0))?.text == part.1 }
+
 fn Model.is_corrected(self, slip: Slip) -> Bool {
   slip.stage is :placed | :ready and @fitted(slip.customer) != slip.part
 }
@@ -163,8 +166,15 @@ fn Model.apply(edit self, action: Action) -> Bool {
     }
     :put_back(by, slot) => {
       if by != :office { return false }
-      (_, part, quantity) = @tray.remove(@line_index(slot) else return false)
+      at = @line_index(slot) else return false
+      if not @is_sold(@tray[at].1) { return false }
+      (_, part, quantity) = @tray.remove(at)
       @shelf.get_or_insert(part.0, 0) += quantity
+    }
+    :write_off(by, slot) => {
+      at = @line_index(slot) else return false
+      if by != :office or @is_sold(@tray[at].1) { return false }
+      _ = @tray.remove(at)
     }
     :plan(handle) => @planned = handle
     :resize(handle, length) => @lengths[part_id(handle.number)] = length
@@ -301,11 +311,16 @@ fn send(clients: [TestClient], model: Model, action: Action) -> Bool {
       filled = returns.Slip { quantity, reason, fitted, is_exchange }
       office.post_call(taking(office, 1001 + model.return_index(slot), filled))
     }
-    :put_back(by, slot) => {
+    :put_back(by, slot) | :write_off(by, slot) => {
       // With nothing in the tray, they try the line that the first ready order would leave.
       line = model.line_index(slot).map(at => copy lines_to_put_back(office)[at])
+      (number, step) = (line?.order_number else 1003, line?.step else 2)
       clients[Int(by)].post_call(
-        Server.counter.put_back(line?.order_number else 1003, line?.step else 2)
+        if action is :put_back(_, _) {
+          Server.counter.put_back(number, step)
+        } else {
+          Server.counter.write_off(number, step)
+        }
       )
     }
     else => {
@@ -378,6 +393,7 @@ fn expect_to_agree(clients: [TestClient], model: Model) {
   for number, count in model.shelf { expect on_shelf(office, number) == count }
   lines = lines_to_put_back(office)
   expect lines.map(it => (it.order_number, sized(it.item), it.quantity)) == model.tray
+  expect lines.map(it => it.may_put_back) == model.tray.map(it => model.is_sold(it.1))
   expect office.send(Server.counter.list(:everything, Query {})).total == model.slips.size
   for person in [Person.ann, Person.bo] {
     expect item_in(office, flat_of(person), "kitchen_window").map(it => sized(it))
@@ -468,6 +484,15 @@ test "it agrees when sizes change under orders, and under corrections that were 
     :switch_part(:ann, 1), :switch_part(:office, 1), :put_back(:office, 0), :plan(:long_left),
     :keep_part(:ann, 2), :resize(:long_left, :short), :resize(:long_left, :long), :move(:bo),
     :keep_part(:bo, 0),
+  ])
+}
+
+test "it agrees when sizes change under the tray's lines, and change back" with scenarios {
+  compare([
+    :set_aside(2), :cancel(:bo, 0), :cancel(:ann, 2), :write_off(:office, 0),
+    :resize(:short_left, :long), :put_back(:office, 0), :write_off(:ann, 0), :write_off(:office, 0),
+    :restart, :resize(:short_left, :short), :write_off(:office, 0), :put_back(:office, 0),
+    :write_off(:office, 0),
   ])
 }
 

@@ -39,7 +39,7 @@ test "a cancelled order's lock isn't on the shelf until a clerk has put it back"
     lams_tab.set_network(:late_request(2s))
     for tab in [lams_tab, kits_tab] { tab.click("Put back 1 × GL-60-L from 1001") }
     wait(10s)
-    expect lams_tab.has_text(css("body"), "Those parts have already been put back.")
+    expect lams_tab.has_text(css("body"), "Those parts have already been put back or written off.")
     expect on_shelf(kit, "GL-60-L") == 1
     expect kits_tab.is_visible("To put back (0)")
       and kits_tab.is_visible("There's nothing to put back.")

@@ -243,6 +243,7 @@ pub State is saved_state.Stored {
     accounted_for = is_shelf_to_order(before, after)
       or is_order_to_tray(before, after)
       or is_tray_to_shelf(before, after)
+      or is_write_off(before, after)
       or (is_staff and is_one_count(before, after))
       or (is_manager and is_opening_stock(before, after))
     kept_accounted_for = tx.keeps_rule(

@@ -498,7 +498,7 @@ test "what was set aside goes to the tray, and not the shelf, when an order is c
   }
 }
 
-test "a line isn't made up or edited, and goes only when the office shelves just its parts" {
+test "a line isn't made up or edited, and one that can be sold goes only when the office shelves just its parts" {
   var estate = small_estate()
   estate.leftovers.put((4, 1), leftover())
   for (key, line) in [((3, 2), leftover()), ((4, 2), leftover()), ((4, 1), leftover(quantity: 1))] {
@@ -533,16 +533,18 @@ fn broken_by_clearing(user_id: Str, item: Item, right: Count) -> Text {
   })
 }
 
-test "a line is shelved only if it's the size, kind and hand that its number has" {
+test "a line is shelved if it's the size, kind and hand that its number has, and else written off" {
   (size, kind, hand) =
     (each("120 mm", "120mm", ""), each(Kind.window_handle, Kind.tap), each(Hand.all))
   listing = Listing { name: Name { english: each("Handle", "Grip") }, size, price: each(48, 50) }
   item = Item { number: "H-R", kind, hand, listing }
-  shelving = broken_by_clearing("clerk", item, 7)
+  (shelving, writing_off) =
+    (broken_by_clearing("clerk", item, 7), broken_by_clearing("clerk", item, 5))
+  expect broken_by_clearing("ann", item, 5).contains("only the office")
   if (size, kind, hand) == ("120 mm", :window_handle, :right) {
-    expect shelving == ""
+    expect shelving == "" and writing_off.contains("stock")
   } else {
-    expect shelving.contains("size, kind and hand")
+    expect shelving.contains("size, kind and hand") and writing_off == ""
   }
 }
 

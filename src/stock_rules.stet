@@ -32,7 +32,7 @@ fn was_just_returned(before: State, after: State, key: LeftoverKey) -> Bool {
 }
 
 // A part moves from the shelf to an order, from an order to the tray, or from the tray to the
-// shelf. Each move leaves the third place alone.
+// shelf. Each move leaves the third place alone. One in the tray may also be written off.
 
 inline fn is_shelf_to_order(before: State, after: State) -> Bool {
   after.leftovers.all_changes(before.leftovers, (_, _, _) => false)
@@ -67,6 +67,17 @@ inline fn is_tray_to_shelf(before: State, after: State) -> Bool {
       totals: after.stock,
       totals_before: before.stock,
       total: on_shelf => on_shelf,
+    )
+}
+
+// Parts that could be sold again are never written off from the tray.
+inline fn is_write_off(before: State, after: State) -> Bool {
+  after.stock.all_changes(before.stock, (_, _, _) => false)
+    and after.orders.all_changes(before.orders, (_, _, _) => false)
+    and after.returns.all_changes(before.returns, (_, _, _) => false)
+    and after.leftovers.all_old_rows(
+      before.leftovers,
+      line => not after.is_current(inside(line).item),
     )
 }
 

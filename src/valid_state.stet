@@ -115,3 +115,4 @@ pub spec fn is_one_change(before: State, after: State) -> Bool {
 pub spec fn saved_home(stored: Private<Home>) -> Home? { contents_of(stored) }
 pub spec fn saved_order(stored: Private<Order>) -> Order? { contents_of(stored) }
 pub spec fn saved_return(stored: Private<Return>) -> Return? { contents_of(stored) }
+pub spec fn saved_leftover(stored: Private<Leftover>) -> Leftover? { contents_of(stored) }

@@ -1,5 +1,5 @@
 // The parts that cancelled and switched orders have left in the collection box, and those that were
-// taken back and can be sold again.
+// taken back and weren't written off then.
 import extra/data_table { DataTable, Query, ServerPage }
 import ../../../src/counter { Line }
 import ../words { address_text }
@@ -37,12 +37,29 @@ view LineCell(line: Line, field: Str) {
     "flat" => "{address_text(line.address)}"
     "part" => <ItemCell item={line.item}/>
     "quantity" => "{line.quantity}"
-    else => <button
+    else => <LineButton line={line}/>
+  }
+}
+
+view LineButton(line: Line) {
+  live parts = "{line.quantity} × {line.item.number} from {line.order_number}"
+
+  if line.may_put_back {
+    <button
       class="small"
-      aria-label="Put back {line.quantity} × {line.item.number} from {line.order_number}"
+      aria-label="Put back {@parts}"
       on.click={await Server.counter.put_back(line.order_number, line.step)}
     >
       "Put back"
+    </button>
+  } else {
+    <button
+      class="small danger"
+      aria-label="Write off {@parts}"
+      title="These aren't the size, kind or hand that {line.item.number} has now."
+      on.click={await Server.counter.write_off(line.order_number, line.step)}
+    >
+      "Write off"
     </button>
   }
 }
