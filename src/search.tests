@@ -1,12 +1,17 @@
+import calls { Edit }
 import test_tabs { BrowserTab, css }
-import server/scenarios { wait }
+import extra/data_table { Query }
+import server/scenarios { TestClient, wait }
 import ../share/building { Flat, FlatName, Outline, Run }
 import ../share/catalogue { Name }
 import ./account { signed_in }
 import ./blocks
+import ./corrections { resize }
+import ./counter { Tray }
 import ./flats { hoi_king }
-import ./orders { order_for }
+import ./orders { order_for, ticket_of }
 import ./residents { living_at }
+import ./returns { collect, one_not_needed, take_in }
 import ./sample { in_estate }
 
 // Returns the id of a new block, which has these flats on each floor from G/F to 22/F.
@@ -83,5 +88,166 @@ test "a flat's address doesn't list the same flat in another tower" with scenari
       ("Flat B, 12/F, Tower 1", "ann"),
       ("Flat B, 12/F", "ann bo cy"),
     ])
+  })
+}
+
+// ## Estates whose addresses are easily confused
+
+table Tower | english: Str       | chinese: Str {
+  one       | "Tower 1"          | "1座"
+  two       | "Tower 2"          | ""
+  twelve    | "Tower 12"         | "12座"
+  annex     | "Tower 1 Annex"    | "新1座"
+  two_b     | "Tower 2B"         | "2B座"
+  phase     | "Phase 2, Tower 1" | "二期，1座"
+  block_a   | "Block A"          | "A座"
+  block_b   | "Block B"          | "B座"
+  letter    | "F"                | "2樓"
+}
+
+table Storey | floor: Int {
+  ground     | 0
+  second     | 2
+  twelfth    | 12
+  top        | 22
+}
+
+table Door | text: Str {
+  a        | "A"
+  b        | "B"
+  f        | "F"
+  g        | "G"
+  a1       | "A1"
+  one      | "1"
+  oh_one   | "01"
+  word     | "FLAT"
+}
+
+data Place { tower: Tower, storey: Storey, door: Door }
+
+// How a place differs from the one before it.
+type Difference = tower(Tower) | storey(Storey) | door(Door)
+type Differences = List<Difference> where it.size <= 4
+
+fn places_from(first: Place, differences: [Difference]) -> List<Place> {
+  var places: List<Place> = [first]
+  for difference in differences {
+    last = copy places[places.size - 1]
+    next = match difference {
+      :tower(tower) => Place { ..last, tower }
+      :storey(storey) => Place { ..last, storey }
+      :door(door) => Place { ..last, door }
+    }
+
+    places.push(next)
+  }
+
+  places
+}
+
+fn Tower.title(self) -> Name { Name { english: @english, chinese: @chinese } }
+
+fn rename(block_id: Text, name: Name) {
+  manager = signed_in("admin")
+  was = manager.send(Server.blocks.one(block_id)).outline
+  _ = manager.send(Server.blocks.update(block_id, Edit.of(was, Outline { ..was, name })))
+}
+
+// Gives each place a resident, who has a row in every tab. If `is_renamed`, each block had the next
+// one's name when its orders were placed.
+fn populate(places: [Place], is_renamed: Bool) -> List<Flat> {
+  (manager, doors) =
+    (signed_in("admin"), Door.all.map(it => FlatName.of(it.text) else panic("it's valid")))
+  ids = Tower.all.map(tower => {
+    named_after = if is_renamed { Tower.all[(Int(tower) + 1) % Tower.all.size] } else { tower }
+    add_block(named_after.title(), doors)
+  })
+
+  flats = places.map(it => Flat {
+    block_id: ids[Int(it.tower)],
+    floor: it.storey.floor,
+    name: it.door.text,
+  })
+
+  for i, flat in flats {
+    resident = living_at("r{i}", flat)
+    [_, ready, returned] =
+      List.filled_by(3, _ => order_for(resident, "cabinet_hinge")) else panic("it has three")
+    manager.send(Server.counter.set_aside(ticket_of(manager, ready)))
+    collect(manager, returned)
+    take_in(manager, returned, one_not_needed)
+  }
+
+  resize(manager, "hinge", "40 mm cup")
+  if is_renamed {
+    for id in ids { rename(id, Name { english: id }) }
+    for i, id in ids { rename(id, Tower.all[i].title()) }
+  }
+
+  flats
+}
+
+// Returns each row's order and flat.
+fn rows_in(clerk: TestClient, tray: Tray, search: Str) -> List<(Int, Flat)> {
+  query = Query { search }
+  match tray {
+    :to_put_back =>
+      clerk.send(Server.counter.leftovers(query)).rows.map(it => (it.order_number, it.address.flat))
+    :returns =>
+      clerk.send(Server.counter.returns(query)).rows.map(it => (it.order_number, it.address.flat))
+    else => clerk.send(Server.counter.list(tray, query)).rows
+      .map(it => (it.ticket.number, it.address.flat))
+  }
+}
+
+fn Place.level(self) -> Text {
+  if @storey == :ground { "G" } else { "{@storey.floor}" }
+}
+
+fn Place.whole_addresses(self) -> List<Text> {
+  written: Text = "Flat {@door.text}, {@level()}/F, {@tower.english}"
+  [
+    written,
+    written.replace(",", ""),
+    written.replace(", ", ",").lower_ascii(),
+    "{@level()}{@door.text} {@tower.english}",
+  ]
+}
+
+fn Place.without_block(self) -> List<Text> {
+  ["Flat {@door.text}, {@level()}/F", "Flat {@door.text} {@level()}/F"]
+}
+
+test "a flat's address finds all of its rows and no other flat's, in every list" (
+  first: Place,
+  differences: Differences,
+  is_renamed: Bool,
+) with scenarios, test_tabs {
+  set_time_limit(5m)
+  in_estate(() => {
+    places = places_from(first, differences)
+    (flats, manager) = (populate(places, is_renamed), signed_in("admin"))
+    tab = manager.open_tab("/residents")
+    all_rows = Tray.all.map(tray => rows_in(manager, tray, ""))
+    expect all_rows.all(rows => flats.all(flat => rows.any(row => row.1 == flat)))
+    for at, place in places {
+      own = copy flats[at]
+      in_each_block = flats.filter(it => (it.floor, it.name) == (own.floor, own.name))
+      searches = place.whole_addresses().map(it => (it, flats.filter(flat => flat == own)))
+        + place.without_block().map(it => (it, in_each_block))
+      for (search, wanted) in searches {
+        for i, tray in Tray.all {
+          expect (search, tray, rows_in(manager, tray, search))
+            == (search, tray, all_rows[i].filter(row => wanted.has(row.1)))
+        }
+
+        var names = List<Text>()
+        for i, flat in flats {
+          if wanted.has(flat) { names.push("r{i}") }
+        }
+
+        expect (search, found_on(tab, :residents, search)) == (search, names.join(" "))
+      }
+    }
   })
 }
