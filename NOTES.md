@@ -2,6 +2,7 @@
 
 ## Open questions
 - Should someone who has moved out be told that their open order needs checking? They aren't mailed, since the mail would say what has been done to the flat, and they can't switch or keep. Clerks still see the order under "To check".
+- What should a short address list if it could be either of two flats? In a block with flats 1 and 11, "111 Tower 2" is both Flat 11, 1/F and Flat 1, 11/F. It lists both, and the written address lists just one.
 
 ## Rules that always hold
 Who may see and do what:
@@ -39,6 +40,9 @@ Returns:
 - Every part that's taken back is waiting to be put back, or else put back or written off exactly once.
 - A return, its exception and its replacement are saved together or not at all.
 
+Searching:
+- A flat's whole address finds all of that flat's rows, and no other flat's.
+
 ## Other rules
 - An invitation to the office is withdrawn with the manager who sent it, even as a resident's, and with any who raised its role. Lowering its role doesn't count. A removed manager's invitation to be a resident stays, and another manager may then raise it. Inviting someone again replaces their invitation, which is then only the new sender's. Disabling or demoting someone who hasn't accepted withdraws nothing, and nor does an upgrade.
 - A resident names their flat, and can't see its fittings or order until a clerk has confirmed that against the office's own register.
@@ -68,6 +72,8 @@ Returns:
 - A resident is mailed when any change to the records gives their open order a correction, or makes it a correction to another number or size, or to no part. That includes one that was undone and is made again. Each order gets its own mail, in both languages, with the number and size of both parts and a link.
 - No mail is sent for a correction that the latest "Keep" answers, that's on a counter order, or that was there before such mail began. Nor is one sent for a correction made while the resident was moved out, even if they're confirmed there again. A disabled account is still mailed, as it is about its orders, until a clerk moves it out.
 - A mail about a correction that's held up is dropped if the order has been collected or cancelled, the correction has been decided, undone or replaced, or the resident has moved out. So an outage leaves at most one for each order.
+- In every counter tab and under Residents, a whole address is one such as "Flat B, 12/F, Tower 2" or "12B Tower 2", with the block first or last. Case, accents and commas make no difference, so nor do they tell two blocks apart. "Flat B, 12/F" lists that flat in each block, and other words beside it narrow that list.
+- An address goes by the blocks' names as they are today, so it finds orders from before its block was renamed. An old name that no block has now finds the orders that show it.
 - A search matches a floor's number only whole, so "2B" and "2/F" don't find 12/F. Any piece of a name, a part or an order's number matches, so a bare number such as "201" may find those too.
 - An exception can name another part, add a fitting that the layout lacks, or say that the counter has no part.
 - Every floor of a block has the same flat names, and floor 0 is G/F. A flat that's in no run has only its exceptions.

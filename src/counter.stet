@@ -1,13 +1,12 @@
 // What clerks do with orders.
 import calls { Seen }
 import fields
-import text_search
 import extra/data_table { Query, ServerPage }
 import server/backend { Staff, Tx }
 import ../share/building { Address }
 import ../share/catalogue { Item, Note, Title }
-import ../share/floor_search
 import ../share/order_status { Quantity, Stage }
+import ../share/search { Search }
 import ./access { Caller, Opened }
 import ./corrections
 import ./order_book
@@ -45,12 +44,12 @@ export query counts(staff: Staff, db: State) -> Counts {
 }
 
 export query list(staff: Staff, db: State, tray: Tray, query: Query) -> ServerPage<ShownOrder> {
-  (caller, words) = (access.office(staff), query.search_words())
+  (caller, wanted) = (access.office(staff), search_in(db, query))
   numbers = numbers_in(db, caller, tray)
   found = numbers.filter(number => {
-    if words.is_empty() { return true }
+    search = wanted else return true
     opened = access.order(db, caller, number)
-    has_words(opened, opened.order.item, words)
+    is_found(search, opened, opened.order.item)
   })
 
   page = query.page_of(found)
@@ -58,15 +57,22 @@ export query list(staff: Staff, db: State, tray: Tray, query: Query) -> ServerPa
   ServerPage { rows, total: page.total, query: page.query }
 }
 
-// An order is found by what the queue shows of it, and by its flat as clerks say it, as in "12B".
-fn has_words(opened: Opened, item: Item, words: [Text]) -> Bool {
+// Returns none if nothing has been typed.
+fn search_in(db: State, query: Query) -> Search? {
+  if query.search_words().is_empty() { return none }
+  blocks = db.blocks.all().map(row => (row.key(), row.value().outline))
+  Search(query, blocks, key => db.orders.count_by(it => it.block, key) > 0)
+}
+
+// An order is found by what the queue shows of it.
+fn is_found(search: Search, opened: Opened, item: Item) -> Bool {
   request = opened.order.request
-  (block, flat) = (request.address.block, request.address.flat)
-  names = "Flat {flat.name}, {block.english} {block.chinese}"
   hand: Text = if item.hand == :either { "" } else { "{item.hand.name}-hand" }
   part = "{item.number} {hand} {item.listing.name.english} {item.listing.size}"
-  text = "{opened.number} {request.customer} {names} {request.fitting.english} {part}"
-  words.all(word => text_search.contains(text, word) or floor_search.has_word(flat, word))
+  search.finds(
+    request.address,
+    "{opened.number} {request.customer} {request.fitting.english} {part}",
+  )
 }
 
 // Takes an order for any flat, from someone who needs no account.
@@ -115,10 +121,10 @@ pub Line is fields.Fields
 
 // Gives the oldest first.
 export query leftovers(staff: Staff, db: State, query: Query) -> ServerPage<Line> {
-  (caller, words) = (access.office(staff), query.search_words())
+  (caller, wanted) = (access.office(staff), search_in(db, query))
   found = db.leftovers.all_by(it => it.at).keys().filter(key => {
-    words.is_empty()
-      or has_words(access.order(db, caller, key.0), line_at(db, caller, key).item, words)
+    search = wanted else return true
+    is_found(search, access.order(db, caller, key.0), line_at(db, caller, key).item)
   })
 
   page = query.page_of(found)
@@ -130,7 +136,14 @@ fn line_at(db: State, caller: Caller, key: LeftoverKey) -> Line {
   Leftover { item, quantity, .. } =
     access.leftover(db, caller, key) else panic("the office can open any row")
   address = access.order(db, caller, key.0).order.request.address
-  Line { order_number: key.0, step: key.1, address, item, quantity, may_put_back: db.is_current(item) }
+  Line {
+    order_number: key.0,
+    step: key.1,
+    address,
+    item,
+    quantity,
+    may_put_back: db.is_current(item),
+  }
 }
 
 // A line never changes and its key is never reused, so the key says all that the clerk saw.
@@ -200,11 +213,11 @@ pub ReturnLine is fields.Fields
 
 // Gives the newest first.
 export query returns(staff: Staff, db: State, query: Query) -> ServerPage<ReturnLine> {
-  (caller, words) = (access.office(staff), query.search_words())
+  (caller, wanted) = (access.office(staff), search_in(db, query))
   found = db.returns.all_by(it => it.at).reversed().keys().filter(key => {
-    if words.is_empty() { return true }
+    search = wanted else return true
     opened = access.order(db, caller, key.0)
-    has_words(opened, opened.order.item, words)
+    is_found(search, opened, opened.order.item)
   })
 
   page = query.page_of(found)

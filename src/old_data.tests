@@ -8,7 +8,9 @@
 //   - 1004 is for WS-300 at 300 mm, whose size then became 350 mm.
 //   - 1005, for TP-220, is ready.
 import test_tabs { css }
+import extra/data_table { Query }
 import server/scenarios { checkpoint, kill, start, wait }
+import ../share/catalogue { Name }
 import ./account { signed_in }
 import ./cash_box { money_on }
 import ./correction_mail { mailed }
@@ -19,6 +21,7 @@ import ./main { play_on }
 import ./orders { ticket_of }
 import ./people { id_of, invited, names_in_people }
 import ./returns { one_not_needed, refunds_of, take_in, tray_of }
+import ./search { rename }
 
 const header: [u8] = embed "old_data/state.0"
 const journal: [u8] = embed "old_data/state.1"
@@ -102,6 +105,15 @@ test "a correction from before the upgrade isn't mailed until it changes" with s
     expect mailed(later).has("1003: WH-120-L, 120 mm -> WH-150-L, 160 mm")
     resize(manager, "long_handle", "150 mm")
     expect mailed(later).count(it => it.starts_with("1003")) == 1
+  })
+}
+
+test "an older order is found by the address that it shows, even after its block is renamed"
+    with scenarios {
+  on_old_data(() => {
+    rename("hoi_king", Name { english: "Tower 1" })
+    query = Query { search: each("Flat B,12/F,Hoi King House", "12B Tower 1") }
+    expect signed_in("admin").send(Server.counter.list(:everything, query)).total == 5
   })
 }
 

@@ -1,16 +1,16 @@
-import calls { Edit }
+import calls { Edit, Seen }
 import test_tabs { BrowserTab, css }
 import extra/data_table { Query }
 import server/scenarios { TestClient, wait }
 import ../share/building { Flat, FlatName, Outline, Run }
 import ../share/catalogue { Name }
-import ./account { signed_in }
-import ./blocks
+import ./account { joined, signed_in }
+import ./blocks { delete_block }
 import ./corrections { resize }
 import ./counter { Tray }
 import ./flats { hoi_king }
-import ./orders { order_for, ticket_of }
-import ./residents { living_at }
+import ./orders { order_for, quote_for, ticket_of }
+import ./residents { living_at, move_in, tenancy_of }
 import ./returns { collect, one_not_needed, take_in }
 import ./sample { in_estate }
 
@@ -91,6 +91,82 @@ test "a flat's address doesn't list the same flat in another tower" with scenari
   })
 }
 
+test "an address may repeat a word, and lists nobody if its own flat has no rows"
+    with scenarios, test_tabs {
+  in_estate(() => {
+    ids = ["Block A", "Block B", "Block"].map(english => add_block(Name { english }, ["B"]))
+    settle(ids[..2].map(block_id => Flat { block_id, floor: 12, name: "B" }))
+    expect_on(each(Screen.all), [
+      ("Flat B 12/F Block B", "bo"), ("Block B, 12/F, Flat B", "bo"), ("Block B 12B", "bo"),
+      ("Flat B, 12/F, Block", ""), ("12B Block", ""), ("Flat B, 23/F, Block A", ""),
+    ])
+  })
+}
+
+test "an order is still found by the address that it shows after its block is renamed or deleted"
+    with scenarios, test_tabs {
+  in_estate(() => {
+    (tower_2, manager) = (copy settle_towers()[1].block_id, signed_in("admin"))
+    if each(true, false) {
+      rename(tower_2, Name { english: "East" })
+      expect_on(:counter, [("Flat B, 12/F, East", "bo"), ("12B East", "bo")])
+    } else {
+      manager.send(Server.residents.end(tenancy_of(manager, "bo")))
+      delete_block(manager, tower_2)
+      if each(true, false) { _ = add_block(Name { english: "Tower 2" }, ["B"]) }
+    }
+
+    expect_on(:counter, [("Flat B, 12/F, Tower 2", "bo")])
+  })
+}
+
+test "a short address that could be either of two flats lists both" with scenarios, test_tabs {
+  in_estate(() => {
+    block_id = add_block(Name { english: "Tall" }, ["1", "11"])
+    settle([(1, "11"), (11, "1"), (11, "11")].map(((floor, name)) => Flat {
+      block_id,
+      floor,
+      name,
+    }))
+
+    expect_on(each(Screen.all), [("111 Tall", "ann bo"), ("Flat 1, 11/F, Tall", "bo")])
+  })
+}
+
+test "a name that holds another flat's address isn't listed for it" with scenarios, test_tabs {
+  in_estate(() => {
+    settle([hoi_king(12, "F")])
+    (eve, manager) = (joined("eve"), signed_in("admin"))
+    move_in(eve, "eve", hoi_king(2, "A"))
+    seen = Seen.of(quote_for(eve, "gate_lock"))
+    _ = manager.send(Server.counter.place(seen, "Eve Flat F, 12/F, Hoi King House 12F", 1))
+    expect_on(:counter, [
+      ("Flat F, 12/F, Hoi King House", "ann"),
+      ("12F Hoi King House", "ann"),
+      ("eve 12/F", "Eve"),
+    ])
+  })
+}
+
+test "words beside an address, or a piece of one, still narrow the list" with scenarios, test_tabs {
+  in_estate(() => {
+    settle([hoi_king(12, "A"), hoi_king(12, "F"), hoi_king(12, "F")])
+    expect_on(:counter, [
+      ("1002 Hoi King House", "bo"),
+      ("Hoi King House 1002", "bo"),
+      ("Flat F, 12/F handle", "bo cy"),
+      ("Flat F, 12/F lock", ""),
+    ])
+    expect_on(:residents, [("cy@example", "cy"), ("Mar 1, 2027", "ann bo cy"), ("Apr", "")])
+    expect_on(each(Screen.all), [
+      ("Flat F, 12/F, Hoi Ki", "bo cy"),
+      ("cy Flat F, 12/F, Hoi King House", "cy"),
+      ("12a", "ann"),
+      (" ", "ann bo cy"),
+    ])
+  })
+}
+
 // ## Estates whose addresses are easily confused
 
 table Tower | english: Str       | chinese: Str {
@@ -125,29 +201,21 @@ table Door | text: Str {
 
 data Place { tower: Tower, storey: Storey, door: Door }
 
-// How a place differs from the one before it.
+// How a neighbour's place differs from the one that's searched for.
 type Difference = tower(Tower) | storey(Storey) | door(Door)
 type Differences = List<Difference> where it.size <= 4
 
-fn places_from(first: Place, differences: [Difference]) -> List<Place> {
-  var places: List<Place> = [first]
-  for difference in differences {
-    last = copy places[places.size - 1]
-    next = match difference {
-      :tower(tower) => Place { ..last, tower }
-      :storey(storey) => Place { ..last, storey }
-      :door(door) => Place { ..last, door }
-    }
-
-    places.push(next)
+fn Place.but(self, difference: Difference) -> Place {
+  match difference {
+    :tower(tower) => Place { ..self, tower }
+    :storey(storey) => Place { ..self, storey }
+    :door(door) => Place { ..self, door }
   }
-
-  places
 }
 
 fn Tower.title(self) -> Name { Name { english: @english, chinese: @chinese } }
 
-fn rename(block_id: Text, name: Name) {
+pub fn rename(block_id: Text, name: Name) {
   manager = signed_in("admin")
   was = manager.send(Server.blocks.one(block_id)).outline
   _ = manager.send(Server.blocks.update(block_id, Edit.of(was, Outline { ..was, name })))
@@ -219,35 +287,33 @@ fn Place.without_block(self) -> List<Text> {
 }
 
 test "a flat's address finds all of its rows and no other flat's, in every list" (
-  first: Place,
+  place: Place,
   differences: Differences,
   is_renamed: Bool,
 ) with scenarios, test_tabs {
   set_time_limit(5m)
   in_estate(() => {
-    places = places_from(first, differences)
-    (flats, manager) = (populate(places, is_renamed), signed_in("admin"))
+    flats = populate([place] + differences.map(it => place.but(it)), is_renamed)
+    (own, manager) = (copy flats[0], signed_in("admin"))
     tab = manager.open_tab("/residents")
     all_rows = Tray.all.map(tray => rows_in(manager, tray, ""))
     expect all_rows.all(rows => flats.all(flat => rows.any(row => row.1 == flat)))
-    for at, place in places {
-      own = copy flats[at]
-      in_each_block = flats.filter(it => (it.floor, it.name) == (own.floor, own.name))
-      searches = place.whole_addresses().map(it => (it, flats.filter(flat => flat == own)))
-        + place.without_block().map(it => (it, in_each_block))
-      for (search, wanted) in searches {
-        for i, tray in Tray.all {
-          expect (search, tray, rows_in(manager, tray, search))
-            == (search, tray, all_rows[i].filter(row => wanted.has(row.1)))
-        }
 
-        var names = List<Text>()
-        for i, flat in flats {
-          if wanted.has(flat) { names.push("r{i}") }
-        }
-
-        expect (search, found_on(tab, :residents, search)) == (search, names.join(" "))
+    in_each_block = flats.filter(it => (it.floor, it.name) == (own.floor, own.name))
+    searches = place.whole_addresses().map(it => (it, flats.filter(flat => flat == own)))
+      + place.without_block().map(it => (it, in_each_block))
+    for (search, wanted) in searches {
+      for i, tray in Tray.all {
+        expect (search, tray, rows_in(manager, tray, search))
+          == (search, tray, all_rows[i].filter(row => wanted.has(row.1)))
       }
+
+      var names = List<Text>()
+      for i, flat in flats {
+        if wanted.has(flat) { names.push("r{i}") }
+      }
+
+      expect (search, found_on(tab, :residents, search)) == (search, names.join(" "))
     }
   })
 }

@@ -17,6 +17,7 @@ import ../share/catalogue {
   Count, Dollars, Fitting, Hand, Item, Name, Note, Numbers, Part, Room, Title,
 }
 import ../share/order_status { Quantity, Reason, Stage, Step }
+import ../share/search
 import ./correction_mail
 import ./matching
 import ./roles { Role }
@@ -114,6 +115,7 @@ pub data OrderIndexes {
   owner: store.Index<Text>,
   placed_by: store.Index<Text>,  // The same, without replacements.
   stage: store.Index<Text>,
+  block: store.Index<Text>,  // The names that the order shows, as a search spells them.
   open_part: store.Index<Text>,     // Its amounts are what has yet to be set aside.
   paid_on: store.Index<time.Date>,  // Its amounts are the cents that were taken.
 }
@@ -124,6 +126,8 @@ pub OrderIndexes is store.Indexes<Int, Private<Order>> {
     @owner.add(stored.owner)
     if order.request.replaces is none { @placed_by.add(stored.owner) }
     @stage.add(order.stage.name)
+    @block.add(search.block_key(order.request.address.block.english))
+    @block.add(search.block_key(order.request.address.block.in_chinese()))
     match order.stage {
       :placed => @open_part.add_amount(order.item.number, order.request.quantity)
       :ready => @open_part.add_amount(order.item.number, 0)

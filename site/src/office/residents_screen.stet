@@ -5,14 +5,16 @@ import locale
 import extra/data_table { DataTable, Query }
 import widgets/dialog
 import widgets/relative_time { RelativeTime }
-import ../../../share/building { Flat }
-import ../../../share/floor_search
+import ../../../share/building { Flat, Outline }
+import ../../../share/search { Search }
+import ../../../src/homes
 import ../../../src/residents { Resident }
 import ../frame { Shell }
 import ../words { address_text }
 import ./tower { flat_link }
 
-data Row { resident: Resident, address: Text }
+// The table searches its rows too, by words alone. So each that has been found carries the search.
+data Row { resident: Resident, address: Text, found_by: Text }
 
 Row is fields.Fields
 
@@ -28,6 +30,7 @@ fn by_flat(confirmed: [Resident]) -> Map<Flat, List<Resident>> {
 
 view ResidentsScreen() at "/residents" in Shell {
   live everyone = await Server.residents.list()
+  live blocks = await Server.homes.blocks()
   live waiting = @everyone.filter(it => it.tenancy.standing == :waiting).sorted_by(it => it.since)
   live confirmed = @everyone.filter(it => it.tenancy.standing == :confirmed)
   live occupants = by_flat(@confirmed)
@@ -48,7 +51,7 @@ view ResidentsScreen() at "/residents" in Shell {
   </section>
   <section>
     <h2>"Confirmed"</h2>
-    <Confirmed confirmed={@confirmed}/>
+    <Confirmed confirmed={@confirmed} blocks={@blocks}/>
   </section>
 }
 
@@ -94,17 +97,21 @@ view Occupants(newcomer: Str, occupants: [Resident]) {
   </ul>
 }
 
-view Confirmed(confirmed: [Resident]) {
+fn is_found(search: Search, resident: Resident) -> Bool {
+  search.finds(resident.address, "{resident.name} {resident.email} {locale.moment_date(resident.since)}")
+}
+
+view Confirmed(confirmed: [Resident], blocks: [(Text, Outline)]) {
   var query = Query {}
 
-  // By itself, the table would find "2/F" in 12/F.
-  live floors = @query.search_words().filter(word => word.contains("/f"))
+  // A resident's row always has their block's name as it is today.
+  live search = Search(@query, blocks, _ => false)
   live rows = confirmed
-    .filter(resident => @floors.all(word => floor_search.has_word(resident.tenancy.flat, word)))
-    .map(resident => Row { resident, address: address_text(resident.address) })
+    .filter(resident => is_found(@search, resident))
+    .map(resident => Row { resident, address: address_text(resident.address), found_by: @query.search })
   live columns = [
     data_table.column("resident.name", "Name"),
-    data_table.column("address", "Flat"),
+    data_table.column("address", "Flat", also_shows: ["found_by"]),
     data_table.column("resident.email", "Email"),
     data_table.column("resident.since", "Since"),
     data_table.actions_column("Actions", width: 110),
