@@ -1,5 +1,5 @@
 import calls { Edit, Seen }
-import test_tabs { BrowserTab, css }
+import test_tabs { BrowserTab, css, open_blank_tab }
 import extra/data_table { Query }
 import server/scenarios { TestClient, wait }
 import ../share/building { Flat, FlatName, Outline, Run }
@@ -50,8 +50,17 @@ fn found_on(tab: BrowserTab, screen: Screen, search: Str) -> Text {
   tab.texts(css(screen.name_cell)).map(cell => Text(cell.cut(' ').0)).join(" ")
 }
 
-fn expect_on(screen: Screen, cases: [(Str, Str)]) {
-  tab = signed_in("admin").open_tab(screen.path)
+// Opens a screen as the manager, in a browser that's set to this language.
+fn open_in(language: Str, screen: Screen) -> BrowserTab {
+  signed_in("admin").open_tab("/account", browser: language).close()
+  tab = open_blank_tab(browser: language)
+  tab.set_language(language)
+  tab.visit(screen.path)
+  tab
+}
+
+fn expect_on(screen: Screen, cases: [(Str, Str)], language: Str = "en-US") {
+  tab = open_in(language, screen)
   for (search, names) in cases {
     expect (screen, search, found_on(tab, screen, search)) == (screen, search, names)
   }
@@ -88,6 +97,28 @@ test "a flat's address doesn't list the same flat in another tower" with scenari
       ("Flat B, 12/F, Tower 1", "ann"),
       ("Flat B, 12/F", "ann bo cy"),
     ])
+  })
+}
+
+test "an address or a hand is found in either language, whatever the browser's"
+    with scenarios, test_tabs {
+  in_estate(() => {
+    settle([hoi_king(2, "B"), hoi_king(12, "B"), hoi_king(22, "B"), hoi_king(12, "A")])
+    (screen, language) = (each(Screen.all), each("zh-HK", "en-US"))
+    expect open_in(language, screen).screen().contains("海景樓 12樓 B室") == (language == "zh-HK")
+    expect_on(
+      screen,
+      [
+        ("2樓", "ann"), ("2/F", "ann"), ("海景樓 12樓 B室", "bo"), ("Hoi King", "ann bo cy di"),
+        ("海景樓", "ann bo cy di"),
+      ],
+      language: language,
+    )
+    expect_on(
+      :counter,
+      [("右款", "ann bo cy"), ("左款", "di"), ("Right-hand", "ann bo cy")],
+      language: language,
+    )
   })
 }
 
