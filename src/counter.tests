@@ -186,13 +186,13 @@ test "an order is found by its part's name, or by a flat on the ground floor"
   })
 }
 
-test "whatever the queue shows of an order's customer, flat or part finds that order"
+test "whatever the queue shows of an order's customer, flat or part finds that order, in either language"
     with scenarios, test_tabs {
   in_estate(() => {
     (flat, fitting_id) =
       (each(ground_floor_flat, hoi_king(21, "B")), each("gate_lock", "kitchen_tap"))
     _ = order_for(living_at("ann", flat), fitting_id)
-    tab = signed_in("admin").open_tab("/counter")
+    tab = signed_in("admin").open_tab("/counter?lang={each("en", "zh-HK")}")
     for shown in tab.texts(css("tbody td"))[1..3] + tab.texts(css(".order-link")) {
       for (search, found) in [(shown, 1), ("{shown} hinge", 0)] {
         tab.type(css("input[type=search]"), search)

@@ -209,7 +209,7 @@ table Tower | english: Str       | chinese: Str {
   phase     | "Phase 2, Tower 1" | "二期，1座"
   block_a   | "Block A"          | "A座"
   block_b   | "Block B"          | "B座"
-  letter    | "F"                | "2樓"
+  letter    | "F"                | "112樓"
 }
 
 table Storey | floor: Int {
@@ -303,36 +303,53 @@ fn Place.level(self) -> Text {
   if @storey == :ground { "G" } else { "{@storey.floor}" }
 }
 
+fn Place.chinese_floor(self) -> Text {
+  if @storey == :ground { "地下" } else { "{@storey.floor}樓" }
+}
+
 fn Place.whole_addresses(self) -> List<Text> {
   written: Text = "Flat {@door.text}, {@level()}/F, {@tower.english}"
+  block = @tower.title().in_chinese()
   [
     written,
     written.replace(",", ""),
     written.replace(", ", ",").lower_ascii(),
     "{@level()}{@door.text} {@tower.english}",
+    "{block} {@chinese_floor()} {@door.text}室",
+    "{block}，{@chinese_floor()}{@door.text}室",
+    "{block} {@level()}{@door.text}",
   ]
 }
 
 fn Place.without_block(self) -> List<Text> {
-  ["Flat {@door.text}, {@level()}/F", "Flat {@door.text} {@level()}/F"]
+  [
+    "Flat {@door.text}, {@level()}/F",
+    "Flat {@door.text} {@level()}/F",
+    "{@chinese_floor()} {@door.text}室",
+  ]
 }
 
-test "a flat's address finds all of its rows and no other flat's, in every list" (
+fn Place.floors(self) -> List<Text> { ["{@level()}/F", @chinese_floor()] }
+
+test "a flat's address finds all of its rows and no other flat's, in every list and language" (
   place: Place,
   differences: Differences,
   is_renamed: Bool,
+  is_chinese: Bool,
 ) with scenarios, test_tabs {
   set_time_limit(5m)
   in_estate(() => {
     flats = populate([place] + differences.map(it => place.but(it)), is_renamed)
     (own, manager) = (copy flats[0], signed_in("admin"))
-    tab = manager.open_tab("/residents")
+    tab = open_in(if is_chinese { "zh-HK" } else { "en-US" }, :residents)
+    expect place.whole_addresses().has(tab.texts(css("tbody a"))[0])
     all_rows = Tray.all.map(tray => rows_in(manager, tray, ""))
     expect all_rows.all(rows => flats.all(flat => rows.any(row => row.1 == flat)))
 
     in_each_block = flats.filter(it => (it.floor, it.name) == (own.floor, own.name))
     searches = place.whole_addresses().map(it => (it, flats.filter(flat => flat == own)))
       + place.without_block().map(it => (it, in_each_block))
+      + place.floors().map(it => (it, flats.filter(flat => flat.floor == own.floor)))
     for (search, wanted) in searches {
       for i, tray in Tray.all {
         expect (search, tray, rows_in(manager, tray, search))
