@@ -72,12 +72,12 @@ Searching:
 - A resident is mailed when any change to the records gives their open order a correction, or makes it a correction to another number or size, or to no part. That includes one that was undone and is made again. Each order gets its own mail, in both languages, with the number and size of both parts and a link.
 - No mail is sent for a correction that the latest "Keep" answers, that's on a counter order, or that was there before such mail began. Nor is one sent for a correction made while the resident was moved out, even if they're confirmed there again. A disabled account is still mailed, as it is about its orders, until a clerk moves it out.
 - A mail about a correction that's held up is dropped if the order has been collected or cancelled, the correction has been decided, undone or replaced, or the resident has moved out. So an outage leaves at most one for each order.
-- In every counter tab and under Residents, a whole address is one such as "Flat B, 12/F, Tower 2" or "12B Tower 2", with the block first or last. Case, accents and commas make no difference, so nor do they tell two blocks apart. "Flat B, 12/F" lists that flat in each block, and other words beside it narrow that list.
+- In every counter tab and under Residents, a whole address is one such as "Flat B, 12/F, Tower 2" or "12B Tower 2", or in Chinese "海景樓 12樓 B室", with the block first or last. Case, accents and commas make no difference, so nor do they tell two blocks apart. "Flat B, 12/F" lists that flat in each block, and other words beside it narrow that list.
 - An address goes by the blocks' names as they are today, so it finds orders from before its block was renamed. An old name that no block has now finds the orders that show it.
-- A search matches a floor's number only whole, so "2B" and "2/F" don't find 12/F. Any piece of a name, a part or an order's number matches, so a bare number such as "201" may find those too.
+- A search matches a floor's number only whole, so "2B", "2/F" and "2樓" don't find 12/F. Both screens find an address in either language, whatever the browser's, and the counter finds a hand in either. Any piece of a name, a part or an order's number matches, so a bare number such as "201" may find those too.
 - An exception can name another part, add a fitting that the layout lacks, or say that the counter has no part.
 - Every floor of a block has the same flat names, and floor 0 is G/F. A flat that's in no run has only its exceptions.
 - No two blocks, layouts, or fittings in one room have names that read the same, in English or in Chinese. A name with no Chinese is shown in English.
 - Nothing is deleted if someone has changed it since it was shown. The person is told, and can press again.
 - The rooms and the kinds of part are fixed lists.
-- The office's own screens, the mail about accounts and some rare error messages are only in English.
+- The office's own screens, the mail about accounts and some rare error messages are only in English. In a browser that's set to Chinese, those screens still write addresses, hands and the other words that residents see in Chinese.

@@ -67,7 +67,7 @@ The first four are also checked on the rows that another release saved, when the
 - The mail, including that it's true when it's sent, whatever outages there have been, that it never has a clerk's note, and that a refused change sends none. A mail can arrive twice if the server stops just as the relay takes it. The compiler checks that the code that sends a correction's mail makes no change to the store.
 - That no two blocks, layouts or fittings in a room read the same, and that nothing is deleted unless it's as it was shown.
 - An order's total, a day's money, the list of returns, and who is shown beside a newcomer.
-- The searches. src/search.tests tries each way of writing an address on generated estates, in every counter tab and under Residents.
+- The searches. src/search.tests tries each way of writing an address, in both languages, on generated estates, in every counter tab and under Residents.
 - That the server accepts what it should. src/model.tests compares it with a plain model, on generated orders, corrections, returns, exchanges, put-backs, write-offs, counts and moves, and on the mail about corrections, with outages.
 - That no route tells an outsider what someone has ordered, where they live, their email address, a return's note, or the secrets about exceptions above (src/privacy.tests). These leave out two things that do show: how many orders there have been, and that a part has run out.
 - Out-of-date screens, people acting at once, lost replies and crashes.

@@ -4,7 +4,7 @@ import fields
 import extra/data_table { Query, ServerPage }
 import server/backend { Staff, Tx }
 import ../share/building { Address }
-import ../share/catalogue { Item, Note, Title }
+import ../share/catalogue { Hand, Item, Note, Title }
 import ../share/order_status { Quantity, Stage }
 import ../share/search { Search }
 import ./access { Caller, Opened }
@@ -67,12 +67,18 @@ fn search_in(db: State, query: Query) -> Search? {
 // An order is found by what the queue shows of it.
 fn is_found(search: Search, opened: Opened, item: Item) -> Bool {
   request = opened.order.request
-  hand: Text = if item.hand == :either { "" } else { "{item.hand.name}-hand" }
-  part = "{item.number} {hand} {item.listing.name.english} {item.listing.size}"
+  part = "{item.number} {hand_words(item.hand)} {item.listing.name.english} {item.listing.size}"
   search.finds(
     request.address,
     "{opened.number} {request.customer} {request.fitting.english} {part}",
   )
+}
+
+// The server doesn't know which language the page is in.
+table hand_words(hand: Hand) -> Str {
+  :left   => "Left-hand 左款"
+  :right  => "Right-hand 右款"
+  :either => ""
 }
 
 // Takes an order for any flat, from someone who needs no account.

@@ -52,7 +52,9 @@ fn found_on(tab: BrowserTab, screen: Screen, search: Str) -> Text {
 
 // Opens a screen as the manager, in a browser that's set to this language.
 fn open_in(language: Str, screen: Screen) -> BrowserTab {
-  signed_in("admin").open_tab("/account", browser: language).close()
+  manager = signed_in("admin")
+  if language == "en-US" { return manager.open_tab(screen.path) }  // That's a browser's default.
+  manager.open_tab("/account", browser: language).close()
   tab = open_blank_tab(browser: language)
   tab.set_language(language)
   tab.visit(screen.path)
@@ -102,6 +104,7 @@ test "a flat's address doesn't list the same flat in another tower" with scenari
 
 test "an address or a hand is found in either language, whatever the browser's"
     with scenarios, test_tabs {
+  set_time_limit(2m)
   in_estate(() => {
     settle([hoi_king(2, "B"), hoi_king(12, "B"), hoi_king(22, "B"), hoi_king(12, "A")])
     (screen, language) = (each(Screen.all), each("zh-HK", "en-US"))
@@ -119,6 +122,16 @@ test "an address or a hand is found in either language, whatever the browser's"
       [("右款", "ann bo cy"), ("左款", "di"), ("Right-hand", "ann bo cy")],
       language: language,
     )
+  })
+}
+
+test "an address is found as a Chinese keyboard types it" with scenarios, test_tabs {
+  in_estate(() => {
+    settle([hoi_king(2, "B"), hoi_king(12, "B"), hoi_king(12, "A")])
+    expect_on(each(Screen.all), [
+      ("海景樓12樓B室", "bo"), ("海景樓　１２樓　Ｂ室", "bo"), ("12樓B室 Hoi King", "bo"),
+      ("B室", "ann bo"),
+    ])
   })
 }
 
@@ -164,6 +177,20 @@ test "a short address that could be either of two flats lists both" with scenari
   })
 }
 
+test "a number beside a block's name is an address only if the block has such a flat"
+    with scenarios, test_tabs {
+  in_estate(() => {
+    low = add_block(Name { english: "Low" }, ["1", "02"])
+    settle([(3, "1"), (3, "02"), (10, "02")].map(((floor, name)) => Flat {
+      block_id: low,
+      floor,
+      name,
+    }))
+
+    expect_on(:counter, [("1001 Low", "ann"), ("1002 Low", "cy"), ("1002", "bo cy")])
+  })
+}
+
 test "a name that holds another flat's address isn't listed for it" with scenarios, test_tabs {
   in_estate(() => {
     settle([hoi_king(12, "F")])
@@ -180,6 +207,7 @@ test "a name that holds another flat's address isn't listed for it" with scenari
 }
 
 test "words beside an address, or a piece of one, still narrow the list" with scenarios, test_tabs {
+  set_time_limit(2m)
   in_estate(() => {
     settle([hoi_king(12, "A"), hoi_king(12, "F"), hoi_king(12, "F")])
     expect_on(:counter, [

@@ -115,7 +115,7 @@ pub data OrderIndexes {
   owner: store.Index<Text>,
   placed_by: store.Index<Text>,  // The same, without replacements.
   stage: store.Index<Text>,
-  block: store.Index<Text>,  // The names that the order shows, as a search spells them.
+  block: store.Index<Text>,         // The names that the order shows, as a search spells them.
   open_part: store.Index<Text>,     // Its amounts are what has yet to be set aside.
   paid_on: store.Index<time.Date>,  // Its amounts are the cents that were taken.
 }

@@ -98,7 +98,10 @@ view Occupants(newcomer: Str, occupants: [Resident]) {
 }
 
 fn is_found(search: Search, resident: Resident) -> Bool {
-  search.finds(resident.address, "{resident.name} {resident.email} {locale.moment_date(resident.since)}")
+  search.finds(
+    resident.address,
+    "{resident.name} {resident.email} {locale.moment_date(resident.since)}",
+  )
 }
 
 view Confirmed(confirmed: [Resident], blocks: [(Text, Outline)]) {
@@ -106,9 +109,12 @@ view Confirmed(confirmed: [Resident], blocks: [(Text, Outline)]) {
 
   // A resident's row always has their block's name as it is today.
   live search = Search(@query, blocks, _ => false)
-  live rows = confirmed
-    .filter(resident => is_found(@search, resident))
-    .map(resident => Row { resident, address: address_text(resident.address), found_by: @query.search })
+  live rows = confirmed.filter(resident => is_found(@search, resident)).map(resident => Row {
+    resident,
+    address: address_text(resident.address),
+    found_by: @query.search,
+  })
+
   live columns = [
     data_table.column("resident.name", "Name"),
     data_table.column("address", "Flat", also_shows: ["found_by"]),
