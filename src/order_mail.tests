@@ -1,8 +1,10 @@
 import calls { Edit }
-import server/scenarios { TestClient, checkpoint, last_as_reply, set_peer, wait }
+import server/scenarios {
+  TestClient, Checkpoint, checkpoint, kill, last_as_reply, set_peer, start, wait,
+}
 import ./account { signed_in }
 import ./counter
-import ./flats { hoi_king }
+import ./flats { hoi_king, renovate }
 import ./layouts
 import ./orders { order_for, quote_for, ticket_of }
 import ./residents { living_at }
@@ -94,5 +96,37 @@ test "each mail is true when it's sent, and news that's still true is never lost
       expect sent.is_empty() != is_owed_mail
       is_owed_mail = false
     }
+  })
+}
+
+// ## Long outages
+
+// Gives the English part of each subject, sorted, since mails don't go out in order.
+fn subjects_to_ann(since: Checkpoint) -> List<Text> {
+  sent = since.outgoing_calls("MAIL ann@example.com")
+  sent.map(mail => Text(mail.header("subject").cut_text(" 訂單").0)).sorted()
+}
+
+test "mail that's still true is sent after an outage of 74 hours" with scenarios {
+  in_estate(() => {
+    (ann, manager) = (living_at("ann", hoi_king(12, "B")), signed_in("admin"))
+    _ = (order_for(ann, "kitchen_window"), order_for(ann, "kitchen_tap"))
+    since = checkpoint()
+    set_peer("smtp", :down)
+    renovate(manager, hoi_king(12, "B"), "kitchen_window", "WH-150-L")
+    manager.send(Server.counter.set_aside(ticket_of(manager, 1002)))
+    wait(1h)
+    kill()
+    start([])
+    is_collected = each(false, true)
+    if is_collected {
+      manager.send(Server.counter.hand_over(ticket_of(manager, 1002)))
+    }
+
+    wait(73h)
+    set_peer("smtp", :ok)
+    wait(24h)
+    owed: List<Text> = ["Order 1001 needs checking", "Order 1002 is ready to collect"]
+    expect subjects_to_ann(since) == owed[..if is_collected { 1 } else { 2 }]
   })
 }
