@@ -1,6 +1,6 @@
 import calls { Edit }
 import server/scenarios {
-  TestClient, Checkpoint, checkpoint, kill, last_as_reply, set_peer, start, wait,
+  TestClient, Checkpoint, PeerResponse, checkpoint, kill, last_as_reply, set_peer, start, wait,
 }
 import ./account { signed_in }
 import ./counter
@@ -8,6 +8,7 @@ import ./flats { hoi_king, renovate }
 import ./layouts
 import ./orders { order_for, quote_for, ticket_of }
 import ./residents { living_at }
+import ./returns { collect }
 import ./sample { in_estate }
 
 test "a resident is mailed when their order is ready, and if the office cancels it" with scenarios {
@@ -128,5 +129,53 @@ test "mail that's still true is sent after an outage of 74 hours" with scenarios
     wait(24h)
     owed: List<Text> = ["Order 1001 needs checking", "Order 1002 is ready to collect"]
     expect subjects_to_ann(since) == owed[..if is_collected { 1 } else { 2 }]
+  })
+}
+
+// The relay refuses connections, hangs up, never answers or asks to be tried later.
+type Trouble = down | drop | stall | busy
+type Days = Int where 0 <= it <= 1000
+
+// Each spell of an outage may end with a restart of the server.
+type Spells = List<(Trouble, Days, Bool)> where 1 <= it.size <= 3
+
+test "no outage loses any kind of mail that's still true, or sends one that isn't" (spells: Spells)
+    with scenarios {
+  set_time_limit(2m)
+  in_estate(() => {
+    (ann, manager) = (living_at("ann", hoi_king(12, "B")), signed_in("admin"))
+    for fitting_id in ["kitchen_window", "kitchen_tap", "gate_lock", "shower_head"] {
+      _ = order_for(ann, fitting_id)
+    }
+
+    set_peer("smtp", :down)
+    renovate(manager, hoi_king(12, "B"), "kitchen_window", "WH-150-L")
+    manager.send(Server.counter.set_aside(ticket_of(manager, 1002)))
+    manager.send(Server.counter.cancel(ticket_of(manager, 1003), "Faulty"))
+    collect(manager, 1004)
+    for (trouble, days, restarts) in spells {
+      response: PeerResponse = match trouble {
+        :down => :down
+        :drop => :drop
+        :stall => :stall
+        :busy => :status(451)
+      }
+
+      set_peer("smtp", response, optional: true)
+      wait(24h * days)
+      if restarts {
+        kill()
+        start([])
+      }
+    }
+
+    since = checkpoint()
+    set_peer("smtp", :ok)
+    wait(1h)
+    expect subjects_to_ann(since) == [
+      "Order 1001 needs checking",
+      "Order 1002 is ready to collect",
+      "Order 1003 has been cancelled",
+    ]
   })
 }
