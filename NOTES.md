@@ -26,6 +26,7 @@ Orders:
 - An open order whose part differs in number or size from the flat's is always flagged, and never changes unasked. The part changes only when the resident agrees, or a clerk for an order taken at the counter, and the order's history then says so.
 - Someone who has moved out can't switch or keep an order's part, and doesn't learn what is done to the flat afterward, in the app or by mail.
 - A mail never changes an order, and never has a clerk's note.
+- No outage loses a mail about an order while it's still true.
 - A mail about a correction is true when it's sent, and a change that's refused sends none.
 - An order starts as placed, and only the office marks it ready and then collected. Its history says truly what each step was, who took it and when.
 - An order that has been collected or cancelled never changes again, and no order is deleted.

@@ -64,7 +64,7 @@ The first four are also checked on the rows that another release saved, when the
 - Accounts and roles, and that only the office can read its own lists.
 - That a removed manager's invitations are withdrawn, and no others (src/invitations.tests).
 - That the server opens what an older release saved (src/old_data.tests).
-- The mail, including that it's true when it's sent, whatever outages there have been, that it never has a clerk's note, and that a refused change sends none. A mail can arrive twice if the server stops just as the relay takes it. The compiler checks that the code that sends a correction's mail makes no change to the store.
+- The mail, including that no outage loses one that's still true or sends one that isn't, that it never has a clerk's note, and that a refused change sends none. A mail can arrive twice if the server stops just as the relay takes it. One that says that an order is ready is checked only as the server begins to send it, so it still goes if the order moves on while the relay is answering. The compiler checks that the code that sends a correction's mail makes no change to the store.
 - That no two blocks, layouts or fittings in a room read the same, and that nothing is deleted unless it's as it was shown.
 - An order's total, a day's money, the list of returns, and who is shown beside a newcomer.
 - The searches. src/search.tests tries each way of writing an address, in both languages, on generated estates, in every counter tab and under Residents.
@@ -88,3 +88,5 @@ For a hosting service, run `stet release --verify --target x86_64-linux-gnu` and
 - DATA is the folder that it saves in, which has to be on a disk that lasts. After the first start, set DATA_THERE=1, so that it won't start empty if that disk is missing. Back it up with `out/backup --from FOLDER --to NEW_FOLDER`, and never with cp.
 - ADMIN_EMAIL and ADMIN_PASSWORD add a manager. Use an address that's yours, since its mail can reset the password. If no manager can sign in, a new address adds another.
 - SMTP is the mail relay's HOST:PORT, and SMTP_LOGIN is user:password@HOST if it needs a login. MAIL_FROM is the sender's address, and SITE_URL is where a mail's links lead.
+
+A mail about an order waits as long as the relay is down, and is sent soon after it's back, if it's still true. **One that the relay refuses outright is given up,** as for an unknown address or a full mailbox, and only the server's log says so. Mail that an older release gave up isn't sent again.

@@ -115,7 +115,12 @@ fn has_same_records(before: State, after: State) -> Bool {
 
 // Runs until the server stops.
 pub fn send_queued() {
-  Notices {}.run_calls(database, :one_peer, job => send(job.value, job.idempotency_key))
+  Notices {}.run_calls(
+    database,
+    :one_peer,
+    job => send(job.value, job.idempotency_key),
+    options: order_mail.patiently,
+  )
 }
 
 fn is_still_true(notice: Notice) -> Bool { notice_for(database.state(), notice.number) == notice }
@@ -133,7 +138,7 @@ fn send(notice: Notice, key: Str) {
 
   // A relay may be slow to answer, so this looks again just before the mail's last line.
   relay = mail_settings.mailer().relay
-  jobs.require_sent(mail.try_send_smtp_if(relay, key, message, () => is_still_true(notice)))
+  order_mail.require_sent(mail.try_send_smtp_if(relay, key, message, () => is_still_true(notice)))
 }
 
 fn in_english(notice: Notice) -> Text {

@@ -38,9 +38,18 @@ pub fn queue(edit tx: Tx, opened: Opened, news: News) {
   Notices {}.add(edit tx, opened.owner, Notice { email, number: opened.number, news })
 }
 
+// A mail about an order waits as long as an outage lasts.
+pub const patiently = jobs.Options { give_up: :not_ever }
+
+// Such a queue would also go on offering a mail that the relay has refused outright.
+pub fn require_sent(verdict: error.Verdict<Text>) {
+  if verdict is :give_up(reason, _) { fail jobs.give_up(reason) }
+  jobs.require_sent(verdict)
+}
+
 // Runs until the server stops.
 pub fn send_queued() {
-  Notices {}.run_calls(database, :one_peer, job => send(job.value))
+  Notices {}.run_calls(database, :one_peer, job => send(job.value), options: patiently)
 }
 
 // A mail can wait for days if the relay is down, and mails don't go out in order.
@@ -55,7 +64,7 @@ fn send(notice: Notice) {
   Notice { email, number, news } = notice
   subject: Text = "Order {number} {news.english} 訂單 {number} {news.chinese}"
   message = about_order(number, email, subject, subject)
-  jobs.require_sent(mail.try_send_smtp(mail_settings.mailer().relay, "", message))
+  require_sent(mail.try_send_smtp(mail_settings.mailer().relay, "", message))
 }
 
 // Returns a mail whose text ends with a link to the order.

@@ -179,3 +179,19 @@ test "no outage loses any kind of mail that's still true, or sends one that isn'
     ]
   })
 }
+
+test "a mail that the relay refuses outright is given up, and holds up no other" with scenarios {
+  in_estate(() => {
+    (ann, manager) = (living_at("ann", hoi_king(12, "B")), signed_in("admin"))
+    _ = (order_for(ann, "kitchen_window"), order_for(ann, "kitchen_tap"))
+    set_peer("smtp", :status(550))
+    renovate(manager, hoi_king(12, "B"), "kitchen_window", "WH-150-L")
+    manager.send(Server.counter.set_aside(ticket_of(manager, 1002)))
+    wait(1m)
+    since = checkpoint()
+    set_peer("smtp", :ok)
+    manager.send(Server.counter.cancel(ticket_of(manager, order_for(ann, "gate_lock")), "Faulty"))
+    wait(1h)
+    expect subjects_to_ann(since) == ["Order 1003 has been cancelled"]
+  })
+}
