@@ -1,0 +1,60 @@
+import test_tabs { BrowserTab, css }
+import server/scenarios { TestClient, becomes_true, wait }
+import ../share/order_status { Quantity }
+import ./counter { on_shelf }
+import ./flats { hoi_king }
+import ./orders { order_for, ticket_of }
+import ./people { invited }
+import ./residents { living_at }
+import ./sample { in_estate }
+
+const question = "How many are on the shelf?"
+
+fn open_count(tab: BrowserTab) {
+  tab.click("Actions for WS-300")
+  tab.click("Count stock")
+}
+
+// Kit has opened "Count stock" for WS-300, of which there are 20. The scene gets that tab, Ann, who
+// is a resident, and Lam, who is another clerk.
+fn while_counting(scene: fn(BrowserTab, TestClient, TestClient)) {
+  in_estate(() => {
+    tab = invited("kit", :clerk).0.open_tab("/parts")
+    open_count(tab)
+    expect tab.value(question) == "20"
+    scene(tab, living_at("ann", hoi_king(12, "B")), invited("lam", :clerk).0)
+  })
+}
+
+// Returns the order's number.
+fn set_aside(resident: TestClient, clerk: TestClient, fitting_id: Str, quantity: Quantity) -> Int {
+  number = order_for(resident, fitting_id, quantity)
+  clerk.send(Server.counter.set_aside(ticket_of(clerk, number)))
+  number
+}
+
+fn save(tab: BrowserTab, count: Int) {
+  tab.type(question, "{count}")
+  tab.click("Save")
+}
+
+test "a count is refused if parts were set aside before it was typed" with scenarios, test_tabs {
+  while_counting((tab, ann, lam) => {
+    _ = set_aside(ann, lam, "kitchen_stay", 5)
+    expect becomes_true(15s, () => tab.texts(css("tr", showing: "WS-300"))[0].ends_with(" 15 0"))
+    save(tab, 19)
+    expect on_shelf(lam, "WS-300") == 15
+    expect tab.has_text(css("dialog"), "The shelf now has 15")
+    save(tab, 14)
+    expect on_shelf(lam, "WS-300") == 14 and not tab.is_visible(question)
+  })
+}
+
+test "a count is saved if a different part was set aside" with scenarios, test_tabs {
+  while_counting((tab, ann, lam) => {
+    _ = set_aside(ann, lam, "cabinet_hinge", 5)
+    wait(15s)
+    save(tab, 19)
+    expect on_shelf(lam, "WS-300") == 19 and not tab.is_visible(question)
+  })
+}
