@@ -1,9 +1,11 @@
+import calls { Edit }
 import test_tabs { BrowserTab, css }
 import server/scenarios { TestClient, becomes_true, wait }
 import ../share/order_status { Quantity }
-import ./counter { on_shelf }
+import ./counter { on_shelf, put_all_back }
 import ./flats { hoi_king }
 import ./orders { order_for, ticket_of }
+import ./parts
 import ./people { invited }
 import ./residents { living_at }
 import ./sample { in_estate }
@@ -56,5 +58,59 @@ test "a count is saved if a different part was set aside" with scenarios, test_t
     wait(15s)
     save(tab, 19)
     expect on_shelf(lam, "WS-300") == 19 and not tab.is_visible(question)
+  })
+}
+
+type Few = Int where 1 <= it <= 3
+
+// What Lam does to the shelf, and what Kit does in the form.
+type Step = set_aside(Few) | set_other_aside | put_back | count_more(Few) | enter(Few) | save
+type Steps = List<Step> where it.size <= 6
+
+test "a count is saved exactly when the shelf has what the clerk was last told" (
+  steps: Steps,
+  hears_changes: Bool,
+) with scenarios, test_tabs {
+  set_time_limit(2m)
+  while_counting((tab, ann, lam) => {
+    var shelf = 20, told = 20, counted = some(20), held = List<(Int, Int)>()
+    for step in steps + [:save, :enter(1), :save] {
+      tab.set_network(if hears_changes or step == :save { :ok } else { :offline }, optional: true)
+      match step {
+        :set_aside(quantity) => {
+          held.push((set_aside(ann, lam, "kitchen_stay", quantity), quantity))
+          shelf -= quantity
+        }
+        :set_other_aside => _ = set_aside(ann, lam, "cabinet_hinge", 1)
+        :put_back => if held.pop() is some((number, quantity)) {
+          ann.send(Server.orders.cancel(ticket_of(ann, number)))
+          put_all_back(lam)
+          shelf += quantity
+        }
+        :count_more(more) =>
+          shelf = lam.send(Server.parts.count("WS-300", Edit.of(shelf, shelf + more)))
+        :enter(missing) => {
+          tab.type(question, "{20 - missing}")
+          counted = 20 - missing
+        }
+        :save => {
+          tab.click("Save")
+          wait(2s)
+          if counted is some(count) and shelf == told {
+            expect on_shelf(lam, "WS-300") == count and not tab.is_visible(question)
+            return
+          }
+
+          // A count that was refused is no use, so pressing again doesn't save it either.
+          if counted is not none { (told, counted) = (shelf, none) }
+          expect on_shelf(lam, "WS-300") == shelf
+          expect tab.has_text(css("dialog"), "The shelf now has {told},")
+        }
+      }
+
+      wait(2s)
+    }
+
+    panic("the last count should have been saved")
   })
 }
