@@ -60,6 +60,7 @@ Searching:
 - "Keep" answers only the number and the size that were shown. One from before sizes were recorded answers the size that the part had at the upgrade.
 - When a ready order is cancelled or switched, its parts get a line in the counter's tray "To put back", oldest first, which only the office sees. Until a clerk presses "Put back", they can't fill an order, aren't "In stock" and are left out of a count. Putting back doesn't change the order, and a second clerk who presses is told that it's been done. Orders that were cancelled or switched before the tray existed have no line.
 - A line whose size, kind or hand isn't what its number has today offers "Write off" in place of "Put back". A new name or price makes no difference. Writing off removes the line, and changes no stock, order or return, so the return isn't marked as written off. Each press is judged as it reaches the server, and is refused if the line then needs the other button.
+- A count is refused if the number on the shelf isn't what it was when the form was opened, whether or not anything had been typed. The form says what it is now, and takes the next count against that number. That count has to be typed afresh, so a second press doesn't save the old one. Changes that cancel out leave the number the same, so they don't refuse a count.
 - An order can have several returns, each for "Didn't fit", "Faulty" or "Not needed". It stays collected, with the same total and history. Its resident, even a former one, sees each return's time, clerk, quantity, reason and refund.
 - A return is written off if it's faulty, or if its number is no longer sold at that moment. Any other leaves one line in "To put back". Only the office is told which.
 - With "Didn't fit", the clerk may record an exception for the order's flat and fitting. Like any exception it needs a note, which is apart from the return's own.

@@ -70,6 +70,7 @@ The first four are also checked on the rows that another release saved, when the
 - The searches. src/search.tests tries each way of writing an address, in both languages, on generated estates, in every counter tab and under Residents.
 - That the server accepts what it should. src/model.tests compares it with a plain model, on generated orders, corrections, returns, exchanges, put-backs, write-offs, counts and moves, and on the mail about corrections, with outages.
 - That no route tells an outsider what someone has ordered, where they live, their email address, a return's note, or the secrets about exceptions above (src/privacy.tests). These leave out two things that do show: how many orders there have been, and that a part has run out.
+- That a count is refused if the shelf has changed since its form was opened (src/counting.tests).
 - Out-of-date screens, people acting at once, lost replies and crashes.
 
 The Chinese hasn't been read by a native speaker, or seen in a Chinese font.

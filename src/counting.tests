@@ -47,8 +47,11 @@ test "a count is refused if parts were set aside before it was typed" with scena
     save(tab, 19)
     expect on_shelf(lam, "WS-300") == 15
     expect tab.has_text(css("dialog"), "The shelf now has 15")
+    tab.click("Save")
+    expect tab.has_text(css("dialog"), "type what you find") and on_shelf(lam, "WS-300") == 15
     save(tab, 14)
     expect on_shelf(lam, "WS-300") == 14 and not tab.is_visible(question)
+    expect not tab.screen().contains("may not have been saved")
   })
 }
 
@@ -57,6 +60,31 @@ test "a count is saved if a different part was set aside" with scenarios, test_t
     _ = set_aside(ann, lam, "cabinet_hinge", 5)
     wait(15s)
     save(tab, 19)
+    expect on_shelf(lam, "WS-300") == 19 and not tab.is_visible(question)
+  })
+}
+
+test "a count that was typed before a reload doesn't come back" with scenarios, test_tabs {
+  while_counting((tab, ann, lam) => {
+    tab.type(question, "19")
+    _ = set_aside(ann, lam, "kitchen_stay", 5)
+    wait(5s)
+    tab.reload()
+    open_count(tab)
+    expect tab.value(question) == "15"
+  })
+}
+
+test "a count whose reply is lost is saved, and one that makes no sense isn't"
+    with scenarios, test_tabs {
+  while_counting((tab, _, lam) => {
+    save(tab, -1)
+    expect tab.has_text(css("dialog"), "Enter 0 or more.")
+    save(tab, 100_001)
+    expect tab.has_text(css("dialog"), "more than a shelf could hold")
+    tab.set_network(:lost_reply(1))
+    save(tab, 19)
+    wait(30s)
     expect on_shelf(lam, "WS-300") == 19 and not tab.is_visible(question)
   })
 }
@@ -74,7 +102,7 @@ test "a count is saved exactly when the shelf has what the clerk was last told" 
   set_time_limit(2m)
   while_counting((tab, ann, lam) => {
     var shelf = 20, told = 20, counted = some(20), held = List<(Int, Int)>()
-    for step in steps + [:save, :enter(1), :save] {
+    for step in steps + [:save, :enter(1), :save, :enter(1), :save] {
       tab.set_network(if hears_changes or step == :save { :ok } else { :offline }, optional: true)
       match step {
         :set_aside(quantity) => {

@@ -1,6 +1,7 @@
 // The forms that add a part, edit one, and count what's on the shelf.
+import calls { Edit }
 import editing { Draft }
-import ../../../share/catalogue { Kind, Listing }
+import ../../../share/catalogue { Count, Kind, Listing }
 import ../../../src/parts { ListedPart, Version }
 import ../controls { Field, FormButtons, FormDialog, NameFields }
 
@@ -80,23 +81,53 @@ view ListingFields(edit listing: Draft<Listing>) {
   </div>
 }
 
+// A count is of the shelf as it was when the clerk began. So this has no Draft, which would follow
+// other people's changes, and what's typed isn't kept for another time.
 pub view CountForm(version: Version, on.close) {
-  var draft = Draft.of(version.on_shelf)
+  var began_at = version.on_shelf
+  var was_refused = false
+  var is_stale = false  // The field still has the refused count, which a second press mustn't save.
+
+  // Returns false if the shelf has changed, and the clerk then begins again.
+  fn save(counted: Count) -> Bool {
+    if @is_stale {
+      fail calls.invalid("Count again, and type what you find.", field: "counted")
+    }
+
+    _ = await Server.parts.count(version.number, Edit.of(@began_at, counted)) catch e {
+      if e.code != "changed_elsewhere" { fail e }
+      now = version_in(await Server.parts.list(), version.number) else fail e
+      (@began_at, @was_refused, @is_stale) = (now.on_shelf, true, true)
+      return false
+    }
+
+    true
+  }
 
   <FormDialog title="Stock of {version.number}" on.close={on.close()}>
-    <form
-      edits={edit @draft}
-      key={version.number}
-      on.submit={
-        await Server.parts.count(version.number, form)
-        on.close()
+    // allow(unchecked-edit): `save` makes the Edit, which the server checks.
+    <form data-never-store="" on.submit={if await save(form) { on.close() }}>
+      if @was_refused {
+        <p class="alert warning" role="alert">
+          "The stock changed while you were counting, and nothing was saved. The shelf now has {@began_at}, so count again and save."
+        </p>
       }
-    >
-      <Field label="How many are on the shelf?" value={edit @draft} inputmode="numeric" required/>
+      <Field
+        label="How many are on the shelf?"
+        name="counted"
+        value="{@began_at}"
+        on.input={@is_stale = false}
+        inputmode="numeric"
+        required
+      />
       <small class="muted">
         "Leave out any that are set aside for collection, or waiting to be put back."
       </small>
       <FormButtons submit="Save" on.cancel={on.close()}/>
     </form>
   </FormDialog>
+}
+
+pub fn version_in(listed: [ListedPart], number: Str) -> Version? {
+  listed.flat_map(it => it.versions).first_where(it => it.number == number)
 }

@@ -11,7 +11,7 @@ import ../../../src/parts { ListedPart }
 import ../controls { HandBadge, Pictured }
 import ../frame { Shell }
 import ../words { dollars }
-import ./part_forms { CountForm, NewPartForm, PartEditor }
+import ./part_forms { CountForm, NewPartForm, PartEditor, version_in }
 
 data Row {
   part_id: Text,
@@ -130,9 +130,8 @@ view PartForm(open: OpenForm, listed: [ListedPart], on.close) {
       <PartEditor part={part} on.close={on.close()}/>
     }
     :count(number) => {
-      versions = listed.flat_map(it => it.versions)
-      version = versions.first_where(it => it.number == number) else return
-      <CountForm version={version} on.close={on.close()}/>
+      version = version_in(listed, number) else return
+      <CountForm key={number} version={version} on.close={on.close()}/>
     }
   }
 }
