@@ -1,7 +1,6 @@
 # Notes
 
 ## Open questions
-- Should someone who has moved out be told that their open order needs checking? They aren't mailed, since the mail would say what has been done to the flat, and they can't switch or keep. Clerks still see the order under "To check".
 - What should a short address list if it could be either of two flats? In a block with flats 1 and 11, "111 Tower 2" is both Flat 11, 1/F and Flat 1, 11/F. It lists both, and the written address lists just one.
 
 ## Rules that always hold
@@ -72,6 +71,7 @@ Searching:
 - A clerk may fill an order whose correction hasn't been decided, after a warning.
 - A resident is mailed when their order is ready, and if the office cancels it. A mail that's held up is dropped if the order has moved on meanwhile.
 - A resident is mailed when any change to the records gives their open order a correction, or makes it a correction to another number or size, or to no part. That includes one that was undone and is made again. Each order gets its own mail, in both languages, with the number and size of both parts and a link.
+- Someone who has moved out isn't mailed about a correction. Clerks still see their order under "To check".
 - No mail is sent for a correction that the latest "Keep" answers, that's on a counter order, or that was there before such mail began. Nor is one sent for a correction made while the resident was moved out, even if they're confirmed there again. A disabled account is still mailed, as it is about its orders, until a clerk moves it out.
 - A mail about a correction that's held up is dropped if the order has been collected or cancelled, the correction has been decided, undone or replaced, or the resident has moved out. So an outage leaves at most one for each order.
 - In every counter tab and under Residents, a whole address is one such as "Flat B, 12/F, Tower 2" or "12B Tower 2", or in Chinese "海景樓 12樓 B室", with the block first or last. Case, accents and commas make no difference, so nor do they tell two blocks apart. "Flat B, 12/F" lists that flat in each block, and other words beside it narrow that list.

@@ -76,7 +76,7 @@ The first four are also checked on the rows that another release saved, when the
 The Chinese hasn't been read by a native speaker, or seen in a Chinese font.
 
 ## The code
-Start at src/matching.stet, then src/state.stet and src/rules.stet. Orders are saved in src/order_book.stet, and returns in src/returns.stet. src/access.stet says who may do what. Every change passes through src/correction_mail.stet, which queues the mail for any correction that it makes. share/ has the types that the server and the page both use, and site/src/ has the screens.
+Start at src/matching.stet, then src/state.stet and src/rules.stet. Orders are saved in src/order_book.stet, and returns in src/returns.stet. src/access.stet says who may do what, and share/search.stet reads a search. Every change passes through src/correction_mail.stet, which queues the mail for any correction that it makes. share/ has what the server and the page both use, and site/src/ has the screens.
 
 The page uses Stet's look, data tables, dialogs, menus, tabs, toasts, icons and MultiSelect. Parts and addresses are picked from plain selects and not from a combobox, since those lists are short, and a phone has its own picker for them. A resident's orders are tiles and not a table, because there are few and the drawing matters most. The picture of a block is drawn by hand, as it has nothing to sort or filter.
 
