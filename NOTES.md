@@ -1,8 +1,5 @@
 # Notes
 
-## Open questions
-- What should a short address list if it could be either of two flats? In a block with flats 1 and 11, "111 Tower 2" is both Flat 11, 1/F and Flat 1, 11/F. It lists both, and the written address lists just one.
-
 ## Rules that always hold
 Who may see and do what:
 - A **visitor** can only join, sign in or reset a password.
@@ -41,7 +38,7 @@ Returns:
 - A return, its exception and its replacement are saved together or not at all.
 
 Searching:
-- A flat's whole address finds all of that flat's rows, and no other flat's.
+- A flat's whole address finds all of that flat's rows, and no other flat's. A short address that could be two flats lists both, as "111 Tower 2" does in a block with flats 1 and 11.
 
 ## Other rules
 - An invitation to the office is withdrawn with the manager who sent it, even as a resident's, and with any who raised its role. Lowering its role doesn't count. A removed manager's invitation to be a resident stays, and another manager may then raise it. Inviting someone again replaces their invitation, which is then only the new sender's. Disabling or demoting someone who hasn't accepted withdraws nothing, and nor does an upgrade.
