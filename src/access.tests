@@ -6,16 +6,18 @@ import ../share/building { Flat, Outline, Run }
 import ../share/catalogue { Kind, Name }
 import ./account { joined, signed_in }
 import ./blocks
-import ./corrections { resize }
-import ./counter { lines_to_put_back }
+import ./counter
 import ./fittings
-import ./flats { Renovation, hoi_king, renovate }
+import ./flats { Renovation }
 import ./layouts
-import ./orders { order_for, quote_for, ticket_of }
+import ./orders
 import ./people { invited }
-import ./residents { move_in }
-import ./returns { collect, one_not_needed, take_in }
-import ./sample { in_estate }
+import ./helpers/estate { hoi_king, renovate, resize }
+import ./helpers/moving { move_in }
+import ./helpers/ordering { collect, order_for, quote_for, ticket_of }
+import ./helpers/returning { one_not_needed, take_in }
+import ./helpers/scenes { in_estate }
+import ./helpers/stock { lines_to_put_back }
 
 // This fails if a user can see or change what's another's, or use what's only for staff. It finds
 // each export by itself.

@@ -1,9 +1,10 @@
 import test_tabs { BrowserTab, css }
-import server/scenarios { TestClient, wait }
+import server/scenarios { wait }
 import ../share/catalogue { Name }
 import ./account { signed_in }
-import ./layouts { delete_layout }
+import ./layouts
 import ./main { play }
+import ./helpers/estate { delete_layout }
 
 fn add_run_by_form(tab: BrowserTab, lowest: Int, highest: Int) {
   tab.click("Add a run")
@@ -13,10 +14,6 @@ fn add_run_by_form(tab: BrowserTab, lowest: Int, highest: Int) {
   tab.click("Built as drawn: A")
   tab.click("Mirror images: B")
   tab.click("Add")
-}
-
-pub fn delete_block(manager: TestClient, id: Str) {
-  manager.send(Server.blocks.delete(id, Seen.of(manager.send(Server.blocks.one(id)))))
 }
 
 test "a manager adds a block, and gives its floors a layout" with scenarios, test_tabs {

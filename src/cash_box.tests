@@ -1,16 +1,17 @@
 import calls { Seen }
 import test_tabs { BrowserTab, css, open_blank_tab }
 import extra/data_table { Query }
-import server/scenarios { TestClient, anonymous, becomes_true, kill, start, wait }
+import server/scenarios { anonymous, becomes_true, kill, start, wait }
 import ./account { sign_in_by_form, signed_in }
 import ./counter
-import ./exchanges { faulty_exchange }
-import ./flats { hoi_king }
-import ./orders { order_for, quote_for, ticket_of }
+import ./orders
 import ./people { invited }
-import ./residents { living_at }
-import ./returns { Slip, after_collecting, collect, one_not_needed, take_in, wait_until }
-import ./sample { in_estate }
+import ./returns { Slip }
+import ./helpers/estate { hoi_king }
+import ./helpers/moving { living_at }
+import ./helpers/ordering { collect, order_for, quote_for, ticket_of }
+import ./helpers/returning { faulty_exchange, money_on, one_not_needed, take_in }
+import ./helpers/scenes { after_collecting, in_estate, wait_until }
 
 // Kit's browser is 16 hours behind Hong Kong.
 fn counter_abroad() -> BrowserTab {
@@ -81,11 +82,6 @@ test "Returns is in pages, and is searched as the other trays are" with scenario
 
 fn wait_for_clock(hong_kong_time: Str) {
   wait_until(time.parse("2027-{hong_kong_time}:00+08:00") else panic("that's not a time"))
-}
-
-pub fn money_on(clerk: TestClient, day: Str) -> (Dollars, Dollars, Dollars) {
-  found = clerk.send(Server.cash_box.takings(time.Date.parse(day)))
-  (found.taken, found.refunded, found.net)
 }
 
 test "money counts on the Hong Kong day when it changes hands" with scenarios, test_tabs {

@@ -3,11 +3,12 @@ import test_tabs { BrowserTab }
 import server/scenarios { wait }
 import ./account { signed_in }
 import ./counter
-import ./flats { hoi_king, renovate }
 import ./layouts
-import ./orders { order_for, ticket_of }
-import ./residents { living_at, tenancy_of }
-import ./sample { in_estate }
+import ./residents
+import ./helpers/estate { hoi_king, renovate }
+import ./helpers/moving { living_at, tenancy_of }
+import ./helpers/ordering { order_for, ticket_of }
+import ./helpers/scenes { in_estate }
 
 // Names and sizes aren't translated, but none in the sample has four words.
 fn has_english_sentence(tab: BrowserTab) -> Bool {

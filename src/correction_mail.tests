@@ -1,43 +1,27 @@
 import calls { Edit, ExportCall, Seen }
 import tasks
 import server/scenarios {
-  Checkpoint, OutgoingCall, TestClient, checkpoint, kill, listen_at, set_peer, start, wait,
-  write_bytes,
+  Checkpoint, TestClient, checkpoint, kill, listen_at, set_peer, start, wait, write_bytes,
 }
 import ../share/building { Run }
 import ../share/catalogue { Name, Note }
 import ./account { signed_in }
 import ./blocks
-import ./corrections { relist, resize, to_check }
 import ./counter
-import ./exchanges { exchanged }
-import ./flats { Renovation, hoi_king }
+import ./flats { Renovation }
+import ./homes
 import ./layouts
 import ./main { play_with }
-import ./orders { order_for, quote_for, ticket_of }
+import ./orders
 import ./people { invited }
-import ./residents { living_at, move_in, tenancy_of }
-import ./returns { after_collecting, collect, misfit, take_in }
-import ./sample { in_estate }
-import ./homes
-
-// Waits for the queue, and returns the mails about corrections that begin with `prefix`.
-fn mails(since: Checkpoint, prefix: Str = "MAIL") -> List<OutgoingCall> {
-  wait(20s)
-  since.outgoing_calls(prefix).filter(it => it.header("subject").contains("needs checking"))
-}
-
-// Gives each mail's order and the two parts, sorted, since mails don't go out in order.
-pub fn mailed(since: Checkpoint, prefix: Str = "MAIL") -> List<Text> {
-  mails(since, prefix).map(it => gist(it)).sorted()
-}
-
-fn gist(sent: OutgoingCall) -> Text {
-  (subject, lines) = (sent.header("subject"), sent.body.lines())
-  number = subject.words().list()[1].utf8_lossy()
-  (ordered, offered) = (lines[1].cut_text(": ").1 else "", lines[2].cut_text(": ").1 else "")
-  "{number}: {ordered} -> {offered}"
-}
+import ./residents
+import ./sample
+import ./helpers/estate { hoi_king, relist, resize }
+import ./helpers/mailbox { correction_mails, mailed }
+import ./helpers/moving { living_at, move_in, tenancy_of }
+import ./helpers/ordering { collect, order_for, quote_for, ticket_of, to_check }
+import ./helpers/returning { exchanged, misfit, take_in }
+import ./helpers/scenes { after_collecting, in_estate }
 
 const to_long_left = "1001: WH-120-R, 120 mm -> WH-150-L, 150 mm"
 const to_long_right = "1001: WH-120-R, 120 mm -> WH-150-R, 150 mm"
@@ -77,7 +61,7 @@ test "an exception is mailed once, without its note, and leaves the order alone"
   after_ordering((ann, kit, since) => {
     placed = ann.send(Server.orders.one(1001))
     record(kit, "WH-150-L")
-    [sent] = mails(since, "MAIL ann@example.com") else panic("there should be one mail")
+    [sent] = correction_mails(since, "MAIL ann@example.com") else panic("there should be one mail")
     expect sent.header("subject") == "Order 1001 needs checking 訂單 1001 需要確認"
     expect sent.body.trim().lines() == [
       "Our records for your flat have changed.",
@@ -132,7 +116,7 @@ test "a ready order is mailed for a new size, but not for a new price or name" w
     later = checkpoint()
     resize(manager, "stay", "")
     expect mailed(later) == ["1001: WS-300, 300 mm -> WS-300, no size given"]
-    expect mails(later)[0].body.contains("按最新紀錄：WS-300, 未註明尺寸")
+    expect correction_mails(later)[0].body.contains("按最新紀錄：WS-300, 未註明尺寸")
   })
 }
 
@@ -149,7 +133,7 @@ test "a correction that Keep has answered isn't mailed again, but a different on
     expect mailed(since) == [to_long_left, to_long_right]
     record(kit, none)
     expect mailed(since) == [to_long_left, to_long_right, to_nothing]
-    expect mails(since)[2].body.contains("按最新紀錄：此配件沒有相應的零件")
+    expect correction_mails(since)[2].body.contains("按最新紀錄：此配件沒有相應的零件")
   })
 }
 

@@ -1,19 +1,21 @@
 import calls { Edit, Seen }
 import tasks
 import test_tabs { css }
-import extra/data_table { Query }
 import server/scenarios { TestClient }
 import ../share/building { Run }
-import ../share/catalogue { Listing, Name, ShortText }
+import ../share/catalogue { Listing, Name }
 import ./account { signed_in }
 import ./blocks
-import ./counter { on_shelf, put_all_back }
-import ./flats { hoi_king, renovate }
+import ./counter
 import ./layouts
-import ./orders { order_for, quote_for, ticket_of }
+import ./orders
 import ./parts
-import ./residents { living_at, tenancy_of }
-import ./sample { in_estate }
+import ./residents
+import ./helpers/estate { hoi_king, relist, renovate, resize }
+import ./helpers/moving { living_at, tenancy_of }
+import ./helpers/ordering { order_for, quote_for, ticket_of, to_check }
+import ./helpers/scenes { in_estate }
+import ./helpers/stock { on_shelf, put_all_back }
 
 // Ann's flat is mirrored, so her order 1001 is for two of WH-120-R.
 fn after_ordering(scene: fn(TestClient, TestClient)) {
@@ -174,22 +176,6 @@ test "if a switch and a hand-over meet, just one of them happens" with scenarios
     outcome = "{ticket.stage.name} {ticket.item.number} {on_shelf(manager, "WH-120-R")}"
     expect outcome is "placed WH-150-R 12" | "collected WH-120-R 10"
   })
-}
-
-pub fn relist(manager: TestClient, id: Str, change: fn(edit Listing)) {
-  listed = manager.send(Server.parts.list())
-  was = copy (listed.first_where(it => it.id == id) else panic("not listed")).listing
-  var now = copy was
-  change(edit now)
-  _ = manager.send(Server.parts.update(id, Edit.of(was, now)))
-}
-
-pub fn resize(manager: TestClient, id: Str, size: ShortText) {
-  relist(manager, id, listing => { listing.size = size })
-}
-
-pub fn to_check(staff: TestClient) -> List<Int> {
-  staff.send(Server.counter.list(:corrected, Query {})).rows.map(it => it.ticket.number)
 }
 
 test "a new size is a correction, and keeping one's part answers only the size that was shown"

@@ -5,27 +5,13 @@ import ../share/building { Flat, Outline, Run }
 import ../share/catalogue { Name }
 import ./account { signed_in }
 import ./blocks
-import ./flats { hoi_king, item_in }
-import ./orders { order_for, quote_for, ticket_of }
-import ./parts
+import ./orders
 import ./people { invited }
-import ./residents { living_at }
-import ./sample { in_estate }
-
-pub fn on_shelf(staff: TestClient, number: Str) -> Int {
-  versions = staff.send(Server.parts.list()).flat_map(part => part.versions)
-  (versions.first_where(it => it.number == number) else panic("not sold")).on_shelf
-}
-
-pub fn lines_to_put_back(staff: TestClient) -> List<Line> {
-  staff.send(Server.counter.leftovers(Query {})).rows
-}
-
-pub fn put_all_back(staff: TestClient) {
-  for line in lines_to_put_back(staff) {
-    staff.send(Server.counter.put_back(line.order_number, line.step))
-  }
-}
+import ./helpers/estate { hoi_king, item_in }
+import ./helpers/moving { living_at }
+import ./helpers/ordering { order_for, quote_for, ticket_of }
+import ./helpers/scenes { in_estate }
+import ./helpers/stock { on_shelf, put_all_back }
 
 test "a clerk sets an order aside and hands it over, as the resident watches"
     with scenarios, test_tabs {

@@ -2,13 +2,15 @@ import calls { Edit }
 import test_tabs { BrowserTab, css }
 import server/scenarios { TestClient, becomes_true, wait }
 import ../share/order_status { Quantity }
-import ./counter { on_shelf, put_all_back }
-import ./flats { hoi_king }
-import ./orders { order_for, ticket_of }
+import ./counter
+import ./orders
 import ./parts
 import ./people { invited }
-import ./residents { living_at }
-import ./sample { in_estate }
+import ./helpers/estate { hoi_king }
+import ./helpers/moving { living_at }
+import ./helpers/ordering { order_for, ticket_of }
+import ./helpers/scenes { in_estate }
+import ./helpers/stock { on_shelf, put_all_back }
 
 const question = "How many are on the shelf?"
 

@@ -1,15 +1,16 @@
 import calls { Edit }
 import test_tabs { BrowserTab, css }
 import server/scenarios { TestClient, wait }
-import ../share/building { Outline, Run }
+import ../share/building { Run }
 import ../share/catalogue { Listing, Name }
 import ./account { signed_in }
 import ./blocks
 import ./fittings
-import ./flats { Renovation, hoi_king, renovate }
+import ./flats { Renovation }
 import ./layouts
 import ./parts
-import ./sample { in_estate }
+import ./helpers/estate { hoi_king, renovate }
+import ./helpers/scenes { in_estate }
 
 // Everything of the estate's that can be deleted.
 type Record = block | run | layout | fitting | part | exception

@@ -3,22 +3,22 @@ import test_tabs { css }
 import extra/data_table { Query }
 import server/scenarios { TestClient, becomes_true, checkpoint, wait }
 import ./account { signed_in }
-import ./corrections { relist, resize, to_check }
-import ./counter { on_shelf }
-import ./flats { hoi_king, item_in }
+import ./counter
+import ./flats
 import ./homes
 import ./layouts
-import ./orders { order_for, quote_for, ticket_of }
-import ./residents { living_at, move_in, tenancy_of }
-import ./returns {
-  Slip, after_collecting, collect, misfit, open_form, record_fitted, refunds_of, take_in, taking,
-  tray_of,
+import ./orders
+import ./residents
+import ./returns { Slip }
+import ./helpers/estate { hoi_king, item_in, relist, resize }
+import ./helpers/moving { living_at, move_in, tenancy_of }
+import ./helpers/ordering { collect, order_for, quote_for, ticket_of, to_check }
+import ./helpers/returning {
+  exchanged, faulty_exchange, misfit, open_return_form, record_fitted, refunds_of, take_in, taking,
 }
-import ./sample { in_estate }
+import ./helpers/scenes { after_collecting, in_estate }
+import ./helpers/stock { on_shelf, tray_of }
 
-pub fn exchanged(slip: Slip) -> Slip { Slip { ..slip, is_exchange: true } }
-
-pub const faulty_exchange = Slip { quantity: 1, reason: :faulty, is_exchange: true }
 const misfit_exchange = Slip { quantity: 1, reason: :didnt_fit, is_exchange: true }
 
 fn orders_in(clerk: TestClient, tray: counter.Tray) -> List<Int> {
@@ -174,7 +174,7 @@ fn is_exchanged_once(clerk: TestClient) -> Bool {
 test "the form shows the replacement and its total first, and the two orders link to each other"
     with scenarios, test_tabs {
   after_collecting("kitchen_window", 2, (ann, kit) => {
-    tab = open_form(kit, "Didn't fit")
+    tab = open_return_form(kit, "Didn't fit")
     tab.type("How many", "2")
     tab.click("Order a replacement")
     expect tab.texts(css(".replacement :is(code, output)")) == ["WH-120-R", "HK$96.00"]
@@ -206,7 +206,7 @@ test "the form shows the replacement and its total first, and the two orders lin
 
 test "a replacement's new price is refused once, and then shown" with scenarios, test_tabs {
   after_collecting("kitchen_tap", 1, (_, kit) => {
-    tab = open_form(kit, "Faulty")
+    tab = open_return_form(kit, "Faulty")
     tab.click("Order a replacement")
     relist(signed_in("admin"), "mixer", listing => { listing.price = 350 })
     wait(20s)
@@ -221,7 +221,7 @@ test "a replacement's new price is refused once, and then shown" with scenarios,
 test "a replacement follows the choices that still show after a change of reason"
     with scenarios, test_tabs {
   after_collecting("kitchen_window", 1, (_, kit) => {
-    tab = open_form(kit, "Didn't fit")
+    tab = open_return_form(kit, "Didn't fit")
     record_fitted(tab, "WH-150-L")
     tab.click("Order a replacement")
     reason = each("Faulty", "Not needed")

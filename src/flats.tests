@@ -1,23 +1,9 @@
 import test_tabs { css }
-import server/scenarios { TestClient }
+import server/scenarios
 import ./account { signed_in }
 import ./people { invited }
-import ./sample { in_estate }
-import ./blocks { delete_block }
-
-// Returns a flat in the sample's Hoi King House.
-pub fn hoi_king(floor: Int, name: Str) -> Flat { Flat { block_id: "hoi_king", floor, name } }
-
-pub fn item_in(staff: TestClient, flat: Flat, fitting_id: Str) -> Item? {
-  lines = staff.send(Server.flats.record(flat)).lines
-  (try lines.first_where(line => line.fitting.id == fitting_id)).fitted
-}
-
-// Records a flat's first exception for a fitting.
-pub fn renovate(staff: TestClient, flat: Flat, fitting_id: Str, number: Text?) {
-  change: Edit<Renovation?> = Edit.of(none, some(Renovation { number, note: "Renovated" }))
-  _ = staff.send(Server.flats.set_exception(flat, fitting_id, change))
-}
+import ./helpers/estate { delete_block, hoi_king, item_in, renovate }
+import ./helpers/scenes { in_estate }
 
 test "the floor decides the size, and a mirror image swaps only a handed part" with scenarios {
   in_estate(() => {

@@ -1,9 +1,9 @@
 import test_tabs { css }
 import server/scenarios
 import ./account { joined, signed_in }
-import ./flats { hoi_king, renovate }
-import ./residents { living_at }
-import ./sample { in_estate }
+import ./helpers/estate { hoi_king, renovate }
+import ./helpers/moving { living_at }
+import ./helpers/scenes { in_estate }
 
 test "a resident of a mirrored flat finds a part by its room and its name"
     with scenarios, test_tabs {

@@ -3,14 +3,10 @@ import server/scenarios { TestClient }
 import ../share/catalogue { Kind, Name }
 import ./account { signed_in }
 import ./main { play }
-import ./parts { add_handle, delete_part }
+import ./helpers/estate { add_handle, delete_part }
 
 fn add_fitting(manager: TestClient, english: Title, kind: Kind) -> Text {
   manager.send(Server.fittings.add(Name { english }, :kitchen, kind))
-}
-
-pub fn delete_layout(manager: TestClient, id: Str) {
-  manager.send(Server.layouts.delete(id, Seen.of(manager.send(Server.layouts.sheet(id)))))
 }
 
 test "a manager fills in a layout, and a copy of it is changed by itself"

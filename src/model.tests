@@ -2,22 +2,26 @@
 // would pass a server that refused too much, and this wouldn't. It's all about the kitchen window.
 import calls { Edit, Seen }
 import extra/data_table { Query }
-import server/scenarios { Reply, TestClient, checkpoint, kill, set_peer, start }
+import server/scenarios { TestClient, checkpoint, kill, set_peer, start }
 import ../share/building { Flat }
 import ../share/catalogue { Dollars, Item }
 import ../share/order_status { Reason, Stage }
 import ./account { signed_in }
 import ./cash_box
-import ./correction_mail { mailed }
-import ./corrections { resize }
-import ./counter { lines_to_put_back, on_shelf }
-import ./flats { Renovation, hoi_king, item_in }
+import ./counter
+import ./flats { Renovation }
 import ./layouts
-import ./orders { Quote, Ticket, ticket_of }
+import ./orders { Quote, Ticket }
 import ./parts
-import ./residents { living_at, move_in, tenancy_of }
-import ./returns { taking }
-import ./sample { in_estate }
+import ./residents
+import ./returns
+import ./helpers/estate { hoi_king, item_in, renovate, resize }
+import ./helpers/mailbox { mailed }
+import ./helpers/moving { living_at, move_in, tenancy_of }
+import ./helpers/ordering { ticket_of }
+import ./helpers/returning { taking }
+import ./helpers/scenes { in_estate }
+import ./helpers/stock { lines_to_put_back, on_shelf }
 
 table Handle  | number: Str | opposite: Str {
   short_left  | "WH-120-L"  | "WH-120-R"

@@ -7,7 +7,7 @@ import ./blocks
 import ./fittings
 import ./layouts
 import ./main { play }
-import ./sample { in_estate }
+import ./helpers/scenes { in_estate }
 
 test "a second fitting or block can't take a Chinese name that's in use" with scenarios {
   in_estate(() => {

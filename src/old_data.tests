@@ -12,16 +12,15 @@ import extra/data_table { Query }
 import server/scenarios { checkpoint, kill, start, wait }
 import ../share/catalogue { Name }
 import ./account { signed_in }
-import ./cash_box { money_on }
-import ./correction_mail { mailed }
-import ./corrections { relist, resize, to_check }
-import ./counter { lines_to_put_back, on_shelf }
-import ./exchanges { faulty_exchange }
+import ./counter
 import ./main { play_on }
-import ./orders { ticket_of }
+import ./orders
 import ./people { id_of, invited, names_in_people }
-import ./returns { one_not_needed, refunds_of, take_in, tray_of }
-import ./search { rename }
+import ./helpers/estate { relist, rename_block, resize }
+import ./helpers/mailbox { mailed }
+import ./helpers/ordering { ticket_of, to_check }
+import ./helpers/returning { faulty_exchange, money_on, one_not_needed, refunds_of, take_in }
+import ./helpers/stock { lines_to_put_back, on_shelf, tray_of }
 
 const header: [u8] = embed "old_data/state.0"
 const journal: [u8] = embed "old_data/state.1"
@@ -111,7 +110,7 @@ test "a correction from before the upgrade isn't mailed until it changes" with s
 test "an older order is found by the address that it shows, even after its block is renamed"
     with scenarios {
   on_old_data(() => {
-    rename("hoi_king", Name { english: "Tower 1" })
+    rename_block("hoi_king", Name { english: "Tower 1" })
     query = Query { search: each("Flat B,12/F,Hoi King House", "12B Tower 1") }
     expect signed_in("admin").send(Server.counter.list(:everything, query)).total == 5
   })

@@ -1,15 +1,16 @@
 import calls { Edit }
 import server/scenarios {
-  TestClient, Checkpoint, PeerResponse, checkpoint, kill, last_as_reply, set_peer, start, wait,
+  PeerResponse, TestClient, checkpoint, kill, last_as_reply, set_peer, start, wait,
 }
 import ./account { signed_in }
 import ./counter
-import ./flats { hoi_king, renovate }
 import ./layouts
-import ./orders { order_for, quote_for, ticket_of }
-import ./residents { living_at }
-import ./returns { collect }
-import ./sample { in_estate }
+import ./orders
+import ./helpers/estate { hoi_king, renovate }
+import ./helpers/mailbox { subjects_to_ann }
+import ./helpers/moving { living_at }
+import ./helpers/ordering { collect, order_for, quote_for, ticket_of }
+import ./helpers/scenes { in_estate }
 
 test "a resident is mailed when their order is ready, and if the office cancels it" with scenarios {
   in_estate(() => {
@@ -101,12 +102,6 @@ test "each mail is true when it's sent, and news that's still true is never lost
 }
 
 // ## Long outages
-
-// Gives the English part of each subject, sorted, since mails don't go out in order.
-fn subjects_to_ann(since: Checkpoint) -> List<Text> {
-  sent = since.outgoing_calls("MAIL ann@example.com")
-  sent.map(mail => Text(mail.header("subject").cut_text(" 訂單").0)).sorted()
-}
 
 test "mail that's still true is sent after an outage of 74 hours" with scenarios {
   in_estate(() => {

@@ -4,25 +4,14 @@ import server/scenarios { TestClient, anonymous, kill, start, wait }
 import ../share/catalogue { Listing }
 import ./account { joined, signed_in }
 import ./counter
-import ./flats { hoi_king, renovate }
 import ./homes
 import ./layouts
-import ./parts { delete_part }
-import ./residents { living_at, move_in, tenancy_of }
-import ./sample { in_estate }
-
-pub fn quote_for(resident: TestClient, fitting_id: Str) -> Quote {
-  offer = resident.send(Server.homes.offer(fitting_id))
-  Quote { flat: offer.flat, fitting_id, item: offer.item else panic("there's no part") }
-}
-
-pub fn order_for(resident: TestClient, fitting_id: Str, quantity: Quantity = 1) -> Int {
-  resident.send(Server.orders.place(Seen.of(quote_for(resident, fitting_id)), quantity))
-}
-
-pub fn ticket_of(person: TestClient, number: Int) -> Seen<Ticket> {
-  Seen.of(person.send(Server.orders.one(number)).ticket)
-}
+import ./parts
+import ./residents
+import ./helpers/estate { delete_part, hoi_king, renovate }
+import ./helpers/moving { living_at, move_in, tenancy_of }
+import ./helpers/ordering { order_for, quote_for, ticket_of }
+import ./helpers/scenes { in_estate }
 
 test "a resident orders, sees their orders, and cancels one" with scenarios, test_tabs {
   in_estate(() => {

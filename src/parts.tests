@@ -1,21 +1,9 @@
 import test_tabs { css }
-import server/scenarios { TestClient }
-import ../share/catalogue { Name, Pair }
+import server/scenarios
 import ./account { joined, signed_in }
 import ./main { play }
 import ./people { invited }
-
-const handle = Listing { name: Name { english: "Handle" }, size: "120 mm", price: 48 }
-
-pub fn add_handle(manager: TestClient) -> Text {
-  manager.send(Server.parts.add(handle, :window_handle, :pair(Pair { left: "H-L", right: "H-R" })))
-}
-
-pub fn delete_part(manager: TestClient, id: Str) {
-  listed = manager.send(Server.parts.list())
-  part = listed.first_where(it => it.id == id) else panic("not listed")
-  manager.send(Server.parts.delete(id, Seen.of(part.listing)))
-}
+import ./helpers/estate { add_handle, delete_part, handle_listing }
 
 test "the parts start empty, and only the office sees them" with scenarios, test_tabs {
   play(() => {
@@ -57,7 +45,7 @@ test "no two parts share a number" with scenarios {
   play(() => {
     manager = signed_in("admin")
     _ = add_handle(manager)
-    expect manager.send(Server.parts.add(handle, :tap, :single("H-R"))) fails e
+    expect manager.send(Server.parts.add(handle_listing, :tap, :single("H-R"))) fails e
       and e.message == "Another part already has the number H-R."
   })
 }

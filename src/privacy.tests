@@ -9,14 +9,19 @@ import ../share/order_status { Correction }
 import ./account { joined, signed_in }
 import ./blocks { ListedBlock, ListedRun }
 import ./counter
-import ./flats { Renovation, hoi_king, item_in, renovate }
+import ./flats { Renovation }
 import ./homes
 import ./main { play }
-import ./orders { Quote, Ticket, order_for, quote_for, ticket_of }
+import ./orders { Quote, Ticket }
 import ./people { invited }
-import ./residents { living_at, move_in, tenancy_of }
-import ./returns { Slip, Tally, collect, one_not_needed, taking }
-import ./sample { in_estate }
+import ./residents
+import ./returns { Slip, Tally }
+import ./sample
+import ./helpers/estate { hoi_king, item_in, renovate }
+import ./helpers/moving { living_at, move_in, tenancy_of }
+import ./helpers/ordering { collect, order_for, quote_for, ticket_of }
+import ./helpers/returning { one_not_needed, taking }
+import ./helpers/scenes { in_estate }
 
 test "only staff can tell what a member's email address is" with scenarios {
   set_time_limit(5m)

@@ -3,14 +3,16 @@ import tasks
 import test_tabs { css }
 import server/scenarios { TestClient, becomes_true, kill, start, wait }
 import ./account { signed_in }
-import ./counter { lines_to_put_back, on_shelf, put_all_back }
-import ./flats { hoi_king }
+import ./counter
 import ./layouts
-import ./orders { order_for, ticket_of }
-import ./parts { delete_part }
+import ./orders
+import ./parts
 import ./people { invited }
-import ./residents { living_at }
-import ./sample { in_estate }
+import ./helpers/estate { delete_part, hoi_king }
+import ./helpers/moving { living_at }
+import ./helpers/ordering { order_for, ticket_of }
+import ./helpers/scenes { in_estate }
+import ./helpers/stock { lines_to_put_back, on_shelf, put_all_back }
 
 test "a cancelled order's lock isn't on the shelf until a clerk has put it back"
     with scenarios, test_tabs {

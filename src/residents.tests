@@ -1,31 +1,14 @@
 import test_tabs { BrowserTab, css, open_tab }
-import server/scenarios { TestClient, becomes_true, wait }
+import server/scenarios { becomes_true, wait }
 import ../share/building { Outline }
 import ../share/catalogue { Name }
 import ./account { join_by_form, joined, signed_in }
-import ./blocks { delete_block }
-import ./flats { hoi_king }
-import ./orders { order_for }
+import ./blocks
 import ./people { invited }
-import ./sample { in_estate }
-
-// Returns a new resident, whose flat has been confirmed.
-pub fn living_at(name: Str, flat: Flat) -> TestClient {
-  resident = joined(name)
-  move_in(resident, name, flat)
-  resident
-}
-
-pub fn move_in(resident: TestClient, name: Str, flat: Flat) {
-  manager = signed_in("admin")
-  resident.send(Server.homes.ask(flat))
-  manager.send(Server.residents.confirm(tenancy_of(manager, name)))
-}
-
-pub fn tenancy_of(staff: TestClient, name: Str) -> Seen<Tenancy> {
-  everyone = staff.send(Server.residents.list())
-  Seen.of((everyone.first_where(it => it.name == name) else panic("not listed")).tenancy)
-}
+import ./helpers/estate { delete_block, hoi_king }
+import ./helpers/moving { living_at, move_in, tenancy_of }
+import ./helpers/ordering { order_for }
+import ./helpers/scenes { in_estate }
 
 test "a newcomer names their flat, and a clerk confirms it and later moves them out"
     with scenarios, test_tabs {

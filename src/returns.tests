@@ -1,74 +1,23 @@
-import calls { ExportCall }
 import tasks
-import test_tabs { BrowserTab, css }
+import test_tabs { css }
 import server/saved_state
-import server/scenarios { TestClient, anonymous, becomes_true, checkpoint, kill, start, wait }
-import ../share/catalogue { Dollars }
+import server/scenarios { anonymous, becomes_true, kill, start, wait }
 import ./account { signed_in }
-import ./corrections { relist, to_check }
-import ./counter { lines_to_put_back, on_shelf, put_all_back }
-import ./flats { hoi_king, item_in, renovate }
+import ./counter
+import ./flats
 import ./homes
-import ./layouts
-import ./orders { order_for, ticket_of }
-import ./parts { delete_part }
+import ./orders
+import ./parts
 import ./people { invited }
-import ./residents { living_at }
 import ./roles { Role }
-import ./sample { in_estate }
-
-pub fn collect(clerk: TestClient, number: Int) {
-  clerk.send(Server.counter.set_aside(ticket_of(clerk, number)))
-  clerk.send(Server.counter.hand_over(ticket_of(clerk, number)))
+import ./helpers/estate { delete_part, hoi_king, item_in, relist, renovate, unplan }
+import ./helpers/moving { living_at }
+import ./helpers/ordering { collect, order_for, ticket_of, to_check }
+import ./helpers/returning {
+  misfit, one_not_needed, open_return_form, record_fitted, refunds_of, take_in, taking,
 }
-
-// Ann, of Flat B, 12/F, has collected order 1001 from Kit, who is a clerk. The scene gets them
-// both.
-pub fn after_collecting(fitting_id: Str, quantity: Quantity, scene: fn(TestClient, TestClient)) {
-  in_estate(() => {
-    (ann, (kit, _)) = (living_at("ann", hoi_king(12, "B")), invited("kit", :clerk))
-    collect(kit, order_for(ann, fitting_id, quantity))
-    scene(ann, kit)
-  })
-}
-
-fn tally_of(person: TestClient, order_number: Int) -> Seen<Tally> {
-  taken_back = person.send(Server.orders.returns(order_number)).sum(it => it.quantity)
-  Seen.of(Tally { order_number, taken_back })
-}
-
-// The call that an up-to-date form would make.
-pub fn taking(clerk: TestClient, order_number: Int, slip: Slip) -> ExportCall<()> {
-  Records { line, sold } = clerk.send(Server.returns.records(order_number))
-  offered = if slip.fitted is some(fitted) {
-    item_numbered(sold, fitted.number)
-  } else {
-    line?.fitted
-  }
-
-  replaced = Seen.of(line?.exception?.renovation)
-  Server.returns.take_back(tally_of(clerk, order_number), replaced, Seen.of(offered), slip)
-}
-
-fn item_numbered(sold: [ListedPart], number: Text?) -> Item? {
-  part = try sold.first_where(it => it.versions.any(version => version.number == number))
-  version = try part.versions.first_where(it => it.number == number)
-  Item { number: version.number, kind: part.kind, hand: version.hand, listing: part.listing }
-}
-
-pub fn take_in(clerk: TestClient, order_number: Int, slip: Slip) {
-  clerk.send(taking(clerk, order_number, slip))
-}
-
-pub fn refunds_of(person: TestClient, order_number: Int) -> List<Dollars> {
-  person.send(Server.orders.returns(order_number)).map(it => it.refund)
-}
-
-pub fn tray_of(clerk: TestClient) -> List<Text> {
-  lines_to_put_back(clerk).map(it => "{it.quantity} of {it.item.number}")
-}
-
-pub const one_not_needed = Slip { quantity: 1, reason: :not_needed }
+import ./helpers/scenes { after_collecting, in_estate, wait_until }
+import ./helpers/stock { on_shelf, put_all_back, tray_of }
 
 test "parts come back at the order's price, up to the number that was collected" with scenarios {
   after_collecting("kitchen_window", 3, (ann, kit) => {
@@ -136,11 +85,6 @@ test "of three clerks who each take back one hinge at once, one does" with scena
   })
 }
 
-// Waits until the server's clock says this.
-pub fn wait_until(time: Moment) {
-  wait(time - Moment.epoch() - Duration.from_ms(checkpoint().at))
-}
-
 test "a clerk has 30 days from the collection, and a manager has no limit" with scenarios {
   in_estate(() => {
     (ann, _) = (living_at("ann", hoi_king(12, "B")), invited("kit", :clerk))
@@ -172,12 +116,6 @@ test "exactly 30 days after the collection is still in time" {
     and e.kind is :forbidden
 }
 
-pub fn unplan(manager: TestClient, fitting_id: Str, number: Text) {
-  for layout in manager.send(Server.layouts.list()) {
-    _ = manager.send(Server.layouts.set_part(layout.id, fitting_id, Edit.of(some(number), none)))
-  }
-}
-
 test "a part that's no longer sold is refunded and written off" with scenarios {
   after_collecting("kitchen_tap", 1, (_, kit) => {
     manager = signed_in("admin")
@@ -203,18 +141,11 @@ test "a returned part can't be deleted until it has been put back" with scenario
 
 // ## The order's page
 
-pub fn open_form(clerk: TestClient, reason: Str, number: Int = 1001) -> BrowserTab {
-  tab = clerk.open_tab("/orders/{number}")
-  tab.click("Take back")
-  tab.type("Reason", reason)
-  tab
-}
-
 test "a clerk sees the refund first, and the resident sees each return but never its note"
     with scenarios, test_tabs {
   after_collecting("kitchen_window", 3, (ann, kit) => {
     relist(signed_in("admin"), "handle", listing => { listing.price = 60 })
-    tab = open_form(kit, "Not needed")
+    tab = open_return_form(kit, "Not needed")
     expect tab.texts(css(".refund")) == ["HK$48.00"]
     tab.click("Take back and refund")
     expect tab.is_visible("Taken back. Refund HK$48.00.")
@@ -263,7 +194,8 @@ test "the second of two clerks is told that the returns have changed, whether or
     with scenarios, test_tabs {
   has_heard = each(false, true)
   after_collecting("cabinet_hinge", 3, (_, kit) => {
-    (first, second) = (open_form(kit, "Not needed"), open_form(invited("lam", :clerk).0, "Faulty"))
+    (first, second) =
+      (open_return_form(kit, "Not needed"), open_return_form(invited("lam", :clerk).0, "Faulty"))
     if not has_heard {
       second.set_network(:late_request(2s))
       second.click("Take back and refund")
@@ -283,7 +215,7 @@ test "the second of two clerks is told that the returns have changed, whether or
 
 test "a return whose reply is lost is refunded once" with scenarios, test_tabs {
   after_collecting("cabinet_hinge", 3, (_, kit) => {
-    tab = open_form(kit, "Not needed")
+    tab = open_return_form(kit, "Not needed")
     tab.set_network(:lost_reply(1))
     tab.click("Take back and refund")
     expect becomes_true(1m, () => tab.is_visible("Taken back. Refund HK$18.50."))
@@ -293,21 +225,11 @@ test "a return whose reply is lost is refunded once" with scenarios, test_tabs {
 
 // ## Correcting the flat
 
-pub fn misfit(number: Text?) -> Slip {
-  Slip { quantity: 1, reason: :didnt_fit, fitted: Renovation { number, note: "Measured" } }
-}
-
-pub fn record_fitted(tab: BrowserTab, part: Str) {
-  tab.click("Record what's really fitted")
-  tab.type("Which part", part)
-  tab.type("Note for the flat's record", "Measured")
-}
-
 test "what's really fitted is recorded as an ordinary exception, for that flat alone"
     with scenarios, test_tabs {
   after_collecting("kitchen_window", 2, (ann, kit) => {
     _ = order_for(ann, "kitchen_window")
-    tab = open_form(kit, "Didn't fit")
+    tab = open_return_form(kit, "Didn't fit")
     record_fitted(tab, "WH-150-L")
     tab.click("Take back and refund")
     expect tray_of(kit) == ["1 of WH-120-R"] and to_check(kit) == [1002]
@@ -339,7 +261,7 @@ test "an exception that the clerk wasn't shown isn't replaced, but doesn't stop 
     with scenarios, test_tabs {
   after_collecting("kitchen_window", 2, (_, kit) => {
     (flat, plain) = (hoi_king(12, "B"), taking(kit, 1001, one_not_needed))
-    tab = open_form(kit, "Didn't fit")
+    tab = open_return_form(kit, "Didn't fit")
     record_fitted(tab, "WH-150-L")
     renovate(signed_in("admin"), flat, "kitchen_window", "WH-120-L")
     wait(20s)
@@ -361,7 +283,7 @@ test "an exception that the clerk wasn't shown isn't replaced, but doesn't stop 
 
 test "an exception that's hidden by a change of reason isn't saved" with scenarios, test_tabs {
   after_collecting("kitchen_window", 1, (_, kit) => {
-    tab = open_form(kit, "Didn't fit")
+    tab = open_return_form(kit, "Didn't fit")
     record_fitted(tab, "WH-150-L")
     tab.type("Reason", "Faulty")
     tab.click("Take back and refund")
@@ -377,7 +299,7 @@ test "parts come back after their fitting has been deleted, though with no excep
     name = kit.send(Server.orders.one(1001)).fitting
     manager.send(Server.fittings.delete("kitchen_tap", Seen.of(name)))
     expect take_in(kit, 1001, misfit("TP-220")) fails e and e.message.contains("no longer listed")
-    tab = open_form(kit, "Didn't fit")
+    tab = open_return_form(kit, "Didn't fit")
     expect not tab.is_visible("Record what's really fitted")
     tab.click("Take back and refund")
     expect tray_of(kit) == ["1 of TP-220"]

@@ -2,23 +2,18 @@ import calls { Edit, Seen }
 import test_tabs { css }
 import server/scenarios
 import ./account { signed_in }
-import ./blocks { delete_block }
+import ./blocks
 import ./counter
 import ./fittings
-import ./flats { Renovation, renovate }
-import ./layouts { delete_layout }
+import ./flats { Renovation }
+import ./layouts
 import ./main { play }
-import ./orders { order_for, ticket_of }
-import ./parts { delete_part }
-import ./residents { living_at, tenancy_of }
-
-// Runs a scene on a server that has the sample estate.
-pub fn in_estate(scene: fn()) {
-  play(() => {
-    signed_in("admin").send(Server.sample.load())
-    scene()
-  })
-}
+import ./parts
+import ./residents
+import ./helpers/estate { delete_block, delete_layout, delete_part, renovate }
+import ./helpers/moving { living_at, tenancy_of }
+import ./helpers/ordering { order_for, ticket_of }
+import ./helpers/scenes { in_estate }
 
 test "a manager loads the sample, but never over other records" with scenarios, test_tabs {
   play(() => {
@@ -35,7 +30,7 @@ test "a manager loads the sample, but never over other records" with scenarios, 
 test "a block can be edited around its residents, and an estate that's unused can be deleted"
     with scenarios {
   in_estate(() => {
-    flat = flats.hoi_king(12, "B")
+    flat = estate.hoi_king(12, "B")
     (ann, manager) = (living_at("ann", flat), signed_in("admin"))
     number = order_for(ann, "kitchen_tap")
     renovate(manager, flat, "kitchen_window", "WH-150-L")

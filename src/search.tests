@@ -1,18 +1,18 @@
-import calls { Edit, Seen }
+import calls { Seen }
 import test_tabs { BrowserTab, css, open_blank_tab }
 import extra/data_table { Query }
 import server/scenarios { TestClient, wait }
 import ../share/building { Flat, FlatName, Outline, Run }
 import ../share/catalogue { Name }
 import ./account { joined, signed_in }
-import ./blocks { delete_block }
-import ./corrections { resize }
+import ./blocks
 import ./counter { Tray }
-import ./flats { hoi_king }
-import ./orders { order_for, quote_for, ticket_of }
-import ./residents { living_at, move_in, tenancy_of }
-import ./returns { collect, one_not_needed, take_in }
-import ./sample { in_estate }
+import ./residents
+import ./helpers/estate { delete_block, hoi_king, rename_block, resize }
+import ./helpers/moving { living_at, move_in, tenancy_of }
+import ./helpers/ordering { collect, order_for, quote_for, ticket_of }
+import ./helpers/returning { one_not_needed, take_in }
+import ./helpers/scenes { in_estate }
 
 // Returns the id of a new block, which has these flats on each floor from G/F to 22/F.
 fn add_block(name: Name, flats: List<FlatName>) -> Text {
@@ -152,7 +152,7 @@ test "an order is still found by the address that it shows after its block is re
   in_estate(() => {
     (tower_2, manager) = (copy settle_towers()[1].block_id, signed_in("admin"))
     if each(true, false) {
-      rename(tower_2, Name { english: "East" })
+      rename_block(tower_2, Name { english: "East" })
       expect_on(:counter, [("Flat B, 12/F, East", "bo"), ("12B East", "bo")])
     } else {
       manager.send(Server.residents.end(tenancy_of(manager, "bo")))
@@ -274,12 +274,6 @@ fn Place.but(self, difference: Difference) -> Place {
 
 fn Tower.title(self) -> Name { Name { english: @english, chinese: @chinese } }
 
-pub fn rename(block_id: Text, name: Name) {
-  manager = signed_in("admin")
-  was = manager.send(Server.blocks.one(block_id)).outline
-  _ = manager.send(Server.blocks.update(block_id, Edit.of(was, Outline { ..was, name })))
-}
-
 // Gives each place a resident, who has a row in every tab. If `is_renamed`, each block had the next
 // one's name when its orders were placed.
 fn populate(places: [Place], is_renamed: Bool) -> List<Flat> {
@@ -307,8 +301,8 @@ fn populate(places: [Place], is_renamed: Bool) -> List<Flat> {
 
   resize(manager, "hinge", "40 mm cup")
   if is_renamed {
-    for id in ids { rename(id, Name { english: id }) }
-    for i, id in ids { rename(id, Tower.all[i].title()) }
+    for id in ids { rename_block(id, Name { english: id }) }
+    for i, id in ids { rename_block(id, Tower.all[i].title()) }
   }
 
   flats

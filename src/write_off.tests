@@ -5,16 +5,17 @@ import server/scenarios { TestClient, kill, start, wait }
 import ../share/catalogue { Kind, Listing, Name, Numbers, Pair }
 import ../share/order_status { Quantity }
 import ./account { signed_in }
-import ./corrections { relist, resize }
-import ./counter { lines_to_put_back, on_shelf }
-import ./exchanges { exchanged }
-import ./flats { hoi_king }
-import ./orders { order_for, ticket_of }
-import ./parts { delete_part }
+import ./counter
+import ./orders
+import ./parts
 import ./people { invited }
-import ./residents { living_at }
-import ./returns { Slip, after_collecting, one_not_needed, refunds_of, take_in, tray_of, unplan }
-import ./sample { in_estate }
+import ./returns { Slip }
+import ./helpers/estate { delete_part, hoi_king, relist, resize, unplan }
+import ./helpers/moving { living_at }
+import ./helpers/ordering { order_for, ticket_of }
+import ./helpers/returning { exchanged, one_not_needed, refunds_of, take_in }
+import ./helpers/scenes { after_collecting, in_estate }
+import ./helpers/stock { lines_to_put_back, on_shelf, tray_of }
 
 fn open_tray(clerk: TestClient) -> BrowserTab { clerk.open_tab("/counter?tray=to_put_back") }
 
