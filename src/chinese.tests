@@ -1,11 +1,9 @@
-import calls { Edit }
 import test_tabs { BrowserTab }
 import server/scenarios { wait }
 import ./account { signed_in }
 import ./counter
-import ./layouts
 import ./residents
-import ./helpers/estate { hoi_king, renovate }
+import ./helpers/estate { hoi_king, plan_window, renovate }
 import ./helpers/moving { living_at, tenancy_of }
 import ./helpers/ordering { order_for, ticket_of }
 import ./helpers/scenes { in_estate }
@@ -37,8 +35,7 @@ test "whatever overtakes a resident's decision, they're told in Chinese" with sc
     flat = hoi_king(12, "B")
     (ann, manager) = (living_at("ann", flat), signed_in("admin"))
     _ = order_for(ann, "kitchen_window")
-    planned: Edit<Text?> = Edit.of(some("WH-120-L"), some("WH-150-L"))
-    _ = manager.send(Server.layouts.set_part("small_low", "kitchen_window", planned))
+    plan_window(manager, "WH-120-L", "WH-150-L")
     tab = ann.open_tab("{decision.address}?lang=zh-HK")
     if decision == :cancel { tab.click("取消訂單") }
     if is_sent_first {

@@ -1,22 +1,23 @@
-import calls { Edit, ExportCall, Seen }
+import calls { Edit, Seen }
 import tasks
 import server/scenarios {
   Checkpoint, TestClient, checkpoint, kill, listen_at, set_peer, start, wait, write_bytes,
 }
 import ../share/building { Run }
-import ../share/catalogue { Name, Note }
+import ../share/catalogue { Name }
 import ./account { signed_in }
 import ./blocks
 import ./counter
-import ./flats { Renovation }
 import ./homes
-import ./layouts
 import ./main { play_with }
 import ./orders
 import ./people { invited }
 import ./residents
 import ./sample
-import ./helpers/estate { hoi_king, relist, resize }
+import ./helpers/estate {
+  anns_flat, exception_in, hoi_king, plan_window, relist, remove_exception, renovate, renovating,
+  resize,
+}
 import ./helpers/mailbox { correction_mails, mailed }
 import ./helpers/moving { living_at, move_in, tenancy_of }
 import ./helpers/ordering { collect, order_for, quote_for, ticket_of, to_check }
@@ -36,31 +37,10 @@ fn after_ordering(scene: fn(TestClient, TestClient, Checkpoint)) {
   })
 }
 
-fn exception_of(clerk: TestClient) -> Renovation? {
-  lines = clerk.send(Server.flats.record(hoi_king(12, "B"))).lines
-  (try lines.first_where(line => line.fitting.id == "kitchen_window")).exception?.renovation
-}
-
-// Records what's fitted to Ann's kitchen window.
-fn record(clerk: TestClient, number: Text?, note: Note = "Measured on site") {
-  change = Edit.of(exception_of(clerk), some(Renovation { number, note }))
-  _ = clerk.send(Server.flats.set_exception(hoi_king(12, "B"), "kitchen_window", change))
-}
-
-fn remove_exception(clerk: TestClient) {
-  seen = Seen.of(exception_of(clerk) else panic("there's no exception"))
-  clerk.send(Server.flats.remove_exception(hoi_king(12, "B"), "kitchen_window", seen))
-}
-
-fn plan(was: Text?, now: Text?) {
-  change = Edit.of(was, now)
-  _ = signed_in("admin").send(Server.layouts.set_part("small_low", "kitchen_window", change))
-}
-
 test "an exception is mailed once, without its note, and leaves the order alone" with scenarios {
   after_ordering((ann, kit, since) => {
     placed = ann.send(Server.orders.one(1001))
-    record(kit, "WH-150-L")
+    renovate(kit, anns_flat, "kitchen_window", "WH-150-L", note: "Measured on site")
     [sent] = correction_mails(since, "MAIL ann@example.com") else panic("there should be one mail")
     expect sent.header("subject") == "Order 1001 needs checking 訂單 1001 需要確認"
     expect sent.body.trim().lines() == [
@@ -81,7 +61,7 @@ test "an exception is mailed once, without its note, and leaves the order alone"
     expect (now.ticket.item, now.history) == (placed.ticket.item, placed.history)
     expect to_check(kit) == [1001]
 
-    record(kit, "WH-150-L", "Measured again")
+    renovate(kit, anns_flat, "kitchen_window", "WH-150-L", note: "Measured again")
     expect mailed(since) == [to_long_left] and since.places_reached("Measured").is_empty()
   })
 }
@@ -92,7 +72,7 @@ test "a layout's change is mailed for each resident's open order, in their own h
     _ = order_for(living_at("bo", hoi_king(12, "A")), "kitchen_window")
     collect(kit, order_for(ann, "kitchen_window"))
     _ = kit.send(Server.counter.place(Seen.of(quote_for(ann, "kitchen_window")), "Mrs Ho", 1))
-    plan("WH-120-L", "WH-150-L")
+    plan_window(signed_in("admin"), "WH-120-L", "WH-150-L")
     expect mailed(since, "MAIL ann@example.com") == [to_long_right]
     expect mailed(since, "MAIL bo@example.com") == ["1002: WH-120-L, 120 mm -> WH-150-L, 150 mm"]
     expect mailed(since).size == 2
@@ -123,15 +103,15 @@ test "a ready order is mailed for a new size, but not for a new price or name" w
 test "a correction that Keep has answered isn't mailed again, but a different one is"
     with scenarios {
   after_ordering((ann, kit, since) => {
-    record(kit, "WH-150-L")
+    renovate(kit, anns_flat, "kitchen_window", "WH-150-L")
     expect mailed(since) == [to_long_left]
     ann.send(Server.orders.keep_part(ticket_of(ann, 1001)))
-    remove_exception(kit)
-    record(kit, "WH-150-L")
+    remove_exception(kit, anns_flat, "kitchen_window")
+    renovate(kit, anns_flat, "kitchen_window", "WH-150-L")
     expect mailed(since) == [to_long_left]
-    record(kit, "WH-150-R")
+    renovate(kit, anns_flat, "kitchen_window", "WH-150-R")
     expect mailed(since) == [to_long_left, to_long_right]
-    record(kit, none)
+    renovate(kit, anns_flat, "kitchen_window", none)
     expect mailed(since) == [to_long_left, to_long_right, to_nothing]
     expect correction_mails(since)[2].body.contains("按最新紀錄：此配件沒有相應的零件")
   })
@@ -173,14 +153,14 @@ test "changing, removing or adding a run is mailed, for each of a resident's ord
 test "a correction is mailed again if it was undone, but not if only its cause has changed"
     with scenarios {
   after_ordering((_, kit, since) => {
-    record(kit, "WH-150-R")
+    renovate(kit, anns_flat, "kitchen_window", "WH-150-R")
     expect mailed(since) == [to_long_right]
-    remove_exception(kit)
+    remove_exception(kit, anns_flat, "kitchen_window")
     expect mailed(since) == [to_long_right]
-    record(kit, "WH-150-R")
+    renovate(kit, anns_flat, "kitchen_window", "WH-150-R")
     expect mailed(since) == [to_long_right, to_long_right]
-    plan("WH-120-L", "WH-150-L")
-    remove_exception(kit)
+    plan_window(signed_in("admin"), "WH-120-L", "WH-150-L")
+    remove_exception(kit, anns_flat, "kitchen_window")
     expect mailed(since) == [to_long_right, to_long_right]
   })
 }
@@ -195,7 +175,7 @@ test "someone who has moved out isn't mailed what is done to the flat" with scen
     }
 
     _ = order_for(living_at("bo", hoi_king(12, "B")), "kitchen_window")
-    record(kit, "WH-150-L")
+    renovate(kit, anns_flat, "kitchen_window", "WH-150-L")
     expect mailed(since, "MAIL ann@example.com").is_empty() and to_check(kit) == [1001, 1002]
     expect mailed(since) == ["1002: WH-120-R, 120 mm -> WH-150-L, 150 mm"]
   })
@@ -214,8 +194,8 @@ fn restart_and_restore_relay() {
 test "after an outage and a restart, only the latest correction is mailed" with scenarios {
   after_ordering((_, kit, since) => {
     set_peer("smtp", :down)
-    record(kit, "WH-150-L")
-    record(kit, "WH-150-R")
+    renovate(kit, anns_flat, "kitchen_window", "WH-150-L")
+    renovate(kit, anns_flat, "kitchen_window", "WH-150-R")
     restart_and_restore_relay()
     expect mailed(since) == [to_long_right]
   })
@@ -230,15 +210,15 @@ fn make(ann: TestClient, kit: TestClient, meanwhile: Meanwhile) {
     :cancels => ann.send(Server.orders.cancel(ticket_of(ann, 1001)))
     :collects => collect(kit, 1001)
     :moves_out => kit.send(Server.residents.end(tenancy_of(kit, "ann")))
-    :is_undone => remove_exception(kit)
+    :is_undone => remove_exception(kit, anns_flat, "kitchen_window")
   }
 }
 
 test "a mail that an outage held up is dropped if it's no longer true" with scenarios {
   after_ordering((ann, kit, since) => {
     set_peer("smtp", :down)
-    record(kit, "WH-150-L")
-    record(kit, "WH-150-R")
+    renovate(kit, anns_flat, "kitchen_window", "WH-150-L")
+    renovate(kit, anns_flat, "kitchen_window", "WH-150-R")
     make(ann, kit, Meanwhile.all[each(0..Meanwhile.all.size)])
     restart_and_restore_relay()
     expect mailed(since).is_empty()
@@ -248,9 +228,14 @@ test "a mail that an outage held up is dropped if it's no longer true" with scen
 test "a correction that comes back during an outage is mailed once" with scenarios {
   after_ordering((_, kit, since) => {
     set_peer("smtp", :down)
-    record(kit, "WH-150-L")
-    if each(true, false) { record(kit, "WH-150-R") } else { remove_exception(kit) }
-    record(kit, "WH-150-L")
+    renovate(kit, anns_flat, "kitchen_window", "WH-150-L")
+    if each(true, false) {
+      renovate(kit, anns_flat, "kitchen_window", "WH-150-R")
+    } else {
+      remove_exception(kit, anns_flat, "kitchen_window")
+    }
+
+    renovate(kit, anns_flat, "kitchen_window", "WH-150-L")
     restart_and_restore_relay()
     expect mailed(since) == [to_long_left]
   })
@@ -268,7 +253,7 @@ test "a mail is dropped if it stops being true while the relay is answering" wit
     move_in(manager, "Estate manager", hoi_king(12, "B"))
     _ = order_for(manager, "kitchen_window")
     listen_at("relay", 2525)
-    record(manager, "WH-150-L")
+    renovate(manager, anns_flat, "kitchen_window", "WH-150-L")
     for (line, answer) in [
       ("220 Hi", "EHLO"), ("250 Hi", "MAIL"), ("250 OK", "RCPT"), ("250 OK", "DATA"),
     ] {
@@ -276,7 +261,7 @@ test "a mail is dropped if it stops being true while the relay is answering" wit
     }
 
     is_undone = each(false, true)
-    if is_undone { remove_exception(manager) }
+    if is_undone { remove_exception(manager, anns_flat, "kitchen_window") }
     is_completed = as_relay("354 Go on").contains("\r\n.\r\n")
     expect is_completed != is_undone
   })
@@ -284,15 +269,10 @@ test "a mail is dropped if it stops being true while the relay is answering" wit
 
 // ## Crashes, and people acting at once
 
-fn recording(number: Text?) -> ExportCall<Renovation?> {
-  change: Edit<Renovation?> = Edit.of(none, some(Renovation { number, note: "Measured on site" }))
-  Server.flats.set_exception(hoi_king(12, "B"), "kitchen_window", change)
-}
-
 test "whatever fails, an exception is mailed exactly if it was saved" with scenarios {
   after_ordering((_, kit, since) => {
     set_peer("smtp", :down, optional: true)
-    _ = simulate(() => kit.post_call(recording("WH-150-L")))
+    _ = simulate(() => kit.post_call(renovating(anns_flat, "kitchen_window", "WH-150-L")))
     restart_and_restore_relay()
     expected: List<Text> = if to_check(kit) == [1001] { [to_long_left] } else { [] }
     expect mailed(since) == expected
@@ -305,12 +285,15 @@ test "when three clerks record an exception at once, only the one that's saved i
     clerks = [kit, invited("lam", :clerk).0, invited("mei", :clerk).0]
     numbers: List<Text?> = ["WH-150-L", "WH-150-R", none]
     simulate(only: [], () => {
-      replies = tasks.map_index(3, i => clerks[i].post_call(recording(numbers[i])))
+      replies = tasks.map_index(
+        3,
+        i => clerks[i].post_call(renovating(anns_flat, "kitchen_window", numbers[i])),
+      )
       expect replies.count(reply => reply.status() < 300) == 1
     })
 
-    saved =
-      numbers.find((exception_of(kit) else panic("one was saved")).number) else panic("it's theirs")
+    exception = exception_in(kit, anns_flat, "kitchen_window") else panic("one was saved")
+    saved = numbers.find(exception.number) else panic("it's theirs")
     expect mailed(since) == [[to_long_left, to_long_right, to_nothing][saved]]
   })
 }

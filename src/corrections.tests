@@ -7,11 +7,10 @@ import ../share/catalogue { Listing, Name }
 import ./account { signed_in }
 import ./blocks
 import ./counter
-import ./layouts
 import ./orders
 import ./parts
 import ./residents
-import ./helpers/estate { hoi_king, relist, renovate, resize }
+import ./helpers/estate { hoi_king, plan_window, relist, renovate, resize }
 import ./helpers/moving { living_at, tenancy_of }
 import ./helpers/ordering { order_for, quote_for, ticket_of, to_check }
 import ./helpers/scenes { in_estate }
@@ -26,10 +25,6 @@ fn after_ordering(scene: fn(TestClient, TestClient)) {
   })
 }
 
-fn correct_layout(manager: TestClient, was: Text?, now: Text?) {
-  _ = manager.send(Server.layouts.set_part("small_low", "kitchen_window", Edit.of(was, now)))
-}
-
 table Change  | gives: Str? {
   layout      | "WH-150-R"
   exception   | "WH-150-L"
@@ -42,7 +37,7 @@ fn make(manager: TestClient, change: Change) {
   listed = runs.first_where(it => it.run.layout_id == "small_low") else panic("it's in the sample")
   flipped = Run { ..listed.run, as_drawn: listed.run.mirrored, mirrored: listed.run.as_drawn }
   match change {
-    :layout => correct_layout(manager, "WH-120-L", "WH-150-L")
+    :layout => plan_window(manager, "WH-120-L", "WH-150-L")
     :exception => renovate(manager, hoi_king(12, "B"), "kitchen_window", "WH-150-L")
     :mirroring => _ =
       manager.send(Server.blocks.update_run("hoi_king", listed.id, Edit.of(listed.run, flipped)))
@@ -96,11 +91,11 @@ test "a resident keeps their part, and is asked again only about a different one
     tab.click("Keep this part")
     expect tab.count(css("nav .badge")) == 0
       and manager.send(Server.counter.counts()).corrected == 0
-    correct_layout(manager, "WH-150-L", none)
+    plan_window(manager, "WH-150-L", none)
     tab.reload()
     expect tab.texts(css(".correction button")) == ["Keep this part"]
     expect ann.send(Server.orders.switch_part(ticket_of(ann, 1001))) fails e and e.kind is :invalid
-    correct_layout(manager, none, "WH-120-L")
+    plan_window(manager, none, "WH-120-L")
     expect ticket_of(ann, 1001).value.correction is none
   })
 }

@@ -9,7 +9,7 @@ import ./fittings
 import ./flats { Renovation }
 import ./layouts
 import ./parts
-import ./helpers/estate { hoi_king, renovate }
+import ./helpers/estate { hoi_king, renovate, renovating }
 import ./helpers/scenes { in_estate }
 
 // Everything of the estate's that can be deleted.
@@ -64,8 +64,7 @@ fn change(manager: TestClient, record: Record, id: Str) {
       _ = manager.send(Server.parts.update(id, Edit.of(spare, Listing { ..spare, price: 2 })))
     :exception => {
       was = Renovation { number: none, note: "Renovated" }
-      noted: Edit<Renovation?> = Edit.of(some(was), some(Renovation { ..was, note: "Leaks" }))
-      _ = manager.send(Server.flats.set_exception(hoi_king(12, "B"), id, noted))
+      _ = manager.send(renovating(hoi_king(12, "B"), id, none, note: "Leaks", shown: was))
     }
   }
 }

@@ -1,4 +1,4 @@
-import calls { Edit, Seen }
+import calls { Seen }
 import test_tabs { css }
 import extra/data_table { Query }
 import server/scenarios { TestClient, becomes_true, checkpoint, wait }
@@ -6,11 +6,10 @@ import ./account { signed_in }
 import ./counter
 import ./flats
 import ./homes
-import ./layouts
 import ./orders
 import ./residents
 import ./returns { Slip }
-import ./helpers/estate { hoi_king, item_in, relist, resize }
+import ./helpers/estate { hoi_king, item_in, plan_window, relist, resize }
 import ./helpers/moving { living_at, move_in, tenancy_of }
 import ./helpers/ordering { collect, order_for, quote_for, ticket_of, to_check }
 import ./helpers/returning {
@@ -31,11 +30,6 @@ fn is_untouched(clerk: TestClient) -> Bool {
     and tray_of(clerk).is_empty()
     and clerk.send(Server.flats.renovated("hoi_king")).is_empty()
     and orders_in(clerk, :everything) == [1001]
-}
-
-fn plan_long_handle() {
-  longer: Edit<Text?> = Edit.of(some("WH-120-L"), some("WH-150-L"))
-  _ = signed_in("admin").send(Server.layouts.set_part("small_low", "kitchen_window", longer))
 }
 
 test "a replacement is the resident's own order, for the part that's really fitted" with scenarios {
@@ -70,7 +64,7 @@ test "a part that didn't fit isn't replaced by the same part, or by none" with s
       expect is_untouched(kit)
     }
 
-    plan_long_handle()
+    plan_window(signed_in("admin"), "WH-120-L", "WH-150-L")
     take_in(kit, 1001, misfit_exchange)
     replacement = kit.send(Server.orders.one(1002))
     expect (replacement.ticket.item.number, replacement.total) == ("WH-150-R", 76)
@@ -91,7 +85,7 @@ test "nothing is saved if the replacement's part or price isn't what was shown" 
   after_collecting("kitchen_window", 1, (_, kit) => {
     (plain, corrected) =
       (taking(kit, 1001, faulty_exchange), taking(kit, 1001, exchanged(misfit("WH-150-L"))))
-    plan_long_handle()
+    plan_window(signed_in("admin"), "WH-120-L", "WH-150-L")
     relist(signed_in("admin"), "long_handle", listing => { listing.price = 80 })
     for call in [plain, corrected] {
       expect kit.send(call) fails e and e.message.contains("part or price has changed")

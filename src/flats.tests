@@ -2,7 +2,7 @@ import test_tabs { css }
 import server/scenarios
 import ./account { signed_in }
 import ./people { invited }
-import ./helpers/estate { delete_block, hoi_king, item_in, renovate }
+import ./helpers/estate { delete_block, hoi_king, item_in, plan_window, renovate, renovating }
 import ./helpers/scenes { in_estate }
 
 test "the floor decides the size, and a mirror image swaps only a handed part" with scenarios {
@@ -69,8 +69,7 @@ test "an exception overrides the layout, isn't mirrored, and is for one flat alo
     renovate(manager, flat, "kitchen_window", "WH-150-L")
     renovate(manager, flat, "kitchen_tap", none)
     renovate(manager, flat, "laundry_rack", "LR-450")
-    corrected: Edit<Text?> = Edit.of(some("WH-120-L"), some("WH-120-R"))
-    _ = manager.send(Server.layouts.set_part("small_low", "kitchen_window", corrected))
+    plan_window(manager, "WH-120-L", "WH-120-R")
 
     expect item_in(manager, flat, "kitchen_window")?.number == "WH-150-L"
     expect item_in(manager, flat, "kitchen_tap") is none
@@ -81,9 +80,9 @@ test "an exception overrides the layout, isn't mirrored, and is for one flat alo
 
     expect delete_block(manager, "hoi_king") fails e
       and e.message == "That would remove flat B on floor 12, which has an exception."
-    expect renovate(manager, flat, "kitchen_window", "WH-150-R") fails e
+    expect manager.send(renovating(flat, "kitchen_window", "WH-150-R")) fails e
       and e.code == "changed_elsewhere"
-    expect renovate(manager, hoi_king(14, "B"), "kitchen_tap", none) fails e
+    expect manager.send(renovating(hoi_king(14, "B"), "kitchen_tap", none)) fails e
       and e.kind is :not_found
   })
 }

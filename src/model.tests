@@ -10,12 +10,11 @@ import ./account { signed_in }
 import ./cash_box
 import ./counter
 import ./flats { Renovation }
-import ./layouts
 import ./orders { Quote, Ticket }
 import ./parts
 import ./residents
 import ./returns
-import ./helpers/estate { hoi_king, item_in, renovate, resize }
+import ./helpers/estate { hoi_king, item_in, plan_window, renovate, resize }
 import ./helpers/mailbox { mailed }
 import ./helpers/moving { living_at, move_in, tenancy_of }
 import ./helpers/ordering { ticket_of }
@@ -355,10 +354,7 @@ fn renovation(handle: Handle?) -> Renovation {
 fn change_records(clients: [TestClient], model: Model, action: Action) {
   office = clients[Int(Person.office)]
   match action {
-    :plan(handle) => {
-      change = Edit.of(number_of(model.planned), number_of(handle))
-      _ = office.send(Server.layouts.set_part("small_low", "kitchen_window", change))
-    }
+    :plan(handle) => plan_window(office, number_of(model.planned), number_of(handle))
     :resize(handle, length) => resize(office, part_id(handle.number), length.text)
     :renovate(resident, handle) => {
       flat = flat_of(resident)

@@ -1,12 +1,10 @@
-import calls { Edit }
 import server/scenarios {
   PeerResponse, TestClient, checkpoint, kill, last_as_reply, set_peer, start, wait,
 }
 import ./account { signed_in }
 import ./counter
-import ./layouts
 import ./orders
-import ./helpers/estate { hoi_king, renovate }
+import ./helpers/estate { hoi_king, plan_window, renovate }
 import ./helpers/mailbox { subjects_to_ann }
 import ./helpers/moving { living_at }
 import ./helpers/ordering { collect, order_for, quote_for, ticket_of }
@@ -55,8 +53,7 @@ fn make(ann: TestClient, manager: TestClient, move: Move) -> Bool {
     // Ann's flat is as drawn, so her part is the layout's.
     was = quote_for(ann, "kitchen_window").item.number
     now: Text = if was == "WH-120-L" { "WH-150-L" } else { "WH-120-L" }
-    change: Edit<Text?> = Edit.of(some(was), some(now))
-    _ = manager.send(Server.layouts.set_part("small_low", "kitchen_window", change))
+    plan_window(manager, was, now)
   }
 
   seen = ticket_of(ann, 1001)

@@ -1,14 +1,10 @@
-import calls { Edit }
 import test_tabs { css }
 import server/scenarios { TestClient, anonymous, kill, start, wait }
-import ../share/catalogue { Listing }
 import ./account { joined, signed_in }
 import ./counter
 import ./homes
-import ./layouts
-import ./parts
 import ./residents
-import ./helpers/estate { delete_part, hoi_king, renovate }
+import ./helpers/estate { delete_part, hoi_king, relist, renovate, unplan }
 import ./helpers/moving { living_at, move_in, tenancy_of }
 import ./helpers/ordering { order_for, quote_for, ticket_of }
 import ./helpers/scenes { in_estate }
@@ -75,8 +71,7 @@ test "nothing is ordered if the part or the price isn't the one that was shown" 
     if each(true, false) {
       renovate(manager, quote.flat, "kitchen_window", each(some("WH-120-L"), none))
     } else {
-      dearer = Listing { ..quote.item.listing, price: 480 }
-      _ = manager.send(Server.parts.update("handle", Edit.of(quote.item.listing, dearer)))
+      relist(manager, "handle", listing => { listing.price = 480 })
     }
 
     expect ann.send(Server.orders.place(Seen.of(quote), 1)) fails e
@@ -136,11 +131,7 @@ test "a part that's out of stock can be ordered, and then can't be deleted"
     tab.visit("/find/floor_drain")
     expect tab.is_visible("Out of stock, so it will take longer")
     tab.click("Place order")
-    dropped: Edit<Text?> = Edit.of(some("DG-100"), none)
-    for layout in manager.send(Server.layouts.list()) {
-      _ = manager.send(Server.layouts.set_part(layout.id, "floor_drain", dropped))
-    }
-
+    unplan(manager, "floor_drain", "DG-100")
     expect delete_part(manager, "grate") fails e
       and e.message == "An order for DG-100 is still open."
   })
@@ -226,12 +217,7 @@ test "a resident who reads Chinese is told in Chinese that a new price stopped t
   in_estate(() => {
     (ann, manager) = (living_at("ann", hoi_king(12, "B")), signed_in("admin"))
     tab = ann.open_tab("/find/kitchen_tap?lang=zh-HK")
-    listing = quote_for(ann, "kitchen_tap").item.listing
-    _ = manager.send(Server.parts.update("mixer", Edit.of(listing, Listing {
-      ..listing,
-      price: 999,
-    })))
-
+    relist(manager, "mixer", listing => { listing.price = 999 })
     wait(5s)
     tab.click("確認訂購")
     expect tab.has_text(css("form"), "內容已有更改") and ann.send(Server.orders.mine()).is_empty()

@@ -1,15 +1,15 @@
 // Each of these plays a scene twice, changing only a secret, and fails if any route then sends an
 // outsider something different.
 import calls { Edit, Seen }
-import server/scenarios { Reply, TestClient, anonymous }
+import server/scenarios { TestClient, anonymous }
 import server/two_worlds
 import ../share/building { Flat, Outline, Run }
-import ../share/catalogue { Item, Listing, Name, Note }
+import ../share/catalogue { Item, Listing, Name }
 import ../share/order_status { Correction }
 import ./account { joined, signed_in }
 import ./blocks { ListedBlock, ListedRun }
 import ./counter
-import ./flats { Renovation }
+import ./flats
 import ./homes
 import ./main { play }
 import ./orders { Quote, Ticket }
@@ -17,7 +17,7 @@ import ./people { invited }
 import ./residents
 import ./returns { Slip, Tally }
 import ./sample
-import ./helpers/estate { hoi_king, item_in, renovate }
+import ./helpers/estate { hoi_king, item_in, renovate, renovating }
 import ./helpers/moving { living_at, move_in, tenancy_of }
 import ./helpers/ordering { collect, order_for, quote_for, ticket_of }
 import ./helpers/returning { one_not_needed, taking }
@@ -77,11 +77,13 @@ test "a resident can't tell what the clerks have noted about their flat, or who 
     (flat, manager, (kit, _)) = (hoi_king(12, "B"), signed_in("admin"), invited("kit", :clerk))
     bo = outsider_at(flat)
     number = order_for(bo, "kitchen_window")
+    illegal = renovating(flat, "kitchen_window", new_handle.number, note: "Fitted without a permit")
+    leaking = renovating(flat, "kitchen_window", new_handle.number, note: "Leak")
     _ = worlds.secretly_either(
       owner: manager,
       outsiders: [bo],
-      () => note_window(manager, flat, "Fitted without a permit"),
-      () => note_window(kit, flat, "Leak"),
+      () => manager.post_call(illegal),
+      () => kit.post_call(leaking),
     )
 
     _ = manager.send(Server.flats.record(flat))
@@ -123,11 +125,8 @@ test "a neighbour can't tell that another flat has an exception" with scenarios 
     // Bo has a correction of his own to decide about, and Cy only claims to live in the flat.
     renovate(manager, hoi_king(13, "B"), "kitchen_window", "WH-120-L")
     cy.send(Server.homes.ask(flat))
-    _ = worlds.secretly(
-      owner: manager,
-      outsiders: [bo, cy],
-      () => note_window(manager, flat, "New"),
-    )
+    secret = renovating(flat, "kitchen_window", new_handle.number)
+    _ = worlds.secretly(owner: manager, outsiders: [bo, cy], () => manager.post_call(secret))
     _ = manager.send(Server.flats.record(flat))
     guess = ticket_of(bo, number).value
     for outsider in [bo, cy] { pry_at_window(outsider, flat, guess) }
@@ -160,7 +159,8 @@ fn renovate_after_bo(leaving: Leaving) {
     if leaving == :asks_again { bo.send(Server.homes.ask(flat)) }
     if leaving == :moves_upstairs { move_in(bo, "bo", hoi_king(13, "B")) }
 
-    _ = worlds.secretly(owner: manager, outsiders: [bo], () => note_window(manager, flat, "New"))
+    secret = renovating(flat, "kitchen_window", new_handle.number)
+    _ = worlds.secretly(owner: manager, outsiders: [bo], () => manager.post_call(secret))
     _ = manager.send(Server.flats.record(flat))
     pry_at_window(bo, flat, placed)
   })
@@ -175,11 +175,6 @@ const new_handle = Item {
     size: "150 mm",
     price: 76,
   },
-}
-
-fn note_window(clerk: TestClient, flat: Flat, note: Note) -> Reply {
-  change: Edit<Renovation?> = Edit.of(none, some(Renovation { number: new_handle.number, note }))
-  clerk.post_call(Server.flats.set_exception(flat, "kitchen_window", change))
 }
 
 // Guesses that the flat's kitchen window has the new handle, and then that it hasn't.
@@ -197,7 +192,7 @@ fn pry_at_window(outsider: TestClient, flat: Flat, placed: Ticket) {
 test "the outsiders' guess at the new handle is right" with scenarios {
   in_estate(() => {
     manager = signed_in("admin")
-    _ = note_window(manager, hoi_king(12, "B"), "New")
+    renovate(manager, hoi_king(12, "B"), "kitchen_window", new_handle.number)
     expect item_in(manager, hoi_king(12, "B"), "kitchen_window") == new_handle
   })
 }

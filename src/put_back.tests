@@ -4,11 +4,10 @@ import test_tabs { css }
 import server/scenarios { TestClient, becomes_true, kill, start, wait }
 import ./account { signed_in }
 import ./counter
-import ./layouts
 import ./orders
 import ./parts
 import ./people { invited }
-import ./helpers/estate { delete_part, hoi_king }
+import ./helpers/estate { delete_part, hoi_king, plan_window, unplan }
 import ./helpers/moving { living_at }
 import ./helpers/ordering { order_for, ticket_of }
 import ./helpers/scenes { in_estate }
@@ -55,8 +54,7 @@ test "an order that's switched and then cancelled leaves two lines, which a coun
   in_estate(() => {
     (ann, manager) = (living_at("ann", hoi_king(12, "B")), signed_in("admin"))
     manager.send(Server.counter.set_aside(ticket_of(manager, order_for(ann, "kitchen_window", 2))))
-    longer: Edit<Text?> = Edit.of(some("WH-120-L"), some("WH-150-L"))
-    _ = manager.send(Server.layouts.set_part("small_low", "kitchen_window", longer))
+    plan_window(manager, "WH-120-L", "WH-150-L")
     ann.send(Server.orders.switch_part(ticket_of(ann, 1001)))
     manager.send(Server.counter.set_aside(ticket_of(manager, 1001)))
     manager.send(Server.counter.cancel(ticket_of(manager, 1001), "Faulty"))
@@ -106,11 +104,7 @@ test "of three clerks who put back one line at once, one does" with scenarios {
 
 test "a part that's waiting to be put back can't be deleted" with scenarios {
   with_lock_in_tray((_, manager) => {
-    dropped: Edit<Text?> = Edit.of(some("GL-60-R"), none)
-    for layout in manager.send(Server.layouts.list()) {
-      _ = manager.send(Server.layouts.set_part(layout.id, "gate_lock", dropped))
-    }
-
+    unplan(manager, "gate_lock", "GL-60-R")
     _ = manager.send(Server.parts.count("GL-60-R", Edit.of(1, 0)))
     expect delete_part(manager, "gate_lock") fails e
       and e.message.contains("GL-60-L is waiting to be put back")

@@ -1,8 +1,8 @@
 // Reads and changes the estate's records: its parts, layouts, blocks and exceptions.
-import calls { Edit, Seen }
+import calls { Edit, ExportCall, Seen }
 import server/scenarios { TestClient }
 import ../../share/building { Flat, Outline }
-import ../../share/catalogue { Item, Listing, Name, Pair, ShortText }
+import ../../share/catalogue { Item, Listing, Name, Note, Pair, ShortText }
 import ../account { signed_in }
 import ../blocks
 import ../flats { Renovation }
@@ -12,9 +12,16 @@ import ../parts
 // Returns a flat in the sample's Hoi King House.
 pub fn hoi_king(floor: Int, name: Str) -> Flat { Flat { block_id: "hoi_king", floor, name } }
 
+// Most scenes have Ann live here. It's mirrored, so its kitchen window takes WH-120-R.
+pub const anns_flat = hoi_king(12, "B")
+
 pub fn item_in(staff: TestClient, flat: Flat, fitting_id: Str) -> Item? {
+  (try line_in(staff, flat, fitting_id)).fitted
+}
+
+fn line_in(staff: TestClient, flat: Flat, fitting_id: Str) -> flats.Line? {
   lines = staff.send(Server.flats.record(flat)).lines
-  (try lines.first_where(line => line.fitting.id == fitting_id)).fitted
+  copy lines.first_where(line => line.fitting.id == fitting_id)
 }
 
 // ## Parts
@@ -48,6 +55,13 @@ pub fn delete_part(manager: TestClient, id: Str) {
 
 // ## Layouts
 
+// Changes the kitchen window's part in the layout of Ann's flat. The numbers are for a flat that's
+// as drawn, for which the sample has WH-120-L.
+pub fn plan_window(manager: TestClient, was: Text?, now: Text?) {
+  _ = manager.send(Server.layouts.set_part("small_low", "kitchen_window", Edit.of(was, now)))
+}
+
+// Takes a fitting out of every layout.
 pub fn unplan(manager: TestClient, fitting_id: Str, number: Text) {
   for layout in manager.send(Server.layouts.list()) {
     _ = manager.send(Server.layouts.set_part(layout.id, fitting_id, Edit.of(some(number), none)))
@@ -72,8 +86,34 @@ pub fn delete_block(manager: TestClient, id: Str) {
 
 // ## Exceptions
 
-// Records a flat's first exception for a fitting.
-pub fn renovate(staff: TestClient, flat: Flat, fitting_id: Str, number: Text?) {
-  change: Edit<Renovation?> = Edit.of(none, some(Renovation { number, note: "Renovated" }))
-  _ = staff.send(Server.flats.set_exception(flat, fitting_id, change))
+pub fn exception_in(staff: TestClient, flat: Flat, fitting_id: Str) -> Renovation? {
+  (try line_in(staff, flat, fitting_id)).exception?.renovation
+}
+
+// The call that a form makes if it showed the exception `shown`.
+pub fn renovating(
+  flat: Flat,
+  fitting_id: Str,
+  number: Text?,
+  note: Note = "Renovated",
+  shown: Renovation? = none,
+) -> ExportCall<Renovation?> {
+  Server.flats.set_exception(flat, fitting_id, Edit.of(shown, some(Renovation { number, note })))
+}
+
+// Records an exception, in place of any that the fitting has.
+pub fn renovate(
+  staff: TestClient,
+  flat: Flat,
+  fitting_id: Str,
+  number: Text?,
+  note: Note = "Renovated",
+) {
+  shown = exception_in(staff, flat, fitting_id)
+  _ = staff.send(renovating(flat, fitting_id, number, note: note, shown: shown))
+}
+
+pub fn remove_exception(staff: TestClient, flat: Flat, fitting_id: Str) {
+  seen = Seen.of(exception_in(staff, flat, fitting_id) else panic("there's no exception"))
+  staff.send(Server.flats.remove_exception(flat, fitting_id, seen))
 }
