@@ -10,11 +10,12 @@ import ./counter
 import ./fittings
 import ./flats { Renovation }
 import ./layouts
-import ./orders
 import ./people { invited }
 import ./helpers/estate { hoi_king, renovate, resize }
 import ./helpers/moving { move_in }
-import ./helpers/ordering { collect, order_for, quote_for, ticket_of }
+import ./helpers/ordering {
+  cancel_by_office, cancel_own, collect, hand_over, order_for, quote_for, set_aside, switch_part,
+}
 import ./helpers/returning { one_not_needed, take_in }
 import ./helpers/scenes { in_estate }
 import ./helpers/stock { lines_to_put_back }
@@ -121,20 +122,17 @@ fn use_counter(resident: TestClient, clerk: TestClient, namesake: TestClient) {
   take_in(namesake, returned, one_not_needed)
 
   _ = order_for(resident, "kitchen_tap")
-  resident.send(Server.orders.cancel(ticket_of(resident, order_for(resident, "gate_lock"))))
-  clerk.send(Server.counter.cancel(ticket_of(resident, order_for(resident, "gate_lock")), "Faulty"))
+  cancel_own(resident, order_for(resident, "gate_lock"))
+  cancel_by_office(clerk, order_for(resident, "gate_lock"))
   _ = clerk.send(Server.counter.place(Seen.of(quote_for(resident, "gate_lock")), "Mrs Ho", 1))
   filled = [order_for(resident, "cabinet_hinge"), order_for(resident, "kitchen_stay")]
-  for number in filled {
-    clerk.send(Server.counter.set_aside(ticket_of(resident, number)))
-  }
-
-  clerk.send(Server.counter.hand_over(ticket_of(resident, filled[0])))
+  for number in filled { set_aside(clerk, number) }
+  hand_over(clerk, filled[0])
 
   for _ in 0..2 {
     number = order_for(resident, "cabinet_hinge")
-    clerk.send(Server.counter.set_aside(ticket_of(resident, number)))
-    resident.send(Server.orders.cancel(ticket_of(resident, number)))
+    set_aside(clerk, number)
+    cancel_own(resident, number)
   }
 
   line = copy lines_to_put_back(clerk)[0]
@@ -144,8 +142,8 @@ fn use_counter(resident: TestClient, clerk: TestClient, namesake: TestClient) {
   resize(clerk, "shower", "110 mm")
   for _ in 0..2 {
     number = order_for(resident, "shower_head")
-    clerk.send(Server.counter.set_aside(ticket_of(resident, number)))
-    resident.send(Server.orders.cancel(ticket_of(resident, number)))
+    set_aside(clerk, number)
+    cancel_own(resident, number)
   }
 
   resize(clerk, "shower", "100 mm")
@@ -155,5 +153,5 @@ fn use_counter(resident: TestClient, clerk: TestClient, namesake: TestClient) {
   flat = quote_for(resident, "main_window").flat
   corrected = [order_for(resident, "main_window"), order_for(resident, "main_window")]
   renovate(clerk, flat, "main_window", "WH-150-L")
-  resident.send(Server.orders.switch_part(ticket_of(resident, corrected[0])))
+  switch_part(resident, corrected[0])
 }

@@ -1,17 +1,15 @@
-import calls { Seen }
 import test_tabs { BrowserTab, css, open_blank_tab }
 import extra/data_table { Query }
-import server/scenarios { anonymous, becomes_true, kill, start, wait }
+import server/scenarios { anonymous, becomes_true, wait }
 import ./account { sign_in_by_form, signed_in }
 import ./counter
-import ./orders
 import ./people { invited }
 import ./returns { Slip }
-import ./helpers/estate { hoi_king }
+import ./helpers/estate { anns_flat, hoi_king }
 import ./helpers/moving { living_at }
-import ./helpers/ordering { collect, order_for, quote_for, ticket_of }
+import ./helpers/ordering { cancel_own, collect, order_at_counter, order_for, set_aside }
 import ./helpers/returning { faulty_exchange, money_on, one_not_needed, take_in }
-import ./helpers/scenes { after_collecting, in_estate, wait_until }
+import ./helpers/scenes { after_collecting, in_estate, restart, wait_until }
 
 // Kit's browser is 16 hours behind Hong Kong.
 fn counter_abroad() -> BrowserTab {
@@ -57,8 +55,7 @@ test "Returns lists each return, newest first and by Hong Kong time" with scenar
 test "Returns is in pages, and is searched as the other trays are" with scenarios, test_tabs {
   in_estate(() => {
     (ann, manager) = (living_at("ann", hoi_king(12, "B")), signed_in("admin"))
-    placing = Server.counter.place(Seen.of(quote_for(ann, "gate_lock")), "Mrs Ho", 1)
-    collect(manager, manager.send(placing))
+    collect(manager, order_at_counter(manager, anns_flat, "gate_lock"))
     take_in(manager, 1001, faulty_exchange)
     tab = manager.open_tab("/counter?tray=returns")
     for (search, found) in [("12B", 1), ("2B", 0), ("mrs GL-60", 1), ("1002", 0), ("", 1)] {
@@ -90,8 +87,8 @@ test "money counts on the Hong Kong day when it changes hands" with scenarios, t
     _ = [order_for(ann, "cabinet_hinge", 2), order_for(ann, "shower_head")]
 
     // Neither of these is ever paid for.
-    kit.send(Server.counter.set_aside(ticket_of(kit, order_for(ann, "kitchen_tap"))))
-    ann.send(Server.orders.cancel(ticket_of(ann, order_for(ann, "gate_lock"))))
+    set_aside(kit, order_for(ann, "kitchen_tap"))
+    cancel_own(ann, order_for(ann, "gate_lock"))
 
     wait_for_clock("03-01T23:59")
     collect(kit, 1001)
@@ -101,8 +98,7 @@ test "money counts on the Hong Kong day when it changes hands" with scenarios, t
     collect(kit, 1002)
     wait_for_clock("03-03T07:00")
     take_in(kit, 1002, one_not_needed)
-    kill()
-    start([])
+    restart()
 
     tab = counter_abroad()
     tab.click("Returns")

@@ -2,9 +2,8 @@ import test_tabs { BrowserTab }
 import server/scenarios { wait }
 import ./account { signed_in }
 import ./counter
-import ./residents
 import ./helpers/estate { hoi_king, plan_window, renovate }
-import ./helpers/moving { living_at, tenancy_of }
+import ./helpers/moving { living_at, move_out }
 import ./helpers/ordering { order_for, ticket_of }
 import ./helpers/scenes { in_estate }
 
@@ -46,7 +45,7 @@ test "whatever overtakes a resident's decision, they're told in Chinese" with sc
     match upset {
       :corrected => renovate(manager, flat, "kitchen_window", "WH-120-L")
       :cancelled => manager.send(Server.counter.cancel(ticket_of(manager, 1001), "缺貨"))
-      :moved_out => manager.send(Server.residents.end(tenancy_of(manager, "ann")))
+      :moved_out => move_out(manager, "ann")
     }
 
     wait(5s)

@@ -1,28 +1,28 @@
 import calls { Edit, Seen }
 import tasks
 import server/scenarios {
-  Checkpoint, TestClient, checkpoint, kill, listen_at, set_peer, start, wait, write_bytes,
+  Checkpoint, TestClient, checkpoint, listen_at, set_peer, wait, write_bytes,
 }
 import ../share/building { Run }
 import ../share/catalogue { Name }
 import ./account { signed_in }
 import ./blocks
-import ./counter
 import ./homes
 import ./main { play_with }
 import ./orders
 import ./people { invited }
-import ./residents
 import ./sample
 import ./helpers/estate {
   anns_flat, exception_in, hoi_king, plan_window, relist, remove_exception, renovate, renovating,
   resize,
 }
 import ./helpers/mailbox { correction_mails, mailed }
-import ./helpers/moving { living_at, move_in, tenancy_of }
-import ./helpers/ordering { collect, order_for, quote_for, ticket_of, to_check }
+import ./helpers/moving { living_at, move_in, move_out }
+import ./helpers/ordering {
+  cancel_own, collect, keep_part, order_at_counter, order_for, set_aside, switch_part, to_check,
+}
 import ./helpers/returning { exchanged, misfit, take_in }
-import ./helpers/scenes { after_collecting, in_estate }
+import ./helpers/scenes { after_collecting, in_estate, restart }
 
 const to_long_left = "1001: WH-120-R, 120 mm -> WH-150-L, 150 mm"
 const to_long_right = "1001: WH-120-R, 120 mm -> WH-150-R, 150 mm"
@@ -71,7 +71,7 @@ test "a layout's change is mailed for each resident's open order, in their own h
   after_ordering((ann, kit, since) => {
     _ = order_for(living_at("bo", hoi_king(12, "A")), "kitchen_window")
     collect(kit, order_for(ann, "kitchen_window"))
-    _ = kit.send(Server.counter.place(Seen.of(quote_for(ann, "kitchen_window")), "Mrs Ho", 1))
+    _ = order_at_counter(kit, anns_flat, "kitchen_window")
     plan_window(signed_in("admin"), "WH-120-L", "WH-150-L")
     expect mailed(since, "MAIL ann@example.com") == [to_long_right]
     expect mailed(since, "MAIL bo@example.com") == ["1002: WH-120-L, 120 mm -> WH-150-L, 150 mm"]
@@ -82,7 +82,7 @@ test "a layout's change is mailed for each resident's open order, in their own h
 test "a ready order is mailed for a new size, but not for a new price or name" with scenarios {
   in_estate(() => {
     (ann, manager) = (living_at("ann", hoi_king(12, "B")), signed_in("admin"))
-    manager.send(Server.counter.set_aside(ticket_of(manager, order_for(ann, "kitchen_stay"))))
+    set_aside(manager, order_for(ann, "kitchen_stay"))
     since = checkpoint()
     relist(manager, "stay", listing => { listing.price = 70 })
     relist(manager, "stay", listing => { listing.name = Name { english: "Stay" } })
@@ -105,7 +105,7 @@ test "a correction that Keep has answered isn't mailed again, but a different on
   after_ordering((ann, kit, since) => {
     renovate(kit, anns_flat, "kitchen_window", "WH-150-L")
     expect mailed(since) == [to_long_left]
-    ann.send(Server.orders.keep_part(ticket_of(ann, 1001)))
+    keep_part(ann, 1001)
     remove_exception(kit, anns_flat, "kitchen_window")
     renovate(kit, anns_flat, "kitchen_window", "WH-150-L")
     expect mailed(since) == [to_long_left]
@@ -167,7 +167,7 @@ test "a correction is mailed again if it was undone, but not if only its cause h
 
 test "someone who has moved out isn't mailed what is done to the flat" with scenarios {
   after_ordering((ann, kit, since) => {
-    kit.send(Server.residents.end(tenancy_of(kit, "ann")))
+    move_out(kit, "ann")
     match each(0..3) {
       0 => ann.send(Server.homes.ask(hoi_king(12, "B")))
       1 => move_in(ann, "ann", hoi_king(13, "B"))
@@ -185,8 +185,7 @@ test "someone who has moved out isn't mailed what is done to the flat" with scen
 
 fn restart_and_restore_relay() {
   wait(5m)
-  kill()
-  start([])
+  restart()
   set_peer("smtp", :ok)
   wait(15m)
 }
@@ -205,11 +204,11 @@ type Meanwhile = switches | keeps | cancels | collects | moves_out | is_undone
 
 fn make(ann: TestClient, kit: TestClient, meanwhile: Meanwhile) {
   match meanwhile {
-    :switches => ann.send(Server.orders.switch_part(ticket_of(ann, 1001)))
-    :keeps => ann.send(Server.orders.keep_part(ticket_of(ann, 1001)))
-    :cancels => ann.send(Server.orders.cancel(ticket_of(ann, 1001)))
+    :switches => switch_part(ann, 1001)
+    :keeps => keep_part(ann, 1001)
+    :cancels => cancel_own(ann, 1001)
     :collects => collect(kit, 1001)
-    :moves_out => kit.send(Server.residents.end(tenancy_of(kit, "ann")))
+    :moves_out => move_out(kit, "ann")
     :is_undone => remove_exception(kit, anns_flat, "kitchen_window")
   }
 }

@@ -9,10 +9,11 @@ import ./blocks
 import ./counter
 import ./orders
 import ./parts
-import ./residents
-import ./helpers/estate { hoi_king, plan_window, relist, renovate, resize }
-import ./helpers/moving { living_at, tenancy_of }
-import ./helpers/ordering { order_for, quote_for, ticket_of, to_check }
+import ./helpers/estate { anns_flat, hoi_king, plan_window, relist, renovate, resize }
+import ./helpers/moving { living_at, move_out }
+import ./helpers/ordering {
+  cancel_own, order_at_counter, order_for, set_aside, switch_part, ticket_of, to_check,
+}
 import ./helpers/scenes { in_estate }
 import ./helpers/stock { on_shelf, put_all_back }
 
@@ -66,7 +67,7 @@ test "an order keeps its price and wording, and isn't flagged for those" with sc
 
 test "a resident switches a ready order, which goes back to be filled" with scenarios, test_tabs {
   after_ordering((ann, manager) => {
-    manager.send(Server.counter.set_aside(ticket_of(manager, 1001)))
+    set_aside(manager, 1001)
     make(manager, :layout)
     tab = ann.open_tab("/orders")
     expect tab.is_visible("Check the part")
@@ -94,7 +95,7 @@ test "a resident keeps their part, and is asked again only about a different one
     plan_window(manager, "WH-150-L", none)
     tab.reload()
     expect tab.texts(css(".correction button")) == ["Keep this part"]
-    expect ann.send(Server.orders.switch_part(ticket_of(ann, 1001))) fails e and e.kind is :invalid
+    expect switch_part(ann, 1001) fails e and e.kind is :invalid
     plan_window(manager, none, "WH-120-L")
     expect ticket_of(ann, 1001).value.correction is none
   })
@@ -121,11 +122,10 @@ test "a clerk is warned before filling a flagged order, and can't switch it"
 }
 
 test "a clerk decides for an order that was taken at the counter" with scenarios {
-  after_ordering((ann, manager) => {
-    number =
-      manager.send(Server.counter.place(Seen.of(quote_for(ann, "kitchen_window")), "Mrs Ho", 1))
+  after_ordering((_, manager) => {
+    number = order_at_counter(manager, anns_flat, "kitchen_window")
     make(manager, :exception)
-    manager.send(Server.orders.switch_part(ticket_of(manager, number)))
+    switch_part(manager, number)
     expect ticket_of(manager, number).value.item.number == "WH-150-L"
   })
 }
@@ -142,19 +142,18 @@ test "nobody switches to a part that they weren't shown" with scenarios {
 test "someone who has moved out can cancel, but learns no more about the flat"
     with scenarios, test_tabs {
   after_ordering((ann, manager) => {
-    manager.send(Server.residents.end(tenancy_of(manager, "ann")))
+    move_out(manager, "ann")
     make(manager, :exception)
     expect manager.open_tab("/counter").is_visible("Has moved out")
     expect ticket_of(ann, 1001).value.correction is none
-    expect ann.send(Server.orders.switch_part(ticket_of(ann, 1001))) fails e
-      and e.kind is :forbidden
-    ann.send(Server.orders.cancel(ticket_of(ann, 1001)))
+    expect switch_part(ann, 1001) fails e and e.kind is :forbidden
+    cancel_own(ann, 1001)
   })
 }
 
 test "if a switch and a hand-over meet, just one of them happens" with scenarios {
   after_ordering((ann, manager) => {
-    manager.send(Server.counter.set_aside(ticket_of(manager, 1001)))
+    set_aside(manager, 1001)
     make(manager, :layout)
     seen = ticket_of(ann, 1001)
     attempts = [
@@ -209,7 +208,7 @@ test "a new size is a correction, and keeping one's part answers only the size t
 test "the history says so when a size is taken away" with scenarios, test_tabs {
   after_ordering((ann, manager) => {
     resize(manager, "handle", "")
-    ann.send(Server.orders.switch_part(ticket_of(ann, 1001)))
+    switch_part(ann, 1001)
     expect ann.open_tab("/orders/1001").texts(css(".history span")).last()
       == "Switched WH-120-R to its new size, from 120 mm to (no size given)"
   })

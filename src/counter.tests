@@ -9,7 +9,7 @@ import ./orders
 import ./people { invited }
 import ./helpers/estate { hoi_king, item_in }
 import ./helpers/moving { living_at }
-import ./helpers/ordering { order_for, quote_for, ticket_of }
+import ./helpers/ordering { cancel_own, order_for, quote_for, ticket_of }
 import ./helpers/scenes { in_estate }
 import ./helpers/stock { on_shelf, put_all_back }
 
@@ -32,8 +32,7 @@ test "a clerk sets an order aside and hands it over, as the resident watches"
     tab.click("1001")
     expect tab.texts(css(".history span")) == ["Ordered", "Ready to collect", "Collected"]
     expect tab.texts(css(".history small")).map(it => it.first_bytes(3)) == ["ann", "kit", "kit"]
-    expect ann.send(Server.orders.cancel(ticket_of(ann, 1001))) fails e
-      and e.message.contains("already been collected")
+    expect cancel_own(ann, 1001) fails e and e.message.contains("already been collected")
     expect on_shelf(kit, "WH-120-R") == 10
   })
 }

@@ -1,14 +1,11 @@
 import calls { Edit }
 import test_tabs { BrowserTab, css }
 import server/scenarios { TestClient, becomes_true, wait }
-import ../share/order_status { Quantity }
-import ./counter
-import ./orders
 import ./parts
 import ./people { invited }
 import ./helpers/estate { hoi_king }
 import ./helpers/moving { living_at }
-import ./helpers/ordering { order_for, ticket_of }
+import ./helpers/ordering { cancel_own, order_for, set_aside }
 import ./helpers/scenes { in_estate }
 import ./helpers/stock { on_shelf, put_all_back }
 
@@ -30,13 +27,6 @@ fn while_counting(scene: fn(BrowserTab, TestClient, TestClient)) {
   })
 }
 
-// Returns the order's number.
-fn set_aside(resident: TestClient, clerk: TestClient, fitting_id: Str, quantity: Quantity) -> Int {
-  number = order_for(resident, fitting_id, quantity)
-  clerk.send(Server.counter.set_aside(ticket_of(clerk, number)))
-  number
-}
-
 fn save(tab: BrowserTab, count: Int) {
   tab.type(question, "{count}")
   tab.click("Save")
@@ -44,7 +34,7 @@ fn save(tab: BrowserTab, count: Int) {
 
 test "a count is refused if parts were set aside before it was typed" with scenarios, test_tabs {
   while_counting((tab, ann, lam) => {
-    _ = set_aside(ann, lam, "kitchen_stay", 5)
+    set_aside(lam, order_for(ann, "kitchen_stay", 5))
     expect becomes_true(15s, () => tab.texts(css("tr", showing: "WS-300"))[0].ends_with(" 15 0"))
     save(tab, 19)
     expect on_shelf(lam, "WS-300") == 15
@@ -59,7 +49,7 @@ test "a count is refused if parts were set aside before it was typed" with scena
 
 test "a count is saved if a different part was set aside" with scenarios, test_tabs {
   while_counting((tab, ann, lam) => {
-    _ = set_aside(ann, lam, "cabinet_hinge", 5)
+    set_aside(lam, order_for(ann, "cabinet_hinge", 5))
     wait(15s)
     save(tab, 19)
     expect on_shelf(lam, "WS-300") == 19 and not tab.is_visible(question)
@@ -69,7 +59,7 @@ test "a count is saved if a different part was set aside" with scenarios, test_t
 test "a count that was typed before a reload doesn't come back" with scenarios, test_tabs {
   while_counting((tab, ann, lam) => {
     tab.type(question, "19")
-    _ = set_aside(ann, lam, "kitchen_stay", 5)
+    set_aside(lam, order_for(ann, "kitchen_stay", 5))
     wait(5s)
     tab.reload()
     open_count(tab)
@@ -108,12 +98,14 @@ test "a count is saved exactly when the shelf has what the clerk was last told" 
       tab.set_network(if hears_changes or step == :save { :ok } else { :offline }, optional: true)
       match step {
         :set_aside(quantity) => {
-          held.push((set_aside(ann, lam, "kitchen_stay", quantity), quantity))
+          number = order_for(ann, "kitchen_stay", quantity)
+          set_aside(lam, number)
+          held.push((number, quantity))
           shelf -= quantity
         }
-        :set_other_aside => _ = set_aside(ann, lam, "cabinet_hinge", 1)
+        :set_other_aside => set_aside(lam, order_for(ann, "cabinet_hinge", 1))
         :put_back => if held.pop() is some((number, quantity)) {
-          ann.send(Server.orders.cancel(ticket_of(ann, number)))
+          cancel_own(ann, number)
           put_all_back(lam)
           shelf += quantity
         }

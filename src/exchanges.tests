@@ -1,4 +1,3 @@
-import calls { Seen }
 import test_tabs { css }
 import extra/data_table { Query }
 import server/scenarios { TestClient, becomes_true, checkpoint, wait }
@@ -7,11 +6,12 @@ import ./counter
 import ./flats
 import ./homes
 import ./orders
-import ./residents
 import ./returns { Slip }
-import ./helpers/estate { hoi_king, item_in, plan_window, relist, resize }
-import ./helpers/moving { living_at, move_in, tenancy_of }
-import ./helpers/ordering { collect, order_for, quote_for, ticket_of, to_check }
+import ./helpers/estate { anns_flat, hoi_king, item_in, plan_window, relist, resize }
+import ./helpers/moving { living_at, move_in, move_out }
+import ./helpers/ordering {
+  cancel_own, collect, order_at_counter, order_for, orders_in, set_aside, to_check,
+}
 import ./helpers/returning {
   exchanged, faulty_exchange, misfit, open_return_form, record_fitted, refunds_of, take_in, taking,
 }
@@ -19,10 +19,6 @@ import ./helpers/scenes { after_collecting, in_estate }
 import ./helpers/stock { on_shelf, tray_of }
 
 const misfit_exchange = Slip { quantity: 1, reason: :didnt_fit, is_exchange: true }
-
-fn orders_in(clerk: TestClient, tray: counter.Tray) -> List<Int> {
-  clerk.send(Server.counter.list(tray, Query {})).rows.map(it => it.ticket.number)
-}
 
 // Order 1001 has left no return, line, exception or replacement.
 fn is_untouched(clerk: TestClient) -> Bool {
@@ -46,9 +42,9 @@ test "a replacement is the resident's own order, for the part that's really fitt
     expect item_in(kit, hoi_king(11, "B"), "kitchen_window")?.number == "WH-120-R"
 
     since = checkpoint()
-    kit.send(Server.counter.set_aside(ticket_of(kit, 1003)))
+    set_aside(kit, 1003)
     expect becomes_true(20s, () => not since.outgoing_calls("MAIL ann@example.com").is_empty())
-    ann.send(Server.orders.cancel(ticket_of(ann, 1003)))
+    cancel_own(ann, 1003)
   })
 }
 
@@ -97,8 +93,7 @@ test "nothing is saved if the replacement's part or price isn't what was shown" 
 test "a counter order's replacement is a counter order under the same name" with scenarios {
   in_estate(() => {
     (ann, manager) = (living_at("ann", hoi_king(12, "B")), signed_in("admin"))
-    placing = Server.counter.place(Seen.of(quote_for(ann, "gate_lock")), "Mrs Ho", 1)
-    collect(manager, manager.send(placing))
+    collect(manager, order_at_counter(manager, anns_flat, "gate_lock"))
     take_in(manager, 1001, faulty_exchange)
     expect refunds_of(manager, 1001) == [285] and tray_of(manager).is_empty()
     expect on_shelf(manager, "GL-60-L") == 0 and ann.send(Server.orders.mine()).is_empty()
@@ -112,7 +107,7 @@ test "a counter order's replacement is a counter order under the same name" with
 test "a former resident is refunded, but gets no replacement and learns nothing of the flat"
     with scenarios, test_tabs {
   after_collecting("kitchen_stay", 1, (ann, kit) => {
-    kit.send(Server.residents.end(tenancy_of(kit, "ann")))
+    move_out(kit, "ann")
     if each(false, true) { move_in(ann, "ann", hoi_king(13, "B")) }
     expect take_in(kit, 1001, exchanged(misfit("WS-400"))) fails e
       and e.message.contains("no longer lives in the flat")

@@ -2,7 +2,7 @@
 // would pass a server that refused too much, and this wouldn't. It's all about the kitchen window.
 import calls { Edit, Seen }
 import extra/data_table { Query }
-import server/scenarios { TestClient, checkpoint, kill, set_peer, start }
+import server/scenarios { TestClient, checkpoint, set_peer }
 import ../share/building { Flat }
 import ../share/catalogue { Dollars, Item }
 import ../share/order_status { Reason, Stage }
@@ -12,14 +12,13 @@ import ./counter
 import ./flats { Renovation }
 import ./orders { Quote, Ticket }
 import ./parts
-import ./residents
 import ./returns
 import ./helpers/estate { hoi_king, item_in, plan_window, renovate, resize }
 import ./helpers/mailbox { mailed }
-import ./helpers/moving { living_at, move_in, tenancy_of }
-import ./helpers/ordering { ticket_of }
+import ./helpers/moving { living_at, move_in, move_out }
+import ./helpers/ordering { hand_over, keep_part, set_aside, switch_part, ticket_of }
 import ./helpers/returning { taking }
-import ./helpers/scenes { in_estate }
+import ./helpers/scenes { in_estate, restart }
 import ./helpers/stock { lines_to_put_back, on_shelf }
 
 table Handle  | number: Str | opposite: Str {
@@ -378,11 +377,8 @@ fn change_records(clients: [TestClient], model: Model, action: Action) {
     }
     :move(resident) if model.gone.has(resident) =>
       move_in(clients[Int(resident)], resident.name, flat_of(resident))
-    :move(resident) => office.send(Server.residents.end(tenancy_of(office, resident.name)))
-    else => {
-      kill()
-      start([])
-    }
+    :move(resident) => move_out(office, resident.name)
+    else => restart()
   }
 }
 

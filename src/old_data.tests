@@ -9,7 +9,7 @@
 //   - 1005, for TP-220, is ready.
 import test_tabs { css }
 import extra/data_table { Query }
-import server/scenarios { checkpoint, kill, start, wait }
+import server/scenarios { checkpoint, wait }
 import ../share/catalogue { Name }
 import ./account { signed_in }
 import ./counter
@@ -18,8 +18,9 @@ import ./orders
 import ./people { id_of, invited, names_in_people }
 import ./helpers/estate { relist, rename_block, resize }
 import ./helpers/mailbox { mailed }
-import ./helpers/ordering { ticket_of, to_check }
+import ./helpers/ordering { cancel_by_office, to_check }
 import ./helpers/returning { faulty_exchange, money_on, one_not_needed, refunds_of, take_in }
+import ./helpers/scenes { restart }
 import ./helpers/stock { lines_to_put_back, on_shelf, tray_of }
 
 const header: [u8] = embed "old_data/state.0"
@@ -64,7 +65,7 @@ test "an older cancellation or switch leaves no line, but an order that was read
     manager = signed_in("admin")
     expect lines_to_put_back(manager).is_empty()
     expect (on_shelf(manager, "GL-60-L"), on_shelf(manager, "WH-120-R")) == (1, 12)
-    manager.send(Server.counter.cancel(ticket_of(manager, 1005), "Faulty"))
+    cancel_by_office(manager, 1005)
     expect lines_to_put_back(manager).map(it => it.item.number) == ["TP-220"]
   })
 }
@@ -75,8 +76,7 @@ test "an older Keep stands until the size changes, and an older change of size i
     manager = signed_in("admin")
     expect to_check(manager) == [1004]
     resize(manager, "long_handle", "160 mm")
-    kill()
-    start([])
+    restart()
     expect to_check(manager) == [1003, 1004]
     resize(manager, "long_handle", "150 mm")
     expect to_check(manager) == [1004]
@@ -135,8 +135,7 @@ test "an older collection counts on its day, and can be taken back and exchanged
     take_in(kit, 1001, one_not_needed)
     take_in(kit, 1001, faulty_exchange)
     take_in(kit, 1002, faulty_exchange)
-    kill()
-    start([])
+    restart()
     expect refunds_of(ann, 1001) == [18.50, 18.50] and tray_of(kit) == ["1 of CH-35"]
     expect ann.send(Server.orders.mine()).map(it => it.replaces) == [some(1001), none]
     expect kit.send(Server.orders.one(1004)).customer == "Mrs Ho"

@@ -1,26 +1,26 @@
-import server/scenarios {
-  PeerResponse, TestClient, checkpoint, kill, last_as_reply, set_peer, start, wait,
-}
+import server/scenarios { PeerResponse, TestClient, checkpoint, last_as_reply, set_peer, wait }
 import ./account { signed_in }
 import ./counter
 import ./orders
 import ./helpers/estate { hoi_king, plan_window, renovate }
 import ./helpers/mailbox { subjects_to_ann }
 import ./helpers/moving { living_at }
-import ./helpers/ordering { collect, order_for, quote_for, ticket_of }
-import ./helpers/scenes { in_estate }
+import ./helpers/ordering {
+  cancel_by_office, collect, hand_over, order_for, quote_for, set_aside, ticket_of,
+}
+import ./helpers/scenes { in_estate, restart }
 
 test "a resident is mailed when their order is ready, and if the office cancels it" with scenarios {
   in_estate(() => {
     (ann, manager) = (living_at("ann", hoi_king(12, "B")), signed_in("admin"))
     (number, since) = (order_for(ann, "kitchen_tap"), checkpoint())
-    manager.send(Server.counter.set_aside(ticket_of(manager, number)))
+    set_aside(manager, number)
     wait(1m)
     ready = last_as_reply(since.outgoing_calls("MAIL ann@example.com"))
     expect ready.contains("Order 1001 is ready")
       and ready.contains("https://app.example/orders/1001")
 
-    manager.send(Server.counter.cancel(ticket_of(manager, number), "Faulty"))
+    cancel_by_office(manager, number)
     wait(1m)
     sent = since.outgoing_calls("MAIL ann@example.com")
     expect sent.size == 2 and last_as_reply(sent).contains("Order 1001 has been cancelled")
@@ -32,9 +32,9 @@ test "a mail that an outage held up doesn't call a cancelled order ready" with s
     (ann, manager) = (living_at("ann", hoi_king(12, "B")), signed_in("admin"))
     (number, since) = (order_for(ann, "kitchen_tap"), checkpoint())
     set_peer("smtp", :down)
-    manager.send(Server.counter.set_aside(ticket_of(manager, number)))
+    set_aside(manager, number)
     wait(30m)
-    manager.send(Server.counter.cancel(ticket_of(manager, number), "Faulty"))
+    cancel_by_office(manager, number)
     set_peer("smtp", :ok)
     wait(30m)
     sent = since.outgoing_calls("MAIL ann@example.com")
@@ -107,14 +107,11 @@ test "mail that's still true is sent after an outage of 74 hours" with scenarios
     since = checkpoint()
     set_peer("smtp", :down)
     renovate(manager, hoi_king(12, "B"), "kitchen_window", "WH-150-L")
-    manager.send(Server.counter.set_aside(ticket_of(manager, 1002)))
+    set_aside(manager, 1002)
     wait(1h)
-    kill()
-    start([])
+    restart()
     is_collected = each(false, true)
-    if is_collected {
-      manager.send(Server.counter.hand_over(ticket_of(manager, 1002)))
-    }
+    if is_collected { hand_over(manager, 1002) }
 
     wait(73h)
     set_peer("smtp", :ok)
@@ -142,8 +139,8 @@ test "no outage loses any kind of mail that's still true, or sends one that isn'
 
     set_peer("smtp", :down)
     renovate(manager, hoi_king(12, "B"), "kitchen_window", "WH-150-L")
-    manager.send(Server.counter.set_aside(ticket_of(manager, 1002)))
-    manager.send(Server.counter.cancel(ticket_of(manager, 1003), "Faulty"))
+    set_aside(manager, 1002)
+    cancel_by_office(manager, 1003)
     collect(manager, 1004)
     for (trouble, days, restarts) in spells {
       response: PeerResponse = match trouble {
@@ -155,10 +152,7 @@ test "no outage loses any kind of mail that's still true, or sends one that isn'
 
       set_peer("smtp", response, optional: true)
       wait(24h * days)
-      if restarts {
-        kill()
-        start([])
-      }
+      if restarts { restart() }
     }
 
     since = checkpoint()
@@ -178,11 +172,11 @@ test "a mail that the relay refuses outright is given up, and holds up no other"
     _ = (order_for(ann, "kitchen_window"), order_for(ann, "kitchen_tap"))
     set_peer("smtp", :status(550))
     renovate(manager, hoi_king(12, "B"), "kitchen_window", "WH-150-L")
-    manager.send(Server.counter.set_aside(ticket_of(manager, 1002)))
+    set_aside(manager, 1002)
     wait(1m)
     since = checkpoint()
     set_peer("smtp", :ok)
-    manager.send(Server.counter.cancel(ticket_of(manager, order_for(ann, "gate_lock")), "Faulty"))
+    cancel_by_office(manager, order_for(ann, "gate_lock"))
     wait(1h)
     expect subjects_to_ann(since) == ["Order 1003 has been cancelled"]
   })

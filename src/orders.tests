@@ -1,13 +1,13 @@
 import test_tabs { css }
-import server/scenarios { TestClient, anonymous, kill, start, wait }
+import server/scenarios { TestClient, anonymous, wait }
 import ./account { joined, signed_in }
-import ./counter
 import ./homes
-import ./residents
 import ./helpers/estate { delete_part, hoi_king, relist, renovate, unplan }
-import ./helpers/moving { living_at, move_in, tenancy_of }
-import ./helpers/ordering { order_for, quote_for, ticket_of }
-import ./helpers/scenes { in_estate }
+import ./helpers/moving { living_at, move_in, move_out }
+import ./helpers/ordering {
+  cancel_by_office, cancel_own, hand_over, order_for, quote_for, set_aside, ticket_of,
+}
+import ./helpers/scenes { in_estate, restart }
 
 test "a resident orders, sees their orders, and cancels one" with scenarios, test_tabs {
   in_estate(() => {
@@ -49,7 +49,7 @@ test "a resident orders only for the flat where they're confirmed as living" wit
     expect anonymous().send(for_anns_flat) fails e and e.kind is :signed_out
 
     manager = signed_in("admin")
-    manager.send(Server.residents.end(tenancy_of(manager, "ann")))
+    move_out(manager, "ann")
     expect ann.send(for_anns_flat) fails e and e.kind is :forbidden
   })
 }
@@ -87,8 +87,7 @@ test "an order is placed once whatever the network does, and outlasts a restart"
     tab.set_network(each(:lost_request(1), :lost_reply(1), :repeat(5s)))
     tab.click("Place order")
     wait(45s)
-    kill()
-    start([])
+    restart()
     expect ann.send(Server.orders.mine()).map(it => it.ticket.item.number) == ["WH-120-R"]
     expect tab.address() == "/orders/1001"
   })
@@ -143,7 +142,7 @@ test "one account can't bury the counter in orders, even by cancelling them"
     (ann, bo) = (living_at("ann", hoi_king(12, "B")), living_at("bo", hoi_king(12, "B")))
     for i in 0..100 {
       number = order_for(ann, "cabinet_hinge")
-      if i % 2 == 0 { ann.send(Server.orders.cancel(ticket_of(ann, number))) }
+      if i % 2 == 0 { cancel_own(ann, number) }
     }
 
     wait(23h)
@@ -152,7 +151,7 @@ test "one account can't bury the counter in orders, even by cancelling them"
     tab.click("確認訂購")
     expect tab.has_text(css("form"), "你今天下的訂單太多")
     expect order_for(bo, "gate_lock") == 1101
-    ann.send(Server.orders.cancel(ticket_of(ann, 1002)))
+    cancel_own(ann, 1002)
     wait(2h)
     expect order_for(ann, "gate_lock") == 1102
   })
@@ -163,7 +162,7 @@ test "an order for someone's old flat isn't taken for one for their new flat"
   in_estate(() => {
     (ann, manager) = (living_at("ann", hoi_king(12, "B")), signed_in("admin"))
     _ = order_for(ann, "kitchen_window")
-    manager.send(Server.residents.end(tenancy_of(manager, "ann")))
+    move_out(manager, "ann")
     move_in(ann, "ann", hoi_king(21, "A"))
     tab = ann.open_tab("/find/kitchen_window")
     expect tab.texts(css("code")) == ["WH-150-L"]
@@ -189,9 +188,7 @@ test "a resident is reminded of just their open orders for this fitting in this 
         }
       }
 
-      if flat != here {
-        manager.send(Server.residents.end(tenancy_of(manager, "ann")))
-      }
+      if flat != here { move_out(manager, "ann") }
     }
 
     expect ann.open_tab("/find/cabinet_hinge").texts(css(".alert")).sorted() == expected
@@ -199,17 +196,9 @@ test "a resident is reminded of just their open orders for this fitting in this 
 }
 
 fn bring_to(clerk: TestClient, number: Int, stage: Stage) {
-  if stage is :ready | :collected {
-    clerk.send(Server.counter.set_aside(ticket_of(clerk, number)))
-  }
-
-  if stage == :collected {
-    clerk.send(Server.counter.hand_over(ticket_of(clerk, number)))
-  }
-
-  if stage == :cancelled {
-    clerk.send(Server.counter.cancel(ticket_of(clerk, number), "Faulty"))
-  }
+  if stage is :ready | :collected { set_aside(clerk, number) }
+  if stage == :collected { hand_over(clerk, number) }
+  if stage == :cancelled { cancel_by_office(clerk, number) }
 }
 
 test "a resident who reads Chinese is told in Chinese that a new price stopped their order"

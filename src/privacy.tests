@@ -14,11 +14,10 @@ import ./homes
 import ./main { play }
 import ./orders { Quote, Ticket }
 import ./people { invited }
-import ./residents
 import ./returns { Slip, Tally }
 import ./sample
 import ./helpers/estate { hoi_king, item_in, renovate, renovating }
-import ./helpers/moving { living_at, move_in, tenancy_of }
+import ./helpers/moving { living_at, move_in, move_out }
 import ./helpers/ordering { collect, order_for, quote_for, ticket_of }
 import ./helpers/returning { one_not_needed, taking }
 import ./helpers/scenes { in_estate }
@@ -155,7 +154,7 @@ fn renovate_after_bo(leaving: Leaving) {
     (flat, manager) = (hoi_king(12, "B"), signed_in("admin"))
     bo = outsider_at(flat)
     placed = ticket_of(bo, order_for(bo, "kitchen_window")).value
-    manager.send(Server.residents.end(tenancy_of(manager, "bo")))
+    move_out(manager, "bo")
     if leaving == :asks_again { bo.send(Server.homes.ask(flat)) }
     if leaving == :moves_upstairs { move_in(bo, "bo", hoi_king(13, "B")) }
 

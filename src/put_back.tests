@@ -1,7 +1,7 @@
 import calls { Edit }
 import tasks
 import test_tabs { css }
-import server/scenarios { TestClient, becomes_true, kill, start, wait }
+import server/scenarios { TestClient, becomes_true, wait }
 import ./account { signed_in }
 import ./counter
 import ./orders
@@ -9,8 +9,10 @@ import ./parts
 import ./people { invited }
 import ./helpers/estate { delete_part, hoi_king, plan_window, unplan }
 import ./helpers/moving { living_at }
-import ./helpers/ordering { order_for, ticket_of }
-import ./helpers/scenes { in_estate }
+import ./helpers/ordering {
+  cancel_by_office, cancel_own, order_for, set_aside, switch_part, ticket_of,
+}
+import ./helpers/scenes { in_estate, restart }
 import ./helpers/stock { lines_to_put_back, on_shelf, put_all_back }
 
 test "a cancelled order's lock isn't on the shelf until a clerk has put it back"
@@ -18,8 +20,8 @@ test "a cancelled order's lock isn't on the shelf until a clerk has put it back"
   in_estate(() => {
     ann = living_at("ann", hoi_king(12, "B"))
     ((kit, _), (lam, _)) = (invited("kit", :clerk), invited("lam", :clerk))
-    kit.send(Server.counter.set_aside(ticket_of(kit, order_for(ann, "gate_lock"))))
-    ann.send(Server.orders.cancel(ticket_of(ann, 1001)))
+    set_aside(kit, order_for(ann, "gate_lock"))
+    cancel_own(ann, 1001)
     cancelled = ann.send(Server.orders.one(1001))
     expect on_shelf(kit, "GL-60-L") == 0
     expect ann.open_tab("/find/gate_lock").is_visible("Out of stock, so it will take longer")
@@ -53,13 +55,12 @@ test "an order that's switched and then cancelled leaves two lines, which a coun
     with scenarios, test_tabs {
   in_estate(() => {
     (ann, manager) = (living_at("ann", hoi_king(12, "B")), signed_in("admin"))
-    manager.send(Server.counter.set_aside(ticket_of(manager, order_for(ann, "kitchen_window", 2))))
+    set_aside(manager, order_for(ann, "kitchen_window", 2))
     plan_window(manager, "WH-120-L", "WH-150-L")
-    ann.send(Server.orders.switch_part(ticket_of(ann, 1001)))
-    manager.send(Server.counter.set_aside(ticket_of(manager, 1001)))
-    manager.send(Server.counter.cancel(ticket_of(manager, 1001), "Faulty"))
-    kill()
-    start([])
+    switch_part(ann, 1001)
+    set_aside(manager, 1001)
+    cancel_by_office(manager, 1001)
+    restart()
     expect (on_shelf(manager, "WH-120-R"), on_shelf(manager, "WH-150-R")) == (10, 4)
 
     tab = manager.open_tab("/parts")
@@ -82,8 +83,8 @@ test "an order that's switched and then cancelled leaves two lines, which a coun
 fn with_lock_in_tray(scene: fn(TestClient, TestClient)) {
   in_estate(() => {
     (ann, manager) = (living_at("ann", hoi_king(12, "B")), signed_in("admin"))
-    manager.send(Server.counter.set_aside(ticket_of(manager, order_for(ann, "gate_lock"))))
-    ann.send(Server.orders.cancel(ticket_of(ann, 1001)))
+    set_aside(manager, order_for(ann, "gate_lock"))
+    cancel_own(ann, 1001)
     scene(ann, manager)
   })
 }
@@ -118,8 +119,8 @@ test "the tray is in pages, and is searched as the other trays are" with scenari
   with_lock_in_tray((ann, manager) => {
     for _ in 0..26 {
       number = order_for(ann, "cabinet_hinge")
-      manager.send(Server.counter.set_aside(ticket_of(manager, number)))
-      ann.send(Server.orders.cancel(ticket_of(ann, number)))
+      set_aside(manager, number)
+      cancel_own(ann, number)
     }
 
     tab = manager.open_tab("/counter")

@@ -6,7 +6,7 @@ import ./account { join_by_form, joined, signed_in }
 import ./blocks
 import ./people { invited }
 import ./helpers/estate { delete_block, hoi_king }
-import ./helpers/moving { living_at, move_in, tenancy_of }
+import ./helpers/moving { living_at, move_in, move_out, tenancy_of }
 import ./helpers/ordering { order_for }
 import ./helpers/scenes { in_estate }
 
@@ -100,7 +100,7 @@ test "beside each newcomer are just those confirmed in that flat, and each can b
 
     for i, home in flats {
       for name in ["first{i}", "second{i}", "gone{i}"] { move_in(invited(name).0, name, home) }
-      manager.send(Server.residents.end(tenancy_of(manager, "gone{i}")))
+      move_out(manager, "gone{i}")
       for name in ["new{i}", "rival{i}"] { invited(name).0.send(Server.homes.ask(home)) }
     }
 

@@ -1,9 +1,8 @@
 import tasks
 import test_tabs { css }
 import server/saved_state
-import server/scenarios { anonymous, becomes_true, kill, start, wait }
+import server/scenarios { anonymous, becomes_true, wait }
 import ./account { signed_in }
-import ./counter
 import ./flats
 import ./homes
 import ./orders
@@ -12,11 +11,11 @@ import ./people { invited }
 import ./roles { Role }
 import ./helpers/estate { delete_part, hoi_king, item_in, relist, renovate, unplan }
 import ./helpers/moving { living_at }
-import ./helpers/ordering { collect, order_for, ticket_of, to_check }
+import ./helpers/ordering { cancel_own, collect, order_for, set_aside, to_check }
 import ./helpers/returning {
   misfit, one_not_needed, open_return_form, record_fitted, refunds_of, take_in, taking,
 }
-import ./helpers/scenes { after_collecting, in_estate, wait_until }
+import ./helpers/scenes { after_collecting, in_estate, restart, wait_until }
 import ./helpers/stock { on_shelf, put_all_back, tray_of }
 
 test "parts come back at the order's price, up to the number that was collected" with scenarios {
@@ -38,8 +37,7 @@ test "parts come back at the order's price, up to the number that was collected"
     expect tray_of(kit).is_empty() and on_shelf(kit, "WH-120-R") == 10
     expect take_in(kit, 1001, one_not_needed) fails e and e.message.contains("already been taken")
 
-    kill()
-    start([])
+    restart()
     order = ann.send(Server.orders.one(1001))
     expect (order.ticket.stage, order.total, order.history.size) == (:collected, 144, 3)
     expect order.history == collected.history
@@ -60,8 +58,8 @@ test "only the office takes parts back, and only from a collected order" with sc
 
     (placed, ready, cancelled) =
       (order_for(ann, "gate_lock"), order_for(ann, "gate_lock"), order_for(ann, "gate_lock"))
-    kit.send(Server.counter.set_aside(ticket_of(kit, ready)))
-    ann.send(Server.orders.cancel(ticket_of(ann, cancelled)))
+    set_aside(kit, ready)
+    cancel_own(ann, cancelled)
     for number in [placed, ready, cancelled] {
       for person in [kit, signed_in("admin")] {
         expect take_in(person, number, one_not_needed) fails e

@@ -3,16 +3,14 @@ import test_tabs { css }
 import server/scenarios
 import ./account { signed_in }
 import ./blocks
-import ./counter
 import ./fittings
 import ./flats { Renovation }
 import ./layouts
 import ./main { play }
 import ./parts
-import ./residents
 import ./helpers/estate { delete_block, delete_layout, delete_part, renovate }
-import ./helpers/moving { living_at, tenancy_of }
-import ./helpers/ordering { order_for, ticket_of }
+import ./helpers/moving { living_at, move_out }
+import ./helpers/ordering { hand_over, order_for, set_aside, ticket_of }
 import ./helpers/scenes { in_estate }
 
 test "a manager loads the sample, but never over other records" with scenarios, test_tabs {
@@ -41,9 +39,9 @@ test "a block can be edited around its residents, and an estate that's unused ca
     expect manager.send(Server.blocks.update("hoi_king", hollow)) fails e
       and e.message.contains("would remove flat B")
 
-    manager.send(Server.counter.set_aside(ticket_of(manager, number)))
-    manager.send(Server.counter.hand_over(ticket_of(manager, number)))
-    manager.send(Server.residents.end(tenancy_of(manager, "ann")))
+    set_aside(manager, number)
+    hand_over(manager, number)
+    move_out(manager, "ann")
     seen = Seen.of(Renovation { number: "WH-150-L", note: "Renovated" })
     manager.send(Server.flats.remove_exception(flat, "kitchen_window", seen))
     for block in manager.send(Server.blocks.list()) { delete_block(manager, block.id) }

@@ -7,10 +7,9 @@ import ../share/catalogue { Name }
 import ./account { joined, signed_in }
 import ./blocks
 import ./counter { Tray }
-import ./residents
 import ./helpers/estate { delete_block, hoi_king, rename_block, resize }
-import ./helpers/moving { living_at, move_in, tenancy_of }
-import ./helpers/ordering { collect, order_for, quote_for, ticket_of }
+import ./helpers/moving { living_at, move_in, move_out }
+import ./helpers/ordering { collect, order_for, quote_for, set_aside }
 import ./helpers/returning { one_not_needed, take_in }
 import ./helpers/scenes { in_estate }
 
@@ -155,7 +154,7 @@ test "an order is still found by the address that it shows after its block is re
       rename_block(tower_2, Name { english: "East" })
       expect_on(:counter, [("Flat B, 12/F, East", "bo"), ("12B East", "bo")])
     } else {
-      manager.send(Server.residents.end(tenancy_of(manager, "bo")))
+      move_out(manager, "bo")
       delete_block(manager, tower_2)
       if each(true, false) { _ = add_block(Name { english: "Tower 2" }, ["B"]) }
     }
@@ -294,7 +293,7 @@ fn populate(places: [Place], is_renamed: Bool) -> List<Flat> {
     resident = living_at("r{i}", flat)
     [_, ready, returned] =
       List.filled_by(3, _ => order_for(resident, "cabinet_hinge")) else panic("it has three")
-    manager.send(Server.counter.set_aside(ticket_of(manager, ready)))
+    set_aside(manager, ready)
     collect(manager, returned)
     take_in(manager, returned, one_not_needed)
   }

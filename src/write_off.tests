@@ -1,7 +1,7 @@
 import calls { Edit }
 import tasks
 import test_tabs { BrowserTab, css }
-import server/scenarios { TestClient, kill, start, wait }
+import server/scenarios { TestClient, wait }
 import ../share/catalogue { Kind, Listing, Name, Numbers, Pair }
 import ../share/order_status { Quantity }
 import ./account { signed_in }
@@ -12,9 +12,9 @@ import ./people { invited }
 import ./returns { Slip }
 import ./helpers/estate { delete_part, hoi_king, relist, resize, unplan }
 import ./helpers/moving { living_at }
-import ./helpers/ordering { order_for, ticket_of }
+import ./helpers/ordering { cancel_own, order_for, set_aside, switch_part, ticket_of }
 import ./helpers/returning { exchanged, one_not_needed, refunds_of, take_in }
-import ./helpers/scenes { after_collecting, in_estate }
+import ./helpers/scenes { after_collecting, in_estate, restart }
 import ./helpers/stock { lines_to_put_back, on_shelf, tray_of }
 
 fn open_tray(clerk: TestClient) -> BrowserTab { clerk.open_tab("/counter?tray=to_put_back") }
@@ -42,14 +42,10 @@ test "a stay that didn't fit is written off, and can't fill its own replacement"
     wait(10s)
     expect lams_tab.has_text(css("body"), "Those parts have already been put back or written off.")
 
-    if each(false, true) {
-      kill()
-      start([])
-    }
+    if each(false, true) { restart() }
 
     expect lines_to_put_back(kit).is_empty() and on_shelf(kit, "WS-300") == 0
-    expect kit.send(Server.counter.set_aside(ticket_of(kit, 1002))) fails e
-      and e.message.contains("the shelf has 0")
+    expect set_aside(kit, 1002) fails e and e.message.contains("the shelf has 0")
     expect refunds_of(ann, 1001) == [65]
     expect (ann.send(Server.orders.mine()), kit.send(Server.orders.returns(1001))) == records
   })
@@ -60,7 +56,7 @@ fn after_setting_aside(quantity: Quantity, scene: fn(TestClient, TestClient)) {
   in_estate(() => {
     (ann, manager) = (living_at("ann", hoi_king(12, "B")), signed_in("admin"))
     number = order_for(ann, "kitchen_stay", quantity)
-    manager.send(Server.counter.set_aside(ticket_of(manager, number)))
+    set_aside(manager, number)
     scene(ann, manager)
   })
 }
@@ -68,7 +64,7 @@ fn after_setting_aside(quantity: Quantity, scene: fn(TestClient, TestClient)) {
 test "a press is refused if a change of size overtakes it, and a new price changes nothing"
     with scenarios, test_tabs {
   after_setting_aside(2, (ann, manager) => {
-    ann.send(Server.orders.cancel(ticket_of(ann, 1001)))
+    cancel_own(ann, 1001)
     tab = open_tray(invited("kit", :clerk).0)
     tab.set_network(:late_request(2s))
     tab.click("Put back 2 × WS-300 from 1001")
@@ -93,7 +89,7 @@ test "what a switch to a new size leaves is written off, and the order still wai
     with scenarios, test_tabs {
   after_setting_aside(1, (ann, manager) => {
     resize(manager, "stay", "350 mm")
-    ann.send(Server.orders.switch_part(ticket_of(ann, 1001)))
+    switch_part(ann, 1001)
     tab = open_tray(manager)
     expect tab.texts(css("tbody button")) == ["Write off"]
     tab.click("Write off 1 × WS-300 from 1001")
@@ -133,7 +129,7 @@ test "if its number has been given to another part, a return is put back only if
 test "a line leaves once, even if clerks press both buttons just as its size changes back"
     with scenarios {
   after_setting_aside(1, (ann, manager) => {
-    ann.send(Server.orders.cancel(ticket_of(ann, 1001)))
+    cancel_own(ann, 1001)
     [line] = lines_to_put_back(manager) else panic("there should be one line")
     resize(manager, "stay", "350 mm")
     clerks = ["kit", "lam", "mei"].map(name => invited(name, :clerk).0)

@@ -19,6 +19,10 @@ pub fn move_in(resident: TestClient, name: Str, flat: Flat) {
   manager.send(Server.residents.confirm(tenancy_of(manager, name)))
 }
 
+pub fn move_out(staff: TestClient, name: Str) {
+  staff.send(Server.residents.end(tenancy_of(staff, name)))
+}
+
 pub fn tenancy_of(staff: TestClient, name: Str) -> Seen<Tenancy> {
   everyone = staff.send(Server.residents.list())
   Seen.of((everyone.first_where(it => it.name == name) else panic("not listed")).tenancy)

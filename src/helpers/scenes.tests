@@ -1,5 +1,5 @@
 // Where a scene starts, and what happens to its server and its clock.
-import server/scenarios { TestClient, checkpoint, wait }
+import server/scenarios { TestClient, checkpoint, kill, start, wait }
 import ../../share/order_status { Quantity }
 import ../account { signed_in }
 import ../main { play }
@@ -25,6 +25,12 @@ pub fn after_collecting(fitting_id: Str, quantity: Quantity, scene: fn(TestClien
     collect(kit, order_for(ann, fitting_id, quantity))
     scene(ann, kit)
   })
+}
+
+// Kills the server, and starts it again on what it has saved.
+pub fn restart() {
+  kill()
+  start([])
 }
 
 // Waits until the server's clock says this.
