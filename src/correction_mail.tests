@@ -22,23 +22,19 @@ import ./helpers/ordering {
   cancel_own, collect, keep_part, order_at_counter, order_for, set_aside, switch_part, to_check,
 }
 import ./helpers/returning { exchanged, misfit, take_in }
-import ./helpers/scenes { after_collecting, in_estate, restart }
+import ./helpers/scenes { after_collecting, after_ordering, in_estate, restart }
 
 const to_long_left = "1001: WH-120-R, 120 mm -> WH-150-L, 150 mm"
 const to_long_right = "1001: WH-120-R, 120 mm -> WH-150-R, 150 mm"
 const to_nothing = "1001: WH-120-R, 120 mm -> no part for this fitting"
 
-// Ann, of Flat B, 12/F, has order 1001 for WH-120-R. The scene gets her, and Kit, who is a clerk.
-fn after_ordering(scene: fn(TestClient, TestClient, Checkpoint)) {
-  in_estate(() => {
-    (ann, (kit, _)) = (living_at("ann", hoi_king(12, "B")), invited("kit", :clerk))
-    _ = order_for(ann, "kitchen_window")
-    scene(ann, kit, checkpoint())
-  })
+// Ann's order 1001 is for WH-120-R. The scene also gets a checkpoint to read the mail from.
+fn watching_mail(scene: fn(TestClient, TestClient, Checkpoint)) {
+  after_ordering("kitchen_window", 1, (ann, kit) => scene(ann, kit, checkpoint()))
 }
 
 test "an exception is mailed once, without its note, and leaves the order alone" with scenarios {
-  after_ordering((ann, kit, since) => {
+  watching_mail((ann, kit, since) => {
     placed = ann.send(Server.orders.one(1001))
     renovate(kit, anns_flat, "kitchen_window", "WH-150-L", note: "Measured on site")
     [sent] = correction_mails(since, "MAIL ann@example.com") else panic("there should be one mail")
@@ -68,7 +64,7 @@ test "an exception is mailed once, without its note, and leaves the order alone"
 
 test "a layout's change is mailed for each resident's open order, in their own hand"
     with scenarios {
-  after_ordering((ann, kit, since) => {
+  watching_mail((ann, kit, since) => {
     _ = order_for(living_at("bo", hoi_king(12, "A")), "kitchen_window")
     collect(kit, order_for(ann, "kitchen_window"))
     _ = order_at_counter(kit, anns_flat, "kitchen_window")
@@ -102,7 +98,7 @@ test "a ready order is mailed for a new size, but not for a new price or name" w
 
 test "a correction that Keep has answered isn't mailed again, but a different one is"
     with scenarios {
-  after_ordering((ann, kit, since) => {
+  watching_mail((ann, kit, since) => {
     renovate(kit, anns_flat, "kitchen_window", "WH-150-L")
     expect mailed(since) == [to_long_left]
     keep_part(ann, 1001)
@@ -131,7 +127,7 @@ test "an exception on Take back is mailed for other orders, unless the return is
 
 test "changing, removing or adding a run is mailed, for each of a resident's orders"
     with scenarios {
-  after_ordering((ann, _, since) => {
+  watching_mail((ann, _, since) => {
     (_, manager) = (order_for(ann, "kitchen_stay"), signed_in("admin"))
     runs = manager.send(Server.blocks.one("hoi_king")).runs
     listed = runs.first_where(it => it.id == "small_low") else panic("it's in the sample")
@@ -152,7 +148,7 @@ test "changing, removing or adding a run is mailed, for each of a resident's ord
 
 test "a correction is mailed again if it was undone, but not if only its cause has changed"
     with scenarios {
-  after_ordering((_, kit, since) => {
+  watching_mail((_, kit, since) => {
     renovate(kit, anns_flat, "kitchen_window", "WH-150-R")
     expect mailed(since) == [to_long_right]
     remove_exception(kit, anns_flat, "kitchen_window")
@@ -166,7 +162,7 @@ test "a correction is mailed again if it was undone, but not if only its cause h
 }
 
 test "someone who has moved out isn't mailed what is done to the flat" with scenarios {
-  after_ordering((ann, kit, since) => {
+  watching_mail((ann, kit, since) => {
     move_out(kit, "ann")
     match each(0..3) {
       0 => ann.send(Server.homes.ask(hoi_king(12, "B")))
@@ -191,7 +187,7 @@ fn restart_and_restore_relay() {
 }
 
 test "after an outage and a restart, only the latest correction is mailed" with scenarios {
-  after_ordering((_, kit, since) => {
+  watching_mail((_, kit, since) => {
     set_peer("smtp", :down)
     renovate(kit, anns_flat, "kitchen_window", "WH-150-L")
     renovate(kit, anns_flat, "kitchen_window", "WH-150-R")
@@ -214,7 +210,7 @@ fn make(ann: TestClient, kit: TestClient, meanwhile: Meanwhile) {
 }
 
 test "a mail that an outage held up is dropped if it's no longer true" with scenarios {
-  after_ordering((ann, kit, since) => {
+  watching_mail((ann, kit, since) => {
     set_peer("smtp", :down)
     renovate(kit, anns_flat, "kitchen_window", "WH-150-L")
     renovate(kit, anns_flat, "kitchen_window", "WH-150-R")
@@ -225,7 +221,7 @@ test "a mail that an outage held up is dropped if it's no longer true" with scen
 }
 
 test "a correction that comes back during an outage is mailed once" with scenarios {
-  after_ordering((_, kit, since) => {
+  watching_mail((_, kit, since) => {
     set_peer("smtp", :down)
     renovate(kit, anns_flat, "kitchen_window", "WH-150-L")
     if each(true, false) {
@@ -269,7 +265,7 @@ test "a mail is dropped if it stops being true while the relay is answering" wit
 // ## Crashes, and people acting at once
 
 test "whatever fails, an exception is mailed exactly if it was saved" with scenarios {
-  after_ordering((_, kit, since) => {
+  watching_mail((_, kit, since) => {
     set_peer("smtp", :down, optional: true)
     _ = simulate(() => kit.post_call(renovating(anns_flat, "kitchen_window", "WH-150-L")))
     restart_and_restore_relay()
@@ -280,7 +276,7 @@ test "whatever fails, an exception is mailed exactly if it was saved" with scena
 
 test "when three clerks record an exception at once, only the one that's saved is mailed"
     with scenarios {
-  after_ordering((_, kit, since) => {
+  watching_mail((_, kit, since) => {
     clerks = [kit, invited("lam", :clerk).0, invited("mei", :clerk).0]
     numbers: List<Text?> = ["WH-150-L", "WH-150-R", none]
     simulate(only: [], () => {

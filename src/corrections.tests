@@ -17,8 +17,9 @@ import ./helpers/ordering {
 import ./helpers/scenes { in_estate }
 import ./helpers/stock { on_shelf, put_all_back }
 
-// Ann's flat is mirrored, so her order 1001 is for two of WH-120-R.
-fn after_ordering(scene: fn(TestClient, TestClient)) {
+// Ann's flat is mirrored, so her order 1001 is for two of WH-120-R. The scene gets her and the
+// manager.
+fn with_two_handles_ordered(scene: fn(TestClient, TestClient)) {
   in_estate(() => {
     ann = living_at("ann", hoi_king(12, "B"))
     _ = order_for(ann, "kitchen_window", 2)
@@ -47,7 +48,7 @@ fn make(manager: TestClient, change: Change) {
 }
 
 test "each kind of correction flags an order, and leaves its part alone" with scenarios {
-  after_ordering((ann, manager) => {
+  with_two_handles_ordered((ann, manager) => {
     change = each(Change.layout, Change.exception, Change.mirroring, Change.run_removed)
     make(manager, change)
     ticket = ticket_of(ann, 1001).value
@@ -57,7 +58,7 @@ test "each kind of correction flags an order, and leaves its part alone" with sc
 }
 
 test "an order keeps its price and wording, and isn't flagged for those" with scenarios {
-  after_ordering((ann, manager) => {
+  with_two_handles_ordered((ann, manager) => {
     placed = ticket_of(ann, 1001).value
     edited = Listing { ..placed.item.listing, name: Name { english: "Grip" }, price: 99 }
     _ = manager.send(Server.parts.update("handle", Edit.of(placed.item.listing, edited)))
@@ -66,7 +67,7 @@ test "an order keeps its price and wording, and isn't flagged for those" with sc
 }
 
 test "a resident switches a ready order, which goes back to be filled" with scenarios, test_tabs {
-  after_ordering((ann, manager) => {
+  with_two_handles_ordered((ann, manager) => {
     set_aside(manager, 1001)
     make(manager, :layout)
     tab = ann.open_tab("/orders")
@@ -85,7 +86,7 @@ test "a resident switches a ready order, which goes back to be filled" with scen
 
 test "a resident keeps their part, and is asked again only about a different one"
     with scenarios, test_tabs {
-  after_ordering((ann, manager) => {
+  with_two_handles_ordered((ann, manager) => {
     make(manager, :layout)
     tab = ann.open_tab("/orders/1001")
     expect tab.texts(css("nav .badge")) == ["1"]
@@ -103,7 +104,7 @@ test "a resident keeps their part, and is asked again only about a different one
 
 test "a clerk is warned before filling a flagged order, and can't switch it"
     with scenarios, test_tabs {
-  after_ordering((ann, manager) => {
+  with_two_handles_ordered((ann, manager) => {
     _ = order_for(ann, "gate_lock")
     unaware = ticket_of(manager, 1001)
     make(manager, :exception)
@@ -122,7 +123,7 @@ test "a clerk is warned before filling a flagged order, and can't switch it"
 }
 
 test "a clerk decides for an order that was taken at the counter" with scenarios {
-  after_ordering((_, manager) => {
+  with_two_handles_ordered((_, manager) => {
     number = order_at_counter(manager, anns_flat, "kitchen_window")
     make(manager, :exception)
     switch_part(manager, number)
@@ -131,7 +132,7 @@ test "a clerk decides for an order that was taken at the counter" with scenarios
 }
 
 test "nobody switches to a part that they weren't shown" with scenarios {
-  after_ordering((ann, manager) => {
+  with_two_handles_ordered((ann, manager) => {
     make(manager, :layout)
     shown = ticket_of(ann, 1001)
     make(manager, :exception)
@@ -141,7 +142,7 @@ test "nobody switches to a part that they weren't shown" with scenarios {
 
 test "someone who has moved out can cancel, but learns no more about the flat"
     with scenarios, test_tabs {
-  after_ordering((ann, manager) => {
+  with_two_handles_ordered((ann, manager) => {
     move_out(manager, "ann")
     make(manager, :exception)
     expect manager.open_tab("/counter").is_visible("Has moved out")
@@ -152,7 +153,7 @@ test "someone who has moved out can cancel, but learns no more about the flat"
 }
 
 test "if a switch and a hand-over meet, just one of them happens" with scenarios {
-  after_ordering((ann, manager) => {
+  with_two_handles_ordered((ann, manager) => {
     set_aside(manager, 1001)
     make(manager, :layout)
     seen = ticket_of(ann, 1001)
@@ -206,7 +207,7 @@ test "a new size is a correction, and keeping one's part answers only the size t
 }
 
 test "the history says so when a size is taken away" with scenarios, test_tabs {
-  after_ordering((ann, manager) => {
+  with_two_handles_ordered((ann, manager) => {
     resize(manager, "handle", "")
     switch_part(ann, 1001)
     expect ann.open_tab("/orders/1001").texts(css(".history span")).last()

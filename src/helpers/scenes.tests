@@ -5,7 +5,7 @@ import ../account { signed_in }
 import ../main { play }
 import ../people { invited }
 import ../sample
-import ./estate { hoi_king }
+import ./estate { anns_flat }
 import ./moving { living_at }
 import ./ordering { collect, order_for }
 
@@ -17,12 +17,19 @@ pub fn in_estate(scene: fn()) {
   })
 }
 
-// Ann, of Flat B, 12/F, has collected order 1001 from Kit, who is a clerk. The scene gets them
-// both.
-pub fn after_collecting(fitting_id: Str, quantity: Quantity, scene: fn(TestClient, TestClient)) {
+// Ann lives in `anns_flat`, and has placed order 1001. The scene gets her, and Kit, who is a clerk.
+pub fn after_ordering(fitting_id: Str, quantity: Quantity, scene: fn(TestClient, TestClient)) {
   in_estate(() => {
-    (ann, (kit, _)) = (living_at("ann", hoi_king(12, "B")), invited("kit", :clerk))
-    collect(kit, order_for(ann, fitting_id, quantity))
+    (ann, (kit, _)) = (living_at("ann", anns_flat), invited("kit", :clerk))
+    _ = order_for(ann, fitting_id, quantity)
+    scene(ann, kit)
+  })
+}
+
+// The same, once she has collected it from Kit.
+pub fn after_collecting(fitting_id: Str, quantity: Quantity, scene: fn(TestClient, TestClient)) {
+  after_ordering(fitting_id, quantity, (ann, kit) => {
+    collect(kit, 1001)
     scene(ann, kit)
   })
 }
