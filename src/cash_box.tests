@@ -10,6 +10,7 @@ import ./helpers/moving { living_at }
 import ./helpers/ordering { cancel_own, collect, order_at_counter, order_for, set_aside }
 import ./helpers/returning { faulty_exchange, money_on, one_not_needed, take_in }
 import ./helpers/scenes { after_collecting, in_estate, restart, wait_until }
+import ./helpers/searching { found_on }
 
 // Kit's browser is 16 hours behind Hong Kong.
 fn counter_abroad() -> BrowserTab {
@@ -58,10 +59,10 @@ test "Returns is in pages, and is searched as the other trays are" with scenario
     collect(manager, order_at_counter(manager, anns_flat, "gate_lock"))
     take_in(manager, 1001, faulty_exchange)
     tab = manager.open_tab("/counter?tray=returns")
-    for (search, found) in [("12B", 1), ("2B", 0), ("mrs GL-60", 1), ("1002", 0), ("", 1)] {
-      tab.type(css("input[type=search]"), search)
-      wait(2s)
-      expect (search, tab.count(css(".order-link"))) == (search, found)
+    for (search, found) in [
+      ("12B", "1001"), ("2B", ""), ("mrs GL-60", "1001"), ("1002", ""), ("", "1001"),
+    ] {
+      expect (search, found_on(tab, search)) == (search, found)
       expect tab.is_focused(css("input[type=search]"))
     }
 

@@ -1,13 +1,11 @@
 import tasks
 import test_tabs { css }
-import server/scenarios { TestClient, becomes_true, wait }
-import ../share/building { Flat, Outline, Run }
-import ../share/catalogue { Name }
+import server/scenarios { becomes_true }
+import ../share/building { Flat }
 import ./account { signed_in }
-import ./blocks
 import ./orders
 import ./people { invited }
-import ./helpers/estate { hoi_king, item_in }
+import ./helpers/estate { hoi_king }
 import ./helpers/moving { living_at }
 import ./helpers/ordering { cancel_own, order_for, quote_for, ticket_of }
 import ./helpers/scenes { in_estate }
@@ -155,106 +153,5 @@ test "parts leave the shelf once, even if the server crashes or its disk fails" 
     _ = simulate(() => same_call.post_call(filling))
     same_call.send(filling)
     expect on_shelf(manager, "TP-220") == 3 and ticket_of(ann, 1001).value.stage == :ready
-  })
-}
-
-const ground_floor_flat = Flat { block_id: "hoi_yuet", floor: 0, name: "04" }
-
-test "an order is found by its part's name, or by a flat on the ground floor"
-    with scenarios, test_tabs {
-  in_estate(() => {
-    _ = order_for(living_at("ann", hoi_king(10, "B")), "gate_lock")
-    _ = order_for(living_at("bo", ground_floor_flat), "kitchen_tap")
-    tab = signed_in("admin").open_tab("/counter")
-    tab.type(css("input[type=search]"), each("swan-neck", "G/F", "G04"))
-    expect becomes_true(5s, () => tab.texts(css(".order-link")) == ["1002"])
-  })
-}
-
-test "whatever the queue shows of an order's customer, flat or part finds that order, in either language"
-    with scenarios, test_tabs {
-  in_estate(() => {
-    (flat, fitting_id) =
-      (each(ground_floor_flat, hoi_king(21, "B")), each("gate_lock", "kitchen_tap"))
-    _ = order_for(living_at("ann", flat), fitting_id)
-    tab = signed_in("admin").open_tab("/counter?lang={each("en", "zh-HK")}")
-    for shown in tab.texts(css("tbody td"))[1..3] + tab.texts(css(".order-link")) {
-      for (search, found) in [(shown, 1), ("{shown} hinge", 0)] {
-        tab.type(css("input[type=search]"), search)
-        wait(2s)
-        expect (search, tab.count(css(".order-link"))) == (search, found)
-      }
-    }
-  })
-}
-
-test "a search for a flat on 2/F doesn't list those on 12/F, 22/F and 32/F"
-    with scenarios, test_tabs {
-  in_estate(() => {
-    manager = signed_in("admin")
-    for floor in [2, 12, 22, 32] { order_tap_for(manager, hoi_king(floor, "B")) }
-    tab = manager.open_tab("/counter")
-    for (search, found) in [
-      ("2B", "1001"), ("12B", "1002"), ("2b", "1001"), ("2/F", "1001"), ("Flat B, 2/F", "1001"),
-    ] {
-      tab.type(css("input[type=search]"), search)
-      wait(2s)
-      expect (search, tab.texts(css(".order-link")).join(" ")) == (search, found)
-    }
-  })
-}
-
-fn order_tap_for(clerk: TestClient, flat: Flat) {
-  item = item_in(clerk, flat, "kitchen_tap") else panic("every layout has one")
-  quote = Quote { flat, fitting_id: "kitchen_tap", item }
-  _ = clerk.send(Server.counter.place(Seen.of(quote), "Mrs Ho 91234567", 1))
-}
-
-fn search_for(clerk: TestClient, search: Str) -> List<ShownOrder> {
-  clerk.send(Server.counter.list(:to_fill, Query { search })).rows
-}
-
-// These floors begin or end with one another, and so do their flats' short names, as in 201 and
-// 2010.
-test "however an address is typed, it finds just the orders for that address" with scenarios {
-  in_estate(() => {
-    manager = signed_in("admin")
-    names: List<Text> = ["B", "01", "10"]
-    outline = Outline { name: Name { english: "Tall" }, highest: 120, flats: ["B", "01", "10"] }
-    block_id = manager.send(Server.blocks.add(outline))
-    run = Run { lowest: 1, highest: 120, layout_id: "small_low", as_drawn: names }
-    manager.send(Server.blocks.add_run(block_id, run))
-    flats = [2, 12, 20, 21, 22, 102, 112].flat_map(floor => names.map(name => Flat {
-      block_id,
-      floor,
-      name,
-    }))
-
-    for flat in flats { order_tap_for(manager, flat) }
-
-    for flat in flats {
-      searches: List<(Text, List<Flat>)> = [
-        ("{flat.floor}{flat.name}", [flat]),
-        ("{flat.floor}{flat.name.lower_ascii()} tall", [flat]),
-        ("Flat {flat.name}, {flat.floor}/F", [flat]),
-        ("Flat {flat.name}, {flat.floor}/F, Tall", [flat]),
-        ("{flat.floor}/F", flats.filter(it => it.floor == flat.floor)),
-      ]
-
-      for (search, expected) in searches {
-        expect (search, search_for(manager, search).map(it => it.address.flat))
-          == (search, expected)
-      }
-    }
-  })
-}
-
-test "a piece of a name, a part or an order's number still finds the order" with scenarios {
-  in_estate(() => {
-    manager = signed_in("admin")
-    order_tap_for(manager, hoi_king(3, "B"))
-    for search in ["001", "rs", "4567", "P-22", "20", "neck", "ink", "oi kin", "景"] {
-      expect (search, search_for(manager, search).size) == (search, 1)
-    }
   })
 }

@@ -118,22 +118,3 @@ test "beside each newcomer are just those confirmed in that flat, and each can b
 fn names_beside(tab: BrowserTab, newcomer: Str) -> List<Text> {
   beside(tab, newcomer).map(shown => Text(shown.cut(',').0))
 }
-
-test "a search of the residents for 2/F doesn't list those on 12/F" with scenarios, test_tabs {
-  in_estate(() => {
-    _ = (living_at("ann", hoi_king(12, "B")), living_at("bo", hoi_king(2, "B")))
-    tab = signed_in("admin").open_tab("/residents")
-    for (search, found) in [
-      ("2/F", "bo"), ("Flat B, 12/F", "ann"), ("flat b, 2/f,", "bo"), ("/F", "ann bo"),
-      ("nn", "ann"),
-    ] {
-      tab.type(css("input[type=search]"), search)
-      wait(2s)
-      expect (search, tab.texts(css("tbody td:first-child")).join(" ")) == (search, found)
-    }
-
-    tab.type(css("input[type=search]"), "1/F")
-    wait(2s)
-    expect not tab.is_visible("Nobody has been confirmed yet.")
-  })
-}

@@ -1,7 +1,7 @@
 import calls { Seen }
 import test_tabs { BrowserTab, css, open_blank_tab }
 import extra/data_table { Query }
-import server/scenarios { TestClient, wait }
+import server/scenarios { TestClient, becomes_true }
 import ../share/building { Flat, FlatName, Outline, Run }
 import ../share/catalogue { Name }
 import ./account { joined, signed_in }
@@ -9,9 +9,10 @@ import ./blocks
 import ./counter { Tray }
 import ./helpers/estate { delete_block, hoi_king, rename_block, resize }
 import ./helpers/moving { living_at, move_in, move_out }
-import ./helpers/ordering { collect, order_for, quote_for, set_aside }
+import ./helpers/ordering { collect, order_at_counter, order_for, quote_for, set_aside }
 import ./helpers/returning { one_not_needed, take_in }
 import ./helpers/scenes { in_estate }
+import ./helpers/searching { found_on }
 
 // Returns the id of a new block, which has these flats on each floor from G/F to 22/F.
 fn add_block(name: Name, flats: List<FlatName>) -> Text {
@@ -42,13 +43,6 @@ table Screen | path: Str    | name_cell: Str {
   residents  | "/residents" | "tbody td:first-child"
 }
 
-// Returns the first word of the name in each row that the search lists.
-fn found_on(tab: BrowserTab, screen: Screen, search: Str) -> Text {
-  tab.type(css("input[type=search]"), search)
-  wait(2s)
-  tab.texts(css(screen.name_cell)).map(cell => Text(cell.cut(' ').0)).join(" ")
-}
-
 // Opens a screen as the manager, in a browser that's set to this language.
 fn open_in(language: Str, screen: Screen) -> BrowserTab {
   manager = signed_in("admin")
@@ -63,9 +57,29 @@ fn open_in(language: Str, screen: Screen) -> BrowserTab {
 fn expect_on(screen: Screen, cases: [(Str, Str)], language: Str = "en-US") {
   tab = open_in(language, screen)
   for (search, names) in cases {
-    expect (screen, search, found_on(tab, screen, search)) == (screen, search, names)
+    found = found_on(tab, search, cell: screen.name_cell)
+    expect (screen, search, found) == (screen, search, names)
   }
 }
+
+// Returns each row's order and flat.
+fn rows_in(clerk: TestClient, tray: Tray, search: Str) -> List<(Int, Flat)> {
+  query = Query { search }
+  match tray {
+    :to_put_back =>
+      clerk.send(Server.counter.leftovers(query)).rows.map(it => (it.order_number, it.address.flat))
+    :returns =>
+      clerk.send(Server.counter.returns(query)).rows.map(it => (it.order_number, it.address.flat))
+    else => clerk.send(Server.counter.list(tray, query)).rows
+      .map(it => (it.ticket.number, it.address.flat))
+  }
+}
+
+fn order_tap_for(clerk: TestClient, flat: Flat) {
+  _ = order_at_counter(clerk, flat, "kitchen_tap", customer: "Mrs Ho 91234567")
+}
+
+// ## Addresses
 
 test "a flat's address doesn't list its neighbours" with scenarios, test_tabs {
   in_estate(() => {
@@ -225,6 +239,110 @@ test "words beside an address, or a piece of one, still narrow the list" with sc
   })
 }
 
+// ## Floors, and pieces of what a row shows
+
+const ground_floor_flat = Flat { block_id: "hoi_yuet", floor: 0, name: "04" }
+
+test "an order is found by its part's name, or by a flat on the ground floor"
+    with scenarios, test_tabs {
+  in_estate(() => {
+    _ = order_for(living_at("ann", hoi_king(10, "B")), "gate_lock")
+    _ = order_for(living_at("bo", ground_floor_flat), "kitchen_tap")
+    tab = signed_in("admin").open_tab("/counter")
+    tab.type(css("input[type=search]"), each("swan-neck", "G/F", "G04"))
+    expect becomes_true(5s, () => tab.texts(css(".order-link")) == ["1002"])
+  })
+}
+
+test "whatever the queue shows of an order's customer, flat or part finds that order, in either language"
+    with scenarios, test_tabs {
+  in_estate(() => {
+    (flat, fitting_id) =
+      (each(ground_floor_flat, hoi_king(21, "B")), each("gate_lock", "kitchen_tap"))
+    _ = order_for(living_at("ann", flat), fitting_id)
+    tab = signed_in("admin").open_tab("/counter?lang={each("en", "zh-HK")}")
+    for shown in tab.texts(css("tbody td"))[1..3] + tab.texts(css(".order-link")) {
+      for (search, found) in [(shown, "1001"), ("{shown} hinge", "")] {
+        expect (search, found_on(tab, search)) == (search, found)
+      }
+    }
+  })
+}
+
+test "a search for a flat on 2/F doesn't list those on 12/F, 22/F and 32/F"
+    with scenarios, test_tabs {
+  in_estate(() => {
+    manager = signed_in("admin")
+    for floor in [2, 12, 22, 32] { order_tap_for(manager, hoi_king(floor, "B")) }
+    tab = manager.open_tab("/counter")
+    for (search, found) in [
+      ("2B", "1001"), ("12B", "1002"), ("2b", "1001"), ("2/F", "1001"), ("Flat B, 2/F", "1001"),
+    ] {
+      expect (search, found_on(tab, search)) == (search, found)
+    }
+  })
+}
+
+test "a search of the residents for 2/F doesn't list those on 12/F" with scenarios, test_tabs {
+  in_estate(() => {
+    _ = (living_at("ann", hoi_king(12, "B")), living_at("bo", hoi_king(2, "B")))
+    tab = signed_in("admin").open_tab("/residents")
+    for (search, found) in [
+      ("2/F", "bo"), ("Flat B, 12/F", "ann"), ("flat b, 2/f,", "bo"), ("/F", "ann bo"),
+      ("nn", "ann"),
+    ] {
+      expect (search, found_on(tab, search)) == (search, found)
+    }
+
+    expect found_on(tab, "1/F") == ""
+    expect not tab.is_visible("Nobody has been confirmed yet.")
+  })
+}
+
+// These floors begin or end with one another, and so do their flats' short names, as in 201 and
+// 2010.
+test "however an address is typed, it finds just the orders for that address" with scenarios {
+  in_estate(() => {
+    manager = signed_in("admin")
+    names: List<Text> = ["B", "01", "10"]
+    outline = Outline { name: Name { english: "Tall" }, highest: 120, flats: ["B", "01", "10"] }
+    block_id = manager.send(Server.blocks.add(outline))
+    run = Run { lowest: 1, highest: 120, layout_id: "small_low", as_drawn: names }
+    manager.send(Server.blocks.add_run(block_id, run))
+    flats = [2, 12, 20, 21, 22, 102, 112].flat_map(floor => names.map(name => Flat {
+      block_id,
+      floor,
+      name,
+    }))
+
+    for flat in flats { order_tap_for(manager, flat) }
+
+    for flat in flats {
+      searches: List<(Text, List<Flat>)> = [
+        ("{flat.floor}{flat.name}", [flat]),
+        ("{flat.floor}{flat.name.lower_ascii()} tall", [flat]),
+        ("Flat {flat.name}, {flat.floor}/F", [flat]),
+        ("Flat {flat.name}, {flat.floor}/F, Tall", [flat]),
+        ("{flat.floor}/F", flats.filter(it => it.floor == flat.floor)),
+      ]
+
+      for (search, expected) in searches {
+        expect (search, rows_in(manager, :to_fill, search).map(row => row.1)) == (search, expected)
+      }
+    }
+  })
+}
+
+test "a piece of a name, a part or an order's number still finds the order" with scenarios {
+  in_estate(() => {
+    manager = signed_in("admin")
+    order_tap_for(manager, hoi_king(3, "B"))
+    for search in ["001", "rs", "4567", "P-22", "20", "neck", "ink", "oi kin", "景"] {
+      expect (search, rows_in(manager, :to_fill, search).size) == (search, 1)
+    }
+  })
+}
+
 // ## Estates whose addresses are easily confused
 
 table Tower | english: Str       | chinese: Str {
@@ -307,19 +425,6 @@ fn populate(places: [Place], is_renamed: Bool) -> List<Flat> {
   flats
 }
 
-// Returns each row's order and flat.
-fn rows_in(clerk: TestClient, tray: Tray, search: Str) -> List<(Int, Flat)> {
-  query = Query { search }
-  match tray {
-    :to_put_back =>
-      clerk.send(Server.counter.leftovers(query)).rows.map(it => (it.order_number, it.address.flat))
-    :returns =>
-      clerk.send(Server.counter.returns(query)).rows.map(it => (it.order_number, it.address.flat))
-    else => clerk.send(Server.counter.list(tray, query)).rows
-      .map(it => (it.ticket.number, it.address.flat))
-  }
-}
-
 fn Place.level(self) -> Text {
   if @storey == :ground { "G" } else { "{@storey.floor}" }
 }
@@ -382,7 +487,7 @@ test "a flat's address finds all of its rows and no other flat's, in every list 
         if wanted.has(flat) { names.push("r{i}") }
       }
 
-      expect (search, found_on(tab, :residents, search)) == (search, names.join(" "))
+      expect (search, found_on(tab, search)) == (search, names.join(" "))
     }
   })
 }
