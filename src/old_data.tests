@@ -17,7 +17,7 @@ import ./main { play_on }
 import ./orders
 import ./people { id_of, invited, names_in_people }
 import ./helpers/estate { relist, rename_block, resize }
-import ./helpers/mailbox { mailed }
+import ./helpers/mailbox { mailed, subjects_to_ann }
 import ./helpers/ordering { cancel_by_office, to_check }
 import ./helpers/returning { faulty_exchange, money_on, one_not_needed, refunds_of, take_in }
 import ./helpers/scenes { restart }
@@ -141,5 +141,27 @@ test "an older collection counts on its day, and can be taken back and exchanged
     expect kit.send(Server.orders.one(1004)).customer == "Mrs Ho"
     expect money_on(kit, "2027-03-01") == (322, 0, 322)
     expect money_on(kit, "2027-03-03") == (0, 322, -322)
+  })
+}
+
+// old_data/waiting_mail/ is what commit 6828372 saved. Ann ordered the kitchen window handle
+// (1001), the sink tap (1002) and the gate lock (1003). With the relay down, a clerk recorded
+// WH-150-L for the window, set 1002 aside and cancelled 1003.
+const waiting_mail = embed "old_data/waiting_mail/"
+
+test "each kind of mail that an older release left waiting is sent once" with scenarios {
+  (paths, since) = (waiting_mail.map(file => "data/{file.0}"), checkpoint())
+  var files = List<(Str, [u8])>()
+  for i, file in waiting_mail { files.push((paths[i], file.1)) }
+  play_on(files, () => {
+    wait(1h)
+    restart()
+    wait(1h)
+    expect subjects_to_ann(since) == [
+      "Order 1001 needs checking",
+      "Order 1002 is ready to collect",
+      "Order 1003 has been cancelled",
+    ]
+    expect mailed(since) == ["1001: WH-120-R, 120 mm -> WH-150-L, 150 mm"]
   })
 }

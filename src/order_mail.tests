@@ -2,13 +2,14 @@ import server/scenarios { PeerResponse, TestClient, checkpoint, last_as_reply, s
 import ./account { signed_in }
 import ./counter
 import ./orders
-import ./helpers/estate { hoi_king, plan_window, renovate }
+import ./people { id_of }
+import ./helpers/estate { anns_flat, hoi_king, plan_window, renovate }
 import ./helpers/mailbox { subjects_to_ann }
 import ./helpers/moving { living_at }
 import ./helpers/ordering {
   cancel_by_office, collect, hand_over, order_for, quote_for, set_aside, ticket_of,
 }
-import ./helpers/scenes { in_estate, restart }
+import ./helpers/scenes { after_ordering, in_estate, restart }
 
 test "a resident is mailed when their order is ready, and if the office cancels it" with scenarios {
   in_estate(() => {
@@ -39,6 +40,17 @@ test "a mail that an outage held up doesn't call a cancelled order ready" with s
     wait(30m)
     sent = since.outgoing_calls("MAIL ann@example.com")
     expect sent.size == 1 and last_as_reply(sent).contains("Order 1001 has been cancelled")
+  })
+}
+
+test "a disabled account is still sent both kinds of mail" with scenarios {
+  after_ordering("kitchen_window", 1, (_, kit) => {
+    since = checkpoint()
+    kit.send(Server.people.set_disabled(id_of(kit, "ann"), true))
+    renovate(kit, anns_flat, "kitchen_window", "WH-150-R")
+    set_aside(kit, 1001)
+    wait(1m)
+    expect subjects_to_ann(since) == ["Order 1001 is ready to collect", "Order 1001 needs checking"]
   })
 }
 

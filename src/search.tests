@@ -7,11 +7,14 @@ import ../share/catalogue { Name }
 import ./account { joined, signed_in }
 import ./blocks
 import ./counter { Tray }
-import ./helpers/estate { delete_block, hoi_king, rename_block, resize }
+import ./returns { Slip }
+import ./helpers/estate { anns_flat, delete_block, hoi_king, rename_block, renovate, resize }
 import ./helpers/moving { living_at, move_in, move_out }
-import ./helpers/ordering { collect, order_at_counter, order_for, quote_for, set_aside }
-import ./helpers/returning { one_not_needed, take_in }
-import ./helpers/scenes { in_estate }
+import ./helpers/ordering {
+  collect, order_at_counter, order_for, quote_for, set_aside, switch_part,
+}
+import ./helpers/returning { exchanged, one_not_needed, refunds_of, take_in }
+import ./helpers/scenes { after_ordering, in_estate }
 import ./helpers/searching { found_on }
 
 // Returns the id of a new block, which has these flats on each floor from G/F to 22/F.
@@ -340,6 +343,52 @@ test "a piece of a name, a part or an order's number still finds the order" with
     for search in ["001", "rs", "4567", "P-22", "20", "neck", "ink", "oi kin", "景"] {
       expect (search, rows_in(manager, :to_fill, search).size) == (search, 1)
     }
+  })
+}
+
+// ## The counter's other tabs, and the table under Residents
+
+test "the tray is searched by the part that was left, and the queue by the order's new part"
+    with scenarios, test_tabs {
+  after_ordering("kitchen_window", 1, (ann, kit) => {
+    set_aside(kit, 1001)
+    renovate(kit, anns_flat, "kitchen_window", "WH-150-L")
+    switch_part(ann, 1001)
+    (in_tray, in_queue) =
+      (kit.open_tab("/counter?tray=to_put_back"), kit.open_tab("/counter?tray=to_fill"))
+    searches = ["WH-120-R", "右款", "WH-150-L", "左款"]
+    expect searches.map(it => found_on(in_tray, it)) == ["1001", "1001", "", ""]
+    expect searches.map(it => found_on(in_queue, it)) == ["", "", "1001", "1001"]
+  })
+}
+
+test "parts come back from a block that has been deleted, and its address still finds them"
+    with scenarios, test_tabs {
+  in_estate(() => {
+    manager = signed_in("admin")
+    collect(manager, order_at_counter(manager, ground_floor_flat, "kitchen_stay"))
+    delete_block(manager, "hoi_yuet")
+    slip = Slip { quantity: 1, reason: :didnt_fit }
+    expect take_in(manager, 1001, exchanged(slip)) fails e and e.message.contains("give no part")
+    take_in(manager, 1001, slip)
+    expect refunds_of(manager, 1001) == [65]
+    for address in ["/counter?tray=to_put_back", "/counter?tray=returns"] {
+      expect found_on(manager.open_tab(address), "Flat 04, G/F, Hoi Yuet House") == "1001"
+    }
+  })
+}
+
+test "a search of the residents holds while they're sorted and moved out"
+    with scenarios, test_tabs {
+  in_estate(() => {
+    settle([hoi_king(12, "B"), hoi_king(2, "B"), hoi_king(12, "B"), hoi_king(12, "A")])
+    (tab, names) = (open_in("en-US", :residents), css(Screen.residents.name_cell))
+    expect found_on(tab, "海景樓 12樓 B室") == "ann cy"
+    for _ in 0..2 { tab.click(css("th button", text: "Email")) }
+    expect tab.texts(names) == ["cy", "ann"]
+    tab.click("Move out cy")
+    tab.click("Yes, move out")
+    expect tab.texts(names) == ["ann"]
   })
 }
 
