@@ -4,11 +4,11 @@ import fields
 import extra/data_table { Query, ServerPage }
 import server/backend { Staff, Tx }
 import ../share/building { Address }
-import ../share/catalogue { Hand, Item, Note, Title }
+import ../share/catalogue { Item, Note, Title }
 import ../share/order_status { Quantity, Stage }
-import ../share/search { Search }
-import ./access { Caller, Opened }
+import ./access { Caller }
 import ./corrections
+import ./counter_search { finds_order, finds_with_item }
 import ./order_book
 import ./order_mail
 import ./orders { Quote, ShownOrder, ShownReturn, Ticket }
@@ -44,41 +44,14 @@ export query counts(staff: Staff, db: State) -> Counts {
 }
 
 export query list(staff: Staff, db: State, tray: Tray, query: Query) -> ServerPage<ShownOrder> {
-  (caller, wanted) = (access.office(staff), search_in(db, query))
-  numbers = numbers_in(db, caller, tray)
-  found = numbers.filter(number => {
-    search = wanted else return true
-    opened = access.order(db, caller, number)
-    is_found(search, opened, opened.order.item)
-  })
-
-  page = query.page_of(found)
-  rows = page.rows.map(number => orders.shown(db, caller, number))
-  ServerPage { rows, total: page.total, query: page.query }
-}
-
-// Returns none if nothing has been typed.
-fn search_in(db: State, query: Query) -> Search? {
-  if query.search_words().is_empty() { return none }
-  blocks = db.blocks.all().map(row => (row.key(), row.value().outline))
-  Search(query, blocks, key => db.orders.count_by(it => it.block, key) > 0)
-}
-
-// An order is found by what the queue shows of it.
-fn is_found(search: Search, opened: Opened, item: Item) -> Bool {
-  request = opened.order.request
-  part = "{item.number} {hand_words(item.hand)} {item.listing.name.english} {item.listing.size}"
-  search.finds(
-    request.address,
-    "{opened.number} {request.customer} {request.fitting.english} {part}",
+  caller = access.office(staff)
+  counter_search.page(
+    db,
+    query,
+    numbers_in(db, caller, tray),
+    (search, number) => finds_order(search, access.order(db, caller, number)),
+    number => orders.shown(db, caller, number),
   )
-}
-
-// The server doesn't know which language the page is in.
-table hand_words(hand: Hand) -> Str {
-  :left   => "Left-hand 左款"
-  :right  => "Right-hand 右款"
-  :either => ""
 }
 
 // Takes an order for any flat, from someone who needs no account.
@@ -127,20 +100,24 @@ pub Line is fields.Fields
 
 // Gives the oldest first.
 export query leftovers(staff: Staff, db: State, query: Query) -> ServerPage<Line> {
-  (caller, wanted) = (access.office(staff), search_in(db, query))
-  found = db.leftovers.all_by(it => it.at).keys().filter(key => {
-    search = wanted else return true
-    is_found(search, access.order(db, caller, key.0), line_at(db, caller, key).item)
-  })
+  caller = access.office(staff)
+  counter_search.page(
+    db,
+    query,
+    db.leftovers.all_by(it => it.at).keys(),
+    (search, key) => {
+      finds_with_item(search, access.order(db, caller, key.0), leftover_at(db, caller, key).item)
+    },
+    key => line_at(db, caller, key),
+  )
+}
 
-  page = query.page_of(found)
-  rows = page.rows.map(key => line_at(db, caller, key))
-  ServerPage { rows, total: page.total, query: page.query }
+fn leftover_at(db: State, caller: Caller, key: LeftoverKey) -> Leftover {
+  access.leftover(db, caller, key) else panic("the office can open any row")
 }
 
 fn line_at(db: State, caller: Caller, key: LeftoverKey) -> Line {
-  Leftover { item, quantity, .. } =
-    access.leftover(db, caller, key) else panic("the office can open any row")
+  Leftover { item, quantity, .. } = leftover_at(db, caller, key)
   address = access.order(db, caller, key.0).order.request.address
   Line {
     order_number: key.0,
@@ -219,16 +196,14 @@ pub ReturnLine is fields.Fields
 
 // Gives the newest first.
 export query returns(staff: Staff, db: State, query: Query) -> ServerPage<ReturnLine> {
-  (caller, wanted) = (access.office(staff), search_in(db, query))
-  found = db.returns.all_by(it => it.at).reversed().keys().filter(key => {
-    search = wanted else return true
-    opened = access.order(db, caller, key.0)
-    is_found(search, opened, opened.order.item)
-  })
-
-  page = query.page_of(found)
-  rows = page.rows.map(key => return_at(db, caller, key))
-  ServerPage { rows, total: page.total, query: page.query }
+  caller = access.office(staff)
+  counter_search.page(
+    db,
+    query,
+    db.returns.all_by(it => it.at).reversed().keys(),
+    (search, key) => finds_order(search, access.order(db, caller, key.0)),
+    key => return_at(db, caller, key),
+  )
 }
 
 fn return_at(db: State, caller: Caller, key: ReturnKey) -> ReturnLine {
