@@ -10,6 +10,7 @@ import ./counter
 import ./fittings
 import ./flats { Renovation }
 import ./layouts
+import ./leftovers
 import ./people { invited }
 import ./helpers/estate { hoi_king, renovate, resize }
 import ./helpers/moving { move_in }
@@ -52,7 +53,7 @@ test "a clerk is offered none of a manager's buttons" with scenarios, test_tabs 
 
 const only_for_staff: List<Text> = [
   "people", "parts", "fittings", "layouts", "blocks", "sample", "flats", "residents", "counter",
-  "returns", "cash_box",
+  "leftovers", "returns", "cash_box",
 ]
 
 // List what a lower role may use after `except`, so that a route that's added later is refused too.
@@ -136,7 +137,7 @@ fn use_counter(resident: TestClient, clerk: TestClient, namesake: TestClient) {
   }
 
   line = copy lines_to_put_back(clerk)[0]
-  clerk.send(Server.counter.put_back(line.order_number, line.step))
+  clerk.send(Server.leftovers.put_back(line.order_number, line.place))
 
   // These two lines are of a size that's no longer sold.
   resize(clerk, "shower", "110 mm")
@@ -148,7 +149,7 @@ fn use_counter(resident: TestClient, clerk: TestClient, namesake: TestClient) {
 
   resize(clerk, "shower", "100 mm")
   outdated = lines_to_put_back(clerk).last() else panic("there are two")
-  clerk.send(Server.counter.write_off(outdated.order_number, outdated.step))
+  clerk.send(Server.leftovers.write_off(outdated.order_number, outdated.place))
 
   flat = quote_for(resident, "main_window").flat
   corrected = [order_for(resident, "main_window"), order_for(resident, "main_window")]

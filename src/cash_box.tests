@@ -2,7 +2,6 @@ import test_tabs { BrowserTab, css, open_blank_tab }
 import extra/data_table { Query }
 import server/scenarios { anonymous, becomes_true, wait }
 import ./account { sign_in_by_form, signed_in }
-import ./counter
 import ./people { invited }
 import ./returns { Slip }
 import ./helpers/estate { anns_flat, hoi_king }
@@ -134,7 +133,7 @@ test "only the office sees Returns or a day's money" with scenarios {
     take_in(kit, 1001, one_not_needed)
     expect money_on(kit, "2027-03-01") == (18.50, 18.50, 0)
     for outsider in [ann, living_at("bo", hoi_king(12, "B")), anonymous()] {
-      expect outsider.send(Server.counter.returns(Query {})) fails e
+      expect outsider.send(Server.returns.list(Query {})) fails e
         and e.kind is :forbidden | :signed_out
       expect money_on(outsider, "2027-03-01") fails e and e.kind is :forbidden | :signed_out
     }

@@ -1,7 +1,6 @@
 import tasks
 import test_tabs { css }
 import server/scenarios { becomes_true }
-import ../share/building { Flat }
 import ./account { signed_in }
 import ./orders
 import ./people { invited }

@@ -5,8 +5,8 @@ import ../share/search { Search }
 import ./access { Opened }
 import ./state { State }
 
-// `keys` has all of the list's rows, in order. `is_found` isn't asked if nothing has been typed, and
-// `shown` is only called for the rows on the page.
+// `keys` has all of the list's rows, in order. `is_found` isn't asked if nothing has been typed,
+// and `shown` is only called for the rows on the page.
 pub fn page<Key: Copy + Owned, Row: Owned, E>(
   db: State,
   query: Query,

@@ -10,6 +10,7 @@ import ./account { signed_in }
 import ./cash_box
 import ./counter
 import ./flats { Renovation }
+import ./leftovers
 import ./orders { Quote, Ticket }
 import ./parts
 import ./returns
@@ -316,12 +317,12 @@ fn send(clients: [TestClient], model: Model, action: Action) -> Bool {
     :put_back(by, slot) | :write_off(by, slot) => {
       // With nothing in the tray, they try the line that the first ready order would leave.
       line = model.line_index(slot).map(at => copy lines_to_put_back(office)[at])
-      (number, step) = (line?.order_number else 1003, line?.step else 2)
+      (number, place) = (line?.order_number else 1003, line?.place else 2)
       clients[Int(by)].post_call(
         if action is :put_back(_, _) {
-          Server.counter.put_back(number, step)
+          Server.leftovers.put_back(number, place)
         } else {
-          Server.counter.write_off(number, step)
+          Server.leftovers.write_off(number, place)
         }
       )
     }

@@ -11,6 +11,7 @@ import ./blocks { ListedBlock, ListedRun }
 import ./counter
 import ./flats
 import ./homes
+import ./leftovers
 import ./main { play }
 import ./orders { Quote, Ticket }
 import ./people { invited }
@@ -238,8 +239,8 @@ fn pry(outsider: TestClient, flat: Flat, guess: Ticket) {
   _ = outsider.post_call(Server.counter.set_aside(seen))
   _ = outsider.post_call(Server.counter.hand_over(seen))
   _ = outsider.post_call(Server.counter.cancel(seen, "Prying"))
-  _ = outsider.post_call(Server.counter.put_back(guess.number, 2))
-  _ = outsider.post_call(Server.counter.write_off(guess.number, 2))
+  _ = outsider.post_call(Server.leftovers.put_back(guess.number, 2))
+  _ = outsider.post_call(Server.leftovers.write_off(guess.number, 2))
   tally = Seen.of(Tally { order_number: guess.number, taken_back: 0 })
   _ = outsider.post_call(Server.orders.returns(guess.number))
   _ = outsider.post_call(Server.returns.records(guess.number))

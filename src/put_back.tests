@@ -4,6 +4,7 @@ import test_tabs { css }
 import server/scenarios { TestClient, becomes_true, wait }
 import ./account { signed_in }
 import ./counter
+import ./leftovers
 import ./orders
 import ./parts
 import ./people { invited }
@@ -93,7 +94,7 @@ test "of three clerks who put back one line at once, one does" with scenarios {
   with_lock_in_tray((_, manager) => {
     clerks = ["kit", "lam", "mei"].map(name => invited(name, :clerk).0)
     line = copy lines_to_put_back(manager)[0]
-    putting = Server.counter.put_back(line.order_number, line.step)
+    putting = Server.leftovers.put_back(line.order_number, line.place)
     simulate(only: [], () => {
       replies = tasks.map_index(3, i => clerks[i].post_call(putting))
       expect replies.count(reply => reply.status() < 300) == 1

@@ -1,18 +1,23 @@
-// Taking collected parts back.
+// Taking collected parts back, and listing what has come back.
 import calls { Edit, Seen }
+import fields
+import extra/data_table { Query, ServerPage }
 import server/backend { Staff, Tx }
 import server/private_rows { Private }
+import ../share/building { Address }
 import ../share/catalogue { Item, Note }
 import ../share/order_status { Quantity, Reason, returns_changed }
-import ./access { Opened }
+import ./access { Caller, Opened }
 import ./account
+import ./counter_search { finds_order }
 import ./fittings
 import ./flats { Line, Renovation }
 import ./matching
 import ./order_book { Quote }
+import ./orders { ShownReturn }
 import ./parts { ListedPart }
 import ./roles { Role }
-import ./state { Leftover, Remark, Return, ReturnKey, State, the_office, walk_in }
+import ./state { Leftover, Order, Remark, Return, ReturnKey, State, the_office, walk_in }
 
 // How many of an order's parts have come back. Returns are only ever added, so this changes
 // whenever they do.
@@ -270,4 +275,34 @@ fn record(
   if not is_written_off {
     db.leftovers.insert(key, Private(the_office, Leftover { item, quantity, at: tx.now }))
   }
+}
+
+// ## The counter's list of returns
+
+pub data ListedReturn {
+  order_number: Int,
+  place: Int,  // These two are its ReturnKey.
+  address: Address,
+  item: Item,
+  taken: ShownReturn,
+}
+
+pub ListedReturn is fields.Fields
+
+// Gives the newest first.
+export query list(staff: Staff, db: State, query: Query) -> ServerPage<ListedReturn> {
+  caller = access.office(staff)
+  counter_search.page(
+    db,
+    query,
+    db.returns.all_by(it => it.at).reversed().keys(),
+    (search, key) => finds_order(search, access.order(db, caller, key.0)),
+    key => listed(db, caller, key),
+  )
+}
+
+fn listed(db: State, caller: Caller, key: ReturnKey) -> ListedReturn {
+  Order { request, item, .. } = access.order(db, caller, key.0).order
+  taken = orders.shown_return(db, caller, key)
+  ListedReturn { order_number: key.0, place: key.1, address: request.address, item, taken }
 }

@@ -11,6 +11,7 @@ import ./fittings
 import ./flats
 import ./homes
 import ./layouts
+import ./leftovers
 import ./order_mail
 import ./orders
 import ./parts
@@ -38,6 +39,7 @@ pub fn add(edit router: backend.Router) {
   flats.add_routes(edit router)
   homes.add_routes(edit router)
   layouts.add_routes(edit router)
+  leftovers.add_routes(edit router)
   orders.add_routes(edit router)
   parts.add_routes(edit router)
   people.add_routes(edit router)

@@ -7,6 +7,7 @@ import ../share/catalogue { Name }
 import ./account { joined, signed_in }
 import ./blocks
 import ./counter { Tray }
+import ./leftovers
 import ./returns { Slip }
 import ./helpers/estate { anns_flat, delete_block, hoi_king, rename_block, renovate, resize }
 import ./helpers/moving { living_at, move_in, move_out }
@@ -70,9 +71,9 @@ fn rows_in(clerk: TestClient, tray: Tray, search: Str) -> List<(Int, Flat)> {
   query = Query { search }
   match tray {
     :to_put_back =>
-      clerk.send(Server.counter.leftovers(query)).rows.map(it => (it.order_number, it.address.flat))
+      clerk.send(Server.leftovers.list(query)).rows.map(it => (it.order_number, it.address.flat))
     :returns =>
-      clerk.send(Server.counter.returns(query)).rows.map(it => (it.order_number, it.address.flat))
+      clerk.send(Server.returns.list(query)).rows.map(it => (it.order_number, it.address.flat))
     else => clerk.send(Server.counter.list(tray, query)).rows
       .map(it => (it.ticket.number, it.address.flat))
   }

@@ -154,8 +154,8 @@ pub data Return {
 
 pub data Remark { text: Note }
 
-// The order's number, and a place that counts on from the end of its history. So a return's line in
-// the tray can have the same key.
+// The order's number, and a place that counts on from the end of its history. So a return's
+// leftover can have the same key.
 pub type ReturnKey = (Int, Int)
 
 pub data ReturnIndexes {
@@ -174,7 +174,7 @@ pub ReturnIndexes is store.Indexes<ReturnKey, Private<Return>> {
 }
 
 // Parts that were set aside for an order, and were left in the collection box when it was cancelled
-// or switched, or that were taken back and can be sold again.
+// or switched, or that were taken back and can be sold again. Each is one line in the tray.
 pub data Leftover { item: Item, quantity: Quantity, at: Moment }
 
 // The order's number, and the place of the step in its history, or of the return, that left the

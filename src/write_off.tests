@@ -5,7 +5,7 @@ import server/scenarios { TestClient, wait }
 import ../share/catalogue { Kind, Listing, Name, Numbers, Pair }
 import ../share/order_status { Quantity }
 import ./account { signed_in }
-import ./counter
+import ./leftovers
 import ./orders
 import ./parts
 import ./people { invited }
@@ -28,10 +28,10 @@ test "a stay that didn't fit is written off, and can't fill its own replacement"
     take_in(kit, 1001, exchanged(Slip { quantity: 1, reason: :didnt_fit }))
     records = (ann.send(Server.orders.mine()), kit.send(Server.orders.returns(1001)))
     [line] = lines_to_put_back(kit) else panic("there should be one line")
-    expect kit.send(Server.counter.put_back(line.order_number, line.step)) fails e
+    expect kit.send(Server.leftovers.put_back(line.order_number, line.place)) fails e
       and e.kind is :invalid
 
-    expect ann.send(Server.counter.write_off(line.order_number, line.step)) fails e
+    expect ann.send(Server.leftovers.write_off(line.order_number, line.place)) fails e
       and e.kind is :forbidden
 
     (kits_tab, lams_tab) = (open_tray(kit), open_tray(invited("lam", :clerk).0))
@@ -120,8 +120,8 @@ test "if its number has been given to another part, a return is put back only if
     [line] = lines_to_put_back(kit) else panic("there should be one line")
     is_same = kind == :tap and not is_pair
     expect line.may_put_back == is_same
-    expect (kit.post_call(Server.counter.put_back(1001, line.step)).status() < 300) == is_same
-    expect (kit.post_call(Server.counter.write_off(1001, line.step)).status() < 300) != is_same
+    expect (kit.post_call(Server.leftovers.put_back(1001, line.place)).status() < 300) == is_same
+    expect (kit.post_call(Server.leftovers.write_off(1001, line.place)).status() < 300) != is_same
     expect on_shelf(kit, "TP-220") == if is_same { 1 } else { 0 }
   })
 }
@@ -134,9 +134,9 @@ test "a line leaves once, even if clerks press both buttons just as its size cha
     resize(manager, "stay", "350 mm")
     clerks = ["kit", "lam", "mei"].map(name => invited(name, :clerk).0)
     presses = [
-      Server.counter.put_back(1001, line.step),
-      Server.counter.write_off(1001, line.step),
-      Server.counter.write_off(1001, line.step),
+      Server.leftovers.put_back(1001, line.place),
+      Server.leftovers.write_off(1001, line.place),
+      Server.leftovers.write_off(1001, line.place),
     ]
     old_size = line.item.listing
     undoing = Server.parts.update("stay", Edit.of(Listing { ..old_size, size: "350 mm" }, old_size))

@@ -1,7 +1,7 @@
 // The shelf, and the tray "To put back".
 import extra/data_table { Query }
 import server/scenarios { TestClient }
-import ../counter { Line }
+import ../leftovers { ListedLeftover }
 import ../parts
 
 pub fn on_shelf(staff: TestClient, number: Str) -> Int {
@@ -9,8 +9,8 @@ pub fn on_shelf(staff: TestClient, number: Str) -> Int {
   (versions.first_where(it => it.number == number) else panic("not sold")).on_shelf
 }
 
-pub fn lines_to_put_back(staff: TestClient) -> List<Line> {
-  staff.send(Server.counter.leftovers(Query {})).rows
+pub fn lines_to_put_back(staff: TestClient) -> List<ListedLeftover> {
+  staff.send(Server.leftovers.list(Query {})).rows
 }
 
 pub fn tray_of(clerk: TestClient) -> List<Text> {
@@ -19,6 +19,6 @@ pub fn tray_of(clerk: TestClient) -> List<Text> {
 
 pub fn put_all_back(staff: TestClient) {
   for line in lines_to_put_back(staff) {
-    staff.send(Server.counter.put_back(line.order_number, line.step))
+    staff.send(Server.leftovers.put_back(line.order_number, line.place))
   }
 }

@@ -4,6 +4,7 @@ import extra/data_table { DataTable, Query, ServerPage }
 import widgets/relative_time { RelativeTime }
 import widgets/tabs
 import ../../../src/counter { Tray }
+import ../../../src/leftovers
 import ../../../src/orders { ShownOrder }
 import ../correction_notice { CorrectionBadge }
 import ../frame { Shell }
@@ -35,8 +36,8 @@ view CounterScreen(
   live counts = await Server.counter.counts()
   live found =
     await Server.counter.list(@tray, Query { search: @search, page: @page, page_size: @page_size })
-  live leftovers =
-    await Server.counter.leftovers(Query { search: @search, page: @page, page_size: @page_size })
+  live in_tray =
+    await Server.leftovers.list(Query { search: @search, page: @page, page_size: @page_size })
 
   live query = Query { search: @search, page: @page, page_size: @page_size }
 
@@ -71,7 +72,7 @@ view CounterScreen(
   </tabs.Tabs>
   <tabs.Panel id="trays">
     if @tray == :to_put_back {
-      <PutBackTray found={@leftovers} query={@query} on.query={show(value)}/>
+      <PutBackTray found={@in_tray} query={@query} on.query={show(value)}/>
     } else if @tray == :returns {
       <DayTakings day={edit @day}/>
       <ReturnsTray query={@query} on.query={show(value)}/>

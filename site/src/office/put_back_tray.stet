@@ -1,7 +1,7 @@
 // The parts that cancelled and switched orders have left in the collection box, and those that were
 // taken back and weren't written off then.
 import extra/data_table { DataTable, Query, ServerPage }
-import ../../../src/counter { Line }
+import ../../../src/leftovers { ListedLeftover }
 import ../words { address_text }
 import ./part_picker { ItemCell }
 
@@ -15,10 +15,10 @@ fn columns() -> List<data_table.Column> {
   ]
 }
 
-pub view PutBackTray(found: ServerPage<Line>, query: Query, on.query: Query) {
+pub view PutBackTray(found: ServerPage<ListedLeftover>, query: Query, on.query: Query) {
   live table = data_table.table(
     found.rows,
-    line => "{line.order_number}/{line.step}",
+    line => "{line.order_number}/{line.place}",
     columns(),
     query,
     server_total: found.total,
@@ -31,7 +31,7 @@ pub view PutBackTray(found: ServerPage<Line>, query: Query, on.query: Query) {
   </DataTable>
 }
 
-view LineCell(line: Line, field: Str) {
+view LineCell(line: ListedLeftover, field: Str) {
   match field {
     "order" => <a class="order-link" href="/orders/{line.order_number}">"{line.order_number}"</a>
     "flat" => "{address_text(line.address)}"
@@ -41,14 +41,14 @@ view LineCell(line: Line, field: Str) {
   }
 }
 
-view LineButton(line: Line) {
+view LineButton(line: ListedLeftover) {
   live parts = "{line.quantity} × {line.item.number} from {line.order_number}"
 
   if line.may_put_back {
     <button
       class="small"
       aria-label="Put back {@parts}"
-      on.click={await Server.counter.put_back(line.order_number, line.step)}
+      on.click={await Server.leftovers.put_back(line.order_number, line.place)}
     >
       "Put back"
     </button>
@@ -57,7 +57,7 @@ view LineButton(line: Line) {
       class="small danger"
       aria-label="Write off {@parts}"
       title="These aren't the size, kind or hand that {line.item.number} has now."
-      on.click={await Server.counter.write_off(line.order_number, line.step)}
+      on.click={await Server.leftovers.write_off(line.order_number, line.place)}
     >
       "Write off"
     </button>

@@ -5,7 +5,7 @@ import time
 import extra/data_table { DataTable, Query, ServerPage }
 import ../../../share/catalogue { Dollars }
 import ../../../src/cash_box
-import ../../../src/counter { ReturnLine }
+import ../../../src/returns { ListedReturn }
 import ../words { address_text, dollars, reason_name }
 import ./part_picker { ItemCell }
 
@@ -48,7 +48,7 @@ fn columns() -> List<data_table.Column> {
 
 // The screen doesn't await this list, so the counter's other tabs never wait for it.
 pub view ReturnsTray(query: Query, on.query: Query) {
-  live latest = Server.counter.returns(query)
+  live latest = Server.returns.list(query)
   live kept = calls.keep_previous(@latest)
 
   if @kept.value is some(found) {
@@ -56,7 +56,7 @@ pub view ReturnsTray(query: Query, on.query: Query) {
   }
 }
 
-view ReturnsTable(found: ServerPage<ReturnLine>, query: Query, on.query: Query) {
+view ReturnsTable(found: ServerPage<ListedReturn>, query: Query, on.query: Query) {
   live table = data_table.table(
     found.rows,
     line => "{line.order_number}/{line.place}",
@@ -72,7 +72,7 @@ view ReturnsTable(found: ServerPage<ReturnLine>, query: Query, on.query: Query) 
   </DataTable>
 }
 
-view ReturnCell(line: ReturnLine, field: Str) {
+view ReturnCell(line: ListedReturn, field: Str) {
   live taken = line.taken
 
   match field {
