@@ -52,7 +52,7 @@ test "Returns lists each return, newest first and by Hong Kong time" with scenar
   })
 }
 
-test "Returns is in pages, and is searched as the other trays are" with scenarios, test_tabs {
+test "Returns is in pages, and is searched as the other tabs are" with scenarios, test_tabs {
   in_estate(() => {
     (ann, manager) = (living_at("ann", hoi_king(12, "B")), signed_in("admin"))
     collect(manager, order_at_counter(manager, anns_flat, "gate_lock"))

@@ -3,6 +3,7 @@ import calls { Seen }
 import extra/data_table { Query, ServerPage }
 import server/backend { Staff, Tx }
 import ../share/catalogue { Note, Title }
+import ../share/counter_tabs { Queue }
 import ../share/order_status { Quantity, Stage }
 import ./access { Caller }
 import ./corrections
@@ -12,20 +13,16 @@ import ./order_mail
 import ./orders { Quote, ShownOrder, Ticket }
 import ./state { State, walk_in }
 
-// An order is `corrected` as well while nobody has decided about a correction to it.
-pub type Tray = to_fill | ready | corrected | to_put_back | everything | returns
 pub data Counts { to_fill: Int, ready: Int, corrected: Int, to_put_back: Int }
 
 // Open orders come oldest first, and `everything` comes newest first.
-fn numbers_in(db: State, caller: Caller, tray: Tray) -> List<Int> {
-  match tray {
+fn numbers_in(db: State, caller: Caller, queue: Queue) -> List<Int> {
+  match queue {
     :to_fill => db.at_stage(:placed)
     :ready => db.at_stage(:ready)
     :corrected => (db.at_stage(:placed) + db.at_stage(:ready)).sorted().filter(number => {
       corrections.find(db, access.order(db, caller, number).order)?.is_declined == false
     })
-    :to_put_back => []  // It holds parts, which `leftovers` lists.
-    :returns => []      // And `returns` lists these.
     :everything => db.orders.all().reversed().keys()
   }
 }
@@ -40,12 +37,14 @@ export query counts(staff: Staff, db: State) -> Counts {
   }
 }
 
-export query list(staff: Staff, db: State, tray: Tray, query: Query) -> ServerPage<ShownOrder> {
+// A screen can't skip a query that it awaits, so it also asks from a tab that has no queue.
+export query list(staff: Staff, db: State, open: Queue?, query: Query) -> ServerPage<ShownOrder> {
+  queue = open else return ServerPage { rows: [], total: 0, query }
   caller = access.office(staff)
   counter_search.page(
     db,
     query,
-    numbers_in(db, caller, tray),
+    numbers_in(db, caller, queue),
     (search, number) => finds_order(search, access.order(db, caller, number)),
     number => orders.shown(db, caller, number),
   )

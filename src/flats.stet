@@ -18,11 +18,11 @@ pub data Placing { layout_id: Text, layout: Text, lowest: Int, highest: Int, is_
 pub data Renovation { number: Text?, note: Note }
 pub data Noted { renovation: Renovation, clerk: Text, recorded: Moment }
 
-pub data Line { fitting: ListedFitting, built: Item?, fitted: Item?, exception: Noted? }
+pub data FlatLine { fitting: ListedFitting, built: Item?, fitted: Item?, exception: Noted? }
 
-pub Line is fields.Fields
+pub FlatLine is fields.Fields
 
-pub data Record { address: Address, placing: Placing?, lines: List<Line> }
+pub data Record { address: Address, placing: Placing?, lines: List<FlatLine> }
 
 pub fn address_of(db: State, flat: Flat) -> Address {
   if db.blocks.get(flat.block_id) is some(block) and matching.has_flat(db, flat) {
@@ -51,8 +51,8 @@ export query record(_: Staff, db: State, flat: Flat) -> Record {
   }
 }
 
-pub fn line(db: State, flat: Flat, fitting: ListedFitting) -> Line {
-  Line {
+pub fn line(db: State, flat: Flat, fitting: ListedFitting) -> FlatLine {
+  FlatLine {
     fitting,
     built: matching.built_item(db, flat, fitting.id),
     fitted: matching.fitted_item(db, flat, fitting.id),

@@ -13,11 +13,11 @@ import ./state { Layout, State }
 pub data ListedLayout { key id: Text, name: Title, fitting_count: Int }
 
 // `item` is none if the layout doesn't have this fitting.
-pub data Line { fitting: ListedFitting, item: Item?, mirrored: Item? }
+pub data LayoutLine { fitting: ListedFitting, item: Item?, mirrored: Item? }
 
-pub Line is fields.Fields
+pub LayoutLine is fields.Fields
 
-pub data Sheet { name: Title, lines: List<Line> }
+pub data Sheet { name: Title, lines: List<LayoutLine> }
 
 pub fn saved(db: State, id: Str) -> Layout {
   db.layouts.get(id) else fail calls.not_found("That layout has been deleted.")
@@ -38,9 +38,10 @@ fn sheet_of(db: State, id: Str) -> Sheet {
   Sheet { name: saved(db, id).name, lines }
 }
 
-fn line(db: State, id: Str, fitting: ListedFitting) -> Line {
-  drawn = db.planned.get((id, fitting.id)) else return Line { fitting, item: none, mirrored: none }
-  Line { fitting, item: db.item(drawn), mirrored: db.item(matching.mirrored(drawn)) }
+fn line(db: State, id: Str, fitting: ListedFitting) -> LayoutLine {
+  drawn = db.planned.get((id, fitting.id))
+    else return LayoutLine { fitting, item: none, mirrored: none }
+  LayoutLine { fitting, item: db.item(drawn), mirrored: db.item(matching.mirrored(drawn)) }
 }
 
 // The new layout starts with the parts of the one that's `copied`.

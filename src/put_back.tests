@@ -116,7 +116,7 @@ test "a part that's waiting to be put back can't be deleted" with scenarios {
   })
 }
 
-test "the tray is in pages, and is searched as the other trays are" with scenarios, test_tabs {
+test "the tray is in pages, and is searched as the other tabs are" with scenarios, test_tabs {
   with_lock_in_tray((ann, manager) => {
     for _ in 0..26 {
       number = order_for(ann, "cabinet_hinge")

@@ -11,7 +11,7 @@ import ./access { Caller, Opened }
 import ./account
 import ./counter_search { finds_order }
 import ./fittings
-import ./flats { Line, Renovation }
+import ./flats { FlatLine, Renovation }
 import ./matching
 import ./order_book { Quote }
 import ./orders { ShownReturn }
@@ -33,7 +33,7 @@ pub data Slip {
 }
 
 // What the form shows of the records. `line` is none if the flat or the fitting has been deleted.
-pub data Records { line: Line?, sold: List<ListedPart> }
+pub data Records { line: FlatLine?, sold: List<ListedPart> }
 
 export query records(staff: Staff, db: State, order_number: Int) -> Records {
   request = access.order(db, access.office(staff), order_number).order.request

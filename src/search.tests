@@ -4,9 +4,10 @@ import extra/data_table { Query }
 import server/scenarios { TestClient, becomes_true }
 import ../share/building { Flat, FlatName, Outline, Run }
 import ../share/catalogue { Name }
+import ../share/counter_tabs { Tab }
 import ./account { joined, signed_in }
 import ./blocks
-import ./counter { Tray }
+import ./counter
 import ./leftovers
 import ./returns { Slip }
 import ./helpers/estate { anns_flat, delete_block, hoi_king, rename_block, renovate, resize }
@@ -67,14 +68,14 @@ fn expect_on(screen: Screen, cases: [(Str, Str)], language: Str = "en-US") {
 }
 
 // Returns each row's order and flat.
-fn rows_in(clerk: TestClient, tray: Tray, search: Str) -> List<(Int, Flat)> {
+fn rows_in(clerk: TestClient, counter_tab: Tab, search: Str) -> List<(Int, Flat)> {
   query = Query { search }
-  match tray {
+  match counter_tab {
     :to_put_back =>
       clerk.send(Server.leftovers.list(query)).rows.map(it => (it.order_number, it.address.flat))
     :returns =>
       clerk.send(Server.returns.list(query)).rows.map(it => (it.order_number, it.address.flat))
-    else => clerk.send(Server.counter.list(tray, query)).rows
+    else => clerk.send(Server.counter.list(counter_tab.queue(), query)).rows
       .map(it => (it.ticket.number, it.address.flat))
   }
 }
@@ -519,7 +520,7 @@ test "a flat's address finds all of its rows and no other flat's, in every list 
     (own, manager) = (copy flats[0], signed_in("admin"))
     tab = open_in(if is_chinese { "zh-HK" } else { "en-US" }, :residents)
     expect place.whole_addresses().has(tab.texts(css("tbody a"))[0])
-    all_rows = Tray.all.map(tray => rows_in(manager, tray, ""))
+    all_rows = Tab.all.map(counter_tab => rows_in(manager, counter_tab, ""))
     expect all_rows.all(rows => flats.all(flat => rows.any(row => row.1 == flat)))
 
     in_each_block = flats.filter(it => (it.floor, it.name) == (own.floor, own.name))
@@ -527,9 +528,9 @@ test "a flat's address finds all of its rows and no other flat's, in every list 
       + place.without_block().map(it => (it, in_each_block))
       + place.floors().map(it => (it, flats.filter(flat => flat.floor == own.floor)))
     for (search, wanted) in searches {
-      for i, tray in Tray.all {
-        expect (search, tray, rows_in(manager, tray, search))
-          == (search, tray, all_rows[i].filter(row => wanted.has(row.1)))
+      for i, counter_tab in Tab.all {
+        expect (search, counter_tab, rows_in(manager, counter_tab, search))
+          == (search, counter_tab, all_rows[i].filter(row => wanted.has(row.1)))
       }
 
       var names = List<Text>()

@@ -19,7 +19,7 @@ pub fn item_in(staff: TestClient, flat: Flat, fitting_id: Str) -> Item? {
   (try line_in(staff, flat, fitting_id)).fitted
 }
 
-fn line_in(staff: TestClient, flat: Flat, fitting_id: Str) -> flats.Line? {
+fn line_in(staff: TestClient, flat: Flat, fitting_id: Str) -> flats.FlatLine? {
   lines = staff.send(Server.flats.record(flat)).lines
   copy lines.first_where(line => line.fitting.id == fitting_id)
 }

@@ -4,6 +4,7 @@ import extra/data_table { Query }
 import server/scenarios { TestClient }
 import ../../share/building { Flat }
 import ../../share/catalogue { Title }
+import ../../share/counter_tabs { Queue }
 import ../../share/order_status { Quantity }
 import ../counter
 import ../homes
@@ -66,8 +67,8 @@ pub fn keep_part(person: TestClient, number: Int) {
 
 // ## The counter's lists
 
-pub fn orders_in(clerk: TestClient, tray: counter.Tray) -> List<Int> {
-  clerk.send(Server.counter.list(tray, Query {})).rows.map(it => it.ticket.number)
+pub fn orders_in(clerk: TestClient, queue: Queue) -> List<Int> {
+  clerk.send(Server.counter.list(queue, Query {})).rows.map(it => it.ticket.number)
 }
 
 pub fn to_check(staff: TestClient) -> List<Int> { orders_in(staff, :corrected) }

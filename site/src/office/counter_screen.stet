@@ -1,9 +1,10 @@
-// The clerks' queue of orders.
+// The counter, and its tabs that list orders.
 import time
 import extra/data_table { DataTable, Query, ServerPage }
 import widgets/relative_time { RelativeTime }
 import widgets/tabs
-import ../../../src/counter { Tray }
+import ../../../share/counter_tabs { Tab }
+import ../../../src/counter
 import ../../../src/leftovers
 import ../../../src/orders { ShownOrder }
 import ../correction_notice { CorrectionBadge }
@@ -12,8 +13,8 @@ import ../order_views { StageBadge }
 import ../words { address_text }
 import ./order_buttons { NextStepButton }
 import ./part_picker { ItemCell }
-import ./put_back_tray { PutBackTray }
-import ./returns_tray { DayTakings, ReturnsTray }
+import ./put_back_tab { PutBackTab }
+import ./returns_tab { DayTakings, ReturnsTab }
 
 fn columns() -> List<data_table.Column> {
   [
@@ -27,15 +28,19 @@ fn columns() -> List<data_table.Column> {
 }
 
 view CounterScreen(
-  edit tray: Tray = :to_fill,
+  edit tray: Tab = :to_fill,  // Any tab. Saved links say `?tray=`, so this keeps that name.
   edit search: Text = "",
   edit page: Int = 1,
   edit page_size: Int = 25,
   edit day: time.Date? = none,
 ) at "/counter" in Shell {
   live counts = await Server.counter.counts()
-  live found =
-    await Server.counter.list(@tray, Query { search: @search, page: @page, page_size: @page_size })
+  live found = await Server.counter.list(@tray.queue(), Query {
+    search: @search,
+    page: @page,
+    page_size: @page_size,
+  })
+
   live in_tray =
     await Server.leftovers.list(Query { search: @search, page: @page, page_size: @page_size })
 
@@ -53,9 +58,9 @@ view CounterScreen(
     </hgroup>
   </header>
   <tabs.Tabs
-    id="trays"
+    id="counter-tabs"
     aria-label="Orders"
-    items={Tray.all}
+    items={Tab.all}
     selected={@tray}
     on.select={(@tray, @page) = (value, 1)}
   >
@@ -70,19 +75,19 @@ view CounterScreen(
       }
     }
   </tabs.Tabs>
-  <tabs.Panel id="trays">
+  <tabs.Panel id="counter-tabs">
     if @tray == :to_put_back {
-      <PutBackTray found={@in_tray} query={@query} on.query={show(value)}/>
+      <PutBackTab found={@in_tray} query={@query} on.query={show(value)}/>
     } else if @tray == :returns {
       <DayTakings day={edit @day}/>
-      <ReturnsTray query={@query} on.query={show(value)}/>
+      <ReturnsTab query={@query} on.query={show(value)}/>
     } else {
-      <OrderTray found={@found} query={@query} on.query={show(value)}/>
+      <QueueTab found={@found} query={@query} on.query={show(value)}/>
     }
   </tabs.Panel>
 }
 
-view OrderTray(found: ServerPage<ShownOrder>, query: Query, on.query: Query) {
+view QueueTab(found: ServerPage<ShownOrder>, query: Query, on.query: Query) {
   live table = data_table.table(
     found.rows,
     order => "{order.ticket.number}",

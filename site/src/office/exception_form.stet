@@ -2,13 +2,13 @@
 import calls
 import editing { Draft }
 import ../../../share/building { Flat }
-import ../../../src/flats { Line, Renovation }
+import ../../../src/flats { FlatLine, Renovation }
 import ../../../src/parts { ListedPart }
 import ../controls { Field, FormDialog }
 import ../words { fitting_title }
 import ./part_picker { ItemCell, PartPicker }
 
-pub view ExceptionForm(flat: Flat, line: Line, sold: [ListedPart], on.close) {
+pub view ExceptionForm(flat: Flat, line: FlatLine, sold: [ListedPart], on.close) {
   var draft = Draft.of(line.exception?.renovation)
 
   <FormDialog title={fitting_title(line.fitting.room, line.fitting.name)} on.close={on.close()}>

@@ -2,7 +2,7 @@
 import locale
 import extra/data_table { DataTable }
 import ../../../share/building { Flat }
-import ../../../src/flats { Line, Noted, Placing }
+import ../../../src/flats { FlatLine, Noted, Placing }
 import ../../../src/orders { Quote }
 import ../../../src/parts
 import ../controls { Pictured }
@@ -60,7 +60,7 @@ view PlacingText(placing: Placing?) {
   }
 }
 
-view Lines(lines: [Line], on.except: Text, on.order: Text) {
+view Lines(lines: [FlatLine], on.except: Text, on.order: Text) {
   var shows_all = false
   live shown =
     lines.filter(line => @shows_all or line.built is not none or line.exception is not none)
@@ -101,7 +101,7 @@ view Lines(lines: [Line], on.except: Text, on.order: Text) {
   </DataTable>
 }
 
-view LineButtons(line: Line, on.except, on.order) {
+view LineButtons(line: FlatLine, on.except, on.order) {
   live title = fitting_title(line.fitting.room, line.fitting.name)
 
   <div class="row-buttons">

@@ -6,7 +6,7 @@ import extra/data_table { DataTable }
 import widgets/dialog
 import ../../../share/catalogue { Title }
 import ../../../src/account
-import ../../../src/layouts { Line }
+import ../../../src/layouts { LayoutLine }
 import ../../../src/parts { ListedPart }
 import ../controls { Field, FormButtons, FormDialog, Pictured }
 import ../frame { Shell }
@@ -48,7 +48,7 @@ view LayoutScreen(id: Text) at "/layouts/{id}" in Shell {
   }
 }
 
-view Lines(lines: List<Line>, may_change: Bool, on.change: Text) {
+view Lines(lines: List<LayoutLine>, may_change: Bool, on.change: Text) {
   live columns = [
     data_table.column("fitting.name.english", "Fitting"),
     room_column("fitting.room", hidden: true),
@@ -85,7 +85,7 @@ view Lines(lines: List<Line>, may_change: Bool, on.change: Text) {
   </DataTable>
 }
 
-view LineForm(id: Text, line: Line, sold: [ListedPart], on.close) {
+view LineForm(id: Text, line: LayoutLine, sold: [ListedPart], on.close) {
   var draft = Draft.of(line.item?.number)
 
   <FormDialog title={fitting_title(line.fitting.room, line.fitting.name)} on.close={on.close()}>

@@ -4,7 +4,7 @@ import editing { Draft }
 import widgets/toasts
 import ../../../share/catalogue { Item }
 import ../../../share/order_status { Quantity, Reason, returns_changed }
-import ../../../src/flats { Line, Renovation }
+import ../../../src/flats { FlatLine, Renovation }
 import ../../../src/orders { ShownOrder }
 import ../../../src/parts { ListedPart }
 import ../../../src/returns { Records, Slip, Tally }
@@ -100,7 +100,7 @@ view ReturnFields(edit slip: Draft<Slip>, order: ShownOrder, taken_back: Int) {
   <Field label="Note for the office (optional)" value={edit @slip.note} autocomplete="off"/>
 }
 
-view FittedFields(edit fitted: Draft<Renovation?>, line: Line, sold: [ListedPart]) {
+view FittedFields(edit fitted: Draft<Renovation?>, line: FlatLine, sold: [ListedPart]) {
   <label><input type="checkbox" checked={edit @fitted}/>"Record what's really fitted"</label>
   if @fitted.is_on() {
     <div class="labelled recorded">

@@ -15,7 +15,7 @@ fn columns() -> List<data_table.Column> {
   ]
 }
 
-pub view PutBackTray(found: ServerPage<ListedLeftover>, query: Query, on.query: Query) {
+pub view PutBackTab(found: ServerPage<ListedLeftover>, query: Query, on.query: Query) {
   live table = data_table.table(
     found.rows,
     line => "{line.order_number}/{line.place}",

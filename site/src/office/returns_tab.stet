@@ -47,7 +47,7 @@ fn columns() -> List<data_table.Column> {
 }
 
 // The screen doesn't await this list, so the counter's other tabs never wait for it.
-pub view ReturnsTray(query: Query, on.query: Query) {
+pub view ReturnsTab(query: Query, on.query: Query) {
   live latest = Server.returns.list(query)
   live kept = calls.keep_previous(@latest)
 
