@@ -1,6 +1,6 @@
 // The counter, and its tabs that list orders.
 import time
-import extra/data_table { DataTable, Query, ServerPage }
+import extra/data_table { Query, ServerPage }
 import widgets/relative_time { RelativeTime }
 import widgets/tabs
 import ../../../share/counter_tabs { Tab }
@@ -11,6 +11,7 @@ import ../correction_notice { CorrectionBadge }
 import ../frame { Shell }
 import ../order_views { StageBadge }
 import ../words { address_text }
+import ./counter_table { CounterTable }
 import ./order_buttons { NextStepButton }
 import ./part_picker { ItemCell }
 import ./put_back_tab { PutBackTab }
@@ -27,6 +28,8 @@ fn columns() -> List<data_table.Column> {
   ]
 }
 
+fn query_of(search: Str, page: Int, page_size: Int) -> Query { Query { search, page, page_size } }
+
 view CounterScreen(
   edit tray: Tab = :to_fill,  // Any tab. Saved links say `?tray=`, so this keeps that name.
   edit search: Text = "",
@@ -35,16 +38,11 @@ view CounterScreen(
   edit day: time.Date? = none,
 ) at "/counter" in Shell {
   live counts = await Server.counter.counts()
-  live found = await Server.counter.list(@tray.queue(), Query {
-    search: @search,
-    page: @page,
-    page_size: @page_size,
-  })
+  live query = query_of(@search, @page, @page_size)
 
-  live in_tray =
-    await Server.leftovers.list(Query { search: @search, page: @page, page_size: @page_size })
-
-  live query = Query { search: @search, page: @page, page_size: @page_size }
+  // An awaited query's arguments can only use the screen's parameters, so these can't say `@query`.
+  live in_queue = await Server.counter.list(@tray.queue(), query_of(@search, @page, @page_size))
+  live in_tray = await Server.leftovers.list(query_of(@search, @page, @page_size))
 
   fn show(next: Query) {
     (@search, @page, @page_size) = (next.search, next.page, next.page_size)
@@ -82,25 +80,23 @@ view CounterScreen(
       <DayTakings day={edit @day}/>
       <ReturnsTab query={@query} on.query={show(value)}/>
     } else {
-      <QueueTab found={@found} query={@query} on.query={show(value)}/>
+      <QueueTab found={@in_queue} query={@query} on.query={show(value)}/>
     }
   </tabs.Panel>
 }
 
 view QueueTab(found: ServerPage<ShownOrder>, query: Query, on.query: Query) {
-  live table = data_table.table(
-    found.rows,
-    order => "{order.ticket.number}",
-    columns(),
-    query,
-    server_total: found.total,
-    is_loading: found.query != query,
-    on.query: on.query(value),
-  )
-
-  <DataTable table={@table} label="Orders" empty="There are no orders here.">
+  <CounterTable
+    label="Orders"
+    empty="There are no orders here."
+    columns={columns()}
+    found={found}
+    id_of={order => "{order.ticket.number}"}
+    query={query}
+    on.query={on.query(value)}
+  >
     view cell(order, field) { <OrderCell order={order} field={field}/> }
-  </DataTable>
+  </CounterTable>
 }
 
 view OrderCell(order: ShownOrder, field: Str) {

@@ -1,8 +1,9 @@
 // The parts that cancelled and switched orders have left in the collection box, and those that were
 // taken back and weren't written off then.
-import extra/data_table { DataTable, Query, ServerPage }
+import extra/data_table { Query, ServerPage }
 import ../../../src/leftovers { ListedLeftover }
 import ../words { address_text }
+import ./counter_table { CounterTable }
 import ./part_picker { ItemCell }
 
 fn columns() -> List<data_table.Column> {
@@ -16,39 +17,39 @@ fn columns() -> List<data_table.Column> {
 }
 
 pub view PutBackTab(found: ServerPage<ListedLeftover>, query: Query, on.query: Query) {
-  live table = data_table.table(
-    found.rows,
-    line => "{line.order_number}/{line.place}",
-    columns(),
-    query,
-    server_total: found.total,
-    is_loading: found.query != query,
-    on.query: on.query(value),
-  )
-
-  <DataTable table={@table} label="Parts to put back" empty="There's nothing to put back.">
-    view cell(line, field) { <LineCell line={line} field={field}/> }
-  </DataTable>
+  <CounterTable
+    label="Parts to put back"
+    empty="There's nothing to put back."
+    columns={columns()}
+    found={found}
+    id_of={leftover => "{leftover.order_number}/{leftover.place}"}
+    query={query}
+    on.query={on.query(value)}
+  >
+    view cell(leftover, field) { <LeftoverCell leftover={leftover} field={field}/> }
+  </CounterTable>
 }
 
-view LineCell(line: ListedLeftover, field: Str) {
+view LeftoverCell(leftover: ListedLeftover, field: Str) {
   match field {
-    "order" => <a class="order-link" href="/orders/{line.order_number}">"{line.order_number}"</a>
-    "flat" => "{address_text(line.address)}"
-    "part" => <ItemCell item={line.item}/>
-    "quantity" => "{line.quantity}"
-    else => <LineButton line={line}/>
+    "order" => <a class="order-link" href="/orders/{leftover.order_number}">
+      "{leftover.order_number}"
+    </a>
+    "flat" => "{address_text(leftover.address)}"
+    "part" => <ItemCell item={leftover.item}/>
+    "quantity" => "{leftover.quantity}"
+    else => <LeftoverButton leftover={leftover}/>
   }
 }
 
-view LineButton(line: ListedLeftover) {
-  live parts = "{line.quantity} × {line.item.number} from {line.order_number}"
+view LeftoverButton(leftover: ListedLeftover) {
+  live parts = "{leftover.quantity} × {leftover.item.number} from {leftover.order_number}"
 
-  if line.may_put_back {
+  if leftover.may_put_back {
     <button
       class="small"
       aria-label="Put back {@parts}"
-      on.click={await Server.leftovers.put_back(line.order_number, line.place)}
+      on.click={await Server.leftovers.put_back(leftover.order_number, leftover.place)}
     >
       "Put back"
     </button>
@@ -56,8 +57,8 @@ view LineButton(line: ListedLeftover) {
     <button
       class="small danger"
       aria-label="Write off {@parts}"
-      title="These aren't the size, kind or hand that {line.item.number} has now."
-      on.click={await Server.leftovers.write_off(line.order_number, line.place)}
+      title="These aren't the size, kind or hand that {leftover.item.number} has now."
+      on.click={await Server.leftovers.write_off(leftover.order_number, leftover.place)}
     >
       "Write off"
     </button>

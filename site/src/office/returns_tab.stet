@@ -2,11 +2,12 @@
 import calls
 import locale
 import time
-import extra/data_table { DataTable, Query, ServerPage }
+import extra/data_table { Query }
 import ../../../share/catalogue { Dollars }
 import ../../../src/cash_box
 import ../../../src/returns { ListedReturn }
 import ../words { address_text, dollars, reason_name }
+import ./counter_table { CounterTable }
 import ./part_picker { ItemCell }
 
 // With no day picked, the server says which day it is.
@@ -52,33 +53,29 @@ pub view ReturnsTab(query: Query, on.query: Query) {
   live kept = calls.keep_previous(@latest)
 
   if @kept.value is some(found) {
-    <ReturnsTable found={found} query={query} on.query={on.query(value)}/>
+    <CounterTable
+      label="Returns"
+      empty="There are no returns here."
+      columns={columns()}
+      found={found}
+      id_of={listed => "{listed.order_number}/{listed.place}"}
+      query={query}
+      on.query={on.query(value)}
+    >
+      view cell(listed, field) { <ReturnCell listed={listed} field={field}/> }
+    </CounterTable>
   }
 }
 
-view ReturnsTable(found: ServerPage<ListedReturn>, query: Query, on.query: Query) {
-  live table = data_table.table(
-    found.rows,
-    line => "{line.order_number}/{line.place}",
-    columns(),
-    query,
-    server_total: found.total,
-    is_loading: found.query != query,
-    on.query: on.query(value),
-  )
-
-  <DataTable table={@table} label="Returns" empty="There are no returns here.">
-    view cell(line, field) { <ReturnCell line={line} field={field}/> }
-  </DataTable>
-}
-
-view ReturnCell(line: ListedReturn, field: Str) {
-  live taken = line.taken
+view ReturnCell(listed: ListedReturn, field: Str) {
+  live taken = listed.taken
 
   match field {
-    "order" => <a class="order-link" href="/orders/{line.order_number}">"{line.order_number}"</a>
-    "flat" => "{address_text(line.address)}"
-    "part" => <ItemCell item={line.item}/>
+    "order" => <a class="order-link" href="/orders/{listed.order_number}">
+      "{listed.order_number}"
+    </a>
+    "flat" => "{address_text(listed.address)}"
+    "part" => <ItemCell item={listed.item}/>
     "quantity" => "{@taken.quantity}"
     "reason" => <div class="badges">
       {reason_name(@taken.reason)}
