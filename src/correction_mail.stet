@@ -1,33 +1,32 @@
 // Tells a resident when a change to the records gives their order a correction.
+// resident_mail.stet compares this with the mail about an order's stage.
 import json { Json }
 import server/backend { Tx }
 import server/jobs
-import server/mail
 import server/saved_state
 import ../share/building { Flat }
 import ../share/catalogue { Fit }
 import ./access { Opened }
 import ./corrections
-import ./mail_settings
 import ./matching
-import ./order_mail
 import ./orders
+import ./resident_mail { Letter, patiently }
 import ./state { database, State, walk_in }
 
 // All that a mail says. `offered` is none if the records give no part.
-data Notice { number: Int, resident_id: Text, ordered: Fit, offered: Fit? }
+data CorrectionNotice { number: Int, resident_id: Text, ordered: Fit, offered: Fit? }
 
-Notice is Json { is_saved = true }
+CorrectionNotice is Json { is_saved = true }
 
-data Notices {}
+data CorrectionNotices {}
 
-Notices is jobs.Queue {
+CorrectionNotices is jobs.Queue {
   name = "correction-notices"
-  Value = Notice
+  Value = CorrectionNotice
 }
 
 // Returns what the order's resident has yet to decide about, as its page would show it to them.
-fn notice_for(db: State, number: Int) -> Notice? {
+fn notice_for(db: State, number: Int) -> CorrectionNotice? {
   // A notice is true, and is for the order's own resident, who still lives in the flat.
   claim if result is some(notice) {
     db.orders.row(number) is some(row)
@@ -57,7 +56,7 @@ fn notice_for(db: State, number: Int) -> Notice? {
   ticket = orders.ticket(db, resident, Opened { number, owner: stored.owner, order })
   correction = try ticket.correction
   if correction.is_declined { return none }
-  Notice {
+  CorrectionNotice {
     number,
     resident_id: resident.id,
     ordered: ticket.item.fit(),
@@ -85,8 +84,8 @@ pub fn queue(before: State, after: State, edit tx: Tx) {
 
     // An earlier mail that's held up could come true again, and would then be sent as well.
     owner: Text = "{number}"
-    Notices {}.remove_for(edit tx, owner)
-    Notices {}.add(edit tx, owner, notice)
+    CorrectionNotices {}.remove_for(edit tx, owner)
+    CorrectionNotices {}.add(edit tx, owner, notice)
   }
 }
 
@@ -115,33 +114,32 @@ fn has_same_records(before: State, after: State) -> Bool {
 
 // Runs until the server stops.
 pub fn send_queued() {
-  Notices {}.run_calls(
+  CorrectionNotices {}.run_calls(
     database,
     :one_peer,
-    job => send(job.value, job.idempotency_key),
-    options: order_mail.patiently,
+    job => attempt(job.value, job.idempotency_key),
+    options: patiently,
   )
 }
 
-fn is_still_true(notice: Notice) -> Bool { notice_for(database.state(), notice.number) == notice }
+fn is_still_undecided(notice: CorrectionNotice) -> Bool {
+  notice_for(database.state(), notice.number) == notice
+}
 
-fn send(notice: Notice, key: Str) {
+fn attempt(notice: CorrectionNotice, key: Str) {
   // A mail changes nothing.
   claim never uses saved_state.Database.change
 
-  if not is_still_true(notice) { return }
+  if not is_still_undecided(notice) { return }
   email = database.members().get(notice.resident_id)?.name else return
   number = notice.number
   subject: Text = "Order {number} needs checking 訂單 {number} 需要確認"
   text: Text = "{in_english(notice)}\n\n{in_chinese(notice)}"
-  message = order_mail.about_order(number, email, subject, text)
-
-  // A relay may be slow to answer, so this looks again just before the mail's last line.
-  relay = mail_settings.mailer().relay
-  order_mail.require_sent(mail.try_send_smtp_if(relay, key, message, () => is_still_true(notice)))
+  letter = Letter { order_number: number, email, subject, text }
+  resident_mail.send_if(letter, key, () => is_still_undecided(notice))
 }
 
-fn in_english(notice: Notice) -> Text {
+fn in_english(notice: CorrectionNotice) -> Text {
   no_size = "no size given"
   offered = notice.offered.map(fit => described(fit, no_size)) else "no part for this fitting"
   """
@@ -152,7 +150,7 @@ fn in_english(notice: Notice) -> Text {
     """
 }
 
-fn in_chinese(notice: Notice) -> Text {
+fn in_chinese(notice: CorrectionNotice) -> Text {
   no_size = "未註明尺寸"
   offered = notice.offered.map(fit => described(fit, no_size)) else "此配件沒有相應的零件"
   """

@@ -235,6 +235,12 @@ pub fn State.at_stage(self, stage: Stage) -> List<Int> {
   @orders.all_with_key(it => it.stage, stage.name).keys()
 }
 
+// This asks the index, since an order is private and a mail's job has no Caller to open it with.
+pub fn State.is_at_stage(self, order_number: Int, stage: Stage) -> Bool {
+  at_stage = @orders.all_with_key(it => it.stage, stage.name)
+  at_stage.from(order_number).through(order_number).count() > 0
+}
+
 pub fn State.taken_back(self, order_number: Int) -> Int {
   @returns.sum_by(it => it.order, order_number)
 }
