@@ -8,67 +8,97 @@ import ./catalogue { Name }
 // A floor and a flat's name, which each block may have.
 data Spot { floor: Int, name: Text }
 
-pub type Search {
-  words: List<Text> = [],
-  spots: List<Spot> = [],  // If there are any, a row has to be at one. "111" may be 1/F or 11/F.
-  block: Text? = none,     // As `block_key` gives it.
+// How a search has been read.
+pub type Search =
+  | spot(Spot)                                     // That flat in every block.
+  | address(spots: List<Spot>, block: NamedBlock)  // "111" may be on 1/F or on 11/F.
+  | spot_among_words(spot: Spot, words: List<Text>)
+  | words(List<Text>)
 
-  // By block id. An order has the name that its block had then, and these take that one's place.
-  names: Map<Text, Name> = Map(),
-}
+// An order has the name that its block had then. So a name that a block has `today` goes by
+// `names`, which are today's by block id, and a `former` one by the row. `key` is as `block_key`
+// gives it.
+type NamedBlock = today(key: Text, names: Map<Text, Name>) | former(key: Text)
 
-// `blocks` are all of the estate's, by id. `is_on_rows` says whether some row shows a block with
-// that key, which may have been renamed or deleted since.
+// Takes the first reading that fits. `blocks` are all of the estate's, by id. `is_on_rows` says
+// whether some row shows a block with that key, which may have been renamed or deleted since.
 pub fn Search.new(query: Query, blocks: [(Text, Outline)], is_on_rows: fn(Str) -> Bool) -> Search {
   (terms, words) = (terms_of(query.search), query.search_words())
-  if written_spot(terms) is some(spot) { return Search { spots: [spot] } }
-
-  names = Map.of(blocks, ((id, outline)) => (id, outline.name))
-  for (end, block) in ends_of(terms, 3) {
-    spot = written_spot(end) else continue
-    if names.any((_, name) => has_key(name, block)) {
-      return Search { spots: [spot], block, names }
-    }
-
-    if is_on_rows(block) { return Search { spots: [spot], block } }
-  }
-
-  for (end, block) in ends_of(terms, 1) {
-    named = blocks.filter(((_, outline)) => has_key(outline.name, block))
-    spots = named.flat_map(((_, outline)) => short_spots(end[0], outline))
-    if not spots.is_empty() { return Search { spots, block, names } }
-  }
-
-  // "Flat F, 12/F" still means just that flat if there are other words around it.
-  for at in 3..=terms.size {
-    if written_spot(terms[at - 3..at]) is some(spot) { return Search { words, spots: [spot] } }
-  }
-
-  Search { words }
+  as_spot(terms)
+    else as_written_address(terms, blocks, key => is_on_rows(key))
+    else as_short_address(terms, blocks)
+    else as_spot_among_words(terms, words)
+    else :words(words)
 }
 
 // `text` is all that the row may be found by, apart from its address.
 pub fn Search.finds(self, address: Address, text: Str) -> Bool {
-  Address { flat, block } = address
-  if not (@spots.is_empty() or @spots.has(Spot { floor: flat.floor, name: flat.name })) {
-    return false
+  match self {
+    :spot(spot) => spot.has(address.flat)
+    :address(spots, block) => spots.any(spot => spot.has(address.flat)) and block.has(address)
+    :spot_among_words(spot, words) => spot.has(address.flat) and has_words(address, text, words)
+    :words(words) => has_words(address, text, words)
   }
-
-  if @block is some(key) { return has_key(@names.get(flat.block_id) else block, key) }
-
-  pieces = "{text} Flat {flat.name}, {block.english} {block.chinese}"
-  @words.all(word => {
-    is_piece = if is_floor(word) {
-      has_whole(pieces, word)
-    } else {
-      text_search.contains(pieces, word)
-    }
-
-    is_piece or has_whole(floor_text(flat), word)
-  })
 }
 
-// ## Reading an address
+fn Spot.has(self, flat: Flat) -> Bool { @floor == flat.floor and @name == flat.name }
+
+fn NamedBlock.has(self, address: Address) -> Bool {
+  match self {
+    :today(key, names) => has_key(names.get(address.flat.block_id) else address.block, key)
+    :former(key) => has_key(address.block, key)
+  }
+}
+
+// ## The readings
+
+// "Flat B, 12/F"
+fn as_spot(terms: [Text]) -> Search? { :spot(try written_spot(terms)) }
+
+// "Flat B, 12/F, Tower 2" or "海景樓 12樓 B室"
+fn as_written_address(
+  terms: [Text],
+  blocks: [(Text, Outline)],
+  is_on_rows: fn(Str) -> Bool,
+) -> Search? {
+  for (end, key) in ends_of(terms, terms_in_written_spot) {
+    spot = written_spot(end) else continue
+    if blocks.any(((_, outline)) => has_key(outline.name, key)) {
+      return :address([spot], named_today(key, blocks))
+    }
+
+    if is_on_rows(key) { return :address([spot], :former(key)) }
+  }
+
+  none
+}
+
+// "12B Tower 2"
+fn as_short_address(terms: [Text], blocks: [(Text, Outline)]) -> Search? {
+  for (end, key) in ends_of(terms, terms_in_short_spot) {
+    named = blocks.filter(((_, outline)) => has_key(outline.name, key))
+    spots = named.flat_map(((_, outline)) => short_spots(end[0], outline))
+    if not spots.is_empty() { return :address(spots, named_today(key, blocks)) }
+  }
+
+  none
+}
+
+// "Flat F, 12/F handle", which still means just that flat.
+fn as_spot_among_words(terms: [Text], words: [Text]) -> Search? {
+  for end in terms_in_written_spot..=terms.size {
+    spot = written_spot(terms[end - terms_in_written_spot..end]) else continue
+    return :spot_among_words(spot, words)
+  }
+
+  none
+}
+
+fn named_today(key: Str, blocks: [(Text, Outline)]) -> NamedBlock {
+  :today(key, Map.of(blocks, ((id, outline)) => (id, outline.name)))
+}
+
+// ## An address's terms
 
 // A Chinese keyboard types a wide form of each ASCII character, which is this far from it.
 const wide_offset = 0xfee0
@@ -103,6 +133,10 @@ fn ends_of(terms: [Text], size: Size) -> List<(List<Text>, Text)> {
   [(terms[..size], terms[size..].join(" ")), (terms[last..], terms[..last].join(" "))]
 }
 
+// A written spot is "flat", "b" and "12/f", and a short one is just "12b".
+const terms_in_written_spot = 3
+const terms_in_short_spot = 1
+
 // Reads "Flat B, 12/F" or "12樓 B室".
 fn written_spot(terms: [Text]) -> Spot? {
   match terms {
@@ -128,7 +162,21 @@ fn floor_number(text: Str) -> Int? {
   if text == "g" { 0 } else { text.parse_digits(10) }
 }
 
-// ## Pieces of an address
+// ## Words
+
+fn has_words(address: Address, text: Str, words: [Text]) -> Bool {
+  Address { flat, block } = address
+  pieces = "{text} Flat {flat.name}, {block.english} {block.chinese}"
+  words.all(word => {
+    is_piece = if is_floor(word) {
+      has_whole(pieces, word)
+    } else {
+      text_search.contains(pieces, word)
+    }
+
+    is_piece or has_whole(floor_text(flat), word)
+  })
+}
 
 // "2樓" isn't a piece of "12樓", even in the name of a block or a customer.
 fn is_floor(word: Str) -> Bool {
