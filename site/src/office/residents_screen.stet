@@ -13,11 +13,6 @@ import ../frame { Shell }
 import ../words { address_text }
 import ./tower { flat_link }
 
-// The table searches its rows too, by words alone. So each that has been found carries the search.
-data Row { resident: Resident, address: Text, found_by: Text }
-
-Row is fields.Fields
-
 // Each flat's residents come in the order that they were confirmed.
 fn by_flat(confirmed: [Resident]) -> Map<Flat, List<Resident>> {
   var found = Map<Flat, List<Resident>>()
@@ -104,28 +99,38 @@ fn is_found(search: Search, resident: Resident) -> Bool {
   )
 }
 
+// The table filters its rows again, by words alone, and that can't be turned off. It would drop a
+// row that's found by "12B", or in the other language. So each row has what was typed in
+// `found_by`, and a column tells the table to look there, where every word matches.
+data Row { resident: Resident, address: Text, found_by: Text }
+
+Row is fields.Fields
+
+fn rows_found(confirmed: [Resident], search: Search, typed: Str) -> List<Row> {
+  found = confirmed.filter(resident => is_found(search, resident))
+  found.map(resident => Row { resident, address: address_text(resident.address), found_by: typed })
+}
+
+fn columns() -> List<data_table.Column> {
+  [
+    data_table.column("resident.name", "Name"),
+    data_table.column("address", "Flat", also_shows: ["found_by"]),  // That's searched, not drawn.
+    data_table.column("resident.email", "Email"),
+    data_table.column("resident.since", "Since"),
+    data_table.actions_column("Actions", width: 110),
+  ]
+}
+
 view Confirmed(confirmed: [Resident], blocks: [(Text, Outline)]) {
   var query = Query {}
 
   // A resident's row always has their block's name as it is today.
   live search = Search(@query, blocks, _ => false)
-  live rows = confirmed.filter(resident => is_found(@search, resident)).map(resident => Row {
-    resident,
-    address: address_text(resident.address),
-    found_by: @query.search,
-  })
-
-  live columns = [
-    data_table.column("resident.name", "Name"),
-    data_table.column("address", "Flat", also_shows: ["found_by"]),
-    data_table.column("resident.email", "Email"),
-    data_table.column("resident.since", "Since"),
-    data_table.actions_column("Actions", width: 110),
-  ]
+  live rows = rows_found(confirmed, @search, @query.search)
   live table = data_table.table(
     @rows,
     row => row.resident.tenancy.id,
-    @columns,
+    columns(),
     @query,
     default_sort: "resident.name",
     on.query: @query = value,
