@@ -17,6 +17,15 @@ pub view NameFields(edit name: Draft<Name>) {
   </div>
 }
 
+pub view KindField() {
+  <label>
+    "Kind of part"
+    <select name="kind">
+      for kind in Kind.all { <option value={kind.name}>{kind.label}</option> }
+    </select>
+  </label>
+}
+
 pub view FormDialog(title: Str, on.close, children: view()) {
   <dialog.AlertDialog class="form-dialog" aria-label={title} on.close={on.close()}>
     <h2>{title}</h2>

@@ -6,9 +6,9 @@ import ../../src/orders { ShownOrder, Ticket }
 import ./correction_notice { CorrectionNotice, is_undecided }
 import ./frame { Shell }
 import ./item_card { ItemCard }
+import ./office/links { flat_link }
 import ./office/order_buttons { CancelWithReason, NextStepButton }
 import ./office/return_form { TakeBack }
-import ./office/tower { flat_link }
 import ./order_views { History, Returns, StageBadge }
 import ./words { address_text, dollars, fitting_title, say }
 

@@ -7,7 +7,7 @@ import ../../../src/sample
 import ../address_form { AddressForm }
 import ../frame { Shell }
 import ./block_forms { NewBlockForm }
-import ./tower { flat_link }
+import ./links { flat_link }
 
 view BlocksScreen() at "/blocks" in Shell {
   live me = await Server.account.me()

@@ -4,9 +4,10 @@ import editing { Draft }
 import ../../../share/building { Flat }
 import ../../../src/flats { FlatLine, Renovation }
 import ../../../src/parts { ListedPart }
-import ../controls { Field, FormDialog }
+import ../controls { FormDialog }
 import ../words { fitting_title }
-import ./part_picker { ItemCell, PartPicker }
+import ./exception_views { ExceptionFields }
+import ./part_picker { ItemCell }
 
 pub view ExceptionForm(flat: Flat, line: FlatLine, sold: [ListedPart], on.close) {
   var draft = Draft.of(line.exception?.renovation)
@@ -23,11 +24,12 @@ pub view ExceptionForm(flat: Flat, line: FlatLine, sold: [ListedPart], on.close)
       <div class="labelled">
         <span>"The flat was built with"</span><ItemCell item={line.built}/>
       </div>
-      <PartPicker number={edit @draft.number} kind={line.fitting.kind} sold={sold}/>
-      <small class="muted">
-        "Choose the hand that's really fitted. An exception is never mirrored."
-      </small>
-      <Field label="Note for the office" value={edit @draft.note} required autocomplete="off"/>
+      <ExceptionFields
+        fitted={edit @draft}
+        kind={line.fitting.kind}
+        sold={sold}
+        note_label="Note for the office"
+      />
       <footer>
         <button class="primary">"Save"</button>
         if line.exception is some(noted) {

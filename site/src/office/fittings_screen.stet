@@ -8,10 +8,10 @@ import widgets/menus
 import ../../../share/catalogue { Name, Room }
 import ../../../src/account
 import ../../../src/fittings { ListedFitting }
-import ../controls { FormButtons, FormDialog, NameFields, Pictured }
+import ../controls { FormButtons, FormDialog, KindField, NameFields, Pictured }
 import ../frame { Shell }
 import ../words { fitting_title, room_name }
-import ./part_forms { KindField }
+import ./fitting_columns { room_column }
 
 view FittingsScreen() at "/fittings" in Shell {
   live me = await Server.account.me()
@@ -56,11 +56,6 @@ view FittingsScreen() at "/fittings" in Shell {
   if @listed.first_where(it => it.id == @renamed_id) is some(fitting) {
     <RenameForm fitting={fitting} on.close={@renamed_id = ""}/>
   }
-}
-
-pub fn room_column(field: Str, hidden: Bool = false) -> data_table.Column {
-  rooms = Room.all.map(room => data_table.FilterOption { value: room.name, label: room_name(room) })
-  data_table.column(field, "Room", options: rooms, hidden: hidden)
 }
 
 view FittingMenu(fitting: ListedFitting, on.rename) {

@@ -1,15 +1,15 @@
 // The office's record of one flat.
-import locale
 import extra/data_table { DataTable }
 import ../../../share/building { Flat }
-import ../../../src/flats { FlatLine, Noted, Placing }
+import ../../../src/flats { FlatLine, Placing }
 import ../../../src/orders { Quote }
 import ../../../src/parts
 import ../controls { Pictured }
 import ../frame { Shell }
 import ../words { address_text, fitting_title, room_name }
 import ./exception_form { ExceptionForm }
-import ./fittings_screen { room_column }
+import ./exception_views { ExceptionNote }
+import ./fitting_columns { room_column }
 import ./part_picker { ItemCell }
 import ./walk_in_form { WalkInForm }
 
@@ -111,12 +111,5 @@ view LineButtons(line: FlatLine, on.except, on.order) {
     <button class="small ghost" aria-label="Exception for {@title}" on.click={on.except()}>
       "Exception"
     </button>
-  </div>
-}
-
-pub view ExceptionNote(noted: Noted) {
-  <div class="item-cell exception">
-    {noted.renovation.note}
-    <small class="muted">"{noted.clerk}, {locale.moment_date(noted.recorded)}"</small>
   </div>
 }

@@ -11,7 +11,7 @@ import ../../../src/parts { ListedPart }
 import ../controls { Field, FormButtons, FormDialog, Pictured }
 import ../frame { Shell }
 import ../words { fitting_title, room_name }
-import ./fittings_screen { room_column }
+import ./fitting_columns { room_column }
 import ./part_picker { ItemCell, PartPicker }
 
 view LayoutScreen(id: Text) at "/layouts/{id}" in Shell {

@@ -1,9 +1,9 @@
 // The forms that add a part, edit one, and count what's on the shelf.
 import calls { Edit }
 import editing { Draft }
-import ../../../share/catalogue { Count, Kind, Listing }
+import ../../../share/catalogue { Count, Listing }
 import ../../../src/parts { ListedPart, Version }
-import ../controls { Field, FormButtons, FormDialog, NameFields }
+import ../controls { Field, FormButtons, FormDialog, KindField, NameFields }
 
 pub view NewPartForm(on.close) {
   var draft = Draft<Listing>.blank()
@@ -41,15 +41,6 @@ pub view NewPartForm(on.close) {
       <FormButtons submit="Add" on.cancel={on.close()}/>
     </form>
   </FormDialog>
-}
-
-pub view KindField() {
-  <label>
-    "Kind of part"
-    <select name="kind">
-      for kind in Kind.all { <option value={kind.name}>{kind.label}</option> }
-    </select>
-  </label>
 }
 
 pub view PartEditor(part: ListedPart, on.close) {

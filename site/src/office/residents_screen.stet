@@ -11,7 +11,7 @@ import ../../../src/homes
 import ../../../src/residents { Resident }
 import ../frame { Shell }
 import ../words { address_text }
-import ./tower { flat_link }
+import ./links { flat_link }
 
 // Each flat's residents come in the order that they were confirmed.
 fn by_flat(confirmed: [Resident]) -> Map<Flat, List<Resident>> {

@@ -10,8 +10,8 @@ import ../../../src/parts { ListedPart }
 import ../../../src/returns { Records, Slip, Tally }
 import ../controls { Field, FormButtons, FormDialog }
 import ../words { dollars, reason_name }
-import ./flat_screen { ExceptionNote }
-import ./part_picker { ItemCell, PartPicker }
+import ./exception_views { ExceptionFields, ExceptionNote }
+import ./part_picker { ItemCell }
 
 pub view TakeBack(order: ShownOrder, taken_back: Int) {
   live number = order.ticket.number
@@ -108,15 +108,11 @@ view FittedFields(edit fitted: Draft<Renovation?>, line: FlatLine, sold: [Listed
       <ItemCell item={line.fitted}/>
       if line.exception is some(noted) { <ExceptionNote noted={noted}/> }
     </div>
-    <PartPicker number={edit @fitted.number} kind={line.fitting.kind} sold={sold}/>
-    <small class="muted">
-      "Choose the hand that's really fitted. An exception is never mirrored."
-    </small>
-    <Field
-      label="Note for the flat's record"
-      value={edit @fitted.note}
-      required
-      autocomplete="off"
+    <ExceptionFields
+      fitted={edit @fitted}
+      kind={line.fitting.kind}
+      sold={sold}
+      note_label="Note for the flat's record"
     />
   }
 }

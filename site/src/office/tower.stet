@@ -3,8 +3,7 @@ import ../../../share/building { Flat }
 import ../../../src/blocks { ListedBlock }
 import ../../../src/layouts { ListedLayout }
 import ../words { floor_name }
-
-pub fn flat_link(flat: Flat) -> Href { "/blocks/{flat.block_id}/{flat.floor}/{flat.name}" }
+import ./links { flat_link }
 
 // Each layout's hue is far from those of the few before it.
 pub fn hue_of(layouts: [ListedLayout], id: Str) -> Int {
