@@ -12,6 +12,9 @@ pub State is saved_state.Stored {
 
   // This runs after every change, whichever mutation, job or sign-up made it. If a rule is broken,
   // nothing is saved, and each `proved require` shows that no mutation breaks that one.
+  //
+  // They have to stay in one body. Here a `proved require` is proved of each mutation, but in a
+  // helper, even an inline one, it would have to hold for any two States at all.
   fn rules(before: State, after: State, edit tx: saved_state.Tx) {
     // A new table won't compile until it's listed here.
     State {
@@ -31,6 +34,9 @@ pub State is saved_state.Stored {
     } = after
 
     is_staff = tx.role >= Role.clerk.rank()
+    is_manager = tx.role >= Role.manager.rank()
+
+    // ## Accounts
 
     only_own_name = names.all_changes(before.names, (member_id, _, _) => member_id == tx.user_id)
     tx.guard_rule("only staff can set someone else's name", only_own_name or is_staff)
@@ -38,7 +44,8 @@ pub State is saved_state.Stored {
     office_invites = inviters.all_changes(before.inviters, (_, _, _) => is_staff)
     tx.guard_rule("only the office changes who invited someone", office_invites)
 
-    is_manager = tx.role >= Role.manager.rank()
+    // ## The estate's records
+
     by_manager = parts.all_changes(before.parts, (_, _, _) => is_manager)
       and fittings.all_changes(before.fittings, (_, _, _) => is_manager)
       and layouts.all_changes(before.layouts, (_, _, _) => is_manager)
@@ -58,6 +65,8 @@ pub State is saved_state.Stored {
 
     kept_parts_are_fixed = tx.keeps_rule("a part's kind and numbers never change", parts_are_fixed)
     proved require kept_parts_are_fixed
+
+    // ## Homes
 
     only_asks = homes.all_changes(before.homes, (id, _, new_home) => {
       is_staff
@@ -79,6 +88,8 @@ pub State is saved_state.Stored {
     own_home = homes.all_changes(before.homes, (id, _, now) => now is none or now?.owner == id)
     kept_own_home = tx.keeps_rule("a home belongs to its resident", own_home)
     proved require kept_own_home
+
+    // ## Orders (order_rules.stet)
 
     own_flat = orders.all_changes(
       before.orders,
@@ -155,15 +166,7 @@ pub State is saved_state.Stored {
       tx.keeps_rule("only the part that the records give can be declined", declines_fitted)
     proved require kept_declines_fitted
 
-    listed_in_tray = orders.all_changes(
-      before.orders,
-      (number, was, now) => lists_what_is_left(after, tx.now, number, was, now),
-    )
-    kept_listed_in_tray = tx.keeps_rule(
-      "a ready order that's cancelled or switched leaves a line to put back",
-      listed_in_tray,
-    )
-    proved require kept_listed_in_tray
+    // ## Returns (return_rules.stet)
 
     returns_stay = returns.all_old_rows(before.returns, _ => false)
     kept_returns_stay = tx.keeps_rule("a return is never edited or deleted", returns_stay)
@@ -221,6 +224,18 @@ pub State is saved_state.Stored {
     )
     proved require kept_like_for_like
 
+    // ## The tray "To put back" (stock_rules.stet)
+
+    listed_in_tray = orders.all_changes(
+      before.orders,
+      (number, was, now) => lists_what_is_left(after, tx.now, number, was, now),
+    )
+    kept_listed_in_tray = tx.keeps_rule(
+      "a ready order that's cancelled or switched leaves a line to put back",
+      listed_in_tray,
+    )
+    proved require kept_listed_in_tray
+
     true_lines = leftovers.all_changes(before.leftovers, (key, was, now) => {
       if was is not none { return now is none and is_staff }
       was_just_left(before, after, key) or was_just_returned(before, after, key)
@@ -233,12 +248,14 @@ pub State is saved_state.Stored {
     proved require kept_true_lines
 
     only_current = after.stock.all_changes(before.stock, (_, _, _) => false)
-      or leftovers.all_old_rows(before.leftovers, line => after.is_current(inside(line).item))
+      or leftovers.all_old_rows(before.leftovers, was => after.is_current(inside(was).item))
     kept_only_current = tx.keeps_rule(
       "a line is shelved only if it's the size, kind and hand that its number has",
       only_current,
     )
     proved require kept_only_current
+
+    // ## Stock (stock_rules.stet)
 
     accounted_for = is_shelf_to_order(before, after)
       or is_order_to_tray(before, after)
