@@ -46,9 +46,9 @@ fn is_disposed_of(before: State, after: State, key: ReturnKey, now: Private<Retu
   if taken.reason == :faulty or not before.sells(item.number) { return taken.is_written_off }
   not taken.is_written_off
     and not before.leftovers.has(key)
-    and after.leftovers.get(key) is some(line)
-    and line.owner == the_office
-    and inside(line) == Leftover { item, quantity: taken.quantity, at: taken.at }
+    and after.leftovers.get(key) is some(leftover)
+    and leftover.owner == the_office
+    and inside(leftover) == Leftover { item, quantity: taken.quantity, at: taken.at }
 }
 
 // ## Replacements

@@ -247,7 +247,7 @@ pub State is saved_state.Stored {
     )
     proved require kept_true_lines
 
-    only_current = after.stock.all_changes(before.stock, (_, _, _) => false)
+    only_current = is_unchanged(before.stock, after.stock)
       or leftovers.all_old_rows(before.leftovers, was => after.is_current(inside(was).item))
     kept_only_current = tx.keeps_rule(
       "a line is shelved only if it's the size, kind and hand that its number has",
@@ -258,7 +258,7 @@ pub State is saved_state.Stored {
     // ## Stock (stock_rules.stet)
 
     accounted_for = is_shelf_to_order(before, after)
-      or is_order_to_tray(before, after)
+      or is_order_or_return_to_tray(before, after)
       or is_tray_to_shelf(before, after)
       or is_write_off(before, after)
       or (is_staff and is_one_count(before, after))
