@@ -80,7 +80,7 @@ The first four are also checked on the rows that another release saved, when the
 - The screens show what they should. The page sends the part and the price that it showed, and shows the refund that's saved.
 - The server accepts what it should. src/model.tests compares it with a plain model, on generated orders, corrections, returns, exchanges, put-backs, write-offs, counts and moves, and on the mail about corrections, with outages.
 - People can join and sign in, each role is kept to its own jobs, and only the office can read its own lists. A removed manager's invitations are withdrawn, and no others are (src/invitations.tests).
-- No route tells an outsider what someone has ordered, where they live, their email address, a return's note, or the secrets about exceptions above (src/privacy.tests).
+- No route tells an outsider what someone has ordered, where they live, their email address, a return's note, or the secrets about exceptions above (src/privacy.tests). Those tests leave out the two things that a resident can tell, which are under Limits.
 - No outage loses a mail that's still true, or sends one that stopped being true while it waited. A mail never has a clerk's note, and a refused change sends none. Beyond the tests, the compiler checks that sending a correction's mail makes no change to the store.
 - A search finds the right rows. src/search.tests tries each way of writing an address, in both languages, on generated estates, in every counter tab and under Residents.
 - An order's total, a day's money, the list of returns and the people shown beside a newcomer are right.
@@ -110,13 +110,14 @@ The first four are also checked on the rows that another release saved, when the
 
 ### Screens
 - The searches in a flat's record and in a layout don't find a part's number, and the one under Parts doesn't find a hand.
+- At a hand-over the quantity follows the customer's name, so it can look like the end of their phone number.
 - If a block is added while the address form is open, the form can offer that block's flats under another's name. Reload the page to mend that.
 - The office's own screens, the mail about accounts and some rare error messages are only in English. In a browser that's set to Chinese, those screens still write addresses, hands and the other words that residents see in Chinese.
 - The Chinese hasn't been read by a native speaker, or seen in a Chinese font.
 - Stet's web pages are still experimental.
 
 ## Putting it online
-For a hosting service, run `stet release --verify --target x86_64-linux-gnu` and then `stet deploy docker`, which adds a Dockerfile and out/backup. Those two haven't been tried with this app. Ship everything in out/, and give it these settings. `stet doc DEPLOY BACKUPS` has the rest.
+For a hosting service, run `stet release --verify --target x86_64-linux-gnu` and then `stet deploy docker`, which adds a Dockerfile and out/backup. That Dockerfile and out/backup haven't been tried with this app. Ship everything in out/, and give it these settings. `stet doc DEPLOY BACKUPS` has the rest.
 - HOST=0.0.0.0 serves other machines, and PORT is 8080 by default. HOSTS lists the names that people call it by, separated by commas, such as notes.example.com or a router's nas.lan or nas.fritz.box. The server refuses any other, apart from an address or a local name such as localhost.
 - STET_BEHIND_PROXY=https says that a proxy in front of it handles TLS. With no proxy, as on a local network, set it to `none`. Passwords and cookies then travel unencrypted.
 - DATA is the folder that it saves in, which has to be on a disk that lasts. After the first start, set DATA_THERE=1, so that it won't start empty if that disk is missing. Back it up with `out/backup --from FOLDER --to NEW_FOLDER`, and never with cp.
